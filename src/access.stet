@@ -1,0 +1,70 @@
+// Who is calling, and which rows they may reach. A statement takes each table from one of these
+// functions, so a handler can only write to the catalog if it has a Curator.
+
+import json { Json }
+import keys
+import sql { Row }
+import server/auth
+import server/http { SignedIn, Staff }
+import server/row_ids { Id }
+import server/tables
+import server/verbs
+
+// ## Callers
+// In order of rank, since the library knows a role by its number. A researcher reads the catalog, a
+// curator changes it too, and an admin also manages the accounts.
+pub type Role = researcher | curator | admin
+pub Role is Json
+pub Role is Row
+
+pub type Reader = SignedIn<Text>
+pub type Curator = verbs.HasRole<Text, 1>
+
+expect Int(Role.curator) == 1
+
+// The first migration adds this account.
+const admin_id: Str = "1"
+
+data TokenOwner is Row { id: Int, role: Role }
+
+// The admin's token is a setting. Every other is stored, as its hash.
+pub fn sign_in(request: http.SignInRequest, admin_token: keys.Key) -> auth.SignIn<Text> {
+  proof = auth.verify_key("ADMIN_TOKEN", request.bearer(), admin_token) catch e {
+    return auth.key_unavailable(e)
+  }
+
+  if proof is not none {
+    return auth.by_proof_lookup(proof, _ => :found(copy admin_id, Int(Role.admin)))
+  }
+
+  auth.by_hash(request.bearer(), hash => {
+    owner = Accounts.whole().find_by_token<TokenOwner>("token_hash", hash) else return :unknown
+    :found("{owner.id}", Int(owner.role))
+  })
+}
+
+// ## Tables
+pub type Accounts {}
+
+Accounts is tables.OfMember {
+  name = "account"
+  member_column = "id"
+}
+
+pub fn accounts_for_staff(staff: Staff<Text>) -> sql.Writable<Accounts, sql.Everyone> {
+  Accounts.whole().for_staff(staff)
+}
+
+pub type Specimens {}
+
+Specimens is tables.Shared {
+  name = "specimen"
+  fixed = ["label_collector", "label_place", "label_date"]
+}
+
+pub Specimens is row_ids.Table {
+  Key = Int
+  fn column() -> row_ids.Column { Specimens.whole().ids_in("id") }
+}
+
+pub fn specimens_for(_: Curator) -> sql.Writable<Specimens, sql.Everyone> { Specimens.rows() }

@@ -1,0 +1,59 @@
+// The tables. `stet test` checks every statement in the program against them.
+import server/db
+import server/db_rules
+import server/idempotency_sql
+
+pub type Migrations {}
+
+// At startup the server runs any of these that it hasn't run before. To change a table, add a step
+// at the end, and never edit one that has run. For a rule that spans rows, such as a total, add a
+// step from server/db_rules (`stet doc SQL-RULES.checked`).
+pub Migrations is db.Schema {
+  steps = [
+    // Another app has another id, so neither starts on the other's database. Only change it if you
+    // copy this project to begin a new app.
+    db.app_id("264cb36bc2d98c6f"),
+    idempotency_sql.create_table,
+    db.step(
+      "create_account",
+      """
+        create table account (
+          id bigserial primary key,
+          name text not null,
+          role text not null,
+          token_hash bytea unique);
+        insert into account (name, role) values ('admin', 'admin')
+        """,
+    ),
+    // The label's columns are as they were transcribed. The `own` ones begin as copies of those,
+    // and are what the specimen displays while it's in no event.
+    db.step(
+      "create_specimen",
+      """
+        create table specimen (
+          id bigserial primary key,
+          department text not null,
+          catalog_number text not null,
+          taxon text,
+          label_collector text,
+          label_place text,
+          label_date text,
+          own_collector text,
+          own_place text,
+          own_date text,
+          constraint cataloged_once unique (catalog_number, department));
+        create index specimen_by_department on specimen (department, id)
+        """,
+    ),
+    db_rules.on_update(
+      "label_is_never_altered",
+      "specimen",
+      """
+        new.label_collector is not distinct from old.label_collector
+          and new.label_place is not distinct from old.label_place
+          and new.label_date is not distinct from old.label_date
+        """,
+    ),
+    db_rules.on_delete("label_is_never_deleted", "specimen", "false"),
+  ]
+}

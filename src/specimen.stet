@@ -1,0 +1,28 @@
+// A specimen, and the values that it displays.
+import json { Json }
+import unicode
+
+// A collector, a place and a date, each as someone wrote it. None means that it isn't given.
+pub data Values { collector: Text? = none, place: Text? = none, date: Text? = none }
+pub Values is Json { writes_null = true }
+
+pub data Specimen {
+  id: Int,
+  department: Text,
+  catalog_number: Text,
+  taxon: Text?,
+  label: Values,
+  own: Values,  // These begin as the label's, but they can change.
+}
+
+pub fn Specimen.displayed(self) -> Values { @own }
+
+// Returns a specimen's first values.
+pub fn values_on(label: Values) -> Values {
+  Values { collector: tidy(label.collector), place: tidy(label.place), date: tidy(label.date) }
+}
+
+fn tidy(text: Str?) -> Text? {
+  trimmed = unicode.trim(try text)
+  if trimmed.is_empty() { none } else { copy trimmed }
+}
