@@ -67,4 +67,5 @@ pub Specimens is row_ids.Table {
   fn column() -> row_ids.Column { Specimens.whole().ids_in("id") }
 }
 
+pub fn specimens() -> sql.Rows<Specimens> { Specimens.rows().read_only() }
 pub fn specimens_for(_: Curator) -> sql.Writable<Specimens, sql.Everyone> { Specimens.rows() }

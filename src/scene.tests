@@ -41,3 +41,5 @@ pub fn specimen_json(department: Str, number: Str, label: Values) -> Text {
     .put("label", label)
     .finish()
 }
+
+pub fn import_json(specimens: [Text]) -> Text { "\{\"specimens\":[{specimens.join(",")}]}" }

@@ -1,15 +1,33 @@
 // The routes for specimens.
 import error
 import json { Json }
-import server/db { Tx }
+import server/db { Page, Tx }
 import server/http { Created }
 import server/verbs { Verbs }
-import ./access { Curator }
-import ./catalog { Accession }
+import ./access { Curator, Reader }
+import ./catalog { Accession, SpecimenFilter }
 import ./specimen { Values }
-import ./wire { Name, SpecimenView }
+import ./wire { Name, Paging, SpecimenView }
 
-pub fn add_routes(edit router: http.Router<Text>) { router.change("POST /specimens", add_specimen) }
+pub fn add_routes(edit router: http.Router<Text>) {
+  router.query("GET /specimens", list_specimens)
+  router.query("GET /specimens/:id", show_specimen)
+  router.change("POST /specimens", add_specimen)
+  router.with(http.Options { max_body: 16 << 20, cpu: 5s }, group => {
+    group.change("POST /imports", import_specimens)
+  })
+}
+
+data Search is http.Query { department: Text? = none, catalog_number: Text? = none }
+
+fn list_specimens(_: Reader, edit tx: Tx, search: Search, paging: Paging) -> Page<SpecimenView> {
+  filter = SpecimenFilter { department: search.department, catalog_number: search.catalog_number }
+  wire.views_of(catalog.page_of_specimens(edit tx, filter, paging.page()))
+}
+
+fn show_specimen(_: Reader, edit tx: Tx, id: Int) -> SpecimenView {
+  wire.view_of(error.found(catalog.find_specimen(edit tx, id)))
+}
 
 // A department and a catalog number have to fit in one entry of an index.
 type Code = Name where it.char_count() <= 100, "must be at most 100 characters"
@@ -36,7 +54,16 @@ fn NewSpecimen.accession(self) -> Accession {
 }
 
 fn add_specimen(curator: Curator, edit tx: Tx, new: NewSpecimen) -> Created<SpecimenView> {
-  added = catalog.add_specimen(edit tx, curator, new.accession())
-    else fail error.conflict("the department already has that catalog number", code: "number_taken")
-  Created(wire.view_of(added))
+  ids = catalog.add_specimens(edit tx, curator, [new.accession()])
+  Created(wire.view_of(catalog.find_specimen(edit tx, ids[0]) else panic("it was just added")))
+}
+
+type Batch = List<NewSpecimen> where it.size <= 5_000, "must have at most 5,000 specimens"
+
+data Import is Json { specimens: Batch }
+data Imported is Json { specimen_ids: List<Int> }
+
+fn import_specimens(curator: Curator, edit tx: Tx, sent: Import) -> Created<Imported> {
+  accessions = sent.specimens.map(new => new.accession())
+  Created(Imported { specimen_ids: catalog.add_specimens(edit tx, curator, accessions) })
 }

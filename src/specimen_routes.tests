@@ -1,10 +1,12 @@
 import keys
 import server/scenarios
 import server/test_db
-import ./scene { specimen_json, with_curator }
+import ./scene { import_json, specimen_json, with_curator }
 
 with scenarios
 with Keys, keys.KeyChecks = scene.test_keys()
+
+fn unlabeled(department: Str, number: Str) -> Text { specimen_json(department, number, Values {}) }
 
 test "a label is kept exactly as it was written" {
   with_curator(cleo => {
@@ -34,5 +36,46 @@ test "the database refuses to alter or delete a label" {
       expect db.execute("delete from specimen") fails error.Error { .. }
       expect db.execute("update specimen set own_place = 'Idaho'") == 1
     }
+  })
+}
+
+test "an import is saved whole or not at all" {
+  with_curator(cleo => {
+    (b2, b1, z1) = (unlabeled("Botany", "2"), unlabeled("Botany", "1"), unlabeled("Zoology", "1"))
+    repeated = cleo.post("/imports", import_json([b2, b1, b2]))
+    expect repeated.status() == 409 and repeated.contains("position 2")
+    expect cleo.get("/specimens").int_at("items.size") == 0
+
+    imported = cleo.post("/imports", import_json([b2, z1]))
+    expect cleo.get("/specimens/{imported.int_at("specimen_ids.1")}").text_at("department")
+      == "Zoology"
+    expect cleo.post("/imports", import_json([b1, z1])).status() == 409
+    expect cleo.post("/imports", import_json([])).int_at("specimen_ids.size") == 0
+    expect cleo.get("/specimens").int_at("items.size") == 2
+  })
+}
+
+test "a retry doesn't import twice, even if a reply is lost" {
+  with_curator(cleo => {
+    (client, body) =
+      (cleo.with_header("idempotency-key", "k"), import_json([unlabeled("Botany", "1")]))
+    _ = simulate(only: [:lost_reply], () => client.post("/imports", body))
+    expect client.post("/imports", body).status() == 201
+    expect cleo.get("/specimens").int_at("items.size") == 1
+  })
+}
+
+test "specimens are listed by department or catalog number, a page at a time" {
+  with_curator(cleo => {
+    _ = cleo.post("/imports", import_json([
+      unlabeled("Botany", "1"),
+      unlabeled("Zoology", "1"),
+      unlabeled("Botany", "2"),
+    ]))
+    first = cleo.get("/specimens?department=Botany&limit=1")
+    second = cleo.get("/specimens?department=Botany&after={first.text_at("next")}")
+    expect second.int_at("items.size") == 1 and second.text_at("items.0.catalog_number") == "2"
+    expect cleo.get("/specimens?catalog_number=1").int_at("items.size") == 2
+    expect cleo.get("/specimens/9").status() == 404
   })
 }

@@ -1,6 +1,8 @@
 // The shapes of JSON that several routes read or write.
 import json { Json }
 import unicode
+import server/db { Page }
+import server/owned
 import server/row_ids { Id }
 import ./access { Specimens }
 import ./specimen { Specimen, Values }
@@ -11,6 +13,9 @@ pub const max_characters = 500
 pub type Name = Text
   where it.char_count() <= max_characters and not it.is_empty() and unicode.trim(it) == it,
     "must be 1 to 500 characters, with no space at either end"
+
+// Reads a list's `after` and `limit` from the query string.
+pub type Paging = owned.Wanted<500>
 
 pub data SpecimenView {
   id: Id<Specimens>,
@@ -38,4 +43,8 @@ pub fn view_of(specimen: Specimen) -> SpecimenView {
     date,
     label: specimen.label,
   }
+}
+
+pub fn views_of(page: Page<Specimen>) -> Page<SpecimenView> {
+  Page { items: page.items.map(view_of), next: page.next }
 }
