@@ -1,0 +1,77 @@
+// Reads places, and says which could be the same one. There's no gazetteer, so a place is just the
+// list of its parts, as in "Blue Creek, Oregon", and a vaguer place is one that leaves some out.
+import ./words { Phrase, Word }
+
+pub type Place { parts: List<Phrase> }
+
+const glossary = words.glossary("""
+  mt=mount/mountain/montana mtn=mountain mts=mountains mtns=mountains pk=peak/park cr=creek ck=creek
+  crk=creek r=river riv=river l=lake lk=lake is=island/islands isl=island/islands
+  st=saint/street/station ste=sainte ft=fort/feet pt=point/port co=county/colorado cty=county
+  twp=township natl=national rd=road hwy=highway cyn=canyon vly=valley spgs=springs nr=near
+  mi=mile/miles/michigan km=kilometer/kilometers/kilometre/kilometres m=meters/metres/mile/miles
+  n=north s=south e=east w=west ne=northeast/nebraska nw=northwest se=southeast sw=southwest
+  al=alabama ak=alaska az=arizona ar=arkansas ca=california calif=california ct=connecticut
+  de=delaware fl=florida fla=florida ga=georgia hi=hawaii id=idaho/island il=illinois in=indiana
+  ia=iowa ks=kansas ky=kentucky la=louisiana me=maine md=maryland ma=massachusetts mn=minnesota
+  ms=mississippi mo=missouri nv=nevada oh=ohio ok=oklahoma or=oregon pa=pennsylvania tn=tennessee
+  tx=texas ut=utah vt=vermont va=virginia wa=washington wi=wisconsin wy=wyoming qld=queensland
+  """)
+
+// These stand for several words.
+const acronyms = words.glossary("""
+  usa=united/states/america uk=united/kingdom nz=new/zealand nsw=new/south/wales np=national/park
+  nh=new/hampshire nj=new/jersey nm=new/mexico ny=new/york nc=north/carolina nd=north/dakota
+  ri=rhode/island sc=south/carolina sd=south/dakota wv=west/virginia bc=british/columbia
+  """)
+
+const directions: Set<Text> = Set.of([
+  "n", "s", "e", "w", "ne", "nw", "se", "sw", "nne", "ene", "ese", "sse", "ssw", "wsw", "wnw",
+  "nnw", "north", "south", "east", "west", "northeast", "northwest", "southeast", "southwest",
+])
+
+// Returns none if the text names no place.
+pub fn read(text: Str) -> Place? {
+  phrases = words.phrases(text, glossary)
+  parts = phrases.map(phrase => phrase.flat_map(spelled_out)).filter(part => not part.is_empty())
+  if parts.is_empty() or words.says_nothing(phrases) { none } else { Place { parts } }
+}
+
+fn spelled_out(word: Word) -> List<Word> {
+  if word.text is "of" | "the" { return [] }
+  long = acronyms.get(word.text) else return [word]
+  long.map(text => Word { text })
+}
+
+fn is_same_word(a: Word, b: Word) -> Bool {
+  // "N." begins "NE", but it's another direction.
+  if directions.has(a.text) and directions.has(b.text) {
+    return a.text == b.text or a.meanings.has(b.text) or b.meanings.has(a.text)
+  }
+
+  words.could_be_same(a, b)
+}
+
+// A part has to match as a whole, or Virginia would be compatible with West Virginia.
+fn is_same_part(a: [Word], b: [Word]) -> Bool {
+  if a.size != b.size { return false }
+  for at, word in a {
+    if not is_same_word(word, b[at]) { return false }
+  }
+
+  true
+}
+
+// Whether this says all that `other` does, apart from spelling and punctuation.
+pub fn Place.covers(self, other: Place) -> Bool {
+  words.each_has_match(other.parts, @parts, (a, b) => is_same_part(a, b))
+    or (@word_count() == other.word_count() and is_same_part(@all_words(), other.all_words()))
+}
+
+pub fn compatible(a: Place, b: Place) -> Bool { a == b or a.covers(b) or b.covers(a) }
+
+fn Place.all_words(self) -> List<Word> { @parts.flat_map(part => part) }
+fn Place.word_count(self) -> Int { @parts.sum(part => part.size) }
+
+pub fn Place.part_count(self) -> Int { @parts.size }
+pub fn Place.letter_count(self) -> Int { @parts.sum(part => words.letter_count(part)) }

@@ -1,0 +1,49 @@
+fn place(text: Str) -> Place { read(text) else panic("it names a place") }
+
+fn fit(a: Str, b: Str) -> Bool {
+  expect compatible(place(a), place(b)) == compatible(place(b), place(a))
+  compatible(place(a), place(b))
+}
+
+test fit {
+  "Mt. Hood, Ore.", "Mount Hood, Oregon"            => true
+  "MT HOOD OR", "Mount Hood, Oregon"                => true
+  "Oregon: Mtn. Hood", "Mt. Hood (Oreg.)"           => true
+  "Oregon", "Blue Cr., Oregon, U.S.A."              => true
+  "Salem, USA", "Salem, U.S.A."                     => true
+  "Albany, NY", "Albany, N.Y."                      => true
+  "Fresno, Cal.", "Fresno, CA"                      => true
+  "São Tomé", "Sao Tome."                           => true
+  "5km N. of Smith's Ck", "5 km north Smiths Creek" => true
+  "Miss.", "Mississippi"                            => true
+  "Miss.", "Missouri"                               => true
+  "Москва", "МОСКВА, Россия"                        => true
+
+  "Mississippi", "Missouri"                         => false
+  "Mo.", "Montana"                                  => false
+  "Blue Creek, Oregon", "Blue Creek, Idaho"         => false
+  "Blue Creek, Oregon", "Red Lake, Oregon"          => false
+  "Virginia", "West Virginia"                       => false
+  "New York, New York", "Albany, New York"          => false
+  "Niger.", "Nigeria"                               => false
+  "Bath", "Bathurst"                                => false
+  "5 km N. of Salem", "5 km NE of Salem"            => false
+  "5 km N of Salem", "50 km N of Salem"             => false
+  "km 5.", "km 50"                                  => false
+  "Mt. Hood, 1,500 m", "Mt. Hood, 500 m"            => false
+  "-12.5, 45.1", "12.5, 45.1"                       => false
+  "北京", "南京"                                    => false
+}
+
+test "some texts name no place" {
+  expect read(each("", " ?", "Unknown", "[no locality]", "s. loc.", "the")) is none
+}
+
+test "a fuller place covers a vaguer one, and not the other way around" {
+  expect place("Blue Cr., Ore.").covers(place("Oregon"))
+  expect not place("Oregon").covers(place("Blue Cr., Ore."))
+}
+
+test "any place covers itself" (text: Text) {
+  if read(text) is some(found) { expect found.covers(found) }
+}

@@ -1,0 +1,121 @@
+// Splits a label's text into words, and compares words that may be abbreviated.
+import text_search
+import unicode
+
+// `text` is in lower case and has no accents. `meanings` has what a glossary says it stands for.
+pub data Word { text: Text, is_shortened: Bool = false, meanings: List<Text> = [] }
+
+// The words between two commas, or other such marks.
+pub type Phrase = List<Word>
+
+pub type Glossary = Map<Text, List<Text>>
+
+// Reads entries such as "st=saint/street", which have spaces between them.
+pub fn glossary(entries: Str) -> Glossary {
+  Map.of(entries.words().list(), entry => {
+    (short, long) = entry.cut('=')
+    (copy short, (long else panic("each entry has a =")).split('/').map(each => copy each))
+  })
+}
+
+// A word that ends with a full stop may be an abbreviation. No phrase is empty.
+pub fn phrases(text: Str, known: Glossary) -> List<Phrase> {
+  chars = "{text_search.fold(text).replace("&", " and ")},".char_list()
+  var found = List<Phrase>(), phrase = List<Word>(), word = ""
+  for at, char in chars {
+    if char is '\'' | '’' { continue }
+    is_in_word = is_alphabetic(char) or is_in_number(chars, at)
+
+    // Digits and letters are separate words, so that 5km is the same as 5 km.
+    if not word.is_empty() and (not is_in_word or is_in_number(chars, at) != is_number(word)) {
+      meanings = copy (known.get(word) else [])
+      is_shortened = char == '.' and not is_number(word)
+      phrase.push(Word { text: replace(edit word, ""), is_shortened, meanings })
+    }
+
+    if is_in_word {
+      word.push_char(char)
+    } else if char is ',' | ';' | ':' | '(' | ')' | '\n' and not phrase.is_empty() {
+      found.push(replace(edit phrase, []))
+    }
+  }
+
+  found
+}
+
+fn is_alphabetic(char: Char) -> Bool { unicode.category(char).label[0] is 'L' | 'M' | 'N' }
+
+fn is_number(word: Str) -> Bool { word[0] is '0'..='9' | '-' }
+
+// A number includes its sign and its separators, since -1.5 and 1,500 aren't 1, 5 or 500.
+fn is_in_number(chars: [Char], at: Int) -> Bool {
+  follows_digit = chars.get(at - 1) is some('0'..='9')
+  precedes_digit = chars.get(at + 1) is some('0'..='9')
+  match chars[at] {
+    '0'..='9' => true
+    '.' | ',' => follows_digit and precedes_digit
+    '-' => precedes_digit and not (chars.get(at - 1) is some(before) and is_alphabetic(before))
+    else => false
+  }
+}
+
+// Whether two words could be the same one. This isn't transitive: "Miss." could be Mississippi or
+// Missouri.
+pub fn could_be_same(a: Word, b: Word) -> Bool {
+  a.text == b.text or could_stand_for(a, b) or could_stand_for(b, a)
+}
+
+fn could_stand_for(short: Word, long: Word) -> Bool {
+  // The glossary has the last word on what it lists, so "Mo." is Missouri and not Montana. But an
+  // initial can stand for anything.
+  if short.meanings.any(meaning => meaning == long.text or long.meanings.has(meaning)) {
+    return true
+  }
+
+  if not short.is_shortened or (not short.meanings.is_empty() and short.text.size > 1) {
+    return false
+  }
+
+  is_cut_from(short.text, long.text)
+    or long.meanings.any(meaning => is_cut_from(short.text, meaning))
+}
+
+// A full stop may only end a sentence, so "Niger." isn't taken as short for Nigeria.
+fn is_cut_from(short: Str, long: Str) -> Bool {
+  long.starts_with(short)
+    and (short.char_count() <= 4 or long.char_count() - short.char_count() >= 3)
+}
+
+// Whether each of `few` matches a different one of `many`, in any order.
+pub fn each_has_match<T>(few: [T], many: [T], matches: fn(T, T) -> Bool) -> Bool {
+  if few.size > many.size { return false }
+  var used = List<Int>()
+  for wanted in few {
+    count = used.size
+    for at, offered in many {
+      if not used.has(at) and matches(wanted, offered) {
+        used.push(at)
+        break
+      }
+    }
+
+    if used.size == count { return false }
+  }
+
+  true
+}
+
+// How fully these words are spelled out.
+pub fn letter_count(words: [Word]) -> Int { words.sum(word => word.text.char_count()) }
+
+const ways_to_say_unknown: Set<Text> = Set.of([
+  "unknown", "unk", "none", "illegible", "not given", "not recorded", "no data", "n a", "anon",
+  "anonymous", "no collector", "collector unknown", "s coll", "no locality", "locality unknown",
+  "s loc", "sine loco", "no date", "date unknown", "undated", "n d", "s d", "s dat", "sine dato",
+])
+
+// Whether a text has no words, or only says that the value isn't known.
+pub fn says_nothing(phrases: [Phrase]) -> Bool {
+  said = phrases.flat_map(phrase => phrase.map(word => word.text)).join(" ")
+  said.is_empty() or ways_to_say_unknown.has(said)
+}
