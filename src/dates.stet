@@ -1,0 +1,181 @@
+// Reads the dates on labels, and says which could be the same one.
+import text_search
+import ./spans { Era, Point, Span }
+import ./words
+
+pub type Date =
+  // 3/4/1923 can be read in two ways, with the day first or the month first. Most dates have just
+  // one reading, which is then given twice.
+  | days(Span, Span)
+  // A date such as "summer 1923" is known, though we can't say which days it means.
+  | unread(Text)
+
+// Returns none if the text gives no date.
+pub fn read(text: Str) -> Date? {
+  if words.says_nothing(words.phrases(text, Map())) { return none }
+  parts = tokens(text)
+  match layouts(parts.map(shape_of).join("")).words().filter_map(layout => span_of(parts, layout)) {
+    [only] => :days(only, only)
+    [first, second] => :days(first, second)
+    else => :unread(parts.join(" "))
+  }
+}
+
+// Splits a date into its numbers and words. A symbol that may matter, as in "<1923", is a word.
+fn tokens(text: Str) -> List<Text> {
+  var spaced = "", was_digit = false
+  for char in text_search.fold(text).chars {
+    is_apostrophe = char is '\'' | '’'
+    if is_apostrophe or (char.is_digit() != was_digit and not spaced.ends_with("'")) {
+      spaced.push(' ')
+    }
+
+    is_separator =
+      char.is_space() or char is '.' | ',' | '/' | '-' | '–' | '—' | '[' | ']' | '(' | ')'
+    spaced.push_char(if is_separator { ' ' } else if is_apostrophe { '\'' } else { char })
+    was_digit = char.is_digit()
+  }
+
+  spaced.words()
+    .filter(word => word is not "st" | "nd" | "rd" | "th" | "of" | "to")
+    .map(word => copy word)
+}
+
+// Y is a year, M is a month's name or Roman numeral, and n is a number that could be anything.
+fn shape_of(token: Str) -> Text {
+  if month_named(token) is not none { return "M" }
+  if token.trim_prefix("'").to_u64() is none { return "?" }
+  match token.size {
+    1 | 2 if token[0] != '\'' => "n"
+    3 if token[0] == '\'' => "Y"
+    4 if token[0] != '\'' => "Y"
+    else => "?"
+  }
+}
+
+// Says which token is the day, the month and the year. One that's given twice makes a range.
+table layouts(shape: Str) -> Str {
+  "Y"              => "y"
+  "YY"             => "yy"
+  "M"              => "m"
+  "nM"             => "dm"
+  "nnM"            => "ddm"
+  "Mn"             => "md my"
+  "YM" or "Yn"     => "ym"
+  "MY" or "nY"     => "my"
+  "MMY"            => "mmy"
+  "MYMY"           => "mymy"
+  "YnYn"           => "ymym"
+  "YMn" or "Ynn"   => "ymd"
+  "nMY" or "nMn"   => "dmy"
+  "MnY"            => "mdy"
+  "nnY" or "nnn"   => "dmy mdy"
+  "Ynnn"           => "ymdd"
+  "nnMY" or "nnMn" => "ddmy"
+  "MnnY"           => "mddy"
+  "nMnMY"          => "dmdmy"
+  "MnMnY"          => "mdmdy"
+  "YnnYnn"         => "ymdymd"
+  "nMYnMY"         => "dmydmy"
+  "MnYMnY"         => "mdymdy"
+  else             => ""
+}
+
+fn span_of(tokens: [Text], layout: Str) -> Span? {
+  (years, months, days) =
+    (fields(tokens, layout, 'y'), fields(tokens, layout, 'm'), fields(tokens, layout, 'd'))
+  era: Era = if years.is_empty() {
+    :any_year
+  } else if years.all(year => year.size == 4) {
+    :exact
+  } else if years.all(year => year.size == 2) {
+    :any_century
+  } else {
+    return none
+  }
+
+  from = Point {
+    year: number(years.first()) else 0,
+    month: number(months.first()),
+    day: number(days.first()),
+  }
+
+  to = Point {
+    year: number(years.last()) else 0,
+    month: number(months.last()),
+    day: number(days.last()),
+  }
+
+  spans.between(from, to, era)
+}
+
+fn fields(tokens: [Text], layout: Str, letter: u8) -> List<Text> {
+  var found = List<Text>()
+  for at, token in tokens {
+    if layout[at] == letter { found.push(token.trim_prefix("'")) }
+  }
+
+  found
+}
+
+fn number(field: Str?) -> Int? { month_named(try field) else (try field).to_int() }
+
+const month_names: List<Text> = [
+  "january", "february", "march", "april", "may", "june", "july", "august", "september", "october",
+  "november", "december",
+]
+
+const month_numerals: List<Text> = [
+  "i", "ii", "iii", "iv", "v", "vi", "vii", "viii", "ix", "x", "xi", "xii",
+]
+
+fn month_named(word: Str) -> Int? {
+  at = month_numerals.find_where(numeral => numeral == word)
+    else month_names.find_where(name => word.size >= 3 and name.starts_with(word))
+  (try at) + 1
+}
+
+pub fn compatible(a: Date, b: Date) -> Bool {
+  // A date that we can't read is never assumed to fit a different one.
+  claim if a is :unread(_) or b is :unread(_) { result == (a == b) }
+
+  // One outing's labels put the day and month in the same order, so 3/4/1923 isn't 4/3/1923.
+  if a is :days(a_first, a_second) and b is :days(b_first, b_second) {
+    return spans.overlap(a_first, b_first) or spans.overlap(a_second, b_second)
+  }
+
+  a == b
+}
+
+// Whether this is at least as precise as `other`, and agrees with it.
+pub fn Date.covers(self, other: Date) -> Bool {
+  if self is :days(first, second) and other is :days(other_first, other_second) {
+    if first == second {
+      return first.is_within(other_first) or first.is_within(other_second)
+    }
+
+    return first.is_within(other_first) and second.is_within(other_second)
+  }
+
+  self == other
+}
+
+// Lower is more precise.
+pub fn Date.vagueness(self) -> Int {
+  match self {
+    :days(first, second) => first.day_count() + if first == second { 0 } else { second.day_count() }
+    :unread(_) => Int.max_value()
+  }
+}
+
+// How the date was read, with one entry for each reading.
+pub fn Date.iso(self) -> List<Text> {
+  match self {
+    :days(first, second) => if first == second {
+      [first.iso()]
+    } else {
+      [first.iso(), second.iso()]
+    }
+    :unread(_) => []
+  }
+}

@@ -1,0 +1,87 @@
+import time
+
+fn date(text: Str) -> Date { read(text) else panic("it gives a date") }
+
+fn read_as(text: Str) -> Text { date(text).iso().join(" or ") }
+
+test read_as {
+  "1923-06-12"               => "1923-06-12"
+  "12.VI.1923"               => "1923-06-12"
+  "12vi1923"                 => "1923-06-12"
+  "June 12th, 1923"          => "1923-06-12"
+  "[3rd of Sept. 1923]"      => "1923-09-03"
+  "25/12/1923"               => "1923-12-25"
+  "12/25/1923"               => "1923-12-25"
+  "3/4/1923"                 => "1923-04-03 or 1923-03-04"
+  "Aug. 1923"                => "1923-08"
+  "6/1923"                   => "1923-06"
+  "1923"                     => "1923"
+  "12.vi.23"                 => "XX23-06-12"
+  "June '23"                 => "XX23-06"
+  "June 23"                  => "XXXX-06-23 or XX23-06"
+  "June 5"                   => "XXXX-06-05"
+  "12 June"                  => "XXXX-06-12"
+  "12–14 June 1923"          => "1923-06-12/1923-06-14"
+  "1923-06-12/14"            => "1923-06-12/1923-06-14"
+  "May 30 to June 2, 1923"   => "1923-05-30/1923-06-02"
+  "28 Dec 1922 - 3 Jan 1923" => "1922-12-28/1923-01-03"
+  "June-July 1923"           => "1923-06/1923-07"
+  "1922/1923"                => "1922/1923"
+
+  "29 Feb 1923"              => ""
+  "0 June 1923"              => ""
+  "14-12 June 1923"          => ""
+  "summer 1923"              => ""
+  "before 1923"              => ""
+  "<1923"                    => ""
+  "192?"                     => ""
+  "1920s"                    => ""
+  "99999999999999999999999"  => ""
+}
+
+fn fit(a: Str, b: Str) -> Bool {
+  expect compatible(date(a), date(b)) == compatible(date(b), date(a))
+  compatible(date(a), date(b))
+}
+
+test fit {
+  "12.vi.1923", "June 1923"         => true
+  "12.vi.23", "1923"                => true
+  "12 June", "1923-06"              => true
+  "14 June 1923", "12-14 June 1923" => true
+  "3/4/1923", "3 April 1923"        => true
+  "3/4/1923", "March 1923"          => true
+  "Summer 1923", "summer, 1923."    => true
+
+  "12 June 1923", "13 June 1923"    => false
+  "12 June 1923", "12 June 1823"    => false
+  "15 June 1923", "12-14 June 1923" => false
+  "12.vi.23", "1924"                => false
+  "12 June", "July 1923"            => false
+  "3/4/1923", "4/3/1923"            => false
+  "3/4/1923", "May 1923"            => false
+  "summer 1923", "winter 1923"      => false
+  "summer 1923", "1950"             => false
+}
+
+test "some texts give no date" {
+  expect read(each("", "?", "s.d.", "n.d.", "No date")) is none
+}
+
+test "a more precise date covers a vaguer one, and not the other way around" {
+  vague = date(each("June 1923", "12.vi.23", "12 June", "6/12/1923", "1923", "10-14 June 1923"))
+  exact = date("1923-06-12")
+  expect exact.covers(vague) and not vague.covers(exact) and exact.vagueness() < vague.vagueness()
+}
+
+test "any day reads back from the usual ways to write it" (day: time.Date) {
+  if day.year < 1000 { return }  // Its year wouldn't have four digits.
+  (name, numeral) = (month_names[day.month - 1], month_numerals[day.month - 1])
+  for text in ["{day}", "{day.day}.{numeral}.{day.year}", "{name} {day.day}, {day.year}"] {
+    expect read_as(text) == "{day}"
+  }
+}
+
+test "any date is compatible with itself" (text: Text) {
+  if read(text) is some(found) { expect compatible(found, found) and found.covers(found) }
+}
