@@ -1,0 +1,94 @@
+// Reads collectors' names, and says which could be the same people.
+import ./words { Phrase, Word }
+
+type Person { given: List<Word>, surname: Word }
+
+// One collector, or several who worked together.
+pub type Team { people: List<Person> }
+
+const glossary = words.glossary("""
+  wm=william chas=charles jas=james jno=john thos=thomas robt=robert richd=richard edwd=edward
+  saml=samuel danl=daniel fredk=frederick benj=benjamin margt=margaret eliz=elizabeth
+  """)
+
+// Returns none if the text names nobody.
+pub fn read(text: Str) -> Team? {
+  if words.says_nothing(words.phrases(text, glossary)) { return none }
+  people = text.split(';').list().flat_map(piece => people_in(words.phrases(piece, glossary)))
+  if people.is_empty() { none } else { Team { people } }
+}
+
+// Commas come between people, but also after a surname, as in "Smith, J. & A. Jones".
+fn people_in(phrases: [Phrase]) -> List<Person> {
+  var people = List<Person>()
+  for phrase in phrases {
+    var can_continue = true
+    for piece in phrase.split_where(word => word.text is "and" | "et" | "with") {
+      if piece is [only] and only.text is "al" | "party" { continue }  // as in "Smith et al."
+      name = piece.filter(word => not is_title(word)).map(with_initial_marked)
+      if can_continue and edit people.last() is some(last) and last.is_continued_by(name) {
+        last.given.append(name)
+      } else if not name.is_empty() {
+        people.push(person_named(name))
+      }
+
+      can_continue = false
+    }
+  }
+
+  people
+}
+
+fn is_title(word: Word) -> Bool {
+  word.text is "leg" | "coll" | "collector" | "collected" | "by" | "dr" | "prof" | "rev" | "mr"
+}
+
+fn is_initial(word: Word) -> Bool { word.text.char_count() == 1 }
+fn is_suffix(word: Word) -> Bool { word.text is "jr" | "sr" }
+
+// An initial needs no full stop.
+fn with_initial_marked(word: Word) -> Word {
+  Word { ..word, is_shortened: word.is_shortened or is_initial(word) }
+}
+
+fn Person.is_continued_by(self, name: [Word]) -> Bool {
+  @given.is_empty() or name.all(word => is_initial(word) or is_suffix(word))
+}
+
+fn person_named(name: [Word]) -> Person {
+  // The surname comes last, unless that's an initial as in "Smith J.", or "Jr."
+  at = name.find_last_where(word => not is_initial(word) and not is_suffix(word)) else name.size - 1
+  Person { given: name[..at] + name[at + 1..], surname: name[at] }
+}
+
+// Whether `full` could be `vague`, and has as many given names.
+fn is_fuller(full: Person, vague: Person) -> Bool {
+  full.given.size >= vague.given.size and could_be_same(full, vague)
+}
+
+fn could_be_same(a: Person, b: Person) -> Bool {
+  if not words.could_be_same(a.surname, b.surname) { return false }
+  for at in 0..min(a.given.size, b.given.size) {
+    if not words.could_be_same(a.given[at], b.given[at]) { return false }
+  }
+
+  true
+}
+
+// Whether this names everyone that `other` does, apart from spelling.
+pub fn Team.covers(self, other: Team) -> Bool {
+  words.each_has_match(other.people, @people, (vague, full) => is_fuller(full, vague))
+}
+
+// A label may name only some of a team.
+pub fn compatible(a: Team, b: Team) -> Bool {
+  a == b
+    or words.each_has_match(a.people, b.people, could_be_same)
+    or words.each_has_match(b.people, a.people, could_be_same)
+}
+
+pub fn Team.size(self) -> Int { @people.size }
+
+pub fn Team.letter_count(self) -> Int {
+  @people.sum(person => words.letter_count(person.given) + person.surname.text.char_count())
+}
