@@ -1,10 +1,28 @@
 // A specimen, and the values that it displays.
 import json { Json }
 import unicode
+import ./facts { Field }
 
 // A collector, a place and a date, each as someone wrote it. None means that it isn't given.
 pub data Values { collector: Text? = none, place: Text? = none, date: Text? = none }
 pub Values is Json { writes_null = true }
+
+pub fn Values.get(self, field: Field) -> Text? {
+  match field {
+    :collector => @collector
+    :place => @place
+    :date => @date
+  }
+}
+
+// Returns these values, with those of `others` where they have none.
+pub fn Values.over(self, others: Values) -> Values {
+  Values {
+    collector: @collector else others.collector,
+    place: @place else others.place,
+    date: @date else others.date,
+  }
+}
 
 pub data Specimen {
   id: Int,

@@ -1,0 +1,63 @@
+// What a text says about a collector, a place or a date, so that the three can be handled alike.
+import json { Json }
+import ./collectors
+import ./dates
+import ./places
+
+pub type Field = collector | place | date
+pub Field is Json
+
+pub type Fact = unknown | collector(collectors.Team) | place(places.Place) | date(dates.Date)
+
+pub fn read(field: Field, text: Str?) -> Fact {
+  given = text else return :unknown
+  match field {
+    :collector => :collector(collectors.read(given) else return :unknown)
+    :place => :place(places.read(given) else return :unknown)
+    :date => :date(dates.read(given) else return :unknown)
+  }
+}
+
+// Whether the two could describe one collecting event. This isn't transitive, since "June 1923" is
+// compatible with both the 12th and the 13th. So a group has to compare every pair.
+pub fn compatible(a: Fact, b: Fact) -> Bool {
+  match (a, b) {
+    (:unknown, _) | (_, :unknown) => true
+    (:collector(x), :collector(y)) => collectors.compatible(x, y)
+    (:place(x), :place(y)) => places.compatible(x, y)
+    (:date(x), :date(y)) => dates.compatible(x, y)
+    else => false
+  }
+}
+
+// Whether `full` agrees with `vague`, and says at least as much.
+pub fn covers(full: Fact, vague: Fact) -> Bool {
+  compatible(full, vague) and match (full, vague) {
+    (_, :unknown) => true
+    (:collector(x), :collector(y)) => x.covers(y)
+    (:place(x), :place(y)) => x.covers(y)
+    (:date(x), :date(y)) => x.covers(y)
+    else => false
+  }
+}
+
+// How many things it names: the people in a team, or the parts of a place.
+pub fn Fact.size(self) -> Int {
+  match self {
+    :unknown => 0
+    :collector(team) => team.size()
+    :place(place) => place.part_count()
+    :date(_) => 1
+  }
+}
+
+// Among a field's facts of one size, this is higher for one that's more precise or less
+// abbreviated.
+pub fn Fact.detail(self) -> Int {
+  match self {
+    :unknown => 0
+    :collector(team) => team.letter_count()
+    :place(place) => place.letter_count()
+    :date(date) => -date.vagueness()
+  }
+}

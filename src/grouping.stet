@@ -1,0 +1,173 @@
+// The specimens of one collecting event, and the rule that their dates and places are compatible.
+import ./facts { Field }
+import ./specimen { Values }
+
+// `own` is what the specimen displayed before it joined.
+pub data Member { id: Int, own: Values, exceptions: Values }
+
+pub data Group { shared: Values, members: List<Member> = [] }
+
+pub fn Member.displayed(self, shared: Values) -> Values { @exceptions.over(shared) }
+
+// Whether two texts could describe one collecting event.
+fn agree(field: Field, a: Text?, b: Text?) -> Bool {
+  facts.compatible(facts.read(field, a), facts.read(field, b))
+}
+
+// Collectors may differ, since the rule is only about dates and places.
+fn agree_on_date_and_place(a: Values, b: Values) -> Bool {
+  agree(:date, a.date, b.date) and agree(:place, a.place, b.place)
+}
+
+// A specimen that's in no event, with the values that it displays.
+pub data Newcomer { id: Int, own: Values }
+
+// Returns the group with these specimens added, or fails with a Conflict.
+pub fn Group.joined_by(self, newcomers: [Newcomer]) -> Compatible {
+  // Whatever the shared values are, they don't bridge two specimens that conflict.
+  claim if succeeds {
+    every a in newcomers {
+      every b in newcomers { agree_on_date_and_place(a.own, b.own) }
+    }
+  }
+
+  claim if succeeds {
+    every a in newcomers {
+      every b in @members { agree_on_date_and_place(a.own, b.displayed(@shared)) }
+    }
+  }
+
+  added = newcomers.map(new => new.member(@shared))
+  checked = check(Group { shared: @shared, members: @members + added })
+  prove every at, new in newcomers {
+    checked.group.members[@members.size + at] == new.member(@shared)
+  }
+
+  prove every at, old_member in @members { checked.group.members[at] == old_member }
+  checked
+}
+
+// Whatever the specimen says that the shared values don't becomes an exception.
+fn Newcomer.member(self, shared: Values) -> Member {
+  claim result.own == @own and agree_on_date_and_place(result.displayed(shared), @own)
+
+  exceptions = Values {
+    collector: exception(:collector, shared.collector, @own.collector),
+    place: exception(:place, shared.place, @own.place),
+    date: exception(:date, shared.date, @own.date),
+  }
+
+  Member { id: @id, own: @own, exceptions }
+}
+
+fn exception(field: Field, shared: Text?, own: Text?) -> Text? {
+  if facts.covers(facts.read(field, shared), facts.read(field, own)) { none } else { own }
+}
+
+pub type Source = event | specimen(Int)
+
+pub data Known { source: Source, text: Text? }
+
+// Returns all that's known of a field. That's what is displayed, and also what each specimen said
+// before it joined, so that making a shared value vaguer doesn't let in a conflicting label. But a
+// curator overrules a specimen's own value by contradicting it.
+pub fn Group.known(self, field: Field) -> List<Known> {
+  claim result.any(known => known.text == @shared.get(field))
+  claim every member in @members {
+    result.any(known => known.text == member.displayed(@shared).get(field))
+  }
+
+  claim every member in @members {
+    if member.own_stands(@shared, field) {
+      result.any(known => known.text == member.own.get(field))
+    }
+  }
+
+  standing = @members.filter(member => member.own_stands(@shared, field))
+  displayed = @members.map(member => Known {
+    source: :specimen(member.id),
+    text: member.displayed(@shared).get(field),
+  })
+
+  own = standing.map(member => Known { source: :specimen(member.id), text: member.own.get(field) })
+  [Known { source: :event, text: @shared.get(field) }] + displayed + own
+}
+
+fn Member.own_stands(self, shared: Values, field: Field) -> Bool {
+  agree(field, @displayed(shared).get(field), @own.get(field))
+}
+
+pub data Conflict { field: Field, first: Source, second: Source }
+
+// A group that has passed `check`. Only these are saved.
+pub type Compatible { pub readonly group: Group }
+  claim every a in @group.members {
+    every b in @group.members {
+      agree_on_date_and_place(a.displayed(@group.shared), b.displayed(@group.shared))
+    }
+  }
+
+  // What a specimen said before it joined counts too, unless it has been overruled.
+  claim every a in @group.members {
+    every b in @group.members {
+      if agree_on_date_and_place(a.displayed(@group.shared), a.own) {
+        agree_on_date_and_place(a.own, b.displayed(@group.shared))
+          and if agree_on_date_and_place(b.displayed(@group.shared), b.own) {
+            agree_on_date_and_place(a.own, b.own)
+          }
+      }
+    }
+  }
+
+// Fails with a Conflict, unless every two known dates and every two known places agree.
+pub fn check(group: Group) -> Compatible {
+  claim succeeds == every field in [Field.date, :place] {
+    every a in group.known(field) {
+      every b in group.known(field) { agree(field, a.text, b.text) }
+    }
+  }
+
+  claim if succeeds { result.group == group }
+
+  if find_conflict(:date, group.known(:date)) is some(conflict) { fail conflict }
+  if find_conflict(:place, group.known(:place)) is some(conflict) { fail conflict }
+  Compatible { group }
+}
+
+fn find_conflict(field: Field, known: [Known]) -> Conflict? {
+  claim (result is none) == every a in known {
+    every b in known { agree(field, a.text, b.text) }
+  }
+
+  wordings = by_wording(field, known).values()
+  for a in wordings {
+    if wordings.first_where(b => not facts.compatible(a.fact, b.fact)) is some(b) {
+      return Conflict { field, first: a.source, second: b.source }
+    }
+  }
+
+  prove every each in known {
+    wordings.any(wording => wording.fact == facts.read(field, each.text))
+  }
+
+  none
+}
+
+data Wording { source: Source, fact: facts.Fact }
+
+// Most specimens repeat a wording, so each is read and compared just once.
+fn by_wording(field: Field, known: [Known]) -> Map<Text?, Wording> {
+  claim every each in known { result.has(each.text) }
+  claim every text, wording in result {
+    wording.fact == facts.read(field, text) and known.any(each => each.text == text)
+  }
+
+  var wordings = Map<Text?, Wording>()
+  for each in known {
+    if not wordings.has(each.text) {
+      wordings[each.text] = Wording { source: each.source, fact: facts.read(field, each.text) }
+    }
+  }
+
+  wordings
+}

@@ -1,0 +1,49 @@
+fn group_of(shared: Values, labels: [Values]) -> Group {
+  Group { shared }.joined_by(List.filled_by(labels.size, at => Newcomer {
+    id: at + 1,
+    own: labels[at],
+  })).group
+}
+
+fn on(date: Str) -> Values { Values { date } }
+fn at(place: Str) -> Values { Values { place } }
+
+test "a vague date doesn't bridge two conflicting ones" {
+  (vague, twelfth, thirteenth) = (on("June 1923"), on("12.vi.1923"), on("13.vi.1923"))
+  expect group_of(vague, [twelfth, vague]) succeeds
+  expect group_of(vague, [vague, thirteenth]) succeeds
+  expect group_of(vague, [twelfth, vague, thirteenth]) fails Conflict {
+    field: :date,
+    first: :specimen(1),
+    second: :specimen(3),
+  }
+}
+
+test "a vague place doesn't bridge two conflicting ones" {
+  (first, vague, second) = each(
+    ("Salem, Oregon", "Salem", "Salem, Mass."),
+    ("Missouri", "Miss.", "Mississippi"),
+    ("Tahoe, Calif.", "Tahoe, California, Nevada", "Tahoe, Nevada"),
+    ("Oregon", "unknown", "Idaho"),
+  )
+  expect group_of(at(vague), [at(first), at(vague)]) succeeds
+  expect group_of(at(vague), [at(first), at(vague), at(second)]) fails Conflict {
+    field: :place,
+    ..,
+  }
+}
+
+test "a specimen keeps as exceptions what the shared values don't say" {
+  shared = Values { collector: "John Smith", place: "Mount Hood, Oregon", date: "1923-06-12" }
+  label = Values { collector: "A. Jones", place: "Timberline, Mt. Hood, Ore.", date: "June 1923" }
+  group = group_of(shared, [label, Values { collector: "J. Smith", place: "Ore." }])
+  expect group.members[0].exceptions == Values { ..label, date: none }
+  expect group.members[1].exceptions == Values {}
+}
+
+test "a label still counts if the shared value is made vaguer, but not if it's contradicted" {
+  members = group_of(on("12 June 1923"), [on("12 June 1923")]).members
+  august = Newcomer { id: 2, own: on("5 Aug 1923") }
+  expect Group { shared: on("1923"), members }.joined_by([august]) fails Conflict { .. }
+  expect Group { shared: on("Aug 1923"), members }.joined_by([august]) succeeds
+}
