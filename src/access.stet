@@ -69,3 +69,32 @@ pub Specimens is row_ids.Table {
 
 pub fn specimens() -> sql.Rows<Specimens> { Specimens.rows().read_only() }
 pub fn specimens_for(_: Curator) -> sql.Writable<Specimens, sql.Everyone> { Specimens.rows() }
+
+pub type Memberships {}
+Memberships is tables.Shared { name = "membership" }
+
+pub fn memberships() -> sql.Rows<Memberships> { Memberships.rows().read_only() }
+pub fn memberships_for(_: Curator) -> sql.Writable<Memberships, sql.Everyone> { Memberships.rows() }
+
+pub type Events {}
+Events is tables.Shared { name = "event" }
+
+pub Events is row_ids.Table {
+  Key = Int
+  fn column() -> row_ids.Column { Events.whole().ids_in("id") }
+}
+
+pub fn events() -> sql.Rows<Events> { Events.rows().read_only() }
+pub fn events_for(_: Curator) -> sql.Writable<Events, sql.Everyone> { Events.rows() }
+
+pub type Collectors {}
+Collectors is tables.Shared { name = "collector" }
+
+pub fn collectors() -> sql.Rows<Collectors> { Collectors.rows().read_only() }
+pub fn collectors_for(_: Curator) -> sql.Writable<Collectors, sql.Everyone> { Collectors.rows() }
+
+pub type Places {}
+Places is tables.Shared { name = "place" }
+
+pub fn places() -> sql.Rows<Places> { Places.rows().read_only() }
+pub fn places_for(_: Curator) -> sql.Writable<Places, sql.Everyone> { Places.rows() }

@@ -55,5 +55,27 @@ pub Migrations is db.Schema {
         """,
     ),
     db_rules.on_delete("label_is_never_deleted", "specimen", "false"),
+    // A value in `membership` is an exception, which is displayed in place of the event's.
+    db.step(
+      "create_event",
+      """
+        create table collector (id bigserial primary key, name text not null unique);
+        create table place (id bigserial primary key, name text not null unique);
+        create table event (
+          id bigserial primary key,
+          collector_id bigint references collector,
+          place_id bigint references place,
+          date text);
+        create index event_by_collector on event (collector_id, id);
+        create index event_by_place on event (place_id, id);
+        create table membership (
+          specimen_id bigint primary key references specimen,
+          event_id bigint not null references event,
+          collector text,
+          place text,
+          date text);
+        create index membership_by_event on membership (event_id, specimen_id)
+        """,
+    ),
   ]
 }

@@ -43,3 +43,26 @@ pub fn specimen_json(department: Str, number: Str, label: Values) -> Text {
 }
 
 pub fn import_json(specimens: [Text]) -> Text { "\{\"specimens\":[{specimens.join(",")}]}" }
+
+// Catalogs a specimen for each label, in three departments by turns. In a new database their ids
+// count from 1.
+pub fn catalog(curator: TestClient, labels: [(Str, Str, Str)]) {
+  start = curator.get("/specimens").int_at("items.size")
+  specimens = List.filled_by(labels.size, at => {
+    (collector, place, date) = labels[at]
+    department = ["Botany", "Entomology", "Birds"][at % 3]
+    specimen_json(department, "{start + at + 1}", Values { collector, place, date })
+  })
+
+  expect curator.post("/imports", import_json(specimens)).status() == 201
+}
+
+pub fn ids_json(ids: [Int]) -> Text { json.object().put("specimen_ids", ids).finish() }
+
+pub fn accept(curator: TestClient, ids: [Int]) -> Reply { curator.post("/events", ids_json(ids)) }
+
+// What a specimen displays, as "collector | place | date".
+pub fn displayed(client: TestClient, id: Int) -> Text {
+  values = json.decode<Values>(client.get("/specimens/{id}").body)
+  [values.collector, values.place, values.date].map(value => value else "-").join(" | ")
+}

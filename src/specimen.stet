@@ -24,16 +24,22 @@ pub fn Values.over(self, others: Values) -> Values {
   }
 }
 
+pub data Membership { event_id: Int, shared: Values, exceptions: Values }
+
 pub data Specimen {
   id: Int,
   department: Text,
   catalog_number: Text,
   taxon: Text?,
   label: Values,
-  own: Values,  // These begin as the label's, but they can change.
+  own: Values,  // What it displays in no event. These begin as the label's, but they can change.
+  membership: Membership?,
 }
 
-pub fn Specimen.displayed(self) -> Values { @own }
+pub fn Specimen.displayed(self) -> Values {
+  membership = @membership else return @own
+  membership.exceptions.over(membership.shared)
+}
 
 // Returns a specimen's first values.
 pub fn values_on(label: Values) -> Values {

@@ -5,7 +5,7 @@ import server/db { Page, Tx }
 import server/http { Created }
 import server/verbs { Verbs }
 import ./access { Curator, Reader }
-import ./catalog { Accession, SpecimenFilter }
+import ./specimen_store { Accession, SpecimenFilter }
 import ./specimen { Values }
 import ./wire { Name, Paging, SpecimenView }
 
@@ -22,11 +22,11 @@ data Search is http.Query { department: Text? = none, catalog_number: Text? = no
 
 fn list_specimens(_: Reader, edit tx: Tx, search: Search, paging: Paging) -> Page<SpecimenView> {
   filter = SpecimenFilter { department: search.department, catalog_number: search.catalog_number }
-  wire.views_of(catalog.page_of_specimens(edit tx, filter, paging.page()))
+  wire.views_of(specimen_store.page_of_specimens(edit tx, filter, paging.page()))
 }
 
 fn show_specimen(_: Reader, edit tx: Tx, id: Int) -> SpecimenView {
-  wire.view_of(error.found(catalog.find_specimen(edit tx, id)))
+  wire.view_of(error.found(specimen_store.find_specimen(edit tx, id)))
 }
 
 // A department and a catalog number have to fit in one entry of an index.
@@ -54,8 +54,10 @@ fn NewSpecimen.accession(self) -> Accession {
 }
 
 fn add_specimen(curator: Curator, edit tx: Tx, new: NewSpecimen) -> Created<SpecimenView> {
-  ids = catalog.add_specimens(edit tx, curator, [new.accession()])
-  Created(wire.view_of(catalog.find_specimen(edit tx, ids[0]) else panic("it was just added")))
+  ids = specimen_store.add_specimens(edit tx, curator, [new.accession()])
+  Created(
+    wire.view_of(specimen_store.find_specimen(edit tx, ids[0]) else panic("it was just added"))
+  )
 }
 
 type Batch = List<NewSpecimen> where it.size <= 5_000, "must have at most 5,000 specimens"
@@ -65,5 +67,5 @@ data Imported is Json { specimen_ids: List<Int> }
 
 fn import_specimens(curator: Curator, edit tx: Tx, sent: Import) -> Created<Imported> {
   accessions = sent.specimens.map(new => new.accession())
-  Created(Imported { specimen_ids: catalog.add_specimens(edit tx, curator, accessions) })
+  Created(Imported { specimen_ids: specimen_store.add_specimens(edit tx, curator, accessions) })
 }

@@ -1,10 +1,14 @@
 // The shapes of JSON that several routes read or write.
+import error
 import json { Json }
 import unicode
 import server/db { Page }
 import server/owned
 import server/row_ids { Id }
 import ./access { Specimens }
+import ./dates
+import ./facts { Field }
+import ./grouping { Compatible, Conflict }
 import ./specimen { Specimen, Values }
 
 pub const max_characters = 500
@@ -25,6 +29,9 @@ pub data SpecimenView {
   collector: Text?,
   place: Text?,
   date: Text?,
+  date_read_as: List<Text>,
+  event_id: Int?,
+  exceptions: List<Field>,
   label: Values,
 }
 
@@ -40,11 +47,44 @@ pub fn view_of(specimen: Specimen) -> SpecimenView {
     taxon: specimen.taxon,
     collector,
     place,
+    date_read_as: date_read_as(date),
     date,
+    event_id: specimen.membership?.event_id,
+    exceptions: Field.all.filter(field => specimen.membership?.exceptions.get(field) is not none),
     label: specimen.label,
   }
 }
 
 pub fn views_of(page: Page<Specimen>) -> Page<SpecimenView> {
   Page { items: page.items.map(view_of), next: page.next }
+}
+
+pub fn date_read_as(text: Str?) -> List<Text> {
+  date = dates.read(text else return []) else return []
+  date.iso()
+}
+
+// A label may say anything. But if a curator types a date that can't be read, it's probably a slip,
+// unless it's a wording that's already there.
+pub fn check_typed_date(typed: Text?, already_there: [Text?]) {
+  if typed is some(text) and dates.read(text) is some(:unread(_)) and not already_there.has(typed) {
+    fail error.with_field(error.bad_request("can't be read as a date"), "date")
+  }
+}
+
+// Runs `check`, and turns a conflict into a 409 that says which specimens to look at.
+pub fn refusing_conflicts(check: fn() -> Compatible fails Conflict) -> Compatible {
+  check() catch e {
+    fail error.conflict(
+      "the {e.field} of {described(e.first)} conflicts with that of {described(e.second)}",
+      code: "incompatible",
+    )
+  }
+}
+
+fn described(source: grouping.Source) -> error.Sentence {
+  match source {
+    :event => "the event"
+    :specimen(id) => "specimen {id}"
+  }
 }

@@ -1,9 +1,9 @@
-// Loads and saves the catalog. All of its SQL is here.
+// Loads and saves specimens.
 import error
 import sql { Row }
 import server/db { Page, Tx }
 import ./access { Curator }
-import ./specimen { Specimen, Values }
+import ./specimen { Membership, Specimen, Values }
 
 data SpecimenRow is Row {
   id: Int,
@@ -16,6 +16,13 @@ data SpecimenRow is Row {
   own_collector: Text?,
   own_place: Text?,
   own_date: Text?,
+  event_id: Int?,
+  shared_collector: Text?,
+  shared_place: Text?,
+  shared_date: Text?,
+  exception_collector: Text?,
+  exception_place: Text?,
+  exception_date: Text?,
 }
 
 fn SpecimenRow.specimen(self) -> Specimen {
@@ -26,16 +33,49 @@ fn SpecimenRow.specimen(self) -> Specimen {
     taxon: @taxon,
     label: Values { collector: @label_collector, place: @label_place, date: @label_date },
     own: Values { collector: @own_collector, place: @own_place, date: @own_date },
+    membership: @event_id.map(event_id => Membership {
+      event_id,
+      shared: Values { collector: @shared_collector, place: @shared_place, date: @shared_date },
+      exceptions: Values {
+        collector: @exception_collector,
+        place: @exception_place,
+        date: @exception_date,
+      },
+    }),
   }
 }
 
-fn specimen_rows() -> sql.Rows<SpecimenRow> { "select * from {access.specimens()}" }
+fn specimen_rows() -> sql.Rows<SpecimenRow> {
+  """
+    select specimen.*, membership.event_id,
+      collector.name as shared_collector, place.name as shared_place, event.date as shared_date,
+      membership.collector as exception_collector, membership.place as exception_place,
+      membership.date as exception_date
+    from {access.specimens()}
+      left join {access.memberships()} on membership.specimen_id = specimen.id
+      left join {access.events()} on event.id = membership.event_id
+      left join {access.collectors()} on collector.id = event.collector_id
+      left join {access.places()} on place.id = event.place_id
+    """
+}
 
 pub fn find_specimen(edit tx: Tx, id: Int) -> Specimen? {
   tx.find<SpecimenRow>(specimen_rows(), id).map(row => row.specimen())
 }
 
-pub data SpecimenFilter { department: Text? = none, catalog_number: Text? = none }
+pub fn find_specimens(edit tx: Tx, ids: [Int]) -> List<Specimen> {
+  all(edit tx, specimen_rows().where("id = any({ids})"))
+}
+
+fn all(edit tx: Tx, rows: sql.Rows<SpecimenRow>) -> List<Specimen> {
+  tx.all<SpecimenRow>("select * from {rows} found order by id").map(row => row.specimen())
+}
+
+pub data SpecimenFilter {
+  event_id: Int? = none,
+  department: Text? = none,
+  catalog_number: Text? = none,
+}
 
 pub fn page_of_specimens(
   edit tx: Tx,
@@ -43,6 +83,7 @@ pub fn page_of_specimens(
   wanted: db.PageRequest,
 ) -> Page<Specimen> {
   var rows = specimen_rows()
+  if filter.event_id is some(id) { rows = rows.where("event_id = {id}") }
   if filter.department is some(name) { rows = rows.where("department = {name}") }
   if filter.catalog_number is some(number) { rows = rows.where("catalog_number = {number}") }
   page = tx.page<SpecimenRow>(rows, "id", wanted)

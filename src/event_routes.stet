@@ -1,0 +1,112 @@
+// The routes for collecting events.
+import error
+import json { Json }
+import server/db { Page, Tx }
+import server/http { Created }
+import server/row_ids { Id }
+import server/verbs { Verbs }
+import ./access { Curator, Events, Reader }
+import ./consensus
+import ./event_store { Event }
+import ./grouping { Group, Newcomer }
+import ./specimen { Values }
+import ./specimen_store { SpecimenFilter }
+import ./wire { Name, Paging, SpecimenView }
+
+pub fn add_routes(edit router: http.Router<Text>) {
+  router.query("GET /events/:id", show_event)
+  router.query("GET /events/:id/specimens", list_specimens)
+  router.with(http.Options { max_body: 2 << 20, cpu: 10s }, group => {
+    group.change("POST /events", accept_group)
+  })
+}
+
+data EventView {
+  id: Id<Events>,
+  collector_id: Int?,
+  collector: Text?,
+  place_id: Int?,
+  place: Text?,
+  date: Text?,
+  date_read_as: List<Text>,
+  specimen_count: Int,
+  departments: List<Text>,
+}
+
+EventView is Json { writes_null = true }
+
+fn view_of(event: Event) -> EventView {
+  EventView {
+    id: Id<Events>(event.id),
+    collector_id: event.collector_id,
+    collector: event.collector,
+    place_id: event.place_id,
+    place: event.place,
+    date: event.date,
+    date_read_as: wire.date_read_as(event.date),
+    specimen_count: event.specimen_count,
+    departments: event.departments,
+  }
+}
+
+fn event_view(edit tx: Tx, id: Int) -> EventView {
+  view_of(error.found(event_store.find_event(edit tx, id)))
+}
+
+fn show_event(_: Reader, edit tx: Tx, id: Int) -> EventView { event_view(edit tx, id) }
+
+data InDepartment is http.Query { department: Text? = none }
+
+fn list_specimens(
+  _: Reader,
+  edit tx: Tx,
+  id: Int,
+  only: InDepartment,
+  paging: Paging,
+) -> Page<SpecimenView> {
+  event = error.found(event_store.find_event(edit tx, id))
+  filter = SpecimenFilter { event_id: event.id, department: only.department }
+  wire.views_of(specimen_store.page_of_specimens(edit tx, filter, paging.page()))
+}
+
+type SpecimenIds = List<Int>
+  where not it.is_empty() and Set.of(it).size == it.size,
+    "must have at least one id, and no repeats"
+
+// A shared value that's left out is chosen from the specimens' own.
+data NewEvent is Json {
+  specimen_ids: SpecimenIds,
+  collector: Name? = none,
+  place: Name? = none,
+  date: Name? = none,
+}
+
+// The group needn't be one that was proposed. It's checked against the catalog as it is now.
+fn accept_group(curator: Curator, edit tx: Tx, new: NewEvent) -> Created<EventView> {
+  newcomers = load_newcomers(edit tx, new.specimen_ids)
+  wire.check_typed_date(new.date, newcomers.map(each => each.own.date))
+  typed = Values { collector: new.collector, place: new.place, date: new.date }
+  group = Group { shared: typed.over(consensus.shared_values(newcomers.map(each => each.own))) }
+  checked = wire.refusing_conflicts(() => group.joined_by(newcomers))
+  id = event_store.add_event(edit tx, curator, checked)
+  Created(event_view(edit tx, id))
+}
+
+fn load_newcomers(edit tx: Tx, ids: [Int]) -> List<Newcomer> {
+  specimens = specimen_store.find_specimens(edit tx, ids)
+  found = Set.of(specimens.map(each => each.id))
+  if ids.first_where(id => not found.has(id)) is some(id) {
+    fail error.not_found("there's no specimen {id}")
+  }
+
+  specimens.map(each => {
+    if each.membership is some(membership) {
+      fail error.conflict(
+        "specimen {each.id} is already in event {membership.event_id}",
+        code: "already_grouped",
+      )
+    }
+
+    Newcomer { id: each.id, own: each.own }
+  })
+}

@@ -1,0 +1,63 @@
+import keys
+import tasks
+import server/scenarios
+import ./scene { accept, add_account, catalog, displayed, with_curator }
+
+with scenarios
+with keys.Keys, keys.KeyChecks = scene.test_keys()
+
+test "an accepted group shares its values, and a researcher lists it across departments" {
+  with_curator(cleo => {
+    catalog(cleo, [
+      ("J. Smith", "Mt. Hood, Ore.", "12.vi.1923"),
+      ("John Smith", "Mount Hood, Oregon", "June 1923"),
+      ("J. Smith & A. Jones", "Mt. Hood", ""),
+      ("J. Smith", "Mt. Hood, Ore.", "12.vi.1923"),
+    ])
+
+    event = accept(cleo, [3, 1, 2])
+    expect event.status() == 201 and event.json_at("date_read_as") == `["1923-06-12"]`
+    expect event.json_at("departments") == `["Birds","Botany","Entomology"]`
+    expect displayed(cleo, 2) == "John Smith | Mount Hood, Oregon | 12.vi.1923"
+    expect displayed(cleo, 3) == "J. Smith & A. Jones | Mount Hood, Oregon | 12.vi.1923"
+
+    rex = add_account("rex", "researcher")
+    listed = rex.get("/events/1/specimens")
+    expect listed.int_at("items.size") == 3 and rex.get("/events/1").int_at("specimen_count") == 3
+    expect listed.text_at("items.0.label.place") == "Mt. Hood, Ore."
+    expect listed.json_at("items.2.exceptions") == `["collector"]`
+    expect rex.get("/events/1/specimens?department=Birds").int_at("items.size") == 1
+    expect rex.get("/events/2/specimens").status() == 404
+  })
+}
+
+test "a group with a conflict is refused, even if the curator gives a vague date" {
+  with_curator(cleo => {
+    catalog(cleo, [
+      ("", "Salem", "12 June 1923"),
+      ("", "Salem", "1923"),
+      ("", "Salem", "13 June 1923"),
+    ])
+    expect accept(cleo, [1, 2, 3]).text_at("code") == "incompatible"
+    refused = cleo.post("/events", `{"specimen_ids":[1,2,3],"date":"June 1923"}`)
+    expect refused.text_at("error") == "the date of specimen 1 conflicts with that of specimen 3"
+    expect cleo.post("/events", `{"specimen_ids":[1,2],"place":"Boise"}`).status() == 409
+    expect cleo.post("/events", `{"specimen_ids":[1,2],"date":"31 June 1923"}`).status() == 400
+    expect accept(cleo, []).status() == 400 and accept(cleo, [1, 1]).status() == 400
+    expect accept(cleo, [1, 9]).status() == 404 and cleo.get("/events/1").status() == 404
+  })
+}
+
+test "when two curators accept the same specimen at once, only one event gets it" {
+  with_curator(cleo => {
+    catalog(cleo, [
+      ("Lee", "Salem", "12 June 1923"),
+      ("Lee", "Salem", "1923"),
+      ("Lee", "Salem", "13 June 1923"),
+    ])
+    curators = [cleo, add_account("cy", "curator")]
+    replies = simulate(only: [], () => tasks.map_index(2, i => accept(curators[i], [i + 1, i + 2])))
+    expect replies.map(reply => reply.status()).sorted() == [201, 409]
+    expect replies.any(reply => reply.contains("already_grouped"))
+  })
+}

@@ -1,0 +1,78 @@
+// Loads and saves events. What's saved is always a group that has passed `grouping.check`.
+import sql { Row }
+import server/db { Tx }
+import server/row
+import ./access { Curator }
+import ./grouping { Compatible, Member }
+import ./name_store
+import ./specimen { Values }
+
+pub data Event {
+  id: Int,
+  collector_id: Int?,
+  collector: Text?,
+  place_id: Int?,
+  place: Text?,
+  date: Text?,
+  specimen_count: Int,
+  departments: List<Text>,
+}
+
+pub Event is Row
+
+fn event_rows() -> sql.Rows<Event> {
+  """
+    select event.*, collector.name as collector, place.name as place,
+      (select count(*) from {access.memberships()} where membership.event_id = event.id) as specimen_count,
+      array(
+        select distinct specimen.department
+        from {access.memberships()} join {access.specimens()} on specimen.id = membership.specimen_id
+        where membership.event_id = event.id order by 1) as departments
+    from {access.events()}
+      left join {access.collectors()} on collector.id = event.collector_id
+      left join {access.places()} on place.id = event.place_id
+    """
+}
+
+pub fn find_event(edit tx: Tx, id: Int) -> Event? { tx.find<Event>(event_rows(), id) }
+
+// Returns the new event's id.
+pub fn add_event(edit tx: Tx, curator: Curator, checked: Compatible) -> Int {
+  shared = shared_row(edit tx, curator, checked.group.shared)
+  id = row.required(tx.execute_one<Int>("""
+    insert into {access.events_for(curator)} (collector_id, place_id, date)
+    values ({shared.collector_id}, {shared.place_id}, {shared.date}) returning id
+    """))
+  _ = tx.insert_all(
+    access.memberships_for(curator),
+    checked.group.members.map(member => membership_row(id, member)),
+  )
+  id
+}
+
+data SharedRow { collector_id: Int?, place_id: Int?, date: Text? }
+
+fn shared_row(edit tx: Tx, curator: Curator, shared: Values) -> SharedRow {
+  SharedRow {
+    collector_id: shared.collector.map(
+      name => name_store.id_for(edit tx, access.collectors_for(curator), name)
+    ),
+    place_id: shared.place.map(
+      name => name_store.id_for(edit tx, access.places_for(curator), name)
+    ),
+    date: shared.date,
+  }
+}
+
+data MembershipRow is Row {
+  specimen_id: Int,
+  event_id: Int,
+  collector: Text?,
+  place: Text?,
+  date: Text?,
+}
+
+fn membership_row(event_id: Int, member: Member) -> MembershipRow {
+  Values { collector, place, date } = member.exceptions
+  MembershipRow { specimen_id: member.id, event_id, collector, place, date }
+}
