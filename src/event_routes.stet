@@ -18,6 +18,7 @@ pub fn add_routes(edit router: http.Router<Text>) {
   router.query("GET /events/:id/specimens", list_specimens)
   router.with(http.Options { max_body: 2 << 20, cpu: 10s }, group => {
     group.change("POST /events", accept_group)
+    group.change("POST /events/:id/specimens", add_to_event)
   })
 }
 
@@ -90,6 +91,16 @@ fn accept_group(curator: Curator, edit tx: Tx, new: NewEvent) -> Created<EventVi
   checked = wire.refusing_conflicts(() => group.joined_by(newcomers))
   id = event_store.add_event(edit tx, curator, checked)
   Created(event_view(edit tx, id))
+}
+
+data Addition is Json { specimen_ids: SpecimenIds }
+
+fn add_to_event(curator: Curator, edit tx: Tx, id: Int, addition: Addition) -> EventView {
+  event = error.found(event_store.load_event(edit tx, id))
+  newcomers = load_newcomers(edit tx, addition.specimen_ids)
+  checked = wire.refusing_conflicts(() => event.group.joined_by(newcomers))
+  event_store.save_event(edit tx, curator, event, checked)
+  event_view(edit tx, id)
 }
 
 fn load_newcomers(edit tx: Tx, ids: [Int]) -> List<Newcomer> {

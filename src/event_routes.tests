@@ -1,7 +1,7 @@
 import keys
 import tasks
 import server/scenarios
-import ./scene { accept, add_account, catalog, displayed, with_curator }
+import ./scene { accept, add_account, add_to, catalog, displayed, with_curator }
 
 with scenarios
 with keys.Keys, keys.KeyChecks = scene.test_keys()
@@ -59,5 +59,37 @@ test "when two curators accept the same specimen at once, only one event gets it
     replies = simulate(only: [], () => tasks.map_index(2, i => accept(curators[i], [i + 1, i + 2])))
     expect replies.map(reply => reply.status()).sorted() == [201, 409]
     expect replies.any(reply => reply.contains("already_grouped"))
+  })
+}
+
+test "a specimen joins an event only if it fits all that are there" {
+  with_curator(cleo => {
+    catalog(cleo, [
+      ("Lee", "", "1923"),
+      ("Lee", "Salem", "12 June 1923"),
+      ("Lee", "Salem", "13 June 1923"),
+      ("", "Boise", ""),
+    ])
+    _ = accept(cleo, [1])
+    expect add_to(cleo, 1, [2, 3]).status() == 409
+    expect add_to(cleo, 1, [2]).int_at("specimen_count") == 2
+    expect displayed(cleo, 2) == "Lee | Salem | 12 June 1923"
+      and displayed(cleo, 1) == "Lee | - | 1923"
+    expect add_to(cleo, 1, [3]).status() == 409 and add_to(cleo, 1, [4]).status() == 409
+    expect add_to(cleo, 1, [2]).text_at("code") == "already_grouped"
+    expect add_to(cleo, 2, [3]).status() == 404
+  })
+}
+
+test "two conflicting specimens can't join a vague event at the same time" {
+  with_curator(cleo => {
+    catalog(cleo, [
+      ("Lee", "Salem", "1923"),
+      ("Lee", "Salem", "12 June 1923"),
+      ("Lee", "Salem", "13 June 1923"),
+    ])
+    _ = accept(cleo, [1])
+    statuses = simulate(only: [], () => tasks.map_index(2, i => add_to(cleo, 1, [i + 2]).status()))
+    expect statuses.sorted() == [200, 409] and cleo.get("/events/1").int_at("specimen_count") == 2
   })
 }

@@ -3,9 +3,10 @@ import sql { Row }
 import server/db { Tx }
 import server/row
 import ./access { Curator }
-import ./grouping { Compatible, Member }
+import ./grouping { Compatible, Group, Member }
 import ./name_store
 import ./specimen { Values }
+import ./specimen_store
 
 pub data Event {
   id: Int,
@@ -35,6 +36,31 @@ fn event_rows() -> sql.Rows<Event> {
 }
 
 pub fn find_event(edit tx: Tx, id: Int) -> Event? { tx.find<Event>(event_rows(), id) }
+
+// An event as it was loaded. Pass it to `save_event` along with what it's to become.
+pub type Loaded { pub readonly id: Int, pub readonly group: Group }
+
+pub fn load_event(edit tx: Tx, id: Int) -> Loaded? {
+  event = try find_event(edit tx, id)
+  members = specimen_store.specimens_in(edit tx, id).map(each => {
+    membership = each.membership else panic("it was found by its event")
+    Member { id: each.id, own: each.own, exceptions: membership.exceptions }
+  })
+
+  shared = Values { collector: event.collector, place: event.place, date: event.date }
+  Loaded { id, group: Group { shared, members } }
+}
+
+// Writes the members that are new or have changed. None may have been taken out.
+pub fn save_event(edit tx: Tx, curator: Curator, before: Loaded, after: Compatible) {
+  unchanged = Set.of(before.group.members)
+  changed = after.group.members.filter(member => not unchanged.has(member))
+  _ = tx.insert_all(
+    access.memberships_for(curator),
+    changed.map(member => membership_row(before.id, member)),
+    "(specimen_id) do update set collector = excluded.collector, place = excluded.place, date = excluded.date",
+  )
+}
 
 // Returns the new event's id.
 pub fn add_event(edit tx: Tx, curator: Curator, checked: Compatible) -> Int {

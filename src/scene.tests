@@ -66,3 +66,7 @@ pub fn displayed(client: TestClient, id: Int) -> Text {
   values = json.decode<Values>(client.get("/specimens/{id}").body)
   [values.collector, values.place, values.date].map(value => value else "-").join(" | ")
 }
+
+pub fn add_to(curator: TestClient, event_id: Int, ids: [Int]) -> Reply {
+  curator.post("/events/{event_id}/specimens", ids_json(ids))
+}

@@ -67,6 +67,10 @@ pub fn find_specimens(edit tx: Tx, ids: [Int]) -> List<Specimen> {
   all(edit tx, specimen_rows().where("id = any({ids})"))
 }
 
+pub fn specimens_in(edit tx: Tx, event_id: Int) -> List<Specimen> {
+  all(edit tx, specimen_rows().where("event_id = {event_id}"))
+}
+
 fn all(edit tx: Tx, rows: sql.Rows<SpecimenRow>) -> List<Specimen> {
   tx.all<SpecimenRow>("select * from {rows} found order by id").map(row => row.specimen())
 }
