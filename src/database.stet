@@ -77,5 +77,9 @@ pub Migrations is db.Schema {
         create index membership_by_event on membership (event_id, specimen_id)
         """,
     ),
+    db.step(
+      "add_is_detached",
+      "alter table specimen add is_detached boolean not null default false",
+    ),
   ]
 }

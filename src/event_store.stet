@@ -55,11 +55,7 @@ pub fn load_event(edit tx: Tx, id: Int) -> Loaded? {
 pub fn save_event(edit tx: Tx, curator: Curator, before: Loaded, after: Compatible) {
   unchanged = Set.of(before.group.members)
   changed = after.group.members.filter(member => not unchanged.has(member))
-  _ = tx.insert_all(
-    access.memberships_for(curator),
-    changed.map(member => membership_row(before.id, member)),
-    "(specimen_id) do update set collector = excluded.collector, place = excluded.place, date = excluded.date",
-  )
+  save_members(edit tx, curator, before.id, changed)
 }
 
 // Returns the new event's id.
@@ -69,11 +65,21 @@ pub fn add_event(edit tx: Tx, curator: Curator, checked: Compatible) -> Int {
     insert into {access.events_for(curator)} (collector_id, place_id, date)
     values ({shared.collector_id}, {shared.place_id}, {shared.date}) returning id
     """))
+  save_members(edit tx, curator, id, checked.group.members)
+  id
+}
+
+fn save_members(edit tx: Tx, curator: Curator, event_id: Int, members: [Member]) {
   _ = tx.insert_all(
     access.memberships_for(curator),
-    checked.group.members.map(member => membership_row(id, member)),
+    members.map(member => membership_row(event_id, member)),
+    "(specimen_id) do update set collector = excluded.collector, place = excluded.place, date = excluded.date",
   )
-  id
+
+  ids = members.map(member => member.id)
+  tx.execute(
+    "update {access.specimens_for(curator)} set is_detached = false where id = any({ids}) and is_detached"
+  )
 }
 
 data SharedRow { collector_id: Int?, place_id: Int?, date: Text? }

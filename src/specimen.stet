@@ -34,11 +34,20 @@ pub data Specimen {
   label: Values,
   own: Values,  // What it displays in no event. These begin as the label's, but they can change.
   membership: Membership?,
+  is_detached: Bool,  // If so, it isn't proposed for any group.
 }
 
 pub fn Specimen.displayed(self) -> Values {
   membership = @membership else return @own
   membership.exceptions.over(membership.shared)
+}
+
+// Returns the specimen once it's out of its event, or out of the group that it was proposed for.
+pub fn Specimen.detached(self) -> Specimen {
+  claim result.displayed() == @displayed() and result.label == @label
+  claim result.membership is none and result.is_detached
+
+  Specimen { ..self, own: @displayed(), membership: none, is_detached: true }
 }
 
 // Returns a specimen's first values.

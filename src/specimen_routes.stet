@@ -13,6 +13,7 @@ pub fn add_routes(edit router: http.Router<Text>) {
   router.query("GET /specimens", list_specimens)
   router.query("GET /specimens/:id", show_specimen)
   router.change("POST /specimens", add_specimen)
+  router.change("POST /specimens/:id/detach", detach)
   router.with(http.Options { max_body: 16 << 20, cpu: 5s }, group => {
     group.change("POST /imports", import_specimens)
   })
@@ -68,4 +69,10 @@ data Imported is Json { specimen_ids: List<Int> }
 fn import_specimens(curator: Curator, edit tx: Tx, sent: Import) -> Created<Imported> {
   accessions = sent.specimens.map(new => new.accession())
   Created(Imported { specimen_ids: specimen_store.add_specimens(edit tx, curator, accessions) })
+}
+
+fn detach(curator: Curator, edit tx: Tx, id: Int) -> SpecimenView {
+  detached = error.found(specimen_store.find_specimen(edit tx, id)).detached()
+  specimen_store.save_ungrouped(edit tx, curator, detached)
+  wire.view_of(detached)
 }

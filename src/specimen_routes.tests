@@ -1,7 +1,7 @@
 import keys
 import server/scenarios
 import server/test_db
-import ./scene { import_json, specimen_json, with_curator }
+import ./scene { accept, add_to, catalog, displayed, import_json, specimen_json, with_curator }
 
 with scenarios
 with Keys, keys.KeyChecks = scene.test_keys()
@@ -77,5 +77,28 @@ test "specimens are listed by department or catalog number, a page at a time" {
     expect second.int_at("items.size") == 1 and second.text_at("items.0.catalog_number") == "2"
     expect cleo.get("/specimens?catalog_number=1").int_at("items.size") == 2
     expect cleo.get("/specimens/9").status() == 404
+  })
+}
+
+test "a detached specimen keeps what it displayed, whether shared or an exception" {
+  with_curator(cleo => {
+    catalog(cleo, [
+      ("John Smith", "Mount Hood", "12.vi.1923"),
+      ("J. Smith", "Mt. Hood", ""),
+      ("Lee", "Mt. Hood", "1923"),
+    ])
+    _ = accept(cleo, [1, 2, 3])
+    expect displayed(cleo, 3) == "Lee | Mount Hood | 12.vi.1923"
+
+    detached = cleo.post("/specimens/3/detach", "")
+    expect detached.body == cleo.get("/specimens/3").body
+    expect displayed(cleo, 3) == "Lee | Mount Hood | 12.vi.1923"
+    expect detached.json_at("event_id") == "null" and detached.text_at("label.date") == "1923"
+    expect cleo.get("/events/1/specimens").int_at("items.size") == 2
+    expect cleo.post("/specimens/3/detach", "").body == detached.body
+    expect cleo.post("/specimens/4/detach", "").status() == 404
+
+    expect add_to(cleo, 1, [3]).status() == 200
+    expect cleo.get("/specimens/3").json_at("is_detached") == "false"
   })
 }

@@ -16,6 +16,7 @@ data SpecimenRow is Row {
   own_collector: Text?,
   own_place: Text?,
   own_date: Text?,
+  is_detached: Bool,
   event_id: Int?,
   shared_collector: Text?,
   shared_place: Text?,
@@ -33,6 +34,7 @@ fn SpecimenRow.specimen(self) -> Specimen {
     taxon: @taxon,
     label: Values { collector: @label_collector, place: @label_place, date: @label_date },
     own: Values { collector: @own_collector, place: @own_place, date: @own_date },
+    is_detached: @is_detached,
     membership: @event_id.map(event_id => Membership {
       event_id,
       shared: Values { collector: @shared_collector, place: @shared_place, date: @shared_date },
@@ -92,6 +94,19 @@ pub fn page_of_specimens(
   if filter.catalog_number is some(number) { rows = rows.where("catalog_number = {number}") }
   page = tx.page<SpecimenRow>(rows, "id", wanted)
   Page { items: page.items.map(row => row.specimen()), next: page.next }
+}
+
+// Saves a specimen that's now in no event. Taking one out can't put the others in conflict.
+pub fn save_ungrouped(edit tx: Tx, curator: Curator, saved: Specimen) {
+  proved require saved.membership is none
+
+  tx.execute("delete from {access.memberships_for(curator)} where specimen_id = {saved.id}")
+  tx.must_change("""
+    update {access.specimens_for(curator)}
+    set own_collector = {saved.own.collector}, own_place = {saved.own.place},
+      own_date = {saved.own.date}, is_detached = {saved.is_detached}
+    where id = {saved.id}
+    """)
 }
 
 pub data Accession { department: Text, catalog_number: Text, taxon: Text?, label: Values }

@@ -32,6 +32,7 @@ pub data SpecimenView {
   date_read_as: List<Text>,
   event_id: Int?,
   exceptions: List<Field>,
+  is_detached: Bool,
   label: Values,
 }
 
@@ -51,6 +52,7 @@ pub fn view_of(specimen: Specimen) -> SpecimenView {
     date,
     event_id: specimen.membership?.event_id,
     exceptions: Field.all.filter(field => specimen.membership?.exceptions.get(field) is not none),
+    is_detached: specimen.is_detached,
     label: specimen.label,
   }
 }
