@@ -16,7 +16,7 @@ import ./wire { Name, Paging, SpecimenView }
 pub fn add_routes(edit router: http.Router<Text>) {
   router.query("GET /events/:id", show_event)
   router.query("GET /events/:id/specimens", list_specimens)
-  router.with(http.Options { max_body: 2 << 20, cpu: 10s }, group => {
+  router.with(wire.checks_a_group, group => {
     group.change("POST /events", accept_group)
     group.change("POST /events/:id/specimens", add_to_event)
   })

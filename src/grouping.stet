@@ -64,6 +64,13 @@ fn exception(field: Field, shared: Text?, own: Text?) -> Text? {
   if facts.covers(facts.read(field, shared), facts.read(field, own)) { none } else { own }
 }
 
+// Returns the group with one member's exceptions replaced, or fails with a Conflict.
+pub fn Group.with_exceptions(self, id: Int, exceptions: Values) -> Compatible {
+  members =
+    @members.map(member => if member.id == id { Member { ..member, exceptions } } else { member })
+  check(Group { shared: @shared, members })
+}
+
 pub type Source = event | specimen(Int)
 
 pub data Known { source: Source, text: Text? }

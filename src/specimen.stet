@@ -50,6 +50,11 @@ pub fn Specimen.detached(self) -> Specimen {
   Specimen { ..self, own: @displayed(), membership: none, is_detached: true }
 }
 
+// A detached specimen can be proposed again once it says something new.
+pub fn Specimen.with_own(self, own: Values) -> Specimen {
+  Specimen { ..self, own, is_detached: @is_detached and own == @own }
+}
+
 // Returns a specimen's first values.
 pub fn values_on(label: Values) -> Values {
   Values { collector: tidy(label.collector), place: tidy(label.place), date: tidy(label.date) }

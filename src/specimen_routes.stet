@@ -7,7 +7,8 @@ import server/verbs { Verbs }
 import ./access { Curator, Reader }
 import ./specimen_store { Accession, SpecimenFilter }
 import ./specimen { Values }
-import ./wire { Name, Paging, SpecimenView }
+import ./wire { Changes, Name, Paging, SpecimenView }
+import ./event_store
 
 pub fn add_routes(edit router: http.Router<Text>) {
   router.query("GET /specimens", list_specimens)
@@ -17,6 +18,8 @@ pub fn add_routes(edit router: http.Router<Text>) {
   router.with(http.Options { max_body: 16 << 20, cpu: 5s }, group => {
     group.change("POST /imports", import_specimens)
   })
+
+  router.with(wire.checks_a_group, group => group.change("PATCH /specimens/:id", correct_specimen))
 }
 
 data Search is http.Query { department: Text? = none, catalog_number: Text? = none }
@@ -26,9 +29,11 @@ fn list_specimens(_: Reader, edit tx: Tx, search: Search, paging: Paging) -> Pag
   wire.views_of(specimen_store.page_of_specimens(edit tx, filter, paging.page()))
 }
 
-fn show_specimen(_: Reader, edit tx: Tx, id: Int) -> SpecimenView {
+fn specimen_view(edit tx: Tx, id: Int) -> SpecimenView {
   wire.view_of(error.found(specimen_store.find_specimen(edit tx, id)))
 }
+
+fn show_specimen(_: Reader, edit tx: Tx, id: Int) -> SpecimenView { specimen_view(edit tx, id) }
 
 // A department and a catalog number have to fit in one entry of an index.
 type Code = Name where it.char_count() <= 100, "must be at most 100 characters"
@@ -56,9 +61,7 @@ fn NewSpecimen.accession(self) -> Accession {
 
 fn add_specimen(curator: Curator, edit tx: Tx, new: NewSpecimen) -> Created<SpecimenView> {
   ids = specimen_store.add_specimens(edit tx, curator, [new.accession()])
-  Created(
-    wire.view_of(specimen_store.find_specimen(edit tx, ids[0]) else panic("it was just added"))
-  )
+  Created(specimen_view(edit tx, ids[0]))
 }
 
 type Batch = List<NewSpecimen> where it.size <= 5_000, "must have at most 5,000 specimens"
@@ -69,6 +72,25 @@ data Imported is Json { specimen_ids: List<Int> }
 fn import_specimens(curator: Curator, edit tx: Tx, sent: Import) -> Created<Imported> {
   accessions = sent.specimens.map(new => new.accession())
   Created(Imported { specimen_ids: specimen_store.add_specimens(edit tx, curator, accessions) })
+}
+
+// In an event this changes the specimen's exceptions, so a null goes back to the shared value.
+fn correct_specimen(curator: Curator, edit tx: Tx, id: Int, changes: Changes) -> SpecimenView {
+  found = error.found(specimen_store.find_specimen(edit tx, id))
+  wire.check_typed_date(changes.date else none, [
+    found.displayed().date,
+    specimen.values_on(found.label).date,
+  ])
+  if found.membership is some(membership) {
+    event = event_store.load_event(edit tx, membership.event_id) else panic("it has a foreign key")
+    exceptions = changes.applied_to(membership.exceptions)
+    checked = wire.refusing_conflicts(() => event.group.with_exceptions(id, exceptions))
+    event_store.save_event(edit tx, curator, event, checked)
+  } else {
+    specimen_store.save_ungrouped(edit tx, curator, found.with_own(changes.applied_to(found.own)))
+  }
+
+  specimen_view(edit tx, id)
 }
 
 fn detach(curator: Curator, edit tx: Tx, id: Int) -> SpecimenView {

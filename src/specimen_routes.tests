@@ -102,3 +102,31 @@ test "a detached specimen keeps what it displayed, whether shared or an exceptio
     expect cleo.get("/specimens/3").json_at("is_detached") == "false"
   })
 }
+
+test "correcting a specimen in no event changes what it displays, and not its label" {
+  with_curator(cleo => {
+    catalog(cleo, [("Lee", "Salme", "summer 1923")])
+    corrected = cleo.patch("/specimens/1", `{"place":"Salem","date":null}`)
+    expect displayed(cleo, 1) == "Lee | Salem | -" and corrected.text_at("label.place") == "Salme"
+    expect cleo.patch("/specimens/1", `{"label":{"place":"Salem"}}`).status() == 400
+    expect cleo.patch("/specimens/1", `{"date":"1923-02-30"}`).text_at("field") == "date"
+    expect cleo.patch("/specimens/1", `{"date":"summer 1923"}`).json_at("date_read_as") == "[]"
+  })
+}
+
+test "an exception is one specimen's alone, and can't conflict with its event" {
+  with_curator(cleo => {
+    catalog(cleo, [("Lee", "Salem", "June 1923"), ("Lee", "Salem", "June 1923")])
+    _ = accept(cleo, [1, 2])
+    excepted = cleo.patch("/specimens/1", `{"collector":"Kim","date":"12 June 1923"}`)
+    expect excepted.json_at("exceptions") == `["collector","date"]`
+    expect displayed(cleo, 1) == "Kim | Salem | 12 June 1923"
+      and displayed(cleo, 2) == "Lee | Salem | June 1923"
+    expect cleo.patch("/specimens/2", `{"date":"13 June 1923"}`).status() == 409
+    expect cleo.patch("/specimens/2", `{"place":"Boise"}`).status() == 409
+
+    _ = cleo.patch("/specimens/1", `{"date":null}`)
+    expect displayed(cleo, 1) == "Kim | Salem | June 1923"
+    expect cleo.patch("/specimens/2", `{"date":"13 June 1923"}`).status() == 200
+  })
+}

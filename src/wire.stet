@@ -1,8 +1,9 @@
-// The shapes of JSON that several routes read or write.
+// What several routes have in common: shapes of JSON, limits and refusals.
 import error
 import json { Json }
 import unicode
 import server/db { Page }
+import server/http
 import server/owned
 import server/row_ids { Id }
 import ./access { Specimens }
@@ -17,6 +18,18 @@ pub const max_characters = 500
 pub type Name = Text
   where it.char_count() <= max_characters and not it.is_empty() and unicode.trim(it) == it,
     "must be 1 to 500 characters, with no space at either end"
+
+// A PATCH's body. A value that's left out stays as it is, and a null removes it.
+pub data Changes { collector: Name?? = none, place: Name?? = none, date: Name?? = none }
+pub Changes is Json
+
+pub fn Changes.applied_to(self, values: Values) -> Values {
+  Values {
+    collector: if @collector is some(new) { new } else { values.collector },
+    place: if @place is some(new) { new } else { values.place },
+    date: if @date is some(new) { new } else { values.date },
+  }
+}
 
 // Reads a list's `after` and `limit` from the query string.
 pub type Paging = owned.Wanted<500>
@@ -73,6 +86,9 @@ pub fn check_typed_date(typed: Text?, already_there: [Text?]) {
     fail error.with_field(error.bad_request("can't be read as a date"), "date")
   }
 }
+
+// The limits of a route that checks a group, which may have thousands of specimens.
+pub const checks_a_group = http.Options { max_body: 2 << 20, cpu: 10s }
 
 // Runs `check`, and turns a conflict into a 409 that says which specimens to look at.
 pub fn refusing_conflicts(check: fn() -> Compatible fails Conflict) -> Compatible {
