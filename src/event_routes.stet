@@ -7,17 +7,19 @@ import server/row_ids { Id }
 import server/verbs { Verbs }
 import ./access { Curator, Events, Reader }
 import ./consensus
-import ./event_store { Event }
+import ./event_store { Event, EventFilter }
 import ./grouping { Group, Newcomer }
 import ./specimen { Values }
 import ./specimen_store { SpecimenFilter }
-import ./wire { Name, Paging, SpecimenView }
+import ./wire { Changes, Name, Paging, SpecimenView }
 
 pub fn add_routes(edit router: http.Router<Text>) {
+  router.query("GET /events", list_events)
   router.query("GET /events/:id", show_event)
   router.query("GET /events/:id/specimens", list_specimens)
   router.with(wire.checks_a_group, group => {
     group.change("POST /events", accept_group)
+    group.change("PATCH /events/:id", correct_event)
     group.change("POST /events/:id/specimens", add_to_event)
   })
 }
@@ -55,6 +57,14 @@ fn event_view(edit tx: Tx, id: Int) -> EventView {
 }
 
 fn show_event(_: Reader, edit tx: Tx, id: Int) -> EventView { event_view(edit tx, id) }
+
+data Search is http.Query { collector_id: Int? = none, place_id: Int? = none }
+
+fn list_events(_: Reader, edit tx: Tx, search: Search, paging: Paging) -> Page<EventView> {
+  filter = EventFilter { collector_id: search.collector_id, place_id: search.place_id }
+  page = event_store.page_of_events(edit tx, filter, paging.page())
+  Page { items: page.items.map(view_of), next: page.next }
+}
 
 data InDepartment is http.Query { department: Text? = none }
 
@@ -120,4 +130,14 @@ fn load_newcomers(edit tx: Tx, ids: [Int]) -> List<Newcomer> {
 
     Newcomer { id: each.id, own: each.own }
   })
+}
+
+// A new collector or place is this event's alone. Other events keep the record that it had.
+fn correct_event(curator: Curator, edit tx: Tx, id: Int, changes: Changes) -> EventView {
+  event = error.found(event_store.load_event(edit tx, id))
+  wire.check_typed_date(changes.date else none, [event.group.shared.date])
+  checked =
+    wire.refusing_conflicts(() => event.group.with_shared(changes.applied_to(event.group.shared)))
+  event_store.save_event(edit tx, curator, event, checked)
+  event_view(edit tx, id)
 }

@@ -93,3 +93,51 @@ test "two conflicting specimens can't join a vague event at the same time" {
     expect statuses.sorted() == [200, 409] and cleo.get("/events/1").int_at("specimen_count") == 2
   })
 }
+
+test "a correction shows on all of an event's specimens, apart from exceptions" {
+  with_curator(cleo => {
+    catalog(cleo, [
+      ("Lee", "Salem", "12.vi.1923"),
+      ("Lee", "Salem", "1923"),
+      ("Kim", "Salem", "1923"),
+      ("Lee", "Salem", "1923"),
+    ])
+    _ = accept(cleo, [1, 2, 3, 4])
+    _ = cleo.post("/specimens/4/detach", "")
+    expect cleo.patch("/events/1", `{"collector":"B. Lee","place":null,"date":"1924-06-12"}`)
+        .status()
+      == 200
+    expect [1, 2].all(id => displayed(cleo, id) == "B. Lee | - | 1924-06-12")
+    expect displayed(cleo, 3) == "Kim | - | 1924-06-12"
+    expect displayed(cleo, 4) == "Lee | Salem | 12.vi.1923"
+    expect cleo.get("/specimens/1").text_at("label.date") == "12.vi.1923"
+    expect cleo.patch("/events/1", `{"date":"someday"}`).status() == 400
+  })
+}
+
+test "a correction can't conflict with an exception, or make room for a conflicting label" {
+  with_curator(cleo => {
+    catalog(cleo, [("Lee", "Salem", "12 June 1923"), ("Lee", "Salem", "13 June 1923")])
+    _ = accept(cleo, [1])
+    _ = cleo.patch("/specimens/1", `{"place":"river bank, Salem"}`)
+    refused = cleo.patch("/events/1", `{"place":"Boise"}`)
+    expect refused.text_at("error") == "the place of the event conflicts with that of specimen 1"
+    expect cleo.patch("/events/1", `{"date":null}`).status() == 200
+    expect add_to(cleo, 1, [2]).status() == 409
+  })
+}
+
+test "events share a collector or a place of the same name, and are listed by those" {
+  with_curator(cleo => {
+    catalog(cleo, [("Lee", "Salem", "1923"), ("Lee", "Boise", "1924"), ("Kim", "Boise", "1925")])
+    events = [1, 2, 3].map(id => accept(cleo, [id]))
+    (lee, boise) = (events[0].int_at("collector_id"), events[2].int_at("place_id"))
+    expect cleo.get("/events?collector_id={lee}").int_at("items.size") == 2
+    both = cleo.get("/events?collector_id={lee}&place_id={boise}")
+    expect both.int_at("items.size") == 1 and both.text_at("items.0.date") == "1924"
+
+    _ = cleo.patch("/events/2", `{"collector":"Kim"}`)
+    expect cleo.get("/events?collector_id={lee}").int_at("items.size") == 1
+    expect displayed(cleo, 1) == "Lee | Salem | 1923"
+  })
+}

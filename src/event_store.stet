@@ -1,6 +1,6 @@
 // Loads and saves events. What's saved is always a group that has passed `grouping.check`.
 import sql { Row }
-import server/db { Tx }
+import server/db { Page, Tx }
 import server/row
 import ./access { Curator }
 import ./grouping { Compatible, Group, Member }
@@ -37,6 +37,15 @@ fn event_rows() -> sql.Rows<Event> {
 
 pub fn find_event(edit tx: Tx, id: Int) -> Event? { tx.find<Event>(event_rows(), id) }
 
+pub data EventFilter { collector_id: Int? = none, place_id: Int? = none }
+
+pub fn page_of_events(edit tx: Tx, filter: EventFilter, wanted: db.PageRequest) -> Page<Event> {
+  var rows = event_rows()
+  if filter.collector_id is some(id) { rows = rows.where("collector_id = {id}") }
+  if filter.place_id is some(id) { rows = rows.where("place_id = {id}") }
+  tx.page<Event>(rows, "id", wanted)
+}
+
 // An event as it was loaded. Pass it to `save_event` along with what it's to become.
 pub type Loaded { pub readonly id: Int, pub readonly group: Group }
 
@@ -51,8 +60,17 @@ pub fn load_event(edit tx: Tx, id: Int) -> Loaded? {
   Loaded { id, group: Group { shared, members } }
 }
 
-// Writes the members that are new or have changed. None may have been taken out.
+// Writes what's new or has changed. No member may have been taken out.
 pub fn save_event(edit tx: Tx, curator: Curator, before: Loaded, after: Compatible) {
+  if after.group.shared != before.group.shared {
+    shared = shared_row(edit tx, curator, after.group.shared)
+    tx.must_change("""
+      update {access.events_for(curator)}
+      set collector_id = {shared.collector_id}, place_id = {shared.place_id}, date = {shared.date}
+      where id = {before.id}
+      """)
+  }
+
   unchanged = Set.of(before.group.members)
   changed = after.group.members.filter(member => not unchanged.has(member))
   save_members(edit tx, curator, before.id, changed)

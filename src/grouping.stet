@@ -64,6 +64,15 @@ fn exception(field: Field, shared: Text?, own: Text?) -> Text? {
   if facts.covers(facts.read(field, shared), facts.read(field, own)) { none } else { own }
 }
 
+// Returns the group with its shared values corrected, or fails with a Conflict.
+pub fn Group.with_shared(self, shared: Values) -> Compatible {
+  claim if succeeds {
+    result.group.shared == shared and result.group.members == @members
+  }
+
+  check(Group { shared, members: @members })
+}
+
 // Returns the group with one member's exceptions replaced, or fails with a Conflict.
 pub fn Group.with_exceptions(self, id: Int, exceptions: Values) -> Compatible {
   members =

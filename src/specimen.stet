@@ -38,6 +38,13 @@ pub data Specimen {
 }
 
 pub fn Specimen.displayed(self) -> Values {
+  // In an event, a shared value shows unless the specimen has an exception to it.
+  claim every field: Field {
+    if @membership is some(joined) {
+      result.get(field) == (joined.exceptions.get(field) else joined.shared.get(field))
+    }
+  }
+
   membership = @membership else return @own
   membership.exceptions.over(membership.shared)
 }
