@@ -90,11 +90,21 @@ pub fn events_for(_: Curator) -> sql.Writable<Events, sql.Everyone> { Events.row
 pub type Collectors {}
 Collectors is tables.Shared { name = "collector" }
 
+pub Collectors is row_ids.Table {
+  Key = Int
+  fn column() -> row_ids.Column { Collectors.whole().ids_in("id") }
+}
+
 pub fn collectors() -> sql.Rows<Collectors> { Collectors.rows().read_only() }
 pub fn collectors_for(_: Curator) -> sql.Writable<Collectors, sql.Everyone> { Collectors.rows() }
 
 pub type Places {}
 Places is tables.Shared { name = "place" }
+
+pub Places is row_ids.Table {
+  Key = Int
+  fn column() -> row_ids.Column { Places.whole().ids_in("id") }
+}
 
 pub fn places() -> sql.Rows<Places> { Places.rows().read_only() }
 pub fn places_for(_: Curator) -> sql.Writable<Places, sql.Everyone> { Places.rows() }

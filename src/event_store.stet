@@ -4,7 +4,7 @@ import server/db { Page, Tx }
 import server/row
 import ./access { Curator }
 import ./grouping { Compatible, Group, Member }
-import ./name_store
+import ./name_store { Record }
 import ./specimen { Values }
 import ./specimen_store
 
@@ -125,4 +125,47 @@ data MembershipRow is Row {
 fn membership_row(event_id: Int, member: Member) -> MembershipRow {
   Values { collector, place, date } = member.exceptions
   MembershipRow { specimen_id: member.id, event_id, collector, place, date }
+}
+
+pub fn rename_collector(
+  edit tx: Tx,
+  curator: Curator,
+  collector: Record,
+  name: Str,
+  may_merge: Bool,
+) -> Record {
+  name_store.rename(
+    edit tx,
+    access.collectors_for(curator),
+    collector,
+    name,
+    may_merge,
+    (same, id) => {
+      same.execute(
+        "update {access.events_for(curator)} set collector_id = {id} where collector_id = {collector.id}"
+      )
+    },
+  )
+}
+
+// Fails with a Conflict if the new name doesn't fit one of the events at that place.
+pub fn rename_place(
+  edit tx: Tx,
+  curator: Curator,
+  place: Record,
+  name: Str,
+  may_merge: Bool,
+) -> Record {
+  for id in tx.all<Int>(
+    "select id from {access.events()} where place_id = {place.id} order by id"
+  ) {
+    group = (load_event(edit tx, id) else panic("it was just found")).group
+    _ = group.with_shared(Values { ..group.shared, place: name })
+  }
+
+  name_store.rename(edit tx, access.places_for(curator), place, name, may_merge, (same, id) => {
+    same.execute(
+      "update {access.events_for(curator)} set place_id = {id} where place_id = {place.id}"
+    )
+  })
 }

@@ -9,7 +9,7 @@ import server/row_ids { Id }
 import ./access { Specimens }
 import ./dates
 import ./facts { Field }
-import ./grouping { Compatible, Conflict }
+import ./grouping { Conflict }
 import ./specimen { Specimen, Values }
 
 pub const max_characters = 500
@@ -91,8 +91,8 @@ pub fn check_typed_date(typed: Text?, already_there: [Text?]) {
 pub const checks_a_group = http.Options { max_body: 2 << 20, cpu: 10s }
 
 // Runs `check`, and turns a conflict into a 409 that says which specimens to look at.
-pub fn refusing_conflicts(check: fn() -> Compatible fails Conflict) -> Compatible {
-  check() catch e {
+pub fn refusing_conflicts<T: Owned>(check: fn() -> T fails Conflict | error.Error) -> T {
+  check() catch Conflict(e) {
     fail error.conflict(
       "the {e.field} of {described(e.first)} conflicts with that of {described(e.second)}",
       code: "incompatible",
