@@ -81,10 +81,10 @@ pub fn Team.covers(self, other: Team) -> Bool {
 }
 
 // A label may name only some of a team.
-pub fn compatible(a: Team, b: Team) -> Bool {
-  a == b
-    or words.each_has_match(a.people, b.people, could_be_same)
-    or words.each_has_match(b.people, a.people, could_be_same)
+pub fn compatible(a: Team, b: Team) -> Bool { a == b or a.is_among(b) or b.is_among(a) }
+
+fn Team.is_among(self, other: Team) -> Bool {
+  words.each_has_match(@people, other.people, could_be_same)
 }
 
 pub fn Team.size(self) -> Int { @people.size }

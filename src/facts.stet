@@ -30,6 +30,8 @@ pub fn compatible(a: Fact, b: Fact) -> Bool {
   }
 }
 
+pub proof fn order_is_ignored(a: Fact, b: Fact) { claim compatible(a, b) == compatible(b, a) }
+
 // Whether `full` agrees with `vague`, and says at least as much.
 pub fn covers(full: Fact, vague: Fact) -> Bool {
   compatible(full, vague) and match (full, vague) {
