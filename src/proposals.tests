@@ -1,0 +1,86 @@
+fn loose(labels: [(Str, Str, Str)]) -> List<Newcomer> {
+  List.filled_by(labels.size, at => {
+    (collector, place, date) = labels[at]
+    Newcomer { id: at + 1, own: Values { collector, place, date } }
+  })
+}
+
+fn ids(wordings: [Wording]) -> List<Int> {
+  wordings.flat_map(wording => wording.specimen_ids).sorted()
+}
+
+const everything = Wanted { limit: 100, includes_uncertain: true }
+
+// Each proposal's specimens, and after a question mark those that are uncertain.
+fn proposed(labels: [(Str, Str, Str)]) -> Text {
+  propose(loose(labels), Map(), everything)
+    .map(proposal => "{ids(proposal.wordings)}?{ids(proposal.uncertain)}")
+    .join(" ")
+}
+
+test "labels that differ by abbreviations and partial dates are proposed together" {
+  expect proposed([
+    ("J. Smith", "Mt. Hood", "1923"),
+    ("Smith, John", "Mount Hood, Oregon", "12 June 1923"),
+    ("A. Jones", "Mount Hood, Oregon", "12 June 1923"),
+    ("", "Mt. Hood, Ore.", "12.vi.23"),
+    ("J. Smith", "Mt. Hood", "1924"),
+    ("J. Smith", "Mt. Hood", "1924"),
+    ("J. Smith", "", ""),
+    ("", "", ""),
+    ("", "", ""),
+  ]) == "[1, 2]?[4] [3]?[4] [5, 6]?[]"
+}
+
+test "a vague label that fits two conflicting ones is left for the curator" {
+  (vague, first, second) = each(
+    (
+      ("Lee", "Salem", "June 1923"),
+      ("Lee", "Salem", "12 June 1923"),
+      ("Lee", "Salem", "13 June 1923"),
+    ),
+    (("Lee", "Salem", ""), ("Lee", "Salem", "1923"), ("Lee", "Salem", "1950")),
+    (("Lee", "Miss.", "1923"), ("Lee", "Missouri", "1923"), ("Lee", "Mississippi", "1923")),
+    (("J. Lee", "Salem", "1923"), ("Jo Lee", "Salem", "1923"), ("Jan Lee", "Salem", "1923")),
+    (
+      ("Lee", "Ohio", "12 June 1923"),
+      ("Lee", "Salem, Ohio", "1923"),
+      ("Lee", "Lima, Ohio", "1923"),
+    ),
+  )
+  expect proposed([vague, first, second, first]) == "[2, 4]?[1] [3]?[1]"
+}
+
+type Pick = Int where 0 <= it < 7
+type Labels = List<(Pick, Pick, Pick)> where it.size <= 24
+
+const collectors: [Str; 7] = ["Lee", "Lee", "J. Lee", "Jo Lee", "Jan Lee", "Lee & Kim", ""]
+
+const places: [Str; 7] = [
+  "Salem", "Salem", "Salem, Missouri", "Salem, Miss.", "Salem, Mississippi", "Miss.", "",
+]
+
+const dates: [Str; 7] = [
+  "1923", "June 1923", "12.vi.23", "13 June 1923", "11-12 June 1923", "1924", "",
+]
+
+test "each proposal can be accepted, and no specimen is in two" (picks: Labels) {
+  var waiting = loose(picks.map(((c, p, d)) => (collectors[c], places[p], dates[d])))
+  var events = Map<Int, Group>()
+
+  // The first few are left out at first, so that they may be proposed for the events later.
+  for held_back in [4, 0] {
+    found = propose(waiting.filter(each => each.id > held_back), events, Wanted { limit: 100 })
+    taken = found.flat_map(proposal => ids(proposal.wordings))
+    expect Set.of(taken).size == taken.size
+    for proposal in found {
+      expect not ids(proposal.uncertain).any(id => taken.has(id))
+      id = proposal.event_id else events.size
+      group = events.get(id) else Group { shared: proposal.shared }
+      events[id] =
+        group.joined_by(waiting.filter(each => ids(proposal.wordings).has(each.id))).group
+    }
+
+    waiting.retain(each => not taken.has(each.id))
+  }
+}
