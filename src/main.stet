@@ -15,10 +15,12 @@ import ./database
 import ./specimen_routes
 import ./event_routes
 import ./name_routes
+import ./proposal_routes
 
 fn add_routes(edit router: http.Router<Text>) {
   accounts.add_routes(edit router)
   specimen_routes.add_routes(edit router)
+  proposal_routes.add_routes(edit router)
   event_routes.add_routes(edit router)
   name_routes.add_routes(edit router)
   router.health("/healthz", () => true)

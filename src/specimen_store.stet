@@ -73,6 +73,10 @@ pub fn specimens_in(edit tx: Tx, event_id: Int) -> List<Specimen> {
   all(edit tx, specimen_rows().where("event_id = {event_id}"))
 }
 
+pub fn all_but_detached(edit tx: Tx) -> List<Specimen> {
+  all(edit tx, specimen_rows().where("not is_detached"))
+}
+
 fn all(edit tx: Tx, rows: sql.Rows<SpecimenRow>) -> List<Specimen> {
   tx.all<SpecimenRow>("select * from {rows} found order by id").map(row => row.specimen())
 }

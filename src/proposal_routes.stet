@@ -1,0 +1,81 @@
+// The route that lists proposed groups.
+import json { Json }
+import server/db { Page }
+import server/http
+import server/verbs { Verbs }
+import ./access { Curator }
+import ./clusters { Wording }
+import ./grouping { Group, Member, Newcomer }
+import ./proposals { Proposal }
+import ./specimen { Specimen, Values }
+import ./specimen_store
+
+pub fn add_routes(edit router: http.Router<Text>) {
+  // This reads the whole catalog.
+  router.with(http.Options { time_limit: 60s, cpu: 10s, memory: 1 << 30 }, group => {
+    group.read("GET /proposals", list_proposals)
+  })
+}
+
+type Limit = Int where 1 <= it <= 100
+
+data Search is http.Query { after: Int = 0, limit: Limit = 100, uncertain: Bool = false }
+
+data WordingView { collector: Text?, place: Text?, date: Text?, specimen_ids: List<Int> }
+
+data ProposalView {
+  event_id: Int?,
+  shared: Values,
+  specimen_ids: List<Int>,
+  wordings: List<WordingView>,
+  uncertain: List<WordingView>,
+}
+
+WordingView is Json { writes_null = true }
+ProposalView is Json { writes_null = true }
+
+fn wording_view(wording: Wording) -> WordingView {
+  Values { collector, place, date } = wording.values
+  WordingView { collector, place, date, specimen_ids: wording.specimen_ids }
+}
+
+fn view_of(proposal: Proposal) -> ProposalView {
+  ProposalView {
+    event_id: proposal.event_id,
+    shared: proposal.shared,
+    specimen_ids: proposal.wordings.flat_map(wording => wording.specimen_ids).sorted(),
+    wordings: proposal.wordings.map(wording_view),
+    uncertain: proposal.uncertain.map(wording_view),
+  }
+}
+
+fn list_proposals(_: Curator, request: http.Request, search: Search) -> Page<ProposalView> {
+  specimens = db.snapshot(tx => specimen_store.all_but_detached(edit tx))
+  request.compute(() => page_of(specimens, search))
+}
+
+fn page_of(specimens: [Specimen], search: Search) -> Page<ProposalView> {
+  var loose = List<Newcomer>(), events = Map<Int, Group>()
+  for each in specimens {
+    if each.membership is some(membership) {
+      edit group =
+        events.get_or_insert_by(membership.event_id, () => Group { shared: membership.shared })
+      group.members.push(Member { id: each.id, own: each.own, exceptions: membership.exceptions })
+    } else {
+      loose.push(Newcomer { id: each.id, own: each.own })
+    }
+  }
+
+  // Asking for one more shows whether there's another page.
+  wanted = proposals.Wanted {
+    after: search.after,
+    limit: search.limit + 1,
+    includes_uncertain: search.uncertain,
+  }
+
+  found = proposals.propose(loose, events, wanted)
+  Page {
+    items: found.first_items(search.limit).map(view_of),
+    next: if found.size > search.limit { "{found[search.limit - 1].position}" } else { none },
+  }
+}
