@@ -2,7 +2,11 @@
 // list of its parts, as in "Blue Creek, Oregon", and a vaguer place is one that leaves some out.
 import ./words { Phrase, Word }
 
-pub type Place { parts: List<Phrase> }
+pub type Place {
+  initials: u64,  // See `initials_of`.
+  parts: List<Phrase>,
+  all_words: List<Word>,  // For comparing with a label that leaves out its commas.
+}
 
 const glossary = words.glossary("""
   mt=mount/mountain/montana mtn=mountain mts=mountains mtns=mountains pk=peak/park cr=creek ck=creek
@@ -34,7 +38,26 @@ const directions: Set<Text> = Set.of([
 pub fn read(text: Str) -> Place? {
   phrases = words.phrases(text, glossary)
   parts = phrases.map(phrase => phrase.flat_map(spelled_out)).filter(part => not part.is_empty())
-  if parts.is_empty() or words.says_nothing(phrases) { none } else { Place { parts } }
+  if parts.is_empty() or words.says_nothing(phrases) { return none }
+  all_words = parts.flat_map(part => part)
+  Place { initials: initials_of(all_words), parts, all_words }
+}
+
+// Returns a bit for each word's first letter, and for each number. Words that could be the same set
+// the same bit, so most places can be told apart without looking at their words.
+fn initials_of(all_words: [Word]) -> u64 {
+  var bits: u64 = 0
+  for word in all_words {
+    bit = if word.text.to_int() is some(number) {
+      32 + number.floor_mod(31)
+    } else {
+      Int(word.text[0]) % 32
+    }
+
+    bits |= u64(1) << bit
+  }
+
+  bits
 }
 
 fn spelled_out(word: Word) -> List<Word> {
@@ -44,12 +67,11 @@ fn spelled_out(word: Word) -> List<Word> {
 }
 
 fn is_same_word(a: Word, b: Word) -> Bool {
-  // "N." begins "NE", but it's another direction.
-  if directions.has(a.text) and directions.has(b.text) {
-    return a.text == b.text or a.meanings.has(b.text) or b.meanings.has(a.text)
-  }
+  if not words.could_be_same(a, b) { return false }
+  if a.text == b.text or a.meanings.has(b.text) or b.meanings.has(a.text) { return true }
 
-  words.could_be_same(a, b)
+  // "N." begins "NE", but it's another direction.
+  not (directions.has(a.text) and directions.has(b.text))
 }
 
 // A part has to match as a whole, or Virginia would be compatible with West Virginia.
@@ -64,14 +86,12 @@ fn is_same_part(a: [Word], b: [Word]) -> Bool {
 
 // Whether this says all that `other` does, apart from spelling and punctuation.
 pub fn Place.covers(self, other: Place) -> Bool {
+  if (other.initials & ~@initials) != 0 { return false }
   words.each_has_match(other.parts, @parts, (a, b) => is_same_part(a, b))
-    or (@word_count() == other.word_count() and is_same_part(@all_words(), other.all_words()))
+    or is_same_part(@all_words, other.all_words)
 }
 
 pub fn compatible(a: Place, b: Place) -> Bool { a == b or a.covers(b) or b.covers(a) }
 
-fn Place.all_words(self) -> List<Word> { @parts.flat_map(part => part) }
-fn Place.word_count(self) -> Int { @parts.sum(part => part.size) }
-
 pub fn Place.part_count(self) -> Int { @parts.size }
-pub fn Place.letter_count(self) -> Int { @parts.sum(part => words.letter_count(part)) }
+pub fn Place.letter_count(self) -> Int { words.letter_count(@all_words) }

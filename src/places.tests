@@ -47,3 +47,9 @@ test "a fuller place covers a vaguer one, and not the other way around" {
 test "any place covers itself" (text: Text) {
   if read(text) is some(found) { expect found.covers(found) }
 }
+
+test "each abbreviation in the glossary fits each of its meanings" {
+  for short, meanings in glossary {
+    expect meanings.all(meaning => fit("{short} x", "{meaning} x"))
+  }
+}

@@ -41,6 +41,9 @@ pub fn overlap(a: Span, b: Span) -> Bool {
     result == (a.first <= b.last and b.first <= a.last)
   }
 
+  // This case is usual, and needs no division.
+  if a.era == :exact and b.era == :exact { return a.first <= b.last and b.first <= a.last }
+
   period = min(a.era.period, b.era.period)
   (b.first - a.first).floor_mod(period) <= a.last - a.first
     or (a.first - b.first).floor_mod(period) <= b.last - b.first

@@ -10,7 +10,8 @@ pub type Phrase = List<Word>
 
 pub type Glossary = Map<Text, List<Text>>
 
-// Reads entries such as "st=saint/street", which have spaces between them.
+// Reads entries such as "st=saint/street", which have spaces between them. A meaning has to begin
+// with the same letter as its abbreviation for `could_be_same` to find it.
 pub fn glossary(entries: Str) -> Glossary {
   Map.of(entries.words().list(), entry => {
     (short, long) = entry.cut('=')
@@ -62,7 +63,8 @@ fn is_in_number(chars: [Char], at: Int) -> Bool {
 // Whether two words could be the same one. This isn't transitive: "Miss." could be Mississippi or
 // Missouri.
 pub fn could_be_same(a: Word, b: Word) -> Bool {
-  a.text == b.text or could_stand_for(a, b) or could_stand_for(b, a)
+  // An abbreviation keeps its word's first letter, and that rules out most pairs quickly.
+  a.text[0] == b.text[0] and (a.text == b.text or could_stand_for(a, b) or could_stand_for(b, a))
 }
 
 fn could_stand_for(short: Word, long: Word) -> Bool {
@@ -88,7 +90,11 @@ fn is_cut_from(short: Str, long: Str) -> Bool {
 
 // Whether each of `few` matches a different one of `many`, in any order.
 pub fn each_has_match<T>(few: [T], many: [T], matches: fn(T, T) -> Bool) -> Bool {
-  if few.size > many.size { return false }
+  // Most calls end here, before anything is allocated.
+  if few.size > many.size or not few.all(wanted => many.any(offered => matches(wanted, offered))) {
+    return false
+  }
+
   var used = List<Int>()
   for wanted in few {
     count = used.size
