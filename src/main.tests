@@ -1,4 +1,5 @@
 // Who may do what. The other routes' tests are beside their modules.
+import server/access_test { Customer }
 import server/scenarios { anonymous }
 import ./scene { add_account, admin, specimen_json, with_server }
 import ./specimen { Values }
@@ -12,6 +13,7 @@ test "only an admin hands out tokens, and a new token ends the last one" {
     expect cleo.post("/specimens", specimen_json("Botany", "1", Values {})).status() == 201
     expect cleo.post("/accounts", `{"name":"eve","role":"admin"}`).status() == 403
     expect cleo.post("/accounts/2/token", "").status() == 403
+    expect add_account("rex", "researcher").post("/accounts/2/token", "").status() == 403
     expect admin().post("/accounts/2/token", "").status() == 201
     expect cleo.post("/specimens", specimen_json("Botany", "2", Values {})).status() == 401
   })
@@ -23,4 +25,23 @@ test "only curators change the catalog" {
     expect add_account("rex", "researcher").post("/specimens", body).status() == 403
     expect anonymous().post("/specimens", body).status() == 401
   })
+}
+
+fn set_up_museum(name: Str) -> Customer {
+  (curator, researcher) = (add_account(name, "curator"), add_account("{name} reads", "researcher"))
+  first = curator.get("/specimens").int_at("items.size") + 1
+  scene.catalog(curator, List.filled(5, (name, "{name} Creek", "1923")))
+  event_id = scene.accept(curator, [first, first + 1]).int_at("id")
+  _ = scene.add_to(curator, event_id, [first + 2])
+  Customer { people: [curator, researcher], refused: [(researcher, "POST PUT PATCH DELETE /*")] }
+}
+
+// This finds each route by itself, including any that are added later.
+test "no route lets a researcher write, or a stranger in" {
+  set_time_limit(5m)
+  access_test.run(with_server, set_up_museum, [
+    :shared("/*"),
+    // Trying these would replace the clients' tokens. See the first test.
+    :untested("/accounts/*"),
+  ])
 }

@@ -1,0 +1,167 @@
+// Sends the server generated requests, and checks the rules in NOTES.md after each. What a date or
+// a place means comes from the tables here, and not from the code that reads them.
+import json { Json }
+import keys
+import server/scenarios { Reply, TestClient, kill, start }
+import ./scene { accept, add_to, catalog, with_curator }
+import ./specimen { Values }
+
+with scenarios
+with keys.Keys, keys.KeyChecks = scene.test_keys()
+
+// `could_be` has a bit for each day, or each town, that the text could mean.
+table Day    | text: Str    | could_be: Int {
+  blank      | "s.d."       | 0b1111
+  year       | "1923"       | 0b0111
+  month      | "June 1923"  | 0b0011
+  twelfth    | "12.vi.1923" | 0b0001
+  thirteenth | "1923-06-13" | 0b0010
+  next_year  | "1924"       | 0b1000
+}
+
+table Town | text: Str     | could_be: Int {
+  blank    | "no locality" | 0b111
+  oregon   | "Oregon"      | 0b011
+  salem    | "Salem, Ore." | 0b001
+  bend     | "Bend, OR"    | 0b010
+}
+
+data Shown {
+  id: Int,
+  place: Text?,
+  date: Text?,
+  event_id: Int?,
+  exceptions: List<Text>,
+  label: Values,
+}
+
+data Listed is Json { items: List<Shown> }
+
+fn Shown.days(self) -> Int {
+  (Day.all.first_where(day => @date == some(day.text)) else :blank).could_be
+}
+
+fn Shown.towns(self) -> Int {
+  (Town.all.first_where(town => @place == some(town.text)) else :blank).could_be
+}
+
+fn fit_together(group: [Shown]) -> Bool {
+  group.all(a => group.all(b => (a.days() & b.days()) != 0 and (a.towns() & b.towns()) != 0))
+}
+
+fn list(client: TestClient, path: Str) -> List<Shown> {
+  json.decode<Listed>(client.get(path).body).items
+}
+
+type Which = Int where 1 <= it <= 4
+
+type Action =
+  | group(Which, Which)
+  | join(Which, Which)  // The first joins the second's event.
+  | detach(Which)
+  | correct_specimen(Which, Day?, Town?)
+  | correct_event(Which, Day, Town)  // That specimen's event.
+  | crash
+
+type Actions = List<Action> where it.size <= 10
+
+fn values_json(day: Day?, town: Town?) -> Text {
+  json.encode(Values {
+    date: day.map(each => copy each.text),
+    place: town.map(each => copy each.text),
+  })
+}
+
+// Returns the specimens that the action may have changed.
+fn act(cleo: TestClient, action: Action, before: [Shown]) -> List<Int> {
+  match action {
+    :group(a, b) => {
+      (ids, pair) = (Set.of([Int(a), b]).keys(), [before[a - 1], before[b - 1]])
+      is_allowed = pair.all(each => each.event_id is none) and fit_together(pair)
+      expect accept(cleo, ids).status() == if is_allowed { 201 } else { 409 }
+      if is_allowed {
+        expect_nothing_lost(cleo, pair)
+        ids
+      } else {
+        []
+      }
+    }
+    :join(id, other) => {
+      event_id = before[other - 1].event_id else return []
+      if not is_done(add_to(cleo, event_id, [id])) { return [] }
+      expect before[id - 1].event_id is none
+      expect_nothing_lost(cleo, [before[id - 1]])
+      [id]
+    }
+    :detach(id) => {
+      expect cleo.post("/specimens/{id}/detach", "").status() == 200
+      expect list(cleo, "/specimens")[id - 1]
+        == Shown { ..before[id - 1], event_id: none, exceptions: [] }
+      [id]
+    }
+    :correct_specimen(id, day, town) => if is_done(
+      cleo.patch("/specimens/{id}", values_json(day, town))
+    ) {
+      [id]
+    } else {
+      []
+    }
+    :correct_event(id, day, town) => {
+      event_id = before[id - 1].event_id else return []
+      if not is_done(cleo.patch("/events/{event_id}", values_json(day, town))) { return [] }
+      members = list(cleo, "/events/{event_id}/specimens")
+      for now in members {
+        was = before[now.id - 1]
+        expect now.date == if was.exceptions.has("date") { was.date } else { some(day.text) }
+        expect now.place == if was.exceptions.has("place") { was.place } else { some(town.text) }
+      }
+
+      members.map(each => each.id)
+    }
+    :crash => {
+      kill()
+      start([])
+      []
+    }
+  }
+}
+
+fn is_done(reply: Reply) -> Bool {
+  expect reply.status() is 200 | 409
+  reply.status() == 200
+}
+
+// Joining an event never makes a specimen vaguer, or moves it to another day or town.
+fn expect_nothing_lost(cleo: TestClient, joined: [Shown]) {
+  after = list(cleo, "/specimens")
+  for was in joined {
+    now = after[was.id - 1]
+    expect now.event_id is not none
+      and (now.days() & ~was.days()) == 0
+      and (now.towns() & ~was.towns()) == 0
+  }
+}
+
+test "the rules hold whatever a curator does" (labels: [(Day, Town); 4], actions: Actions) {
+  set_time_limit(5m)
+  with_curator(cleo => {
+    catalog(cleo, labels.map(((day, town)) => ("Lee", town.text, day.text)))
+    var before = list(cleo, "/specimens")
+
+    // Most actions need an event, so there's one from the start.
+    for action in [Action.group(1, 1)] + actions {
+      changed = act(cleo, action, before)
+      after = list(cleo, "/specimens")
+      for at, now in after {
+        expect now.label == before[at].label and (changed.has(now.id) or now == before[at])
+      }
+
+      for event_id in Set.of(after.filter_map(each => each.event_id)) {
+        members = after.filter(each => each.event_id == event_id)
+        expect fit_together(members) and list(cleo, "/events/{event_id}/specimens") == members
+      }
+
+      before = after
+    }
+  })
+}
