@@ -36,7 +36,8 @@ fn specimen_view(edit tx: Tx, id: Int) -> SpecimenView {
 fn show_specimen(_: Reader, edit tx: Tx, id: Int) -> SpecimenView { specimen_view(edit tx, id) }
 
 // A department and a catalog number have to fit in one entry of an index.
-type Code = Name where it.char_count() <= 100, "must be at most 100 characters"
+type Code = Text
+  where wire.is_name(it, 100), "must be 1 to 100 characters, with no space at either end"
 
 // A label may say anything, or nothing.
 type Verbatim = Text where it.char_count() <= wire.max_characters, "must be at most 500 characters"

@@ -16,8 +16,11 @@ pub const max_characters = 500
 
 // Something that a curator types.
 pub type Name = Text
-  where it.char_count() <= max_characters and not it.is_empty() and unicode.trim(it) == it,
-    "must be 1 to 500 characters, with no space at either end"
+  where is_name(it, max_characters), "must be 1 to 500 characters, with no space at either end"
+
+pub fn is_name(text: Str, most: Int) -> Bool {
+  1 <= text.char_count() <= most and unicode.trim(text) == text
+}
 
 // A PATCH's body. A value that's left out stays as it is, and a null removes it.
 pub data Changes { collector: Name?? = none, place: Name?? = none, date: Name?? = none }
