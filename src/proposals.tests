@@ -51,6 +51,12 @@ test "a vague label that fits two conflicting ones is left for the curator" {
   expect proposed([vague, first, second, first]) == "[2, 4]?[1] [3]?[1]"
 }
 
+test "no more proposals are made than are wanted" {
+  labels = ["1921", "1922", "1922", "1921"].map(date => ("Lee", "Salem", date))
+  expect propose(loose(labels), Map(), Wanted { limit: 1 }).map(proposal => ids(proposal.wordings))
+    == [[1, 4]]
+}
+
 type Pick = Int where 0 <= it < 7
 type Labels = List<(Pick, Pick, Pick)> where it.size <= 24
 

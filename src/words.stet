@@ -2,8 +2,10 @@
 import text_search
 import unicode
 
+pub type Letters = Text where it.size > 0
+
 // `text` is in lower case and has no accents. `meanings` has what a glossary says it stands for.
-pub data Word { text: Text, is_shortened: Bool = false, meanings: List<Text> = [] }
+pub data Word { text: Letters, is_shortened: Bool = false, meanings: List<Text> = [] }
 
 // The words between two commas, or other such marks.
 pub type Phrase = List<Word>
