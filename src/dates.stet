@@ -10,9 +10,13 @@ pub type Date =
   // A date such as "summer 1923" is known, though we can't say which days it means.
   | unread(Text)
 
+const no_date: List<Text> = [
+  "no date", "date unknown", "undated", "n d", "s d", "s dat", "sine dato",
+]
+
 // Returns none if the text gives no date.
 pub fn read(text: Str) -> Date? {
-  if words.says_nothing(words.phrases(text, Map())) { return none }
+  if words.says_nothing(words.phrases(text, Map()), no_date) { return none }
   parts = tokens(text)
   match layouts(parts.map(shape_of).join("")).words().filter_map(layout => span_of(parts, layout)) {
     [only] => :days(only, only)

@@ -12,6 +12,7 @@ test fit {
   "Oregon", "Blue Cr., Oregon, U.S.A."              => true
   "Salem, USA", "Salem, U.S.A."                     => true
   "Albany, NY", "Albany, N.Y."                      => true
+  "N.D.", "Fargo, North Dakota"                     => true
   "Fresno, Cal.", "Fresno, CA"                      => true
   "São Tomé", "Sao Tome."                           => true
   "5km N. of Smith's Ck", "5 km north Smiths Creek" => true
@@ -19,6 +20,7 @@ test fit {
   "Miss.", "Missouri"                               => true
   "Москва", "МОСКВА, Россия"                        => true
 
+  "S.D.", "Oregon"                                  => false
   "Mississippi", "Missouri"                         => false
   "Mo.", "Montana"                                  => false
   "Blue Creek, Oregon", "Blue Creek, Idaho"         => false

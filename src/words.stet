@@ -116,14 +116,13 @@ pub fn each_has_match<T>(few: [T], many: [T], matches: fn(T, T) -> Bool) -> Bool
 // How fully these words are spelled out.
 pub fn letter_count(words: [Word]) -> Int { words.sum(word => word.text.char_count()) }
 
-const ways_to_say_unknown: Set<Text> = Set.of([
-  "unknown", "unk", "none", "illegible", "not given", "not recorded", "no data", "n a", "anon",
-  "anonymous", "no collector", "collector unknown", "s coll", "no locality", "locality unknown",
-  "s loc", "sine loco", "no date", "date unknown", "undated", "n d", "s d", "s dat", "sine dato",
-])
+const ways_to_say_unknown: List<Text> = [
+  "unknown", "unk", "none", "illegible", "not given", "not recorded", "no data", "n a",
+]
 
-// Whether a text has no words, or only says that the value isn't known.
-pub fn says_nothing(phrases: [Phrase]) -> Bool {
+// Whether a text has no words, or only says that the value isn't known. `also` has the ways to say
+// that of just this field, since "s.d." is no date, but as a place it's South Dakota.
+pub fn says_nothing(phrases: [Phrase], also: [Text]) -> Bool {
   said = phrases.flat_map(phrase => phrase.map(word => word.text)).join(" ")
-  said.is_empty() or ways_to_say_unknown.has(said)
+  said.is_empty() or ways_to_say_unknown.has(said) or also.has(said)
 }
