@@ -14,3 +14,29 @@
 4. A correction to a shared record shows on all of its specimens, and never overwrites a specimen's exception.
 5. A specimen belongs to at most one event, and that event lists it whatever its department.
 6. Only curators change the catalog.
+
+## Other rules
+Reading labels:
+- Case, accents and most punctuation are ignored. A blank value, or one such as "unknown" or the date "s.d.", isn't known, and is compatible with anything.
+- A word is abbreviated if it ends with a full stop, or is in a built-in English glossary (Mt, Ck, Wm, US states). A word of over four letters has to leave out at least three, so "Niger." isn't Nigeria.
+- Two places are compatible if each comma-separated part of one matches a whole part of the other, or if they have the same words. There's no gazetteer, so "Salem" conflicts with "Oregon", even in a group that also has "Salem, Oregon". Correct one of the specimens first.
+- Two dates are compatible if they could be the same day. A date may lack its day, month, century or year, or be a range. Months are English names, numbers or Roman numerals. `date_read_as` shows the reading.
+- 3/4/1923 could be either day, but it conflicts with 4/3/1923.
+- A label's date that can't be read, such as "summer 1923", is compatible only with the same words. A curator can't type a new one like that.
+- Two collectors are compatible if their surnames and the given names that both have could be the same. A label may name only some of a team.
+
+Proposals:
+- Specimens are proposed together if no collector, place or date conflicts, and each shares two of those three with the group's most detailed label, or with its event.
+- A label that's found to fit several groups is in none, and is listed as `uncertain` in each. A group that would only be proposed with those is listed with `?uncertain=true`.
+- A detached specimen isn't proposed again until one of its values is changed. A curator can still group it by hand.
+
+Events:
+- A curator may group specimens whose collectors differ, or just one specimen.
+- The shared date is the most precise one. The shared collector and place are the fullest spelling with as many people or parts as at least half of the labels have.
+- When a specimen joins, whatever it says that the shared values don't becomes its exception. Otherwise it displays the shared value, even one more precise than its label, and it keeps that if it's detached.
+- Events whose collector or place has exactly the same name share that record. Namesakes need different names.
+- An event with no specimens left stays, and nothing is proposed for it. A collector or a place with no events stays too.
+
+Specimens:
+- A catalog number is unique within its department. Specimens are never deleted, and their department, number and taxon can't be changed.
+- A department or a catalog number has at most 100 characters, and any other text 500. No text may hold a NUL.
