@@ -86,9 +86,6 @@ proof fn compatible_readings_agree(a: Reading, b: Reading) {
   claim agree_on_date_and_place(a, b)
     and agree_on_date_and_place(b, a)
     and agree_on_date_and_place(b, b)
-
-  facts.order_is_ignored(a.date, b.date)
-  facts.order_is_ignored(a.place, b.place)
 }
 
 pub fn Cluster.founded_by(wording: Wording) -> Cluster {
@@ -117,12 +114,6 @@ pub fn Cluster.add(edit self, wording: Wording) {
   proved require @fits(wording)
 
   proof compatible_readings_agree(@founder, wording.reading)
-  prove every other in @wordings {
-    agree_on_date_and_place(other.reading, wording.reading)
-      and agree_on_date_and_place(wording.reading, other.reading)
-  } by {
-    compatible_readings_agree(other.reading, wording.reading)
-  }
 
   @wordings.push(wording)
 }

@@ -30,6 +30,7 @@ pub fn compatible(a: Fact, b: Fact) -> Bool {
   }
 }
 
+// It makes no difference which of two labels is looked at first.
 pub proof fn order_is_ignored(a: Fact, b: Fact) { claim compatible(a, b) == compatible(b, a) }
 
 // Whether `full` agrees with `vague`, and says at least as much.
