@@ -1,14 +1,9 @@
 import keys
-import server/scenarios { TestClient }
-import ./scene { accept, add_to, catalog, with_curator }
+import server/scenarios
+import ./scene { accept, add_to, catalog, proposed, with_curator }
 
 with scenarios
 with keys.Keys, keys.KeyChecks = scene.test_keys()
-
-fn proposed(curator: TestClient, query: Str = "") -> Text {
-  page = curator.get("/proposals{query}")
-  List.filled_by(page.int_at("items.size"), at => page.json_at("items.{at}.specimen_ids")).join(" ")
-}
 
 test "a proposal is accepted, and a later specimen is proposed for its event" {
   with_curator(cleo => {

@@ -70,3 +70,9 @@ pub fn displayed(client: TestClient, id: Int) -> Text {
 pub fn add_to(curator: TestClient, event_id: Int, ids: [Int]) -> Reply {
   curator.post("/events/{event_id}/specimens", ids_json(ids))
 }
+
+// Each proposal's specimens, as "[1,2] [3]".
+pub fn proposed(curator: TestClient, query: Str = "") -> Text {
+  page = curator.get("/proposals{query}")
+  List.filled_by(page.int_at("items.size"), at => page.json_at("items.{at}.specimen_ids")).join(" ")
+}

@@ -1,0 +1,100 @@
+// When a label still counts as known, though its specimen displays something else.
+import json
+import keys
+import server/scenarios { Reply, TestClient }
+import ./scene { accept, add_to, catalog, displayed, proposed, with_curator }
+
+with scenarios
+with keys.Keys, keys.KeyChecks = scene.test_keys()
+
+fn catalog_dates(cleo: TestClient, dates: [Str]) {
+  catalog(cleo, dates.map(date => ("Lee", "Salem, Oregon", date)))
+}
+
+fn catalog_places(cleo: TestClient, places: [Str]) {
+  catalog(cleo, places.map(place => ("Lee", place, "12 June 1923")))
+}
+
+fn correct(cleo: TestClient, path: Str, field: Str, value: Text?) {
+  expect cleo.patch(path, "\{\"{field}\":{json.encode(value)}}").status() == 200
+}
+
+fn expect_refused(cleo: TestClient, request: fn() -> Reply) {
+  before = ["/specimens", "/events"].map(path => cleo.get(path).body)
+  reply = request()
+  expect reply.status() == 409 and reply.text_at("code") == "incompatible"
+  expect ["/specimens", "/events"].map(path => cleo.get(path).body) == before
+}
+
+test "a label's place counts after it's made vaguer" {
+  with_curator(cleo => {
+    catalog_places(cleo, ["Salem, Oregon", "Bend, Oregon"])
+    correct(cleo, "/specimens/1", "place", "Oregon")
+    expect displayed(cleo, 1) == "Lee | Oregon | 12 June 1923"
+    expect proposed(cleo) == "" and proposed(cleo, "?uncertain=true") == ""
+    expect_refused(cleo, () => accept(cleo, [1, 2]))
+  })
+}
+
+test "a label counts after its event is made vaguer and it's detached" {
+  with_curator(cleo => {
+    catalog_dates(cleo, ["12 June 1923", "13 June 1923"])
+    expect accept(cleo, [1]).status() == 201
+    correct(cleo, "/events/1", "date", "June 1923")
+    expect cleo.post("/specimens/1/detach", "").text_at("date") == "June 1923"
+    expect_refused(cleo, () => accept(cleo, [1, 2]))
+    expect add_to(cleo, 1, [2]).status() == 200
+    expect_refused(cleo, () => add_to(cleo, 1, [1]))
+  })
+}
+
+test "a label counts after its value is removed, until a correction contradicts it" {
+  with_curator(cleo => {
+    catalog_dates(cleo, ["12 June 1923", "13 June 1923"])
+    expect accept(cleo, [2]).status() == 201
+    correct(cleo, "/specimens/1", "date", none)
+    expect proposed(cleo) == ""
+    expect_refused(cleo, () => add_to(cleo, 1, [1]))
+    expect_refused(cleo, () => cleo.post("/events", `{"specimen_ids":[1],"date":"13 June 1923"}`))
+    correct(cleo, "/specimens/1", "date", "13 June 1923")
+    expect add_to(cleo, 1, [1]).status() == 200
+    expect cleo.get("/specimens/1").text_at("label.date") == "12 June 1923"
+  })
+}
+
+test "specimens that display the same are told apart by their labels" {
+  with_curator(cleo => {
+    catalog_dates(cleo, ["12 June 1923", "13 June 1923"])
+    for id in [1, 2] { correct(cleo, "/specimens/{id}", "date", "June 1923") }
+    expect proposed(cleo) == ""
+    expect_refused(cleo, () => accept(cleo, [1, 2]))
+    catalog_dates(cleo, ["12.vi.1923"])
+    expect proposed(cleo) == "[1,3]" and accept(cleo, [1, 3]).status() == 201
+    expect displayed(cleo, 1) == "Lee | Salem, Oregon | 12.vi.1923"
+  })
+}
+
+test "a correction that completes a label takes its place" {
+  with_curator(cleo => {
+    catalog(cleo, [("Lee", "Salem", "1923"), ("Lee", "Oregon", "1923")])
+    expect_refused(cleo, () => accept(cleo, [1, 2]))
+    correct(cleo, "/specimens/1", "place", "Salem, Oregon")
+    expect accept(cleo, [1, 2]).status() == 201
+    correct(cleo, "/events/1", "place", "Oregon")
+    correct(cleo, "/events/1", "place", none)
+  })
+}
+
+test "a label counts in an event, until a correction to the event contradicts it" {
+  with_curator(cleo => {
+    catalog_dates(cleo, ["12 June 1923", "13 June 1923", "June 1923"])
+    correct(cleo, "/specimens/1", "date", "June 1923")
+    expect accept(cleo, [1, 3]).status() == 201
+    expect displayed(cleo, 1) == "Lee | Salem, Oregon | June 1923"
+    expect cleo.get("/specimens/1").json_at("exceptions") == "[]"
+    expect_refused(cleo, () => add_to(cleo, 1, [2]))
+    expect_refused(cleo, () => cleo.patch("/specimens/3", `{"date":"13 June 1923"}`))
+    correct(cleo, "/events/1", "date", "13 June 1923")
+    expect add_to(cleo, 1, [2]).status() == 200
+  })
+}
