@@ -49,6 +49,18 @@ fn fit_together(group: [Shown]) -> Bool {
   group.all(a => group.all(b => (a.days() & b.days()) != 0 and (a.towns() & b.towns()) != 0))
 }
 
+// The specimen with its label's date and place in place of those that it displays.
+fn Shown.as_labeled(self) -> Shown { Shown { ..self, date: @label.date, place: @label.place } }
+
+// Blanks each value that `other` contradicts.
+fn Shown.unless_contradicted_by(self, other: Shown) -> Shown {
+  Shown {
+    ..self,
+    date: if (@days() & other.days()) != 0 { @date } else { none },
+    place: if (@towns() & other.towns()) != 0 { @place } else { none },
+  }
+}
+
 fn list(client: TestClient, path: Str) -> List<Shown> {
   json.decode<Listed>(client.get(path).body).items
 }
@@ -77,7 +89,8 @@ fn act(cleo: TestClient, action: Action, before: [Shown]) -> List<Int> {
   match action {
     :group(a, b) => {
       (ids, pair) = (Set.of([Int(a), b]).keys(), [before[a - 1], before[b - 1]])
-      is_allowed = pair.all(each => each.event_id is none) and fit_together(pair)
+      labels = pair.map(each => each.as_labeled().unless_contradicted_by(each))
+      is_allowed = pair.all(each => each.event_id is none) and fit_together(pair + labels)
       expect accept(cleo, ids).status() == if is_allowed { 201 } else { 409 }
       if is_allowed {
         expect_nothing_lost(cleo, pair)
@@ -142,18 +155,42 @@ fn expect_nothing_lost(cleo: TestClient, joined: [Shown]) {
   }
 }
 
-test "the rules hold whatever a curator does" (labels: [(Day, Town); 4], actions: Actions) {
-  set_time_limit(5m)
+data Uncertain { specimen_ids: List<Int> }
+data Proposed { event_id: Int?, specimen_ids: List<Int>, uncertain: List<Uncertain> }
+data Proposals is Json { items: List<Proposed> }
+
+// The specimens of each event and each proposal, and of a proposal with each uncertain wording.
+fn put_together(cleo: TestClient, specimens: [Shown]) -> List<List<Int>> {
+  var events = Map<Int?, List<Int>>()
+  for each in specimens {
+    if each.event_id is not none { events.get_or_insert(each.event_id, []).push(each.id) }
+  }
+
+  var groups = events.values()
+  for proposal in json.decode<Proposals>(cleo.get("/proposals?uncertain=true").body).items {
+    ids = proposal.specimen_ids + (events.get(proposal.event_id) else [])
+    groups.push(ids)
+    for wording in proposal.uncertain { groups.push(ids + wording.specimen_ids) }
+  }
+
+  groups
+}
+
+fn expect_rules_hold(labels: [(Day, Town)], actions: [Action]) {
   with_curator(cleo => {
     catalog(cleo, labels.map(((day, town)) => ("Lee", town.text, day.text)))
     var before = list(cleo, "/specimens")
 
-    // Most actions need an event, so there's one from the start.
-    for action in [Action.group(1, 1)] + actions {
+    // What the labels say that no correction has ever contradicted.
+    var undisputed = before.map(each => each.as_labeled())
+    for action in actions {
       changed = act(cleo, action, before)
       after = list(cleo, "/specimens")
       for at, now in after {
         expect now.label == before[at].label and (changed.has(now.id) or now == before[at])
+        if action is :correct_specimen(_, _, _) | :correct_event(_, _, _) {
+          undisputed[at] = undisputed[at].unless_contradicted_by(now)
+        }
       }
 
       for event_id in Set.of(after.filter_map(each => each.event_id)) {
@@ -161,7 +198,40 @@ test "the rules hold whatever a curator does" (labels: [(Day, Town); 4], actions
         expect fit_together(members) and list(cleo, "/events/{event_id}/specimens") == members
       }
 
+      for ids in put_together(cleo, after) {
+        expect fit_together(ids.flat_map(id => [after[id - 1], undisputed[id - 1]]))
+      }
+
       before = after
     }
   })
+}
+
+test "the rules hold whatever a curator does" (labels: [(Day, Town); 4], actions: Actions) {
+  set_time_limit(5m)
+
+  // Most actions need an event, so there's one from the start.
+  expect_rules_hold(labels, [Action.group(1, 1)] + actions)
+}
+
+type VagueDay = Day where it is :blank | :year | :month
+type VagueTown = Town where it is :blank | :oregon
+
+// Actions that are drawn freely seldom hide two labels and then bring them together.
+test "the rules hold when the specimens display less than their labels" (
+  labels: [(Day, Town); 2],
+  day: VagueDay,
+  town: VagueTown,
+  actions: Actions,
+) {
+  set_time_limit(5m)
+  conflicting = [(Day.twelfth, Town.salem), (:thirteenth, :bend)]
+  blurring = [
+    Action.group(1, 1),
+    :correct_event(1, day, town),
+    :correct_specimen(2, day, town),
+    :correct_specimen(3, day, town),
+  ]
+
+  expect_rules_hold(conflicting[..] + labels, blurring + actions + [Action.join(2, 1)])
 }
