@@ -1,11 +1,7 @@
 # Notes
 
 ## Open questions about the spec
-- **Does "corrected once" mean in one place, or only one time?** We take it as in one place. A shared record can be corrected again.
-- **Must a group stay compatible after it's accepted?** We take it that it must. An exception or a correction that would leave two dates or places of one event in conflict is refused, and the curator detaches the specimen or changes its exception first.
-- **May a correction overrule the labels?** We take it that it may, since labels can be wrong. A value that the curator has contradicted no longer counts as known. One that the curator has only made vaguer still does.
-- **Is an "outing" one collecting event, or a trip with several stops?** We take it as one event: one place, and one date or range of dates. A longer trip is found by listing its collector's events.
-- **Who may read?** The spec doesn't say that the catalog is public, and places can be sensitive, so researchers need a token too.
+None.
 
 ## Rules that must always hold
 1. The text of a label is never altered.
@@ -14,6 +10,8 @@
 4. A correction to a shared record shows on all of its specimens, and never overwrites a specimen's exception.
 5. A specimen belongs to at most one event, and that event lists it whatever its department.
 6. Only curators change the catalog.
+7. Specimens whose labels conflict in date or place are never proposed or grouped together because a value was made vaguer or removed, by any series of steps.
+8. A curator can overrule a wrong label, by a correction that contradicts it. Joining an event never does.
 
 ## Other rules
 Reading labels:
@@ -25,12 +23,21 @@ Reading labels:
 - A label's date that can't be read, such as "summer 1923", is compatible only with the same words. A curator can't type a new one like that.
 - Two collectors are compatible if their surnames and the given names that both have could be the same. A label may name only some of a team.
 
+What counts as known:
+- A specimen's known date and place are those that it displays, and its label's when it displays less without contradicting them. In an event, so is what it displayed before it joined, unless that's contradicted.
+- A correction that says all that the label does takes its place, so "Salem" completed to "Salem, Oregon" can join "Oregon".
+- A label is overruled only while a value that contradicts it is still known. Once that's withdrawn, or made vague enough to fit, the label counts again.
+
 Proposals:
-- Specimens are proposed together if no collector, place or date conflicts, and each shares two of those three with the group's most detailed label, or with its event.
+- Specimens are proposed together if no collector, place or date conflicts, and each shares two of those three with the group's most detailed label, or with its event. Only displayed values count toward the two.
 - A label that's found to fit several groups is in none, and is listed as `uncertain` in each. A group that would only be proposed with those is listed with `?uncertain=true`.
 - A detached specimen isn't proposed again until one of its values is changed. A curator can still group it by hand.
 
 Events:
+- An outing is one event: one place, and one date or range of dates. A longer trip is found by listing its collector's events.
+- A shared record can be corrected any number of times.
+- An exception or a correction that would leave two known dates or places of one event in conflict is refused, even if that's because a label would count again. The curator detaches the specimen or changes its exception first.
+- An event that already holds a conflict can be read, and its specimens detached. Nothing is proposed for it or added to it until the conflict is gone.
 - A curator may group specimens whose collectors differ, or just one specimen.
 - The shared date is the most precise one. The shared collector and place are the fullest spelling with as many people or parts as at least half of the labels have.
 - When a specimen joins, whatever it says that the shared values don't becomes its exception. Otherwise it displays the shared value, even one more precise than its label, and it keeps that if it's detached.

@@ -1,5 +1,8 @@
+import ./labels
+
 fn wording(collector: Str, place: Str, date: Str) -> Wording {
-  Wording(Values { collector, place, date }, [])
+  values = Values { collector, place, date }
+  Wording(values, values, [])
 }
 
 test "a cluster founded by a vague wording doesn't take two that conflict" {
@@ -24,10 +27,12 @@ test "an event's cluster goes by its exceptions too" {
   member = grouping.Member {
     id: 1,
     own: shared,
+    label: labels.Label(shared, shared, shared),
     exceptions: Values { date: "June 1923", place: "Salem, Ohio" },
   }
 
-  cluster = Cluster.for_event(1, Group { shared, members: [member] })
+  cluster =
+    Cluster.for_event(1, Group { shared, members: [member] }) else panic("it has no conflict")
   expect cluster.fits(wording("Lee", "Salem", "12 June 1923"))
   expect not cluster.fits(wording("Lee", "Salem", "July 1923"))
   expect not cluster.fits(wording("Lee", "Salem, Oregon", "1923"))

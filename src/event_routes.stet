@@ -128,7 +128,7 @@ fn load_newcomers(edit tx: Tx, ids: [Int]) -> List<Newcomer> {
       )
     }
 
-    Newcomer { id: each.id, own: each.own }
+    Newcomer(each)
   })
 }
 

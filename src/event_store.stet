@@ -52,8 +52,7 @@ pub type Loaded { pub readonly id: Int, pub readonly group: Group }
 pub fn load_event(edit tx: Tx, id: Int) -> Loaded? {
   event = try find_event(edit tx, id)
   members = specimen_store.specimens_in(edit tx, id).map(each => {
-    membership = each.membership else panic("it was found by its event")
-    Member { id: each.id, own: each.own, exceptions: membership.exceptions }
+    Member(each, each.membership else panic("it was found by its event"))
   })
 
   shared = Values { collector: event.collector, place: event.place, date: event.date }

@@ -30,6 +30,13 @@ pub fn compatible(a: Fact, b: Fact) -> Bool {
   }
 }
 
+// Whether two texts could describe one collecting event.
+pub fn agree(field: Field, a: Text?, b: Text?) -> Bool {
+  claim result == compatible(read(field, a), read(field, b))
+
+  a == b or compatible(read(field, a), read(field, b))
+}
+
 // It makes no difference which of two labels is looked at first.
 pub proof fn order_is_ignored(a: Fact, b: Fact) { claim compatible(a, b) == compatible(b, a) }
 

@@ -1,18 +1,23 @@
 // The specimens of one collecting event, and the rule that their dates and places are compatible.
-import ./facts { Field }
-import ./specimen { Values }
+import ./facts { Field, agree }
+import ./labels { Label }
+import ./specimen { Membership, Specimen, Values }
 
 // `own` is what the specimen displayed before it joined.
-pub data Member { id: Int, own: Values, exceptions: Values }
+pub data Member { id: Int, own: Values, label: Label, exceptions: Values }
+
+pub fn Member.new(found: Specimen, membership: Membership) -> Member {
+  Member {
+    id: found.id,
+    own: found.own,
+    label: found.read_label(),
+    exceptions: membership.exceptions,
+  }
+}
 
 pub data Group { shared: Values, members: List<Member> = [] }
 
 pub fn Member.displayed(self, shared: Values) -> Values { @exceptions.over(shared) }
-
-// Whether two texts could describe one collecting event.
-fn agree(field: Field, a: Text?, b: Text?) -> Bool {
-  facts.compatible(facts.read(field, a), facts.read(field, b))
-}
 
 // Collectors may differ, since the rule is only about dates and places.
 fn agree_on_date_and_place(a: Values, b: Values) -> Bool {
@@ -20,7 +25,11 @@ fn agree_on_date_and_place(a: Values, b: Values) -> Bool {
 }
 
 // A specimen that's in no event, with the values that it displays.
-pub data Newcomer { id: Int, own: Values }
+pub data Newcomer { id: Int, own: Values, label: Label }
+
+pub fn Newcomer.new(found: Specimen) -> Newcomer {
+  Newcomer { id: found.id, own: found.own, label: found.read_label() }
+}
 
 // Returns the group with these specimens added, or fails with a Conflict.
 pub fn Group.joined_by(self, newcomers: [Newcomer]) -> Compatible {
@@ -35,6 +44,17 @@ pub fn Group.joined_by(self, newcomers: [Newcomer]) -> Compatible {
     every a in newcomers {
       every b in @members { agree_on_date_and_place(a.own, b.displayed(@shared)) }
     }
+  }
+
+  // Joining never overrules a label.
+  claim if succeeds {
+    every new in newcomers {
+      result.group.members.any(member => member.id == new.id and member.label == new.label)
+    }
+  }
+
+  claim if succeeds {
+    every member in @members { result.group.members.has(member) }
   }
 
   added = newcomers.map(new => new.member(@shared))
@@ -57,7 +77,7 @@ fn Newcomer.member(self, shared: Values) -> Member {
     date: exception(:date, shared.date, @own.date),
   }
 
-  Member { id: @id, own: @own, exceptions }
+  Member { id: @id, own: @own, label: @label, exceptions }
 }
 
 fn exception(field: Field, shared: Text?, own: Text?) -> Text? {
@@ -67,26 +87,43 @@ fn exception(field: Field, shared: Text?, own: Text?) -> Text? {
 // Returns the group with its shared values corrected, or fails with a Conflict.
 pub fn Group.with_shared(self, shared: Values) -> Compatible {
   claim if succeeds {
-    result.group.shared == shared and result.group.members == @members
+    result.group.shared == shared
+      and result.group.members.size == @members.size
+      and every at, member in @members {
+        result.group.members[at].id == member.id
+          and result.group.members[at].exceptions == member.exceptions
+          and result.group.members[at].own == member.own
+      }
   }
 
-  check(Group { shared, members: @members })
+  check(Group {
+    shared,
+    members: @members.map(member => member.corrected(shared, member.exceptions)),
+  })
 }
 
 // Returns the group with one member's exceptions replaced, or fails with a Conflict.
 pub fn Group.with_exceptions(self, id: Int, exceptions: Values) -> Compatible {
-  members =
-    @members.map(member => if member.id == id { Member { ..member, exceptions } } else { member })
+  members = @members.map(member => if member.id == id {
+    member.corrected(@shared, exceptions)
+  } else {
+    member
+  })
+
   check(Group { shared: @shared, members })
+}
+
+fn Member.corrected(self, shared: Values, exceptions: Values) -> Member {
+  Member { ..self, exceptions, label: Label(@label.written, @own, exceptions.over(shared)) }
 }
 
 pub type Source = event | specimen(Int)
 
 pub data Known { source: Source, text: Text? }
 
-// Returns all that's known of a field. That's what is displayed, and also what each specimen said
-// before it joined, so that making a shared value vaguer doesn't let in a conflicting label. But a
-// curator overrules a specimen's own value by contradicting it.
+// Returns all that's known of a field. That's what is displayed, and also what each specimen's
+// label says and what it displayed before it joined, so that making a value vaguer doesn't let in a
+// conflicting one. But a curator overrules either of those by contradicting it.
 pub fn Group.known(self, field: Field) -> List<Known> {
   claim result.any(known => known.text == @shared.get(field))
   claim every member in @members {
@@ -99,6 +136,10 @@ pub fn Group.known(self, field: Field) -> List<Known> {
     }
   }
 
+  claim every member in @members {
+    result.any(known => known.text == member.label.known.get(field))
+  }
+
   standing = @members.filter(member => member.own_stands(@shared, field))
   displayed = @members.map(member => Known {
     source: :specimen(member.id),
@@ -106,7 +147,12 @@ pub fn Group.known(self, field: Field) -> List<Known> {
   })
 
   own = standing.map(member => Known { source: :specimen(member.id), text: member.own.get(field) })
-  [Known { source: :event, text: @shared.get(field) }] + displayed + own
+  labeled = @members.map(member => Known {
+    source: :specimen(member.id),
+    text: member.label.known.get(field),
+  })
+
+  [Known { source: :event, text: @shared.get(field) }] + displayed + own + labeled
 }
 
 fn Member.own_stands(self, shared: Values, field: Field) -> Bool {
@@ -132,6 +178,14 @@ pub type Compatible { pub readonly group: Group }
             agree_on_date_and_place(a.own, b.own)
           }
       }
+    }
+  }
+
+  // So does its label, however little the specimen displays.
+  claim every a in @group.members {
+    every b in @group.members {
+      agree_on_date_and_place(a.label.known, b.label.known)
+        and agree_on_date_and_place(a.label.known, b.displayed(@group.shared))
     }
   }
 

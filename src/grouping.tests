@@ -2,6 +2,7 @@ fn group_of(shared: Values, labels: [Values]) -> Group {
   Group { shared }.joined_by(List.filled_by(labels.size, at => Newcomer {
     id: at + 1,
     own: labels[at],
+    label: Label(labels[at], labels[at], labels[at]),
   })).group
 }
 
@@ -42,8 +43,9 @@ test "a specimen keeps as exceptions what the shared values don't say" {
 }
 
 test "a label still counts if the shared value is made vaguer, but not if it's contradicted" {
-  members = group_of(on("12 June 1923"), [on("12 June 1923")]).members
-  august = Newcomer { id: 2, own: on("5 Aug 1923") }
-  expect Group { shared: on("1923"), members }.joined_by([august]) fails Conflict { .. }
-  expect Group { shared: on("Aug 1923"), members }.joined_by([august]) succeeds
+  group = group_of(on("12 June 1923"), [on("12 June 1923")])
+  own = on("5 Aug 1923")
+  august = Newcomer { id: 2, own, label: Label(own, own, own) }
+  expect group.with_shared(on("1923")).group.joined_by([august]) fails Conflict { .. }
+  expect group.with_shared(on("Aug 1923")).group.joined_by([august]) succeeds
 }

@@ -1,7 +1,9 @@
 // When a label still counts as known, though its specimen displays something else.
 import json
 import keys
+import server/db
 import server/scenarios { Reply, TestClient }
+import server/test_db
 import ./scene { accept, add_to, catalog, displayed, proposed, with_curator }
 
 with scenarios
@@ -96,5 +98,65 @@ test "a label counts in an event, until a correction to the event contradicts it
     expect_refused(cleo, () => cleo.patch("/specimens/3", `{"date":"13 June 1923"}`))
     correct(cleo, "/events/1", "date", "13 June 1923")
     expect add_to(cleo, 1, [2]).status() == 200
+  })
+}
+
+test "a specimen is uncertain in just the groups that its label fits" {
+  with_curator(cleo => {
+    catalog_dates(cleo, ["12 June 1923", "13 June 1923", "4 July 1923", "June 1923"])
+    correct(cleo, "/specimens/4", "date", "1923")
+    expect proposed(cleo, "?uncertain=true") == "[1] [2]"
+
+    // It's no less uncertain when the others display as little as it does.
+    for id in 1..=3 { correct(cleo, "/specimens/{id}", "date", "1923") }
+    for date in ["1923", "June 1923"] {
+      correct(cleo, "/specimens/4", "date", date)
+      expect proposed(cleo) == "" and proposed(cleo, "?uncertain=true") == "[1] [2]"
+    }
+  })
+}
+
+test "a proposal lists each displayed wording once" {
+  with_curator(cleo => {
+    catalog_dates(cleo, ["June 1923", "12 June 1923", "June 1923"])
+    correct(cleo, "/specimens/2", "date", "June 1923")
+    page = cleo.get("/proposals")
+    expect page.json_at("items.0.wordings.0.specimen_ids") == "[1,2,3]"
+    expect page.text_at("items.0.shared.date") == "June 1923"
+  })
+}
+
+test "a label counts again once nothing contradicts it" {
+  with_curator(cleo => {
+    catalog_dates(cleo, ["12 June 1923", "13 June 1923"])
+    for date in ["13 June 1923", "June 1923"] { correct(cleo, "/specimens/1", "date", date) }
+    expect_refused(cleo, () => accept(cleo, [1, 2]))
+
+    // What it displayed when it joined is still known, so that goes on overruling the label.
+    correct(cleo, "/specimens/1", "date", "13 June 1923")
+    expect accept(cleo, [1, 2]).status() == 201
+    correct(cleo, "/events/1", "date", "June 1923")
+    expect cleo.post("/specimens/1/detach", "").status() == 200
+    expect_refused(cleo, () => add_to(cleo, 1, [1]))
+  })
+}
+
+test "an event that already holds a conflict can be read, and its specimens detached" {
+  with_curator(cleo => {
+    catalog_dates(cleo, ["12 June 1923", "13 June 1923", "June 1923"])
+    expect cleo.post("/events", `{"specimen_ids":[1],"date":"June 1923"}`).status() == 201
+    with db.Pool = db.new_pool(), db.Db = test_db.of_scene() {
+      _ = db.execute("update specimen set own_date = 'June 1923'")
+      _ = db.execute("update membership set date = null")
+      _ = db.execute("insert into membership (specimen_id, event_id) values (2, 1)")
+    }
+
+    expect cleo.get("/events/1").int_at("specimen_count") == 2
+    expect cleo.get("/events/1/specimens").int_at("items.size") == 2
+    expect proposed(cleo, "?uncertain=true") == ""
+    expect_refused(cleo, () => add_to(cleo, 1, [3]))
+    expect cleo.post("/specimens/2/detach", "").text_at("date") == "June 1923"
+    expect proposed(cleo) == "[3]" and add_to(cleo, 1, [3]).status() == 200
+    expect_refused(cleo, () => add_to(cleo, 1, [2]))
   })
 }

@@ -34,9 +34,17 @@ data ProposalView {
 WordingView is Json { writes_null = true }
 ProposalView is Json { writes_null = true }
 
-fn wording_view(wording: Wording) -> WordingView {
-  Values { collector, place, date } = wording.values
-  WordingView { collector, place, date, specimen_ids: wording.specimen_ids }
+// Wordings that differ only in their labels are shown as one.
+fn wording_views(wordings: [Wording]) -> List<WordingView> {
+  var ids = Map<Values, List<Int>>()
+  for wording in wordings {
+    ids.get_or_insert(wording.values, []).extend(wording.specimen_ids)
+  }
+
+  ids.map((values, specimen_ids) => {
+    Values { collector, place, date } = values
+    WordingView { collector, place, date, specimen_ids: specimen_ids.sorted() }
+  })
 }
 
 fn view_of(proposal: Proposal) -> ProposalView {
@@ -44,8 +52,8 @@ fn view_of(proposal: Proposal) -> ProposalView {
     event_id: proposal.event_id,
     shared: proposal.shared,
     specimen_ids: proposal.wordings.flat_map(wording => wording.specimen_ids).sorted(),
-    wordings: proposal.wordings.map(wording_view),
-    uncertain: proposal.uncertain.map(wording_view),
+    wordings: wording_views(proposal.wordings),
+    uncertain: wording_views(proposal.uncertain),
   }
 }
 
@@ -60,9 +68,9 @@ fn page_of(specimens: [Specimen], search: Search) -> Page<ProposalView> {
     if each.membership is some(membership) {
       edit group =
         events.get_or_insert_by(membership.event_id, () => Group { shared: membership.shared })
-      group.members.push(Member { id: each.id, own: each.own, exceptions: membership.exceptions })
+      group.members.push(Member(each, membership))
     } else {
-      loose.push(Newcomer { id: each.id, own: each.own })
+      loose.push(Newcomer(each))
     }
   }
 

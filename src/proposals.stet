@@ -73,7 +73,7 @@ fn in_order(clusters: [Cluster], events: Map<Int, Group>) -> List<(Int, Cluster)
 data Sorting { clusters: List<Cluster>, uncertain: List<Wording> = [] }
 
 fn sort_out(loose: [Newcomer], events: Map<Int, Group>) -> Sorting {
-  var sorting = Sorting { clusters: events.map((id, group) => Cluster.for_event(id, group)) }
+  var sorting = Sorting { clusters: events.filter_map((id, group) => Cluster.for_event(id, group)) }
   for wording in most_detailed_first(loose) { sorting.place(wording) }
   for at in 0..sorting.clusters.size { sorting.reconsider(at) }
   sorting
@@ -81,10 +81,13 @@ fn sort_out(loose: [Newcomer], events: Map<Int, Group>) -> Sorting {
 
 // Precise wordings found the clusters, so that a vague one meets all of those that it could fit.
 fn most_detailed_first(loose: [Newcomer]) -> List<Wording> {
-  var ids = Map<Values, List<Int>>()
-  for each in loose { ids.get_or_insert(each.own, []).push(each.id) }
+  var ids = Map<(Values, Values), List<Int>>()
+  for each in loose {
+    ids.get_or_insert((each.own, each.label.known.over(each.own)), []).push(each.id)
+  }
+
   wordings = ids
-    .map((values, specimen_ids) => Wording(values, specimen_ids))
+    .map(((values, labeled), specimen_ids) => Wording(values, labeled, specimen_ids))
     .filter(wording => wording.says_enough())
   wordings.reversed().sorted_by(wording => wording.detail()).reversed()
 }

@@ -1,7 +1,10 @@
+import ./labels { Label }
+
 fn loose(labels: [(Str, Str, Str)]) -> List<Newcomer> {
   List.filled_by(labels.size, at => {
     (collector, place, date) = labels[at]
-    Newcomer { id: at + 1, own: Values { collector, place, date } }
+    own = Values { collector, place, date }
+    Newcomer { id: at + 1, own, label: Label(own, own, own) }
   })
 }
 

@@ -2,6 +2,7 @@
 import json { Json }
 import unicode
 import ./facts { Field }
+import ./labels { Label }
 
 // A collector, a place and a date, each as someone wrote it. None means that it isn't given.
 pub data Values { collector: Text? = none, place: Text? = none, date: Text? = none }
@@ -48,6 +49,8 @@ pub fn Specimen.displayed(self) -> Values {
   membership = @membership else return @own
   membership.exceptions.over(membership.shared)
 }
+
+pub fn Specimen.read_label(self) -> Label { Label(values_on(@label), @own, @displayed()) }
 
 // Returns the specimen once it's out of its event, or out of the group that it was proposed for.
 pub fn Specimen.detached(self) -> Specimen {
