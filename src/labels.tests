@@ -18,7 +18,8 @@ fn catalog_places(cleo: TestClient, places: [Str]) {
 }
 
 fn correct(cleo: TestClient, path: Str, field: Str, value: Text?) {
-  expect cleo.patch(path, "\{\"{field}\":{json.encode(value)}}").status() == 200
+  name = if path.starts_with("/places") { "name" } else { field }
+  expect cleo.patch(path, "\{\"{name}\":{json.encode(value)}}").status() == 200
 }
 
 fn expect_refused(cleo: TestClient, request: fn() -> Reply) {
@@ -157,6 +158,71 @@ test "an event that already holds a conflict can be read, and its specimens deta
     expect_refused(cleo, () => add_to(cleo, 1, [3]))
     expect cleo.post("/specimens/2/detach", "").text_at("date") == "June 1923"
     expect proposed(cleo) == "[3]" and add_to(cleo, 1, [3]).status() == 200
+    expect_refused(cleo, () => add_to(cleo, 1, [2]))
+  })
+}
+
+test "a label counts after a correction abbreviates it" {
+  with_curator(cleo => {
+    catalog_places(cleo, ["Missouri", "Jackson, Mississippi", "Jackson"])
+    for (place, proposals) in [("Miss.", "[2,3]"), ("Jackson, Miss.", "")] {
+      correct(cleo, "/specimens/1", "place", place)
+      expect proposed(cleo) == proposals
+      expect_refused(cleo, () => accept(cleo, [1, 2]))
+    }
+
+    // The part that was added still completes it.
+    expect accept(cleo, [1, 3]).status() == 201
+  })
+}
+
+test "a label isn't overruled by completing it and then leaving its own part out" {
+  path = each("/specimens/1", "/events/1", "/places/1")
+  with_curator(cleo => {
+    catalog_places(cleo, ["Salem", "Bend, Oregon", "Oregon"])
+    if path != "/specimens/1" { expect accept(cleo, [1]).status() == 201 }
+    for place in ["Salem, Oregon", "Oregon"] { correct(cleo, path, "place", place) }
+    expect proposed(cleo) == ""
+    if path != "/specimens/1" { expect_refused(cleo, () => add_to(cleo, 1, [2])) }
+    expect cleo.post("/specimens/1/detach", "").text_at("place") == "Oregon"
+    expect_refused(cleo, () => accept(cleo, [1, 2]))
+    event_id = accept(cleo, [1, 3]).int_at("id")
+    expect_refused(cleo, () => add_to(cleo, event_id, [2]))
+  })
+}
+
+test "a label isn't overruled when the fuller place that it joined is made vaguer" {
+  with_curator(cleo => {
+    catalog_places(cleo, ["Salem", "Salem, Oregon", "Bend, Oregon"])
+    expect accept(cleo, [1, 2]).status() == 201
+    correct(cleo, "/events/1", "place", "Oregon")
+    expect cleo.post("/specimens/1/detach", "").text_at("place") == "Oregon"
+    expect_refused(cleo, () => accept(cleo, [1, 3]))
+
+    // Going straight from "Salem" to "Oregon" does contradict it.
+    for place in ["Salem", "Oregon"] { correct(cleo, "/specimens/1", "place", place) }
+    expect accept(cleo, [1, 3]).status() == 201
+  })
+}
+
+test "a correction that completes a label takes its place in an event too" {
+  path = each("/specimens/1", "/events/1", "/places/1")
+  with_curator(cleo => {
+    catalog_places(cleo, ["Salem", "Oregon"])
+    expect accept(cleo, [1]).status() == 201
+    expect_refused(cleo, () => add_to(cleo, 1, [2]))
+    if path == "/specimens/1" { correct(cleo, "/events/1", "place", none) }
+    correct(cleo, path, "place", "Salem, Oregon")
+    expect add_to(cleo, 1, [2]).status() == 200
+  })
+}
+
+test "a label that a correction has restored counts after that's made vaguer" {
+  with_curator(cleo => {
+    catalog_dates(cleo, ["12 June 1923", "13 June 1923"])
+    correct(cleo, "/specimens/1", "date", "13 June 1923")
+    expect accept(cleo, [1]).status() == 201
+    for date in ["12 June 1923", "June 1923"] { correct(cleo, "/events/1", "date", date) }
     expect_refused(cleo, () => add_to(cleo, 1, [2]))
   })
 }
