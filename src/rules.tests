@@ -235,3 +235,49 @@ test "the rules hold when the specimens display less than their labels" (
 
   expect_rules_hold(conflicting[..] + labels, blurring + actions + [Action.join(2, 1)])
 }
+
+// Each is a label's place, and then places that a curator might change it to in turn, all true of
+// Jackson, Missouri, USA. A step respells the place, drops parts, or adds to those that are left.
+fn true_rewordings() -> List<List<Text>> {
+  // A bit for each of the town, the state and the country.
+  places: List<(Text, Int)> = [
+    ("Jackson, Missouri, USA", 0b111),
+    ("Jackson, Miss.", 0b110),
+    ("J., Mo.", 0b110),
+    ("Jackson", 0b100),
+    ("Missouri", 0b010),
+    ("M.", 0b010),
+    ("USA", 0b001),
+    ("no locality", 0b000),
+  ]
+
+  var found: List<(List<Text>, Int)> = [(["Missouri"], 0b010), (["Jackson, MO"], 0b110)]
+  for _ in 0..3 {
+    found = found.flat_map(
+      ((steps, last)) => places
+        .filter(((_, parts)) => last != 0 and ((parts & last) == parts or (parts & last) == last))
+        .map(((place, parts)) => (steps + [place], parts))
+    )
+  }
+
+  found.map(((steps, _)) => steps)
+}
+
+test "no series of true rewordings lets a label join a conflicting one" {
+  set_time_limit(5m)
+  with_curator(cleo => {
+    catalog(
+      cleo,
+      ["Jackson, Mississippi, USA", "Missouri", "Jackson, MO"].map(place => ("Lee", place, "1923")),
+    )
+    for steps in true_rewordings() {
+      id = if steps[0] == "Missouri" { 2 } else { 3 }
+      for place in steps {
+        expect cleo.patch("/specimens/{id}", json.object().put("place", place).finish()).status()
+          == 200
+      }
+
+      expect (steps, accept(cleo, [1, id]).status()) == (steps, 409)
+    }
+  })
+}
