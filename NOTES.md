@@ -25,7 +25,7 @@ Reading labels:
 
 What counts as known:
 - A specimen's known date and place are those that it displays, and its label's when it displays less without contradicting them. In an event, so is what it displayed before it joined, unless that's contradicted.
-- A correction that says all that the label does takes its place, so "Salem" completed to "Salem, Oregon" can join "Oregon".
+- A correction that says all that the label does takes its place, so "Salem" completed to "Salem, Oregon" can join "Oregon". A word that it abbreviates is still known as the label spells it, so "Missouri" corrected to "Miss." can't join "Mississippi".
 - A label is overruled only while a value that contradicts it is still known. Once that's withdrawn, or made vague enough to fit, the label counts again.
 
 Proposals:

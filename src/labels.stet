@@ -35,5 +35,10 @@ fn left_by(field: Field, correction: Text?, value: Text?) -> Text? {
   if correction == value { return value }
   (new, said) = (facts.read(field, correction), facts.read(field, value))
   if said is :unknown or not facts.compatible(new, said) { return none }
-  if facts.covers(new, said) { correction } else { value }
+  if not facts.covers(new, said) { return value }
+  if new is :place(full) and said is :place(written) {
+    return full.spelled_as_on(written) else correction
+  }
+
+  correction
 }

@@ -93,6 +93,41 @@ pub fn Place.covers(self, other: Place) -> Bool {
     or is_same_part(@all_words, other.all_words)
 }
 
+// Writes this place, which covers `label`, with the label's words in place of its abbreviations of
+// them. "Jackson, Miss." covers "Missouri", but only "jackson, missouri" rules out Mississippi.
+// Returns none if that changes nothing.
+pub fn Place.spelled_as_on(self, label: Place) -> Text? {
+  var parts = copy @parts
+  if is_same_part(@all_words, label.all_words) {
+    var at = 0
+    for edit part in parts {
+      part = respelled(part, label.all_words[at..])
+      at += part.size
+    }
+  } else {
+    for written in label.parts.filter(part => not @parts.has(part)) {
+      if parts.find_where(part => is_same_part(part, written)) is some(at) {
+        parts[at] = respelled(parts[at], written)
+      }
+    }
+  }
+
+  if parts == @parts { return none }
+  parts
+    .map(
+      part => part
+        .map(word => if word.is_shortened { "{word.text}." } else { copy word.text })
+        .join(" ")
+    )
+    .join(", ")
+}
+
+fn respelled(part: [Word], written: [Word]) -> Phrase {
+  List.filled_by(part.size, at => {
+    if part[at].is_shortened or not part[at].meanings.is_empty() { written[at] } else { part[at] }
+  })
+}
+
 pub fn compatible(a: Place, b: Place) -> Bool { a == b or a.covers(b) or b.covers(a) }
 
 pub fn Place.part_count(self) -> Int { @parts.size }

@@ -46,6 +46,19 @@ test "a fuller place covers a vaguer one, and not the other way around" {
   expect not place("Oregon").covers(place("Blue Cr., Ore."))
 }
 
+fn spelled(full: Str, label: Str) -> Text { place(full).spelled_as_on(place(label)) else "same" }
+
+test spelled {
+  "Jackson, Miss.", "Missouri"       => "jackson, missouri"
+  "Miss., Jackson", "Jackson, MO"    => "mo, jackson"
+  "S., Ore.", "Salem Oregon"         => "salem, oregon"
+  "Mt. Hood, 1,500 m.", "Mount Hood" => "mount hood, 1,500 m."
+  "M., USA, M.", "Macon, Missouri"   => "macon, united states america, missouri"
+
+  "Jackson, Missouri", "Miss."       => "same"
+  "Cal., Calaveras", "Calaveras"     => "same"
+}
+
 test "any place covers itself" (text: Text) {
   if read(text) is some(found) { expect found.covers(found) }
 }
