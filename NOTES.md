@@ -26,6 +26,8 @@ Reading labels:
 What counts as known:
 - A specimen's known date and place are those that it displays, and its label's when it displays less without contradicting them. In an event, so is what it displayed before it joined, unless that's contradicted.
 - A correction that says all that the label does takes its place, so "Salem" completed to "Salem, Oregon" can join "Oregon". A word that it abbreviates is still known as the label spells it, so "Missouri" corrected to "Miss." can't join "Mississippi".
+- A fuller value that a specimen gains by joining takes its label's place only once it's detached.
+- If a completed value is made vaguer, the label counts again. Where that leaves none of the label's parts, as when "Salem" became "Salem, Oregon" and then "Oregon", the completed value counts in its place.
 - A label is overruled only while a value that contradicts it is still known. Once that's withdrawn, or made vague enough to fit, the label counts again.
 
 Proposals:
@@ -37,7 +39,7 @@ Events:
 - An outing is one event: one place, and one date or range of dates. A longer trip is found by listing its collector's events.
 - A shared record can be corrected any number of times.
 - An exception or a correction that would leave two known dates or places of one event in conflict is refused, even if that's because a label would count again. The curator detaches the specimen or changes its exception first.
-- An event that already holds a conflict can be read, and its specimens detached. Nothing is proposed for it or added to it until the conflict is gone.
+- An event that already holds a conflict can be read, and its specimens detached. Nothing is proposed for it or added to it, and a correction to it, its specimens or its place is refused unless that ends the conflict.
 - A curator may group specimens whose collectors differ, or just one specimen.
 - The shared date is the most precise one. The shared collector and place are the fullest spelling with as many people or parts as at least half of the labels have.
 - When a specimen joins, whatever it says that the shared values don't becomes its exception. Otherwise it displays the shared value, even one more precise than its label, and it keeps that if it's detached.

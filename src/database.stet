@@ -81,5 +81,11 @@ pub Migrations is db.Schema {
       "add_is_detached",
       "alter table specimen add is_detached boolean not null default false",
     ),
+    // What the label still said after the specimen's last correction. A null is worked out from the
+    // other columns.
+    db.step(
+      "add_last_known",
+      "alter table specimen add last_known_place text, add last_known_date text",
+    ),
   ]
 }

@@ -59,7 +59,7 @@ pub fn load_event(edit tx: Tx, id: Int) -> Loaded? {
   Loaded { id, group: Group { shared, members } }
 }
 
-// Writes what's new or has changed. No member may have been taken out.
+// Writes what's new or has changed. No member may have been taken out or moved.
 pub fn save_event(edit tx: Tx, curator: Curator, before: Loaded, after: Compatible) {
   if after.group.shared != before.group.shared {
     shared = shared_row(edit tx, curator, after.group.shared)
@@ -70,9 +70,24 @@ pub fn save_event(edit tx: Tx, curator: Curator, before: Loaded, after: Compatib
       """)
   }
 
-  unchanged = Set.of(before.group.members)
-  changed = after.group.members.filter(member => not unchanged.has(member))
+  unchanged = Set.of(before.group.members.map(member => (member.id, member.exceptions)))
+  changed = after.group.members.filter(member => not unchanged.has((member.id, member.exceptions)))
   save_members(edit tx, curator, before.id, changed)
+  save_known(edit tx, curator, before.group, after)
+}
+
+// Writes what a correction has changed of what's known about the members that were there before.
+fn save_known(edit tx: Tx, curator: Curator, before: Group, after: Compatible) {
+  for at, was in before.members {
+    Member { id, own, label, .. } = after.group.members[at]
+    if own == was.own and label == was.label { continue }
+    tx.must_change("""
+      update {access.specimens_for(curator)}
+      set own_place = {own.place}, own_date = {own.date},
+        last_known_place = {label.known.place}, last_known_date = {label.known.date}
+      where id = {id}
+      """)
+  }
 }
 
 // Returns the new event's id.
@@ -159,7 +174,7 @@ pub fn rename_place(
     "select id from {access.events()} where place_id = {place.id} order by id"
   ) {
     group = (load_event(edit tx, id) else panic("it was just found")).group
-    _ = group.with_shared(Values { ..group.shared, place: name })
+    save_known(edit tx, curator, group, group.with_shared(Values { ..group.shared, place: name }))
   }
 
   name_store.rename(edit tx, access.places_for(curator), place, name, may_merge, (same, id) => {

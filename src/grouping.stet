@@ -3,7 +3,7 @@ import ./facts { Field, agree }
 import ./labels { Label }
 import ./specimen { Membership, Specimen, Values }
 
-// `own` is what the specimen displayed before it joined.
+// `own` is what the specimen displayed before it joined, unless a correction has replaced that.
 pub data Member { id: Int, own: Values, label: Label, exceptions: Values }
 
 pub fn Member.new(found: Specimen, membership: Membership) -> Member {
@@ -92,20 +92,19 @@ pub fn Group.with_shared(self, shared: Values) -> Compatible {
       and every at, member in @members {
         result.group.members[at].id == member.id
           and result.group.members[at].exceptions == member.exceptions
-          and result.group.members[at].own == member.own
       }
   }
 
   check(Group {
     shared,
-    members: @members.map(member => member.corrected(shared, member.exceptions)),
+    members: @members.map(member => member.corrected(@shared, shared, member.exceptions)),
   })
 }
 
 // Returns the group with one member's exceptions replaced, or fails with a Conflict.
 pub fn Group.with_exceptions(self, id: Int, exceptions: Values) -> Compatible {
   members = @members.map(member => if member.id == id {
-    member.corrected(@shared, exceptions)
+    member.corrected(@shared, @shared, exceptions)
   } else {
     member
   })
@@ -113,8 +112,29 @@ pub fn Group.with_exceptions(self, id: Int, exceptions: Values) -> Compatible {
   check(Group { shared: @shared, members })
 }
 
-fn Member.corrected(self, shared: Values, exceptions: Values) -> Member {
-  Member { ..self, exceptions, label: Label(@label.written, @own, exceptions.over(shared)) }
+// Returns the member once its exceptions, or the shared values, have been corrected to these.
+fn Member.corrected(self, was_shared: Values, shared: Values, exceptions: Values) -> Member {
+  claim result.id == @id and result.exceptions == exceptions
+
+  var member = Member { ..self, exceptions }
+  for field in [Field.date, :place] {
+    (before, shown) = (@displayed(was_shared).get(field), member.displayed(shared).get(field))
+    if shown == before and exceptions.get(field) == @exceptions.get(field) { continue }
+
+    member.label = member.label.corrected(field, @own.get(field), before, shown)
+    if member.own_is_replaced(field, shown) { member.own = member.own.with_value(field, none) }
+  }
+
+  member
+}
+
+// Whether a correction has ended the member's own value for good. Either that was the label's, and
+// something fuller has taken its place, or it overruled the label, and has been withdrawn.
+fn Member.own_is_replaced(self, field: Field, shown: Text?) -> Bool {
+  (own, written, known) = (@own.get(field), @label.written.get(field), @label.known.get(field))
+  if known is none { return false }
+  if own == written { return known != written }
+  not agree(field, own, written) and not agree(field, own, shown)
 }
 
 pub type Source = event | specimen(Int)

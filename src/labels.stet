@@ -7,13 +7,49 @@ import ./specimen { Values }
 pub data Label { written: Values, known: Values }
 
 // `own` is what the specimen displayed before it joined its event. In no event, that's `shown`.
-pub fn Label.new(written: Values, own: Values, shown: Values) -> Label {
+// `saved` is what was known after its last correction, where that was recorded.
+pub fn Label.new(written: Values, own: Values, shown: Values, saved: Values = Values {}) -> Label {
   known = Values {
-    place: still_known(:place, written.place, own.place, shown.place),
-    date: still_known(:date, written.date, own.date, shown.date),
+    place: saved.place else still_known(:place, written.place, own.place, shown.place),
+    date: saved.date else still_known(:date, written.date, own.date, shown.date),
   }
 
   Label { written, known }
+}
+
+// Returns the label once a correction has changed what's displayed from `before` to `shown`.
+pub fn Label.corrected(self, field: Field, own: Text?, before: Text?, shown: Text?) -> Label {
+  // However it was corrected before, a label counts if the specimen now only says less than it.
+  claim if (own == @written.get(field) or says_less(field, own, @written.get(field)))
+      and says_less(field, shown, @written.get(field)) {
+    result.known.get(field) == @written.get(field)
+  }
+
+  // Contradicting a label that was displayed overrules it.
+  claim if before == @written.get(field)
+      and before == @known.get(field)
+      and (own == before or own == shown)
+      and not agree(field, shown, before) {
+    result.known.get(field) is none
+  }
+
+  claim result.written == @written
+
+  // "Oregon" conflicts with the label "Salem". But if the specimen displayed "Salem, Oregon", it
+  // has only been made vaguer, and that fuller place is kept for the label.
+  known = left_by(field, shown, still_known(field, @written.get(field), own, shown))
+    else left_by(field, shown, left_by(field, before, @known.get(field)))
+  Label { written: @written, known: @known.with_value(field, known) }
+}
+
+// The same, for a specimen that's in no event afterwards.
+pub fn Label.ungrouped(self, before: Values, shown: Values) -> Label {
+  @corrected(:place, shown.place, before.place, shown.place)
+    .corrected(:date, shown.date, before.date, shown.date)
+}
+
+spec fn says_less(field: Field, text: Text?, label: Text?) -> Bool {
+  agree(field, text, label) and not facts.covers(facts.read(field, text), facts.read(field, label))
 }
 
 // A correction from before the specimen joined stands until it's contradicted in its turn.
@@ -27,10 +63,7 @@ fn still_known(field: Field, written: Text?, own: Text?, shown: Text?) -> Text? 
 // all that it does takes its place, and any other leaves it known.
 fn left_by(field: Field, correction: Text?, value: Text?) -> Text? {
   claim if not agree(field, correction, value) { result is none }
-  claim if agree(field, correction, value)
-      and not facts.covers(facts.read(field, correction), facts.read(field, value)) {
-    result == value
-  }
+  claim if says_less(field, correction, value) { result == value }
 
   if correction == value { return value }
   (new, said) = (facts.read(field, correction), facts.read(field, value))

@@ -16,6 +16,14 @@ pub fn Values.get(self, field: Field) -> Text? {
   }
 }
 
+pub fn Values.with_value(self, field: Field, text: Text?) -> Values {
+  match field {
+    :collector => Values { ..self, collector: text }
+    :place => Values { ..self, place: text }
+    :date => Values { ..self, date: text }
+  }
+}
+
 // Returns these values, with those of `others` where they have none.
 pub fn Values.over(self, others: Values) -> Values {
   Values {
@@ -34,6 +42,7 @@ pub data Specimen {
   taxon: Text?,
   label: Values,
   own: Values,  // What it displays in no event. These begin as the label's, but they can change.
+  last_known: Values,  // What its label still said after its last correction. Use `read_label`.
   membership: Membership?,
   is_detached: Bool,  // If so, it isn't proposed for any group.
 }
@@ -50,19 +59,24 @@ pub fn Specimen.displayed(self) -> Values {
   membership.exceptions.over(membership.shared)
 }
 
-pub fn Specimen.read_label(self) -> Label { Label(values_on(@label), @own, @displayed()) }
+pub fn Specimen.read_label(self) -> Label {
+  Label(values_on(@label), @own, @displayed(), @last_known)
+}
 
 // Returns the specimen once it's out of its event, or out of the group that it was proposed for.
 pub fn Specimen.detached(self) -> Specimen {
   claim result.displayed() == @displayed() and result.label == @label
   claim result.membership is none and result.is_detached
 
-  Specimen { ..self, own: @displayed(), membership: none, is_detached: true }
+  own = @displayed()
+  last_known = @read_label().ungrouped(own, own).known
+  Specimen { ..self, own, last_known, membership: none, is_detached: true }
 }
 
 // A detached specimen can be proposed again once it says something new.
 pub fn Specimen.with_own(self, own: Values) -> Specimen {
-  Specimen { ..self, own, is_detached: @is_detached and own == @own }
+  last_known = @read_label().ungrouped(@own, own).known
+  Specimen { ..self, own, last_known, is_detached: @is_detached and own == @own }
 }
 
 // Returns a specimen's first values.

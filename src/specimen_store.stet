@@ -16,6 +16,8 @@ data SpecimenRow is Row {
   own_collector: Text?,
   own_place: Text?,
   own_date: Text?,
+  last_known_place: Text?,
+  last_known_date: Text?,
   is_detached: Bool,
   event_id: Int?,
   shared_collector: Text?,
@@ -34,6 +36,7 @@ fn SpecimenRow.specimen(self) -> Specimen {
     taxon: @taxon,
     label: Values { collector: @label_collector, place: @label_place, date: @label_date },
     own: Values { collector: @own_collector, place: @own_place, date: @own_date },
+    last_known: Values { place: @last_known_place, date: @last_known_date },
     is_detached: @is_detached,
     membership: @event_id.map(event_id => Membership {
       event_id,
@@ -108,7 +111,8 @@ pub fn save_ungrouped(edit tx: Tx, curator: Curator, saved: Specimen) {
   tx.must_change("""
     update {access.specimens_for(curator)}
     set own_collector = {saved.own.collector}, own_place = {saved.own.place},
-      own_date = {saved.own.date}, is_detached = {saved.is_detached}
+      own_date = {saved.own.date}, last_known_place = {saved.last_known.place},
+      last_known_date = {saved.last_known.date}, is_detached = {saved.is_detached}
     where id = {saved.id}
     """)
 }
