@@ -48,7 +48,7 @@ Every route but `GET /healthz` takes a bearer token. A researcher reads, a curat
 | `GET /collectors`, `/places`, and each with `/:id` | Shows shared records. Filter: `name`, or part of one |
 | `PATCH /collectors/:id`, `/places/:id` | Corrects the `name` for all of its events. If another record has that name, `"merge": true` joins the two |
 
-A list has `items`, and a `next` to pass as `after`. It also takes a `limit`. A 409's `code` is `incompatible`, `already_grouped`, `number_taken` or `name_taken`. A write that's repeated with the same `idempotency-key` header is done once. NOTES.md says how labels are read and compared.
+A list has `items`, and a `next` to pass as `after`. It also takes a `limit`. A 409's `code` is `incompatible`, `already_grouped`, `number_taken` or `name_taken`. A write that's repeated with the same `idempotency-key` header is done once. NOTES.md says how labels are read and compared, and when one still counts after a correction.
 
 Proposals are worked out from the whole catalog on each request. That takes about 1 s for 20,000 ungrouped specimens, and about 20 s for 100,000.
 
@@ -56,10 +56,13 @@ Proposals are worked out from the whole catalog on each request. That takes abou
 **Proved,** taking as given how a text is read and whether two texts are compatible:
 - Every change that passes the group check leaves each two of the event's specimens displaying compatible dates and places. The check runs on every such change, and it passes exactly when all the values that count as known are compatible.
 - Specimens that are accepted together were compatible with each other beforehand, and with what the event's specimens displayed, whatever shared values are chosen.
-- No two wordings in a cluster, which is what a proposal is made from, conflict in date or place.
+- In a group that passes the check, what counts as known from each label is compatible with that of every other, and with what each specimen displays. Joining doesn't change what counts.
+- When a correction leaves a specimen displaying less than its label, without contradicting it, the label's value counts as known. In an event, that's proved for a specimen that joined with its label's value or less.
+- Contradicting a label that's displayed as it's written overrules it. In an event, that's proved for a specimen that joined that way.
+- No two wordings in a cluster, which is what a proposal is made from, conflict in date or place, whether that's displayed or known from a label.
 - Detaching leaves a specimen's displayed values and its label as they were.
 - A specimen in an event displays its exception if it has one, and otherwise the shared value. Correcting an event leaves its specimens' exceptions as they were.
 
 **Enforced by the database:** a label can't be altered or deleted, and a specimen is in at most one event.
 
-**Only tested:** reading and comparing names, places and dates; which labels a correction overrules; which groups are proposed, and with which shared values; loading and saving, so also that the proved rules survive the trip to the database; that correcting a place checks all of its events; simultaneous requests; and who may call each route.
+**Only tested:** reading and comparing names, places and dates; what counts as known from a label in other cases, as when it's completed, abbreviated or restored, or its specimen is loaded or detached; which groups are proposed, and with which shared values; loading and saving, so also that the proved rules survive the trip to the database; that correcting a place checks all of its events; simultaneous requests; and who may call each route.
