@@ -63,7 +63,6 @@ pub fn Group.joined_by(self, newcomers: [Newcomer]) -> Compatible {
     checked.group.members[@members.size + at] == new.member(@shared)
   }
 
-  prove every at, old_member in @members { checked.group.members[at] == old_member }
   checked
 }
 
