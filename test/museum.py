@@ -87,7 +87,7 @@ def handles_a_huge_event():
     event = call("POST", "/events", {"specimen_ids": ids[1:]}, 201)
     path = f"/events/{event['id']}"
     assert call("POST", path + "/specimens", {"specimen_ids": ids[:1]})["specimen_count"] == BATCH
-    call("PATCH", path, {"date": "June 2020", "place": "Ž."})
+    event = call("PATCH", path, {"date": "June 2020", "place": "Ž."})
     call("PATCH", f"/specimens/{ids[0]}", {"date": "2020-06-13"}, 409)
     call("PATCH", path, {"date": "2020-06-13"})
     call("PATCH", f"/places/{event['place_id']}", {"name": "Salem"})
