@@ -29,6 +29,7 @@ What counts as known:
 - A fuller value that a specimen gains by joining takes its label's place only once it's detached.
 - If a completed value is made vaguer, the label counts again. Where that leaves none of the label's parts, as when "Salem" became "Salem, Oregon" and then "Oregon", the completed value counts in its place.
 - A label is overruled only while a value that contradicts it is still known. Once that's withdrawn, or made vague enough to fit, the label counts again.
+- Older records have no history, so one that displays a value in conflict with its label is taken as overruled, however it came by it.
 
 Proposals:
 - Specimens are proposed together if no collector, place or date conflicts, and each shares two of those three with the group's most detailed label, or with its event. Only displayed values count toward the two.

@@ -65,4 +65,4 @@ Proposals are worked out from the whole catalog on each request. That takes abou
 
 **Enforced by the database:** a label can't be altered or deleted, and a specimen is in at most one event.
 
-**Only tested:** reading and comparing names, places and dates; what counts as known from a label in other cases, as when it's completed, abbreviated or restored, or its specimen is loaded or detached; which groups are proposed, and with which shared values; loading and saving, so also that the proved rules survive the trip to the database; that correcting a place checks all of its events; simultaneous requests; and who may call each route.
+**Only tested:** reading and comparing names, places and dates; that every correction and proposal goes by those rules for labels; what counts as known from a label in other cases, as when it's completed, abbreviated or restored, or its specimen is loaded or detached; which groups are proposed, and with which shared values; loading and saving, so also that the proved rules survive the trip to the database; that correcting a place checks all of its events; simultaneous requests; and who may call each route.
