@@ -91,7 +91,28 @@ pub fn Group.with_shared(self, shared: Values) -> Compatible {
       and every at, member in @members {
         result.group.members[at].id == member.id
           and result.group.members[at].exceptions == member.exceptions
+          and result.group.members[at].label.written == member.label.written
       }
+  }
+
+  // Nothing else about a member changes, except with a date or a place that it displays.
+  claim if succeeds {
+    every at, member in @members {
+      every field: Field {
+        if member.displayed(shared).get(field) == member.displayed(@shared).get(field) {
+          result.group.members[at].has_history_of(member, field)
+        }
+      }
+    }
+  }
+
+  claim if succeeds {
+    every at, member in @members {
+      if member.displayed(shared).date == member.displayed(@shared).date
+          and member.displayed(shared).place == member.displayed(@shared).place {
+        result.group.members[at] == member
+      }
+    }
   }
 
   check(Group {
@@ -102,6 +123,28 @@ pub fn Group.with_shared(self, shared: Values) -> Compatible {
 
 // Returns the group with one member's exceptions replaced, or fails with a Conflict.
 pub fn Group.with_exceptions(self, id: Int, exceptions: Values) -> Compatible {
+  // The shared values and the other members are left alone.
+  claim if succeeds {
+    result.group.shared == @shared
+      and result.group.members.size == @members.size
+      and every at, member in @members { member.id == id or result.group.members[at] == member }
+  }
+
+  claim if succeeds {
+    every at, member in @members {
+      if member.id == id {
+        result.group.members[at].id == id
+          and result.group.members[at].exceptions == exceptions
+          and result.group.members[at].label.written == member.label.written
+          and every field: Field {
+            if exceptions.get(field) == member.exceptions.get(field) {
+              result.group.members[at].has_history_of(member, field)
+            }
+          }
+      }
+    }
+  }
+
   members = @members.map(member => if member.id == id {
     member.corrected(@shared, @shared, exceptions)
   } else {
@@ -111,9 +154,22 @@ pub fn Group.with_exceptions(self, id: Int, exceptions: Values) -> Compatible {
   check(Group { shared: @shared, members })
 }
 
+// Whether both displayed the same before they joined, and the same is known from their labels.
+spec fn Member.has_history_of(self, other: Member, field: Field) -> Bool {
+  @own.get(field) == other.own.get(field)
+    and @label.known.get(field) == other.label.known.get(field)
+}
+
 // Returns the member once its exceptions, or the shared values, have been corrected to these.
 fn Member.corrected(self, was_shared: Values, shared: Values, exceptions: Values) -> Member {
   claim result.id == @id and result.exceptions == exceptions
+  claim result.label.written == @label.written and result.has_history_of(self, :collector)
+  claim every field: Field {
+    if exceptions.get(field) == @exceptions.get(field)
+        and result.displayed(shared).get(field) == @displayed(was_shared).get(field) {
+      result.has_history_of(self, field)
+    }
+  }
 
   var member = Member { ..self, exceptions }
   for field in [Field.date, :place] {

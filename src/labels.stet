@@ -34,6 +34,9 @@ pub fn Label.corrected(self, field: Field, own: Text?, before: Text?, shown: Tex
   }
 
   claim result.written == @written
+  claim every other: Field {
+    other == field or result.known.get(other) == @known.get(other)
+  }
 
   // "Oregon" conflicts with the label "Salem". But if the specimen displayed "Salem, Oregon", it
   // has only been made vaguer, and that fuller place is kept for the label.
