@@ -8,3 +8,8 @@ limits src/main.stet
   // One file says which rows a statement can reach. Plain SQL can reach any (stet doc POSTGRES).
   only src/access may use server/tables
   nobody may use db.unchecked
+
+  // An event's rows are only written from a group that has been checked. The one exception is that
+  // specimen_store takes a specimen out of its event.
+  only src/event_store may use src/access.events_for, src/access.places_for
+  only src/event_store, src/specimen_store may use src/access.memberships_for, src/access.specimens_for

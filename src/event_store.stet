@@ -59,8 +59,16 @@ pub fn load_event(edit tx: Tx, id: Int) -> Loaded? {
   Loaded { id, group: Group { shared, members } }
 }
 
-// Writes what's new or has changed. No member may have been taken out or moved.
+// Whether no member has been taken out or moved. One that was would stay in the event unchecked.
+pub spec fn keeps_members(before: Group, after: Group) -> Bool {
+  after.members.size >= before.members.size
+    and every at, member in before.members { after.members[at].id == member.id }
+}
+
+// Writes what's new or has changed.
 pub fn save_event(edit tx: Tx, curator: Curator, before: Loaded, after: Compatible) {
+  proved require keeps_members(before.group, after.group)
+
   if after.group.shared != before.group.shared {
     shared = shared_row(edit tx, curator, after.group.shared)
     tx.must_change("""
@@ -78,6 +86,8 @@ pub fn save_event(edit tx: Tx, curator: Curator, before: Loaded, after: Compatib
 
 // Writes what a correction has changed of what's known about the members that were there before.
 fn save_known(edit tx: Tx, curator: Curator, before: Group, after: Compatible) {
+  proved require keeps_members(before, after.group)
+
   for at, was in before.members {
     Member { id, own, label, .. } = after.group.members[at]
     if own == was.own and label == was.label { continue }

@@ -28,6 +28,8 @@ fn agree_on_date_and_place(a: Values, b: Values) -> Bool {
 pub data Newcomer { id: Int, own: Values, label: Label }
 
 pub fn Newcomer.new(found: Specimen) -> Newcomer {
+  proved require found.membership is none
+
   Newcomer { id: found.id, own: found.own, label: found.read_label() }
 }
 
@@ -55,6 +57,13 @@ pub fn Group.joined_by(self, newcomers: [Newcomer]) -> Compatible {
 
   claim if succeeds {
     every member in @members { result.group.members.has(member) }
+  }
+
+  // The newcomers are added at the end, and nothing else changes.
+  claim if succeeds {
+    result.group.shared == @shared
+      and result.group.members.size == @members.size + newcomers.size
+      and result.group.members[..@members.size] == @members
   }
 
   added = newcomers.map(new => new.member(@shared))
