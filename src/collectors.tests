@@ -16,6 +16,7 @@ test fit {
   "Smith, J. & Jones, A.", "Ann Jones and John Smith" => true
   "J. Smith, A. Jones", "Jones; Smith"                => true
   "J. Smith et al.", "J. Smith & A. Jones"            => true
+  "Smith & J. Smith", "John Smith & Ann Smith"        => true
   "John Smith, Jr.", "J. Smith Jr"                    => true
 
   "John Smith", "Jane Smith"                          => false

@@ -226,3 +226,17 @@ test "a label that a correction has restored counts after that's made vaguer" {
     expect_refused(cleo, () => add_to(cleo, 1, [2]))
   })
 }
+
+test "a label counts when an abbreviation could stand for either of its parts" {
+  (label, vaguer, other) = each(
+    ("Missoula, Montana", "M., Miss.", "Missoula, Missouri"),
+    ("Blue Creek, Arkadelphia, Arkansas", "Ark., Arkadelphia", "Mill Pond, Ark., Arkadelphia"),
+    ("New York, New York", "New York, N. York", "New York, North York"),
+  )
+  with_curator(cleo => {
+    catalog_places(cleo, [label, other, label])
+    correct(cleo, "/specimens/1", "place", vaguer)
+    expect proposed(cleo) == "[1,3]"
+    expect_refused(cleo, () => accept(cleo, [1, 2]))
+  })
+}

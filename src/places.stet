@@ -105,10 +105,8 @@ pub fn Place.spelled_as_on(self, label: Place) -> Text? {
       at += part.size
     }
   } else {
-    for written in label.parts.filter(part => not @parts.has(part)) {
-      if parts.find_where(part => is_same_part(part, written)) is some(at) {
-        parts[at] = respelled(parts[at], written)
-      }
+    for at, partner in try words.pair_off(label.parts, @parts, (a, b) => is_same_part(a, b)) {
+      if partner is some(written) { parts[at] = respelled(parts[at], label.parts[written]) }
     }
   }
 

@@ -18,6 +18,8 @@ test fit {
   "5km N. of Smith's Ck", "5 km north Smiths Creek" => true
   "Miss.", "Mississippi"                            => true
   "Miss.", "Missouri"                               => true
+  "M., Miss.", "Missoula, Montana"                  => true
+  "Ark., Arkadelphia", "Arkadelphia, Arkansas"      => true
   "Москва", "МОСКВА, Россия"                        => true
 
   "S.D.", "Oregon"                                  => false
@@ -49,14 +51,16 @@ test "a fuller place covers a vaguer one, and not the other way around" {
 fn spelled(full: Str, label: Str) -> Text { place(full).spelled_as_on(place(label)) else "same" }
 
 test spelled {
-  "Jackson, Miss.", "Missouri"       => "jackson, missouri"
-  "Miss., Jackson", "Jackson, MO"    => "mo, jackson"
-  "S., Ore.", "Salem Oregon"         => "salem, oregon"
-  "Mt. Hood, 1,500 m.", "Mount Hood" => "mount hood, 1,500 m."
-  "M., USA, M.", "Macon, Missouri"   => "macon, united states america, missouri"
+  "Jackson, Miss.", "Missouri"              => "jackson, missouri"
+  "Miss., Jackson", "Jackson, MO"           => "mo, jackson"
+  "S., Ore.", "Salem Oregon"                => "salem, oregon"
+  "Mt. Hood, 1,500 m.", "Mount Hood"        => "mount hood, 1,500 m."
+  "M., Miss.", "Missoula, Montana"          => "montana, missoula"
+  "New York, N. York", "New York, New York" => "new york, new york"
+  "M., USA, M.", "Macon, Missouri"          => "macon, united states america, missouri"
 
-  "Jackson, Missouri", "Miss."       => "same"
-  "Cal., Calaveras", "Calaveras"     => "same"
+  "Jackson, Missouri", "Miss."              => "same"
+  "Cal., Calaveras", "Calaveras"            => "same"
 }
 
 test "any place covers itself" (text: Text) {

@@ -91,26 +91,73 @@ fn is_cut_from(short: Str, long: Str) -> Bool {
 }
 
 // Whether each of `few` matches a different one of `many`, in any order.
-pub fn each_has_match<T>(few: [T], many: [T], matches: fn(T, T) -> Bool) -> Bool {
+pub fn each_has_match<T: Equal>(few: [T], many: [T], matches: fn(T, T) -> Bool) -> Bool {
   // Most calls end here, before anything is allocated.
   if few.size > many.size or not few.all(wanted => many.any(offered => matches(wanted, offered))) {
     return false
   }
 
-  var used = List<Int>()
-  for wanted in few {
-    count = used.size
-    for at, offered in many {
-      if not used.has(at) and matches(wanted, offered) {
-        used.push(at)
-        break
-      }
-    }
+  pair_off(few, many, matches) is not none
+}
 
-    if used.size == count { return false }
+// For each of `many`, the position of its partner among `few`, if it has one.
+pub type Partners = List<Int?>
+
+// Gives each of `few` a different one of `many` that it matches, and an equal one by preference.
+// Returns none if that can't be done.
+pub fn pair_off<T: Equal>(few: [T], many: [T], matches: fn(T, T) -> Bool) -> Partners? {
+  var partners = List.filled<Int?>(many.size, none), waiting = List<Int>()
+  for at, wanted in few {
+    if find_free(partners, other => wanted == many[other] and matches(wanted, many[other]))
+        is some(free) {
+      partners[free] = at
+    } else {
+      waiting.push(at)
+    }
   }
 
-  true
+  for at in waiting {
+    var asked = Set<Int>()
+    if not find_partner(at, edit partners, edit asked, (a, b) => matches(few[a], many[b])) {
+      return none
+    }
+  }
+
+  partners
+}
+
+fn find_free(partners: Partners, suits: fn(Int) -> Bool) -> Int? {
+  for at, partner in partners {
+    if partner is none and suits(at) { return at }
+  }
+
+  none
+}
+
+// If all of its matches are taken, this asks their partners to move. In "M., Miss.", Missoula has
+// to leave "M." for Montana.
+fn find_partner(
+  seeker: Int,
+  edit partners: Partners,
+  edit asked: Set<Int>,
+  matches: fn(Int, Int) -> Bool,
+) -> Bool {
+  if find_free(partners, at => matches(seeker, at)) is some(free) {
+    partners[free] = seeker
+    return true
+  }
+
+  for at in 0..partners.size {
+    rival = partners[at] else continue
+    if asked.has(at) or not matches(seeker, at) { continue }
+    asked.add(at)
+    if find_partner(rival, edit partners, edit asked, matches) {
+      partners[at] = seeker
+      return true
+    }
+  }
+
+  false
 }
 
 // How fully these words are spelled out.
