@@ -17,6 +17,23 @@ pub fn Label.new(written: Values, own: Values, shown: Values, saved: Values = Va
   Label { written, known }
 }
 
+// Rules 7 and 8, for a specimen that displays `shown`, and displayed `own` before it joined.
+pub spec fn Label.is_honored(self, field: Field, own: Text?, shown: Text?) -> Bool {
+  (written, known) = (@written.get(field), @known.get(field))
+  own_stands = agree(field, shown, own)
+
+  // It counts as it's written while the specimen says no more than it does.
+  is_vaguer =
+    says_no_more(field, shown, written) and (says_no_more(field, own, written) or not own_stands)
+
+  // Otherwise it or a completion of it counts, unless a value that contradicts it is still known.
+  is_undisputed = agree(field, shown, written) and (agree(field, own, written) or not own_stands)
+  (if is_vaguer and written is not none { known == written })
+    and (if is_undisputed and known != written {
+      facts.covers(facts.read(field, known), facts.read(field, written))
+    })
+}
+
 // Returns the label once a correction has changed what's displayed from `before` to `shown`.
 pub fn Label.corrected(self, field: Field, own: Text?, before: Text?, shown: Text?) -> Label {
   // However it was corrected before, a label counts if the specimen now only says less than it.
@@ -33,6 +50,7 @@ pub fn Label.corrected(self, field: Field, own: Text?, before: Text?, shown: Tex
     result.known.get(field) is none
   }
 
+  claim result.is_honored(field, own, shown)
   claim result.written == @written
   claim every other: Field {
     other == field or result.known.get(other) == @known.get(other)
@@ -40,8 +58,16 @@ pub fn Label.corrected(self, field: Field, own: Text?, before: Text?, shown: Tex
 
   // "Oregon" conflicts with the label "Salem". But if the specimen displayed "Salem, Oregon", it
   // has only been made vaguer, and that fuller place is kept for the label.
-  known = left_by(field, shown, still_known(field, @written.get(field), own, shown))
+  written = @written.get(field)
+  var known = left_by(field, shown, still_known(field, written, own, shown))
     else left_by(field, shown, left_by(field, before, @known.get(field)))
+
+  // Respelling "M., Miss." has to guess which is the label's "Missouri". If "Macon, Missouri" then
+  // contradicts only that guess, the label still counts.
+  if not says_all_of(field, known, written) and not is_disputed(field, written, own, shown) {
+    known = written
+  }
+
   Label { written: @written, known: @known.with_value(field, known) }
 }
 
@@ -53,6 +79,18 @@ pub fn Label.ungrouped(self, before: Values, shown: Values) -> Label {
 
 spec fn says_less(field: Field, text: Text?, label: Text?) -> Bool {
   agree(field, text, label) and not facts.covers(facts.read(field, text), facts.read(field, label))
+}
+
+pub spec fn says_no_more(field: Field, text: Text?, label: Text?) -> Bool {
+  text == label or says_less(field, text, label)
+}
+
+fn says_all_of(field: Field, text: Text?, label: Text?) -> Bool {
+  text == label or facts.covers(facts.read(field, text), facts.read(field, label))
+}
+
+fn is_disputed(field: Field, written: Text?, own: Text?, shown: Text?) -> Bool {
+  not agree(field, shown, written) or (not agree(field, own, written) and agree(field, shown, own))
 }
 
 // A correction from before the specimen joined stands until it's contradicted in its turn.

@@ -240,3 +240,14 @@ test "a label counts when an abbreviation could stand for either of its parts" {
     expect_refused(cleo, () => accept(cleo, [1, 2]))
   })
 }
+
+test "a label counts when its event spells out an abbreviation in another way" {
+  with_curator(cleo => {
+    catalog_places(cleo, ["Missouri", "Macon, Georgia"])
+    correct(cleo, "/specimens/1", "place", "M., Miss.")
+    expect accept(cleo, [1]).status() == 201
+    for place in ["Macon, Missouri", "Macon"] { correct(cleo, "/events/1", "place", place) }
+    expect cleo.post("/specimens/1/detach", "").text_at("place") == "Macon"
+    expect_refused(cleo, () => accept(cleo, [1, 2]))
+  })
+}

@@ -106,58 +106,77 @@ pub type Partners = List<Int?>
 // Gives each of `few` a different one of `many` that it matches, and an equal one by preference.
 // Returns none if that can't be done.
 pub fn pair_off<T: Equal>(few: [T], many: [T], matches: fn(T, T) -> Bool) -> Partners? {
-  var partners = List.filled<Int?>(many.size, none), waiting = List<Int>()
+  var partners = List.filled<Int?>(many.size, none)
   for at, wanted in few {
-    if find_free(partners, other => wanted == many[other] and matches(wanted, many[other]))
+    if find_free(partners, many, offered => wanted == offered and matches(wanted, offered))
         is some(free) {
       partners[free] = at
-    } else {
-      waiting.push(at)
     }
   }
 
-  for at in waiting {
-    var asked = Set<Int>()
-    if not find_partner(at, edit partners, edit asked, (a, b) => matches(few[a], many[b])) {
-      return none
+  for at, wanted in few {
+    if partners.has(at) { continue }
+    if find_free(partners, many, offered => matches(wanted, offered)) is some(free) {
+      partners[free] = at
+    } else {
+      partners = try make_room(Attempt { partners, single: at }, few, many, matches)
     }
   }
 
   partners
 }
 
-fn find_free(partners: Partners, suits: fn(Int) -> Bool) -> Int? {
+fn find_free<T>(partners: Partners, many: [T], suits: fn(T) -> Bool) -> Int? {
+  claim if result is some(at) { 0 <= at < many.size }
+  require partners.size == many.size
+
   for at, partner in partners {
-    if partner is none and suits(at) { return at }
+    if partner is none and suits(many[at]) { return at }
   }
 
   none
 }
 
-// If all of its matches are taken, this asks their partners to move. In "M., Miss.", Missoula has
-// to leave "M." for Montana.
-fn find_partner(
-  seeker: Int,
-  edit partners: Partners,
-  edit asked: Set<Int>,
-  matches: fn(Int, Int) -> Bool,
-) -> Bool {
-  if find_free(partners, at => matches(seeker, at)) is some(free) {
-    partners[free] = seeker
-    return true
-  }
+// A pairing that leaves one of `few` single.
+data Attempt { partners: Partners, single: Int }
 
-  for at in 0..partners.size {
-    rival = partners[at] else continue
-    if asked.has(at) or not matches(seeker, at) { continue }
-    asked.add(at)
-    if find_partner(rival, edit partners, edit asked, matches) {
-      partners[at] = seeker
-      return true
+fn is_in_range(partners: Partners, few: Int, many: Int) -> Bool {
+  partners.size == many
+    and partners.all(partner => if partner is some(at) { 0 <= at < few } else { true })
+}
+
+fn Attempt.is_in_range(self, few: Int, many: Int) -> Bool {
+  0 <= @single < few and is_in_range(@partners, few, many)
+}
+
+// Gives the single one a partner that's taken, by moving its rival to another, and so on. In
+// "M., Miss.", Missoula has to leave "M." for Montana. The proofs that compare two texts either way
+// around need this to return, so it's a bounded loop and not a recursion.
+fn make_room<T>(take first: Attempt, few: [T], many: [T], matches: fn(T, T) -> Bool) -> Partners? {
+  claim if result is some(found) { is_in_range(found, few.size, many.size) }
+  require first.is_in_range(few.size, many.size)
+
+  var attempt = first, untried = List<Attempt>(), is_asked = List.filled(many.size, false)
+  for _ in 0..=many.size {
+    invariant attempt.is_in_range(few.size, many.size)
+    invariant every each in untried { each.is_in_range(few.size, many.size) }
+    invariant untried.size <= is_asked.count_of(true)
+
+    for at, offered in many {
+      invariant every each in untried { each.is_in_range(few.size, many.size) }
+      invariant untried.size <= is_asked.count_of(true)
+
+      if is_asked[at] or not matches(few[attempt.single], offered) { continue }
+      is_asked[at] = true
+      var partners = copy attempt.partners
+      single = replace(edit partners[at], attempt.single) else return partners
+      untried.push(Attempt { partners, single })
     }
+
+    attempt = try untried.pop()
   }
 
-  false
+  none
 }
 
 // How fully these words are spelled out.
