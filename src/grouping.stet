@@ -19,6 +19,11 @@ pub data Group { shared: Values, members: List<Member> = [] }
 
 pub fn Member.displayed(self, shared: Values) -> Values { @exceptions.over(shared) }
 
+// Whether what counts as known from its label is what rules 7 and 8 ask for.
+pub spec fn Member.honors_label(self, shared: Values) -> Bool {
+  @label.is_honored_by(@own, @displayed(shared))
+}
+
 // Collectors may differ, since the rule is only about dates and places.
 fn agree_on_date_and_place(a: Values, b: Values) -> Bool {
   agree(:date, a.date, b.date) and agree(:place, a.place, b.place)
@@ -66,6 +71,17 @@ pub fn Group.joined_by(self, newcomers: [Newcomer]) -> Compatible {
       and result.group.members[..@members.size] == @members
   }
 
+  claim if succeeds {
+    every at, new in newcomers {
+      result.group.members[@members.size + at].id == new.id
+        and result.group.members[@members.size + at].own == new.own
+        and result.group.members[@members.size + at].label == new.label
+        and if new.label.is_honored_by(new.own, new.own) {
+          result.group.members[@members.size + at].honors_label(@shared)
+        }
+    }
+  }
+
   added = newcomers.map(new => new.member(@shared))
   checked = check(Group { shared: @shared, members: @members + added })
   prove every at, new in newcomers {
@@ -78,6 +94,7 @@ pub fn Group.joined_by(self, newcomers: [Newcomer]) -> Compatible {
 // Whatever the specimen says that the shared values don't becomes an exception.
 fn Newcomer.member(self, shared: Values) -> Member {
   claim result.own == @own and agree_on_date_and_place(result.displayed(shared), @own)
+  claim if @label.is_honored_by(@own, @own) { result.honors_label(shared) }
 
   exceptions = Values {
     collector: exception(:collector, shared.collector, @own.collector),
@@ -124,6 +141,12 @@ pub fn Group.with_shared(self, shared: Values) -> Compatible {
     }
   }
 
+  claim if succeeds {
+    every at, member in @members {
+      if member.honors_label(@shared) { result.group.members[at].honors_label(shared) }
+    }
+  }
+
   check(Group {
     shared,
     members: @members.map(member => member.corrected(@shared, shared, member.exceptions)),
@@ -154,6 +177,12 @@ pub fn Group.with_exceptions(self, id: Int, exceptions: Values) -> Compatible {
     }
   }
 
+  claim if succeeds {
+    every at, member in @members {
+      if member.honors_label(@shared) { result.group.members[at].honors_label(@shared) }
+    }
+  }
+
   members = @members.map(member => if member.id == id {
     member.corrected(@shared, @shared, exceptions)
   } else {
@@ -172,6 +201,7 @@ spec fn Member.has_history_of(self, other: Member, field: Field) -> Bool {
 // Returns the member once its exceptions, or the shared values, have been corrected to these.
 fn Member.corrected(self, was_shared: Values, shared: Values, exceptions: Values) -> Member {
   claim result.id == @id and result.exceptions == exceptions
+  claim if @honors_label(was_shared) { result.honors_label(shared) }
   claim result.label.written == @label.written and result.has_history_of(self, :collector)
   claim every field: Field {
     if exceptions.get(field) == @exceptions.get(field)
@@ -180,16 +210,26 @@ fn Member.corrected(self, was_shared: Values, shared: Values, exceptions: Values
     }
   }
 
+  (before, shown) = (@displayed(was_shared), exceptions.over(shared))
   var member = Member { ..self, exceptions }
-  for field in [Field.date, :place] {
-    (before, shown) = (@displayed(was_shared).get(field), member.displayed(shared).get(field))
-    if shown == before and exceptions.get(field) == @exceptions.get(field) { continue }
+  if shown.date != before.date or exceptions.date != @exceptions.date {
+    member.correct(:date, before.date, shown.date)
+  }
 
-    member.label = member.label.corrected(field, @own.get(field), before, shown)
-    if member.own_is_replaced(field, shown) { member.own = member.own.with_value(field, none) }
+  if shown.place != before.place or exceptions.place != @exceptions.place {
+    member.correct(:place, before.place, shown.place)
   }
 
   member
+}
+
+fn Member.correct(edit self, field: Field, before: Text?, shown: Text?) {
+  claim @label.is_honored_in(field, @own.get(field), shown)
+  claim @id == old @id and @exceptions == old @exceptions and @label.written == old @label.written
+  claim every other: Field { other == field or @has_history_of(old self, other) }
+
+  @label = @label.corrected(field, @own.get(field), before, shown)
+  if @own_is_replaced(field, shown) { @own = @own.with_value(field, none) }
 }
 
 // Whether a correction has ended the member's own value for good. Either that was the label's, and

@@ -9,20 +9,37 @@ pub data Label { written: Values, known: Values }
 // `own` is what the specimen displayed before it joined its event. In no event, that's `shown`.
 // `saved` is what was known after its last correction, where that was recorded.
 pub fn Label.new(written: Values, own: Values, shown: Values, saved: Values = Values {}) -> Label {
+  claim result.written == written and result.known.collector is none
+  claim if saved.place is not none { result.known.place == saved.place }
+  claim if saved.date is not none { result.known.date == saved.date }
+
+  // Saving what's known and loading it again keeps the rules.
+  claim if Label { written, known: saved }.is_honored_by(own, shown) {
+    result.is_honored_by(own, shown)
+  }
+
   known = Values {
     place: saved.place else still_known(:place, written.place, own.place, shown.place),
     date: saved.date else still_known(:date, written.date, own.date, shown.date),
   }
 
+  proof anything_may_replace_none(:date, written.date, known.date, own.date, shown.date)
+  proof anything_may_replace_none(:place, written.place, known.place, own.place, shown.place)
   Label { written, known }
 }
 
 // Rules 7 and 8, for a specimen that displays `shown`, and displayed `own` before it joined.
-pub spec fn Label.is_honored(self, field: Field, own: Text?, shown: Text?) -> Bool {
-  (written, known) = (@written.get(field), @known.get(field))
+pub spec fn is_honored(
+  field: Field,
+  written: Text?,
+  known: Text?,
+  own: Text?,
+  shown: Text?,
+) -> Bool {
+  opaque
   own_stands = agree(field, shown, own)
 
-  // It counts as it's written while the specimen says no more than it does.
+  // The label counts as it's written while the specimen says no more than it does.
   is_vaguer =
     says_no_more(field, shown, written) and (says_no_more(field, own, written) or not own_stands)
 
@@ -32,6 +49,29 @@ pub spec fn Label.is_honored(self, field: Field, own: Text?, shown: Text?) -> Bo
     and (if is_undisputed and known != written {
       facts.covers(facts.read(field, known), facts.read(field, written))
     })
+}
+
+pub spec fn Label.is_honored_in(self, field: Field, own: Text?, shown: Text?) -> Bool {
+  is_honored(field, @written.get(field), @known.get(field), own, shown)
+}
+
+pub spec fn Label.is_honored_by(self, own: Values, shown: Values) -> Bool {
+  @is_honored_in(:date, own.date, shown.date) and @is_honored_in(:place, own.place, shown.place)
+}
+
+proof fn anything_may_replace_none(
+  field: Field,
+  written: Text?,
+  known: Text?,
+  own: Text?,
+  shown: Text?,
+) {
+  claim if is_honored(field, written, none, own, shown) {
+    is_honored(field, written, known, own, shown)
+  }
+
+  unfold is_honored(field, written, none, own, shown)
+  unfold is_honored(field, written, known, own, shown)
 }
 
 // Returns the label once a correction has changed what's displayed from `before` to `shown`.
@@ -50,7 +90,7 @@ pub fn Label.corrected(self, field: Field, own: Text?, before: Text?, shown: Tex
     result.known.get(field) is none
   }
 
-  claim result.is_honored(field, own, shown)
+  claim result.is_honored_in(field, own, shown)
   claim result.written == @written
   claim every other: Field {
     other == field or result.known.get(other) == @known.get(other)
@@ -73,6 +113,8 @@ pub fn Label.corrected(self, field: Field, own: Text?, before: Text?, shown: Tex
 
 // The same, for a specimen that's in no event afterwards.
 pub fn Label.ungrouped(self, before: Values, shown: Values) -> Label {
+  claim result.written == @written and result.is_honored_by(shown, shown)
+
   @corrected(:place, shown.place, before.place, shown.place)
     .corrected(:date, shown.date, before.date, shown.date)
 }

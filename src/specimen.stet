@@ -63,10 +63,14 @@ pub fn Specimen.read_label(self) -> Label {
   Label(values_on(@label), @own, @displayed(), @last_known)
 }
 
+// Whether what counts as known from its label is what rules 7 and 8 ask for.
+pub spec fn Specimen.honors_label(self) -> Bool { @read_label().is_honored_by(@own, @displayed()) }
+
 // Returns the specimen once it's out of its event, or out of the group that it was proposed for.
 pub fn Specimen.detached(self) -> Specimen {
   claim result.displayed() == @displayed() and result.label == @label
   claim result.membership is none and result.is_detached
+  claim result.honors_label()
 
   own = @displayed()
   last_known = @read_label().ungrouped(own, own).known
@@ -75,6 +79,10 @@ pub fn Specimen.detached(self) -> Specimen {
 
 // A detached specimen can be proposed again once it says something new.
 pub fn Specimen.with_own(self, own: Values) -> Specimen {
+  proved require @membership is none
+  claim result.displayed() == own and result.label == @label and result.membership is none
+  claim result.honors_label()
+
   last_known = @read_label().ungrouped(@own, own).known
   Specimen { ..self, own, last_known, is_detached: @is_detached and own == @own }
 }
