@@ -13,19 +13,22 @@ pub fn Label.new(written: Values, own: Values, shown: Values, saved: Values = Va
   claim if saved.place is not none { result.known.place == saved.place }
   claim if saved.date is not none { result.known.date == saved.date }
 
-  // Saving what's known and loading it again keeps the rules.
-  claim if Label { written, known: saved }.is_honored_by(own, shown) {
-    result.is_honored_by(own, shown)
-  }
+  // The rules hold of a value that's worked out, as for a new specimen or an older record.
+  claim if saved.place is none { result.is_honored_in(:place, own.place, shown.place) }
+  claim if saved.date is none { result.is_honored_in(:date, own.date, shown.date) }
 
   known = Values {
-    place: saved.place else still_known(:place, written.place, own.place, shown.place),
-    date: saved.date else still_known(:date, written.date, own.date, shown.date),
+    place: saved.place else worked_out(:place, written.place, own.place, shown.place),
+    date: saved.date else worked_out(:date, written.date, own.date, shown.date),
   }
 
-  proof anything_may_replace_none(:date, written.date, known.date, own.date, shown.date)
-  proof anything_may_replace_none(:place, written.place, known.place, own.place, shown.place)
   Label { written, known }
+}
+
+fn worked_out(field: Field, written: Text?, own: Text?, shown: Text?) -> Text? {
+  claim is_honored(field, written, result, own, shown)
+
+  at_least_the_label(field, still_known(field, written, own, shown), written, own, shown)
 }
 
 // Rules 7 and 8, for a specimen that displays `shown`, and displayed `own` before it joined.
@@ -59,21 +62,6 @@ pub spec fn Label.is_honored_by(self, own: Values, shown: Values) -> Bool {
   @is_honored_in(:date, own.date, shown.date) and @is_honored_in(:place, own.place, shown.place)
 }
 
-proof fn anything_may_replace_none(
-  field: Field,
-  written: Text?,
-  known: Text?,
-  own: Text?,
-  shown: Text?,
-) {
-  claim if is_honored(field, written, none, own, shown) {
-    is_honored(field, written, known, own, shown)
-  }
-
-  unfold is_honored(field, written, none, own, shown)
-  unfold is_honored(field, written, known, own, shown)
-}
-
 // Returns the label once a correction has changed what's displayed from `before` to `shown`.
 pub fn Label.corrected(self, field: Field, own: Text?, before: Text?, shown: Text?) -> Label {
   // However it was corrected before, a label counts if the specimen now only says less than it.
@@ -99,15 +87,9 @@ pub fn Label.corrected(self, field: Field, own: Text?, before: Text?, shown: Tex
   // "Oregon" conflicts with the label "Salem". But if the specimen displayed "Salem, Oregon", it
   // has only been made vaguer, and that fuller place is kept for the label.
   written = @written.get(field)
-  var known = left_by(field, shown, still_known(field, written, own, shown))
+  left = left_by(field, shown, still_known(field, written, own, shown))
     else left_by(field, shown, left_by(field, before, @known.get(field)))
-
-  // Respelling "M., Miss." has to guess which is the label's "Missouri". If "Macon, Missouri" then
-  // contradicts only that guess, the label still counts.
-  if not says_all_of(field, known, written) and not is_disputed(field, written, own, shown) {
-    known = written
-  }
-
+  known = at_least_the_label(field, left, written, own, shown)
   Label { written: @written, known: @known.with_value(field, known) }
 }
 
@@ -127,19 +109,29 @@ pub spec fn says_no_more(field: Field, text: Text?, label: Text?) -> Bool {
   text == label or says_less(field, text, label)
 }
 
-fn says_all_of(field: Field, text: Text?, label: Text?) -> Bool {
-  text == label or facts.covers(facts.read(field, text), facts.read(field, label))
-}
+// Respelling "M., Miss." has to guess which is the label's "Missouri". If "Macon, Missouri" then
+// contradicts only that guess, the label still counts.
+fn at_least_the_label(
+  field: Field,
+  known: Text?,
+  written: Text?,
+  own: Text?,
+  shown: Text?,
+) -> Text? {
+  if known == written or facts.covers(facts.read(field, known), facts.read(field, written)) {
+    return known
+  }
 
-fn is_disputed(field: Field, written: Text?, own: Text?, shown: Text?) -> Bool {
-  not agree(field, shown, written) or (not agree(field, own, written) and agree(field, shown, own))
+  is_disputed = not agree(field, shown, written)
+    or (not agree(field, own, written) and agree(field, shown, own))
+  if is_disputed { known } else { written }
 }
 
 // A correction from before the specimen joined stands until it's contradicted in its turn.
 fn still_known(field: Field, written: Text?, own: Text?, shown: Text?) -> Text? {
   if not agree(field, shown, own) { return left_by(field, shown, written) }
   known = left_by(field, own, written)
-  if known == own or agree(field, shown, known) { known } else { none }
+  if shown == own or known == own or agree(field, shown, known) { known } else { none }
 }
 
 // Returns what a correction leaves of a value. One that contradicts it overrules it, one that says

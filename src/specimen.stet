@@ -60,11 +60,17 @@ pub fn Specimen.displayed(self) -> Values {
 }
 
 pub fn Specimen.read_label(self) -> Label {
+  claim if @honors_label() { result.is_honored_by(@own, @displayed()) }
+
   Label(values_on(@label), @own, @displayed(), @last_known)
 }
 
-// Whether what counts as known from its label is what rules 7 and 8 ask for.
-pub spec fn Specimen.honors_label(self) -> Bool { @read_label().is_honored_by(@own, @displayed()) }
+// Whether what's saved of its label is what rules 7 and 8 ask for. What isn't saved always is.
+pub spec fn Specimen.honors_label(self) -> Bool {
+  (saved, shown) = (Label { written: values_on(@label), known: @last_known }, @displayed())
+  (@last_known.date is none or saved.is_honored_in(:date, @own.date, shown.date))
+    and (@last_known.place is none or saved.is_honored_in(:place, @own.place, shown.place))
+}
 
 // Returns the specimen once it's out of its event, or out of the group that it was proposed for.
 pub fn Specimen.detached(self) -> Specimen {
