@@ -73,12 +73,7 @@ pub fn Group.joined_by(self, newcomers: [Newcomer]) -> Compatible {
 
   claim if succeeds {
     every at, new in newcomers {
-      result.group.members[@members.size + at].id == new.id
-        and result.group.members[@members.size + at].own == new.own
-        and result.group.members[@members.size + at].label == new.label
-        and if new.label.is_honored_by(new.own, new.own) {
-          result.group.members[@members.size + at].honors_label(@shared)
-        }
+      new.became(result.group.members[@members.size + at], @shared)
     }
   }
 
@@ -89,6 +84,15 @@ pub fn Group.joined_by(self, newcomers: [Newcomer]) -> Compatible {
   }
 
   checked
+}
+
+// Joining changes neither what it said before nor its label, and contradicts neither.
+pub spec fn Newcomer.became(self, member: Member, shared: Values) -> Bool {
+  member.id == @id
+    and member.own == @own
+    and member.label == @label
+    and agree_on_date_and_place(member.displayed(shared), @own)
+    and if @label.is_honored_by(@own, @own) { member.honors_label(shared) }
 }
 
 // Whatever the specimen says that the shared values don't becomes an exception.
@@ -312,6 +316,28 @@ pub type Compatible { pub readonly group: Group }
         and agree_on_date_and_place(a.label.known, b.displayed(@group.shared))
     }
   }
+
+// Rule 7. However vague two members have been made, their labels don't conflict as they're written.
+pub proof fn vaguer_values_hide_no_conflict(
+  checked: Compatible,
+  a: Member,
+  b: Member,
+  field: Field,
+) {
+  require checked.group.members.has(a), checked.group.members.has(b), field != :collector
+  require a.is_only_vaguer(checked.group.shared, field),
+    b.is_only_vaguer(checked.group.shared, field)
+  require a.honors_label(checked.group.shared), b.honors_label(checked.group.shared)
+  claim agree(field, a.label.written.get(field), b.label.written.get(field))
+
+  labels.counts_as_written(field, a.label, a.own, a.displayed(checked.group.shared))
+  labels.counts_as_written(field, b.label, b.own, b.displayed(checked.group.shared))
+}
+
+pub spec fn Member.is_only_vaguer(self, shared: Values, field: Field) -> Bool {
+  labels.says_no_more(field, @own.get(field), @label.written.get(field))
+    and labels.says_no_more(field, @displayed(shared).get(field), @label.written.get(field))
+}
 
 // Fails with a Conflict, unless every two known dates and every two known places agree.
 pub fn check(group: Group) -> Compatible {

@@ -10,8 +10,8 @@ pub data Label { written: Values, known: Values }
 // `saved` is what was known after its last correction, where that was recorded.
 pub fn Label.new(written: Values, own: Values, shown: Values, saved: Values = Values {}) -> Label {
   claim result.written == written and result.known.collector is none
-  claim if saved.place is not none { result.known.place == saved.place }
-  claim if saved.date is not none { result.known.date == saved.date }
+  claim is_loaded(:place, written, own, shown, saved, result.known)
+  claim is_loaded(:date, written, own, shown, saved, result.known)
 
   // The rules hold of a value that's worked out, as for a new specimen or an older record.
   claim if saved.place is none { result.is_honored_in(:place, own.place, shown.place) }
@@ -25,10 +25,48 @@ pub fn Label.new(written: Values, own: Values, shown: Values, saved: Values = Va
   Label { written, known }
 }
 
+spec fn is_loaded(
+  field: Field,
+  written: Values,
+  own: Values,
+  shown: Values,
+  saved: Values,
+  known: Values,
+) -> Bool {
+  if saved.get(field) is not none { return known.get(field) == saved.get(field) }
+  worked_out(field, written.get(field), own.get(field), shown.get(field)) returns _
+    and known.get(field) == worked_out(field, written.get(field), own.get(field), shown.get(field))
+}
+
 fn worked_out(field: Field, written: Text?, own: Text?, shown: Text?) -> Text? {
   claim is_honored(field, written, result, own, shown)
 
   at_least_the_label(field, still_known(field, written, own, shown), written, own, shown)
+}
+
+// Joining saves nothing about a label, so what's known has to be worked out to be the same.
+pub proof fn joining_changes_nothing(written: Values, own: Values, shown: Values, saved: Values) {
+  claim if Label(written, own, own, saved) returns before {
+    if Label(written, own, shown, saved) returns after {
+      if agree(:date, shown.date, own.date)
+          and agree(:date, before.known.date, shown.date)
+          and agree(:place, shown.place, own.place)
+          and agree(:place, before.known.place, shown.place) {
+        after == before
+      }
+    }
+  }
+
+  works_out_the_same(:date, written.date, own.date, shown.date)
+  works_out_the_same(:place, written.place, own.place, shown.place)
+}
+
+proof fn works_out_the_same(field: Field, written: Text?, own: Text?, shown: Text?) {
+  claim if worked_out(field, written, own, own) returns before {
+    if worked_out(field, written, own, shown) returns after {
+      if agree(field, shown, own) and agree(field, before, shown) { after == before }
+    }
+  }
 }
 
 // Rules 7 and 8, for a specimen that displays `shown`, and displayed `own` before it joined.
@@ -60,6 +98,13 @@ pub spec fn Label.is_honored_in(self, field: Field, own: Text?, shown: Text?) ->
 
 pub spec fn Label.is_honored_by(self, own: Values, shown: Values) -> Bool {
   @is_honored_in(:date, own.date, shown.date) and @is_honored_in(:place, own.place, shown.place)
+}
+
+pub proof fn counts_as_written(field: Field, label: Label, own: Values, shown: Values) {
+  require field != :collector, label.is_honored_by(own, shown)
+  require says_no_more(field, own.get(field), label.written.get(field))
+  require says_no_more(field, shown.get(field), label.written.get(field))
+  claim label.written.get(field) is none or label.known.get(field) == label.written.get(field)
 }
 
 // Returns the label once a correction has changed what's displayed from `before` to `shown`.

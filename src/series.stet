@@ -1,0 +1,122 @@
+// What any series of a curator's steps does to one specimen. The server doesn't use this module. It
+// makes the calls that the routes make, with plain values in place of the database, so that rules 7
+// and 8 can be proved of a whole series. rules.tests checks that the server saves the same.
+import ./facts { Field, agree }
+import ./grouping { Compatible, Group, Member, Newcomer }
+import ./labels { says_no_more }
+import ./specimen { Membership, Specimen, Values }
+
+pub type Step =
+  | correct_loose(id: Int, own: Values)
+  | detach(id: Int)
+  // The group is the event as it was loaded. Its other members may be any at all.
+  | change_event(event_id: Int, group: Group, change: Change)
+
+// Accepting a group is adding to one that's empty. Renaming a place corrects each of its events.
+pub type Change =
+  | add(newcomers: List<Newcomer>)
+  | correct_shared(shared: Values)
+  | correct_exceptions(id: Int, exceptions: Values)
+
+// Returns a specimen that's cataloged with this label, and then taken through the steps.
+pub fn after_all(id: Int, label: Values, steps: [Step]) -> Specimen {
+  claim result.label == label
+  claim if result.read_label() returns loaded {
+    loaded.is_honored_by(result.own, result.displayed())
+  }
+
+  var now = cataloged(id, label)
+  for step in steps {
+    invariant now.label == label and now.honors_label()
+
+    now = after(now, step)
+  }
+
+  now
+}
+
+pub fn cataloged(id: Int, label: Values) -> Specimen {
+  claim result.label == label and result.honors_label()
+
+  Specimen {
+    id,
+    department: "",
+    catalog_number: "",
+    taxon: none,
+    label,
+    own: specimen.values_on(label),
+    last_known: Values {},
+    membership: none,
+    is_detached: false,
+  }
+}
+
+// A step that's refused, or that isn't about this specimen, leaves it as it was.
+pub fn after(was: Specimen, step: Step) -> Specimen {
+  claim result.label == was.label
+  claim if was.honors_label() { result.honors_label() }
+
+  match step {
+    :correct_loose(id, own) if id == was.id and was.membership is none => was.with_own(own)
+    :detach(id) if id == was.id => was.detached()
+    :change_event(event_id, group, change) => if was.membership is some(membership) {
+      changed(was, membership, group, change) else was
+    } else if change is :add(newcomers) {
+      joined(was, event_id, group, newcomers) else was
+    } else {
+      was
+    }
+    else => was
+  }
+}
+
+pub fn Change.applied_to(self, group: Group) -> Compatible {
+  match self {
+    :add(newcomers) => group.joined_by(newcomers)
+    :correct_shared(shared) => group.with_shared(shared)
+    :correct_exceptions(id, exceptions) => group.with_exceptions(id, exceptions)
+  }
+}
+
+fn joined(was: Specimen, event_id: Int, group: Group, newcomers: [Newcomer]) -> Specimen? {
+  proved require was.membership is none
+  claim if result is some(now) {
+    now.label == was.label and if was.honors_label() { now.honors_label() }
+  }
+
+  // Joining never overrules a label, or changes what's known from it.
+  claim if result is some(now) {
+    if now.read_label() returns loaded { loaded == was.read_label() }
+  }
+
+  at = try newcomers.find(Newcomer(was))
+  checked = group.joined_by(newcomers) catch _ { return none }
+  exceptions = checked.group.members[group.members.size + at].exceptions
+  membership = Membership { event_id, shared: group.shared, exceptions }
+  proof labels.joining_changes_nothing(
+    specimen.values_on(was.label),
+    was.own,
+    exceptions.over(group.shared),
+    was.last_known,
+  )
+  Specimen { ..was, membership, is_detached: false }
+}
+
+fn changed(was: Specimen, membership: Membership, group: Group, change: Change) -> Specimen? {
+  proved require was.membership == some(membership)
+  claim if result is some(now) {
+    now.label == was.label and if was.honors_label() { now.honors_label() }
+  }
+
+  if group.shared != membership.shared { return none }
+  at = try group.members.find(Member(was, membership))
+  checked = change.applied_to(group) catch _ { return none }
+  Member { own, label, exceptions, .. } = checked.group.members[at]
+  is_rewritten = own != was.own or label != was.read_label()
+  Specimen {
+    ..was,
+    own,
+    last_known: if is_rewritten { label.known } else { was.last_known },
+    membership: Membership { ..membership, shared: checked.group.shared, exceptions },
+  }
+}
