@@ -24,6 +24,16 @@ pub spec fn Member.honors_label(self, shared: Values) -> Bool {
   @label.is_honored_by(@own, @displayed(shared))
 }
 
+// Whether a correction that made this into `now` overruled just what it contradicted.
+pub spec fn Member.is_overruled_fairly(
+  self,
+  now: Member,
+  was_shared: Values,
+  shared: Values,
+) -> Bool {
+  @label.is_overruled_fairly(now.label, @own, @displayed(was_shared), now.displayed(shared))
+}
+
 // Collectors may differ, since the rule is only about dates and places.
 fn agree_on_date_and_place(a: Values, b: Values) -> Bool {
   agree(:date, a.date, b.date) and agree(:place, a.place, b.place)
@@ -147,7 +157,8 @@ pub fn Group.with_shared(self, shared: Values) -> Compatible {
 
   claim if succeeds {
     every at, member in @members {
-      if member.honors_label(@shared) { result.group.members[at].honors_label(shared) }
+      member.is_overruled_fairly(result.group.members[at], @shared, shared)
+        and if member.honors_label(@shared) { result.group.members[at].honors_label(shared) }
     }
   }
 
@@ -183,7 +194,8 @@ pub fn Group.with_exceptions(self, id: Int, exceptions: Values) -> Compatible {
 
   claim if succeeds {
     every at, member in @members {
-      if member.honors_label(@shared) { result.group.members[at].honors_label(@shared) }
+      (member.id != id or member.is_overruled_fairly(result.group.members[at], @shared, @shared))
+        and if member.honors_label(@shared) { result.group.members[at].honors_label(@shared) }
     }
   }
 
@@ -205,6 +217,7 @@ spec fn Member.has_history_of(self, other: Member, field: Field) -> Bool {
 // Returns the member once its exceptions, or the shared values, have been corrected to these.
 fn Member.corrected(self, was_shared: Values, shared: Values, exceptions: Values) -> Member {
   claim result.id == @id and result.exceptions == exceptions
+  claim @is_overruled_fairly(result, was_shared, shared)
   claim if @honors_label(was_shared) { result.honors_label(shared) }
   claim result.label.written == @label.written and result.has_history_of(self, :collector)
   claim every field: Field {
@@ -229,6 +242,15 @@ fn Member.corrected(self, was_shared: Values, shared: Values, exceptions: Values
 
 fn Member.correct(edit self, field: Field, before: Text?, shown: Text?) {
   claim @label.is_honored_in(field, @own.get(field), shown)
+  claim labels.is_overruled_fairly(
+    field,
+    old @label.written.get(field),
+    old @label.known.get(field),
+    old @own.get(field),
+    before,
+    shown,
+    @label.known.get(field),
+  )
   claim @id == old @id and @exceptions == old @exceptions and @label.written == old @label.written
   claim every other: Field { other == field or @has_history_of(old self, other) }
 

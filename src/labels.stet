@@ -40,6 +40,10 @@ spec fn is_loaded(
 
 fn worked_out(field: Field, written: Text?, own: Text?, shown: Text?) -> Text? {
   claim is_honored(field, written, result, own, shown)
+  claim if not agree(field, shown, written)
+      and (own == shown or says_no_more(field, own, written)) {
+    result is none
+  }
 
   at_least_the_label(field, still_known(field, written, own, shown), written, own, shown)
 }
@@ -78,18 +82,21 @@ pub spec fn is_honored(
   shown: Text?,
 ) -> Bool {
   opaque
-  own_stands = agree(field, shown, own)
 
-  // The label counts as it's written while the specimen says no more than it does.
-  is_vaguer =
-    says_no_more(field, shown, written) and (says_no_more(field, own, written) or not own_stands)
-
-  // Otherwise it or a completion of it counts, unless a value that contradicts it is still known.
-  is_undisputed = agree(field, shown, written) and (agree(field, own, written) or not own_stands)
-  (if is_vaguer and written is not none { known == written })
+  // Unless a value that contradicts the label is still known, it or a completion of it counts.
+  is_undisputed =
+    agree(field, shown, written) and (agree(field, own, written) or not agree(field, shown, own))
+  (if is_only_vaguer(field, written, own, shown) { known == written })
     and (if is_undisputed and known != written {
       facts.covers(facts.read(field, known), facts.read(field, written))
     })
+}
+
+// Whether the label gives a value, and nothing that's known of the specimen says more than it.
+spec fn is_only_vaguer(field: Field, written: Text?, own: Text?, shown: Text?) -> Bool {
+  written is not none
+    and says_no_more(field, shown, written)
+    and (says_no_more(field, own, written) or not agree(field, shown, own))
 }
 
 pub spec fn Label.is_honored_in(self, field: Field, own: Text?, shown: Text?) -> Bool {
@@ -105,6 +112,42 @@ pub proof fn counts_as_written(field: Field, label: Label, own: Values, shown: V
   require says_no_more(field, own.get(field), label.written.get(field))
   require says_no_more(field, shown.get(field), label.written.get(field))
   claim label.written.get(field) is none or label.known.get(field) == label.written.get(field)
+}
+
+// What a correction from `before` to `shown` does when it conflicts with the label as it's written.
+// `known` was the label, or a completion of it, and `now_known` is what's left.
+pub spec fn is_overruled_fairly(
+  field: Field,
+  written: Text?,
+  known: Text?,
+  own: Text?,
+  before: Text?,
+  shown: Text?,
+  now_known: Text?,
+) -> Bool {
+  opaque
+  if says_no_more(field, before, known)
+      and not agree(field, shown, written)
+      and (own == shown or says_no_more(field, own, written)) {
+    // Contradicting what was known overrules it, and only saying less than it doesn't.
+    (if not agree(field, shown, known) { now_known is none })
+      and (if says_no_more(field, shown, known) { now_known == known })
+  }
+}
+
+pub spec fn Label.is_overruled_fairly(
+  self,
+  now: Label,
+  own: Values,
+  before: Values,
+  shown: Values,
+) -> Bool {
+  is_overruled_fairly(
+    :date, @written.date, @known.date, own.date, before.date, shown.date, now.known.date,
+  )
+    and is_overruled_fairly(
+      :place, @written.place, @known.place, own.place, before.place, shown.place, now.known.place,
+    )
 }
 
 // Returns the label once a correction has changed what's displayed from `before` to `shown`.
@@ -123,6 +166,15 @@ pub fn Label.corrected(self, field: Field, own: Text?, before: Text?, shown: Tex
     result.known.get(field) is none
   }
 
+  claim is_overruled_fairly(
+    field,
+    @written.get(field),
+    @known.get(field),
+    own,
+    before,
+    shown,
+    result.known.get(field),
+  )
   claim result.is_honored_in(field, own, shown)
   claim result.written == @written
   claim every other: Field {
@@ -141,6 +193,7 @@ pub fn Label.corrected(self, field: Field, own: Text?, before: Text?, shown: Tex
 // The same, for a specimen that's in no event afterwards.
 pub fn Label.ungrouped(self, before: Values, shown: Values) -> Label {
   claim result.written == @written and result.is_honored_by(shown, shown)
+  claim @is_overruled_fairly(result, shown, before, shown)
 
   @corrected(:place, shown.place, before.place, shown.place)
     .corrected(:date, shown.date, before.date, shown.date)
@@ -163,6 +216,10 @@ fn at_least_the_label(
   own: Text?,
   shown: Text?,
 ) -> Text? {
+  claim if known == written or not is_only_vaguer(field, written, own, shown) {
+    is_honored(field, written, result, own, shown)
+  }
+
   if known == written or facts.covers(facts.read(field, known), facts.read(field, written)) {
     return known
   }
@@ -174,6 +231,8 @@ fn at_least_the_label(
 
 // A correction from before the specimen joined stands until it's contradicted in its turn.
 fn still_known(field: Field, written: Text?, own: Text?, shown: Text?) -> Text? {
+  claim if is_only_vaguer(field, written, own, shown) { result == written }
+
   if not agree(field, shown, own) { return left_by(field, shown, written) }
   known = left_by(field, own, written)
   if shown == own or known == own or agree(field, shown, known) { known } else { none }

@@ -1,9 +1,8 @@
 // What any series of a curator's steps does to one specimen. The server doesn't use this module. It
 // makes the calls that the routes make, with plain values in place of the database, so that rules 7
 // and 8 can be proved of a whole series. rules.tests checks that the server saves the same.
-import ./facts { Field, agree }
 import ./grouping { Compatible, Group, Member, Newcomer }
-import ./labels { says_no_more }
+import ./labels
 import ./specimen { Membership, Specimen, Values }
 
 pub type Step =

@@ -77,6 +77,9 @@ pub fn Specimen.detached(self) -> Specimen {
   claim result.displayed() == @displayed() and result.label == @label
   claim result.membership is none and result.is_detached
   claim result.honors_label()
+  claim if result.read_label() returns now {
+    @read_label().is_overruled_fairly(now, @displayed(), @displayed(), @displayed())
+  }
 
   own = @displayed()
   last_known = @read_label().ungrouped(own, own).known
@@ -88,6 +91,9 @@ pub fn Specimen.with_own(self, own: Values) -> Specimen {
   proved require @membership is none
   claim result.displayed() == own and result.label == @label and result.membership is none
   claim result.honors_label()
+  claim if result.read_label() returns now {
+    @read_label().is_overruled_fairly(now, own, @own, own)
+  }
 
   last_known = @read_label().ungrouped(@own, own).known
   Specimen { ..self, own, last_known, is_detached: @is_detached and own == @own }
