@@ -1,6 +1,6 @@
 // A group that's being put together for a proposal. It only takes specimens that fit all of it.
-import ./facts { Fact }
-import ./grouping { Group }
+import ./facts { Fact, Field }
+import ./grouping { Group, Newcomer }
 import ./specimen { Values }
 
 data Reading { collector: Fact, place: Fact, date: Fact }
@@ -37,21 +37,40 @@ pub type Wording {
   pub readonly values: Values,
   pub readonly specimen_ids: List<Int>,
   reading: Reading,
-  label: Box<Reading>?,  // What their labels say, unless that's just what they display.
+  label: Box<Labeled>?,  // What their labels say, unless that's just what they display.
 }
   claim @reading.date == facts.read(:date, @values.date)
   claim @reading.place == facts.read(:place, @values.place)
+  claim @labeled().date == facts.read(:date, @labeled_values().date)
+  claim @labeled().place == facts.read(:place, @labeled_values().place)
+
+data Labeled { values: Values, reading: Reading }
 
 // `labeled` is `values`, with the date and the place that are known from the labels.
 pub fn Wording.new(values: Values, labeled: Values, specimen_ids: [Int]) -> Wording {
   claim result.labeled() == reading_of(labeled)
+  claim result.values == values and result.labeled_values() == labeled
+  claim result.specimen_ids == specimen_ids
 
-  label = if labeled == values { none } else { some(Box.of(reading_of(labeled))) }
+  label = if labeled == values {
+    none
+  } else {
+    some(Box.of(Labeled { values: labeled, reading: reading_of(labeled) }))
+  }
+
   Wording { values, specimen_ids, reading: reading_of(values), label }
 }
 
 fn Wording.labeled(self) -> read Reading {
-  if @label is some(label) { label.value } else { @reading }
+  if @label is some(label) { label.value.reading } else { @reading }
+}
+
+pub fn Wording.labeled_values(self) -> read Values {
+  if @label is some(label) { label.value.values } else { @values }
+}
+
+pub spec fn Wording.stands_for(self, new: Newcomer) -> Bool {
+  @values == new.own and @labeled_values() == new.label.known.over(new.own)
 }
 
 // Whether this fits both what the specimens display and what their labels say.
@@ -79,17 +98,23 @@ const values_needed = 2
 
 pub fn Wording.says_enough(self) -> Bool { known_to_both(@reading, @reading) >= values_needed }
 
+// An event's known dates and places.
+data Known { dates: List<Fact> = [], places: List<Fact> = [] }
+
 pub type Cluster {
   // The event that the wordings would join, unless they'd be a new one.
   pub readonly event_id: Int?,
   pub readonly wordings: List<Wording> = [],
-  founder: Wording,           // The event's shared values, or the first wording.
-  in_event: List<Fact> = [],  // The event's known dates and places.
+  founder: Wording,  // The event's shared values, or the first wording.
+  in_event: Known = Known {},
 }
   // No two specimens of a proposal conflict.
   claim every a in @wordings {
     every b in @wordings { a == b or have_no_conflict(a, b) }
   }
+
+  // Nor does any of them conflict with the event.
+  claim every wording in @wordings { @in_event.allows(wording) }
 
 spec fn agree_on_date_and_place(a: Reading, b: Reading) -> Bool {
   facts.compatible(a.date, b.date) and facts.compatible(a.place, b.place)
@@ -112,37 +137,91 @@ fn Wording.fits(self, other: Wording) -> Bool {
 }
 
 pub fn Cluster.founded_by(wording: Wording) -> Cluster {
+  claim result.event_id is none and result.wordings == [wording]
+
   Cluster { event_id: none, wordings: [wording], founder: wording }
 }
 
 // Returns none if the event already holds a conflict, since nothing could be added to it.
 pub fn Cluster.for_event(event_id: Int, group: Group) -> Cluster? {
-  var in_event = List<Fact>()
-  for field in [facts.Field.date, :place] {
-    texts = Set.of(group.known(field).map(each => each.text)).keys()
-    known = texts.map(text => facts.read(field, text))
-    for at, fact in known {
-      if not known[..at].all(other => facts.compatible(fact, other)) { return none }
-    }
-
-    in_event.append(known)
+  claim if result is some(cluster) {
+    cluster.event_id == event_id and cluster.wordings.is_empty() and cluster.is_for(group)
   }
 
+  in_event = Known { dates: try known_facts(group, :date), places: try known_facts(group, :place) }
   Cluster { event_id, founder: Wording(group.shared, group.shared, []), in_event }
+}
+
+// Returns none if two of them conflict.
+fn known_facts(group: Group, field: Field) -> List<Fact>? {
+  claim if result is some(found) { has_all_known(found, group, field) }
+
+  all_known = group.known(field)
+  texts = Set.of(all_known.map(each => each.text)).keys()
+  known = texts.map(text => facts.read(field, text))
+  for at, fact in known {
+    if not known[..at].all(other => facts.compatible(fact, other)) { return none }
+  }
+
+  prove every each in all_known { texts.has(each.text) }
+  prove every each in all_known { known.has(facts.read(field, each.text)) }
+  known
+}
+
+spec fn has_all_known(found: [Fact], group: Group, field: Field) -> Bool {
+  found.has(facts.read(field, group.shared.get(field))) and every member in group.members {
+    found.has(facts.read(field, member.displayed(group.shared).get(field)))
+      and found.has(facts.read(field, member.label.known.get(field)))
+      and if member.own_stands(group.shared, field) {
+        found.has(facts.read(field, member.own.get(field)))
+      }
+  }
+}
+
+// Whether this has all that's known of the event's dates and places.
+pub spec fn Cluster.is_for(self, group: Group) -> Bool { @in_event.is_of(group) }
+
+spec fn Known.is_of(self, group: Group) -> Bool {
+  opaque
+  has_all_known(@dates, group, :date) and has_all_known(@places, group, :place)
 }
 
 pub fn Cluster.fits(self, wording: Wording) -> Bool {
   wording.fits(@founder)
     and known_to_both(@founder.reading, wording.reading) >= values_needed
     and @wordings.all(other => wording.fits(other))
-    and @event_allows(wording.reading)
-    and (wording.label is none or @event_allows(wording.labeled()))
+    and @in_event.allows(wording)
 }
 
-fn Cluster.event_allows(self, reading: Reading) -> Bool {
-  @in_event.all(
-    fact => facts.compatible(fact, if fact is :date(_) { reading.date } else { reading.place })
-  )
+fn Known.allows(self, wording: Wording) -> Bool {
+  @agrees_with(wording.reading) and (wording.label is none or @agrees_with(wording.labeled()))
+}
+
+fn Known.agrees_with(self, reading: Reading) -> Bool {
+  @dates.all(date => facts.compatible(date, reading.date))
+    and @places.all(place => facts.compatible(place, reading.place))
+}
+
+// What a cluster has, or would take, fits its event.
+pub proof fn specimen_fits_event(cluster: Cluster, group: Group, wording: Wording, new: Newcomer) {
+  require cluster.is_for(group), wording.stands_for(new)
+  require cluster.wordings.has(wording) or cluster.fits(wording)
+  claim new.fits_event(group)
+
+  prove cluster.in_event.allows(wording)
+  prove has_all_known(cluster.in_event.dates, group, :date)
+    and has_all_known(cluster.in_event.places, group, :place)
+
+  is_allowed(cluster.in_event.dates, group, :date, new.own.date)
+  is_allowed(cluster.in_event.dates, group, :date, new.label.known.date)
+  is_allowed(cluster.in_event.places, group, :place, new.own.place)
+  is_allowed(cluster.in_event.places, group, :place, new.label.known.place)
+}
+
+proof fn is_allowed(known: [Fact], group: Group, field: Field, text: Text?) {
+  require has_all_known(known, group, field)
+  require every fact in known { facts.compatible(fact, facts.read(field, text)) }
+  claim group.allows(field, text)
 }
 
 pub fn Cluster.add(edit self, wording: Wording) {

@@ -35,7 +35,7 @@ pub spec fn Member.is_overruled_fairly(
 }
 
 // Collectors may differ, since the rule is only about dates and places.
-fn agree_on_date_and_place(a: Values, b: Values) -> Bool {
+pub fn agree_on_date_and_place(a: Values, b: Values) -> Bool {
   agree(:date, a.date, b.date) and agree(:place, a.place, b.place)
 }
 
@@ -46,6 +46,15 @@ pub fn Newcomer.new(found: Specimen) -> Newcomer {
   proved require found.membership is none
 
   Newcomer { id: found.id, own: found.own, label: found.read_label() }
+}
+
+// Whether neither what it displays nor what's known from its label conflicts with the event.
+pub spec fn Newcomer.fits_event(self, group: Group) -> Bool {
+  opaque
+  group.allows(:date, @own.date)
+    and group.allows(:date, @label.known.date)
+    and group.allows(:place, @own.place)
+    and group.allows(:place, @label.known.place)
 }
 
 // Returns the group with these specimens added, or fails with a Conflict.
@@ -305,7 +314,16 @@ pub fn Group.known(self, field: Field) -> List<Known> {
   [Known { source: :event, text: @shared.get(field) }] + displayed + own + labeled
 }
 
-fn Member.own_stands(self, shared: Values, field: Field) -> Bool {
+// Whether a text agrees with all that's known of a field.
+pub spec fn Group.allows(self, field: Field, text: Text?) -> Bool {
+  agree(field, @shared.get(field), text) and every member in @members {
+    agree(field, member.displayed(@shared).get(field), text)
+      and agree(field, member.label.known.get(field), text)
+      and if member.own_stands(@shared, field) { agree(field, member.own.get(field), text) }
+  }
+}
+
+pub fn Member.own_stands(self, shared: Values, field: Field) -> Bool {
   agree(field, @displayed(shared).get(field), @own.get(field))
 }
 
