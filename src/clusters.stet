@@ -78,6 +78,11 @@ fn Wording.allows(self, other: Reading) -> Bool {
   compatible(other, @reading) and (@label is none or compatible(other, @labeled()))
 }
 
+// A correction never leaves this false, but another program's write could.
+pub fn Wording.agrees_with_labels(self) -> Bool {
+  @label is none or compatible(@reading, @labeled())
+}
+
 // Higher for a wording that says more.
 pub fn Wording.detail(self) -> (Int, Int, Int, Int, Int, Int) {
   Reading { collector, place, date } = @reading
@@ -181,6 +186,10 @@ spec fn has_all_known(found: [Fact], group: Group, field: Field) -> Bool {
 // Whether this has all that's known of the event's dates and places.
 pub spec fn Cluster.is_for(self, group: Group) -> Bool { @in_event.is_of(group) }
 
+pub spec fn Cluster.has_event_of(self, other: Cluster) -> Bool {
+  @event_id == other.event_id and identical(@in_event, other.in_event)
+}
+
 spec fn Known.is_of(self, group: Group) -> Bool {
   opaque
   has_all_known(@dates, group, :date) and has_all_known(@places, group, :place)
@@ -224,8 +233,33 @@ proof fn is_allowed(known: [Fact], group: Group, field: Field, text: Text?) {
   claim group.allows(field, text)
 }
 
+// What a cluster has, or would take, doesn't conflict with what it has.
+pub proof fn specimens_agree(
+  cluster: Cluster,
+  first: Wording,
+  second: Wording,
+  a: Newcomer,
+  b: Newcomer,
+) {
+  require cluster.wordings.has(first) or cluster.fits(first), cluster.wordings.has(second)
+  require first.stands_for(a), second.stands_for(b), first.agrees_with_labels()
+  claim a.has_no_conflict_with(b)
+
+  if not cluster.wordings.has(first) { fitting_wordings_agree(second, first) }
+  wordings_agree(first, second)
+}
+
+proof fn wordings_agree(a: Wording, b: Wording) {
+  require (a == b and a.agrees_with_labels()) or (have_no_conflict(a, b) and have_no_conflict(b, a))
+  claim grouping.agree_on_date_and_place(a.values, b.values)
+  claim grouping.agree_on_date_and_place(a.values, b.labeled_values())
+  claim grouping.agree_on_date_and_place(a.labeled_values(), b.values)
+  claim grouping.agree_on_date_and_place(a.labeled_values(), b.labeled_values())
+}
+
 pub fn Cluster.add(edit self, wording: Wording) {
   proved require @fits(wording)
+  claim @wordings == old @wordings + [wording] and @has_event_of(old self)
 
   prove every other in @wordings {
     have_no_conflict(other, wording) and have_no_conflict(wording, other)
@@ -247,4 +281,21 @@ fn Wording.covers(self, other: Reading) -> Bool {
     and facts.covers(@reading.collector, other.collector)
 }
 
-pub fn Cluster.remove(edit self, wording: Wording) { @wordings.retain(each => each != wording) }
+// Takes out the wordings that one of `others` could complete, and returns them.
+pub fn Cluster.give_up_to(edit self, others: [Cluster]) -> List<Wording> {
+  claim @has_event_of(old self) and is_permutation(@wordings + result, old @wordings)
+
+  var kept = List<Wording>(), given_up = List<Wording>()
+  for at, wording in @wordings {
+    invariant is_permutation(kept + given_up, @wordings[..at])
+
+    if others.any(other => other.could_complete(wording)) {
+      given_up.push(wording)
+    } else {
+      kept.push(wording)
+    }
+  }
+
+  @wordings = kept
+  given_up
+}

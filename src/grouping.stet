@@ -48,6 +48,14 @@ pub fn Newcomer.new(found: Specimen) -> Newcomer {
   Newcomer { id: found.id, own: found.own, label: found.read_label() }
 }
 
+pub spec fn Newcomer.has_no_conflict_with(self, other: Newcomer) -> Bool {
+  opaque
+  agree_on_date_and_place(@own, other.own)
+    and agree_on_date_and_place(@own, other.label.known)
+    and agree_on_date_and_place(@label.known, other.own)
+    and agree_on_date_and_place(@label.known, other.label.known)
+}
+
 // Whether neither what it displays nor what's known from its label conflicts with the event.
 pub spec fn Newcomer.fits_event(self, group: Group) -> Bool {
   opaque

@@ -20,11 +20,42 @@ pub data Wanted {
   includes_uncertain: Bool = false,
 }
 
+pub spec fn lists(wordings: [Wording], id: Int) -> Bool {
+  wordings.any(wording => wording.specimen_ids.has(id))
+}
+
+// Rule 2. It holds of an uncertain specimen too, if that's added to the others by itself.
+pub spec fn Proposal.has_no_conflict(self, loose: [Newcomer], events: Map<Int, Group>) -> Bool {
+  opaque
+  every a in loose {
+    if lists(@wordings, a.id) or lists(@uncertain, a.id) {
+      (every b in loose {
+        if lists(@wordings, b.id) { a.has_no_conflict_with(b) }
+      }) and if @event_id is some(id) { events.get(id) is some(group) and a.fits_event(group) }
+    }
+  }
+}
+
+pub spec fn have_their_own_ids(loose: [Newcomer]) -> Bool {
+  opaque
+  every a in loose {
+    every b in loose { a.id != b.id or a == b }
+  }
+}
+
 // Returns proposals in order of position. Each of `events` has at least one member.
 pub fn propose(loose: [Newcomer], events: Map<Int, Group>, wanted: Wanted) -> List<Proposal> {
+  claim if have_their_own_ids(loose) {
+    every proposal in result { proposal.has_no_conflict(loose, events) }
+  }
+
   sorting = sort_out(loose, events)
   var found = List<Proposal>()
   for (position, cluster) in in_order(sorting.clusters, events) {
+    invariant if have_their_own_ids(loose) {
+      every proposal in found { proposal.has_no_conflict(loose, events) }
+    }
+
     if found.size >= wanted.limit { break }
 
     // An event can take one more specimen, but it takes two to suggest a new one.
@@ -41,13 +72,16 @@ pub fn propose(loose: [Newcomer], events: Map<Int, Group>, wanted: Wanted) -> Li
       consensus.shared_values(specimens)
     }
 
-    found.push(Proposal {
+    proposal = Proposal {
       position,
       event_id: cluster.event_id,
       shared,
       wordings: cluster.wordings,
       uncertain,
-    })
+    }
+
+    proof if have_their_own_ids(loose) { cluster_has_no_conflict(proposal, cluster, loose, events) }
+    found.push(proposal)
   }
 
   found
@@ -58,6 +92,8 @@ fn event(events: Map<Int, Group>, id: Int) -> read Group {
 }
 
 fn in_order(clusters: [Cluster], events: Map<Int, Group>) -> List<(Int, Cluster)> {
+  claim every each in result { clusters.has(each.1) }
+
   positioned = clusters.filter_map(cluster => {
     var ids = cluster.wordings.flat_map(wording => wording.specimen_ids)
     if cluster.event_id is some(id) {
@@ -72,24 +108,142 @@ fn in_order(clusters: [Cluster], events: Map<Int, Group>) -> List<(Int, Cluster)
 
 data Sorting { clusters: List<Cluster>, uncertain: List<Wording> = [] }
 
+spec fn is_from(wording: Wording, loose: [Newcomer]) -> Bool {
+  wording.agrees_with_labels() and stands_for_each(wording, loose)
+}
+
+spec fn stands_for_each(wording: Wording, loose: [Newcomer]) -> Bool {
+  opaque
+  every id in wording.specimen_ids {
+    any new in loose { new.id == id and wording.stands_for(new) }
+  }
+}
+
+spec fn is_made_of(cluster: Cluster, loose: [Newcomer], events: Map<Int, Group>) -> Bool {
+  (every wording in cluster.wordings { is_from(wording, loose) })
+    and if cluster.event_id is some(id) { events.get(id) is some(group) and cluster.is_for(group) }
+}
+
+spec fn Sorting.is_made_of(self, loose: [Newcomer], events: Map<Int, Group>) -> Bool {
+  (every cluster in @clusters { is_made_of(cluster, loose, events) })
+    and every wording in @uncertain { is_from(wording, loose) }
+}
+
+proof fn cluster_has_no_conflict(
+  proposal: Proposal,
+  cluster: Cluster,
+  loose: [Newcomer],
+  events: Map<Int, Group>,
+) {
+  require have_their_own_ids(loose), is_made_of(cluster, loose, events)
+  require proposal.event_id == cluster.event_id, proposal.wordings == cluster.wordings
+  require every wording in proposal.uncertain { is_from(wording, loose) and cluster.fits(wording) }
+  claim proposal.has_no_conflict(loose, events)
+
+  prove every a in loose {
+    if lists(proposal.wordings, a.id) or lists(proposal.uncertain, a.id) {
+      (every b in loose {
+        if lists(proposal.wordings, b.id) { a.has_no_conflict_with(b) }
+      })
+        and if proposal.event_id is some(id) {
+          events.get(id) is some(group) and a.fits_event(group)
+        }
+    }
+  } by {
+    if proposal.wordings.first_where(each => each.specimen_ids.has(a.id)) is some(wording) {
+      listed_specimen_fits(a, wording, cluster, loose, events)
+    } else if proposal.uncertain.first_where(each => each.specimen_ids.has(a.id)) is some(wording) {
+      listed_specimen_fits(a, wording, cluster, loose, events)
+    }
+  }
+}
+
+proof fn listed_specimen_fits(
+  a: Newcomer,
+  wording: Wording,
+  cluster: Cluster,
+  loose: [Newcomer],
+  events: Map<Int, Group>,
+) {
+  require have_their_own_ids(loose), is_made_of(cluster, loose, events), is_from(wording, loose)
+  require loose.has(a),
+    wording.specimen_ids.has(a.id),
+    cluster.wordings.has(wording) or cluster.fits(wording)
+  claim every b in loose {
+    if lists(cluster.wordings, b.id) { a.has_no_conflict_with(b) }
+  }
+
+  claim if cluster.event_id is some(id) { events.get(id) is some(group) and a.fits_event(group) }
+
+  stands_for_those_listed(wording, a, loose)
+  if cluster.event_id is some(id) and events.get(id) is some(group) {
+    clusters.specimen_fits_event(cluster, group, wording, a)
+  }
+
+  prove every b in loose {
+    if lists(cluster.wordings, b.id) { a.has_no_conflict_with(b) }
+  } by {
+    if cluster.wordings.first_where(each => each.specimen_ids.has(b.id)) is some(other) {
+      stands_for_those_listed(other, b, loose)
+      clusters.specimens_agree(cluster, wording, other, a, b)
+    }
+  }
+}
+
+proof fn stands_for_those_listed(wording: Wording, new: Newcomer, loose: [Newcomer]) {
+  require have_their_own_ids(loose),
+    is_from(wording, loose),
+    loose.has(new),
+    wording.specimen_ids.has(new.id)
+  claim wording.stands_for(new) and wording.agrees_with_labels()
+}
+
 fn sort_out(loose: [Newcomer], events: Map<Int, Group>) -> Sorting {
+  claim result.is_made_of(loose, events)
+
   var sorting = Sorting { clusters: events.filter_map((id, group) => Cluster.for_event(id, group)) }
-  for wording in most_detailed_first(loose) { sorting.place(wording) }
-  for at in 0..sorting.clusters.size { sorting.reconsider(at) }
+  for wording in most_detailed_first(loose) {
+    invariant sorting.is_made_of(loose, events)
+
+    sorting.place(wording)
+  }
+
+  for at in 0..sorting.clusters.size {
+    invariant sorting.is_made_of(loose, events)
+
+    sorting.reconsider(at)
+  }
+
   sorting
 }
 
 // Precise wordings found the clusters, so that a vague one meets all of those that it could fit.
 fn most_detailed_first(loose: [Newcomer]) -> List<Wording> {
+  claim every wording in result { is_from(wording, loose) }
+
+  wordings =
+    wordings_of(loose).filter(wording => wording.says_enough() and wording.agrees_with_labels())
+  prove every wording in wordings { is_from(wording, loose) }
+  wordings.reversed().sorted_by(wording => wording.detail()).reversed()
+}
+
+fn wordings_of(loose: [Newcomer]) -> List<Wording> {
+  claim every wording in result { stands_for_each(wording, loose) }
+
   var ids = Map<(Values, Values), List<Int>>()
   for each in loose {
+    invariant every key, listed in ids {
+      every id in listed {
+        any new in loose {
+          new.id == id and key == (new.own, new.label.known.over(new.own))
+        }
+      }
+    }
+
     ids.get_or_insert((each.own, each.label.known.over(each.own)), []).push(each.id)
   }
 
-  wordings = ids
-    .map(((values, labeled), specimen_ids) => Wording(values, labeled, specimen_ids))
-    .filter(wording => wording.says_enough())
-  wordings.reversed().sorted_by(wording => wording.detail()).reversed()
+  ids.map(((values, labeled), specimen_ids) => Wording(values, labeled, specimen_ids))
 }
 
 fn Sorting.place(edit self, wording: Wording) {
@@ -110,10 +264,6 @@ fn Sorting.place(edit self, wording: Wording) {
 // A wording with a precise date and a vague place is placed before one that's the other way around,
 // so a second cluster that it fits may have been founded since.
 fn Sorting.reconsider(edit self, at: Int) {
-  for wording in copy @clusters[at].wordings {
-    if @clusters[at + 1..].any(later => later.could_complete(wording)) {
-      @clusters[at].remove(wording)
-      @uncertain.push(wording)
-    }
-  }
+  given_up = @clusters[at].give_up_to(@clusters[at + 1..])
+  @uncertain.append(given_up)
 }
