@@ -18,7 +18,7 @@ const no_date: List<Text> = [
 pub fn read(text: Str) -> Date? {
   if words.says_nothing(words.phrases(text, Map()), no_date) { return none }
   parts = tokens(text)
-  match layouts(parts.map(shape_of).join("")).words().filter_map(layout => span_of(parts, layout)) {
+  match layouts_of(parts).filter_map(layout => span_of(parts, layout)) {
     [only] => :days(only, only)
     [first, second] => :days(first, second)
     else => :unread(parts.join(" "))
@@ -47,6 +47,8 @@ fn tokens(text: Str) -> List<Text> {
 
 // Y is a year, M is a month's name or Roman numeral, and n is a number that could be anything.
 fn shape_of(token: Str) -> Text {
+  claim result.size == 1
+
   if month_named(token) is not none { return "M" }
   if token.trim_prefix("'").to_u64() is none { return "?" }
   match token.size {
@@ -55,6 +57,14 @@ fn shape_of(token: Str) -> Text {
     4 if token[0] != '\'' => "Y"
     else => "?"
   }
+}
+
+fn layouts_of(tokens: [Text]) -> List<Text> {
+  claim every layout in result { layout.size == tokens.size }
+
+  shape = tokens.map(shape_of).join("")
+  prove shape.size == tokens.size
+  layouts(shape).words().map(layout => copy layout)
 }
 
 // Says which token is the day, the month and the year. One that's given twice makes a range.
@@ -86,6 +96,8 @@ table layouts(shape: Str) -> Str {
 }
 
 fn span_of(tokens: [Text], layout: Str) -> Span? {
+  require layout.size == tokens.size
+
   (years, months, days) =
     (fields(tokens, layout, 'y'), fields(tokens, layout, 'm'), fields(tokens, layout, 'd'))
   era: Era = if years.is_empty() {
@@ -114,6 +126,8 @@ fn span_of(tokens: [Text], layout: Str) -> Span? {
 }
 
 fn fields(tokens: [Text], layout: Str, letter: u8) -> List<Text> {
+  require layout.size == tokens.size
+
   var found = List<Text>()
   for at, token in tokens {
     if layout[at] == letter { found.push(token.trim_prefix("'")) }

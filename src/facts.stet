@@ -9,7 +9,10 @@ pub Field is Json
 
 pub type Fact = unknown | collector(collectors.Team) | place(places.Place) | date(dates.Date)
 
+// A label may say anything, and every request for proposals reads them all.
 pub fn read(field: Field, text: Str?) -> Fact {
+  claim never panics
+
   given = text else return :unknown
   match field {
     :collector => :collector(collectors.read(given) else return :unknown)

@@ -26,6 +26,8 @@ pub fn between(from: Point, to: Point, era: Era) -> Span? {
 }
 
 fn Point.day_number(self, era: Era, default_month: Int, default_day: Int) -> Day? {
+  if not (0 <= @year <= 9999) { return none }
+
   // 2000 was a leap year, so 29 February needs no year.
   year = if era == :exact { @year } else { 2000 + @year }
   _ = try Date.of(year, @month else 1, @day else 1)
