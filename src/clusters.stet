@@ -6,6 +6,9 @@ import ./specimen { Values }
 data Reading { collector: Fact, place: Fact, date: Fact }
 
 fn reading_of(values: Values) -> Reading {
+  claim result.date == facts.read(:date, values.date)
+  claim result.place == facts.read(:place, values.place)
+
   Reading {
     collector: facts.read(:collector, values.collector),
     place: facts.read(:place, values.place),
@@ -102,6 +105,12 @@ pub fn Wording.detail(self) -> (Int, Int, Int, Int, Int, Int) {
 const values_needed = 2
 
 pub fn Wording.says_enough(self) -> Bool { known_to_both(@reading, @reading) >= values_needed }
+
+pub spec fn times_listed(wordings: [Wording], id: Int) -> Int {
+  claim result >= 0
+
+  wordings.sum(wording => wording.specimen_ids.count_of(id))
+}
 
 // An event's known dates and places.
 data Known { dates: List<Fact> = [], places: List<Fact> = [] }

@@ -25,7 +25,7 @@ pub fn Label.new(written: Values, own: Values, shown: Values, saved: Values = Va
   Label { written, known }
 }
 
-spec fn is_loaded(
+pub spec fn is_loaded(
   field: Field,
   written: Values,
   own: Values,
@@ -49,20 +49,22 @@ fn worked_out(field: Field, written: Text?, own: Text?, shown: Text?) -> Text? {
 }
 
 // Joining saves nothing about a label, so what's known has to be worked out to be the same.
-pub proof fn joining_changes_nothing(written: Values, own: Values, shown: Values, saved: Values) {
-  claim if Label(written, own, own, saved) returns before {
-    if Label(written, own, shown, saved) returns after {
-      if agree(:date, shown.date, own.date)
-          and agree(:date, before.known.date, shown.date)
-          and agree(:place, shown.place, own.place)
-          and agree(:place, before.known.place, shown.place) {
-        after == before
-      }
-    }
+pub proof fn joining_changes_nothing(
+  field: Field,
+  before: Label,
+  after: Label,
+  own: Values,
+  shown: Values,
+  saved: Values,
+) {
+  require is_loaded(field, before.written, own, own, saved, before.known)
+  require is_loaded(field, before.written, own, shown, saved, after.known)
+  claim if agree(field, shown.get(field), own.get(field))
+      and agree(field, before.known.get(field), shown.get(field)) {
+    after.known.get(field) == before.known.get(field)
   }
 
-  works_out_the_same(:date, written.date, own.date, shown.date)
-  works_out_the_same(:place, written.place, own.place, shown.place)
+  works_out_the_same(field, before.written.get(field), own.get(field), shown.get(field))
 }
 
 proof fn works_out_the_same(field: Field, written: Text?, own: Text?, shown: Text?) {

@@ -1,6 +1,6 @@
 // Finds the groups of specimens that appear to come from one collecting event. Proposals aren't
 // stored. They're worked out from the catalog as it is, so they can't go stale.
-import ./clusters { Cluster, Wording }
+import ./clusters { Cluster, Wording, times_listed }
 import ./consensus
 import ./grouping { Group, Newcomer }
 import ./specimen { Values }
@@ -43,15 +43,41 @@ pub spec fn have_their_own_ids(loose: [Newcomer]) -> Bool {
   }
 }
 
+pub spec fn times_given(loose: [Newcomer], id: Int) -> Int { loose.count(new => new.id == id) }
+
+pub spec fn times_proposed(proposals: [Proposal], id: Int) -> Int {
+  proposals.sum(proposal => times_listed(proposal.wordings, id))
+}
+
 // Returns proposals in order of position. Each of `events` has at least one member.
 pub fn propose(loose: [Newcomer], events: Map<Int, Group>, wanted: Wanted) -> List<Proposal> {
   claim if have_their_own_ids(loose) {
     every proposal in result { proposal.has_no_conflict(loose, events) }
   }
 
+  // A specimen that's given once is in at most one proposal, and just once. If it's uncertain in
+  // any, it's in none.
+  claim every id: Int { times_proposed(result, id) <= times_given(loose, id) }
+  claim every id: Int {
+    every proposal in result {
+      times_proposed(result, id) + times_listed(proposal.uncertain, id) <= times_given(loose, id)
+    }
+  }
+
   sorting = sort_out(loose, events)
   var found = List<Proposal>()
-  for (position, cluster) in in_order(sorting.clusters, events) {
+  ordered = in_order(sorting.clusters, events)
+  for at, (position, cluster) in ordered {
+    invariant every id: Int {
+      times_proposed(found, id) <= times_ordered(ordered[..at], id)
+    }
+
+    invariant every id: Int {
+      every proposal in found {
+        times_listed(proposal.uncertain, id) <= times_listed(sorting.uncertain, id)
+      }
+    }
+
     invariant if have_their_own_ids(loose) {
       every proposal in found { proposal.has_no_conflict(loose, events) }
     }
@@ -91,8 +117,21 @@ fn event(events: Map<Int, Group>, id: Int) -> read Group {
   events.get(id) else panic("the cluster was made for it")
 }
 
+spec fn times_ordered(ordered: [(Int, Cluster)], id: Int) -> Int {
+  ordered.sum(each => times_listed(each.1.wordings, id))
+}
+
+spec fn times_clustered(clusters: [Cluster], id: Int) -> Int {
+  clusters.sum(cluster => times_listed(cluster.wordings, id))
+}
+
+spec fn Sorting.times_listed(self, id: Int) -> Int {
+  times_clustered(@clusters, id) + times_listed(@uncertain, id)
+}
+
 fn in_order(clusters: [Cluster], events: Map<Int, Group>) -> List<(Int, Cluster)> {
   claim every each in result { clusters.has(each.1) }
+  claim every id: Int { times_ordered(result, id) <= times_clustered(clusters, id) }
 
   positioned = clusters.filter_map(cluster => {
     var ids = cluster.wordings.flat_map(wording => wording.specimen_ids)
@@ -200,15 +239,19 @@ proof fn stands_for_those_listed(wording: Wording, new: Newcomer, loose: [Newcom
 
 fn sort_out(loose: [Newcomer], events: Map<Int, Group>) -> Sorting {
   claim result.is_made_of(loose, events)
+  claim every id: Int { result.times_listed(id) <= times_given(loose, id) }
 
   var sorting = Sorting { clusters: events.filter_map((id, group) => Cluster.for_event(id, group)) }
-  for wording in most_detailed_first(loose) {
+  wordings = most_detailed_first(loose)
+  for at, wording in wordings {
+    invariant every id: Int { sorting.times_listed(id) == times_listed(wordings[..at], id) }
     invariant sorting.is_made_of(loose, events)
 
     sorting.place(wording)
   }
 
   for at in 0..sorting.clusters.size {
+    invariant every id: Int { sorting.times_listed(id) == times_listed(wordings, id) }
     invariant sorting.is_made_of(loose, events)
 
     sorting.reconsider(at)
@@ -220,6 +263,7 @@ fn sort_out(loose: [Newcomer], events: Map<Int, Group>) -> Sorting {
 // Precise wordings found the clusters, so that a vague one meets all of those that it could fit.
 fn most_detailed_first(loose: [Newcomer]) -> List<Wording> {
   claim every wording in result { is_from(wording, loose) }
+  claim every id: Int { times_listed(result, id) <= times_given(loose, id) }
 
   wordings =
     wordings_of(loose).filter(wording => wording.says_enough() and wording.agrees_with_labels())
@@ -229,9 +273,14 @@ fn most_detailed_first(loose: [Newcomer]) -> List<Wording> {
 
 fn wordings_of(loose: [Newcomer]) -> List<Wording> {
   claim every wording in result { stands_for_each(wording, loose) }
+  claim every id: Int { times_listed(result, id) == times_given(loose, id) }
 
   var ids = Map<(Values, Values), List<Int>>()
-  for each in loose {
+  for at, each in loose {
+    invariant every id: Int {
+      ids.values().sum(listed => listed.count_of(id)) == times_given(loose[..at], id)
+    }
+
     invariant every key, listed in ids {
       every id in listed {
         any new in loose {
@@ -247,6 +296,10 @@ fn wordings_of(loose: [Newcomer]) -> List<Wording> {
 }
 
 fn Sorting.place(edit self, wording: Wording) {
+  claim every id: Int {
+    @times_listed(id) == (old self).times_listed(id) + wording.specimen_ids.count_of(id)
+  }
+
   var fitting: Int? = none
   for at, cluster in @clusters {
     if not cluster.fits(wording) { continue }
@@ -264,6 +317,8 @@ fn Sorting.place(edit self, wording: Wording) {
 // A wording with a precise date and a vague place is placed before one that's the other way around,
 // so a second cluster that it fits may have been founded since.
 fn Sorting.reconsider(edit self, at: Int) {
+  claim every id: Int { @times_listed(id) == (old self).times_listed(id) }
+
   given_up = @clusters[at].give_up_to(@clusters[at + 1..])
   @uncertain.append(given_up)
 }

@@ -84,21 +84,20 @@ fn joined(was: Specimen, event_id: Int, group: Group, newcomers: [Newcomer]) -> 
   }
 
   // Joining never overrules a label, or changes what's known from it.
-  claim if result is some(now) {
-    if now.read_label() returns loaded { loaded == was.read_label() }
-  }
+  claim if result is some(now) { now.read_label() == was.read_label() }
 
-  at = try newcomers.find(Newcomer(was))
+  new = Newcomer(was)
+  at = try newcomers.find(new)
   checked = group.joined_by(newcomers) catch _ { return none }
-  exceptions = checked.group.members[group.members.size + at].exceptions
-  membership = Membership { event_id, shared: group.shared, exceptions }
-  proof labels.joining_changes_nothing(
-    specimen.values_on(was.label),
-    was.own,
-    exceptions.over(group.shared),
-    was.last_known,
-  )
-  Specimen { ..was, membership, is_detached: false }
+  member = checked.group.members[group.members.size + at]
+  membership = Membership { event_id, shared: group.shared, exceptions: member.exceptions }
+  now = Specimen { ..was, membership, is_detached: false }
+  (shown, loaded) = (now.displayed(), now.read_label())
+  prove new.became(member, group.shared) and shown == member.displayed(group.shared)
+  prove grouping.agree_on_date_and_place(new.label.known, shown)
+  proof labels.joining_changes_nothing(:date, new.label, loaded, was.own, shown, was.last_known)
+  proof labels.joining_changes_nothing(:place, new.label, loaded, was.own, shown, was.last_known)
+  now
 }
 
 fn changed(was: Specimen, membership: Membership, group: Group, change: Change) -> Specimen? {

@@ -61,6 +61,9 @@ pub fn Specimen.displayed(self) -> Values {
 
 pub fn Specimen.read_label(self) -> Label {
   claim if @honors_label() { result.is_honored_by(@own, @displayed()) }
+  claim result.written == values_on(@label) and result.known.collector is none
+  claim labels.is_loaded(:date, result.written, @own, @displayed(), @last_known, result.known)
+  claim labels.is_loaded(:place, result.written, @own, @displayed(), @last_known, result.known)
 
   Label(values_on(@label), @own, @displayed(), @last_known)
 }

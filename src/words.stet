@@ -52,6 +52,8 @@ fn is_number(word: Str) -> Bool { word[0] is '0'..='9' | '-' }
 
 // A number includes its sign and its separators, since -1.5 and 1,500 aren't 1, 5 or 500.
 fn is_in_number(chars: [Char], at: Int) -> Bool {
+  require 0 <= at < chars.size
+
   follows_digit = chars.get(at - 1) is some('0'..='9')
   precedes_digit = chars.get(at + 1) is some('0'..='9')
   match chars[at] {
