@@ -48,6 +48,13 @@ fn wording_views(wordings: [Wording]) -> List<WordingView> {
 }
 
 fn view_of(proposal: Proposal) -> ProposalView {
+  // A reply names just the event and the specimens that were proposed.
+  claim result.event_id == proposal.event_id
+  claim is_permutation(
+    result.specimen_ids,
+    proposal.wordings.flat_map(wording => wording.specimen_ids),
+  )
+
   ProposalView {
     event_id: proposal.event_id,
     shared: proposal.shared,
@@ -62,9 +69,23 @@ fn list_proposals(_: Curator, request: http.Request, search: Search) -> Page<Pro
   request.compute(() => page_of(specimens, search))
 }
 
-fn page_of(specimens: [Specimen], search: Search) -> Page<ProposalView> {
+// Returns the specimens that are in no event, and the events.
+fn by_event(specimens: [Specimen]) -> (List<Newcomer>, Map<Int, Group>) {
+  // A proposal is checked against all of an event's specimens, and takes none from an event.
+  claim every each in specimens { is_in_its_event(each, result.1) }
+  claim every new in result.0 {
+    any each in specimens {
+      each.membership is none
+        and new.id == each.id
+        and new.own == each.displayed()
+        and new.label == each.read_label()
+    }
+  }
+
   var loose = List<Newcomer>(), events = Map<Int, Group>()
-  for each in specimens {
+  for at, each in specimens {
+    invariant every done in specimens[..at] { is_in_its_event(done, events) }
+
     if each.membership is some(membership) {
       edit group =
         events.get_or_insert_by(membership.event_id, () => Group { shared: membership.shared })
@@ -73,6 +94,22 @@ fn page_of(specimens: [Specimen], search: Search) -> Page<ProposalView> {
       loose.push(Newcomer(each))
     }
   }
+
+  (loose, events)
+}
+
+spec fn is_in_its_event(found: Specimen, events: Map<Int, Group>) -> Bool {
+  membership = found.membership else return true
+  events.get(membership.event_id) is some(group) and any member in group.members {
+    member.id == found.id
+      and member.exceptions == membership.exceptions
+      and member.own == found.own
+      and member.label == found.read_label()
+  }
+}
+
+fn page_of(specimens: [Specimen], search: Search) -> Page<ProposalView> {
+  (loose, events) = by_event(specimens)
 
   // Asking for one more shows whether there's another page.
   wanted = proposals.Wanted {
