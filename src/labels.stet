@@ -1,4 +1,6 @@
 // What a specimen's label still says of its date and place, whatever the specimen displays.
+part proofs/labels
+
 import ./facts { Field, agree }
 import ./specimen { Values }
 
@@ -25,19 +27,6 @@ pub fn Label.new(written: Values, own: Values, shown: Values, saved: Values = Va
   Label { written, known }
 }
 
-pub spec fn is_loaded(
-  field: Field,
-  written: Values,
-  own: Values,
-  shown: Values,
-  saved: Values,
-  known: Values,
-) -> Bool {
-  if saved.get(field) is not none { return known.get(field) == saved.get(field) }
-  worked_out(field, written.get(field), own.get(field), shown.get(field)) returns _
-    and known.get(field) == worked_out(field, written.get(field), own.get(field), shown.get(field))
-}
-
 fn worked_out(field: Field, written: Text?, own: Text?, shown: Text?) -> Text? {
   claim is_honored(field, written, result, own, shown)
   claim if not agree(field, shown, written)
@@ -46,33 +35,6 @@ fn worked_out(field: Field, written: Text?, own: Text?, shown: Text?) -> Text? {
   }
 
   at_least_the_label(field, still_known(field, written, own, shown), written, own, shown)
-}
-
-// Joining saves nothing about a label, so what's known has to be worked out to be the same.
-pub proof fn joining_changes_nothing(
-  field: Field,
-  before: Label,
-  after: Label,
-  own: Values,
-  shown: Values,
-  saved: Values,
-) {
-  require is_loaded(field, before.written, own, own, saved, before.known)
-  require is_loaded(field, before.written, own, shown, saved, after.known)
-  claim if agree(field, shown.get(field), own.get(field))
-      and agree(field, before.known.get(field), shown.get(field)) {
-    after.known.get(field) == before.known.get(field)
-  }
-
-  works_out_the_same(field, before.written.get(field), own.get(field), shown.get(field))
-}
-
-proof fn works_out_the_same(field: Field, written: Text?, own: Text?, shown: Text?) {
-  claim if worked_out(field, written, own, own) returns before {
-    if worked_out(field, written, own, shown) returns after {
-      if agree(field, shown, own) and agree(field, before, shown) { after == before }
-    }
-  }
 }
 
 // Rules 7 and 8, for a specimen that displays `shown`, and displayed `own` before it joined.
@@ -107,13 +69,6 @@ pub spec fn Label.is_honored_in(self, field: Field, own: Text?, shown: Text?) ->
 
 pub spec fn Label.is_honored_by(self, own: Values, shown: Values) -> Bool {
   @is_honored_in(:date, own.date, shown.date) and @is_honored_in(:place, own.place, shown.place)
-}
-
-pub proof fn counts_as_written(field: Field, label: Label, own: Values, shown: Values) {
-  require field != :collector, label.is_honored_by(own, shown)
-  require says_no_more(field, own.get(field), label.written.get(field))
-  require says_no_more(field, shown.get(field), label.written.get(field))
-  claim label.written.get(field) is none or label.known.get(field) == label.written.get(field)
 }
 
 // What a correction from `before` to `shown` does when it conflicts with the label as it's written.

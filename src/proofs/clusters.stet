@@ -1,0 +1,75 @@
+// The lemmas that take a cluster's claims from its wordings to the specimens that they stand for.
+part of clusters
+
+spec fn has_all_known(found: [Fact], group: Group, field: Field) -> Bool {
+  found.has(facts.read(field, group.shared.get(field))) and every member in group.members {
+    found.has(facts.read(field, member.displayed(group.shared).get(field)))
+      and found.has(facts.read(field, member.label.known.get(field)))
+      and if member.own_stands(group.shared, field) {
+        found.has(facts.read(field, member.own.get(field)))
+      }
+  }
+}
+
+// Whether this has all that's known of the event's dates and places.
+pub spec fn Cluster.is_for(self, group: Group) -> Bool { @in_event.is_of(group) }
+
+pub spec fn Cluster.has_event_of(self, other: Cluster) -> Bool {
+  @event_id == other.event_id and identical(@in_event, other.in_event)
+}
+
+spec fn Known.is_of(self, group: Group) -> Bool {
+  opaque
+  has_all_known(@dates, group, :date) and has_all_known(@places, group, :place)
+}
+
+proof fn fitting_wordings_agree(a: Wording, b: Wording) {
+  require b.fits(a)
+  claim have_no_conflict(a, b) and have_no_conflict(b, a)
+}
+
+// What a cluster has, or would take, fits its event.
+pub proof fn specimen_fits_event(cluster: Cluster, group: Group, wording: Wording, new: Newcomer) {
+  require cluster.is_for(group), wording.stands_for(new)
+  require cluster.wordings.has(wording) or cluster.fits(wording)
+  claim new.fits_event(group)
+
+  prove cluster.in_event.allows(wording)
+  prove has_all_known(cluster.in_event.dates, group, :date)
+    and has_all_known(cluster.in_event.places, group, :place)
+
+  is_allowed(cluster.in_event.dates, group, :date, new.own.date)
+  is_allowed(cluster.in_event.dates, group, :date, new.label.known.date)
+  is_allowed(cluster.in_event.places, group, :place, new.own.place)
+  is_allowed(cluster.in_event.places, group, :place, new.label.known.place)
+}
+
+proof fn is_allowed(known: [Fact], group: Group, field: Field, text: Text?) {
+  require has_all_known(known, group, field)
+  require every fact in known { facts.compatible(fact, facts.read(field, text)) }
+  claim group.allows(field, text)
+}
+
+// What a cluster has, or would take, doesn't conflict with what it has.
+pub proof fn specimens_agree(
+  cluster: Cluster,
+  first: Wording,
+  second: Wording,
+  a: Newcomer,
+  b: Newcomer,
+) {
+  require cluster.wordings.has(first) or cluster.fits(first), cluster.wordings.has(second)
+  require first.stands_for(a), second.stands_for(b), first.agrees_with_labels()
+  claim a.has_no_conflict_with(b)
+
+  if not cluster.wordings.has(first) { fitting_wordings_agree(second, first) }
+  wordings_agree(first, second)
+}
+
+proof fn wordings_agree(a: Wording, b: Wording) {
+  require (a == b and a.agrees_with_labels()) or (have_no_conflict(a, b) and have_no_conflict(b, a))
+  claim grouping.agree_on_date_and_place(a.values, b.values)
+  claim grouping.agree_on_date_and_place(a.values, b.labeled_values())
+  claim grouping.agree_on_date_and_place(a.labeled_values(), b.values)
+  claim grouping.agree_on_date_and_place(a.labeled_values(), b.labeled_values())
+}

@@ -1,0 +1,104 @@
+// The terms and lemmas that prove the claims of `propose`.
+part of proposals
+
+spec fn times_ordered(ordered: [(Int, Cluster)], id: Int) -> Int {
+  ordered.sum(each => times_listed(each.1.wordings, id))
+}
+
+spec fn times_clustered(clusters: [Cluster], id: Int) -> Int {
+  clusters.sum(cluster => times_listed(cluster.wordings, id))
+}
+
+spec fn Sorting.times_listed(self, id: Int) -> Int {
+  times_clustered(@clusters, id) + times_listed(@uncertain, id)
+}
+
+spec fn is_from(wording: Wording, loose: [Newcomer]) -> Bool {
+  wording.agrees_with_labels() and stands_for_each(wording, loose)
+}
+
+spec fn stands_for_each(wording: Wording, loose: [Newcomer]) -> Bool {
+  opaque
+  every id in wording.specimen_ids {
+    any new in loose { new.id == id and wording.stands_for(new) }
+  }
+}
+
+spec fn is_made_of(cluster: Cluster, loose: [Newcomer], events: Map<Int, Group>) -> Bool {
+  (every wording in cluster.wordings { is_from(wording, loose) })
+    and if cluster.event_id is some(id) { events.get(id) is some(group) and cluster.is_for(group) }
+}
+
+spec fn Sorting.is_made_of(self, loose: [Newcomer], events: Map<Int, Group>) -> Bool {
+  (every cluster in @clusters { is_made_of(cluster, loose, events) })
+    and every wording in @uncertain { is_from(wording, loose) }
+}
+
+proof fn cluster_has_no_conflict(
+  proposal: Proposal,
+  cluster: Cluster,
+  loose: [Newcomer],
+  events: Map<Int, Group>,
+) {
+  require have_their_own_ids(loose), is_made_of(cluster, loose, events)
+  require proposal.event_id == cluster.event_id, proposal.wordings == cluster.wordings
+  require every wording in proposal.uncertain { is_from(wording, loose) and cluster.fits(wording) }
+  claim proposal.has_no_conflict(loose, events)
+
+  prove every a in loose {
+    if lists(proposal.wordings, a.id) or lists(proposal.uncertain, a.id) {
+      (every b in loose {
+        if lists(proposal.wordings, b.id) { a.has_no_conflict_with(b) }
+      })
+        and if proposal.event_id is some(id) {
+          events.get(id) is some(group) and a.fits_event(group)
+        }
+    }
+  } by {
+    if proposal.wordings.first_where(each => each.specimen_ids.has(a.id)) is some(wording) {
+      listed_specimen_fits(a, wording, cluster, loose, events)
+    } else if proposal.uncertain.first_where(each => each.specimen_ids.has(a.id)) is some(wording) {
+      listed_specimen_fits(a, wording, cluster, loose, events)
+    }
+  }
+}
+
+proof fn listed_specimen_fits(
+  a: Newcomer,
+  wording: Wording,
+  cluster: Cluster,
+  loose: [Newcomer],
+  events: Map<Int, Group>,
+) {
+  require have_their_own_ids(loose), is_made_of(cluster, loose, events), is_from(wording, loose)
+  require loose.has(a),
+    wording.specimen_ids.has(a.id),
+    cluster.wordings.has(wording) or cluster.fits(wording)
+  claim every b in loose {
+    if lists(cluster.wordings, b.id) { a.has_no_conflict_with(b) }
+  }
+
+  claim if cluster.event_id is some(id) { events.get(id) is some(group) and a.fits_event(group) }
+
+  stands_for_those_listed(wording, a, loose)
+  if cluster.event_id is some(id) and events.get(id) is some(group) {
+    clusters.specimen_fits_event(cluster, group, wording, a)
+  }
+
+  prove every b in loose {
+    if lists(cluster.wordings, b.id) { a.has_no_conflict_with(b) }
+  } by {
+    if cluster.wordings.first_where(each => each.specimen_ids.has(b.id)) is some(other) {
+      stands_for_those_listed(other, b, loose)
+      clusters.specimens_agree(cluster, wording, other, a, b)
+    }
+  }
+}
+
+proof fn stands_for_those_listed(wording: Wording, new: Newcomer, loose: [Newcomer]) {
+  require have_their_own_ids(loose),
+    is_from(wording, loose),
+    loose.has(new),
+    wording.specimen_ids.has(new.id)
+  claim wording.stands_for(new) and wording.agrees_with_labels()
+}
