@@ -69,10 +69,13 @@ type Which = Int where 1 <= it <= 4
 
 type Action =
   | group(Which, Which)
-  | join(Which, Which)  // The first joins the second's event.
+  | group_as(Which, Which, Day?, Town?)  // The curator types these shared values.
+  | accept_proposal(Which)               // This counts round the list, if that's shorter.
+  | join(Which, Which)                   // The first joins the second's event.
   | detach(Which)
   | correct_specimen(Which, Day?, Town?)
   | correct_event(Which, Day, Town)  // That specimen's event.
+  | rename_place(Which, Town)  // That of the specimen's event. It's merged if the name is taken.
   | crash
 
 type Actions = List<Action> where it.size <= 10
@@ -87,18 +90,9 @@ fn values_json(day: Day?, town: Town?) -> Text {
 // Returns the specimens that the action may have changed.
 fn act(cleo: TestClient, action: Action, before: [Shown]) -> List<Int> {
   match action {
-    :group(a, b) => {
-      (ids, pair) = (Set.of([Int(a), b]).keys(), [before[a - 1], before[b - 1]])
-      labels = pair.map(each => each.as_labeled().unless_contradicted_by(each))
-      is_allowed = pair.all(each => each.event_id is none) and fit_together(pair + labels)
-      expect accept(cleo, ids).status() == if is_allowed { 201 } else { 409 }
-      if is_allowed {
-        expect_nothing_lost(cleo, pair)
-        ids
-      } else {
-        []
-      }
-    }
+    :group(a, b) => group(cleo, [before[a - 1], before[b - 1]], none, none)
+    :group_as(a, b, day, town) => group(cleo, [before[a - 1], before[b - 1]], day, town)
+    :accept_proposal(which) => accept_proposal(cleo, which, before)
     :join(id, other) => {
       event_id = before[other - 1].event_id else return []
       if not is_done(add_to(cleo, event_id, [id])) { return [] }
@@ -131,12 +125,98 @@ fn act(cleo: TestClient, action: Action, before: [Shown]) -> List<Int> {
 
       members.map(each => each.id)
     }
+    :rename_place(id, town) =>
+      rename_place(cleo, before[id - 1].event_id else return [], town, before)
     :crash => {
       kill()
       start([])
       []
     }
   }
+}
+
+fn group(cleo: TestClient, pair: [Shown], day: Day?, town: Town?) -> List<Int> {
+  ids = Set.of(pair.map(each => each.id)).keys()
+  labels = pair.map(each => each.as_labeled().unless_contradicted_by(each))
+  typed = Shown {
+    ..pair[0],
+    date: day.map(each => copy each.text),
+    place: town.map(each => copy each.text),
+  }
+
+  is_allowed = pair.all(each => each.event_id is none) and fit_together(pair + labels + [typed])
+  reply = cleo.post("/events", json.encode(NewEvent {
+    specimen_ids: ids,
+    date: typed.date,
+    place: typed.place,
+  }))
+
+  expect reply.status() == if is_allowed { 201 } else { 409 }
+  if not is_allowed { return [] }
+
+  event = json.decode<Values>(reply.body)
+  expect (day is none or event.date == typed.date) and (town is none or event.place == typed.place)
+  expect_nothing_lost(cleo, pair)
+  ids
+}
+
+data NewEvent is Json { specimen_ids: List<Int>, date: Text?, place: Text? }
+
+// A proposal is never refused, and its event has the shared values that it showed.
+fn accept_proposal(cleo: TestClient, which: Which, before: [Shown]) -> List<Int> {
+  listed = json.decode<Proposals>(cleo.get("/proposals").body).items
+  if listed.is_empty() { return [] }
+  Proposed { event_id, specimen_ids, shared, .. } = listed[(which - 1) % listed.size]
+  reply = if event_id is some(id) {
+    add_to(cleo, id, specimen_ids)
+  } else {
+    accept(cleo, specimen_ids)
+  }
+
+  expect reply.status() == if event_id is none { 201 } else { 200 }
+  expect json.decode<Values>(reply.body) == shared
+  expect_nothing_lost(cleo, specimen_ids.map(id => before[id - 1]))
+  specimen_ids
+}
+
+data Event { id: Int, place_id: Int?, place: Text? }
+data Events is Json { items: List<Event> }
+
+fn list_events(cleo: TestClient) -> List<Event> {
+  json.decode<Events>(cleo.get("/events").body).items
+}
+
+fn rename_place(cleo: TestClient, event_id: Int, town: Town, before: [Shown]) -> List<Int> {
+  was = list_events(cleo)
+  place_id = was.first_where(event => event.id == event_id)?.place_id else return []
+  rename = json.object().put("name", town.text)
+  var reply = cleo.patch("/places/{place_id}", (copy rename).finish())
+  if reply.contains("name_taken") {
+    expect reply.status() == 409 and list_events(cleo) == was and list(cleo, "/specimens") == before
+    reply = cleo.patch("/places/{place_id}", rename.put("merge", true).finish())
+  }
+
+  if not is_done(reply) {
+    expect list_events(cleo) == was
+    return []
+  }
+
+  expect list_events(cleo) == was.map(event => if event.place_id == place_id {
+    Event { ..event, place_id: reply.int_at("id"), place: town.text }
+  } else {
+    event
+  })
+
+  members = before.filter(
+    each => was.any(event => each.event_id == event.id and event.place_id == place_id)
+  )
+  after = list(cleo, "/specimens")
+  for each in members {
+    expect after[each.id - 1]
+      == if each.exceptions.has("place") { each } else { Shown { ..each, place: town.text } }
+  }
+
+  members.map(each => each.id)
 }
 
 fn is_done(reply: Reply) -> Bool {
@@ -156,7 +236,14 @@ fn expect_nothing_lost(cleo: TestClient, joined: [Shown]) {
 }
 
 data Uncertain { specimen_ids: List<Int> }
-data Proposed { event_id: Int?, specimen_ids: List<Int>, uncertain: List<Uncertain> }
+
+data Proposed {
+  event_id: Int?,
+  shared: Values,
+  specimen_ids: List<Int>,
+  uncertain: List<Uncertain>,
+}
+
 data Proposals is Json { items: List<Proposed> }
 
 // The specimens of each event and each proposal, and of a proposal with each uncertain wording.
@@ -166,8 +253,13 @@ fn put_together(cleo: TestClient, specimens: [Shown]) -> List<List<Int>> {
     if each.event_id is not none { events.get_or_insert(each.event_id, []).push(each.id) }
   }
 
+  proposals = json.decode<Proposals>(cleo.get("/proposals?uncertain=true").body).items
+  taken =
+    events.values().flat_map(ids => ids) + proposals.flat_map(proposal => proposal.specimen_ids)
+  expect Set.of(taken).size == taken.size
+
   var groups = events.values()
-  for proposal in json.decode<Proposals>(cleo.get("/proposals?uncertain=true").body).items {
+  for proposal in proposals {
     ids = proposal.specimen_ids + (events.get(proposal.event_id) else [])
     groups.push(ids)
     for wording in proposal.uncertain { groups.push(ids + wording.specimen_ids) }
@@ -188,7 +280,7 @@ fn expect_rules_hold(labels: [(Day, Town)], actions: [Action]) {
       after = list(cleo, "/specimens")
       for at, now in after {
         expect now.label == before[at].label and (changed.has(now.id) or now == before[at])
-        if action is :correct_specimen(_, _, _) | :correct_event(_, _, _) {
+        if action is :correct_specimen(_, _, _) | :correct_event(_, _, _) | :rename_place(_, _) {
           undisputed[at] = undisputed[at].unless_contradicted_by(now)
         }
       }
@@ -234,6 +326,25 @@ test "the rules hold when the specimens display less than their labels" (
   ]
 
   expect_rules_hold(conflicting[..] + labels, blurring + actions + [Action.join(2, 1)])
+}
+
+// Nor do they often make two events at one place, or at two that could be merged.
+test "the rules hold when places are renamed and merged" (
+  towns: [Town; 4],
+  renames: [(Which, Town); 2],
+  actions: Actions,
+) {
+  set_time_limit(5m)
+  grouping = [
+    Action.group(1, 1),
+    :group(2, 2),
+    :group_as(3, 3, none, towns[0]),
+    :accept_proposal(1),
+  ]
+  expect_rules_hold(
+    towns.map(town => (Day.twelfth, town)),
+    grouping + renames.map(((id, town)) => Action.rename_place(id, town)) + actions,
+  )
 }
 
 // Each is a label's place, and then places that a curator might change it to in turn, all true of
