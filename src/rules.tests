@@ -1,30 +1,17 @@
 // Sends the server generated requests, and checks the rules in NOTES.md after each. What a date or
-// a place means comes from the tables here, and not from the code that reads them.
+// a place means comes from meanings.tests, and not from the code that reads them.
 import json { Json }
 import keys
+import server/db
 import server/scenarios { Reply, TestClient, kill, start }
+import server/test_db
+import ./meanings { Day, Meaning, Town, could_all_be_one, fit_together }
 import ./scene { accept, add_to, catalog, with_curator }
-import ./specimen { Values }
+import ./specimen { Specimen, Values }
+import ./specimen_store
 
 with scenarios
 with keys.Keys, keys.KeyChecks = scene.test_keys()
-
-// `could_be` has a bit for each day, or each town, that the text could mean.
-table Day    | text: Str    | could_be: Int {
-  blank      | "s.d."       | 0b1111
-  year       | "1923"       | 0b0111
-  month      | "June 1923"  | 0b0011
-  twelfth    | "12.vi.1923" | 0b0001
-  thirteenth | "1923-06-13" | 0b0010
-  next_year  | "1924"       | 0b1000
-}
-
-table Town | text: Str     | could_be: Int {
-  blank    | "no locality" | 0b111
-  oregon   | "Oregon"      | 0b011
-  salem    | "Salem, Ore." | 0b001
-  bend     | "Bend, OR"    | 0b010
-}
 
 data Shown {
   id: Int,
@@ -37,32 +24,15 @@ data Shown {
 
 data Listed is Json { items: List<Shown> }
 
-fn Shown.days(self) -> Int {
-  (Day.all.first_where(day => @date == some(day.text)) else :blank).could_be
-}
-
-fn Shown.towns(self) -> Int {
-  (Town.all.first_where(town => @place == some(town.text)) else :blank).could_be
-}
-
-fn fit_together(group: [Shown]) -> Bool {
-  group.all(a => group.all(b => (a.days() & b.days()) != 0 and (a.towns() & b.towns()) != 0))
-}
-
-// The specimen with its label's date and place in place of those that it displays.
-fn Shown.as_labeled(self) -> Shown { Shown { ..self, date: @label.date, place: @label.place } }
-
-// Blanks each value that `other` contradicts.
-fn Shown.unless_contradicted_by(self, other: Shown) -> Shown {
-  Shown {
-    ..self,
-    date: if (@days() & other.days()) != 0 { @date } else { none },
-    place: if (@towns() & other.towns()) != 0 { @place } else { none },
-  }
-}
+fn Shown.meaning(self) -> Meaning { Meaning(Values { date: @date, place: @place }) }
 
 fn list(client: TestClient, path: Str) -> List<Shown> {
   json.decode<Listed>(client.get(path).body).items
+}
+
+// The specimens as the database has them, which includes what no reply shows.
+fn load() -> List<Specimen> {
+  db.snapshot(tx => specimen_store.find_specimens(edit tx, [1, 2, 3, 4]))
 }
 
 type Which = Int where 1 <= it <= 4
@@ -137,14 +107,14 @@ fn act(cleo: TestClient, action: Action, before: [Shown]) -> List<Int> {
 
 fn group(cleo: TestClient, pair: [Shown], day: Day?, town: Town?) -> List<Int> {
   ids = Set.of(pair.map(each => each.id)).keys()
-  labels = pair.map(each => each.as_labeled().unless_contradicted_by(each))
-  typed = Shown {
-    ..pair[0],
-    date: day.map(each => copy each.text),
-    place: town.map(each => copy each.text),
-  }
+  typed = Values { date: day.map(each => copy each.text), place: town.map(each => copy each.text) }
 
-  is_allowed = pair.all(each => each.event_id is none) and fit_together(pair + labels + [typed])
+  // `expect_label_counts` has checked what's known from each label.
+  known = load()
+    .filter(each => ids.has(each.id))
+    .flat_map(each => [each.displayed(), each.read_label().known])
+  is_allowed =
+    pair.all(each => each.event_id is none) and fit_together((known + [typed]).map(Meaning.new))
   reply = cleo.post("/events", json.encode(NewEvent {
     specimen_ids: ids,
     date: typed.date,
@@ -229,9 +199,7 @@ fn expect_nothing_lost(cleo: TestClient, joined: [Shown]) {
   after = list(cleo, "/specimens")
   for was in joined {
     now = after[was.id - 1]
-    expect now.event_id is not none
-      and (now.days() & ~was.days()) == 0
-      and (now.towns() & ~was.towns()) == 0
+    expect now.event_id is not none and now.meaning().is_within(was.meaning())
   }
 }
 
@@ -271,32 +239,40 @@ fn put_together(cleo: TestClient, specimens: [Shown]) -> List<List<Int>> {
 fn expect_rules_hold(labels: [(Day, Town)], actions: [Action]) {
   with_curator(cleo => {
     catalog(cleo, labels.map(((day, town)) => ("Lee", town.text, day.text)))
-    var before = list(cleo, "/specimens")
-
-    // What the labels say that no correction has ever contradicted.
-    var undisputed = before.map(each => each.as_labeled())
-    for action in actions {
-      changed = act(cleo, action, before)
-      after = list(cleo, "/specimens")
-      for at, now in after {
-        expect now.label == before[at].label and (changed.has(now.id) or now == before[at])
-        if action is :correct_specimen(_, _, _) | :correct_event(_, _, _) | :rename_place(_, _) {
-          undisputed[at] = undisputed[at].unless_contradicted_by(now)
-        }
-      }
-
-      for event_id in Set.of(after.filter_map(each => each.event_id)) {
-        members = after.filter(each => each.event_id == event_id)
-        expect fit_together(members) and list(cleo, "/events/{event_id}/specimens") == members
-      }
-
-      for ids in put_together(cleo, after) {
-        expect fit_together(ids.flat_map(id => [after[id - 1], undisputed[id - 1]]))
-      }
-
-      before = after
-    }
+    with db.Pool = db.new_pool(), db.Db = test_db.of_scene() { act_and_check(cleo, actions) }
   })
+}
+
+fn act_and_check(cleo: TestClient, actions: [Action]) {
+  var before = list(cleo, "/specimens")
+
+  // What the labels say that no correction has ever contradicted.
+  var undisputed = before.map(each => Meaning(each.label))
+  for action in actions {
+    changed = act(cleo, action, before)
+    after = list(cleo, "/specimens")
+    for at, now in after {
+      expect now.label == before[at].label and (changed.has(now.id) or now == before[at])
+      if action is :correct_specimen(_, _, _) | :correct_event(_, _, _) | :rename_place(_, _) {
+        undisputed[at] = undisputed[at].after_correction(before[at].meaning(), now.meaning())
+      }
+    }
+
+    for event_id in Set.of(after.filter_map(each => each.event_id)) {
+      members = after.filter(each => each.event_id == event_id)
+      expect fit_together(members.map(each => each.meaning()))
+        and list(cleo, "/events/{event_id}/specimens") == members
+    }
+
+    for ids in put_together(cleo, after) {
+      shown = ids.map(id => after[id - 1].meaning())
+      expect fit_together(shown) and could_all_be_one(shown + ids.map(id => undisputed[id - 1]))
+    }
+
+    for at, saved in load() { meanings.expect_label_counts(saved, undisputed[at]) }
+
+    before = after
+  }
 }
 
 test "the rules hold whatever a curator does" (labels: [(Day, Town); 4], actions: Actions) {
@@ -317,7 +293,7 @@ test "the rules hold when the specimens display less than their labels" (
   actions: Actions,
 ) {
   set_time_limit(5m)
-  conflicting = [(Day.twelfth, Town.salem), (:thirteenth, :bend)]
+  conflicting = [(Day.twelfth, Town.salem_oregon), (:thirteenth, :bend)]
   blurring = [
     Action.group(1, 1),
     :correct_event(1, day, town),
@@ -326,6 +302,41 @@ test "the rules hold when the specimens display less than their labels" (
   ]
 
   expect_rules_hold(conflicting[..] + labels, blurring + actions + [Action.join(2, 1)])
+}
+
+// Nor do they often complete a place, and then leave out the part that its label has.
+test "the rules hold when a place is completed and then made vaguer" (
+  label: PartOfSalem,
+  ways: [Way; 2],
+  others: [(Day, Town); 2],
+  actions: Actions,
+) {
+  set_time_limit(5m)
+  (rest, rival) = if label == :salem {
+    (Town.oregon, Town.bend)
+  } else {
+    (Town.salem, Town.salem_mass)
+  }
+
+  rewording = ways[0].actions(:salem_oregon) + ways[1].actions(rest)
+  meeting = [Action.join(2, 1), :detach(1), :group(1, 2)]
+  expect_rules_hold(
+    [(Day.twelfth, label), (Day.twelfth, rival)][..] + others,
+    rewording + actions + meeting,
+  )
+}
+
+type PartOfSalem = Town where it is :salem | :oregon
+type Way = by_itself | in_its_event | by_renaming | after_detaching
+
+// The actions that correct the first specimen's place in this way.
+fn Way.actions(self, town: Town) -> List<Action> {
+  match self {
+    :by_itself => [:correct_specimen(1, :twelfth, town)]
+    :in_its_event => [:group(1, 1), :correct_event(1, :twelfth, town)]
+    :by_renaming => [:group(1, 1), :rename_place(1, town)]
+    :after_detaching => [:detach(1), :correct_specimen(1, :twelfth, town)]
+  }
 }
 
 // Nor do they often make two events at one place, or at two that could be merged.
