@@ -6,6 +6,9 @@ import server/db
 import server/scenarios { Reply, TestClient, kill, start }
 import server/test_db
 import ./meanings { Day, Meaning, Town, could_all_be_one, fit_together }
+import ./grouping { Newcomer }
+import ./replay { in_event_of, replay }
+import ./series { Step }
 import ./scene { accept, add_to, catalog, with_curator }
 import ./specimen { Specimen, Values }
 import ./specimen_store
@@ -50,12 +53,11 @@ type Action =
 
 type Actions = List<Action> where it.size <= 10
 
-fn values_json(day: Day?, town: Town?) -> Text {
-  json.encode(Values {
-    date: day.map(each => copy each.text),
-    place: town.map(each => copy each.text),
-  })
+fn values_of(day: Day?, town: Town?) -> Values {
+  Values { date: day.map(each => copy each.text), place: town.map(each => copy each.text) }
 }
+
+fn values_json(day: Day?, town: Town?) -> Text { json.encode(values_of(day, town)) }
 
 // Returns the specimens that the action may have changed.
 fn act(cleo: TestClient, action: Action, before: [Shown]) -> List<Int> {
@@ -107,7 +109,7 @@ fn act(cleo: TestClient, action: Action, before: [Shown]) -> List<Int> {
 
 fn group(cleo: TestClient, pair: [Shown], day: Day?, town: Town?) -> List<Int> {
   ids = Set.of(pair.map(each => each.id)).keys()
-  typed = Values { date: day.map(each => copy each.text), place: town.map(each => copy each.text) }
+  typed = values_of(day, town)
 
   // `expect_label_counts` has checked what's known from each label.
   known = load()
@@ -236,6 +238,44 @@ fn put_together(cleo: TestClient, specimens: [Shown]) -> List<List<Int>> {
   groups
 }
 
+// The steps of series.stet that an action comes to. `now` is only used to learn which specimens
+// made a group, and with which shared values.
+fn steps_of(action: Action, was: [Specimen], now: [Specimen]) -> List<Step> {
+  step: Step? = match action {
+    :group(_, _) | :group_as(_, _, _, _) | :accept_proposal(_) => {
+      joined =
+        was.filter(each => each.membership is none and now[each.id - 1].membership is not none)
+      first = joined.first() else return []
+      in_event_of(now[first.id - 1], was, _ => :add(joined.map(each => Newcomer(each))))
+    }
+    :join(id, other) => {
+      if was[id - 1].membership is not none { return [] }
+      in_event_of(was[other - 1], was, _ => :add([Newcomer(was[id - 1])]))
+    }
+    :detach(id) => :detach(id)
+    :correct_specimen(id, day, town) => in_event_of(
+      was[id - 1],
+      was,
+      _ => :correct_exceptions(id, values_of(day, town)),
+    ) else :correct_loose(id, values_of(day, town))
+    :correct_event(id, day, town) =>
+      in_event_of(was[id - 1], was, _ => :correct_shared(values_of(day, town)))
+    :rename_place(id, town) => {
+      name = was[id - 1].membership?.shared.place else return []
+      var there = was.filter(each => each.membership?.shared.place == name)
+      there.sort_by(each => each.membership?.event_id else 0)
+      there.dedup_by(each => each.membership?.event_id)
+      return there.filter_map(each => in_event_of(each, was, shared => :correct_shared(Values {
+        ..shared,
+        place: town.text,
+      })))
+    }
+    :crash => none
+  }
+
+  [step else return []]
+}
+
 fn expect_rules_hold(labels: [(Day, Town)], actions: [Action]) {
   with_curator(cleo => {
     catalog(cleo, labels.map(((day, town)) => ("Lee", town.text, day.text)))
@@ -244,7 +284,11 @@ fn expect_rules_hold(labels: [(Day, Town)], actions: [Action]) {
 }
 
 fn act_and_check(cleo: TestClient, actions: [Action]) {
-  var before = list(cleo, "/specimens")
+  var before = list(cleo, "/specimens"), was_saved = load()
+  for each in was_saved {
+    expect series.cataloged(each.id, each.label)
+      == Specimen { ..each, department: "", catalog_number: "" }
+  }
 
   // What the labels say that no correction has ever contradicted.
   var undisputed = before.map(each => Meaning(each.label))
@@ -269,9 +313,11 @@ fn act_and_check(cleo: TestClient, actions: [Action]) {
       expect fit_together(shown) and could_all_be_one(shown + ids.map(id => undisputed[id - 1]))
     }
 
-    for at, saved in load() { meanings.expect_label_counts(saved, undisputed[at]) }
+    saved = load()
+    for at, each in saved { meanings.expect_label_counts(each, undisputed[at]) }
+    expect saved == replay(was_saved, steps_of(action, was_saved, saved))
 
-    before = after
+    (before, was_saved) = (after, saved)
   }
 }
 
