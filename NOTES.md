@@ -1,7 +1,7 @@
 # Notes
 
 ## Open questions about the spec
-None.
+- Should "Salem, Oregon" corrected to "Oregon, USA" overrule its label? It does today, so that specimen can then join "Bend, Oregon, USA", though the curator may only have meant to be vaguer (rule 7). With no gazetteer, that correction looks just like one to "Bend, Oregon", which has to overrule it (rule 8). Telling them apart would take a gazetteer, or a curator who says which is meant.
 
 ## Rules that must always hold
 1. The text of a label is never altered.

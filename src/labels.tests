@@ -251,3 +251,11 @@ test "a label counts when its event spells out an abbreviation in another way" {
     expect_refused(cleo, () => accept(cleo, [1, 2]))
   })
 }
+
+test "a place that drops one of a label's parts and adds another contradicts it" {
+  with_curator(cleo => {
+    catalog_places(cleo, ["Salem, Oregon", "Bend, Oregon, USA"])
+    correct(cleo, "/specimens/1", "place", "Oregon, USA")
+    expect accept(cleo, [1, 2]).status() == 201
+  })
+}
