@@ -45,3 +45,17 @@ test "no route lets a researcher write, or a stranger in" {
     :untested("/accounts/*"),
   ])
 }
+
+// The test above can't repeat a request that groups specimens, so it leaves those routes out.
+test "only curators accept a group or add to one" {
+  scene.with_curator(cleo => {
+    scene.catalog(cleo, List.filled(2, ("Lee", "Salem", "1923")))
+    expect scene.accept(cleo, [1]).status() == 201
+    for (client, status) in [(add_account("rex", "researcher"), 403), (anonymous(), 401)] {
+      expect scene.accept(client, [2]).status() == status
+      expect scene.add_to(client, 1, [2]).status() == status
+    }
+
+    expect cleo.get("/specimens/2").json_at("event_id") == "null"
+  })
+}

@@ -1,4 +1,5 @@
 import keys
+import tasks
 import server/scenarios
 import server/test_db
 import ./scene { accept, add_to, catalog, displayed, import_json, specimen_json, with_curator }
@@ -128,5 +129,44 @@ test "an exception is one specimen's alone, and can't conflict with its event" {
     _ = cleo.patch("/specimens/1", `{"date":null}`)
     expect displayed(cleo, 1) == "Kim | Salem | June 1923"
     expect cleo.patch("/specimens/2", `{"date":"13 June 1923"}`).status() == 200
+  })
+}
+
+test "a specimen that's detached as its event is corrected keeps one or the other's values" {
+  with_curator(cleo => {
+    catalog(cleo, [("Lee", "Salem", "12 June 1923"), ("Lee", "Salem", "13 June 1923")])
+    _ = accept(cleo, [1])
+    replies = simulate(only: [], () => tasks.map_index(2, i => if i == 0 {
+      cleo.post("/specimens/1/detach", "")
+    } else {
+      cleo.patch("/events/1", `{"date":"13 June 1923"}`)
+    }))
+
+    expect replies.all(reply => reply.status() == 200)
+    expect cleo.get("/specimens/1").body == replies[0].body
+
+    // Its label is overruled just if the correction came first.
+    was_corrected = replies[1].int_at("specimen_count") == 1
+    expect replies[0].text_at("date") == if was_corrected { "13 June 1923" } else { "12 June 1923" }
+    expect accept(cleo, [1, 2]).status() == if was_corrected { 201 } else { 409 }
+  })
+}
+
+test "a specimen can't be corrected out of a group as that's accepted" {
+  with_curator(cleo => {
+    catalog(cleo, List.filled(2, ("Lee", "Salem", "12 June 1923")))
+    statuses = simulate(only: [], () => tasks.map_index(2, i => if i == 0 {
+      accept(cleo, [1, 2]).status()
+    } else {
+      cleo.patch("/specimens/1", `{"date":"13 June 1923"}`).status()
+    }))
+
+    specimen = cleo.get("/specimens/1")
+    expect (statuses, specimen.json_at("event_id") == "null", specimen.text_at("date"))
+      == if statuses[0] == 201 {
+        ([201, 409], false, "12 June 1923")
+      } else {
+        ([409, 200], true, "13 June 1923")
+      }
   })
 }
