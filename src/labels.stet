@@ -177,11 +177,10 @@ fn at_least_the_label(
     is_honored(field, written, result, own, shown)
   }
 
-  if known == written or facts.covers(facts.read(field, known), facts.read(field, written)) {
-    return known
-  }
-
-  is_disputed = not agree(field, shown, written)
+  if known == written { return known }
+  said = facts.read(field, written)
+  if facts.covers(facts.read(field, known), said) { return known }
+  is_disputed = not facts.compatible(facts.read(field, shown), said)
     or (not agree(field, own, written) and agree(field, shown, own))
   if is_disputed { known } else { written }
 }
