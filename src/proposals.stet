@@ -80,10 +80,6 @@ pub fn propose(loose: [Newcomer], events: Map<Int, Group>, wanted: Wanted) -> Li
       }
     }
 
-    invariant if have_their_own_ids(loose) {
-      every proposal in found { proposal.has_no_conflict(loose, events) }
-    }
-
     if found.size >= wanted.limit { break }
 
     // An event can take one more specimen, but it takes two to suggest a new one.

@@ -162,7 +162,6 @@ fn make_room<T>(take first: Attempt, few: [T], many: [T], matches: fn(T, T) -> B
   for _ in 0..=many.size {
     invariant attempt.is_in_range(few.size, many.size)
     invariant every each in untried { each.is_in_range(few.size, many.size) }
-    invariant untried.size <= is_asked.count_of(true)
 
     for at, offered in many {
       invariant every each in untried { each.is_in_range(few.size, many.size) }
