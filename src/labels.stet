@@ -143,6 +143,14 @@ pub fn Label.corrected(self, field: Field, own: Text?, before: Text?, shown: Tex
   written = @written.get(field)
   left = left_by(field, shown, still_known(field, written, own, shown))
     else left_by(field, shown, left_by(field, before, @known.get(field)))
+
+  // If the label can't count as it's written, what was known before decides.
+  prove if not agree(field, shown, written)
+      and (own == shown or says_no_more(field, own, written))
+      and says_no_more(field, before, @known.get(field)) {
+    left == left_by(field, shown, @known.get(field))
+  }
+
   known = at_least_the_label(field, left, written, own, shown)
   Label { written: @written, known: @known.with_value(field, known) }
 }
@@ -176,6 +184,8 @@ fn at_least_the_label(
   claim if known == written or not is_only_vaguer(field, written, own, shown) {
     is_honored(field, written, result, own, shown)
   }
+
+  claim if not agree(field, shown, written) { result == known }
 
   if known == written { return known }
   said = facts.read(field, written)

@@ -214,6 +214,14 @@ fn Sorting.place(edit self, wording: Wording) {
 // so a second cluster that it fits may have been founded since.
 fn Sorting.reconsider(edit self, at: Int) {
   claim every id: Int { @times_listed(id) == (old self).times_listed(id) }
+  claim @clusters.size == (old @clusters).size and every position, cluster in @clusters {
+    cluster.has_event_of((old @clusters)[position])
+      and every wording in cluster.wordings { (old @clusters)[position].wordings.has(wording) }
+  }
+
+  claim every wording in @uncertain {
+    (old @uncertain).has(wording) or (old @clusters)[at].wordings.has(wording)
+  }
 
   given_up = @clusters[at].give_up_to(@clusters[at + 1..])
   @uncertain.append(given_up)
