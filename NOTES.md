@@ -17,7 +17,7 @@
 Reading labels:
 - Case, accents and most punctuation are ignored. A blank value, or one such as "unknown" or the date "s.d.", isn't known, and is compatible with anything.
 - A word is abbreviated if it ends with a full stop, or is in a built-in English glossary (Mt, Ck, Wm, US states). A word of over four letters has to leave out at least three, so "Niger." isn't Nigeria.
-- Two places are compatible if each comma-separated part of one matches a whole part of the other, or if they have the same words. There's no gazetteer, so "Salem" conflicts with "Oregon", even in a group that also has "Salem, Oregon". Correct one of the specimens first.
+- Two places are compatible if each comma-separated part of one matches a different whole part of the other, in any order, or if they have the same words. There's no gazetteer, so "Salem" conflicts with "Oregon", even in a group that also has "Salem, Oregon". Correct one of the specimens first.
 - Two dates are compatible if they could be the same day. A date may lack its day, month, century or year, or be a range. Months are English names, numbers or Roman numerals. `date_read_as` shows the reading.
 - 3/4/1923 could be either day, but it conflicts with 4/3/1923.
 - A label's date that can't be read, such as "summer 1923", is compatible only with the same words. A curator can't type a new one like that.
@@ -34,6 +34,7 @@ What counts as known:
 Proposals:
 - Specimens are proposed together if no collector, place or date conflicts, and each shares two of those three with the group's most detailed label, or with its event. Only displayed values count toward the two.
 - A label that's found to fit several groups is in none, and is listed as `uncertain` in each. A group that would only be proposed with those is listed with `?uncertain=true`.
+- A specimen that displays a value in conflict with what counts from its label isn't proposed. Only another program's write can leave one so, and correcting or detaching it mends that.
 - A detached specimen isn't proposed again until one of its values is changed. A curator can still group it by hand.
 
 Events:

@@ -53,16 +53,36 @@ A list has `items`, and a `next` to pass as `after`. It also takes a `limit`. A 
 Proposals are worked out from the whole catalog on each request. That takes about 1 s for 20,000 ungrouped specimens, and about 20 s for 100,000.
 
 ## What's proved, and what's only tested
-**Proved,** taking as given how a text is read and whether two texts are compatible:
-- Every change that passes the group check leaves each two of the event's specimens displaying compatible dates and places. The check runs on every such change, and it passes exactly when all the values that count as known are compatible.
-- Specimens that are accepted together were compatible with each other beforehand, and with what the event's specimens displayed, whatever shared values are chosen.
-- In a group that passes the check, what counts as known from each label is compatible with that of every other, and with what each specimen displays. Joining doesn't change what counts.
-- When a correction leaves a specimen displaying less than its label, without contradicting it, the label's value counts as known. In an event, that's proved for a specimen that joined with its label's value or less.
-- Contradicting a label that's displayed as it's written overrules it. In an event, that's proved for a specimen that joined that way.
-- No two wordings in a cluster, which is what a proposal is made from, conflict in date or place, whether that's displayed or known from a label.
+The numbers are those of the rules in NOTES.md. The proofs take as given how a text is read, whether two texts are compatible, and whether one says all that another does. They stop at the database, since a proof can't see what a statement does.
+
+**Proved of events (2, 3, 4):**
+- The group check passes exactly when all the values that count as known are compatible. Each two of the group's specimens then display compatible dates and places, and what's known from each label is compatible with that of every other, and with what each specimen displays. Adding to an event or correcting it only succeeds if that check passes, and never drops a specimen.
+- Specimens that are accepted together were compatible with each other beforehand, and with what the event's specimens displayed, whatever shared values are chosen. They were loaded as being in no event.
 - Detaching leaves a specimen's displayed values and its label as they were.
-- A specimen in an event displays its exception if it has one, and otherwise the shared value. Correcting an event leaves its specimens' exceptions as they were.
+- A specimen in an event displays its exception if it has one, and otherwise the shared value.
+- Correcting an event leaves its specimens' exceptions and labels' text as they were. It changes nothing else about a specimen whose displayed date and place stay the same.
+- Changing one specimen's exceptions leaves the shared values and the other specimens as they were.
 
-**Enforced by the database:** a label can't be altered or deleted, and a specimen is in at most one event.
+**Proved of proposals (2),** given that no two specimens have the same id:
+- No two specimens of a proposal conflict in date or place, whether that's displayed or known from a label. None of them conflicts with the event that it would join, or with any specimen there. The same holds of each uncertain specimen, taken by itself.
+- No specimen is in two proposals or twice in one, and an uncertain one is in none. One that's in an event is never proposed.
 
-**Only tested:** reading and comparing names, places and dates; that every correction and proposal goes by those rules for labels; what counts as known from a label in other cases, as when it's completed, abbreviated or restored, or its specimen is loaded or detached; which groups are proposed, and with which shared values; loading and saving, so also that the proved rules survive the trip to the database; that correcting a place checks all of its events; simultaneous requests; and who may call each route.
+**Proved of labels (7, 8).** The first three hold after any series of corrections, joinings and detachings, as src/series.stet takes a specimen through them:
+- While a specimen displays no more than its label, the label counts as it's written. In an event, that's for a specimen that joined with no more than its label. So two such specimens are never in one event if their labels conflict.
+- In every other case the label or a completion of it counts, unless the specimen displays a value that contradicts it, or joined with one that still stands.
+- Joining an event doesn't change what's known from a label.
+- A correction that contradicts a label overrules it, if the specimen displayed no more than the label. One that only says less than a completed label doesn't. In an event, both are proved for a specimen that joined with no more than its label, and only up to the point of saving.
+
+It's also proved that no text makes reading a label panic.
+
+**Enforced by the database (1, 5):** a label can't be altered or deleted, and a specimen is in at most one event.
+
+**Enforced by the compiler (6):** a statement that writes to the catalog needs a curator, and only event_store.stet can write to events and places.
+
+**Only tested:**
+- Reading and comparing names, places and dates.
+- That the routes load and save what src/series.stet says. Generated requests compare the two after each step, and check the rules against tables of what each text means.
+- What counts as known from a label in other cases, as when it's abbreviated, or the fuller place that it joined is made vaguer. Every series of steps on one specimen is tried, with a few dates and places.
+- That anything is proposed at all, which groups are, with which shared values, and that accepting one succeeds. Also a reply's `wordings` and `uncertain` lists, and its pages.
+- That a renamed or merged record shows on all of its specimens, and that correcting a place checks all of its events.
+- That an event lists all of its specimens, simultaneous requests, and who may call each route.
