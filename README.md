@@ -68,7 +68,7 @@ The numbers are those of the rules in NOTES.md. The proofs take as given how a t
 - No specimen is in two proposals or twice in one, and an uncertain one is in none. One that's in an event is never proposed.
 
 **Proved of labels (7, 8).** The first three hold after any series of corrections, joinings and detachings, as src/series.stet takes a specimen through them:
-- While a specimen displays no more than its label, the label counts as it's written. In an event, that's for a specimen that joined with no more than its label. So two such specimens are never in one event if their labels conflict.
+- While a specimen displays no more than its label, the label counts as it's written. In an event, that's for a specimen that joined with no more than its label. So two such specimens never pass the group check together if their labels conflict.
 - In every other case the label or a completion of it counts, unless the specimen displays a value that contradicts it, or joined with one that still stands.
 - Joining an event doesn't change what's known from a label.
 - A correction that contradicts a label overrules it, if the specimen displayed no more than the label. One that only says less than a completed label doesn't. In an event, both are proved for a specimen that joined with no more than its label, and only up to the point of saving.

@@ -34,6 +34,11 @@ pub spec fn Member.is_overruled_fairly(
   @label.is_overruled_fairly(now.label, @own, @displayed(was_shared), now.displayed(shared))
 }
 
+// What a specimen displayed before it joined may be forgotten, but it never becomes something else.
+pub spec fn is_kept_or_forgotten(own: Values, now: Values) -> Bool {
+  (now.date is none or now.date == own.date) and (now.place is none or now.place == own.place)
+}
+
 // Collectors may differ, since the rule is only about dates and places.
 pub fn agree_on_date_and_place(a: Values, b: Values) -> Bool {
   agree(:date, a.date, b.date) and agree(:place, a.place, b.place)
@@ -175,6 +180,7 @@ pub fn Group.with_shared(self, shared: Values) -> Compatible {
   claim if succeeds {
     every at, member in @members {
       member.is_overruled_fairly(result.group.members[at], @shared, shared)
+        and is_kept_or_forgotten(member.own, result.group.members[at].own)
         and if member.honors_label(@shared) { result.group.members[at].honors_label(shared) }
     }
   }
@@ -212,6 +218,7 @@ pub fn Group.with_exceptions(self, id: Int, exceptions: Values) -> Compatible {
   claim if succeeds {
     every at, member in @members {
       (member.id != id or member.is_overruled_fairly(result.group.members[at], @shared, @shared))
+        and is_kept_or_forgotten(member.own, result.group.members[at].own)
         and if member.honors_label(@shared) { result.group.members[at].honors_label(@shared) }
     }
   }
@@ -234,7 +241,7 @@ spec fn Member.has_history_of(self, other: Member, field: Field) -> Bool {
 // Returns the member once its exceptions, or the shared values, have been corrected to these.
 fn Member.corrected(self, was_shared: Values, shared: Values, exceptions: Values) -> Member {
   claim result.id == @id and result.exceptions == exceptions
-  claim @is_overruled_fairly(result, was_shared, shared)
+  claim @is_overruled_fairly(result, was_shared, shared) and is_kept_or_forgotten(@own, result.own)
   claim if @honors_label(was_shared) { result.honors_label(shared) }
   claim result.label.written == @label.written and result.has_history_of(self, :collector)
   claim every field: Field {
@@ -268,6 +275,7 @@ fn Member.correct(edit self, field: Field, before: Text?, shown: Text?) {
     shown,
     @label.known.get(field),
   )
+  claim is_kept_or_forgotten(old @own, @own)
   claim @id == old @id and @exceptions == old @exceptions and @label.written == old @label.written
   claim every other: Field { other == field or @has_history_of(old self, other) }
 

@@ -84,7 +84,7 @@ fn joined(was: Specimen, event_id: Int, group: Group, newcomers: [Newcomer]) -> 
   }
 
   // Joining never overrules a label, or changes what's known from it.
-  claim if result is some(now) { now.read_label() == was.read_label() }
+  claim if result is some(now) { now.read_label() == was.read_label() and now.own == was.own }
 
   new = Newcomer(was)
   at = try newcomers.find(new)
@@ -105,6 +105,8 @@ fn changed(was: Specimen, membership: Membership, group: Group, change: Change) 
   claim if result is some(now) {
     now.label == was.label and if was.honors_label() { now.honors_label() }
   }
+
+  claim if result is some(now) { grouping.is_kept_or_forgotten(was.own, now.own) }
 
   if group.shared != membership.shared { return none }
   at = try group.members.find(Member(was, membership))
