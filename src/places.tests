@@ -20,6 +20,9 @@ test fit {
   "Miss.", "Missouri"                               => true
   "M., Miss.", "Missoula, Montana"                  => true
   "Ark., Arkadelphia", "Arkadelphia, Arkansas"      => true
+  ".5 mi N of Salem", "0.5 mi N of Salem"           => true
+  "1-1/2 mi N of Salem", "1 1/2 mi N of Salem"      => true
+  "Salem, Sta.5", "Salem...Sta. 5"                  => true
   "Москва", "МОСКВА, Россия"                        => true
 
   "S.D.", "Oregon"                                  => false
@@ -35,6 +38,9 @@ test fit {
   "5 km N of Salem", "50 km N of Salem"             => false
   "km 5.", "km 50"                                  => false
   "Mt. Hood, 1,500 m", "Mt. Hood, 500 m"            => false
+  ".5 mi N of Salem", "5 mi N of Salem"             => false
+  "1/2 mi N of Salem", "1-2 mi N of Salem"          => false
+  "45°1'15\"N", "45°11'5\"N"                        => false
   "-12.5, 45.1", "12.5, 45.1"                       => false
   "北京", "南京"                                    => false
 }
