@@ -45,6 +45,42 @@ test fit {
   "北京", "南京"                                    => false
 }
 
+// `meanings` has a list of texts for each thing. Each text has to fit just those in its own list.
+fn expect_told_apart(meanings: [List<Text>]) {
+  texts = meanings.flat_map(ways => ways)
+  for ways in meanings {
+    for text in ways { expect texts.filter(other => fit(text, other)) == ways }
+  }
+}
+
+// Each measure, in all the ways to write it. They use few digits, so that many differ only in their
+// marks.
+fn measures() -> List<List<Text>> {
+  var found = List<List<Text>>()
+  numbers = [1, 2, 11, 12]
+  for a in numbers {
+    for sign in ["", "-"] {
+      found.push(["{sign}{a}"])
+      found.push(["{sign}0.{a}", "{sign}.{a}"])
+    }
+
+    for b in numbers {
+      found.push(["{a}.{b}"])
+      found.push(["{a}/{b}"])
+      found.push(["{a}-{b}", "{a}–{b}", "{a} - {b}"])
+      found.push(["1 {a}/{b}", "1-{a}/{b}"])
+      found.push(["45°{a}'{b}\"", "45° {a}' {b}\"", "45°{a}’{b}''", "45°{a}′{b}\u{2033}"])
+    }
+  }
+
+  found
+}
+
+test "places that differ in a measure conflict, however it's written" {
+  before = each("", "Salem ", "Salem, ", "Salem (")
+  expect_told_apart(measures().map(ways => ways.map(way => "{before}{way} N")))
+}
+
 test "some texts name no place" {
   expect read(each("", " ?", "Unknown", "[no locality]", "s. loc.", "the")) is none
 }
