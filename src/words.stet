@@ -23,10 +23,11 @@ pub fn glossary(entries: Str) -> Glossary {
 
 // A word that ends with a full stop may be an abbreviation. No phrase is empty.
 pub fn phrases(text: Str, known: Glossary) -> List<Phrase> {
-  chars = "{text_search.fold(text).replace("&", " and ")},".char_list()
+  chars = with_leading_zeros("{text_search.fold(text).replace("&", " and ")},".char_list())
   var found = List<Phrase>(), phrase = List<Word>(), word = ""
   for at, char in chars {
-    if char is '\'' | '’' { continue }
+    // An apostrophe doesn't end "O'Brien", but it does end the minutes in 45°1'15".
+    if char is '\'' | '’' and chars.get(at - 1) is not some('0'..='9') { continue }
     is_in_word = is_alphabetic(char) or is_in_number(chars, at)
 
     // Digits and letters are separate words, so that 5km is the same as 5 km.
@@ -46,11 +47,24 @@ pub fn phrases(text: Str, known: Glossary) -> List<Phrase> {
   found
 }
 
+// Writes .5 as 0.5. The full stop in "Sta.5" isn't a decimal point.
+fn with_leading_zeros(chars: [Char]) -> List<Char> {
+  var found = List<Char>()
+  for at, char in chars {
+    starts_word =
+      not (chars.get(at - 1) is some(before) and (is_alphabetic(before) or before == '.'))
+    if char == '.' and starts_word and chars.get(at + 1) is some('0'..='9') { found.push('0') }
+    found.push(char)
+  }
+
+  found
+}
+
 fn is_alphabetic(char: Char) -> Bool { unicode.category(char).label[0] is 'L' | 'M' | 'N' }
 
 fn is_number(word: Str) -> Bool { word[0] is '0'..='9' | '-' }
 
-// A number includes its sign and its separators, since -1.5 and 1,500 aren't 1, 5 or 500.
+// A number includes its sign and its separators, since -1.5, 1/5 and 1,500 aren't 1, 5 or 500.
 fn is_in_number(chars: [Char], at: Int) -> Bool {
   require 0 <= at < chars.size
 
@@ -58,7 +72,7 @@ fn is_in_number(chars: [Char], at: Int) -> Bool {
   precedes_digit = chars.get(at + 1) is some('0'..='9')
   match chars[at] {
     '0'..='9' => true
-    '.' | ',' => follows_digit and precedes_digit
+    '.' | ',' | '/' => follows_digit and precedes_digit
     '-' => precedes_digit and not (chars.get(at - 1) is some(before) and is_alphabetic(before))
     else => false
   }
