@@ -23,6 +23,9 @@ test fit {
   ".5 mi N of Salem", "0.5 mi N of Salem"           => true
   "1-1/2 mi N of Salem", "1 1/2 mi N of Salem"      => true
   "Salem, Sta.5", "Salem...Sta. 5"                  => true
+  "So. Dak.", "South Dakota"                        => true
+  "Omaha, Neb.", "Omaha, NE"                        => true
+  "Vancouver I.", "Vancouver Island"                => true
   "Москва", "МОСКВА, Россия"                        => true
 
   "S.D.", "Oregon"                                  => false
@@ -35,6 +38,9 @@ test fit {
   "Niger.", "Nigeria"                               => false
   "Bath", "Bathurst"                                => false
   "5 km N. of Salem", "5 km NE of Salem"            => false
+  "5 mi. So. of Salem", "5 mi SW of Salem"          => false
+  "5 mi. No. of Salem", "5 mi. northwest of Salem"  => false
+  "Mt. Hood, Camp II.", "Mt. Hood, Camp III"        => false
   "5 km N of Salem", "50 km N of Salem"             => false
   "km 5.", "km 50"                                  => false
   "Mt. Hood, 1,500 m", "Mt. Hood, 500 m"            => false
