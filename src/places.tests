@@ -87,6 +87,32 @@ test "places that differ in a measure conflict, however it's written" {
   expect_told_apart(measures().map(ways => ways.map(way => "{before}{way} N")))
 }
 
+test "places in different directions conflict, however those are shortened" {
+  spellings = [
+    "N N. No. Nor. North North.",
+    "S S. So. Sou. South South.",
+    "E E. Ea. East East.",
+    "W W. We. West West.",
+    "NE NE. Northe. Northeast",
+    "NW NW. Northw. Northwest",
+    "SE SE. Southe. Southeast",
+    "SW SW. Southw. Southwest",
+    "NNE NNE.",
+    "ENE ENE.",
+    "ESE ESE.",
+    "SSW SSW.",
+    "WSW WSW.",
+  ]
+
+  expect_told_apart(spellings.map(ways => ways.words().map(way => "5 mi {way} of Salem")))
+}
+
+test "places with different Roman numerals conflict, even after a full stop" {
+  units = ["", "I", "II", "III", "IV", "V", "VI", "VII", "VIII", "IX"]
+  numerals = List.filled_by(39, at => "X".repeat((at + 1) / 10) + units[(at + 1) % 10])
+  expect_told_apart(numerals.map(numeral => ["Camp {numeral}", "Camp {numeral}."]))
+}
+
 test "some texts name no place" {
   expect read(each("", " ?", "Unknown", "[no locality]", "s. loc.", "the")) is none
 }
