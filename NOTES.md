@@ -17,7 +17,7 @@
 Reading labels:
 - Case, accents and most punctuation are ignored. A blank value, or one such as "unknown" or the date "s.d.", isn't known, and is compatible with anything.
 - A number keeps its sign, its decimal point and its fraction's bar, so ".5 mi" isn't "5 mi", and "1/2 mi" isn't "1-2 mi". It isn't converted, so "1/2" conflicts with "0.5".
-- A word is abbreviated if it ends with a full stop, or is in a built-in English glossary (Mt, Ck, Wm, US states). A word of over four letters has to leave out at least three, so "Niger." isn't Nigeria.
+- A word is abbreviated if it ends with a full stop, or is in a built-in English glossary (Mt, Ck, Wm, US states). A word of over four letters has to leave out at least three, so "Niger." isn't Nigeria. In a place, one direction is never short for another, and nor is one Roman numeral below XL, so "So." isn't "SW" and "II." isn't "III".
 - Two places are compatible if each comma-separated part of one matches a different whole part of the other, in any order, or if they have the same words. There's no gazetteer, so "Salem" conflicts with "Oregon", even in a group that also has "Salem, Oregon". Correct one of the specimens first.
 - Two dates are compatible if they could be the same day. A date may lack its day, month, century or year, or be a range. Months are English names, numbers or Roman numerals. `date_read_as` shows the reading.
 - 3/4/1923 could be either day, but it conflicts with 4/3/1923.

@@ -29,10 +29,15 @@ const acronyms = words.glossary("""
   ri=rhode/island sc=south/carolina sd=south/dakota wv=west/virginia bc=british/columbia
   """)
 
-const directions: Set<Text> = Set.of([
+const direction_codes: List<Text> = [
   "n", "s", "e", "w", "ne", "nw", "se", "sw", "nne", "ene", "ese", "sse", "ssw", "wsw", "wnw",
-  "nnw", "north", "south", "east", "west", "northeast", "northwest", "southeast", "southwest",
-])
+  "nnw",
+]
+
+// In the order of their codes.
+const direction_names: List<Text> = [
+  "north", "south", "east", "west", "northeast", "northwest", "southeast", "southwest",
+]
 
 const no_place: List<Text> = ["no locality", "locality unknown", "s loc", "sine loco"]
 
@@ -72,9 +77,18 @@ fn is_same_word(a: Word, b: Word) -> Bool {
   if not words.could_be_same(a, b) { return false }
   if a.text == b.text or a.meanings.has(b.text) or b.meanings.has(a.text) { return true }
 
-  // "N." begins "NE", but it's another direction.
-  not (directions.has(a.text) and directions.has(b.text))
+  // "So." begins "southwest", and "II." begins "III", but each is another direction or number.
+  if direction_of(a) is some(first) and direction_of(b) is some(second) { return first == second }
+  not (is_roman_numeral(a) and is_roman_numeral(b))
 }
+
+fn direction_of(word: Word) -> Int? {
+  direction_codes.find(word.text)
+    else direction_names.find_where(name => name.starts_with(word.text))
+}
+
+// Larger ones would look like words, as "Mi." and "Mill" do.
+fn is_roman_numeral(word: Word) -> Bool { word.text.bytes.all(letter => letter is 'i' | 'v' | 'x') }
 
 // A part has to match as a whole, or Virginia would be compatible with West Virginia.
 fn is_same_part(a: [Word], b: [Word]) -> Bool {
