@@ -58,6 +58,8 @@ test fit {
   "14 June 1923", "12-14 June 1923" => true
   "3/4/1923", "3 April 1923"        => true
   "3/4/1923", "March 1923"          => true
+  "June 12", "6/12/1923"            => true
+  "June 23", "12/6/1923"            => true
   "Summer 1923", "summer, 1923."    => true
 
   "12 June 1923", "13 June 1923"    => false
@@ -66,6 +68,7 @@ test fit {
   "12.vi.23", "1924"                => false
   "12 June", "July 1923"            => false
   "3/4/1923", "4/3/1923"            => false
+  "June 12", "June 23"              => false
   "3/4/1923", "May 1923"            => false
   "summer 1923", "winter 1923"      => false
   "summer 1923", "1950"             => false
