@@ -74,6 +74,30 @@ test fit {
   "summer 1923", "1950"             => false
 }
 
+// Ways that a label might give this day, or part of it. One outing's labels are alike in whether
+// they put the day first, and in whether "June 12" leaves out the year or the day.
+fn ways_to_write(day: time.Date, is_day_first: Bool, omits_year: Bool) -> List<Text> {
+  (month, year) = (month_names[day.month - 1], (day.year % 100).zero_pad(2))
+  numbers = if is_day_first { "{day.day}/{day.month}" } else { "{day.month}/{day.day}" }
+  [
+    "{day}",
+    "{day.year}",
+    "{month} {day.year}",
+    "{day.day} {month}",
+    "{day.day} {month} {year}",
+    "{numbers}/{day.year}",
+    "{numbers}/{year}",
+    if omits_year { "{month} {day.day}" } else { "{month} {year}" },
+  ]
+}
+
+test "labels that are true of one day never conflict" {
+  day = time.Date.of(each(1905, 1912, 1950), each(1, 6, 12), each(1, 6, 12, 23))
+    else panic("it's a day")
+  texts = ways_to_write(day, each(true, false), each(true, false))
+  for text in texts { expect texts.filter(other => fit(text, other)) == texts }
+}
+
 test "some texts give no date" {
   expect read(each("", "?", "s.d.", "n.d.", "No date")) is none
 }
