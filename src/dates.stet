@@ -4,11 +4,13 @@ import ./spans { Era, Point, Span }
 import ./words
 
 pub type Date =
-  // 3/4/1923 can be read in two ways, with the day first or the month first. Most dates have just
-  // one reading, which is then given twice.
-  | days(Span, Span)
+  // Some dates can be read in two ways. Most have just one reading, which is then given twice.
+  | days(Span, Span, Doubt)
   // A date such as "summer 1923" is known, though we can't say which days it means.
   | unread(Text)
+
+// 3/4/1923 may have its day first or its month first, and "June 12" may give a day or a year.
+pub type Doubt = no_doubt | day_or_month | day_or_year
 
 const no_date: List<Text> = [
   "no date", "date unknown", "undated", "n d", "s d", "s dat", "sine dato",
@@ -18,9 +20,11 @@ const no_date: List<Text> = [
 pub fn read(text: Str) -> Date? {
   if words.says_nothing(words.phrases(text, Map()), no_date) { return none }
   parts = tokens(text)
-  match layouts_of(parts).filter_map(layout => span_of(parts, layout)) {
-    [only] => :days(only, only)
-    [first, second] => :days(first, second)
+  possible = layouts_of(parts)
+  match possible.filter_map(layout => span_of(parts, layout)) {
+    [only] => :days(only, only, :no_doubt)
+    [first, second] =>
+      :days(first, second, if possible.has("my") { :day_or_year } else { :day_or_month })
     else => :unread(parts.join(" "))
   }
 }
@@ -157,9 +161,12 @@ pub fn compatible(a: Date, b: Date) -> Bool {
   // A date that we can't read is never assumed to fit a different one.
   claim if a is :unread(_) or b is :unread(_) { result == (a == b) }
 
-  // One outing's labels put the day and month in the same order, so 3/4/1923 isn't 4/3/1923.
-  if a is :days(a_first, a_second) and b is :days(b_first, b_second) {
-    return spans.overlap(a_first, b_first) or spans.overlap(a_second, b_second)
+  // One outing's labels settle the same doubt in the same way, so 3/4/1923 isn't 4/3/1923.
+  if a is :days(a_first, a_second, a_doubt) and b is :days(b_first, b_second, b_doubt) {
+    return spans.overlap(a_first, b_first)
+      or spans.overlap(a_second, b_second)
+      or (a_doubt != b_doubt
+        and (spans.overlap(a_first, b_second) or spans.overlap(a_second, b_first)))
   }
 
   a == b
@@ -167,7 +174,7 @@ pub fn compatible(a: Date, b: Date) -> Bool {
 
 // Whether this is at least as precise as `other`, and agrees with it.
 pub fn Date.covers(self, other: Date) -> Bool {
-  if self is :days(first, second) and other is :days(other_first, other_second) {
+  if self is :days(first, second, _) and other is :days(other_first, other_second, _) {
     if first == second {
       return first.is_within(other_first) or first.is_within(other_second)
     }
@@ -181,7 +188,8 @@ pub fn Date.covers(self, other: Date) -> Bool {
 // Lower is more precise.
 pub fn Date.vagueness(self) -> Int {
   match self {
-    :days(first, second) => first.day_count() + if first == second { 0 } else { second.day_count() }
+    :days(first, second, _) => first.day_count()
+      + if first == second { 0 } else { second.day_count() }
     :unread(_) => Int.max_value()
   }
 }
@@ -189,7 +197,7 @@ pub fn Date.vagueness(self) -> Int {
 // How the date was read, with one entry for each reading.
 pub fn Date.iso(self) -> List<Text> {
   match self {
-    :days(first, second) => if first == second {
+    :days(first, second, _) => if first == second {
       [first.iso()]
     } else {
       [first.iso(), second.iso()]
