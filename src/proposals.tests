@@ -54,6 +54,17 @@ test "a vague label that fits two conflicting ones is left for the curator" {
   expect proposed([vague, first, second, first]) == "[2, 4]?[1] [3]?[1]"
 }
 
+test "saying that a value isn't known is no evidence of one event" {
+  label = each(
+    ("Lee", "unknown locality", ""),
+    ("unknown collector", "Salem", ""),
+    ("leg. unknown", "Salem", ""),
+    ("Lee", "", "unknown date"),
+    ("Lee", "", "nd"),
+  )
+  expect proposed([label, label]) == ""
+}
+
 test "no more proposals are made than are wanted" {
   labels = ["1921", "1922", "1922", "1921"].map(date => ("Lee", "Salem", date))
   expect propose(loose(labels), Map(), Wanted { limit: 1 }).map(proposal => ids(proposal.wordings))
