@@ -15,7 +15,7 @@
 
 ## Other rules
 Reading labels:
-- Case, accents and most punctuation are ignored. A blank value, or one such as "unknown" or the date "s.d.", isn't known, and is compatible with anything.
+- Case, accents and most punctuation are ignored. A blank value, or one such as "unknown", "locality not recorded" or the date "s.d.", isn't known, and is compatible with anything.
 - A number keeps its sign, its decimal point and its fraction's bar, so ".5 mi" isn't "5 mi", and "1/2 mi" isn't "1-2 mi". It isn't converted, so "1/2" conflicts with "0.5".
 - A word is abbreviated if it ends with a full stop, or is in a built-in English glossary (Mt, Ck, Wm, US states). A word of over four letters has to leave out at least three, so "Niger." isn't Nigeria. In a place, one direction is never short for another, and nor is one Roman numeral below XL, so "So." isn't "SW" and "II." isn't "III".
 - Two places are compatible if each comma-separated part of one matches a different whole part of the other, in any order, or if they have the same words. There's no gazetteer, so "Salem" conflicts with "Oregon", even in a group that also has "Salem, Oregon". Correct one of the specimens first.

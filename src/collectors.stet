@@ -11,11 +11,12 @@ const glossary = words.glossary("""
   saml=samuel danl=daniel fredk=frederick benj=benjamin margt=margaret eliz=elizabeth
   """)
 
-const nobody: List<Text> = ["anon", "anonymous", "no collector", "collector unknown", "s coll"]
+const field_names: List<Text> = ["collector", "coll", "leg"]
+const nobody: List<Text> = ["anon", "anonymous", "s coll"]
 
 // Returns none if the text names nobody.
 pub fn read(text: Str) -> Team? {
-  if words.says_nothing(words.phrases(text, glossary), nobody) { return none }
+  if words.says_nothing(words.phrases(text, glossary), field_names, nobody) { return none }
   people = text.split(';').list().flat_map(piece => people_in(words.phrases(piece, glossary)))
   if people.is_empty() { none } else { Team { people } }
 }

@@ -12,13 +12,12 @@ pub type Date =
 // 3/4/1923 may have its day first or its month first, and "June 12" may give a day or a year.
 pub type Doubt = no_doubt | day_or_month | day_or_year
 
-const no_date: List<Text> = [
-  "no date", "date unknown", "undated", "n d", "s d", "s dat", "sine dato",
-]
+const field_names: List<Text> = ["date"]
+const no_date: List<Text> = ["undated", "n d", "nd", "s d", "sd", "s dat", "sine dato"]
 
 // Returns none if the text gives no date.
 pub fn read(text: Str) -> Date? {
-  if words.says_nothing(words.phrases(text, Map()), no_date) { return none }
+  if words.says_nothing(words.phrases(text, Map()), field_names, no_date) { return none }
   parts = tokens(text)
   possible = layouts_of(parts)
   match possible.filter_map(layout => span_of(parts, layout)) {

@@ -39,13 +39,14 @@ const direction_names: List<Text> = [
   "north", "south", "east", "west", "northeast", "northwest", "southeast", "southwest",
 ]
 
-const no_place: List<Text> = ["no locality", "locality unknown", "s loc", "sine loco"]
+const field_names: List<Text> = ["locality", "loc", "location", "place"]
+const no_place: List<Text> = ["s loc", "sine loco"]
 
 // Returns none if the text names no place.
 pub fn read(text: Str) -> Place? {
   phrases = words.phrases(text, glossary)
   parts = phrases.map(phrase => phrase.flat_map(spelled_out)).filter(part => not part.is_empty())
-  if parts.is_empty() or words.says_nothing(phrases, no_place) { return none }
+  if parts.is_empty() or words.says_nothing(phrases, field_names, no_place) { return none }
   all_words = parts.flat_map(part => part)
   Place { initials: initials_of(all_words), parts, all_words }
 }

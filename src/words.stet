@@ -201,9 +201,15 @@ const ways_to_say_unknown: List<Text> = [
   "unknown", "unk", "none", "illegible", "not given", "not recorded", "no data", "n a",
 ]
 
-// Whether a text has no words, or only says that the value isn't known. `also` has the ways to say
-// that of just this field, since "s.d." is no date, but as a place it's South Dakota.
-pub fn says_nothing(phrases: [Phrase], also: [Text]) -> Bool {
-  said = phrases.flat_map(phrase => phrase.map(word => word.text)).join(" ")
-  said.is_empty() or ways_to_say_unknown.has(said) or also.has(said)
+// Whether a text has no words, or only says that the value isn't known. It may use one of the
+// field's `names`, as in "locality unknown". `also` has the ways to say that of just this field,
+// since "s.d." is no date, but as a place it's South Dakota.
+pub fn says_nothing(phrases: [Phrase], names: [Text], also: [Text]) -> Bool {
+  said = phrases.flat_map(phrase => phrase.map(word => word.text))
+  rest = said.filter(word => not names.has(word)).join(" ")
+  rest.is_empty()
+    or (rest == "no" and said.size > 1)
+    or ways_to_say_unknown.has(rest)
+    or also.has(rest)
+    or also.has(said.join(" "))
 }
