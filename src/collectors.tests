@@ -18,11 +18,15 @@ test fit {
   "J. Smith et al.", "J. Smith & A. Jones"            => true
   "Smith & J. Smith", "John Smith & Ann Smith"        => true
   "John Smith, Jr.", "J. Smith Jr"                    => true
+  "Smith Jr.", "John Smith Jr."                       => true
+  "John Smith Jr.", "John A. Smith Jr."               => true
+  "John Smith III", "John Smith"                      => true
 
   "John Smith", "Jane Smith"                          => false
   "J. A. Smith", "J. B. Smith"                        => false
   "J. Smith", "J. Smithson"                           => false
   "John Smith Jr.", "John Smith Sr."                  => false
+  "John Smith Sr.", "John S. Smith Jr."               => false
   "J. Smith & A. Jones", "J. Smith & B. Lee"          => false
   "J. Smith & A. Jones", "A. Smith & J. Jones"        => false
 }
