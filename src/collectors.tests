@@ -31,6 +31,40 @@ test fit {
   "J. Smith & A. Jones", "A. Smith & J. Jones"        => false
 }
 
+// One of the Smiths, as far as a label says.
+data Smith { given: List<Text>, suffix: Text }
+
+fn smiths() -> List<Smith> {
+  ["", "John", "John Sam", "John Joe", "John Ian", "Sam"].flat_map(
+    names => ["", "Jr.", "Sr.", "II", "III"].map(suffix => {
+      Smith { given: names.words().map(name => copy name), suffix }
+    })
+  )
+}
+
+fn Smith.spellings(self) -> List<Text> {
+  [@given.join(" "), @given.map(name => "{name[..1]}.").join(" ")].flat_map(given => [
+    "{given} Smith {@suffix}",
+    "{given} Smith, {@suffix}",
+    "Smith, {given}, {@suffix}",
+    "Smith, {given} {@suffix}",
+    "Smith {@suffix}, {given}",
+  ])
+}
+
+test "two names fit just when the given names and the suffixes that both have are the same" {
+  (a, b) = (each(smiths()), each(smiths()))
+  shared = min(a.given.size, b.given.size)
+  could_be_one = a.given[..shared] == b.given[..shared]
+    and (a.suffix == b.suffix or a.suffix == "" or b.suffix == "")
+  says_all = could_be_one and shared == b.given.size and (a.suffix == b.suffix or b.suffix == "")
+  for text in a.spellings() {
+    for other in b.spellings() {
+      expect fit(text, other) == could_be_one and team(text).covers(team(other)) == says_all
+    }
+  }
+}
+
 test "some texts name nobody" {
   expect read(each("", "?", "Anon.", "leg.", "unknown")) is none
 }
