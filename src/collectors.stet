@@ -1,7 +1,7 @@
 // Reads collectors' names, and says which could be the same people.
 import ./words { Phrase, Word }
 
-type Person { given: List<Word>, surname: Word }
+type Person { given: List<Word>, surname: Word, suffix: Text? = none }
 
 // One collector, or several who worked together.
 pub type Team { people: List<Person> }
@@ -30,7 +30,7 @@ fn people_in(phrases: [Phrase]) -> List<Person> {
       if piece is [only] and only.text is "al" | "party" { continue }  // as in "Smith et al."
       name = piece.filter(word => not is_title(word)).map(with_initial_marked)
       if can_continue and edit people.last() is some(last) and last.is_continued_by(name) {
-        last.given.append(name)
+        last.continue_with(name)
       } else if not name.is_empty() {
         people.push(person_named(name))
       }
@@ -47,7 +47,7 @@ fn is_title(word: Word) -> Bool {
 }
 
 fn is_initial(word: Word) -> Bool { word.text.char_count() == 1 }
-fn is_suffix(word: Word) -> Bool { word.text is "jr" | "sr" }
+fn is_suffix(word: Word) -> Bool { word.text is "jr" | "sr" | "ii" | "iii" }
 
 // An initial needs no full stop.
 fn with_initial_marked(word: Word) -> Word {
@@ -58,19 +58,31 @@ fn Person.is_continued_by(self, name: [Word]) -> Bool {
   @given.is_empty() or name.all(word => is_initial(word) or is_suffix(word))
 }
 
+// Takes the words that come after the surname.
+fn Person.continue_with(edit self, name: [Word]) {
+  for word in name {
+    if is_suffix(word) { @suffix = word.text } else { @given.push(word) }
+  }
+}
+
 fn person_named(name: [Word]) -> Person {
   // The surname comes last, unless that's an initial as in "Smith J.", or "Jr."
   at = name.find_last_where(word => not is_initial(word) and not is_suffix(word)) else name.size - 1
-  Person { given: name[..at] + name[at + 1..], surname: name[at] }
+  var person = Person { given: name[..at], surname: name[at] }
+  person.continue_with(name[at + 1..])
+  person
 }
 
-// Whether `full` could be `vague`, and has as many given names.
+// Whether `full` could be `vague`, and leaves out none of its names.
 fn is_fuller(full: Person, vague: Person) -> Bool {
-  full.given.size >= vague.given.size and could_be_same(full, vague)
+  full.given.size >= vague.given.size
+    and (vague.suffix is none or full.suffix is not none)
+    and could_be_same(full, vague)
 }
 
 fn could_be_same(a: Person, b: Person) -> Bool {
   if not words.could_be_same(a.surname, b.surname) { return false }
+  if a.suffix is some(first) and b.suffix is some(second) and first != second { return false }
   for at in 0..min(a.given.size, b.given.size) {
     if not words.could_be_same(a.given[at], b.given[at]) { return false }
   }
@@ -93,5 +105,9 @@ fn Team.is_among(self, other: Team) -> Bool {
 pub fn Team.size(self) -> Int { @people.size }
 
 pub fn Team.letter_count(self) -> Int {
-  @people.sum(person => words.letter_count(person.given) + person.surname.text.char_count())
+  @people.sum(
+    person => words.letter_count(person.given)
+      + person.surname.text.char_count()
+      + (person.suffix else "").size
+  )
 }
