@@ -21,12 +21,16 @@ test fit {
   "Smith Jr.", "John Smith Jr."                       => true
   "John Smith Jr.", "John A. Smith Jr."               => true
   "John Smith III", "John Smith"                      => true
+  "J. & A. Smith", "John Smith"                       => true
+  "J.S. & Jones", "John Smith"                        => true
 
   "John Smith", "Jane Smith"                          => false
   "J. A. Smith", "J. B. Smith"                        => false
   "J. Smith", "J. Smithson"                           => false
   "John Smith Jr.", "John Smith Sr."                  => false
   "John Smith Sr.", "John S. Smith Jr."               => false
+  "J. & A. Smith", "B. Jones"                         => false
+  "Smith, J. & A.", "B. Adams"                        => false
   "J. Smith & A. Jones", "J. Smith & B. Lee"          => false
   "J. Smith & A. Jones", "A. Smith & J. Jones"        => false
 }
