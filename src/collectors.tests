@@ -69,6 +69,23 @@ test "two names fit just when the given names and the suffixes that both have ar
   }
 }
 
+test "a team fits just its own members, however it's written" {
+  (first, second) = (each("J.", "J. B."), each("A.", "A.C."))
+  with_word = each("&", "and", "et")
+  text = each(
+    "{first} Smith {with_word} {second} Smith",
+    "{first} {with_word} {second} Smith",
+    "Smith, {first} {with_word} Smith, {second}",
+    "Smith, {first} {with_word} {second}",
+    "leg. {first} {with_word} {second} Smith",
+  )
+
+  people = ["John", "Ann", "Bo"].flat_map(
+    given => ["Smith", "Jones", "Adams", "Brown", "Clark"].map(surname => "{given} {surname}")
+  )
+  expect people.filter(person => fit(text, person)).join(", ") == "John Smith, Ann Smith"
+}
+
 test "some texts name nobody" {
   expect read(each("", "?", "Anon.", "leg.", "unknown")) is none
 }
