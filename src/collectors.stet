@@ -25,21 +25,37 @@ pub fn read(text: Str) -> Team? {
 fn people_in(phrases: [Phrase]) -> List<Person> {
   var people = List<Person>()
   for phrase in phrases {
-    var can_continue = true
-    for piece in phrase.split_where(word => word.text is "and" | "et" | "with") {
-      if piece is [only] and only.text is "al" | "party" { continue }  // as in "Smith et al."
-      name = piece.filter(word => not is_title(word)).map(with_initial_marked)
-      if can_continue and edit people.last() is some(last) and last.is_continued_by(name) {
+    names = names_in(phrase)
+    var first_surname: Word? = none  // The surname that came before the comma, if one did.
+    for at, name in names {
+      if name.is_empty() { continue }
+      if at == 0 and edit people.last() is some(last) and last.is_continued_by(name) {
         last.continue_with(name)
-      } else if not name.is_empty() {
+        first_surname = last.surname
+      } else if name.all(is_initial)
+          and (next_surname(names[at + 1..]) else copy first_surname) is some(surname) {
+        // Two people may share a surname, as in "J. & A. Smith" or "Smith, J. & A."
+        people.push(Person { given: name, surname })
+      } else {
         people.push(person_named(name))
       }
-
-      can_continue = false
     }
   }
 
   people
+}
+
+fn names_in(phrase: Phrase) -> List<Phrase> {
+  phrase
+    .split_where(word => word.text is "and" | "et" | "with")
+    .filter(piece => not (piece is [only] and only.text is "al" | "party"))  // as in "Smith et al."
+    .map(piece => piece.filter(word => not is_title(word)).map(with_initial_marked))
+}
+
+// Returns the first surname among these, unless it stands alone, as in "J.S. & Jones".
+fn next_surname(names: [Phrase]) -> Word? {
+  person = person_named(try names.first_where(name => not name.all(is_initial)))
+  if person.given.is_empty() { none } else { person.surname }
 }
 
 fn is_title(word: Word) -> Bool {
