@@ -42,6 +42,11 @@ test "a specimen keeps as exceptions what the shared values don't say" {
   expect group.members[1].exceptions == Values {}
 }
 
+test "a specimen keeps that it had other collectors" {
+  label = Values { collector: "J. Smith et al." }
+  expect group_of(Values { collector: "John Smith" }, [label]).members[0].exceptions == label
+}
+
 test "a label still counts if the shared value is made vaguer, but not if it's contradicted" {
   group = group_of(on("12 June 1923"), [on("12 June 1923")])
   own = on("5 Aug 1923")
