@@ -47,6 +47,24 @@ test "a specimen keeps that it had other collectors" {
   expect group_of(Values { collector: "John Smith" }, [label]).members[0].exceptions == label
 }
 
+// The fewest people that each text could mean.
+table Party  | text: Str                    | people: Int {
+  alone      | "John Smith"                 | 1
+  et_al      | "J. Smith et al."            | 2
+  and_party  | "Smith, J., & party"         | 2
+  pair       | "J. Smith & A. Jones"        | 2
+  pair_et_al | "J. Smith, A. Jones, et al." | 3
+  three      | "J. Smith; A. Jones; B. Lee" | 3
+}
+
+test "joining takes no collector from a specimen, and makes an exception only to keep one" {
+  (event, own) = (each(Party.all), each(Party.all))
+  shared = Values { collector: event.text }
+  member = group_of(shared, [Values { collector: own.text }]).members[0]
+  if event.people < own.people { expect member.displayed(shared).collector == some(own.text) }
+  if event.people > own.people or event == own { expect member.exceptions == Values {} }
+}
+
 test "a label still counts if the shared value is made vaguer, but not if it's contradicted" {
   group = group_of(on("12 June 1923"), [on("12 June 1923")])
   own = on("5 Aug 1923")
