@@ -22,7 +22,7 @@ Reading labels:
 - Two dates are compatible if they could be the same day. A date may lack its day, month, century or year, or be a range. Months are English names, numbers or Roman numerals. `date_read_as` shows the reading.
 - 3/4/1923 could be either day, but it conflicts with 4/3/1923. Likewise "June 12" could be a day or a year, but it conflicts with "June 23".
 - A label's date that can't be read, such as "summer 1923", is compatible only with the same words. A curator can't type a new one like that.
-- Two collectors are compatible if their surnames, and the given names and any suffix (Jr., Sr., II, III) that both have, could be the same. A label may name only some of a team.
+- Two collectors are compatible if their surnames, and the given names and any suffix (Jr., Sr., II, III) that both have, could be the same. A label may name only some of a team, and "et al." counts as one more person.
 - Initials that are joined to a name by "&" share its surname, as in "J. & A. Smith". A surname and a comma are taken to come before given names, so "Smith, Jones" is one person.
 
 What counts as known:

@@ -3,8 +3,8 @@ import ./words { Phrase, Word }
 
 type Person { given: List<Word>, surname: Word, suffix: Text? = none }
 
-// One collector, or several who worked together.
-pub type Team { people: List<Person> }
+// One collector, or several who worked together. `has_others` is set by words such as "et al."
+pub type Team { people: List<Person>, has_others: Bool }
 
 const glossary = words.glossary("""
   wm=william chas=charles jas=james jno=john thos=thomas robt=robert richd=richard edwd=edward
@@ -16,9 +16,11 @@ const nobody: List<Text> = ["anon", "anonymous", "s coll"]
 
 // Returns none if the text names nobody.
 pub fn read(text: Str) -> Team? {
-  if words.says_nothing(words.phrases(text, glossary), field_names, nobody) { return none }
+  phrases = words.phrases(text, glossary)
+  if words.says_nothing(phrases, field_names, nobody) { return none }
   people = text.split(';').list().flat_map(piece => people_in(words.phrases(piece, glossary)))
-  if people.is_empty() { none } else { Team { people } }
+  has_others = phrases.any(phrase => phrase.split_where(is_and).any(means_others))
+  if people.is_empty() { none } else { Team { people, has_others } }
 }
 
 // Commas come between people, but also after a surname, as in "Smith, J. & A. Jones".
@@ -46,9 +48,8 @@ fn people_in(phrases: [Phrase]) -> List<Person> {
 }
 
 fn names_in(phrase: Phrase) -> List<Phrase> {
-  phrase
-    .split_where(word => word.text is "and" | "et" | "with")
-    .filter(piece => not (piece is [only] and only.text is "al" | "party"))  // as in "Smith et al."
+  phrase.split_where(is_and)
+    .filter(piece => not means_others(piece))
     .map(piece => piece.filter(word => not is_title(word)).map(with_initial_marked))
 }
 
@@ -57,6 +58,9 @@ fn next_surname(names: [Phrase]) -> Word? {
   person = person_named(try names.first_where(name => not name.all(is_initial)))
   if person.given.is_empty() { none } else { person.surname }
 }
+
+fn is_and(word: Word) -> Bool { word.text is "and" | "et" | "with" }
+fn means_others(piece: [Word]) -> Bool { piece is [only] and only.text is "al" | "party" }
 
 fn is_title(word: Word) -> Bool {
   word.text is "leg" | "coll" | "collector" | "collected" | "by" | "dr" | "prof" | "rev" | "mr"
@@ -106,9 +110,10 @@ fn could_be_same(a: Person, b: Person) -> Bool {
   true
 }
 
-// Whether this names everyone that `other` does, apart from spelling.
+// Whether this names everyone that `other` does, apart from spelling, and is no smaller.
 pub fn Team.covers(self, other: Team) -> Bool {
-  words.each_has_match(other.people, @people, (vague, full) => is_fuller(full, vague))
+  @size() >= other.size()
+    and words.each_has_match(other.people, @people, (vague, full) => is_fuller(full, vague))
 }
 
 // A label may name only some of a team.
@@ -118,7 +123,10 @@ fn Team.is_among(self, other: Team) -> Bool {
   words.each_has_match(@people, other.people, could_be_same)
 }
 
-pub fn Team.size(self) -> Int { @people.size }
+// The fewest people that this could be.
+pub fn Team.size(self) -> Int {
+  @people.size + if @has_others { 1 } else { 0 }
+}
 
 pub fn Team.letter_count(self) -> Int {
   @people.sum(
