@@ -23,6 +23,19 @@ test "a proposal is accepted, and a later specimen is proposed for its event" {
   })
 }
 
+test "an event's vague collector doesn't bridge two that conflict" {
+  with_curator(cleo => {
+    catalog(cleo, List.filled(2, ("J. Smith", "Bend", "1930")))
+    expect accept(cleo, [1, 2]).status() == 201
+    catalog(cleo, [("John Smith", "Bend", "1930"), ("Jane Smith", "Bend", "1930")])
+    expect proposed(cleo) == "[3]" and add_to(cleo, 1, [3]).status() == 200
+    expect proposed(cleo) == ""
+
+    // A curator may still group them by hand.
+    expect add_to(cleo, 1, [4]).status() == 200
+  })
+}
+
 test "a detached specimen isn't proposed again until it's corrected" {
   with_curator(cleo => {
     catalog(cleo, List.filled(4, ("Lee", "Salem", "1923")))
