@@ -104,3 +104,32 @@ test "each proposal can be accepted, and no specimen is in two" (picks: Labels) 
     waiting.retain(each => not taken.has(each.id))
   }
 }
+
+// Two of these conflict if they give different first names, or different companions.
+table Collector | text: Str      | first_name: Str | companion: Str {
+  nobody        | ""             | ""              | ""
+  lee           | "Lee"          | ""              | ""
+  initial       | "J. Lee"       | ""              | ""
+  jo            | "Jo Lee"       | "Jo"            | ""
+  jan           | "Jan Lee"      | "Jan"           | ""
+  with_kim      | "J. Lee & Kim" | ""              | "Kim"
+  with_ng       | "J. Lee & Ng"  | ""              | "Ng"
+}
+
+fn could_be_one(a: Collector, b: Collector) -> Bool {
+  [(a.first_name, b.first_name), (a.companion, b.companion)].all(
+    ((x, y)) => x == y or x == "" or y == ""
+  )
+}
+
+test "proposals never bring two collectors that conflict into one event, however they arrive" {
+  labels = [each(Collector.all), each(Collector.all), each(Collector.all)]
+  arrivals = loose(labels.map(each => (each.text, "Salem", "1923")))
+  var group = Group { shared: arrivals[0].own }.joined_by(arrivals[..1]).group
+  for new in arrivals[1..] {
+    fits = group.members.all(member => could_be_one(labels[member.id - 1], labels[new.id - 1]))
+    is_proposed = not propose([new], Map.of_pairs([(1, group)]), everything).is_empty()
+    expect is_proposed == fits
+    if is_proposed { group = group.joined_by([new]).group }
+  }
+}
