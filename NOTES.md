@@ -35,6 +35,7 @@ What counts as known:
 
 Proposals:
 - Specimens are proposed together if no collector, place or date conflicts, and each shares two of those three with the group's most detailed label, or with its event. Only displayed values count toward the two.
+- A specimen that's proposed for an event has to fit its specimens' collectors too, as displayed and as they joined. Those that a curator has grouped despite a conflict are left out of that.
 - A label that's found to fit several groups is in none, and is listed as `uncertain` in each. A group that would only be proposed with those is listed with `?uncertain=true`.
 - A specimen that displays a value in conflict with what counts from its label isn't proposed. Only another program's write can leave one so, and correcting or detaching it mends that.
 - A detached specimen isn't proposed again until one of its values is changed. A curator can still group it by hand.

@@ -114,8 +114,8 @@ pub spec fn times_listed(wordings: [Wording], id: Int) -> Int {
   wordings.sum(wording => wording.specimen_ids.count_of(id))
 }
 
-// An event's known dates and places.
-data Known { dates: List<Fact> = [], places: List<Fact> = [] }
+// What a wording has to fit to join an event.
+data Known { dates: List<Fact> = [], places: List<Fact> = [], collectors: List<Fact> = [] }
 
 pub type Cluster {
   // The event that the wordings would join, unless they'd be a new one.
@@ -159,7 +159,12 @@ pub fn Cluster.for_event(event_id: Int, group: Group) -> Cluster? {
     cluster.event_id == event_id and cluster.wordings.is_empty() and cluster.is_for(group)
   }
 
-  in_event = Known { dates: try known_facts(group, :date), places: try known_facts(group, :place) }
+  in_event = Known {
+    dates: try known_facts(group, :date),
+    places: try known_facts(group, :place),
+    collectors: undisputed_collectors(group),
+  }
+
   Cluster { event_id, founder: Wording(group.shared, group.shared, []), in_event }
 }
 
@@ -179,6 +184,16 @@ fn known_facts(group: Group, field: Field) -> List<Fact>? {
   known
 }
 
+// A curator may group collectors that differ, and nothing could fit all of those. So this leaves
+// out any that conflict with the event's, and then any that conflict with one another.
+fn undisputed_collectors(group: Group) -> List<Fact> {
+  shared = facts.read(:collector, group.shared.collector)
+  fitting = Set.of(group.known(:collector).map(each => each.text))
+    .map(text => facts.read(:collector, text))
+    .filter(fact => facts.compatible(shared, fact))
+  fitting.filter(fact => fitting.all(other => facts.compatible(fact, other)))
+}
+
 pub fn Cluster.fits(self, wording: Wording) -> Bool {
   wording.fits(@founder)
     and known_to_both(@founder.reading, wording.reading) >= values_needed
@@ -193,6 +208,7 @@ fn Known.allows(self, wording: Wording) -> Bool {
 fn Known.agrees_with(self, reading: Reading) -> Bool {
   @dates.all(date => facts.compatible(date, reading.date))
     and @places.all(place => facts.compatible(place, reading.place))
+    and @collectors.all(collector => facts.compatible(collector, reading.collector))
 }
 
 pub fn Cluster.add(edit self, wording: Wording) {

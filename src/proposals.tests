@@ -133,3 +133,14 @@ test "proposals never bring two collectors that conflict into one event, however
     if is_proposed { group = group.joined_by([new]).group }
   }
 }
+
+test "collectors that a curator has grouped despite a conflict don't stop an event's proposals" {
+  (others, wanted) = each(("Kim", "Jo Lee"), ("Jan Lee", "Jo Lee, Jan Lee"))
+  members = loose(["J. Lee", "Jo Lee", others].map(name => (name, "Salem", "1923")))
+  events = Map.of_pairs([(1, Group { shared: members[0].own }.joined_by(members).group)])
+  fitting = ["Jo Lee", "Jan Lee", "Kim"].filter(name => {
+    not propose(loose([(name, "Salem", "1923")]), events, everything).is_empty()
+  })
+
+  expect fitting.join(", ") == wanted
+}
