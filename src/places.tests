@@ -11,6 +11,8 @@ test fit {
   "Oregon: Mtn. Hood", "Mt. Hood (Oreg.)"           => true
   "Oregon", "Blue Cr., Oregon, U.S.A."              => true
   "Salem, USA", "Salem, U.S.A."                     => true
+  "Salem, USA", "Salem, United States"              => true
+  "Salem, U.S.A.", "Salem, U.S."                    => true
   "Albany, NY", "Albany, N.Y."                      => true
   "N.D.", "Fargo, North Dakota"                     => true
   "Fresno, Cal.", "Fresno, CA"                      => true
