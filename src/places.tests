@@ -115,6 +115,20 @@ test "places with different Roman numerals conflict, even after a full stop" {
   expect_told_apart(numerals.map(numeral => ["Camp {numeral}", "Camp {numeral}."]))
 }
 
+test "a name of several words fits its initials, with or without full stops" {
+  names = [
+    "USA/U.S.A./U. S. A./US/U.S./United States/United States of America",
+    "UK/U.K./United Kingdom",
+    "NSW/N.S.W./New South Wales",
+    "NY/N.Y./New York",
+    "WV/W.V./W. Va./West Virginia",
+    "BC/B.C./British Columbia",
+  ]
+
+  (before, after) = each(("", ""), ("Salem, ", ""), ("Salem ", ""), ("", ", Salem"), ("", " Salem"))
+  expect_told_apart(names.map(ways => ways.split('/').map(way => "{before}{way}{after}")))
+}
+
 test "some texts name no place" {
   expect read(each("", " ?", "Unknown", "[no locality]", "s. loc.", "the")) is none
 }
