@@ -24,10 +24,17 @@ const glossary = words.glossary("""
 
 // These stand for several words.
 const acronyms = words.glossary("""
-  usa=united/states/america uk=united/kingdom nz=new/zealand nsw=new/south/wales np=national/park
+  usa=united/states us=united/states uk=united/kingdom nz=new/zealand nsw=new/south/wales
   nh=new/hampshire nj=new/jersey nm=new/mexico ny=new/york nc=north/carolina nd=north/dakota
   ri=rhode/island sc=south/carolina sd=south/dakota wv=west/virginia bc=british/columbia
+  np=national/park
   """)
+
+const usa_in_full: Phrase = [
+  Word { text: "united" },
+  Word { text: "states" },
+  Word { text: "america" },
+]
 
 const direction_codes: List<Text> = [
   "n", "s", "e", "w", "ne", "nw", "se", "sw", "nne", "ene", "ese", "sse", "ssw", "wsw", "wnw",
@@ -45,7 +52,9 @@ const no_place: List<Text> = ["s loc", "sine loco"]
 // Returns none if the text names no place.
 pub fn read(text: Str) -> Place? {
   phrases = words.phrases(text, glossary)
-  parts = phrases.map(phrase => phrase.flat_map(spelled_out)).filter(part => not part.is_empty())
+  parts = phrases
+    .map(phrase => with_one_usa(phrase.flat_map(spelled_out)))
+    .filter(part => not part.is_empty())
   if parts.is_empty() or words.says_nothing(phrases, field_names, no_place) { return none }
   all_words = parts.flat_map(part => part)
   Place { initials: initials_of(all_words), parts, all_words }
@@ -72,6 +81,20 @@ fn spelled_out(word: Word) -> List<Word> {
   if word.text is "of" | "the" { return [] }
   long = acronyms.get(word.text) else return [word]
   long.map(text => Word { text })
+}
+
+// Writes "U.S.A." and "United States of America" as "United States", so that they match "U.S." too.
+fn with_one_usa(part: [Word]) -> Phrase {
+  var found = List<Word>()
+  for word in part {
+    found.push(word)
+    if found.size >= 3 and is_same_part(found.last_items(3), usa_in_full) {
+      found.truncate(found.size - 3)
+      found.extend(usa_in_full.first_items(2))
+    }
+  }
+
+  found
 }
 
 fn is_same_word(a: Word, b: Word) -> Bool {

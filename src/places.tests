@@ -147,7 +147,7 @@ test spelled {
   "Mt. Hood, 1,500 m.", "Mount Hood"        => "mount hood, 1,500 m."
   "M., Miss.", "Missoula, Montana"          => "montana, missoula"
   "New York, N. York", "New York, New York" => "new york, new york"
-  "M., USA, M.", "Macon, Missouri"          => "macon, united states america, missouri"
+  "M., USA, M.", "Macon, Missouri"          => "macon, united states, missouri"
 
   "Jackson, Missouri", "Miss."              => "same"
   "Cal., Calaveras", "Calaveras"            => "same"
