@@ -289,7 +289,7 @@ fn Member.own_is_replaced(self, field: Field, shown: Text?) -> Bool {
   (own, written, known) = (@own.get(field), @label.written.get(field), @label.known.get(field))
   if known is none { return false }
   if own == written { return known != written }
-  not agree(field, own, written) and not agree(field, own, shown)
+  not agree(field, own, written) and not agree(field, shown, own)
 }
 
 pub type Source = event | specimen(Int)

@@ -26,6 +26,18 @@ spec fn Known.is_of(self, group: Group) -> Bool {
 proof fn fitting_wordings_agree(a: Wording, b: Wording) {
   require b.fits(a)
   claim have_no_conflict(a, b) and have_no_conflict(b, a)
+
+  order_is_ignored(a.reading, b.reading)
+  order_is_ignored(a.reading, b.labeled())
+  order_is_ignored(a.labeled(), b.reading)
+  order_is_ignored(a.labeled(), b.labeled())
+}
+
+proof fn order_is_ignored(a: Reading, b: Reading) {
+  claim agree_on_date_and_place(a, b) == agree_on_date_and_place(b, a)
+
+  facts.order_is_ignored(a.date, b.date)
+  facts.order_is_ignored(a.place, b.place)
 }
 
 // What a cluster has, or would take, fits its event.
