@@ -179,7 +179,6 @@ fn known_facts(group: Group, field: Field) -> List<Fact>? {
     if not known[..at].all(other => facts.compatible(fact, other)) { return none }
   }
 
-  prove every each in all_known { texts.has(each.text) }
   prove every each in all_known { known.has(facts.read(field, each.text)) }
   known
 }
