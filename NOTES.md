@@ -1,7 +1,20 @@
 # Notes
 
 ## Open questions about the spec
-- Should "Salem, Oregon" corrected to "Oregon, USA" overrule its label? It does today, so that specimen can then join "Bend, Oregon, USA", though the curator may only have meant to be vaguer (rule 7). With no gazetteer, that correction looks just like one to "Bend, Oregon", which has to overrule it (rule 8). Telling them apart would take a gazetteer, or a curator who says which is meant.
+- Should a curator have to say when a correction is meant to overrule a label? Today any correction that the comparison finds in conflict with the label does (rule 8), with no warning, though the curator may only have meant to be vaguer (rule 7). Each of these can then join the last value in its row:
+
+  | Label | Corrected to | Can then join |
+  |-|-|-|
+  | Salem, Oregon | Oregon, USA | Bend, Oregon, USA |
+  | Salem Oregon | Oregon | Bend, Oregon |
+  | 5 km N of Salem | Salem | Salem, 9 km S |
+  | summer 1923 | 1923 | 12 Jan 1923 |
+  | 12 June 1923? | June 1923 | 13 June 1923 |
+
+  Renaming a shared place does the same in all of its events. Each looks just like a real contradiction, such as "West Virginia" corrected to "Virginia". The alternative is to refuse such a correction unless it has a flag, which changes the API.
+- Should a name that's spelled out be kept as an exception when the shared one is abbreviated? It isn't today, so that one correction reaches every specimen. But John Smith's and Jane Smith's specimens, grouped by hand under "J. Smith", both display that, keep it if they're detached, and both follow a correction to "John Smith". Only their labels differ.
+- Should more spellings be matched? "N.E." conflicts with "NE", "1,500 m" with "1500 m", and "1923-06-00" and "12-14.6.1923" can't be read. Such a specimen has to be corrected before it's grouped, which overrules its label. Each wider reading has its risk, since "5 mi N. E. Portland" may be north of East Portland.
+- Is "1, 15 June 1923" two days or a range? It's read as a range, so it can join 7 June. Refusing to read it would also lose "12, 13 June 1923".
 
 ## Rules that must always hold
 1. The text of a label is never altered.
@@ -18,8 +31,8 @@ Reading labels:
 - Case, accents and most punctuation are ignored. A blank value, or one such as "unknown", "locality not recorded" or the date "s.d.", isn't known, and is compatible with anything.
 - A number keeps its sign, its decimal point and its fraction's bar, so ".5 mi" isn't "5 mi", and "1/2 mi" isn't "1-2 mi". It isn't converted, so "1/2" conflicts with "0.5".
 - A word is abbreviated if it ends with a full stop, or is in a built-in English glossary (Mt, Ck, Wm, US states). A word of over four letters has to leave out at least three, so "Niger." isn't Nigeria. In a place, one direction is never short for another, and nor is one Roman numeral below XL, so "So." isn't "SW" and "II." isn't "III".
-- Two places are compatible if each comma-separated part of one matches a different whole part of the other, in any order, or if they have the same words. There's no gazetteer, so "Salem" conflicts with "Oregon", even in a group that also has "Salem, Oregon". Correct one of the specimens first.
-- Two dates are compatible if they could be the same day. A date may lack its day, month, century or year, or be a range. Months are English names, numbers or Roman numerals. `date_read_as` shows the reading.
+- Two places are compatible if each comma-separated part of one matches a different whole part of the other, in any order, or if they have the same words. A semicolon, a colon, a round bracket or a line break counts as a comma. There's no gazetteer, so "Salem" conflicts with "Oregon", even in a group that also has "Salem, Oregon". Correct one of the specimens first.
+- Two dates are compatible if they could be the same day. A date may lack its day, month, century or year, or be a range. Months are English names, numbers or Roman numerals. `date_read_as` shows the reading. "29 Feb" with no year fits any year.
 - 3/4/1923 could be either day, but it conflicts with 4/3/1923. Likewise "June 12" could be a day or a year, but it conflicts with "June 23".
 - A label's date that can't be read, such as "summer 1923", is compatible only with the same words. A curator can't type a new one like that.
 - Two collectors are compatible if their surnames, and the given names and any suffix (Jr., Sr., II, III) that both have, could be the same. A label may name only some of a team, and "et al." counts as one more person.
@@ -37,7 +50,7 @@ Proposals:
 - Specimens are proposed together if no collector, place or date conflicts, and each shares two of those three with the group's most detailed label, or with its event. Only displayed values count toward the two.
 - A specimen that's proposed for an event has to fit its specimens' collectors too, as displayed and as they joined. Those that a curator has grouped despite a conflict are left out of that.
 - A label that's found to fit several groups is in none, and is listed as `uncertain` in each. A group that would only be proposed with those is listed with `?uncertain=true`.
-- A specimen that displays a value in conflict with what counts from its label isn't proposed. Only another program's write can leave one so, and correcting or detaching it mends that.
+- A specimen that displays a value in conflict with what counts from its label isn't proposed. Only another program's write, or a version that read labels differently, can leave one so, and correcting or detaching it mends that.
 - A detached specimen isn't proposed again until one of its values is changed. A curator can still group it by hand.
 
 Events:
@@ -46,8 +59,8 @@ Events:
 - An exception or a correction that would leave two known dates or places of one event in conflict is refused, even if that's because a label would count again. The curator detaches the specimen or changes its exception first.
 - An event that already holds a conflict can be read, and its specimens detached. Nothing is proposed for it or added to it, and a correction to it, its specimens or its place is refused unless that ends the conflict.
 - A curator may group specimens whose collectors differ, or just one specimen.
-- The shared date is the most precise one. The shared collector and place are the fullest spelling with as many people or parts as at least half of the labels have.
-- When a specimen joins, whatever it says that the shared values don't becomes its exception. Otherwise it displays the shared value, even one more precise than its label, and it keeps that if it's detached.
+- A shared value is the wording that stands for the largest number of specimens, and among those the most precise date or the fullest spelling. A shared collector or place has as many people or parts as at least half of the specimens have.
+- When a specimen joins, whatever it says that the shared values don't becomes its exception, unless it only spells out one of their words. Otherwise it displays the shared value, even one more precise than its label, and it keeps that if it's detached.
 - Events whose collector or place has exactly the same name share that record. Namesakes need different names.
 - An event with no specimens left stays, and nothing is proposed for it. A collector or a place with no events stays too.
 

@@ -50,7 +50,7 @@ Every route but `GET /healthz` takes a bearer token. A researcher reads, a curat
 
 A list has `items`, and a `next` to pass as `after`. It also takes a `limit`. A 409's `code` is `incompatible`, `already_grouped`, `number_taken` or `name_taken`. A write that's repeated with the same `idempotency-key` header is done once. NOTES.md says how labels are read and compared, and when one still counts after a correction.
 
-Proposals are worked out from the whole catalog on each request. That takes about 1 s for 20,000 ungrouped specimens, and about 20 s for 100,000.
+Proposals are worked out from the whole catalog on each request. That takes about 1 s for 20,000 ungrouped specimens, and about 20 s for 100,000, in a build. `stet run` can be many times slower.
 
 ## What's proved, and what's only tested
 The numbers are those of the rules in NOTES.md. The proofs take as given how a text is read, whether two texts are compatible, and whether one says all that another does. They stop at the database, since a proof can't see what a statement does.
@@ -67,7 +67,7 @@ The numbers are those of the rules in NOTES.md. The proofs take as given how a t
 - No two specimens of a proposal conflict in date or place, whether that's displayed or known from a label. None of them conflicts with the event that it would join, or with any specimen there. The same holds of each uncertain specimen, taken by itself.
 - No specimen is in two proposals or twice in one, and an uncertain one is in none. One that's in an event is never proposed.
 
-**Proved of labels (7, 8).** The first three hold after any series of corrections, joinings and detachings, as src/series.stet takes a specimen through them:
+**Proved of labels (7, 8).** The first three hold after any series of corrections, joinings and detachings, as src/series.stet takes a specimen through them. A correction that a person would call vaguer may still count as a contradiction, as when "summer 1923" becomes "1923" (the first question in NOTES.md).
 - While a specimen displays no more than its label, the label counts as it's written. In an event, that's for a specimen that joined with no more than its label. So two such specimens never pass the group check together if their labels conflict.
 - In every other case the label or a completion of it counts, unless the specimen displays a value that contradicts it, or joined with one that still stands.
 - Joining an event doesn't change what's known from a label.
@@ -83,6 +83,8 @@ It's also proved that no text makes reading a label panic.
 - Reading and comparing names, places and dates.
 - That the routes load and save what src/series.stet says. Generated requests compare the two after each step, and check the rules against tables of what each text means.
 - What counts as known from a label in other cases, as when it's abbreviated, or the fuller place that it joined is made vaguer. Every series of steps on one specimen is tried, with a few dates and places.
+- That a specimen's collector fits the others in its proposal, and those in its event.
+- That a specimen which joins an event keeps what the shared values don't say.
 - That anything is proposed at all, which groups are, with which shared values, and that accepting one succeeds. Also a reply's `wordings` and `uncertain` lists, and its pages.
 - That a renamed or merged record shows on all of its specimens, and that correcting a place checks all of its events.
 - That an event lists all of its specimens, simultaneous requests, and who may call each route.
