@@ -37,6 +37,17 @@ fn worked_out(field: Field, written: Text?, own: Text?, shown: Text?) -> Text? {
   at_least_the_label(field, still_known(field, written, own, shown), written, own, shown)
 }
 
+// Whether the label gives this value, and hasn't been overruled.
+pub fn Label.counts(self, field: Field) -> Bool {
+  @known.get(field) is not none and facts.read(field, @written.get(field)) is not :unknown
+}
+
+// Rule 9. Whether each of the label's values that counts still does in `now`.
+pub spec fn Label.is_kept_in(self, now: Label) -> Bool {
+  (if @counts(:date) { now.known.date is not none })
+    and (if @counts(:place) { now.known.place is not none })
+}
+
 // Rules 7 and 8, for a specimen that displays `shown`, and displayed `own` before it joined.
 pub spec fn is_honored(
   field: Field,

@@ -91,6 +91,13 @@ pub fn expect_label_counts(found: Specimen, undisputed: Meaning) {
   }
 }
 
+// Whether a day or a town that was known from the label has stopped being known.
+pub fn is_overruled(was: Specimen, now: Specimen) -> Bool {
+  (before, after) = (Meaning(was.read_label().known), Meaning(now.read_label().known))
+  (before.days != anything and after.days == anything)
+    or (before.towns != anything and after.towns == anything)
+}
+
 // A label that fits counts, with whatever completes it. One that doesn't is overruled, unless both
 // are parts of what it was once completed to.
 fn is_known_when_loose(known: Int, label: Int, shown: Int) -> Bool {

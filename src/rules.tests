@@ -59,6 +59,32 @@ fn values_of(day: Day?, town: Town?) -> Values {
 
 fn values_json(day: Day?, town: Town?) -> Text { json.encode(values_of(day, town)) }
 
+// Sends a correction, and sends it again with the flag if it's asked to. It has to be asked just
+// when a label is then overruled, and any other refusal has to be the same with the flag.
+fn correct(cleo: TestClient, path: Str, body: Str) -> Reply {
+  was = load()
+  reply = cleo.patch(path, body)
+  if reply.status() == 200 {
+    expect overruled_since(was) == 0
+    return reply
+  }
+
+  expect load() == was
+  flagged = cleo.patch(path, "{body.trim_suffix("}")},\"overrule\":true}")
+  if reply.text_at("code") == "overrules_label" {
+    count = overruled_since(was)
+    expect flagged.status() == 200 and count > 0 and reply.contains("of {count} specimen")
+  } else {
+    expect flagged.body == reply.body
+  }
+
+  flagged
+}
+
+fn overruled_since(was: [Specimen]) -> Int {
+  load().count(now => meanings.is_overruled(was[now.id - 1], now))
+}
+
 // Returns the specimens that the action may have changed.
 fn act(cleo: TestClient, action: Action, before: [Shown]) -> List<Int> {
   match action {
@@ -79,7 +105,7 @@ fn act(cleo: TestClient, action: Action, before: [Shown]) -> List<Int> {
       [id]
     }
     :correct_specimen(id, day, town) => if is_done(
-      cleo.patch("/specimens/{id}", values_json(day, town))
+      correct(cleo, "/specimens/{id}", values_json(day, town))
     ) {
       [id]
     } else {
@@ -87,7 +113,7 @@ fn act(cleo: TestClient, action: Action, before: [Shown]) -> List<Int> {
     }
     :correct_event(id, day, town) => {
       event_id = before[id - 1].event_id else return []
-      if not is_done(cleo.patch("/events/{event_id}", values_json(day, town))) { return [] }
+      if not is_done(correct(cleo, "/events/{event_id}", values_json(day, town))) { return [] }
       members = list(cleo, "/events/{event_id}/specimens")
       for now in members {
         was = before[now.id - 1]
@@ -162,10 +188,10 @@ fn rename_place(cleo: TestClient, event_id: Int, town: Town, before: [Shown]) ->
   was = list_events(cleo)
   place_id = was.first_where(event => event.id == event_id)?.place_id else return []
   rename = json.object().put("name", town.text)
-  var reply = cleo.patch("/places/{place_id}", (copy rename).finish())
+  var reply = correct(cleo, "/places/{place_id}", (copy rename).finish())
   if reply.contains("name_taken") {
     expect reply.status() == 409 and list_events(cleo) == was and list(cleo, "/specimens") == before
-    reply = cleo.patch("/places/{place_id}", rename.put("merge", true).finish())
+    reply = correct(cleo, "/places/{place_id}", rename.put("merge", true).finish())
   }
 
   if not is_done(reply) {
@@ -256,19 +282,22 @@ fn steps_of(action: Action, was: [Specimen], now: [Specimen]) -> List<Step> {
     :correct_specimen(id, day, town) => in_event_of(
       was[id - 1],
       was,
-      _ => :correct_exceptions(id, values_of(day, town)),
-    ) else :correct_loose(id, values_of(day, town))
+      _ => :correct_exceptions(id, values_of(day, town), true),
+    ) else :correct_loose(id, values_of(day, town), true)
     :correct_event(id, day, town) =>
-      in_event_of(was[id - 1], was, _ => :correct_shared(values_of(day, town)))
+      in_event_of(was[id - 1], was, _ => :correct_shared(values_of(day, town), true))
     :rename_place(id, town) => {
       name = was[id - 1].membership?.shared.place else return []
       var there = was.filter(each => each.membership?.shared.place == name)
       there.sort_by(each => each.membership?.event_id else 0)
       there.dedup_by(each => each.membership?.event_id)
-      return there.filter_map(each => in_event_of(each, was, shared => :correct_shared(Values {
-        ..shared,
-        place: town.text,
-      })))
+      return there.filter_map(
+        each => in_event_of(
+          each,
+          was,
+          shared => :correct_shared(Values { ..shared, place: town.text }, true),
+        )
+      )
     }
     :crash => none
   }

@@ -1,12 +1,12 @@
 // What any series of a curator's steps does to one specimen. The server doesn't use this module. It
 // makes the calls that the routes make, with plain values in place of the database, so that rules 7
-// and 8 can be proved of a whole series. rules.tests checks that the server saves the same.
+// to 9 can be proved of a whole series. rules.tests checks that the server saves the same.
 import ./grouping { Compatible, Group, Member, Newcomer }
 import ./labels
 import ./specimen { Membership, Specimen, Values }
 
 pub type Step =
-  | correct_loose(id: Int, own: Values)
+  | correct_loose(id: Int, own: Values, may_overrule: Bool)
   | detach(id: Int)
   // The group is the event as it was loaded. Its other members may be any at all.
   | change_event(event_id: Int, group: Group, change: Change)
@@ -14,8 +14,20 @@ pub type Step =
 // Accepting a group is adding to one that's empty. Renaming a place corrects each of its events.
 pub type Change =
   | add(newcomers: List<Newcomer>)
-  | correct_shared(shared: Values)
-  | correct_exceptions(id: Int, exceptions: Values)
+  | correct_shared(shared: Values, may_overrule: Bool)
+  | correct_exceptions(id: Int, exceptions: Values, may_overrule: Bool)
+
+pub fn Step.may_overrule(self) -> Bool {
+  match self {
+    :correct_loose(_, _, may_overrule) => may_overrule
+    :detach(_) => false
+    :change_event(_, _, change) => change.may_overrule()
+  }
+}
+
+fn Change.may_overrule(self) -> Bool {
+  self is :correct_shared(_, true) | :correct_exceptions(_, _, true)
+}
 
 // Returns a specimen that's cataloged with this label, and then taken through the steps.
 pub fn after_all(id: Int, label: Values, steps: [Step]) -> Specimen {
@@ -55,8 +67,11 @@ pub fn after(was: Specimen, step: Step) -> Specimen {
   claim result.label == was.label
   claim if was.honors_label() { result.honors_label() }
 
+  // Only a step that has the flag overrules a label, as that's next loaded.
+  claim if not step.may_overrule() { was.read_label().is_kept_in(result.read_label()) }
+
   match step {
-    :correct_loose(id, own) if id == was.id and was.membership is none => was.with_own(own)
+    :correct_loose(id, own, _) if id == was.id and was.membership is none => was.with_own(own)
     :detach(id) if id == was.id => was.detached()
     :change_event(event_id, group, change) => if was.membership is some(membership) {
       changed(was, membership, group, change) else was
@@ -72,8 +87,8 @@ pub fn after(was: Specimen, step: Step) -> Specimen {
 pub fn Change.applied_to(self, group: Group) -> Compatible {
   match self {
     :add(newcomers) => group.joined_by(newcomers)
-    :correct_shared(shared) => group.with_shared(shared)
-    :correct_exceptions(id, exceptions) => group.with_exceptions(id, exceptions)
+    :correct_shared(shared, _) => group.with_shared(shared)
+    :correct_exceptions(id, exceptions, _) => group.with_exceptions(id, exceptions)
   }
 }
 

@@ -3,9 +3,12 @@ import ./meanings { Day, Meaning, Town }
 import ./replay { in_event_of }
 
 // The steps that correct what the specimen displays to `values`, or that remove its exceptions.
-fn corrections(found: Specimen, values: Values) -> List<Step> {
-  if found.membership is none { return [:correct_loose(found.id, values)] }
-  changes = [Change.correct_shared(values), :correct_exceptions(found.id, values)]
+fn corrections(found: Specimen, values: Values, may_overrule: Bool = true) -> List<Step> {
+  if found.membership is none { return [:correct_loose(found.id, values, may_overrule)] }
+  changes = [
+    Change.correct_shared(values, may_overrule),
+    :correct_exceptions(found.id, values, may_overrule),
+  ]
   changes.filter_map(change => in_event_of(found, [found], _ => copy change))
 }
 
@@ -15,11 +18,24 @@ fn move(found: Specimen, shared: Values) -> Step {
   :change_event(1, Group { shared }, :add([Newcomer(found)]))
 }
 
+// A correction does the same without the flag, unless it would leave less known than the label
+// says.
+fn expect_flag_is_only_to_overrule(was: Specimen, values: Values) {
+  flagged = corrections(was, values)
+  for at, step in corrections(was, values, may_overrule: false) {
+    now = after(was, flagged[at])
+    expect after(was, step) == if meanings.is_overruled(was, now) { was } else { now }
+  }
+
+  expect not meanings.is_overruled(was, after(was, move(was, values)))
+}
+
 fn explore(label: Values, choices: [Values]) {
   var reached = Set.of([(cataloged(1, label), Meaning(label))]), waiting = reached.keys()
   while waiting.pop() is some((was, undisputed)) {
     meanings.expect_label_counts(was, undisputed)
     for values in choices {
+      expect_flag_is_only_to_overrule(was, values)
       var next: List<(Specimen, Meaning)> = [(after(was, move(was, values)), undisputed)]
       for step in corrections(was, values) {
         now = after(was, step)
@@ -90,6 +106,27 @@ test "no series of true rewordings, in an event or not, lets a label join a conf
           waiting.push_back((now, path + [described(now)]))
         }
       }
+    }
+  }
+
+  expect reached.size > 100
+}
+
+test "without the flag, no series of any rewordings lets a label join a conflicting one" {
+  first = cataloged(1, Values { place: each("Salem", "Salem, Oregon", "Salem Oregon") })
+  rivals =
+    ["Bend, Oregon, USA", "Oregon, Bend", "Bend"].map(place => cataloged(2, Values { place }))
+  places = [
+    "Salem, Oregon, USA", "Salem, Oregon", "Oregon, USA", "S., Ore.", "Salem", "Oregon", "USA",
+    "Bend, Oregon", "no locality",
+  ]
+
+  var reached = Set.of([first]), waiting = reached.keys()
+  while waiting.pop() is some(was) {
+    expect not rivals.any(rival => can_join(was.detached(), rival))
+    for values in [Values {}] + places.map(place => Values { place }) {
+      steps = corrections(was, values, may_overrule: false) + [move(was, values)]
+      waiting.extend(steps.map(step => after(was, step)).filter(now => reached.add(now)))
     }
   }
 
