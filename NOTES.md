@@ -1,17 +1,6 @@
 # Notes
 
 ## Open questions about the spec
-- Should a curator have to say when a correction is meant to overrule a label? Today any correction that the comparison finds in conflict with the label does (rule 8), with no warning, though the curator may only have meant to be vaguer (rule 7). Each of these can then join the last value in its row:
-
-  | Label | Corrected to | Can then join |
-  |-|-|-|
-  | Salem, Oregon | Oregon, USA | Bend, Oregon, USA |
-  | Salem Oregon | Oregon | Bend, Oregon |
-  | 5 km N of Salem | Salem | Salem, 9 km S |
-  | summer 1923 | 1923 | 12 Jan 1923 |
-  | 12 June 1923? | June 1923 | 13 June 1923 |
-
-  Renaming a shared place does the same in all of its events. Each looks just like a real contradiction, such as "West Virginia" corrected to "Virginia". The alternative is to refuse such a correction unless it has a flag, which changes the API.
 - Should a name that's spelled out be kept as an exception when the shared one is abbreviated? It isn't today, so that one correction reaches every specimen. But John Smith's and Jane Smith's specimens, grouped by hand under "J. Smith", both display that, keep it if they're detached, and both follow a correction to "John Smith". Only their labels differ.
 - Should more spellings be matched? "N.E." conflicts with "NE", "1,500 m" with "1500 m", and "1923-06-00" and "12-14.6.1923" can't be read. Such a specimen has to be corrected before it's grouped, which overrules its label. Each wider reading has its risk, since "5 mi N. E. Portland" may be north of East Portland.
 - Is "1, 15 June 1923" two days or a range? It's read as a range, so it can join 7 June. Refusing to read it would also lose "12, 13 June 1923".
@@ -24,7 +13,9 @@
 5. A specimen belongs to at most one event, and that event lists it whatever its department.
 6. Only curators change the catalog.
 7. Specimens whose labels conflict in date or place are never proposed or grouped together because a value was made vaguer or removed, by any series of steps.
-8. A curator can overrule a wrong label, by a correction that contradicts it. Joining an event never does.
+8. A curator can overrule any wrong label, by a correction that contradicts it and has the flag `overrule`.
+9. No label is overruled unless the request that does it has the flag, by any series of steps. So accepting, adding and detaching never overrule one.
+10. A correction that's refused changes nothing, in any event.
 
 ## Other rules
 Reading labels:
@@ -44,13 +35,14 @@ What counts as known:
 - A fuller value that a specimen gains by joining takes its label's place only once it's detached.
 - If a completed value is made vaguer, the label counts again. Where that leaves none of the label's parts, as when "Salem" became "Salem, Oregon" and then "Oregon", the completed value counts in its place.
 - A label is overruled only while a value that contradicts it is still known. Once that's withdrawn, or made vague enough to fit, the label counts again.
+- A label that gives no value, such as "s.d.", has nothing to overrule.
 - Older records have no history, so one that displays a value in conflict with its label is taken as overruled, however it came by it.
 
 Proposals:
 - Specimens are proposed together if no collector, place or date conflicts, and each shares two of those three with the group's most detailed label, or with its event. Only displayed values count toward the two.
 - A specimen that's proposed for an event has to fit its specimens' collectors too, as displayed and as they joined. Those that a curator has grouped despite a conflict are left out of that.
 - A label that's found to fit several groups is in none, and is listed as `uncertain` in each. A group that would only be proposed with those is listed with `?uncertain=true`.
-- A specimen that displays a value in conflict with what counts from its label isn't proposed. Only another program's write, or a version that read labels differently, can leave one so, and correcting or detaching it mends that.
+- A specimen that displays a value in conflict with what counts from its label isn't proposed. Only another program's write, or a version that read labels differently, can leave one so. Changing that value mends it, with the flag if the new one conflicts too. Detaching it doesn't.
 - A detached specimen isn't proposed again until one of its values is changed. A curator can still group it by hand.
 
 Events:

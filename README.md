@@ -25,6 +25,7 @@ In a shell with the same `ADMIN_TOKEN`:
     api POST /events '{"specimen_ids": [1, 2, 3]}'
     api PATCH /collectors/1 '{"name": "John A. Smith"}'
     api POST /specimens/3/detach
+    api PATCH /specimens/3 '{"date": "1924", "overrule": true}'
     api GET /events/1/specimens
 
 ## Routes
@@ -48,8 +49,16 @@ Every route but `GET /healthz` takes a bearer token. A researcher reads, a curat
 | `GET /collectors`, `/places`, and each with `/:id` | Shows shared records. Filter: `name`, or part of one |
 | `PATCH /collectors/:id`, `/places/:id` | Corrects the `name` for all of its events. If another record has that name, `"merge": true` joins the two |
 
-A list has `items`, and a `next` to pass as `after`. It also takes a `limit`. A 409's `code` is `incompatible`, `already_grouped`, `number_taken` or `name_taken`. A write that's repeated with the same `idempotency-key` header is done once. NOTES.md says how labels are read and compared, and when one still counts after a correction.
+A list has `items`, and a `next` to pass as `after`. It also takes a `limit`. A 409's `code` is `incompatible`, `already_grouped`, `number_taken`, `name_taken` or `overrules_label`. A write that's repeated with the same `idempotency-key` header is done once. NOTES.md says how labels are read and compared, and when one still counts after a correction.
 
+### Overruling a label
+A label's date and place still count after they're corrected, unless the correction contradicts them. A `PATCH` to a specimen, an event or a place that would do that needs `"overrule": true` in its body. Without it the reply is 409 `overrules_label`, which says how many specimens' labels are at stake and quotes one, and nothing changes. Any other refusal comes first.
+
+The texts can't always tell a vaguer value from a contradiction, so correcting "summer 1923" to "1923" needs the flag too, and so does "Salem, Oregon" to "Oregon, USA". The specimen can then be grouped with any from 1923, or from Oregon.
+
+No flag is needed to correct a collector, to complete a value, to make one vaguer so that it still fits the label, or to change a value whose label is already overruled. Once a label counts again, it takes the flag to overrule it again.
+
+### Speed
 Proposals are worked out from the whole catalog on each request. That takes about 1 s for 20,000 ungrouped specimens, and about 20 s for 100,000, in a build. `stet run` can be many times slower.
 
 ## What's proved, and what's only tested
@@ -67,11 +76,13 @@ The numbers are those of the rules in NOTES.md. The proofs take as given how a t
 - No two specimens of a proposal conflict in date or place, whether that's displayed or known from a label. None of them conflicts with the event that it would join, or with any specimen there. The same holds of each uncertain specimen, taken by itself.
 - No specimen is in two proposals or twice in one, and an uncertain one is in none. One that's in an event is never proposed.
 
-**Proved of labels (7, 8).** The first three hold after any series of corrections, joinings and detachings, as src/series.stet takes a specimen through them. A correction that a person would call vaguer may still count as a contradiction, as when "summer 1923" becomes "1923" (the first question in NOTES.md).
+**Proved of labels (7, 8, 9).** The first four hold after any series of corrections, joinings and detachings, as src/series.stet takes a specimen through them.
+- A label's date or place that counts still does after a step without the flag, as it's written or as it was completed. For corrections, that's because each one is checked.
 - While a specimen displays no more than its label, the label counts as it's written. In an event, that's for a specimen that joined with no more than its label. So two such specimens never pass the group check together if their labels conflict.
 - In every other case the label or a completion of it counts, unless the specimen displays a value that contradicts it, or joined with one that still stands.
 - Joining an event doesn't change what's known from a label.
-- A correction that contradicts a label overrules it, if the specimen displayed no more than the label. One that only says less than a completed label doesn't. In an event, both are proved for a specimen that joined with no more than its label, and only up to the point of saving.
+- Detaching a specimen overrules nothing, and nor does correcting just the collector of one that's in no event.
+- With the flag, a correction that contradicts a label overrules it, if the specimen displayed no more than the label. One that only says less than a completed label doesn't. In an event, both are proved for a specimen that joined with no more than its label, and only up to the point of saving.
 
 It's also proved that no text makes reading a label panic.
 
@@ -83,6 +94,7 @@ It's also proved that no text makes reading a label panic.
 - Reading and comparing names, places and dates.
 - That the routes load and save what src/series.stet says. Generated requests compare the two after each step, and check the rules against tables of what each text means.
 - What counts as known from a label in other cases, as when it's abbreviated, or the fuller place that it joined is made vaguer. Every series of steps on one specimen is tried, with a few dates and places.
+- That the flag is asked for only when a label would be overruled, what that refusal says, that any other comes first, and that a refused correction changes nothing (10).
 - That a specimen's collector fits the others in its proposal, and those in its event.
 - That a specimen which joins an event keeps what the shared values don't say.
 - That anything is proposed at all, which groups are, with which shared values, and that accepting one succeeds. Also a reply's `wordings` and `uncertain` lists, and its pages.

@@ -138,6 +138,6 @@ fn correct_event(curator: Curator, edit tx: Tx, id: Int, changes: Changes) -> Ev
   wire.check_typed_date(changes.date else none, [event.group.shared.date])
   checked =
     wire.refusing_conflicts(() => event.group.with_shared(changes.applied_to(event.group.shared)))
-  event_store.save_event(edit tx, curator, event, checked)
+  event_store.save_event(edit tx, curator, event, checked, changes.overrule)
   event_view(edit tx, id)
 }

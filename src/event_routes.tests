@@ -104,9 +104,10 @@ test "a correction shows on all of an event's specimens, apart from exceptions" 
     ])
     _ = accept(cleo, [1, 2, 3, 4])
     _ = cleo.post("/specimens/4/detach", "")
-    expect cleo.patch("/events/1", `{"collector":"B. Lee","place":null,"date":"1924-06-12"}`)
-        .status()
-      == 200
+    expect cleo.patch(
+      "/events/1",
+      `{"collector":"B. Lee","place":null,"date":"1924-06-12","overrule":true}`,
+    ).status() == 200
     expect [1, 2].all(id => displayed(cleo, id) == "B. Lee | - | 1924-06-12")
     expect displayed(cleo, 3) == "Kim | - | 1924-06-12"
     expect displayed(cleo, 4) == "Lee | Salem | 12.vi.1923"

@@ -5,6 +5,7 @@ import server/row
 import ./access { Curator }
 import ./grouping { Compatible, Group, Member }
 import ./name_store { Record }
+import ./overruling { Overruled }
 import ./specimen { Values }
 import ./specimen_store
 
@@ -65,8 +66,14 @@ pub spec fn keeps_members(before: Group, after: Group) -> Bool {
     and every at, member in before.members { after.members[at].id == member.id }
 }
 
-// Writes what's new or has changed.
-pub fn save_event(edit tx: Tx, curator: Curator, before: Loaded, after: Compatible) {
+// Writes what's new or has changed. Fails if that overrules a label, unless `may_overrule` is set.
+pub fn save_event(
+  edit tx: Tx,
+  curator: Curator,
+  before: Loaded,
+  after: Compatible,
+  may_overrule: Bool = false,
+) {
   proved require keeps_members(before.group, after.group)
 
   if after.group.shared != before.group.shared {
@@ -81,16 +88,18 @@ pub fn save_event(edit tx: Tx, curator: Curator, before: Loaded, after: Compatib
   unchanged = Set.of(before.group.members.map(member => (member.id, member.exceptions)))
   changed = after.group.members.filter(member => not unchanged.has((member.id, member.exceptions)))
   save_members(edit tx, curator, before.id, changed)
-  save_known(edit tx, curator, before.group, after)
+  overruling.check(save_known(edit tx, curator, before.group, after), may_overrule)
 }
 
-// Writes what a correction has changed of what's known about the members that were there before.
-fn save_known(edit tx: Tx, curator: Curator, before: Group, after: Compatible) {
+// Writes what a correction has changed of what's known about the members that were there before,
+// and returns the labels that it has overruled.
+fn save_known(edit tx: Tx, curator: Curator, before: Group, after: Compatible) -> List<Overruled> {
   proved require keeps_members(before, after.group)
 
   for at, was in before.members {
-    Member { id, own, label, .. } = after.group.members[at]
-    if own == was.own and label == was.label { continue }
+    now = after.group.members[at]
+    if not was.needs_saving(now, before.shared, after.group.shared) { continue }
+    Member { id, own, label, .. } = now
     tx.must_change("""
       update {access.specimens_for(curator)}
       set own_place = {own.place}, own_date = {own.date},
@@ -98,6 +107,8 @@ fn save_known(edit tx: Tx, curator: Curator, before: Group, after: Compatible) {
       where id = {id}
       """)
   }
+
+  overruling.in_event(before, after.group)
 }
 
 // Returns the new event's id.
@@ -179,17 +190,30 @@ pub fn rename_place(
   place: Record,
   name: Str,
   may_merge: Bool,
+  may_overrule: Bool,
 ) -> Record {
+  var overruled = List<Overruled>()
   for id in tx.all<Int>(
     "select id from {access.events()} where place_id = {place.id} order by id"
   ) {
     group = (load_event(edit tx, id) else panic("it was just found")).group
-    save_known(edit tx, curator, group, group.with_shared(Values { ..group.shared, place: name }))
+    checked = group.with_shared(Values { ..group.shared, place: name })
+    overruled.append(save_known(edit tx, curator, group, checked))
   }
 
-  name_store.rename(edit tx, access.places_for(curator), place, name, may_merge, (same, id) => {
-    same.execute(
-      "update {access.events_for(curator)} set place_id = {id} where place_id = {place.id}"
-    )
-  })
+  renamed = name_store.rename(
+    edit tx,
+    access.places_for(curator),
+    place,
+    name,
+    may_merge,
+    (same, id) => {
+      same.execute(
+        "update {access.events_for(curator)} set place_id = {id} where place_id = {place.id}"
+      )
+    },
+  )
+
+  overruling.check(overruled, may_overrule)
+  renamed
 }

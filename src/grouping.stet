@@ -19,6 +19,17 @@ pub data Group { shared: Values, members: List<Member> = [] }
 
 pub fn Member.displayed(self, shared: Values) -> Values { @exceptions.over(shared) }
 
+// Whether a correction that made this into `now` has to save what's known about it. A label that
+// was completed might not be worked out again from a different displayed value.
+pub fn Member.needs_saving(self, now: Member, was_shared: Values, shared: Values) -> Bool {
+  now.own != @own or now.label != @label or [Field.place, :date].any(field => {
+    known = @label.known.get(field)
+    known is not none
+      and known != @label.written.get(field)
+      and now.displayed(shared).get(field) != @displayed(was_shared).get(field)
+  })
+}
+
 // Whether what counts as known from its label is what rules 7 and 8 ask for.
 pub spec fn Member.honors_label(self, shared: Values) -> Bool {
   @label.is_honored_by(@own, @displayed(shared))
@@ -372,6 +383,66 @@ pub type Compatible { pub readonly group: Group }
         and agree_on_date_and_place(a.label.known, b.displayed(@group.shared))
     }
   }
+
+  // Nor does a label conflict with what its own specimen said before it joined, while that stands.
+  claim every member in @group.members {
+    member.own_fits_label(@group.shared, :date) and member.own_fits_label(@group.shared, :place)
+  }
+
+spec fn Member.own_fits_label(self, shared: Values, field: Field) -> Bool {
+  if @own_stands(shared, field) { agree(field, @own.get(field), @label.known.get(field)) }
+}
+
+// Rule 9. A label that a correction needn't save still counts once it's loaded again, as `loaded`.
+pub proof fn unsaved_label_counts(
+  field: Field,
+  was: Member,
+  was_shared: Values,
+  checked: Compatible,
+  now: Member,
+  saved: Values,
+  loaded: Label,
+) {
+  require field != :collector, checked.group.members.has(now)
+  require not was.needs_saving(now, was_shared, checked.group.shared)
+  require labels.is_loaded(
+    field,
+    was.label.written,
+    was.own,
+    was.displayed(was_shared),
+    saved,
+    was.label.known,
+  )
+  require labels.is_loaded(
+    field,
+    was.label.written,
+    was.own,
+    now.displayed(checked.group.shared),
+    saved,
+    loaded.known,
+  )
+  claim if was.label.counts(field) { loaded.known.get(field) is not none }
+
+  shown = now.displayed(checked.group.shared).get(field)
+  prove agree(field, now.label.known.get(field), shown)
+  prove now.own_fits_label(checked.group.shared, field)
+  prove if was.label.counts(field) and shown != was.displayed(was_shared).get(field) {
+    was.label.known.get(field) == was.label.written.get(field)
+  }
+
+  prove if shown == was.displayed(was_shared).get(field) {
+    loaded.known.get(field) == was.label.known.get(field)
+  }
+
+  labels.counts_when_reloaded(
+    field,
+    was.label,
+    loaded,
+    was.own,
+    now.displayed(checked.group.shared),
+    saved,
+  )
+}
 
 // Rule 7. However vague two members have been made, their labels don't conflict as they're written.
 pub proof fn vaguer_values_hide_no_conflict(

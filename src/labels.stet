@@ -170,9 +170,16 @@ pub fn Label.corrected(self, field: Field, own: Text?, before: Text?, shown: Tex
 pub fn Label.ungrouped(self, before: Values, shown: Values) -> Label {
   claim result.written == @written and result.is_honored_by(shown, shown)
   claim @is_overruled_fairly(result, shown, before, shown)
+  claim if shown.date == before.date and shown.place == before.place { @is_kept_in(result) }
 
-  @corrected(:place, shown.place, before.place, shown.place)
-    .corrected(:date, shown.date, before.date, shown.date)
+  @ungrouped_in(:place, before.place, shown.place).ungrouped_in(:date, before.date, shown.date)
+}
+
+// A value that stays as it is overrules nothing. It may conflict with the label all the same, if an
+// older version read one of them differently.
+fn Label.ungrouped_in(self, field: Field, before: Text?, shown: Text?) -> Label {
+  now = @corrected(field, shown, before, shown)
+  if shown == before and now.known.get(field) is none and @counts(field) { self } else { now }
 }
 
 spec fn says_less(field: Field, text: Text?, label: Text?) -> Bool {

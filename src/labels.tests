@@ -22,6 +22,13 @@ fn correct(cleo: TestClient, path: Str, field: Str, value: Text?) {
   expect cleo.patch(path, "\{\"{name}\":{json.encode(value)}}").status() == 200
 }
 
+// Makes a correction that's refused without the flag.
+fn overrule(cleo: TestClient, path: Str, field: Str, value: Str) {
+  body = json.object().put(field, value)
+  expect cleo.patch(path, (copy body).finish()).text_at("code") == "overrules_label"
+  expect cleo.patch(path, body.put("overrule", true).finish()).status() == 200
+}
+
 fn expect_refused(cleo: TestClient, request: fn() -> Reply) {
   before = ["/specimens", "/events"].map(path => cleo.get(path).body)
   reply = request()
@@ -59,7 +66,7 @@ test "a label counts after its value is removed, until a correction contradicts 
     expect proposed(cleo) == ""
     expect_refused(cleo, () => add_to(cleo, 1, [1]))
     expect_refused(cleo, () => cleo.post("/events", `{"specimen_ids":[1],"date":"13 June 1923"}`))
-    correct(cleo, "/specimens/1", "date", "13 June 1923")
+    overrule(cleo, "/specimens/1", "date", "13 June 1923")
     expect add_to(cleo, 1, [1]).status() == 200
     expect cleo.get("/specimens/1").text_at("label.date") == "12 June 1923"
   })
@@ -97,7 +104,7 @@ test "a label counts in an event, until a correction to the event contradicts it
     expect cleo.get("/specimens/1").json_at("exceptions") == "[]"
     expect_refused(cleo, () => add_to(cleo, 1, [2]))
     expect_refused(cleo, () => cleo.patch("/specimens/3", `{"date":"13 June 1923"}`))
-    correct(cleo, "/events/1", "date", "13 June 1923")
+    overrule(cleo, "/events/1", "date", "13 June 1923")
     expect add_to(cleo, 1, [2]).status() == 200
   })
 }
@@ -130,11 +137,12 @@ test "a proposal lists each displayed wording once" {
 test "a label counts again once nothing contradicts it" {
   with_curator(cleo => {
     catalog_dates(cleo, ["12 June 1923", "13 June 1923"])
-    for date in ["13 June 1923", "June 1923"] { correct(cleo, "/specimens/1", "date", date) }
+    overrule(cleo, "/specimens/1", "date", "13 June 1923")
+    correct(cleo, "/specimens/1", "date", "June 1923")
     expect_refused(cleo, () => accept(cleo, [1, 2]))
 
     // What it displayed when it joined is still known, so that goes on overruling the label.
-    correct(cleo, "/specimens/1", "date", "13 June 1923")
+    overrule(cleo, "/specimens/1", "date", "13 June 1923")
     expect accept(cleo, [1, 2]).status() == 201
     correct(cleo, "/events/1", "date", "June 1923")
     expect cleo.post("/specimens/1/detach", "").status() == 200
@@ -200,7 +208,8 @@ test "a label isn't overruled when the fuller place that it joined is made vague
     expect_refused(cleo, () => accept(cleo, [1, 3]))
 
     // Going straight from "Salem" to "Oregon" does contradict it.
-    for place in ["Salem", "Oregon"] { correct(cleo, "/specimens/1", "place", place) }
+    correct(cleo, "/specimens/1", "place", "Salem")
+    overrule(cleo, "/specimens/1", "place", "Oregon")
     expect accept(cleo, [1, 3]).status() == 201
   })
 }
@@ -220,7 +229,7 @@ test "a correction that completes a label takes its place in an event too" {
 test "a label that a correction has restored counts after that's made vaguer" {
   with_curator(cleo => {
     catalog_dates(cleo, ["12 June 1923", "13 June 1923"])
-    correct(cleo, "/specimens/1", "date", "13 June 1923")
+    overrule(cleo, "/specimens/1", "date", "13 June 1923")
     expect accept(cleo, [1]).status() == 201
     for date in ["12 June 1923", "June 1923"] { correct(cleo, "/events/1", "date", date) }
     expect_refused(cleo, () => add_to(cleo, 1, [2]))
@@ -255,7 +264,7 @@ test "a label counts when its event spells out an abbreviation in another way" {
 test "a place that drops one of a label's parts and adds another contradicts it" {
   with_curator(cleo => {
     catalog_places(cleo, ["Salem, Oregon", "Bend, Oregon, USA"])
-    correct(cleo, "/specimens/1", "place", "Oregon, USA")
+    overrule(cleo, "/specimens/1", "place", "Oregon, USA")
     expect accept(cleo, [1, 2]).status() == 201
   })
 }

@@ -16,6 +16,7 @@ import ./specimen_routes
 import ./event_routes
 import ./name_routes
 import ./proposal_routes
+import ./wire
 
 fn add_routes(edit router: http.Router<Text>) {
   accounts.add_routes(edit router)
@@ -56,7 +57,7 @@ fn main() {
         port,
         http_config,
         request => access.sign_in(request, admin_token),
-        http.json_errors,
+        wire.json_errors,
         add_routes,
       )
     }

@@ -21,7 +21,8 @@ pub fn add_routes(edit router: http.Router<Text>) {
 
 data Search is http.Query { name: Text? = none }
 
-data Correction is Json { name: Name, merge: Bool = false }
+// Correcting a collector never overrules a label, so `overrule` makes no difference there.
+data Correction is Json { name: Name, merge: Bool = false, overrule: Bool = false }
 
 data CollectorView is Json { id: Id<Collectors>, name: Text }
 
@@ -62,7 +63,7 @@ fn correct_place(curator: Curator, edit tx: Tx, id: Int, new: Correction) -> Pla
   place = error.found(tx.find<Record>(access.places(), id))
   place_view(
     wire.refusing_conflicts(
-      () => event_store.rename_place(edit tx, curator, place, new.name, new.merge)
+      () => event_store.rename_place(edit tx, curator, place, new.name, new.merge, new.overrule)
     )
   )
 }

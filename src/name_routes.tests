@@ -17,7 +17,8 @@ test "a collector or a place is corrected once for all of its events" {
     expect cleo.get("/collectors?name=smi").json_at("items") == `[{"id":1,"name":"J. Smiht"}]`
     expect cleo.get("/places?name=%25").int_at("items.size") == 0
     expect cleo.patch("/collectors/1", `{"name":"John Smith"}`).status() == 200
-    expect cleo.patch("/places/1", `{"name":"Salem"}`).body == cleo.get("/places/1").body
+    expect cleo.patch("/places/1", `{"name":"Salem","overrule":true}`).body
+      == cleo.get("/places/1").body
     expect displayed(cleo, 1) == "John Smith | Salem | 1923"
       and displayed(cleo, 2) == "John Smith | Salem | 1924"
     expect displayed(cleo, 3) == "Lee | Boise | 1925"

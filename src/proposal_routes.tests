@@ -45,7 +45,10 @@ test "a detached specimen isn't proposed again until it's corrected" {
     _ = cleo.post("/specimens/3/detach", "")
     _ = cleo.patch("/specimens/3", `{"date":"1923"}`)
     expect proposed(cleo) == ""
-    for id in [3, 4] { _ = cleo.patch("/specimens/{id}", `{"date":"1924"}`) }
+    for id in [3, 4] {
+      _ = cleo.patch("/specimens/{id}", `{"date":"1924","overrule":true}`)
+    }
+
     expect proposed(cleo) == "[3,4]"
   })
 }

@@ -3,6 +3,7 @@
 // to 9 can be proved of a whole series. rules.tests checks that the server saves the same.
 import ./grouping { Compatible, Group, Member, Newcomer }
 import ./labels
+import ./overruling
 import ./specimen { Membership, Specimen, Values }
 
 pub type Step =
@@ -68,10 +69,16 @@ pub fn after(was: Specimen, step: Step) -> Specimen {
   claim if was.honors_label() { result.honors_label() }
 
   // Only a step that has the flag overrules a label, as that's next loaded.
-  claim if not step.may_overrule() { was.read_label().is_kept_in(result.read_label()) }
+  claim if not step.may_overrule() {
+    if result.read_label() returns loaded { was.read_label().is_kept_in(loaded) }
+  }
 
   match step {
-    :correct_loose(id, own, _) if id == was.id and was.membership is none => was.with_own(own)
+    :correct_loose(id, own, may_overrule) if id == was.id and was.membership is none => {
+      now = was.with_own(own)
+      overruling.check(overruling.in_specimen(was, now), may_overrule) catch _ { return was }
+      now
+    }
     :detach(id) if id == was.id => was.detached()
     :change_event(event_id, group, change) => if was.membership is some(membership) {
       changed(was, membership, group, change) else was
@@ -85,11 +92,14 @@ pub fn after(was: Specimen, step: Step) -> Specimen {
 }
 
 pub fn Change.applied_to(self, group: Group) -> Compatible {
-  match self {
+  checked = match self {
     :add(newcomers) => group.joined_by(newcomers)
     :correct_shared(shared, _) => group.with_shared(shared)
     :correct_exceptions(id, exceptions, _) => group.with_exceptions(id, exceptions)
   }
+
+  overruling.check(overruling.in_event(group, checked.group), @may_overrule())
+  checked
 }
 
 fn joined(was: Specimen, event_id: Int, group: Group, newcomers: [Newcomer]) -> Specimen? {
@@ -122,16 +132,35 @@ fn changed(was: Specimen, membership: Membership, group: Group, change: Change) 
   }
 
   claim if result is some(now) { grouping.is_kept_or_forgotten(was.own, now.own) }
+  claim if result is some(now) and not change.may_overrule() {
+    if now.read_label() returns loaded { was.read_label().is_kept_in(loaded) }
+  }
 
   if group.shared != membership.shared { return none }
   at = try group.members.find(Member(was, membership))
   checked = change.applied_to(group) catch _ { return none }
-  Member { own, label, exceptions, .. } = checked.group.members[at]
-  is_rewritten = own != was.own or label != was.read_label()
-  Specimen {
+  (before, member) = (group.members[at], checked.group.members[at])
+  is_rewritten = before.needs_saving(member, group.shared, checked.group.shared)
+  now = Specimen {
     ..was,
-    own,
-    last_known: if is_rewritten { label.known } else { was.last_known },
-    membership: Membership { ..membership, shared: checked.group.shared, exceptions },
+    own: member.own,
+    last_known: if is_rewritten { member.label.known } else { was.last_known },
+    membership: Membership {
+      ..membership,
+      shared: copy checked.group.shared,
+      exceptions: member.exceptions,
+    },
   }
+
+  loaded = now.read_label()
+  proof if not is_rewritten {
+    grouping.unsaved_label_counts(
+      :date, before, group.shared, checked, member, was.last_known, loaded,
+    )
+    grouping.unsaved_label_counts(
+      :place, before, group.shared, checked, member, was.last_known, loaded,
+    )
+  }
+
+  now
 }

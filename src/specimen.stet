@@ -79,6 +79,7 @@ pub spec fn Specimen.honors_label(self) -> Bool {
 pub fn Specimen.detached(self) -> Specimen {
   claim result.displayed() == @displayed() and result.label == @label
   claim result.membership is none and result.is_detached
+  claim if result.read_label() returns now { @read_label().is_kept_in(now) }
   claim result.honors_label()
   claim if result.read_label() returns now {
     @read_label().is_overruled_fairly(now, @displayed(), @displayed(), @displayed())
@@ -96,6 +97,11 @@ pub fn Specimen.with_own(self, own: Values) -> Specimen {
   claim result.honors_label()
   claim if result.read_label() returns now {
     @read_label().is_overruled_fairly(now, own, @own, own)
+  }
+
+  // Correcting only its collector overrules nothing.
+  claim if own.date == @own.date and own.place == @own.place {
+    if result.read_label() returns now { @read_label().is_kept_in(now) }
   }
 
   last_known = @read_label().ungrouped(@own, own).known

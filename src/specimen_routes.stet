@@ -86,16 +86,18 @@ fn correct_specimen(curator: Curator, edit tx: Tx, id: Int, changes: Changes) ->
     event = event_store.load_event(edit tx, membership.event_id) else panic("it has a foreign key")
     exceptions = changes.applied_to(membership.exceptions)
     checked = wire.refusing_conflicts(() => event.group.with_exceptions(id, exceptions))
-    event_store.save_event(edit tx, curator, event, checked)
+    event_store.save_event(edit tx, curator, event, checked, changes.overrule)
   } else {
-    specimen_store.save_ungrouped(edit tx, curator, found.with_own(changes.applied_to(found.own)))
+    corrected = found.with_own(changes.applied_to(found.own))
+    specimen_store.save_ungrouped(edit tx, curator, found, corrected, changes.overrule)
   }
 
   specimen_view(edit tx, id)
 }
 
 fn detach(curator: Curator, edit tx: Tx, id: Int) -> SpecimenView {
-  detached = error.found(specimen_store.find_specimen(edit tx, id)).detached()
-  specimen_store.save_ungrouped(edit tx, curator, detached)
+  found = error.found(specimen_store.find_specimen(edit tx, id))
+  detached = found.detached()
+  specimen_store.save_ungrouped(edit tx, curator, found, detached)
   wire.view_of(detached)
 }

@@ -107,7 +107,7 @@ test "a detached specimen keeps what it displayed, whether shared or an exceptio
 test "correcting a specimen in no event changes what it displays, and not its label" {
   with_curator(cleo => {
     catalog(cleo, [("Lee", "Salme", "summer 1923")])
-    corrected = cleo.patch("/specimens/1", `{"place":"Salem","date":null}`)
+    corrected = cleo.patch("/specimens/1", `{"place":"Salem","date":null,"overrule":true}`)
     expect displayed(cleo, 1) == "Lee | Salem | -" and corrected.text_at("label.place") == "Salme"
     expect cleo.patch("/specimens/1", `{"label":{"place":"Salem"}}`).status() == 400
     expect cleo.patch("/specimens/1", `{"date":"1923-02-30"}`).text_at("field") == "date"
@@ -139,7 +139,7 @@ test "a specimen that's detached as its event is corrected keeps one or the othe
     replies = simulate(only: [], () => tasks.map_index(2, i => if i == 0 {
       cleo.post("/specimens/1/detach", "")
     } else {
-      cleo.patch("/events/1", `{"date":"13 June 1923"}`)
+      cleo.patch("/events/1", `{"date":"13 June 1923","overrule":true}`)
     }))
 
     expect replies.all(reply => reply.status() == 200)
@@ -158,7 +158,7 @@ test "a specimen can't be corrected out of a group as that's accepted" {
     statuses = simulate(only: [], () => tasks.map_index(2, i => if i == 0 {
       accept(cleo, [1, 2]).status()
     } else {
-      cleo.patch("/specimens/1", `{"date":"13 June 1923"}`).status()
+      cleo.patch("/specimens/1", `{"date":"13 June 1923","overrule":true}`).status()
     }))
 
     specimen = cleo.get("/specimens/1")

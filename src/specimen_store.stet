@@ -3,6 +3,7 @@ import error
 import sql { Row }
 import server/db { Page, Tx }
 import ./access { Curator }
+import ./overruling
 import ./specimen { Membership, Specimen, Values }
 
 data SpecimenRow is Row {
@@ -103,8 +104,15 @@ pub fn page_of_specimens(
   Page { items: page.items.map(row => row.specimen()), next: page.next }
 }
 
-// Saves a specimen that's now in no event. Taking one out can't put the others in conflict.
-pub fn save_ungrouped(edit tx: Tx, curator: Curator, saved: Specimen) {
+// Saves a specimen that's now in no event. Taking one out can't put the others in conflict. Fails
+// if a label that counted in `was` is overruled, unless `may_overrule` is set.
+pub fn save_ungrouped(
+  edit tx: Tx,
+  curator: Curator,
+  was: Specimen,
+  saved: Specimen,
+  may_overrule: Bool = false,
+) {
   proved require saved.membership is none
 
   tx.execute("delete from {access.memberships_for(curator)} where specimen_id = {saved.id}")
@@ -115,6 +123,7 @@ pub fn save_ungrouped(edit tx: Tx, curator: Curator, saved: Specimen) {
       last_known_date = {saved.last_known.date}, is_detached = {saved.is_detached}
     where id = {saved.id}
     """)
+  overruling.check(overruling.in_specimen(was, saved), may_overrule)
 }
 
 pub data Accession { department: Text, catalog_number: Text, taxon: Text?, label: Values }

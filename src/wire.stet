@@ -23,7 +23,13 @@ pub fn is_name(text: Str, most: Int) -> Bool {
 }
 
 // A PATCH's body. A value that's left out stays as it is, and a null removes it.
-pub data Changes { collector: Name?? = none, place: Name?? = none, date: Name?? = none }
+pub data Changes {
+  collector: Name?? = none,
+  place: Name?? = none,
+  date: Name?? = none,
+  overrule: Bool = false,
+}
+
 pub Changes is Json
 
 pub fn Changes.applied_to(self, values: Values) -> Values {
@@ -108,4 +114,15 @@ fn described(source: grouping.Source) -> error.Sentence {
     :event => "the event"
     :specimen(id) => "specimen {id}"
   }
+}
+
+data Refusal is Json { error: Text, code: Text }
+
+// As `http.json_errors`, but this fills in the message that quotes a label, which isn't logged.
+pub fn json_errors(request: http.Request, e: error.Error) -> http.Response {
+  if e.client_code() != "overrules_label" { return http.json_errors(request, e) }
+  (sentence, values) = e.sentence() else panic("`overruling.check` gives it one")
+  var message = sentence
+  for (name, value) in values { message = message.replace("\{{name}}", value) }
+  http.json(e.status, json.encode(Refusal { error: message, code: e.client_code() }))
 }

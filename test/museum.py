@@ -88,10 +88,11 @@ def handles_a_huge_event():
     path = f"/events/{event['id']}"
     assert call("POST", path + "/specimens", {"specimen_ids": ids[:1]})["specimen_count"] == BATCH
     event = call("PATCH", path, {"date": "June 2020", "place": "Ž."})
-    call("PATCH", f"/specimens/{ids[0]}", {"date": "2020-06-13"}, 409)
-    call("PATCH", path, {"date": "2020-06-13"})
-    call("PATCH", f"/places/{event['place_id']}", {"name": "Salem"})
-    call("PATCH", f"/specimens/{ids[0]}", {"place": "Boise"}, 409)
+    call("PATCH", f"/specimens/{ids[0]}", {"date": "2020-06-13", "overrule": True}, 409)
+    for target, change in [(path, {"date": "2020-06-13"}), (f"/places/{event['place_id']}", {"name": "Salem"})]:
+        assert f"of {BATCH} specimens" in call("PATCH", target, change, 409)["error"]
+        call("PATCH", target, {**change, "overrule": True})
+    call("PATCH", f"/specimens/{ids[0]}", {"place": "Boise", "overrule": True}, 409)
     detached = call("POST", f"/specimens/{ids[0]}/detach")
     assert (detached["place"], detached["date"]) == ("Salem", "2020-06-13")
     assert tuple(detached["label"].values()) == label

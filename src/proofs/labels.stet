@@ -47,3 +47,26 @@ pub proof fn counts_as_written(field: Field, label: Label, own: Values, shown: V
   require says_no_more(field, shown.get(field), label.written.get(field))
   claim label.written.get(field) is none or label.known.get(field) == label.written.get(field)
 }
+
+// A label that counts as it's written needn't be saved, since it's worked out to count again.
+pub proof fn counts_when_reloaded(
+  field: Field,
+  before: Label,
+  after: Label,
+  own: Values,
+  shown: Values,
+  saved: Values,
+) {
+  require is_loaded(field, before.written, own, shown, saved, after.known)
+  claim if before.counts(field)
+      and agree(field, before.written.get(field), shown.get(field))
+      and (agree(field, own.get(field), before.written.get(field))
+        or not agree(field, shown.get(field), own.get(field))) {
+    after.known.get(field) is not none
+  }
+
+  facts.order_is_ignored(
+    facts.read(field, before.written.get(field)),
+    facts.read(field, shown.get(field)),
+  )
+}
