@@ -5,45 +5,51 @@ fn date(text: Str) -> Date { read(text) else panic("it gives a date") }
 fn read_as(text: Str) -> Text { date(text).iso().join(" or ") }
 
 test read_as {
-  "1923-06-12"                  => "1923-06-12"
-  "12.VI.1923"                  => "1923-06-12"
-  "12vi1923"                    => "1923-06-12"
-  "June 12th, 1923"             => "1923-06-12"
-  "[3rd of Sept. 1923]"         => "1923-09-03"
-  "25/12/1923"                  => "1923-12-25"
-  "12/25/1923"                  => "1923-12-25"
-  "3/4/1923"                    => "1923-04-03 or 1923-03-04"
-  "Aug. 1923"                   => "1923-08"
-  "6/1923"                      => "1923-06"
-  "1923"                        => "1923"
-  "12.vi.23"                    => "XX23-06-12"
-  "June '23"                    => "XX23-06"
-  "June 23"                     => "XXXX-06-23 or XX23-06"
-  "June 5"                      => "XXXX-06-05"
-  "12 June"                     => "XXXX-06-12"
-  "12–14 June 1923"             => "1923-06-12/1923-06-14"
-  "1923-06-12/14"               => "1923-06-12/1923-06-14"
-  "May 30 to June 2, 1923"      => "1923-05-30/1923-06-02"
-  "28 Dec 1922 - 3 Jan 1923"    => "1922-12-28/1923-01-03"
-  "June-July 1923"              => "1923-06/1923-07"
-  "12-14 June"                  => "XXXX-06-12/XXXX-06-14"
-  "June 12-14, 1923"            => "1923-06-12/1923-06-14"
-  "30.v.-2.vi.1923"             => "1923-05-30/1923-06-02"
-  "Dec 28, 1922 to Jan 3, 1923" => "1922-12-28/1923-01-03"
-  "1922-12-28/1923-01-03"       => "1922-12-28/1923-01-03"
-  "Dec 1922 - Jan 1923"         => "1922-12/1923-01"
-  "1922-12/1923-01"             => "1922-12/1923-01"
-  "1922/1923"                   => "1922/1923"
+  "1923-06-12"                      => "1923-06-12"
+  "12.VI.1923"                      => "1923-06-12"
+  "12vi1923"                        => "1923-06-12"
+  "June 12th, 1923"                 => "1923-06-12"
+  "[3rd of Sept. 1923]"             => "1923-09-03"
+  "25/12/1923"                      => "1923-12-25"
+  "12/25/1923"                      => "1923-12-25"
+  "3/4/1923"                        => "1923-04-03 or 1923-03-04"
+  "Aug. 1923"                       => "1923-08"
+  "6/1923"                          => "1923-06"
+  "1923"                            => "1923"
+  "12.vi.23"                        => "XX23-06-12"
+  "June '23"                        => "XX23-06"
+  "June 23"                         => "XXXX-06-23 or XX23-06"
+  "June 5"                          => "XXXX-06-05"
+  "12 June"                         => "XXXX-06-12"
+  "12–14 June 1923"                 => "1923-06-12/1923-06-14"
+  "1923-06-12/14"                   => "1923-06-12/1923-06-14"
+  "May 30 to June 2, 1923"          => "1923-05-30/1923-06-02"
+  "28 Dec 1922 - 3 Jan 1923"        => "1922-12-28/1923-01-03"
+  "June-July 1923"                  => "1923-06/1923-07"
+  "12-14 June"                      => "XXXX-06-12/XXXX-06-14"
+  "June 12-14, 1923"                => "1923-06-12/1923-06-14"
+  "30.v.-2.vi.1923"                 => "1923-05-30/1923-06-02"
+  "Dec 28, 1922 to Jan 3, 1923"     => "1922-12-28/1923-01-03"
+  "1922-12-28/1923-01-03"           => "1922-12-28/1923-01-03"
+  "Dec 1922 - Jan 1923"             => "1922-12/1923-01"
+  "1922-12/1923-01"                 => "1922-12/1923-01"
+  "1922/1923"                       => "1922/1923"
+  "12, 13 June 1923"                => "1923-06-12/1923-06-13"
+  "30 June, 1 July 1923"            => "1923-06-30/1923-07-01"
+  "June 12, 1923, to June 15, 1923" => "1923-06-12/1923-06-15"
 
-  "29 Feb 1923"                 => ""
-  "0 June 1923"                 => ""
-  "14-12 June 1923"             => ""
-  "summer 1923"                 => ""
-  "before 1923"                 => ""
-  "<1923"                       => ""
-  "192?"                        => ""
-  "1920s"                       => ""
-  "99999999999999999999999"     => ""
+  "29 Feb 1923"                     => ""
+  "0 June 1923"                     => ""
+  "14-12 June 1923"                 => ""
+  "1, 15 June 1923"                 => ""
+  "12 June, 15 June 1923"           => ""
+  "1923, 1925"                      => ""
+  "summer 1923"                     => ""
+  "before 1923"                     => ""
+  "<1923"                           => ""
+  "192?"                            => ""
+  "1920s"                           => ""
+  "99999999999999999999999"         => ""
 }
 
 fn fit(a: Str, b: Str) -> Bool {

@@ -142,3 +142,22 @@ test "events share a collector or a place of the same name, and are listed by th
     expect displayed(cleo, 1) == "Lee | Salem | 1923"
   })
 }
+
+test "two days with a comma between them aren't grouped with a day in between" {
+  pairs = [
+    ("1, 15 June 1923", "7 June 1923"),
+    ("12 June, 15 June 1923", "13 June 1923"),
+    ("1923, 1925", "1924"),
+    ("12, 13 June 1923", "13 June 1923"),
+    ("30 June, 1 July 1923", "1 July 1923"),
+    ("June 12, 1923", "12 June 1923"),
+  ]
+
+  with_curator(cleo => {
+    catalog(cleo, pairs.flat_map(((a, b)) => [("Lee", "Salem", a), ("Lee", "Salem", b)]))
+    replies = List.filled_by(pairs.size, at => accept(cleo, [at * 2 + 1, at * 2 + 2]))
+    expect replies.map(reply => reply.status()) == [409, 409, 409, 201, 201, 201]
+    expect replies[..3].all(reply => reply.text_at("code") == "incompatible")
+    expect [1, 3, 5].all(id => cleo.get("/specimens/{id}").json_at("date_read_as") == "[]")
+  })
+}
