@@ -104,6 +104,62 @@ test "labels that are true of one day never conflict" {
   for text in texts { expect texts.filter(other => fit(text, other)) == texts }
 }
 
+// The ways to write two days, each as what comes before the mark between them and what comes after.
+fn ways_to_list(a: time.Date, b: time.Date) -> List<(Text, Text)> {
+  (month, next) = (month_names[a.month - 1], month_names[b.month - 1])
+  var ways: List<(Text, Text)> = [
+    ("{a}", "{b}"),
+    ("{a.day} {month} {a.year}", "{b.day} {next} {b.year}"),
+    ("{month} {a.day}, {a.year}", "{next} {b.day}, {b.year}"),
+  ]
+
+  if a.year != b.year { return ways }
+  ways.push(("{a.day}th of {month[..3]}.", "{b.day}th of {next[..3]}., {b.year}"))
+  ways.push(("{month} {a.day}", "{next} {b.day}, {b.year}"))
+  if a.month != b.month { return ways }
+  ways + [
+    ("{a.day}.", "{b.day}. {month} {a.year}"),
+    ("{a.day}", "{b.day}.{month_numerals[a.month - 1]}.{a.year % 100}"),
+    ("{a.day}th", "{b.day}th {month}"),
+    ("{month} {a.day}", "{b.day}, {a.year}"),
+    ("{a}", "{b.day}"),
+  ]
+}
+
+// `all` has consecutive dates. A range fits those from its first to its last. With a comma, it may
+// only fit the two that it names, so it's unread if there are others between them.
+fn expect_fits(way: (Text, Text), all: [Text], first: Int, last: Int) {
+  fitting = all[first..=last].join(" ")
+  for mark in ["-", " – ", "/", " to ", ", to ", ",", ", ", " , "] {
+    text = "{way.0}{mark}{way.1}"
+    wanted = if mark.trim() == "," and last > first + 1 { "" } else { fitting[..] }
+    expect (text, all.filter(other => fit(text, other)).join(" ")) == (text, wanted)
+  }
+}
+
+test "two days are a range, unless only a comma stands for days between them" {
+  start = time.Date.parse(each("1923-02-26", "1924-02-26", "1923-06-28", "1922-12-29"))
+    else panic("it's a day")
+  days = start.through(start.plus_days(5) else panic("it's a day"))
+  (first, gap) = (each(0..4), each(1, 2))
+  for way in ways_to_list(days[first], days[first + gap]) {
+    expect_fits(way, days.map(day => "{day}"), first, first + gap)
+  }
+}
+
+test "so are two months, or two years" {
+  (first, gap) = (each(0..3), each(1, 2))
+  years: List<Text> = ["1922", "1923", "1924", "1925", "1926"]
+  expect_fits((years[first], years[first + gap]), years, first, first + gap)
+
+  months: List<Text> = ["1922-10", "1922-11", "1922-12", "1923-01", "1923-02"]
+  names = ["Oct. 1922", "Nov. 1922", "Dec. 1922", "Jan. 1923", "Feb. 1923"]
+  (a, b) = (names[first], names[first + gap])
+  var ways: List<(Text, Text)> = [(months[first], months[first + gap]), (a, b)]
+  if b.ends_with("1922") { ways.push((a[..4], b)) }
+  for way in ways { expect_fits(way, months, first, first + gap) }
+}
+
 test "some texts give no date" {
   expect read(each("", "?", "s.d.", "n.d.", "No date")) is none
 }
