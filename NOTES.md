@@ -3,7 +3,6 @@
 ## Open questions about the spec
 - Should a name that's spelled out be kept as an exception when the shared one is abbreviated? It isn't today, so that one correction reaches every specimen. But John Smith's and Jane Smith's specimens, grouped by hand under "J. Smith", both display that, keep it if they're detached, and both follow a correction to "John Smith". Only their labels differ.
 - Should more spellings be matched? "N.E." conflicts with "NE", "1,500 m" with "1500 m", and "1923-06-00" and "12-14.6.1923" can't be read. Such a specimen has to be corrected before it's grouped, which overrules its label. Each wider reading has its risk, since "5 mi N. E. Portland" may be north of East Portland.
-- Is "1, 15 June 1923" two days or a range? It's read as a range, so it can join 7 June. Refusing to read it would also lose "12, 13 June 1923".
 
 ## Rules that must always hold
 1. The text of a label is never altered.
@@ -24,6 +23,7 @@ Reading labels:
 - A word is abbreviated if it ends with a full stop, or is in a built-in English glossary (Mt, Ck, Wm, US states). A word of over four letters has to leave out at least three, so "Niger." isn't Nigeria. In a place, one direction is never short for another, and nor is one Roman numeral below XL, so "So." isn't "SW" and "II." isn't "III".
 - Two places are compatible if each comma-separated part of one matches a different whole part of the other, in any order, or if they have the same words. A semicolon, a colon, a round bracket or a line break counts as a comma. There's no gazetteer, so "Salem" conflicts with "Oregon", even in a group that also has "Salem, Oregon". Correct one of the specimens first.
 - Two dates are compatible if they could be the same day. A date may lack its day, month, century or year, or be a range. Months are English names, numbers or Roman numerals. `date_read_as` shows the reading. "29 Feb" with no year fits any year.
+- Two dates with only a comma between them are a range if they're consecutive days, months or years, as in "30 June, 1 July 1923". Otherwise the date can't be read.
 - 3/4/1923 could be either day, but it conflicts with 4/3/1923. Likewise "June 12" could be a day or a year, but it conflicts with "June 23".
 - A label's date that can't be read, such as "summer 1923", is compatible only with the same words. A curator can't type a new one like that.
 - Two collectors are compatible if their surnames, and the given names and any suffix (Jr., Sr., II, III) that both have, could be the same. A label may name only some of a team, and "et al." counts as one more person.

@@ -24,12 +24,17 @@ pub fn read(text: Str) -> Date? {
     [only] => :days(only, only, :no_doubt)
     [first, second] =>
       :days(first, second, if possible.has("my") { :day_or_year } else { :day_or_month })
-    else => :unread(parts.join(" "))
+    else => :unread(parts.map(part => part.text).join(" "))
   }
 }
 
+// The mark before a token. "To" counts as a dash, and a dash outranks a comma beside it.
+type Mark = plain | comma | dash
+
+data Token { text: Text, mark: Mark }
+
 // Splits a date into its numbers and words. A symbol that may matter, as in "<1923", is a word.
-fn tokens(text: Str) -> List<Text> {
+fn tokens(text: Str) -> List<Token> {
   var spaced = "", was_digit = false
   for char in text_search.fold(text).chars {
     is_apostrophe = char is '\'' | '’'
@@ -37,15 +42,28 @@ fn tokens(text: Str) -> List<Text> {
       spaced.push(' ')
     }
 
-    is_separator =
-      char.is_space() or char is '.' | ',' | '/' | '-' | '–' | '—' | '[' | ']' | '(' | ')'
-    spaced.push_char(if is_separator { ' ' } else if is_apostrophe { '\'' } else { char })
+    match char {
+      ',' => spaced.add(" , ")
+      '-' | '–' | '—' => spaced.add(" to ")
+      '.' | '/' | '[' | ']' | '(' | ')' => spaced.push(' ')
+      else =>
+        spaced.push_char(if char.is_space() { ' ' } else if is_apostrophe { '\'' } else { char })
+    }
+
     was_digit = char.is_digit()
   }
 
-  spaced.words()
-    .filter(word => word is not "st" | "nd" | "rd" | "th" | "of" | "to")
-    .map(word => copy word)
+  var found = List<Token>(), mark = Mark.plain
+  for word in spaced.words() {
+    match word {
+      "st" | "nd" | "rd" | "th" | "of" => {}
+      "to" => mark = :dash
+      "," => if mark == :plain { mark = :comma }
+      else => found.push(Token { text: word, mark: replace(edit mark, :plain) })
+    }
+  }
+
+  found
 }
 
 // Y is a year, M is a month's name or Roman numeral, and n is a number that could be anything.
@@ -62,10 +80,10 @@ fn shape_of(token: Str) -> Text {
   }
 }
 
-fn layouts_of(tokens: [Text]) -> List<Text> {
+fn layouts_of(tokens: [Token]) -> List<Text> {
   claim every layout in result { layout.size == tokens.size }
 
-  shape = tokens.map(shape_of).join("")
+  shape = tokens.map(token => shape_of(token.text)).join("")
   prove shape.size == tokens.size
   layouts(shape).words().map(layout => copy layout)
 }
@@ -98,7 +116,7 @@ table layouts(shape: Str) -> Str {
   else             => ""
 }
 
-fn span_of(tokens: [Text], layout: Str) -> Span? {
+fn span_of(tokens: [Token], layout: Str) -> Span? {
   require layout.size == tokens.size
 
   (years, months, days) =
@@ -125,15 +143,31 @@ fn span_of(tokens: [Text], layout: Str) -> Span? {
     day: number(days.last()),
   }
 
+  // "1, 15 June" is two days, and says nothing of those between them.
+  if mark_in_range(tokens, layout) == :comma and not spans.are_consecutive(from, to, era) {
+    return none
+  }
+
   spans.between(from, to, era)
 }
 
-fn fields(tokens: [Text], layout: Str, letter: u8) -> List<Text> {
+// Returns the mark between the two ends, if the layout is that of a range.
+fn mark_in_range(tokens: [Token], layout: Str) -> Mark? {
+  require layout.size == tokens.size
+
+  for at, token in tokens {
+    if layout.bytes[..at].has(layout[at]) { return token.mark }
+  }
+
+  none
+}
+
+fn fields(tokens: [Token], layout: Str, letter: u8) -> List<Text> {
   require layout.size == tokens.size
 
   var found = List<Text>()
   for at, token in tokens {
-    if layout[at] == letter { found.push(token.trim_prefix("'")) }
+    if layout[at] == letter { found.push(token.text.trim_prefix("'")) }
   }
 
   found

@@ -25,12 +25,28 @@ pub fn between(from: Point, to: Point, era: Era) -> Span? {
   if first <= last { Span { first, last, era } } else { none }
 }
 
-fn Point.day_number(self, era: Era, default_month: Int, default_day: Int) -> Day? {
+// Whether `to` is the day, the month or the year after `from`, whichever they give.
+pub fn are_consecutive(from: Point, to: Point, era: Era) -> Bool {
+  start = from.first_day(era) else return false
+  next = if from.day is not none {
+    start.plus_days(1)
+  } else {
+    start.plus_months(if from.month is none { 12 } else { 1 })
+  }
+
+  next is not none and next == to.first_day(era)
+}
+
+fn Point.first_day(self, era: Era) -> Date? {
   if not (0 <= @year <= 9999) { return none }
 
   // 2000 was a leap year, so 29 February needs no year.
   year = if era == :exact { @year } else { 2000 + @year }
-  _ = try Date.of(year, @month else 1, @day else 1)
+  Date.of(year, @month else 1, @day else 1)
+}
+
+fn Point.day_number(self, era: Era, default_month: Int, default_day: Int) -> Day? {
+  _ = try @first_day(era)
   Day.of(
     @year * days_per_year + ((@month else default_month) - 1) * 31 + (@day else default_day) - 1
   )
