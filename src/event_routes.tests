@@ -1,6 +1,6 @@
 import keys
 import tasks
-import server/scenarios
+import server/scenarios { TestClient }
 import ./scene { accept, add_account, add_to, catalog, displayed, with_curator }
 
 with scenarios
@@ -159,5 +159,38 @@ test "two days with a comma between them aren't grouped with a day in between" {
     expect replies.map(reply => reply.status()) == [409, 409, 409, 201, 201, 201]
     expect replies[..3].all(reply => reply.text_at("code") == "incompatible")
     expect [1, 3, 5].all(id => cleo.get("/specimens/{id}").json_at("date_read_as") == "[]")
+  })
+}
+
+fn catalog_smiths(cleo: TestClient) {
+  catalog(cleo, ["John Smith", "Jane Smith", "J. Smith"].map(name => (name, "Salem", "1923")))
+}
+
+// Each specimen's collector and exceptions.
+fn collectors_shown(cleo: TestClient) -> List<Text> {
+  [1, 2, 3].map(id => {
+    found = cleo.get("/specimens/{id}")
+    "{found.text_at("collector")} {found.json_at("exceptions")}"
+  })
+}
+
+test "two collectors that conflict keep their names under one that abbreviates both" {
+  with_curator(cleo => {
+    catalog_smiths(cleo)
+    expect cleo.post("/events", `{"specimen_ids":[1,2,3],"collector":"J. Smith"}`).status() == 201
+    expect collectors_shown(cleo)
+      == [`John Smith ["collector"]`, `Jane Smith ["collector"]`, "J. Smith []"]
+    expect cleo.patch("/collectors/1", `{"name":"John Smith"}`).status() == 200
+    expect displayed(cleo, 2) == "Jane Smith | Salem | 1923"
+  })
+}
+
+test "a collector keeps her name if it conflicts with one that joined earlier" {
+  with_curator(cleo => {
+    catalog_smiths(cleo)
+    expect cleo.post("/events", `{"specimen_ids":[1,3],"collector":"J. Smith"}`).status() == 201
+    expect collectors_shown(cleo) == ["J. Smith []", "Jane Smith []", "J. Smith []"]
+    expect add_to(cleo, 1, [2]).status() == 200
+    expect collectors_shown(cleo) == ["J. Smith []", `Jane Smith ["collector"]`, "J. Smith []"]
   })
 }
