@@ -65,6 +65,50 @@ test "joining takes no collector from a specimen, and makes an exception only to
   if event.people > own.people or event == own { expect member.exceptions == Values {} }
 }
 
+// `could_be` has a bit for each person that the text could mean: John, James and Jane Smith, John
+// Stone, and Kim.
+table Collector | text: Str      | could_be: Int {
+  nobody        | "unknown"      | 0b11111
+  initials      | "J.S."         | 0b11110
+  j_smith       | "J. Smith"     | 0b11100
+  ja_smith      | "Ja. Smith"    | 0b01100
+  john          | "John Smith"   | 0b10000
+  james         | "Smith, James" | 0b01000
+  jas           | "Jas. Smith"   | 0b01000
+  jane          | "Jane Smith"   | 0b00100
+  stone         | "J. Stone"     | 0b00010
+  kim           | "Kim"          | 0b00001
+}
+
+fn Collector.values(self) -> Values { Values { collector: @text } }
+
+fn Collector.newcomer(self, id: Int) -> Newcomer {
+  Newcomer { id, own: @values(), label: Label(@values(), @values(), @values()) }
+}
+
+fn Collector.conflicts_with(self, other: Collector) -> Bool { (@could_be & other.could_be) == 0 }
+
+test "a specimen that joins beside a conflicting collector never comes to mean more people" {
+  (shared, own, other) = (each(Collector.all), each(Collector.all), each(Collector.all))
+  empty = Group { shared: shared.values() }
+  there = empty.joined_by([other.newcomer(1)]).group
+  excepted =
+    empty.joined_by([Collector.nobody.newcomer(1)]).group.with_exceptions(1, other.values()).group
+  alone = empty.joined_by([own.newcomer(2)]).group.members[0]
+  says_more = (shared.could_be & ~own.could_be) != 0
+  is_respelled = shared == :jas and own == :james
+  for (group, newcomers) in [
+    (empty, [other.newcomer(1), own.newcomer(2)][..]),
+    (there, [own.newcomer(2)][..]),
+    (excepted, [own.newcomer(2)][..]),
+  ] {
+    members = group.joined_by(newcomers).group.members
+    expect members[..group.members.size] == group.members
+    is_disputed = own.conflicts_with(other) and (says_more or is_respelled)
+    expect members[1].exceptions == if is_disputed { own.values() } else { alone.exceptions }
+  }
+}
+
 test "a label still counts if the shared value is made vaguer, but not if it's contradicted" {
   group = group_of(on("12 June 1923"), [on("12 June 1923")])
   own = on("5 Aug 1923")
