@@ -1,7 +1,6 @@
 # Notes
 
 ## Open questions about the spec
-- Should a name that's spelled out be kept as an exception when the shared one is abbreviated? It isn't today, so that one correction reaches every specimen. But John Smith's and Jane Smith's specimens, grouped by hand under "J. Smith", both display that, keep it if they're detached, and both follow a correction to "John Smith". Only their labels differ.
 - Should more spellings be matched? "N.E." conflicts with "NE", "1,500 m" with "1500 m", and "1923-06-00" and "12-14.6.1923" can't be read. Such a specimen has to be corrected before it's grouped, which overrules its label. Each wider reading has its risk, since "5 mi N. E. Portland" may be north of East Portland.
 
 ## Rules that must always hold
@@ -53,6 +52,7 @@ Events:
 - A curator may group specimens whose collectors differ, or just one specimen.
 - A shared value is the wording that stands for the largest number of specimens, and among those the most precise date or the fullest spelling. A shared collector or place has as many people or parts as at least half of the specimens have.
 - When a specimen joins, whatever it says that the shared values don't becomes its exception, unless it only spells out one of their words. Otherwise it displays the shared value, even one more precise than its label, and it keeps that if it's detached.
+- A collector that spells out a word of the shared one is an exception too, if it conflicts with that of another specimen that's joining or already there, as displayed or as it joined. So John and Jane Smith keep their names under "J. Smith". Specimens that are already there don't change.
 - Events whose collector or place has exactly the same name share that record. Namesakes need different names.
 - An event with no specimens left stays, and nothing is proposed for it. A collector or a place with no events stays too.
 

@@ -96,7 +96,7 @@ It's also proved that no text makes reading a label panic.
 - What counts as known from a label in other cases, as when it's abbreviated, or the fuller place that it joined is made vaguer. Every series of steps on one specimen is tried, with a few dates and places.
 - That the flag is asked for only when a label would be overruled, what that refusal says, that any other comes first, and that a refused correction changes nothing (10).
 - That a specimen's collector fits the others in its proposal, and those in its event.
-- That a specimen which joins an event keeps what the shared values don't say.
+- That a specimen which joins an event keeps what the shared values don't say, and its spelled-out collector if another's conflicts with that.
 - That anything is proposed at all, which groups are, with which shared values, and that accepting one succeeds. Also a reply's `wordings` and `uncertain` lists, and its pages.
 - That a renamed or merged record shows on all of its specimens, and that correcting a place checks all of its events.
 - That an event lists all of its specimens, simultaneous requests, and who may call each route.

@@ -116,6 +116,21 @@ pub fn Team.covers(self, other: Team) -> Bool {
     and words.each_has_match(other.people, @people, (vague, full) => is_fuller(full, vague))
 }
 
+// Whether `other` covers this only by abbreviating one of its words.
+pub fn Team.spells_out(self, other: Team) -> Bool {
+  other.covers(self) and not words.each_has_match(@people, other.people, (own, shared) => {
+    is_fuller(shared, own) and not own.spells_out(shared)
+  })
+}
+
+fn Person.spells_out(self, other: Person) -> Bool {
+  for at in 0..min(@given.size, other.given.size) {
+    if words.spells_out(@given[at], other.given[at]) { return true }
+  }
+
+  words.spells_out(@surname, other.surname)
+}
+
 // A label may name only some of a team.
 pub fn compatible(a: Team, b: Team) -> Bool { a == b or a.is_among(b) or b.is_among(a) }
 

@@ -1,4 +1,5 @@
 // The specimens of one collecting event, and the rule that their dates and places are compatible.
+import ./collectors
 import ./facts { Field, agree }
 import ./labels { Label }
 import ./specimen { Membership, Specimen, Values }
@@ -120,13 +121,30 @@ pub fn Group.joined_by(self, newcomers: [Newcomer]) -> Compatible {
     }
   }
 
-  added = newcomers.map(new => new.member(@shared))
+  disputed = @disputed_collectors(newcomers)
+  added = newcomers.map(new => new.member(@shared, disputed))
   checked = check(Group { shared: @shared, members: @members + added })
   prove every at, new in newcomers {
-    checked.group.members[@members.size + at] == new.member(@shared)
+    checked.group.members[@members.size + at] == new.member(@shared, disputed)
   }
 
   checked
+}
+
+// Returns the newcomers' collectors that spell out a word of the shared one, and conflict with
+// another specimen's. "J. Smith" can stand for John, but not if it might as well be Jane.
+fn Group.disputed_collectors(self, newcomers: [Newcomer]) -> Set<Text> {
+  shared = collectors.read(@shared.collector else return Set()) else return Set()
+  joining = Set.of(newcomers.filter_map(new => new.own.collector))
+  var names = copy joining
+  names.extend(@members.filter_map(member => member.own.collector))
+  names.extend(@members.filter_map(member => member.displayed(@shared).collector))
+  teams = names.filter_map(name => collectors.read(name))
+  joining.filter(name => {
+    collectors.read(name) is some(team)
+      and team.spells_out(shared)
+      and teams.any(other => not collectors.compatible(team, other))
+  })
 }
 
 // Joining changes neither what it said before nor its label, and contradicts neither.
@@ -138,13 +156,19 @@ pub spec fn Newcomer.became(self, member: Member, shared: Values) -> Bool {
     and if @label.is_honored_by(@own, @own) { member.honors_label(shared) }
 }
 
-// Whatever the specimen says that the shared values don't becomes an exception.
-fn Newcomer.member(self, shared: Values) -> Member {
+// Whatever the specimen says that the shared values don't becomes an exception, and so does a
+// collector that's `disputed`.
+fn Newcomer.member(self, shared: Values, disputed: Set<Text>) -> Member {
   claim result.own == @own and agree_on_date_and_place(result.displayed(shared), @own)
   claim if @label.is_honored_by(@own, @own) { result.honors_label(shared) }
 
+  is_disputed = @own.collector is some(name) and disputed.has(name)
   exceptions = Values {
-    collector: exception(:collector, shared.collector, @own.collector),
+    collector: if is_disputed {
+      @own.collector
+    } else {
+      exception(:collector, shared.collector, @own.collector)
+    },
     place: exception(:place, shared.place, @own.place),
     date: exception(:date, shared.date, @own.date),
   }

@@ -85,6 +85,11 @@ pub fn could_be_same(a: Word, b: Word) -> Bool {
   a.text[0] == b.text[0] and (a.text == b.text or could_stand_for(a, b) or could_stand_for(b, a))
 }
 
+// Whether `long` is a fuller spelling of `short`, as "John" and "Jo." are of "J."
+pub fn spells_out(long: Word, short: Word) -> Bool {
+  long.text != short.text and could_stand_for(short, long)
+}
+
 fn could_stand_for(short: Word, long: Word) -> Bool {
   // The glossary has the last word on what it lists, so "Mo." is Missouri and not Montana. But an
   // initial can stand for anything.
