@@ -65,6 +65,18 @@ test "saying that a value isn't known is no evidence of one event" {
   expect proposed([label, label]) == ""
 }
 
+test "a list of initials is proposed with each of the people that it names" {
+  (label, wanted) = each(
+    ("J., A. & B. Smith", "John Smith, Ann Smith, Bo Smith"),
+    ("Smith, J., A. Jones & B. Lee", "John Smith, Al Jones"),
+  )
+  fitting = ["John Smith", "Ann Smith", "Bo Smith", "Al Jones"].filter(other => {
+    proposed([(label, "Salem", "1923"), (other, "Salem", "1923")]) == "[1, 2]?[]"
+  })
+
+  expect fitting.join(", ") == wanted
+}
+
 test "no more proposals are made than are wanted" {
   labels = ["1921", "1922", "1922", "1921"].map(date => ("Lee", "Salem", date))
   expect propose(loose(labels), Map(), Wanted { limit: 1 }).map(proposal => ids(proposal.wordings))
