@@ -23,6 +23,8 @@ test fit {
   "John Smith III", "John Smith"                      => true
   "J. & A. Smith", "John Smith"                       => true
   "J.S. & Jones", "John Smith"                        => true
+  "J.S., Jones", "John Smith"                         => true
+  "Smith, J., A. & B. Jones", "John Adam Smith"       => true
 
   "John Smith", "Jane Smith"                          => false
   "J. A. Smith", "J. B. Smith"                        => false
@@ -84,6 +86,25 @@ test "a team fits just its own members, however it's written" {
     given => ["Smith", "Jones", "Adams", "Brown", "Clark"].map(surname => "{given} {surname}")
   )
   expect people.filter(person => fit(text, person)).join(", ") == "John Smith, Ann Smith"
+}
+
+test "initials that begin a list share the next surname, whatever is between them" {
+  smiths = [("J.", "John Smith"), ("A. C.", "Ann Smith"), ("B", "Bo Smith"), ("D.", "Di Smith")]
+  listed = smiths[..each(2, 3, 4)]
+  var text = copy each("", "leg. ", "Coll.: ")
+  for (initials, _) in listed[..listed.size - 1] {
+    text += "{initials}{each(", ", " & ", ", and ")}"
+  }
+
+  (rest, companion) =
+    each(("", ""), (", Jr.", ""), (", A. Jones", ", Ann Jones"), (" & Jones, A.", ", Ann Jones"))
+  text += "{listed[listed.size - 1].0} Smith{rest}"
+
+  people = ["Smith", "Jones", "Adams", "Brown", "Clark"].flat_map(
+    surname => ["John", "Ann", "Bo", "Di"].map(given => "{given} {surname}")
+  )
+  wanted = listed.map(((_, name)) => name).join(", ") + companion
+  expect (text, people.filter(person => fit(text, person)).join(", ")) == (text, wanted)
 }
 
 test "some texts name nobody" {
