@@ -26,7 +26,7 @@ Reading labels:
 - 3/4/1923 could be either day, but it conflicts with 4/3/1923. Likewise "June 12" could be a day or a year, but it conflicts with "June 23".
 - A label's date that can't be read, such as "summer 1923", is compatible only with the same words. A curator can't type a new one like that.
 - Two collectors are compatible if their surnames, and the given names and any suffix (Jr., Sr., II, III) that both have, could be the same. A label may name only some of a team, and "et al." counts as one more person.
-- Initials that are joined to a name by "&" share its surname, as in "J. & A. Smith". A surname and a comma are taken to come before given names, so "Smith, Jones" is one person.
+- Initials that are joined to a name by "&" share its surname, as in "J. & A. Smith". So do initials that begin a list, as in "J., A. & B. Smith". A surname and a comma are taken to come before given names, so "Smith, Jones" is one person.
 
 What counts as known:
 - A specimen's known date and place are those that it displays, and its label's when it displays less without contradicting them. In an event, so is what it displayed before it joined, unless that's contradicted.

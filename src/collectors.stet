@@ -26,8 +26,7 @@ pub fn read(text: Str) -> Team? {
 // Commas come between people, but also after a surname, as in "Smith, J. & A. Jones".
 fn people_in(phrases: [Phrase]) -> List<Person> {
   var people = List<Person>()
-  for phrase in phrases {
-    names = names_in(phrase)
+  for names in with_leading_initials_joined(phrases.map(names_in)) {
     var first_surname: Word? = none  // The surname that came before the comma, if one did.
     for at, name in names {
       if name.is_empty() { continue }
@@ -45,6 +44,14 @@ fn people_in(phrases: [Phrase]) -> List<Person> {
   }
 
   people
+}
+
+// Initials that begin a list have no surname to come after, so in "J., A. & B. Smith" the comma is
+// taken as another "&".
+fn with_leading_initials_joined(take lists: List<List<Phrase>>) -> List<List<Phrase>> {
+  at = lists.find_where(names => names.any(name => not name.all(is_initial))) else return lists
+  if next_surname(lists[at]) is none { return lists }
+  [lists[..=at].flat_map(names => names)] + lists[at + 1..]
 }
 
 fn names_in(phrase: Phrase) -> List<Phrase> {
