@@ -6,51 +6,61 @@ fn fit(a: Str, b: Str) -> Bool {
 }
 
 test fit {
-  "Mt. Hood, Ore.", "Mount Hood, Oregon"            => true
-  "MT HOOD OR", "Mount Hood, Oregon"                => true
-  "Oregon: Mtn. Hood", "Mt. Hood (Oreg.)"           => true
-  "Oregon", "Blue Cr., Oregon, U.S.A."              => true
-  "Salem, USA", "Salem, U.S.A."                     => true
-  "Salem, USA", "Salem, United States"              => true
-  "Salem, U.S.A.", "Salem, U.S."                    => true
-  "Albany, NY", "Albany, N.Y."                      => true
-  "N.D.", "Fargo, North Dakota"                     => true
-  "Fresno, Cal.", "Fresno, CA"                      => true
-  "São Tomé", "Sao Tome."                           => true
-  "5km N. of Smith's Ck", "5 km north Smiths Creek" => true
-  "Miss.", "Mississippi"                            => true
-  "Miss.", "Missouri"                               => true
-  "M., Miss.", "Missoula, Montana"                  => true
-  "Ark., Arkadelphia", "Arkadelphia, Arkansas"      => true
-  ".5 mi N of Salem", "0.5 mi N of Salem"           => true
-  "1-1/2 mi N of Salem", "1 1/2 mi N of Salem"      => true
-  "Salem, Sta.5", "Salem...Sta. 5"                  => true
-  "So. Dak.", "South Dakota"                        => true
-  "Omaha, Neb.", "Omaha, NE"                        => true
-  "Vancouver I.", "Vancouver Island"                => true
-  "Москва", "МОСКВА, Россия"                        => true
+  "Mt. Hood, Ore.", "Mount Hood, Oregon"             => true
+  "MT HOOD OR", "Mount Hood, Oregon"                 => true
+  "Oregon: Mtn. Hood", "Mt. Hood (Oreg.)"            => true
+  "Oregon", "Blue Cr., Oregon, U.S.A."               => true
+  "Salem, USA", "Salem, U.S.A."                      => true
+  "Salem, USA", "Salem, United States"               => true
+  "Salem, U.S.A.", "Salem, U.S."                     => true
+  "Albany, NY", "Albany, N.Y."                       => true
+  "N.D.", "Fargo, North Dakota"                      => true
+  "Fresno, Cal.", "Fresno, CA"                       => true
+  "São Tomé", "Sao Tome."                            => true
+  "5km N. of Smith's Ck", "5 km north Smiths Creek"  => true
+  "Miss.", "Mississippi"                             => true
+  "Miss.", "Missouri"                                => true
+  "M., Miss.", "Missoula, Montana"                   => true
+  "Ark., Arkadelphia", "Arkadelphia, Arkansas"       => true
+  ".5 mi N of Salem", "0.5 mi N of Salem"            => true
+  "1-1/2 mi N of Salem", "1 1/2 mi N of Salem"       => true
+  "Salem, Sta.5", "Salem...Sta. 5"                   => true
+  "So. Dak.", "South Dakota"                         => true
+  "Omaha, Neb.", "Omaha, NE"                         => true
+  "Vancouver I.", "Vancouver Island"                 => true
+  "Москва", "МОСКВА, Россия"                         => true
+  "5 mi N.E. of Salem", "5 mi NE of Salem"           => true
+  "5 mi N. N. E. of Salem", "5 mi NNE of Salem"      => true
+  "5 m. N. E. Portland", "5 m northeast of Portland" => true
+  "Sydney, N.S.W.", "Sydney, New South Wales"        => true
+  "S.W. Africa", "South West Africa"                 => true
+  "N.W.T.", "North-West Territories"                 => true
+  "U.S. E. coast", "US east coast"                   => true
 
-  "S.D.", "Oregon"                                  => false
-  "Mississippi", "Missouri"                         => false
-  "Mo.", "Montana"                                  => false
-  "Blue Creek, Oregon", "Blue Creek, Idaho"         => false
-  "Blue Creek, Oregon", "Red Lake, Oregon"          => false
-  "Virginia", "West Virginia"                       => false
-  "New York, New York", "Albany, New York"          => false
-  "Niger.", "Nigeria"                               => false
-  "Bath", "Bathurst"                                => false
-  "5 km N. of Salem", "5 km NE of Salem"            => false
-  "5 mi. So. of Salem", "5 mi SW of Salem"          => false
-  "5 mi. No. of Salem", "5 mi. northwest of Salem"  => false
-  "Mt. Hood, Camp II.", "Mt. Hood, Camp III"        => false
-  "5 km N of Salem", "50 km N of Salem"             => false
-  "km 5.", "km 50"                                  => false
-  "Mt. Hood, 1,500 m", "Mt. Hood, 500 m"            => false
-  ".5 mi N of Salem", "5 mi N of Salem"             => false
-  "1/2 mi N of Salem", "1-2 mi N of Salem"          => false
-  "45°1'15\"N", "45°11'5\"N"                        => false
-  "-12.5, 45.1", "12.5, 45.1"                       => false
-  "北京", "南京"                                    => false
+  "S.D.", "Oregon"                                   => false
+  "Mississippi", "Missouri"                          => false
+  "Mo.", "Montana"                                   => false
+  "Blue Creek, Oregon", "Blue Creek, Idaho"          => false
+  "Blue Creek, Oregon", "Red Lake, Oregon"           => false
+  "Virginia", "West Virginia"                        => false
+  "New York, New York", "Albany, New York"           => false
+  "Niger.", "Nigeria"                                => false
+  "Bath", "Bathurst"                                 => false
+  "5 km N. of Salem", "5 km NE of Salem"             => false
+  "5 mi N.E. of Salem", "5 mi N of Salem"            => false
+  "5 mi N. of E. Portland", "5 mi NE of Portland"    => false
+  "5 mi S West Yellowstone", "5 mi SW Yellowstone"   => false
+  "5 mi. So. of Salem", "5 mi SW of Salem"           => false
+  "5 mi. No. of Salem", "5 mi. northwest of Salem"   => false
+  "Mt. Hood, Camp II.", "Mt. Hood, Camp III"         => false
+  "5 km N of Salem", "50 km N of Salem"              => false
+  "km 5.", "km 50"                                   => false
+  "Mt. Hood, 1,500 m", "Mt. Hood, 500 m"             => false
+  ".5 mi N of Salem", "5 mi N of Salem"              => false
+  "1/2 mi N of Salem", "1-2 mi N of Salem"           => false
+  "45°1'15\"N", "45°11'5\"N"                         => false
+  "-12.5, 45.1", "12.5, 45.1"                        => false
+  "北京", "南京"                                     => false
 }
 
 // `meanings` has a list of texts for each thing. Each text has to fit just those in its own list.
