@@ -119,6 +119,26 @@ test "places in different directions conflict, however those are shortened" {
   expect_told_apart(spellings.map(ways => ways.words().map(way => "5 mi {way} of Salem")))
 }
 
+test "each compass point fits just itself, with full stops or in words" {
+  codes = "N NNE NE ENE E ESE SE SSE S SSW SW WSW W WNW NW NNW".words().list()
+  names = Map.of_pairs([('N', "north"), ('E', "east"), ('S', "south"), ('W', "west")])
+  spellings = codes.map(code => {
+    letters = code.char_list().map(letter => "{letter}")
+    in_full = code.char_list().map(letter => copy (names.get(letter) else panic("it's listed")))
+    [
+      copy code,
+      letters.join("."),
+      letters.join(".") + ".",
+      letters.join(". ") + ".",
+      in_full.join("-"),
+      in_full.join(" "),
+    ]
+  })
+
+  (before, after) = each(("", ""), ("5 m. ", " of Salem"), ("Blue R. ", " Salem"), ("Salem, ", ""))
+  expect_told_apart(spellings.map(ways => ways.map(way => "{before}{way}{after}")))
+}
+
 test "places with different Roman numerals conflict, even after a full stop" {
   units = ["", "I", "II", "III", "IV", "V", "VI", "VII", "VIII", "IX"]
   numerals = List.filled_by(39, at => "X".repeat((at + 1) / 10) + units[(at + 1) % 10])
@@ -161,6 +181,16 @@ test spelled {
 
   "Jackson, Missouri", "Miss."              => "same"
   "Cal., Calaveras", "Calaveras"            => "same"
+}
+
+test "a respelled place still fits both its label and its correction" {
+  ways = [
+    "N.E.", "NE", "north-east", "N. of E.", "north of E.", "north of east", "N East", "N.S.W.",
+  ]
+  (label, full) = ("5 mi {each(ways)} Portland", "5 mi. {each(ways)} Portland, Ore.")
+  if not place(full).covers(place(label)) { return }
+  known = place(full).spelled_as_on(place(label)) else panic("it has the label's \"mi\"")
+  expect fit(known, label) and fit(known, full)
 }
 
 test "any place covers itself" (text: Text) {
