@@ -58,6 +58,9 @@ The texts can't always tell a vaguer value from a contradiction, so correcting "
 
 No flag is needed to correct a collector, to complete a value, to make one vaguer so that it still fits the label, or to change a value whose label is already overruled. Once a label counts again, it takes the flag to overrule it again.
 
+### Limits of reading
+"5 mi N. E. Portland" is taken as northeast of Portland, and never as north of East Portland. So is "5 mi north East Portland". An "of" keeps the two apart.
+
 ### Speed
 Proposals are worked out from the whole catalog on each request. That takes about 1 s for 20,000 ungrouped specimens, and about 20 s for 100,000, in a build. `stet run` can be many times slower.
 

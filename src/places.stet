@@ -53,7 +53,7 @@ const no_place: List<Text> = ["s loc", "sine loco"]
 pub fn read(text: Str) -> Place? {
   phrases = words.phrases(text, glossary)
   parts = phrases
-    .map(phrase => with_one_usa(phrase.flat_map(spelled_out)))
+    .map(phrase => with_one_usa(with_compass_points(phrase).flat_map(spelled_out)))
     .filter(part => not part.is_empty())
   if parts.is_empty() or words.says_nothing(phrases, field_names, no_place) { return none }
   all_words = parts.flat_map(part => part)
@@ -75,6 +75,50 @@ fn initials_of(all_words: [Word]) -> u64 {
   }
 
   bits
+}
+
+// Writes "N.E." as "NE", and "north-east" as "northeast". The "S.W." in "N.S.W." is left alone.
+fn with_compass_points(phrase: [Word]) -> Phrase {
+  var found = List<Word>(), at = 0
+  while at < phrase.size {
+    (three, two) = (phrase[at..].first_items(3), phrase[at..].first_items(2))
+    run = if is_one_name(three) { three } else if is_one_name(two) { two } else { phrase[at..=at] }
+    if compass_point(run) is some(point) { found.push(point) } else { found.extend(run) }
+    at += run.size
+  }
+
+  found
+}
+
+fn is_one_name(run: [Word]) -> Bool {
+  compass_point(run) is not none or (dotted_letters(run) is some(letters) and acronyms.has(letters))
+}
+
+// Returns the one word for the point that several letters or directions spell, if they do.
+fn compass_point(run: [Word]) -> Word? {
+  if run.size < 2 or not run.all(is_cardinal) { return none }
+  code = run.map(word => word.text.first_bytes(1)).join("")
+  at = try direction_codes.find(code)
+  text = if run.all(word => word.text.size > 1) {
+    copy (direction_names.get(at) else code)
+  } else {
+    try dotted_letters(run)
+  }
+
+  Word { text: try words.Letters.of(text), meanings: copy (glossary.get(text) else []) }
+}
+
+// The last letter's full stop may be left out.
+fn dotted_letters(run: [Word]) -> Text? {
+  for at, word in run {
+    if word.text.size > 1 or not (word.is_shortened or at == run.size - 1) { return none }
+  }
+
+  run.map(word => word.text).join("")
+}
+
+fn is_cardinal(word: Word) -> Bool {
+  word.text is "n" | "s" | "e" | "w" | "north" | "south" | "east" | "west"
 }
 
 fn spelled_out(word: Word) -> List<Word> {
@@ -149,13 +193,17 @@ pub fn Place.spelled_as_on(self, label: Place) -> Text? {
   }
 
   if parts == @parts { return none }
-  parts
-    .map(
-      part => part
-        .map(word => if word.is_shortened { "{word.text}." } else { copy word.text })
-        .join(" ")
-    )
-    .join(", ")
+  parts.map(text_of).join(", ")
+}
+
+// An "of" keeps two directions from being read back as one.
+fn text_of(part: Phrase) -> Text {
+  List
+    .filled_by(part.size, at => {
+      of = if at > 0 and is_cardinal(part[at - 1]) and is_cardinal(part[at]) { "of " } else { "" }
+      "{of}{part[at].text}{if part[at].is_shortened { "." } else { "" }}"
+    })
+    .join(" ")
 }
 
 fn respelled(part: [Word], written: [Word]) -> Phrase {
