@@ -32,6 +32,7 @@ test fit {
   "5 mi N.E. of Salem", "5 mi NE of Salem"           => true
   "5 mi N. N. E. of Salem", "5 mi NNE of Salem"      => true
   "5 m. N. E. Portland", "5 m northeast of Portland" => true
+  "Mt. Hood, 4,000 ft", "Mt. Hood, 4000 ft"          => true
   "Sydney, N.S.W.", "Sydney, New South Wales"        => true
   "S.W. Africa", "South West Africa"                 => true
   "N.W.T.", "North-West Territories"                 => true
@@ -55,6 +56,7 @@ test fit {
   "Mt. Hood, Camp II.", "Mt. Hood, Camp III"         => false
   "5 km N of Salem", "50 km N of Salem"              => false
   "km 5.", "km 50"                                   => false
+  "4,5 km N of Salem", "45 km N of Salem"            => false
   "Mt. Hood, 1,500 m", "Mt. Hood, 500 m"             => false
   ".5 mi N of Salem", "5 mi N of Salem"              => false
   "1/2 mi N of Salem", "1-2 mi N of Salem"           => false
