@@ -101,6 +101,29 @@ test "places that differ in a measure conflict, however it's written" {
   expect_told_apart(measures().map(ways => ways.map(way => "{before}{way} N")))
 }
 
+test "only a comma before exactly three digits is left out of a number" {
+  numbers = [
+    "1500 1,500",
+    "-1500 -1,500",
+    "1500.5 1,500.5",
+    "1500500 1,500,500 1500,500",
+    "1500-2000 1,500-2,000",
+    "1500,5 1,500,5",
+    "1.500",
+    "1.5",
+    "1,5",
+    "15",
+    "1,50",
+    "150",
+    "1,5000",
+    "15000",
+    "500",
+  ]
+
+  (before, after) = each(("", " ft"), ("Mt. Hood, ", "ft."), ("Mt. Hood,", ", Oregon"))
+  expect_told_apart(numbers.map(ways => ways.words().map(way => "{before}{way}{after}")))
+}
+
 test "places in different directions conflict, however those are shortened" {
   spellings = [
     "N N. No. Nor. North North.",
