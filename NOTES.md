@@ -19,6 +19,7 @@
 Reading labels:
 - Case, accents and most punctuation are ignored. A blank value, or one such as "unknown", "locality not recorded" or the date "s.d.", isn't known, and is compatible with anything.
 - A number keeps its sign, its decimal point and its fraction's bar, so ".5 mi" isn't "5 mi", and "1/2 mi" isn't "1-2 mi". It isn't converted, so "1/2" conflicts with "0.5".
+- In a place, a comma between a digit and exactly three more digits separates thousands, so "4,000 ft" is "4000 ft". "4,5" isn't "45" or "4.5".
 - A word is abbreviated if it ends with a full stop, or is in a built-in English glossary (Mt, Ck, Wm, US states). A word of over four letters has to leave out at least three, so "Niger." isn't Nigeria. In a place, one direction is never short for another, and nor is one Roman numeral below XL, so "So." isn't "SW" and "II." isn't "III".
 - Letters with full stops that spell a compass point are that direction, and so are its words in full, so "N.E.", "N. E.", "N.E" and "north-east" all fit "NE". "N E", "N. East" and "N. of E." are two words each, and "N.S.W." is New South Wales.
 - Two places are compatible if each comma-separated part of one matches a different whole part of the other, in any order, or if they have the same words. A semicolon, a colon, a round bracket or a line break counts as a comma. There's no gazetteer, so "Salem" conflicts with "Oregon", even in a group that also has "Salem, Oregon". Correct one of the specimens first.

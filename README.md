@@ -61,6 +61,8 @@ No flag is needed to correct a collector, to complete a value, to make one vague
 ### Limits of reading
 "5 mi N. E. Portland" is taken as northeast of Portland, and never as north of East Portland. So is "5 mi north East Portland". An "of" keeps the two apart.
 
+In a place, "1,500" is always 1500, and never one and a half.
+
 ### Speed
 Proposals are worked out from the whole catalog on each request. That takes about 1 s for 20,000 ungrouped specimens, and about 20 s for 100,000, in a build. `stet run` can be many times slower.
 

@@ -123,8 +123,22 @@ fn is_cardinal(word: Word) -> Bool {
 
 fn spelled_out(word: Word) -> List<Word> {
   if word.text is "of" | "the" { return [] }
+  if word.text.has(',') { return [Word { text: without_thousands_commas(word.text) }] }
   long = acronyms.get(word.text) else return [word]
   long.map(text => Word { text })
+}
+
+const digits = ascii_set("0123456789")
+
+// Writes 4,000 as 4000. Any other comma may be a decimal point, as in 4,5.
+fn without_thousands_commas(number: words.Letters) -> words.Letters {
+  var found = ""
+  for at, piece in number.split(',').list() {
+    if at > 0 and piece.skip(0, digits) != 3 { found.push(',') }
+    found.add(piece)
+  }
+
+  found
 }
 
 // Writes "U.S.A." and "United States of America" as "United States", so that they match "U.S." too.

@@ -199,7 +199,7 @@ test spelled {
   "Jackson, Miss.", "Missouri"              => "jackson, missouri"
   "Miss., Jackson", "Jackson, MO"           => "mo, jackson"
   "S., Ore.", "Salem Oregon"                => "salem, oregon"
-  "Mt. Hood, 1,500 m.", "Mount Hood"        => "mount hood, 1,500 m."
+  "Mt. Hood, 1,500 m.", "Mount Hood"        => "mount hood, 1500 m."
   "M., Miss.", "Missoula, Montana"          => "montana, missoula"
   "New York, N. York", "New York, New York" => "new york, new york"
   "M., USA, M.", "Macon, Missouri"          => "macon, united states, missouri"
