@@ -34,6 +34,9 @@ test read_as {
   "Dec 1922 - Jan 1923"             => "1922-12/1923-01"
   "1922-12/1923-01"                 => "1922-12/1923-01"
   "1922/1923"                       => "1922/1923"
+  "1923-06-00"                      => "1923-06"
+  "1923-00-00"                      => "1923"
+  "12-14.6.1923"                    => "1923-06-12/1923-06-14"
   "12, 13 June 1923"                => "1923-06-12/1923-06-13"
   "30 June, 1 July 1923"            => "1923-06-30/1923-07-01"
   "June 12, 1923, to June 15, 1923" => "1923-06-12/1923-06-15"
@@ -41,6 +44,10 @@ test read_as {
   "29 Feb 1923"                     => ""
   "0 June 1923"                     => ""
   "14-12 June 1923"                 => ""
+  "1923-00-12"                      => ""
+  "1923-13-00"                      => ""
+  "0000-00-00"                      => ""
+  "6/10-12/1923"                    => ""
   "1, 15 June 1923"                 => ""
   "12 June, 15 June 1923"           => ""
   "1923, 1925"                      => ""
