@@ -189,6 +189,29 @@ test "any day reads back from the usual ways to write it" (day: time.Date) {
   }
 }
 
+test "zeros at the end of a date that begins with its year are what it leaves out" {
+  (year, month, mark) = (each(1900, 1923, 2000), each(1..=12).zero_pad(2), each("-", "/", "."))
+  expect date("{year}{mark}{month}{mark}00") == date("{year}-{month}")
+  expect date("{year}{mark}00{mark}00") == date("{year}")
+  expect read_as("{year}{mark}00{mark}{month}") == ""
+
+  // After a day and a month, they're a year.
+  expect read_as("23{mark}{month}{mark}00") == "XX00-{month}-23"
+}
+
+test "days before a month's number mean what they do before its name" {
+  (first, last, month) = (each(1, 6, 11, 12, 30), each(2, 7, 12, 14, 31), each(2, 6, 12))
+  for mark in ["-", ".–", " to ", ", "] {
+    for stop in [".", ". ", "/"] {
+      expect read_as("{first}{mark}{last}{stop}{month}{stop}1923")
+        == read_as("{first}{mark}{last} {month_names[month - 1]} 1923")
+
+      // With the month first, the same numbers mustn't be taken for other days.
+      expect read_as("{month}{stop}{first}{mark}{last}{stop}1923") == ""
+    }
+  }
+}
+
 test "any date is compatible with itself" (text: Text) {
   if read(text) is some(found) { expect compatible(found, found) and found.covers(found) }
 }
