@@ -1,7 +1,7 @@
 # Notes
 
 ## Open questions about the spec
-- Should more spellings be matched? "N.E." conflicts with "NE", "1,500 m" with "1500 m", and "1923-06-00" and "12-14.6.1923" can't be read. Such a specimen has to be corrected before it's grouped, which overrules its label. Each wider reading has its risk, since "5 mi N. E. Portland" may be north of East Portland.
+- Should "N E" and "S. West" be compass points too? "N.E." is "NE", and so is "north-east", which it has always fitted. But "5 mi S West Yellowstone" is usually south of West Yellowstone, so other mixes stay two words. The cost is that "N E" conflicts with "N.E." and "north east", and "S. West Africa" with "South West Africa".
 
 ## Rules that must always hold
 1. The text of a label is never altered.
@@ -24,6 +24,7 @@ Reading labels:
 - Letters with full stops that spell a compass point are that direction, and so are its words in full, so "N.E.", "N. E.", "N.E" and "north-east" all fit "NE". "N E", "N. East" and "N. of E." are two words each, and "N.S.W." is New South Wales.
 - Two places are compatible if each comma-separated part of one matches a different whole part of the other, in any order, or if they have the same words. A semicolon, a colon, a round bracket or a line break counts as a comma. There's no gazetteer, so "Salem" conflicts with "Oregon", even in a group that also has "Salem, Oregon". Correct one of the specimens first.
 - Two dates are compatible if they could be the same day. A date may lack its day, month, century or year, or be a range. Months are English names, numbers or Roman numerals. `date_read_as` shows the reading. "29 Feb" with no year fits any year.
+- "1923-06-00" is June 1923, "1923-00-00" is 1923, and "12-14.6.1923" is 12 to 14 June. "00.06.1923", "12-14.6.23" and "6/12-14/1923" can't be read.
 - Two dates with only a comma between them are a range if they're consecutive days, months or years, as in "30 June, 1 July 1923". Otherwise the date can't be read.
 - 3/4/1923 could be either day, but it conflicts with 4/3/1923. Likewise "June 12" could be a day or a year, but it conflicts with "June 23".
 - A label's date that can't be read, such as "summer 1923", is compatible only with the same words. A curator can't type a new one like that.

@@ -18,13 +18,14 @@ const no_date: List<Text> = ["undated", "n d", "nd", "s d", "sd", "s dat", "sine
 // Returns none if the text gives no date.
 pub fn read(text: Str) -> Date? {
   if words.says_nothing(words.phrases(text, Map()), field_names, no_date) { return none }
-  parts = tokens(text)
+  written = tokens(text)
+  parts = without_trailing_zeros(written)
   possible = layouts_of(parts)
   match possible.filter_map(layout => span_of(parts, layout)) {
     [only] => :days(only, only, :no_doubt)
     [first, second] =>
       :days(first, second, if possible.has("my") { :day_or_year } else { :day_or_month })
-    else => :unread(parts.map(part => part.text).join(" "))
+    else => :unread(written.map(part => part.text).join(" "))
   }
 }
 
@@ -66,6 +67,16 @@ fn tokens(text: Str) -> List<Token> {
   found
 }
 
+// Some catalogs write June 1923 as 1923-06-00, and 1923 as 1923-00-00.
+fn without_trailing_zeros(tokens: [Token]) -> [Token] {
+  [year, month, day] = tokens else return tokens
+  is_padded = day.text == "00"
+    and year.text != "0000"
+    and shape_of(year.text) == "Y"
+    and shape_of(month.text) == "n"
+  if not is_padded { tokens } else if month.text == "00" { tokens[..1] } else { tokens[..2] }
+}
+
 // Y is a year, M is a month's name or Roman numeral, and n is a number that could be anything.
 fn shape_of(token: Str) -> Text {
   claim result.size == 1
@@ -85,35 +96,41 @@ fn layouts_of(tokens: [Token]) -> List<Text> {
 
   shape = tokens.map(token => shape_of(token.text)).join("")
   prove shape.size == tokens.size
+
+  // Only its marks tell 10-12.6.1923 from 10/6-12/1923, which has its month first.
+  if shape == "nnnY" and tokens.map(token => token.mark == :plain)[1..] != [false, true, true] {
+    return []
+  }
+
   layouts(shape).words().map(layout => copy layout)
 }
 
 // Says which token is the day, the month and the year. One that's given twice makes a range.
 table layouts(shape: Str) -> Str {
-  "Y"              => "y"
-  "YY"             => "yy"
-  "M"              => "m"
-  "nM"             => "dm"
-  "nnM"            => "ddm"
-  "Mn"             => "md my"
-  "YM" or "Yn"     => "ym"
-  "MY" or "nY"     => "my"
-  "MMY"            => "mmy"
-  "MYMY"           => "mymy"
-  "YnYn"           => "ymym"
-  "YMn" or "Ynn"   => "ymd"
-  "nMY" or "nMn"   => "dmy"
-  "MnY"            => "mdy"
-  "nnY" or "nnn"   => "dmy mdy"
-  "Ynnn"           => "ymdd"
-  "nnMY" or "nnMn" => "ddmy"
-  "MnnY"           => "mddy"
-  "nMnMY"          => "dmdmy"
-  "MnMnY"          => "mdmdy"
-  "YnnYnn"         => "ymdymd"
-  "nMYnMY"         => "dmydmy"
-  "MnYMnY"         => "mdymdy"
-  else             => ""
+  "Y"                        => "y"
+  "YY"                       => "yy"
+  "M"                        => "m"
+  "nM"                       => "dm"
+  "nnM"                      => "ddm"
+  "Mn"                       => "md my"
+  "YM" or "Yn"               => "ym"
+  "MY" or "nY"               => "my"
+  "MMY"                      => "mmy"
+  "MYMY"                     => "mymy"
+  "YnYn"                     => "ymym"
+  "YMn" or "Ynn"             => "ymd"
+  "nMY" or "nMn"             => "dmy"
+  "MnY"                      => "mdy"
+  "nnY" or "nnn"             => "dmy mdy"
+  "Ynnn"                     => "ymdd"
+  "nnMY" or "nnMn" or "nnnY" => "ddmy"
+  "MnnY"                     => "mddy"
+  "nMnMY"                    => "dmdmy"
+  "MnMnY"                    => "mdmdy"
+  "YnnYnn"                   => "ymdymd"
+  "nMYnMY"                   => "dmydmy"
+  "MnYMnY"                   => "mdymdy"
+  else                       => ""
 }
 
 fn span_of(tokens: [Token], layout: Str) -> Span? {
