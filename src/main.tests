@@ -59,3 +59,20 @@ test "only curators accept a group or add to one" {
     expect cleo.get("/specimens/2").json_at("event_id") == "null"
   })
 }
+
+// Nor can it always repeat a correction, which may be refused the second time.
+test "only curators correct a record or overrule a label" {
+  scene.with_curator(cleo => {
+    scene.catalog(cleo, List.filled(2, ("Lee", "Salem", "1923")))
+    expect scene.accept(cleo, [1]).status() == 201
+    rex = add_account("rex", "researcher")
+    for (path, body) in [
+      ("/specimens/2", `{"date":"1924","overrule":true}`),
+      ("/events/1", `{"date":"1924","overrule":true}`),
+      ("/places/1", `{"name":"Bend","overrule":true}`),
+    ] {
+      expect [rex, anonymous(), cleo].map(client => client.patch(path, body).status())
+        == [403, 401, 200]
+    }
+  })
+}
