@@ -178,6 +178,11 @@ pub fn Label.ungrouped(self, before: Values, shown: Values) -> Label {
 // A value that stays as it is overrules nothing. It may conflict with the label all the same, if an
 // older version read one of them differently.
 fn Label.ungrouped_in(self, field: Field, before: Text?, shown: Text?) -> Label {
+  claim result.written == @written and result.is_honored_in(field, shown, shown)
+  claim every other: Field {
+    other == field or result.known.get(other) == @known.get(other)
+  }
+
   now = @corrected(field, shown, before, shown)
   if shown == before and now.known.get(field) is none and @counts(field) { self } else { now }
 }
