@@ -2,6 +2,7 @@
 
 ## Open questions about the spec
 - Should "N E" and "S. West" be compass points too? "N.E." is "NE", and so is "north-east", which it has always fitted. But "5 mi S West Yellowstone" is usually south of West Yellowstone, so other mixes stay two words. The cost is that "N E" conflicts with "N.E." and "north east", and "S. West Africa" with "South West Africa".
+- Should moving a comma need the flag? It doesn't today, since "Salem Oregon" has the same words as "Salem, Oregon". But by the same rule "Virginia" can be completed to "West, Virginia", and then joins "West Virginia", though correcting it straight to that needs the flag.
 
 ## Rules that must always hold
 1. The text of a label is never altered.
