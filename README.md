@@ -82,7 +82,7 @@ The numbers are those of the rules in NOTES.md. The proofs take as given how a t
 - No specimen is in two proposals or twice in one, and an uncertain one is in none. One that's in an event is never proposed.
 
 **Proved of labels (7, 8, 9).** The first four hold after any series of corrections, joinings and detachings, as src/series.stet takes a specimen through them.
-- A label's date or place that counts still does after a step without the flag, as it's written or as it was completed. For corrections, that's because each one is checked.
+- A step without the flag never overrules a label's date or place: if one counted, something is still known from it when the specimen is next loaded. For corrections, the rule is checked on every call. The next two say what's known.
 - While a specimen displays no more than its label, the label counts as it's written. In an event, that's for a specimen that joined with no more than its label. So two such specimens never pass the group check together if their labels conflict.
 - In every other case the label or a completion of it counts, unless the specimen displays a value that contradicts it, or joined with one that still stands.
 - Joining an event doesn't change what's known from a label.
