@@ -1,8 +1,8 @@
 # Notes
 
 ## Open questions about the spec
-- Should "N E" and "S. West" be compass points too? "N.E." is "NE", and so is "north-east", which it has always fitted. But "5 mi S West Yellowstone" is usually south of West Yellowstone, so other mixes stay two words. The cost is that "N E" conflicts with "N.E." and "north east", and "S. West Africa" with "South West Africa".
-- Should moving a comma need the flag? It doesn't today, since "Salem Oregon" has the same words as "Salem, Oregon". But by the same rule "Virginia" can be completed to "West, Virginia", and then joins "West Virginia", though correcting it straight to that needs the flag.
+- Should an entry that's written with a glossary abbreviation apply to the word in full? The ticket only gives the other direction, so an entry for "Mount Hood" applies to "Mt. Hood", and one for "Mt. Hood" doesn't apply to "Mount Hood". Otherwise "WA" within "Australia" would put Washington there.
+- Should withdrawing an entry need the flag if a completion rests on it, but the label then counts as it's written? It doesn't, since nothing is overruled. That's the case when "Salem, Oregon, USA" was corrected to "Salem, Oregon", and "Oregon" within "USA" is withdrawn.
 
 ## Rules that must always hold
 1. The text of a label is never altered.
@@ -10,11 +10,13 @@
 3. A detached specimen keeps every value that it displayed just before.
 4. A correction to a shared record shows on all of its specimens, and never overwrites a specimen's exception.
 5. A specimen belongs to at most one event, and that event lists it whatever its department.
-6. Only curators change the catalog.
+6. Only curators change the catalog or the gazetteer.
 7. Specimens whose labels conflict in date or place are never proposed or grouped together because a value was made vaguer or removed, by any series of steps.
 8. A curator can overrule any wrong label, by a correction that contradicts it and has the flag `overrule`.
-9. No label is overruled unless the request that does it has the flag, by any series of steps. So accepting, adding and detaching never overrule one.
-10. A correction that's refused changes nothing, in any event.
+9. No label is overruled unless the request that does it has the flag, by any series of steps. So accepting, adding, detaching and adding an entry never overrule one.
+10. A correction or a change to the gazetteer that's refused changes nothing, in any event.
+11. No event comes to hold two known places that conflict under the entries in force, by any series of steps, even simultaneous ones.
+12. Changing the gazetteer never changes what a specimen displays, its exceptions or its event.
 
 ## Other rules
 Reading labels:
@@ -23,7 +25,8 @@ Reading labels:
 - In a place, a comma between a digit and exactly three more digits separates thousands, so "4,000 ft" is "4000 ft". "4,5" isn't "45" or "4.5".
 - A word is abbreviated if it ends with a full stop, or is in a built-in English glossary (Mt, Ck, Wm, US states). A word of over four letters has to leave out at least three, so "Niger." isn't Nigeria. In a place, one direction is never short for another, and nor is one Roman numeral below XL, so "So." isn't "SW" and "II." isn't "III".
 - Letters with full stops that spell a compass point are that direction, and so are its words in full, so "N.E.", "N. E.", "N.E" and "north-east" all fit "NE". "N E", "N. East" and "N. of E." are two words each, and "N.S.W." is New South Wales.
-- Two places are compatible if each comma-separated part of one matches a different whole part of the other, in any order, or if they have the same words. A semicolon, a colon, a round bracket or a line break counts as a comma. There's no gazetteer, so "Salem" conflicts with "Oregon", even in a group that also has "Salem, Oregon". Correct one of the specimens first.
+- Two places are compatible if each comma-separated part of one matches a different whole part that the other has or implies, in any order, or if they have the same words. A semicolon, a colon, a round bracket or a line break counts as a comma. Without an entry, "Salem" conflicts with "Oregon", even in a group that also has "Salem, Oregon".
+- Moving a comma needs no flag, so "Virginia" can be completed to "West, Virginia", which fits "West Virginia".
 - Two dates are compatible if they could be the same day. A date may lack its day, month, century or year, or be a range. Months are English names, numbers or Roman numerals. `date_read_as` shows the reading. "29 Feb" with no year fits any year.
 - "1923-06-00" is June 1923, "1923-00-00" is 1923, and "12-14.6.1923" is 12 to 14 June. "00.06.1923", "12-14.6.23" and "6/12-14/1923" can't be read.
 - Two dates with only a comma between them are a range if they're consecutive days, months or years, as in "30 June, 1 July 1923". Otherwise the date can't be read.
@@ -31,6 +34,16 @@ Reading labels:
 - A label's date that can't be read, such as "summer 1923", is compatible only with the same words. A curator can't type a new one like that.
 - Two collectors are compatible if their surnames, and the given names and any suffix (Jr., Sr., II, III) that both have, could be the same. A label may name only some of a team, and "et al." counts as one more person.
 - Initials that are joined to a name by "&" share its surname, as in "J. & A. Smith". So do initials that begin a list, as in "J., A. & B. Smith". A surname and a comma are taken to come before given names, so "Smith, Jones" is one person.
+
+The gazetteer:
+- A place that has or implies every part of an entry's `place` implies the parts of its `within`. `same_as` works both ways. So an entry for "Salem, Oregon" doesn't apply to "Salem Oregon", which is one part.
+- An entry applies only to the same words, or to the glossary's abbreviations of them. "OR" brings in Oregon's entries, and "Ore." and "U.S." bring in nothing until an entry names them. An implied "Miss." doesn't match "Missouri".
+- A part that a place already has or implies, even abbreviated, isn't counted twice. So with "N.Y." same as "New York", "Albany, New York" still conflicts with "New York, N.Y.". A part that one entry gives twice, as in "New York, New York", does count twice.
+- Implied parts are never displayed, and don't count toward a place's number of parts.
+- Entries are told apart by their exact texts, so "A" same as "B" and "B" same as "A" are two. One that's withdrawn and added again gets a new id.
+- A change to the gazetteer is refused if it would put two places of an event in conflict, whether they're known before it or after it. Two that were already known and in conflict don't block it.
+- A new entry can make an overruled label count again. A label or a completion that already counts stays as it is.
+- Withdrawing an entry overrules a label if the specimen's place then contradicts it. A completion that no longer says all that the label does stops counting, so the label is then either overruled or counts as it's written.
 
 What counts as known:
 - A specimen's known date and place are those that it displays, and its label's when it displays less without contradicting them. In an event, so is what it displayed before it joined, unless that's contradicted.
