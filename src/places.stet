@@ -1,11 +1,15 @@
-// Reads places, and says which could be the same one. There's no gazetteer, so a place is just the
-// list of its parts, as in "Blue Creek, Oregon", and a vaguer place is one that leaves some out.
+// Reads places, and says which could be the same one. A place is the list of its parts, as in "Blue
+// Creek, Oregon", with any that the gazetteer implies. A vaguer place is one that leaves some out.
+part implied
+
 import ./words { Phrase, Word }
 
 pub type Place {
   initials: u64,  // See `initials_of`.
   parts: List<Phrase>,
   all_words: List<Word>,  // For comparing with a label that leaves out its commas.
+  implied: List<Frozen<Region>> = [],
+  implied_initials: u64 = 0,
 }
 
 const glossary = words.glossary("""
@@ -182,11 +186,12 @@ fn is_same_part(a: [Word], b: [Word]) -> Bool {
   true
 }
 
-// Whether this says all that `other` does, apart from spelling and punctuation.
+// Whether this says or implies all that `other` says, apart from spelling and punctuation.
 pub fn Place.covers(self, other: Place) -> Bool {
-  if (other.initials & ~@initials) != 0 { return false }
+  if (other.initials & ~(@initials | @implied_initials)) != 0 { return false }
   words.each_has_match(other.parts, @parts, (a, b) => is_same_part(a, b))
     or is_same_part(@all_words, other.all_words)
+    or (not @implied.is_empty() and @pair_with(other.parts, :as_compared) is not none)
 }
 
 // Writes this place, which covers `label`, with the label's words in place of its abbreviations of
@@ -201,8 +206,13 @@ pub fn Place.spelled_as_on(self, label: Place) -> Text? {
       at += part.size
     }
   } else {
-    for at, partner in try words.pair_off(label.parts, @parts, (a, b) => is_same_part(a, b)) {
-      if partner is some(written) { parts[at] = respelled(parts[at], label.parts[written]) }
+    partners = words.pair_off(label.parts, @parts, (a, b) => is_same_part(a, b))
+      else try @pair_with(label.parts, :as_compared)
+    for at, edit part in parts {
+      // A part may have been paired by way of another spelling that it implies.
+      if partners[at] is some(written) and is_same_part(part, label.parts[written]) {
+        part = respelled(part, label.parts[written])
+      }
     }
   }
 

@@ -1,0 +1,82 @@
+// What curators have said of where places lie and what else they're called, and so which parts a
+// place implies.
+import ./places { Place, Region }
+
+pub type Relation = within | same_as
+
+pub data Entry { place: Text, relation: Relation, other: Text }
+
+// A place that lies in `given` implies the parts of `implied`.
+data Rule { given: Frozen<Region>, implied: Frozen<Region> }
+
+pub type Gazetteer {
+  // Each rule is under the key of its rarest part, so that a place in Oregon doesn't have to look
+  // at the rule for every town there.
+  rules: Frozen<Map<Text, List<Rule>>>,
+  rule_count: Int,
+}
+
+pub fn Gazetteer.new(entries: [Entry]) -> Gazetteer {
+  var regions = Map<Text, Frozen<Region>?>(), rules = List<Rule>()
+  for entry in entries {
+    // An entry is refused if it names no place, but a later version may read it differently.
+    place = region_named(edit regions, entry.place) else continue
+    other = region_named(edit regions, entry.other) else continue
+    rules.push(Rule { given: place, implied: other })
+    if entry.relation == :same_as { rules.push(Rule { given: other, implied: place }) }
+  }
+
+  var uses_of = Map<Text, Int>(), by_key = Map<Text, List<Rule>>()
+  for rule in rules {
+    for key in rule.given.keys { uses_of.increment(key) }
+  }
+
+  for rule in rules {
+    rarest = rule.given.keys.min_by(key => uses_of.get(key) else panic("it was counted"))
+    by_key.get_or_insert(rarest else panic("a place has a part"), []).push(rule)
+  }
+
+  Gazetteer { rules: Frozen.of(by_key), rule_count: rules.size }
+}
+
+// Many entries name the same region, so each text is read just once.
+fn region_named(edit regions: Map<Text, Frozen<Region>?>, text: Text) -> Frozen<Region>? {
+  copy regions.get_or_insert_by(text, () => Frozen.of(Region(try places.read(text))))
+}
+
+// Returns the place with all that it implies.
+pub fn Gazetteer.applied_to(self, take written: Place) -> Place {
+  if @rule_count == 0 { return written }
+  var place = written
+
+  // A rule waits from when its key is first seen until it applies, and that can happen only once.
+  var seen = Set<Text>(), waiting = @rules_for(place.keys(), edit seen)
+  for _ in 0..@rule_count {
+    var next = List<read Rule>(), has_grown = false
+    for rule in waiting {
+      if place.lies_in(rule.given.value) {
+        place.imply(rule.implied)
+        next.append(@rules_for(rule.implied.keys, edit seen))
+        has_grown = true
+      } else {
+        next.push(rule)
+      }
+    }
+
+    if not has_grown { break }
+    waiting = next
+  }
+
+  place
+}
+
+fn Gazetteer.rules_for(self, keys: [Text], edit seen: Set<Text>) -> List<read Rule> {
+  var found = List<read Rule>()
+  for key in keys {
+    if @rules.value.get(key) is some(listed) and seen.add(key) {
+      for rule in listed { found.push(rule) }
+    }
+  }
+
+  found
+}
