@@ -108,3 +108,8 @@ pub Places is row_ids.Table {
 
 pub fn places() -> sql.Rows<Places> { Places.rows().read_only() }
 pub fn places_for(_: Curator) -> sql.Writable<Places, sql.Everyone> { Places.rows() }
+
+pub type Entries {}
+Entries is tables.Shared { name = "gazetteer_entry" }
+
+pub fn entries() -> sql.Rows<Entries> { Entries.rows().read_only() }

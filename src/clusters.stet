@@ -2,19 +2,20 @@
 part proofs/clusters
 
 import ./facts { Fact, Field }
+import ./gazetteer { Gazetteer }
 import ./grouping { Group, Newcomer }
 import ./specimen { Values }
 
 data Reading { collector: Fact, place: Fact, date: Fact }
 
-fn reading_of(values: Values) -> Reading {
-  claim result.date == facts.read(:date, values.date)
-  claim result.place == facts.read(:place, values.place)
+fn reading_of(gazetteer: Gazetteer, values: Values) -> Reading {
+  claim result.date == facts.read(gazetteer, :date, values.date)
+  claim result.place == facts.read(gazetteer, :place, values.place)
 
   Reading {
-    collector: facts.read(:collector, values.collector),
-    place: facts.read(:place, values.place),
-    date: facts.read(:date, values.date),
+    collector: facts.read(gazetteer, :collector, values.collector),
+    place: facts.read(gazetteer, :place, values.place),
+    date: facts.read(gazetteer, :date, values.date),
   }
 }
 
@@ -44,26 +45,34 @@ pub type Wording {
   reading: Reading,
   label: Box<Labeled>?,  // What their labels say, unless that's just what they display.
 }
-  claim @reading.date == facts.read(:date, @values.date)
-  claim @reading.place == facts.read(:place, @values.place)
-  claim @labeled().date == facts.read(:date, @labeled_values().date)
-  claim @labeled().place == facts.read(:place, @labeled_values().place)
+
+pub spec fn Wording.is_read_with(self, gazetteer: Gazetteer) -> Bool {
+  @reading.date == facts.read(gazetteer, :date, @values.date)
+    and @reading.place == facts.read(gazetteer, :place, @values.place)
+    and @labeled().date == facts.read(gazetteer, :date, @labeled_values().date)
+    and @labeled().place == facts.read(gazetteer, :place, @labeled_values().place)
+}
 
 data Labeled { values: Values, reading: Reading }
 
 // `labeled` is `values`, with the date and the place that are known from the labels.
-pub fn Wording.new(values: Values, labeled: Values, specimen_ids: [Int]) -> Wording {
-  claim result.labeled() == reading_of(labeled)
+pub fn Wording.new(
+  gazetteer: Gazetteer,
+  values: Values,
+  labeled: Values,
+  specimen_ids: [Int],
+) -> Wording {
+  claim result.is_read_with(gazetteer) and result.labeled() == reading_of(gazetteer, labeled)
   claim result.values == values and result.labeled_values() == labeled
   claim result.specimen_ids == specimen_ids
 
   label = if labeled == values {
     none
   } else {
-    some(Box.of(Labeled { values: labeled, reading: reading_of(labeled) }))
+    some(Box.of(Labeled { values: labeled, reading: reading_of(gazetteer, labeled) }))
   }
 
-  Wording { values, specimen_ids, reading: reading_of(values), label }
+  Wording { values, specimen_ids, reading: reading_of(gazetteer, values), label }
 }
 
 fn Wording.labeled(self) -> read Reading {
@@ -74,8 +83,10 @@ pub fn Wording.labeled_values(self) -> read Values {
   if @label is some(label) { label.value.values } else { @values }
 }
 
-pub spec fn Wording.stands_for(self, new: Newcomer) -> Bool {
-  @values == new.own and @labeled_values() == new.label.known.over(new.own)
+pub spec fn Wording.stands_for(self, gazetteer: Gazetteer, new: Newcomer) -> Bool {
+  @is_read_with(gazetteer)
+    and @values == new.own
+    and @labeled_values() == new.label.known.over(new.own)
 }
 
 // Whether this fits both what the specimens display and what their labels say.
@@ -154,41 +165,43 @@ pub fn Cluster.founded_by(wording: Wording) -> Cluster {
 }
 
 // Returns none if the event already holds a conflict, since nothing could be added to it.
-pub fn Cluster.for_event(event_id: Int, group: Group) -> Cluster? {
+pub fn Cluster.for_event(gazetteer: Gazetteer, event_id: Int, group: Group) -> Cluster? {
   claim if result is some(cluster) {
-    cluster.event_id == event_id and cluster.wordings.is_empty() and cluster.is_for(group)
+    cluster.event_id == event_id
+      and cluster.wordings.is_empty()
+      and cluster.is_for(gazetteer, group)
   }
 
   in_event = Known {
-    dates: try known_facts(group, :date),
-    places: try known_facts(group, :place),
-    collectors: undisputed_collectors(group),
+    dates: try known_facts(gazetteer, group, :date),
+    places: try known_facts(gazetteer, group, :place),
+    collectors: undisputed_collectors(gazetteer, group),
   }
 
-  Cluster { event_id, founder: Wording(group.shared, group.shared, []), in_event }
+  Cluster { event_id, founder: Wording(gazetteer, group.shared, group.shared, []), in_event }
 }
 
 // Returns none if two of them conflict.
-fn known_facts(group: Group, field: Field) -> List<Fact>? {
-  claim if result is some(found) { has_all_known(found, group, field) }
+fn known_facts(gazetteer: Gazetteer, group: Group, field: Field) -> List<Fact>? {
+  claim if result is some(found) { has_all_known(gazetteer, found, group, field) }
 
-  all_known = group.known(field)
+  all_known = group.known(gazetteer, field)
   texts = Set.of(all_known.map(each => each.text)).keys()
-  known = texts.map(text => facts.read(field, text))
+  known = texts.map(text => facts.read(gazetteer, field, text))
   for at, fact in known {
     if not known[..at].all(other => facts.compatible(fact, other)) { return none }
   }
 
-  prove every each in all_known { known.has(facts.read(field, each.text)) }
+  prove every each in all_known { known.has(facts.read(gazetteer, field, each.text)) }
   known
 }
 
 // A curator may group collectors that differ, and nothing could fit all of those. So this leaves
 // out any that conflict with the event's, and then any that conflict with one another.
-fn undisputed_collectors(group: Group) -> List<Fact> {
-  shared = facts.read(:collector, group.shared.collector)
-  fitting = Set.of(group.known(:collector).map(each => each.text))
-    .map(text => facts.read(:collector, text))
+fn undisputed_collectors(gazetteer: Gazetteer, group: Group) -> List<Fact> {
+  shared = facts.read(gazetteer, :collector, group.shared.collector)
+  fitting = Set.of(group.known(gazetteer, :collector).map(each => each.text))
+    .map(text => facts.read(gazetteer, :collector, text))
     .filter(fact => facts.compatible(shared, fact))
   fitting.filter(fact => fitting.all(other => facts.compatible(fact, other)))
 }

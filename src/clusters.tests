@@ -1,8 +1,9 @@
+import ./entries { no_entries }
 import ./labels
 
 fn wording(collector: Str, place: Str, date: Str) -> Wording {
   values = Values { collector, place, date }
-  Wording(values, values, [])
+  Wording(no_entries(), values, values, [])
 }
 
 test "a cluster founded by a vague wording doesn't take two that conflict" {
@@ -27,12 +28,12 @@ test "an event's cluster goes by its exceptions too" {
   member = grouping.Member {
     id: 1,
     own: shared,
-    label: labels.Label(shared, shared, shared),
+    label: labels.Label(no_entries(), shared, shared, shared),
     exceptions: Values { date: "June 1923", place: "Salem, Ohio" },
   }
 
-  cluster =
-    Cluster.for_event(1, Group { shared, members: [member] }) else panic("it has no conflict")
+  cluster = Cluster.for_event(no_entries(), 1, Group { shared, members: [member] })
+    else panic("it has no conflict")
   expect cluster.fits(wording("Lee", "Salem", "12 June 1923"))
   expect not cluster.fits(wording("Lee", "Salem", "July 1923"))
   expect not cluster.fits(wording("Lee", "Salem, Oregon", "1923"))

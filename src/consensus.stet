@@ -1,26 +1,27 @@
 // Chooses the values that a group of specimens will share.
 import ./facts { Fact, Field }
+import ./gazetteer { Gazetteer }
 import ./specimen { Values }
 
 // Each is one specimen's own wording, or none if no specimen gives that value.
-pub fn shared_values(specimens: [Values]) -> Values {
+pub fn shared_values(gazetteer: Gazetteer, specimens: [Values]) -> Values {
   Values {
-    collector: choose(:collector, specimens),
-    place: choose(:place, specimens),
-    date: choose(:date, specimens),
+    collector: choose(gazetteer, :collector, specimens),
+    place: choose(gazetteer, :place, specimens),
+    date: choose(gazetteer, :date, specimens),
   }
 }
 
 data Candidate { text: Text, fact: Fact, count: Int }
 
-fn choose(field: Field, specimens: [Values]) -> Text? {
+fn choose(gazetteer: Gazetteer, field: Field, specimens: [Values]) -> Text? {
   var counts = Map<Text, Int>()
   for values in specimens {
     if values.get(field) is some(text) { counts.increment(text) }
   }
 
   candidates = counts
-    .map((text, count) => Candidate { text, fact: facts.read(field, text), count })
+    .map((text, count) => Candidate { text, fact: facts.read(gazetteer, field, text), count })
     .filter(candidate => candidate.fact is not :unknown)
 
   // A companion or a detail of the place that only a few labels name stays their exception.

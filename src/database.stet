@@ -87,5 +87,16 @@ pub Migrations is db.Schema {
       "add_last_known",
       "alter table specimen add last_known_place text, add last_known_date text",
     ),
+    // Two long texts wouldn't fit in a unique index, so gazetteer_store looks for repeats itself.
+    db.step(
+      "create_gazetteer_entry",
+      """
+        create table gazetteer_entry (
+          id bigserial primary key,
+          place text not null,
+          relation text not null check (relation in ('within', 'same_as')),
+          other text not null)
+        """,
+    ),
   ]
 }

@@ -8,6 +8,8 @@ import server/verbs { Verbs }
 import ./access { Curator, Events, Reader }
 import ./consensus
 import ./event_store { Event, EventFilter }
+import ./gazetteer { Gazetteer }
+import ./gazetteer_store
 import ./grouping { Group, Newcomer }
 import ./specimen { Values }
 import ./specimen_store { SpecimenFilter }
@@ -17,7 +19,7 @@ pub fn add_routes(edit router: http.Router<Text>) {
   router.query("GET /events", list_events)
   router.query("GET /events/:id", show_event)
   router.query("GET /events/:id/specimens", list_specimens)
-  router.with(wire.checks_a_group, group => {
+  router.with(wire.compares_places, group => {
     group.change("POST /events", accept_group)
     group.change("PATCH /events/:id", correct_event)
     group.change("POST /events/:id/specimens", add_to_event)
@@ -94,11 +96,15 @@ data NewEvent is Json {
 
 // The group needn't be one that was proposed. It's checked against the catalog as it is now.
 fn accept_group(curator: Curator, edit tx: Tx, new: NewEvent) -> Created<EventView> {
-  newcomers = load_newcomers(edit tx, new.specimen_ids)
+  gazetteer = gazetteer_store.load(edit tx)
+  newcomers = load_newcomers(edit tx, gazetteer, new.specimen_ids)
   wire.check_typed_date(new.date, newcomers.map(each => each.own.date))
   typed = Values { collector: new.collector, place: new.place, date: new.date }
-  group = Group { shared: typed.over(consensus.shared_values(newcomers.map(each => each.own))) }
-  checked = wire.refusing_conflicts(() => group.joined_by(newcomers))
+  group = Group {
+    shared: typed.over(consensus.shared_values(gazetteer, newcomers.map(each => each.own))),
+  }
+
+  checked = wire.refusing_conflicts(() => group.joined_by(gazetteer, newcomers))
   id = event_store.add_event(edit tx, curator, checked)
   Created(event_view(edit tx, id))
 }
@@ -106,14 +112,15 @@ fn accept_group(curator: Curator, edit tx: Tx, new: NewEvent) -> Created<EventVi
 data Addition is Json { specimen_ids: SpecimenIds }
 
 fn add_to_event(curator: Curator, edit tx: Tx, id: Int, addition: Addition) -> EventView {
-  event = error.found(event_store.load_event(edit tx, id))
-  newcomers = load_newcomers(edit tx, addition.specimen_ids)
-  checked = wire.refusing_conflicts(() => event.group.joined_by(newcomers))
+  gazetteer = gazetteer_store.load(edit tx)
+  event = error.found(event_store.load_event(edit tx, gazetteer, id))
+  newcomers = load_newcomers(edit tx, gazetteer, addition.specimen_ids)
+  checked = wire.refusing_conflicts(() => event.group.joined_by(gazetteer, newcomers))
   event_store.save_event(edit tx, curator, event, checked)
   event_view(edit tx, id)
 }
 
-fn load_newcomers(edit tx: Tx, ids: [Int]) -> List<Newcomer> {
+fn load_newcomers(edit tx: Tx, gazetteer: Gazetteer, ids: [Int]) -> List<Newcomer> {
   specimens = specimen_store.find_specimens(edit tx, ids)
   found = Set.of(specimens.map(each => each.id))
   if ids.first_where(id => not found.has(id)) is some(id) {
@@ -128,16 +135,18 @@ fn load_newcomers(edit tx: Tx, ids: [Int]) -> List<Newcomer> {
       )
     }
 
-    Newcomer(each)
+    Newcomer(gazetteer, each)
   })
 }
 
 // A new collector or place is this event's alone. Other events keep the record that it had.
 fn correct_event(curator: Curator, edit tx: Tx, id: Int, changes: Changes) -> EventView {
-  event = error.found(event_store.load_event(edit tx, id))
+  gazetteer = gazetteer_store.load(edit tx)
+  event = error.found(event_store.load_event(edit tx, gazetteer, id))
   wire.check_typed_date(changes.date else none, [event.group.shared.date])
-  checked =
-    wire.refusing_conflicts(() => event.group.with_shared(changes.applied_to(event.group.shared)))
+  checked = wire.refusing_conflicts(
+    () => event.group.with_shared(gazetteer, changes.applied_to(event.group.shared))
+  )
   event_store.save_event(edit tx, curator, event, checked, changes.overrule)
   event_view(edit tx, id)
 }

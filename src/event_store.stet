@@ -3,6 +3,7 @@ import sql { Row }
 import server/db { Page, Tx }
 import server/row
 import ./access { Curator }
+import ./gazetteer { Gazetteer }
 import ./grouping { Compatible, Group, Member }
 import ./name_store { Record }
 import ./overruling { Overruled }
@@ -50,10 +51,10 @@ pub fn page_of_events(edit tx: Tx, filter: EventFilter, wanted: db.PageRequest) 
 // An event as it was loaded. Pass it to `save_event` along with what it's to become.
 pub type Loaded { pub readonly id: Int, pub readonly group: Group }
 
-pub fn load_event(edit tx: Tx, id: Int) -> Loaded? {
+pub fn load_event(edit tx: Tx, gazetteer: Gazetteer, id: Int) -> Loaded? {
   event = try find_event(edit tx, id)
   members = specimen_store.specimens_in(edit tx, id).map(each => {
-    Member(each, each.membership else panic("it was found by its event"))
+    Member(gazetteer, each, each.membership else panic("it was found by its event"))
   })
 
   shared = Values { collector: event.collector, place: event.place, date: event.date }
@@ -187,6 +188,7 @@ pub fn rename_collector(
 pub fn rename_place(
   edit tx: Tx,
   curator: Curator,
+  gazetteer: Gazetteer,
   place: Record,
   name: Str,
   may_merge: Bool,
@@ -196,8 +198,8 @@ pub fn rename_place(
   for id in tx.all<Int>(
     "select id from {access.events()} where place_id = {place.id} order by id"
   ) {
-    group = (load_event(edit tx, id) else panic("it was just found")).group
-    checked = group.with_shared(Values { ..group.shared, place: name })
+    group = (load_event(edit tx, gazetteer, id) else panic("it was just found")).group
+    checked = group.with_shared(gazetteer, Values { ..group.shared, place: name })
     overruled.append(save_known(edit tx, curator, group, checked))
   }
 

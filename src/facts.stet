@@ -2,6 +2,7 @@
 import json { Json }
 import ./collectors
 import ./dates
+import ./gazetteer { Gazetteer }
 import ./places
 
 pub type Field = collector | place | date
@@ -10,7 +11,19 @@ pub Field is Json
 pub type Fact = unknown | collector(collectors.Team) | place(places.Place) | date(dates.Date)
 
 // A label may say anything, and every request for proposals reads them all.
-pub fn read(field: Field, text: Str?) -> Fact {
+pub fn read(gazetteer: Gazetteer, field: Field, text: Str?) -> Fact {
+  claim never panics
+
+  match take as_written(field, text) {
+    :place(place) => :place(gazetteer.applied_to(place))
+    other => other
+  }
+}
+
+// Whether the text says anything, which the gazetteer has no bearing on.
+pub fn is_given(field: Field, text: Str?) -> Bool { as_written(field, text) is not :unknown }
+
+fn as_written(field: Field, text: Str?) -> Fact {
   claim never panics
 
   given = text else return :unknown
@@ -34,10 +47,10 @@ pub fn compatible(a: Fact, b: Fact) -> Bool {
 }
 
 // Whether two texts could describe one collecting event.
-pub fn agree(field: Field, a: Text?, b: Text?) -> Bool {
-  claim result == compatible(read(field, a), read(field, b))
+pub fn agree(gazetteer: Gazetteer, field: Field, a: Text?, b: Text?) -> Bool {
+  claim result == compatible(read(gazetteer, field, a), read(gazetteer, field, b))
 
-  a == b or compatible(read(field, a), read(field, b))
+  a == b or compatible(read(gazetteer, field, a), read(gazetteer, field, b))
 }
 
 // It makes no difference which of two labels is looked at first.

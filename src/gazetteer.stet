@@ -1,10 +1,13 @@
 // What curators have said of where places lie and what else they're called, and so which parts a
 // place implies.
+import sql { Row }
 import ./places { Place, Region }
 
 pub type Relation = within | same_as
+pub Relation is Row
 
 pub data Entry { place: Text, relation: Relation, other: Text }
+pub Entry is Row
 
 // A place that lies in `given` implies the parts of `implied`.
 data Rule { given: Frozen<Region>, implied: Frozen<Region> }

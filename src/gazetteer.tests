@@ -1,11 +1,4 @@
-// Reads entries such as "Oregon < USA | Ceylon = Sri Lanka".
-pub fn entries_of(written: Str) -> List<Entry> {
-  written.split('|').filter(each => not each.is_blank()).map(each => {
-    (mark, relation) = if each.has('<') { ("<", Relation.within) } else { ("=", Relation.same_as) }
-    (place, other) = each.cut_text(mark)
-    Entry { place: place.trim(), relation, other: (other else panic("it has a mark")).trim() }
-  })
-}
+import ./entries { entries_of }
 
 fn Gazetteer.place(self, text: Str) -> Place {
   @applied_to(places.read(text) else panic("it names a place"))

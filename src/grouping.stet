@@ -1,17 +1,18 @@
 // The specimens of one collecting event, and the rule that their dates and places are compatible.
 import ./collectors
 import ./facts { Field, agree }
+import ./gazetteer { Gazetteer }
 import ./labels { Label }
 import ./specimen { Membership, Specimen, Values }
 
 // `own` is what the specimen displayed before it joined, unless a correction has replaced that.
 pub data Member { id: Int, own: Values, label: Label, exceptions: Values }
 
-pub fn Member.new(found: Specimen, membership: Membership) -> Member {
+pub fn Member.new(gazetteer: Gazetteer, found: Specimen, membership: Membership) -> Member {
   Member {
     id: found.id,
     own: found.own,
-    label: found.read_label(),
+    label: found.read_label(gazetteer),
     exceptions: membership.exceptions,
   }
 }
@@ -32,18 +33,25 @@ pub fn Member.needs_saving(self, now: Member, was_shared: Values, shared: Values
 }
 
 // Whether what counts as known from its label is what rules 7 and 8 ask for.
-pub spec fn Member.honors_label(self, shared: Values) -> Bool {
-  @label.is_honored_by(@own, @displayed(shared))
+pub spec fn Member.honors_label(self, gazetteer: Gazetteer, shared: Values) -> Bool {
+  @label.is_honored_by(gazetteer, @own, @displayed(shared))
 }
 
 // Whether a correction that made this into `now` overruled just what it contradicted.
 pub spec fn Member.is_overruled_fairly(
   self,
+  gazetteer: Gazetteer,
   now: Member,
   was_shared: Values,
   shared: Values,
 ) -> Bool {
-  @label.is_overruled_fairly(now.label, @own, @displayed(was_shared), now.displayed(shared))
+  @label.is_overruled_fairly(
+    gazetteer,
+    now.label,
+    @own,
+    @displayed(was_shared),
+    now.displayed(shared),
+  )
 }
 
 // What a specimen displayed before it joined may be forgotten, but it never becomes something else.
@@ -52,48 +60,52 @@ pub spec fn is_kept_or_forgotten(own: Values, now: Values) -> Bool {
 }
 
 // Collectors may differ, since the rule is only about dates and places.
-pub fn agree_on_date_and_place(a: Values, b: Values) -> Bool {
-  agree(:date, a.date, b.date) and agree(:place, a.place, b.place)
+pub fn agree_on_date_and_place(gazetteer: Gazetteer, a: Values, b: Values) -> Bool {
+  agree(gazetteer, :date, a.date, b.date) and agree(gazetteer, :place, a.place, b.place)
 }
 
 // A specimen that's in no event, with the values that it displays.
 pub data Newcomer { id: Int, own: Values, label: Label }
 
-pub fn Newcomer.new(found: Specimen) -> Newcomer {
+pub fn Newcomer.new(gazetteer: Gazetteer, found: Specimen) -> Newcomer {
   proved require found.membership is none
 
-  Newcomer { id: found.id, own: found.own, label: found.read_label() }
+  Newcomer { id: found.id, own: found.own, label: found.read_label(gazetteer) }
 }
 
-pub spec fn Newcomer.has_no_conflict_with(self, other: Newcomer) -> Bool {
+pub spec fn Newcomer.has_no_conflict_with(self, gazetteer: Gazetteer, other: Newcomer) -> Bool {
   opaque
-  agree_on_date_and_place(@own, other.own)
-    and agree_on_date_and_place(@own, other.label.known)
-    and agree_on_date_and_place(@label.known, other.own)
-    and agree_on_date_and_place(@label.known, other.label.known)
+  agree_on_date_and_place(gazetteer, @own, other.own)
+    and agree_on_date_and_place(gazetteer, @own, other.label.known)
+    and agree_on_date_and_place(gazetteer, @label.known, other.own)
+    and agree_on_date_and_place(gazetteer, @label.known, other.label.known)
 }
 
 // Whether neither what it displays nor what's known from its label conflicts with the event.
-pub spec fn Newcomer.fits_event(self, group: Group) -> Bool {
+pub spec fn Newcomer.fits_event(self, gazetteer: Gazetteer, group: Group) -> Bool {
   opaque
-  group.allows(:date, @own.date)
-    and group.allows(:date, @label.known.date)
-    and group.allows(:place, @own.place)
-    and group.allows(:place, @label.known.place)
+  group.allows(gazetteer, :date, @own.date)
+    and group.allows(gazetteer, :date, @label.known.date)
+    and group.allows(gazetteer, :place, @own.place)
+    and group.allows(gazetteer, :place, @label.known.place)
 }
 
 // Returns the group with these specimens added, or fails with a Conflict.
-pub fn Group.joined_by(self, newcomers: [Newcomer]) -> Compatible {
+pub fn Group.joined_by(self, gazetteer: Gazetteer, newcomers: [Newcomer]) -> Compatible {
+  claim if succeeds { identical(result.gazetteer, gazetteer) }
+
   // Whatever the shared values are, they don't bridge two specimens that conflict.
   claim if succeeds {
     every a in newcomers {
-      every b in newcomers { agree_on_date_and_place(a.own, b.own) }
+      every b in newcomers { agree_on_date_and_place(gazetteer, a.own, b.own) }
     }
   }
 
   claim if succeeds {
     every a in newcomers {
-      every b in @members { agree_on_date_and_place(a.own, b.displayed(@shared)) }
+      every b in @members {
+        agree_on_date_and_place(gazetteer, a.own, b.displayed(@shared))
+      }
     }
   }
 
@@ -117,15 +129,15 @@ pub fn Group.joined_by(self, newcomers: [Newcomer]) -> Compatible {
 
   claim if succeeds {
     every at, new in newcomers {
-      new.became(result.group.members[@members.size + at], @shared)
+      new.became(gazetteer, result.group.members[@members.size + at], @shared)
     }
   }
 
   disputed = @disputed_collectors(newcomers)
-  added = newcomers.map(new => new.member(@shared, disputed))
-  checked = check(Group { shared: @shared, members: @members + added })
+  added = newcomers.map(new => new.member(gazetteer, @shared, disputed))
+  checked = check(gazetteer, Group { shared: @shared, members: @members + added })
   prove every at, new in newcomers {
-    checked.group.members[@members.size + at] == new.member(@shared, disputed)
+    checked.group.members[@members.size + at] == new.member(gazetteer, @shared, disputed)
   }
 
   checked
@@ -148,40 +160,46 @@ fn Group.disputed_collectors(self, newcomers: [Newcomer]) -> Set<Text> {
 }
 
 // Joining changes neither what it said before nor its label, and contradicts neither.
-pub spec fn Newcomer.became(self, member: Member, shared: Values) -> Bool {
+pub spec fn Newcomer.became(self, gazetteer: Gazetteer, member: Member, shared: Values) -> Bool {
   member.id == @id
     and member.own == @own
     and member.label == @label
-    and agree_on_date_and_place(member.displayed(shared), @own)
-    and if @label.is_honored_by(@own, @own) { member.honors_label(shared) }
+    and agree_on_date_and_place(gazetteer, member.displayed(shared), @own)
+    and if @label.is_honored_by(gazetteer, @own, @own) { member.honors_label(gazetteer, shared) }
 }
 
 // Whatever the specimen says that the shared values don't becomes an exception, and so does a
 // collector that's `disputed`.
-fn Newcomer.member(self, shared: Values, disputed: Set<Text>) -> Member {
-  claim result.own == @own and agree_on_date_and_place(result.displayed(shared), @own)
-  claim if @label.is_honored_by(@own, @own) { result.honors_label(shared) }
+fn Newcomer.member(self, gazetteer: Gazetteer, shared: Values, disputed: Set<Text>) -> Member {
+  claim result.own == @own and agree_on_date_and_place(gazetteer, result.displayed(shared), @own)
+  claim if @label.is_honored_by(gazetteer, @own, @own) { result.honors_label(gazetteer, shared) }
 
   is_disputed = @own.collector is some(name) and disputed.has(name)
   exceptions = Values {
     collector: if is_disputed {
       @own.collector
     } else {
-      exception(:collector, shared.collector, @own.collector)
+      exception(gazetteer, :collector, shared.collector, @own.collector)
     },
-    place: exception(:place, shared.place, @own.place),
-    date: exception(:date, shared.date, @own.date),
+    place: exception(gazetteer, :place, shared.place, @own.place),
+    date: exception(gazetteer, :date, shared.date, @own.date),
   }
 
   Member { id: @id, own: @own, label: @label, exceptions }
 }
 
-fn exception(field: Field, shared: Text?, own: Text?) -> Text? {
-  if facts.covers(facts.read(field, shared), facts.read(field, own)) { none } else { own }
+fn exception(gazetteer: Gazetteer, field: Field, shared: Text?, own: Text?) -> Text? {
+  if facts.covers(facts.read(gazetteer, field, shared), facts.read(gazetteer, field, own)) {
+    none
+  } else {
+    own
+  }
 }
 
 // Returns the group with its shared values corrected, or fails with a Conflict.
-pub fn Group.with_shared(self, shared: Values) -> Compatible {
+pub fn Group.with_shared(self, gazetteer: Gazetteer, shared: Values) -> Compatible {
+  claim if succeeds { identical(result.gazetteer, gazetteer) }
+
   claim if succeeds {
     result.group.shared == shared
       and result.group.members.size == @members.size
@@ -214,20 +232,31 @@ pub fn Group.with_shared(self, shared: Values) -> Compatible {
 
   claim if succeeds {
     every at, member in @members {
-      member.is_overruled_fairly(result.group.members[at], @shared, shared)
+      member.is_overruled_fairly(gazetteer, result.group.members[at], @shared, shared)
         and is_kept_or_forgotten(member.own, result.group.members[at].own)
-        and if member.honors_label(@shared) { result.group.members[at].honors_label(shared) }
+        and if member.honors_label(gazetteer, @shared) {
+          result.group.members[at].honors_label(gazetteer, shared)
+        }
     }
   }
 
-  check(Group {
+  check(gazetteer, Group {
     shared,
-    members: @members.map(member => member.corrected(@shared, shared, member.exceptions)),
+    members: @members.map(
+      member => member.corrected(gazetteer, @shared, shared, member.exceptions)
+    ),
   })
 }
 
 // Returns the group with one member's exceptions replaced, or fails with a Conflict.
-pub fn Group.with_exceptions(self, id: Int, exceptions: Values) -> Compatible {
+pub fn Group.with_exceptions(
+  self,
+  gazetteer: Gazetteer,
+  id: Int,
+  exceptions: Values,
+) -> Compatible {
+  claim if succeeds { identical(result.gazetteer, gazetteer) }
+
   // The shared values and the other members are left alone.
   claim if succeeds {
     result.group.shared == @shared
@@ -252,19 +281,22 @@ pub fn Group.with_exceptions(self, id: Int, exceptions: Values) -> Compatible {
 
   claim if succeeds {
     every at, member in @members {
-      (member.id != id or member.is_overruled_fairly(result.group.members[at], @shared, @shared))
+      (member.id != id
+          or member.is_overruled_fairly(gazetteer, result.group.members[at], @shared, @shared))
         and is_kept_or_forgotten(member.own, result.group.members[at].own)
-        and if member.honors_label(@shared) { result.group.members[at].honors_label(@shared) }
+        and if member.honors_label(gazetteer, @shared) {
+          result.group.members[at].honors_label(gazetteer, @shared)
+        }
     }
   }
 
   members = @members.map(member => if member.id == id {
-    member.corrected(@shared, @shared, exceptions)
+    member.corrected(gazetteer, @shared, @shared, exceptions)
   } else {
     member
   })
 
-  check(Group { shared: @shared, members })
+  check(gazetteer, Group { shared: @shared, members })
 }
 
 // Whether both displayed the same before they joined, and the same is known from their labels.
@@ -274,10 +306,17 @@ spec fn Member.has_history_of(self, other: Member, field: Field) -> Bool {
 }
 
 // Returns the member once its exceptions, or the shared values, have been corrected to these.
-fn Member.corrected(self, was_shared: Values, shared: Values, exceptions: Values) -> Member {
+fn Member.corrected(
+  self,
+  gazetteer: Gazetteer,
+  was_shared: Values,
+  shared: Values,
+  exceptions: Values,
+) -> Member {
   claim result.id == @id and result.exceptions == exceptions
-  claim @is_overruled_fairly(result, was_shared, shared) and is_kept_or_forgotten(@own, result.own)
-  claim if @honors_label(was_shared) { result.honors_label(shared) }
+  claim @is_overruled_fairly(gazetteer, result, was_shared, shared)
+    and is_kept_or_forgotten(@own, result.own)
+  claim if @honors_label(gazetteer, was_shared) { result.honors_label(gazetteer, shared) }
   claim result.label.written == @label.written and result.has_history_of(self, :collector)
   claim every field: Field {
     if exceptions.get(field) == @exceptions.get(field)
@@ -289,19 +328,20 @@ fn Member.corrected(self, was_shared: Values, shared: Values, exceptions: Values
   (before, shown) = (@displayed(was_shared), exceptions.over(shared))
   var member = Member { ..self, exceptions }
   if shown.date != before.date or exceptions.date != @exceptions.date {
-    member.correct(:date, before.date, shown.date)
+    member.correct(gazetteer, :date, before.date, shown.date)
   }
 
   if shown.place != before.place or exceptions.place != @exceptions.place {
-    member.correct(:place, before.place, shown.place)
+    member.correct(gazetteer, :place, before.place, shown.place)
   }
 
   member
 }
 
-fn Member.correct(edit self, field: Field, before: Text?, shown: Text?) {
-  claim @label.is_honored_in(field, @own.get(field), shown)
+fn Member.correct(edit self, gazetteer: Gazetteer, field: Field, before: Text?, shown: Text?) {
+  claim @label.is_honored_in(gazetteer, field, @own.get(field), shown)
   claim labels.is_overruled_fairly(
+    gazetteer,
     field,
     old @label.written.get(field),
     old @label.known.get(field),
@@ -314,17 +354,17 @@ fn Member.correct(edit self, field: Field, before: Text?, shown: Text?) {
   claim @id == old @id and @exceptions == old @exceptions and @label.written == old @label.written
   claim every other: Field { other == field or @has_history_of(old self, other) }
 
-  @label = @label.corrected(field, @own.get(field), before, shown)
-  if @own_is_replaced(field, shown) { @own = @own.with_value(field, none) }
+  @label = @label.corrected(gazetteer, field, @own.get(field), before, shown)
+  if @own_is_replaced(gazetteer, field, shown) { @own = @own.with_value(field, none) }
 }
 
 // Whether a correction has ended the member's own value for good. Either that was the label's, and
 // something fuller has taken its place, or it overruled the label, and has been withdrawn.
-fn Member.own_is_replaced(self, field: Field, shown: Text?) -> Bool {
+fn Member.own_is_replaced(self, gazetteer: Gazetteer, field: Field, shown: Text?) -> Bool {
   (own, written, known) = (@own.get(field), @label.written.get(field), @label.known.get(field))
   if known is none { return false }
   if own == written { return known != written }
-  not agree(field, own, written) and not agree(field, shown, own)
+  not agree(gazetteer, field, own, written) and not agree(gazetteer, field, shown, own)
 }
 
 pub type Source = event | specimen(Int)
@@ -334,14 +374,14 @@ pub data Known { source: Source, text: Text? }
 // Returns all that's known of a field. That's what is displayed, and also what each specimen's
 // label says and what it displayed before it joined, so that making a value vaguer doesn't let in a
 // conflicting one. But a curator overrules either of those by contradicting it.
-pub fn Group.known(self, field: Field) -> List<Known> {
+pub fn Group.known(self, gazetteer: Gazetteer, field: Field) -> List<Known> {
   claim result.any(known => known.text == @shared.get(field))
   claim every member in @members {
     result.any(known => known.text == member.displayed(@shared).get(field))
   }
 
   claim every member in @members {
-    if member.own_stands(@shared, field) {
+    if member.own_stands(gazetteer, @shared, field) {
       result.any(known => known.text == member.own.get(field))
     }
   }
@@ -350,7 +390,7 @@ pub fn Group.known(self, field: Field) -> List<Known> {
     result.any(known => known.text == member.label.known.get(field))
   }
 
-  standing = @members.filter(member => member.own_stands(@shared, field))
+  standing = @members.filter(member => member.own_stands(gazetteer, @shared, field))
   displayed = @members.map(member => Known {
     source: :specimen(member.id),
     text: member.displayed(@shared).get(field),
@@ -366,35 +406,37 @@ pub fn Group.known(self, field: Field) -> List<Known> {
 }
 
 // Whether a text agrees with all that's known of a field.
-pub spec fn Group.allows(self, field: Field, text: Text?) -> Bool {
-  agree(field, @shared.get(field), text) and every member in @members {
-    agree(field, member.displayed(@shared).get(field), text)
-      and agree(field, member.label.known.get(field), text)
-      and if member.own_stands(@shared, field) { agree(field, member.own.get(field), text) }
+pub spec fn Group.allows(self, gazetteer: Gazetteer, field: Field, text: Text?) -> Bool {
+  agree(gazetteer, field, @shared.get(field), text) and every member in @members {
+    agree(gazetteer, field, member.displayed(@shared).get(field), text)
+      and agree(gazetteer, field, member.label.known.get(field), text)
+      and if member.own_stands(gazetteer, @shared, field) {
+        agree(gazetteer, field, member.own.get(field), text)
+      }
   }
 }
 
-pub fn Member.own_stands(self, shared: Values, field: Field) -> Bool {
-  agree(field, @displayed(shared).get(field), @own.get(field))
+pub fn Member.own_stands(self, gazetteer: Gazetteer, shared: Values, field: Field) -> Bool {
+  agree(gazetteer, field, @displayed(shared).get(field), @own.get(field))
 }
 
 pub data Conflict { field: Field, first: Source, second: Source }
 
-// A group that has passed `check`. Only these are saved.
-pub type Compatible { pub readonly group: Group }
+// A group that has passed `check` with this gazetteer. Only these are saved.
+pub type Compatible { pub readonly group: Group, pub readonly gazetteer: Gazetteer }
   claim every a in @group.members {
     every b in @group.members {
-      agree_on_date_and_place(a.displayed(@group.shared), b.displayed(@group.shared))
+      agree_on_date_and_place(@gazetteer, a.displayed(@group.shared), b.displayed(@group.shared))
     }
   }
 
   // What a specimen said before it joined counts too, unless it has been overruled.
   claim every a in @group.members {
     every b in @group.members {
-      if agree_on_date_and_place(a.displayed(@group.shared), a.own) {
-        agree_on_date_and_place(a.own, b.displayed(@group.shared))
-          and if agree_on_date_and_place(b.displayed(@group.shared), b.own) {
-            agree_on_date_and_place(a.own, b.own)
+      if agree_on_date_and_place(@gazetteer, a.displayed(@group.shared), a.own) {
+        agree_on_date_and_place(@gazetteer, a.own, b.displayed(@group.shared))
+          and if agree_on_date_and_place(@gazetteer, b.displayed(@group.shared), b.own) {
+            agree_on_date_and_place(@gazetteer, a.own, b.own)
           }
       }
     }
@@ -403,22 +445,26 @@ pub type Compatible { pub readonly group: Group }
   // So does its label, however little the specimen displays.
   claim every a in @group.members {
     every b in @group.members {
-      agree_on_date_and_place(a.label.known, b.label.known)
-        and agree_on_date_and_place(a.label.known, b.displayed(@group.shared))
+      agree_on_date_and_place(@gazetteer, a.label.known, b.label.known)
+        and agree_on_date_and_place(@gazetteer, a.label.known, b.displayed(@group.shared))
     }
   }
 
   // Nor does a label conflict with what its own specimen said before it joined, while that stands.
   claim every member in @group.members {
-    member.own_fits_label(@group.shared, :date) and member.own_fits_label(@group.shared, :place)
+    member.own_fits_label(@gazetteer, @group.shared, :date)
+      and member.own_fits_label(@gazetteer, @group.shared, :place)
   }
 
-spec fn Member.own_fits_label(self, shared: Values, field: Field) -> Bool {
-  if @own_stands(shared, field) { agree(field, @own.get(field), @label.known.get(field)) }
+spec fn Member.own_fits_label(self, gazetteer: Gazetteer, shared: Values, field: Field) -> Bool {
+  if @own_stands(gazetteer, shared, field) {
+    agree(gazetteer, field, @own.get(field), @label.known.get(field))
+  }
 }
 
 // Rule 9. A label that a correction needn't save still counts once it's loaded again, as `loaded`.
 pub proof fn unsaved_label_counts(
+  gazetteer: Gazetteer,
   field: Field,
   was: Member,
   was_shared: Values,
@@ -428,8 +474,10 @@ pub proof fn unsaved_label_counts(
   loaded: Label,
 ) {
   require field != :collector, checked.group.members.has(now)
+  require identical(checked.gazetteer, gazetteer)
   require not was.needs_saving(now, was_shared, checked.group.shared)
   require labels.is_loaded(
+    gazetteer,
     field,
     was.label.written,
     was.own,
@@ -438,6 +486,7 @@ pub proof fn unsaved_label_counts(
     was.label.known,
   )
   require labels.is_loaded(
+    gazetteer,
     field,
     was.label.written,
     was.own,
@@ -448,8 +497,8 @@ pub proof fn unsaved_label_counts(
   claim if was.label.counts(field) { loaded.known.get(field) is not none }
 
   shown = now.displayed(checked.group.shared).get(field)
-  prove agree(field, now.label.known.get(field), shown)
-  prove now.own_fits_label(checked.group.shared, field)
+  prove agree(gazetteer, field, now.label.known.get(field), shown)
+  prove now.own_fits_label(gazetteer, checked.group.shared, field)
   prove if was.label.counts(field) and shown != was.displayed(was_shared).get(field) {
     was.label.known.get(field) == was.label.written.get(field)
   }
@@ -459,6 +508,7 @@ pub proof fn unsaved_label_counts(
   }
 
   labels.counts_when_reloaded(
+    gazetteer,
     field,
     was.label,
     loaded,
@@ -470,47 +520,68 @@ pub proof fn unsaved_label_counts(
 
 // Rule 7. However vague two members have been made, their labels don't conflict as they're written.
 pub proof fn vaguer_values_hide_no_conflict(
+  gazetteer: Gazetteer,
   checked: Compatible,
   a: Member,
   b: Member,
   field: Field,
 ) {
   require checked.group.members.has(a), checked.group.members.has(b), field != :collector
-  require a.is_only_vaguer(checked.group.shared, field),
-    b.is_only_vaguer(checked.group.shared, field)
-  require a.honors_label(checked.group.shared), b.honors_label(checked.group.shared)
-  claim agree(field, a.label.written.get(field), b.label.written.get(field))
+  require identical(checked.gazetteer, gazetteer)
+  require a.is_only_vaguer(gazetteer, checked.group.shared, field),
+    b.is_only_vaguer(gazetteer, checked.group.shared, field)
+  require a.honors_label(gazetteer, checked.group.shared),
+    b.honors_label(gazetteer, checked.group.shared)
+  claim agree(gazetteer, field, a.label.written.get(field), b.label.written.get(field))
 
-  labels.counts_as_written(field, a.label, a.own, a.displayed(checked.group.shared))
-  labels.counts_as_written(field, b.label, b.own, b.displayed(checked.group.shared))
+  labels.counts_as_written(gazetteer, field, a.label, a.own, a.displayed(checked.group.shared))
+  labels.counts_as_written(gazetteer, field, b.label, b.own, b.displayed(checked.group.shared))
 }
 
-pub spec fn Member.is_only_vaguer(self, shared: Values, field: Field) -> Bool {
-  labels.says_no_more(field, @own.get(field), @label.written.get(field))
-    and labels.says_no_more(field, @displayed(shared).get(field), @label.written.get(field))
+pub spec fn Member.is_only_vaguer(
+  self,
+  gazetteer: Gazetteer,
+  shared: Values,
+  field: Field,
+) -> Bool {
+  labels.says_no_more(gazetteer, field, @own.get(field), @label.written.get(field))
+    and labels.says_no_more(
+      gazetteer,
+      field,
+      @displayed(shared).get(field),
+      @label.written.get(field),
+    )
 }
 
 // Fails with a Conflict, unless every two known dates and every two known places agree.
-pub fn check(group: Group) -> Compatible {
+pub fn check(gazetteer: Gazetteer, group: Group) -> Compatible {
   claim succeeds == every field in [Field.date, :place] {
-    every a in group.known(field) {
-      every b in group.known(field) { agree(field, a.text, b.text) }
+    every a in group.known(gazetteer, field) {
+      every b in group.known(gazetteer, field) { agree(gazetteer, field, a.text, b.text) }
     }
   }
 
-  claim if succeeds { result.group == group }
-
-  if find_conflict(:date, group.known(:date)) is some(conflict) { fail conflict }
-  if find_conflict(:place, group.known(:place)) is some(conflict) { fail conflict }
-  Compatible { group }
-}
-
-fn find_conflict(field: Field, known: [Known]) -> Conflict? {
-  claim (result is none) == every a in known {
-    every b in known { agree(field, a.text, b.text) }
+  claim if succeeds {
+    result.group == group and identical(result.gazetteer, gazetteer)
   }
 
-  wordings = by_wording(field, known).values()
+  if find_conflict(gazetteer, :date, group.known(gazetteer, :date)) is some(conflict) {
+    fail conflict
+  }
+
+  if find_conflict(gazetteer, :place, group.known(gazetteer, :place)) is some(conflict) {
+    fail conflict
+  }
+
+  Compatible { group, gazetteer }
+}
+
+fn find_conflict(gazetteer: Gazetteer, field: Field, known: [Known]) -> Conflict? {
+  claim (result is none) == every a in known {
+    every b in known { agree(gazetteer, field, a.text, b.text) }
+  }
+
+  wordings = by_wording(gazetteer, field, known).values()
   for a in wordings {
     if wordings.first_where(b => not facts.compatible(a.fact, b.fact)) is some(b) {
       return Conflict { field, first: a.source, second: b.source }
@@ -518,7 +589,7 @@ fn find_conflict(field: Field, known: [Known]) -> Conflict? {
   }
 
   prove every each in known {
-    wordings.any(wording => wording.fact == facts.read(field, each.text))
+    wordings.any(wording => wording.fact == facts.read(gazetteer, field, each.text))
   }
 
   none
@@ -527,16 +598,19 @@ fn find_conflict(field: Field, known: [Known]) -> Conflict? {
 data Wording { source: Source, fact: facts.Fact }
 
 // Most specimens repeat a wording, so each is read and compared just once.
-fn by_wording(field: Field, known: [Known]) -> Map<Text?, Wording> {
+fn by_wording(gazetteer: Gazetteer, field: Field, known: [Known]) -> Map<Text?, Wording> {
   claim every each in known { result.has(each.text) }
   claim every text, wording in result {
-    wording.fact == facts.read(field, text) and known.any(each => each.text == text)
+    wording.fact == facts.read(gazetteer, field, text) and known.any(each => each.text == text)
   }
 
   var wordings = Map<Text?, Wording>()
   for each in known {
     if not wordings.has(each.text) {
-      wordings[each.text] = Wording { source: each.source, fact: facts.read(field, each.text) }
+      wordings[each.text] = Wording {
+        source: each.source,
+        fact: facts.read(gazetteer, field, each.text),
+      }
     }
   }
 

@@ -1,9 +1,14 @@
+import ./entries { no_entries }
+
 fn group_of(shared: Values, labels: [Values]) -> Group {
-  Group { shared }.joined_by(List.filled_by(labels.size, at => Newcomer {
-    id: at + 1,
-    own: labels[at],
-    label: Label(labels[at], labels[at], labels[at]),
-  })).group
+  Group { shared }.joined_by(
+    no_entries(),
+    List.filled_by(labels.size, at => Newcomer {
+      id: at + 1,
+      own: labels[at],
+      label: Label(no_entries(), labels[at], labels[at], labels[at]),
+    }),
+  ).group
 }
 
 fn on(date: Str) -> Values { Values { date } }
@@ -83,7 +88,7 @@ table Collector | text: Str      | could_be: Int {
 fn Collector.values(self) -> Values { Values { collector: @text } }
 
 fn Collector.newcomer(self, id: Int) -> Newcomer {
-  Newcomer { id, own: @values(), label: Label(@values(), @values(), @values()) }
+  Newcomer { id, own: @values(), label: Label(no_entries(), @values(), @values(), @values()) }
 }
 
 fn Collector.conflicts_with(self, other: Collector) -> Bool { (@could_be & other.could_be) == 0 }
@@ -91,10 +96,10 @@ fn Collector.conflicts_with(self, other: Collector) -> Bool { (@could_be & other
 test "a specimen that joins beside a conflicting collector never comes to mean more people" {
   (shared, own, other) = (each(Collector.all), each(Collector.all), each(Collector.all))
   empty = Group { shared: shared.values() }
-  there = empty.joined_by([other.newcomer(1)]).group
-  excepted =
-    empty.joined_by([Collector.nobody.newcomer(1)]).group.with_exceptions(1, other.values()).group
-  alone = empty.joined_by([own.newcomer(2)]).group.members[0]
+  there = empty.joined_by(no_entries(), [other.newcomer(1)]).group
+  excepted = empty.joined_by(no_entries(), [Collector.nobody.newcomer(1)]).group
+    .with_exceptions(no_entries(), 1, other.values()).group
+  alone = empty.joined_by(no_entries(), [own.newcomer(2)]).group.members[0]
   says_more = (shared.could_be & ~own.could_be) != 0
   is_respelled = shared == :jas and own == :james
   for (group, newcomers) in [
@@ -102,7 +107,7 @@ test "a specimen that joins beside a conflicting collector never comes to mean m
     (there, [own.newcomer(2)][..]),
     (excepted, [own.newcomer(2)][..]),
   ] {
-    members = group.joined_by(newcomers).group.members
+    members = group.joined_by(no_entries(), newcomers).group.members
     expect members[..group.members.size] == group.members
     is_disputed = own.conflicts_with(other) and (says_more or is_respelled)
     expect members[1].exceptions == if is_disputed { own.values() } else { alone.exceptions }
@@ -112,7 +117,9 @@ test "a specimen that joins beside a conflicting collector never comes to mean m
 test "a label still counts if the shared value is made vaguer, but not if it's contradicted" {
   group = group_of(on("12 June 1923"), [on("12 June 1923")])
   own = on("5 Aug 1923")
-  august = Newcomer { id: 2, own, label: Label(own, own, own) }
-  expect group.with_shared(on("1923")).group.joined_by([august]) fails Conflict { .. }
-  expect group.with_shared(on("Aug 1923")).group.joined_by([august]) succeeds
+  august = Newcomer { id: 2, own, label: Label(no_entries(), own, own, own) }
+  expect group.with_shared(no_entries(), on("1923")).group
+    .joined_by(no_entries(), [august]) fails Conflict { .. }
+  expect group.with_shared(no_entries(), on("Aug 1923")).group
+    .joined_by(no_entries(), [august]) succeeds
 }

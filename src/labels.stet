@@ -2,6 +2,7 @@
 part proofs/labels
 
 import ./facts { Field, agree }
+import ./gazetteer { Gazetteer }
 import ./specimen { Values }
 
 // `known` has none for a value that the label doesn't give, or that has been overruled. It never
@@ -10,36 +11,58 @@ pub data Label { written: Values, known: Values }
 
 // `own` is what the specimen displayed before it joined its event. In no event, that's `shown`.
 // `saved` is what was known after its last correction, where that was recorded.
-pub fn Label.new(written: Values, own: Values, shown: Values, saved: Values = Values {}) -> Label {
+pub fn Label.new(
+  gazetteer: Gazetteer,
+  written: Values,
+  own: Values,
+  shown: Values,
+  saved: Values = Values {},
+) -> Label {
   claim result.written == written and result.known.collector is none
-  claim is_loaded(:place, written, own, shown, saved, result.known)
-  claim is_loaded(:date, written, own, shown, saved, result.known)
+  claim is_loaded(gazetteer, :place, written, own, shown, saved, result.known)
+  claim is_loaded(gazetteer, :date, written, own, shown, saved, result.known)
 
   // The rules hold of a value that's worked out, as for a new specimen or an older record.
-  claim if saved.place is none { result.is_honored_in(:place, own.place, shown.place) }
-  claim if saved.date is none { result.is_honored_in(:date, own.date, shown.date) }
+  claim if saved.place is none {
+    result.is_honored_in(gazetteer, :place, own.place, shown.place)
+  }
+
+  claim if saved.date is none { result.is_honored_in(gazetteer, :date, own.date, shown.date) }
 
   known = Values {
-    place: saved.place else worked_out(:place, written.place, own.place, shown.place),
-    date: saved.date else worked_out(:date, written.date, own.date, shown.date),
+    place: saved.place else worked_out(gazetteer, :place, written.place, own.place, shown.place),
+    date: saved.date else worked_out(gazetteer, :date, written.date, own.date, shown.date),
   }
 
   Label { written, known }
 }
 
-fn worked_out(field: Field, written: Text?, own: Text?, shown: Text?) -> Text? {
-  claim is_honored(field, written, result, own, shown)
-  claim if not agree(field, shown, written)
-      and (own == shown or says_no_more(field, own, written)) {
+fn worked_out(
+  gazetteer: Gazetteer,
+  field: Field,
+  written: Text?,
+  own: Text?,
+  shown: Text?,
+) -> Text? {
+  claim is_honored(gazetteer, field, written, result, own, shown)
+  claim if not agree(gazetteer, field, shown, written)
+      and (own == shown or says_no_more(gazetteer, field, own, written)) {
     result is none
   }
 
-  at_least_the_label(field, still_known(field, written, own, shown), written, own, shown)
+  at_least_the_label(
+    gazetteer,
+    field,
+    still_known(gazetteer, field, written, own, shown),
+    written,
+    own,
+    shown,
+  )
 }
 
 // Whether the label gives this value, and hasn't been overruled.
 pub fn Label.counts(self, field: Field) -> Bool {
-  @known.get(field) is not none and facts.read(field, @written.get(field)) is not :unknown
+  @known.get(field) is not none and facts.is_given(field, @written.get(field))
 }
 
 // Rule 9. Whether each of the label's values that counts still does in `now`.
@@ -50,6 +73,7 @@ pub spec fn Label.is_kept_in(self, now: Label) -> Bool {
 
 // Rules 7 and 8, for a specimen that displays `shown`, and displayed `own` before it joined.
 pub spec fn is_honored(
+  gazetteer: Gazetteer,
   field: Field,
   written: Text?,
   known: Text?,
@@ -59,32 +83,46 @@ pub spec fn is_honored(
   opaque
 
   // Unless a value that contradicts the label is still known, it or a completion of it counts.
-  is_undisputed =
-    agree(field, shown, written) and (agree(field, own, written) or not agree(field, shown, own))
-  (if is_only_vaguer(field, written, own, shown) { known == written })
+  is_undisputed = agree(gazetteer, field, shown, written)
+    and (agree(gazetteer, field, own, written) or not agree(gazetteer, field, shown, own))
+  (if is_only_vaguer(gazetteer, field, written, own, shown) { known == written })
     and (if is_undisputed and known != written {
-      facts.covers(facts.read(field, known), facts.read(field, written))
+      facts.covers(facts.read(gazetteer, field, known), facts.read(gazetteer, field, written))
     })
 }
 
 // Whether the label gives a value, and nothing that's known of the specimen says more than it.
-spec fn is_only_vaguer(field: Field, written: Text?, own: Text?, shown: Text?) -> Bool {
+spec fn is_only_vaguer(
+  gazetteer: Gazetteer,
+  field: Field,
+  written: Text?,
+  own: Text?,
+  shown: Text?,
+) -> Bool {
   written is not none
-    and says_no_more(field, shown, written)
-    and (says_no_more(field, own, written) or not agree(field, shown, own))
+    and says_no_more(gazetteer, field, shown, written)
+    and (says_no_more(gazetteer, field, own, written) or not agree(gazetteer, field, shown, own))
 }
 
-pub spec fn Label.is_honored_in(self, field: Field, own: Text?, shown: Text?) -> Bool {
-  is_honored(field, @written.get(field), @known.get(field), own, shown)
+pub spec fn Label.is_honored_in(
+  self,
+  gazetteer: Gazetteer,
+  field: Field,
+  own: Text?,
+  shown: Text?,
+) -> Bool {
+  is_honored(gazetteer, field, @written.get(field), @known.get(field), own, shown)
 }
 
-pub spec fn Label.is_honored_by(self, own: Values, shown: Values) -> Bool {
-  @is_honored_in(:date, own.date, shown.date) and @is_honored_in(:place, own.place, shown.place)
+pub spec fn Label.is_honored_by(self, gazetteer: Gazetteer, own: Values, shown: Values) -> Bool {
+  @is_honored_in(gazetteer, :date, own.date, shown.date)
+    and @is_honored_in(gazetteer, :place, own.place, shown.place)
 }
 
 // What a correction from `before` to `shown` does when it conflicts with the label as it's written.
 // `known` was the label, or a completion of it, and `now_known` is what's left.
 pub spec fn is_overruled_fairly(
+  gazetteer: Gazetteer,
   field: Field,
   written: Text?,
   known: Text?,
@@ -94,35 +132,44 @@ pub spec fn is_overruled_fairly(
   now_known: Text?,
 ) -> Bool {
   opaque
-  if says_no_more(field, before, known)
-      and not agree(field, shown, written)
-      and (own == shown or says_no_more(field, own, written)) {
+  if says_no_more(gazetteer, field, before, known)
+      and not agree(gazetteer, field, shown, written)
+      and (own == shown or says_no_more(gazetteer, field, own, written)) {
     // Contradicting what was known overrules it, and only saying less than it doesn't.
-    (if not agree(field, shown, known) { now_known is none })
-      and (if says_no_more(field, shown, known) { now_known == known })
+    (if not agree(gazetteer, field, shown, known) { now_known is none })
+      and (if says_no_more(gazetteer, field, shown, known) { now_known == known })
   }
 }
 
 pub spec fn Label.is_overruled_fairly(
   self,
+  gazetteer: Gazetteer,
   now: Label,
   own: Values,
   before: Values,
   shown: Values,
 ) -> Bool {
   is_overruled_fairly(
-    :date, @written.date, @known.date, own.date, before.date, shown.date, now.known.date,
+    gazetteer, :date, @written.date, @known.date, own.date, before.date, shown.date, now.known.date,
   )
     and is_overruled_fairly(
-      :place, @written.place, @known.place, own.place, before.place, shown.place, now.known.place,
+      gazetteer, :place, @written.place, @known.place, own.place, before.place, shown.place,
+      now.known.place,
     )
 }
 
 // Returns the label once a correction has changed what's displayed from `before` to `shown`.
-pub fn Label.corrected(self, field: Field, own: Text?, before: Text?, shown: Text?) -> Label {
+pub fn Label.corrected(
+  self,
+  gazetteer: Gazetteer,
+  field: Field,
+  own: Text?,
+  before: Text?,
+  shown: Text?,
+) -> Label {
   // However it was corrected before, a label counts if the specimen now only says less than it.
-  claim if (own == @written.get(field) or says_less(field, own, @written.get(field)))
-      and says_less(field, shown, @written.get(field)) {
+  claim if (own == @written.get(field) or says_less(gazetteer, field, own, @written.get(field)))
+      and says_less(gazetteer, field, shown, @written.get(field)) {
     result.known.get(field) == @written.get(field)
   }
 
@@ -130,11 +177,12 @@ pub fn Label.corrected(self, field: Field, own: Text?, before: Text?, shown: Tex
   claim if before == @written.get(field)
       and before == @known.get(field)
       and (own == before or own == shown)
-      and not agree(field, shown, before) {
+      and not agree(gazetteer, field, shown, before) {
     result.known.get(field) is none
   }
 
   claim is_overruled_fairly(
+    gazetteer,
     field,
     @written.get(field),
     @known.get(field),
@@ -143,7 +191,7 @@ pub fn Label.corrected(self, field: Field, own: Text?, before: Text?, shown: Tex
     shown,
     result.known.get(field),
   )
-  claim result.is_honored_in(field, own, shown)
+  claim result.is_honored_in(gazetteer, field, own, shown)
   claim result.written == @written
   claim every other: Field {
     other == field or result.known.get(other) == @known.get(other)
@@ -152,89 +200,104 @@ pub fn Label.corrected(self, field: Field, own: Text?, before: Text?, shown: Tex
   // "Oregon" conflicts with the label "Salem". But if the specimen displayed "Salem, Oregon", it
   // has only been made vaguer, and that fuller place is kept for the label.
   written = @written.get(field)
-  left = left_by(field, shown, still_known(field, written, own, shown))
-    else left_by(field, shown, left_by(field, before, @known.get(field)))
+  left = left_by(gazetteer, field, shown, still_known(gazetteer, field, written, own, shown))
+    else left_by(gazetteer, field, shown, left_by(gazetteer, field, before, @known.get(field)))
 
   // If the label can't count as it's written, what was known before decides.
-  prove if not agree(field, shown, written)
-      and (own == shown or says_no_more(field, own, written))
-      and says_no_more(field, before, @known.get(field)) {
-    left == left_by(field, shown, @known.get(field))
+  prove if not agree(gazetteer, field, shown, written)
+      and (own == shown or says_no_more(gazetteer, field, own, written))
+      and says_no_more(gazetteer, field, before, @known.get(field)) {
+    left == left_by(gazetteer, field, shown, @known.get(field))
   }
 
-  known = at_least_the_label(field, left, written, own, shown)
+  known = at_least_the_label(gazetteer, field, left, written, own, shown)
   Label { written: @written, known: @known.with_value(field, known) }
 }
 
 // The same, for a specimen that's in no event afterwards.
-pub fn Label.ungrouped(self, before: Values, shown: Values) -> Label {
-  claim result.written == @written and result.is_honored_by(shown, shown)
-  claim @is_overruled_fairly(result, shown, before, shown)
+pub fn Label.ungrouped(self, gazetteer: Gazetteer, before: Values, shown: Values) -> Label {
+  claim result.written == @written and result.is_honored_by(gazetteer, shown, shown)
+  claim @is_overruled_fairly(gazetteer, result, shown, before, shown)
   claim if shown.date == before.date and shown.place == before.place { @is_kept_in(result) }
 
-  @ungrouped_in(:place, before.place, shown.place).ungrouped_in(:date, before.date, shown.date)
+  @ungrouped_in(gazetteer, :place, before.place, shown.place)
+    .ungrouped_in(gazetteer, :date, before.date, shown.date)
 }
 
 // A value that stays as it is overrules nothing. It may conflict with the label all the same, if an
 // older version read one of them differently.
-fn Label.ungrouped_in(self, field: Field, before: Text?, shown: Text?) -> Label {
-  claim result.written == @written and result.is_honored_in(field, shown, shown)
+fn Label.ungrouped_in(
+  self,
+  gazetteer: Gazetteer,
+  field: Field,
+  before: Text?,
+  shown: Text?,
+) -> Label {
+  claim result.written == @written and result.is_honored_in(gazetteer, field, shown, shown)
   claim every other: Field {
     other == field or result.known.get(other) == @known.get(other)
   }
 
-  now = @corrected(field, shown, before, shown)
+  now = @corrected(gazetteer, field, shown, before, shown)
   if shown == before and now.known.get(field) is none and @counts(field) { self } else { now }
 }
 
-spec fn says_less(field: Field, text: Text?, label: Text?) -> Bool {
-  agree(field, text, label) and not facts.covers(facts.read(field, text), facts.read(field, label))
+spec fn says_less(gazetteer: Gazetteer, field: Field, text: Text?, label: Text?) -> Bool {
+  agree(gazetteer, field, text, label)
+    and not facts.covers(facts.read(gazetteer, field, text), facts.read(gazetteer, field, label))
 }
 
-pub spec fn says_no_more(field: Field, text: Text?, label: Text?) -> Bool {
-  text == label or says_less(field, text, label)
+pub spec fn says_no_more(gazetteer: Gazetteer, field: Field, text: Text?, label: Text?) -> Bool {
+  text == label or says_less(gazetteer, field, text, label)
 }
 
 // Respelling "M., Miss." has to guess which is the label's "Missouri". If "Macon, Missouri" then
 // contradicts only that guess, the label still counts.
 fn at_least_the_label(
+  gazetteer: Gazetteer,
   field: Field,
   known: Text?,
   written: Text?,
   own: Text?,
   shown: Text?,
 ) -> Text? {
-  claim if known == written or not is_only_vaguer(field, written, own, shown) {
-    is_honored(field, written, result, own, shown)
+  claim if known == written or not is_only_vaguer(gazetteer, field, written, own, shown) {
+    is_honored(gazetteer, field, written, result, own, shown)
   }
 
-  claim if not agree(field, shown, written) { result == known }
+  claim if not agree(gazetteer, field, shown, written) { result == known }
 
   if known == written { return known }
-  said = facts.read(field, written)
-  if facts.covers(facts.read(field, known), said) { return known }
-  is_disputed = not facts.compatible(facts.read(field, shown), said)
-    or (not agree(field, own, written) and agree(field, shown, own))
+  said = facts.read(gazetteer, field, written)
+  if facts.covers(facts.read(gazetteer, field, known), said) { return known }
+  is_disputed = not facts.compatible(facts.read(gazetteer, field, shown), said)
+    or (not agree(gazetteer, field, own, written) and agree(gazetteer, field, shown, own))
   if is_disputed { known } else { written }
 }
 
 // A correction from before the specimen joined stands until it's contradicted in its turn.
-fn still_known(field: Field, written: Text?, own: Text?, shown: Text?) -> Text? {
-  claim if is_only_vaguer(field, written, own, shown) { result == written }
+fn still_known(
+  gazetteer: Gazetteer,
+  field: Field,
+  written: Text?,
+  own: Text?,
+  shown: Text?,
+) -> Text? {
+  claim if is_only_vaguer(gazetteer, field, written, own, shown) { result == written }
 
-  if not agree(field, shown, own) { return left_by(field, shown, written) }
-  known = left_by(field, own, written)
-  if shown == own or known == own or agree(field, shown, known) { known } else { none }
+  if not agree(gazetteer, field, shown, own) { return left_by(gazetteer, field, shown, written) }
+  known = left_by(gazetteer, field, own, written)
+  if shown == own or known == own or agree(gazetteer, field, shown, known) { known } else { none }
 }
 
 // Returns what a correction leaves of a value. One that contradicts it overrules it, one that says
 // all that it does takes its place, and any other leaves it known.
-fn left_by(field: Field, correction: Text?, value: Text?) -> Text? {
-  claim if not agree(field, correction, value) { result is none }
-  claim if says_less(field, correction, value) { result == value }
+fn left_by(gazetteer: Gazetteer, field: Field, correction: Text?, value: Text?) -> Text? {
+  claim if not agree(gazetteer, field, correction, value) { result is none }
+  claim if says_less(gazetteer, field, correction, value) { result == value }
 
   if correction == value { return value }
-  (new, said) = (facts.read(field, correction), facts.read(field, value))
+  (new, said) = (facts.read(gazetteer, field, correction), facts.read(gazetteer, field, value))
   if said is :unknown or not facts.compatible(new, said) { return none }
   if not facts.covers(new, said) { return value }
   if new is :place(full) and said is :place(written) {

@@ -1,4 +1,5 @@
 // What a few dates and places mean, so that tests needn't ask the code that reads them.
+import ./entries { no_entries }
 import ./specimen { Specimen, Values }
 
 // `could_be` has a bit for each day, or each town, that the text could mean.
@@ -83,7 +84,7 @@ pub fn Meaning.after_correction(self, before: Meaning, shown: Meaning) -> Meanin
 // `undisputed` is what the specimen's label says that no correction has contradicted.
 pub fn expect_label_counts(found: Specimen, undisputed: Meaning) {
   (label, shown) = (Meaning(found.label), Meaning(found.displayed()))
-  known = Meaning(found.read_label().known)
+  known = Meaning(found.read_label(no_entries()).known)
   expect known.is_within(undisputed) and fit_together([known, shown])
   if found.membership is none {
     expect is_known_when_loose(known.days, label.days, shown.days)
@@ -93,7 +94,8 @@ pub fn expect_label_counts(found: Specimen, undisputed: Meaning) {
 
 // Whether a day or a town that was known from the label has stopped being known.
 pub fn is_overruled(was: Specimen, now: Specimen) -> Bool {
-  (before, after) = (Meaning(was.read_label().known), Meaning(now.read_label().known))
+  (before, after) =
+    (Meaning(was.read_label(no_entries()).known), Meaning(now.read_label(no_entries()).known))
   (before.days != anything and after.days == anything)
     or (before.towns != anything and after.towns == anything)
 }

@@ -7,6 +7,7 @@ import server/row_ids { Id }
 import server/verbs { Verbs }
 import ./access { Collectors, Curator, Places, Reader }
 import ./event_store
+import ./gazetteer_store
 import ./name_store { Record }
 import ./wire { Name, Paging }
 
@@ -16,7 +17,7 @@ pub fn add_routes(edit router: http.Router<Text>) {
   router.change("PATCH /collectors/:id", correct_collector)
   router.query("GET /places", list_places)
   router.query("GET /places/:id", show_place)
-  router.with(wire.checks_a_group, group => group.change("PATCH /places/:id", correct_place))
+  router.with(wire.compares_places, group => group.change("PATCH /places/:id", correct_place))
 }
 
 data Search is http.Query { name: Text? = none }
@@ -61,9 +62,18 @@ fn show_place(_: Reader, edit tx: Tx, id: Int) -> PlaceView {
 
 fn correct_place(curator: Curator, edit tx: Tx, id: Int, new: Correction) -> PlaceView {
   place = error.found(tx.find<Record>(access.places(), id))
+  gazetteer = gazetteer_store.load(edit tx)
   place_view(
     wire.refusing_conflicts(
-      () => event_store.rename_place(edit tx, curator, place, new.name, new.merge, new.overrule)
+      () => event_store.rename_place(
+        edit tx,
+        curator,
+        gazetteer,
+        place,
+        new.name,
+        new.merge,
+        new.overrule,
+      )
     )
   )
 }

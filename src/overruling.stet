@@ -1,6 +1,7 @@
 // Rule 9. Finds the labels that a change overrules, and refuses it unless the curator meant that.
 import error
 import ./facts { Field }
+import ./gazetteer { Gazetteer }
 import ./grouping { Group }
 import ./labels { Label }
 import ./specimen { Specimen }
@@ -16,10 +17,10 @@ fn between(specimen_id: Int, was: Label, now: Label) -> Overruled? {
   Overruled { specimen_id, field, text: was.written.get(field) else panic("it counted") }
 }
 
-pub fn in_specimen(was: Specimen, now: Specimen) -> List<Overruled> {
-  claim result.is_empty() == was.read_label().is_kept_in(now.read_label())
+pub fn in_specimen(gazetteer: Gazetteer, was: Specimen, now: Specimen) -> List<Overruled> {
+  claim result.is_empty() == was.read_label(gazetteer).is_kept_in(now.read_label(gazetteer))
 
-  [between(was.id, was.read_label(), now.read_label()) else return []]
+  [between(was.id, was.read_label(gazetteer), now.read_label(gazetteer)) else return []]
 }
 
 pub fn in_event(was: Group, now: Group) -> List<Overruled> {

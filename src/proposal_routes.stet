@@ -5,6 +5,8 @@ import server/http
 import server/verbs { Verbs }
 import ./access { Curator }
 import ./clusters { Wording }
+import ./gazetteer { Gazetteer }
+import ./gazetteer_store
 import ./grouping { Group, Member, Newcomer }
 import ./proposals { Proposal }
 import ./specimen { Specimen, Values }
@@ -65,51 +67,52 @@ fn view_of(proposal: Proposal) -> ProposalView {
 }
 
 fn list_proposals(_: Curator, request: http.Request, search: Search) -> Page<ProposalView> {
-  specimens = db.snapshot(tx => specimen_store.all_but_detached(edit tx))
-  request.compute(() => page_of(specimens, search))
+  (entries, specimens) =
+    db.snapshot(tx => (gazetteer_store.entries(edit tx), specimen_store.all_but_detached(edit tx)))
+  request.compute(() => page_of(Gazetteer(entries), specimens, search))
 }
 
 // Returns the specimens that are in no event, and the events.
-fn by_event(specimens: [Specimen]) -> (List<Newcomer>, Map<Int, Group>) {
+fn by_event(gazetteer: Gazetteer, specimens: [Specimen]) -> (List<Newcomer>, Map<Int, Group>) {
   // A proposal is checked against all of an event's specimens, and takes none from an event.
-  claim every each in specimens { is_in_its_event(each, result.1) }
+  claim every each in specimens { is_in_its_event(gazetteer, each, result.1) }
   claim every new in result.0 {
     any each in specimens {
       each.membership is none
         and new.id == each.id
         and new.own == each.displayed()
-        and new.label == each.read_label()
+        and new.label == each.read_label(gazetteer)
     }
   }
 
   var loose = List<Newcomer>(), events = Map<Int, Group>()
   for at, each in specimens {
-    invariant every done in specimens[..at] { is_in_its_event(done, events) }
+    invariant every done in specimens[..at] { is_in_its_event(gazetteer, done, events) }
 
     if each.membership is some(membership) {
       edit group =
         events.get_or_insert_by(membership.event_id, () => Group { shared: membership.shared })
-      group.members.push(Member(each, membership))
+      group.members.push(Member(gazetteer, each, membership))
     } else {
-      loose.push(Newcomer(each))
+      loose.push(Newcomer(gazetteer, each))
     }
   }
 
   (loose, events)
 }
 
-spec fn is_in_its_event(found: Specimen, events: Map<Int, Group>) -> Bool {
+spec fn is_in_its_event(gazetteer: Gazetteer, found: Specimen, events: Map<Int, Group>) -> Bool {
   membership = found.membership else return true
   events.get(membership.event_id) is some(group) and any member in group.members {
     member.id == found.id
       and member.exceptions == membership.exceptions
       and member.own == found.own
-      and member.label == found.read_label()
+      and member.label == found.read_label(gazetteer)
   }
 }
 
-fn page_of(specimens: [Specimen], search: Search) -> Page<ProposalView> {
-  (loose, events) = by_event(specimens)
+fn page_of(gazetteer: Gazetteer, specimens: [Specimen], search: Search) -> Page<ProposalView> {
+  (loose, events) = by_event(gazetteer, specimens)
 
   // Asking for one more shows whether there's another page.
   wanted = proposals.Wanted {
@@ -118,7 +121,7 @@ fn page_of(specimens: [Specimen], search: Search) -> Page<ProposalView> {
     includes_uncertain: search.uncertain,
   }
 
-  found = proposals.propose(loose, events, wanted)
+  found = proposals.propose(gazetteer, loose, events, wanted)
   Page {
     items: found.first_items(search.limit).map(view_of),
     next: if found.size > search.limit { "{found[search.limit - 1].position}" } else { none },

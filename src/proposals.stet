@@ -4,6 +4,7 @@ part proofs/proposals
 
 import ./clusters { Cluster, Wording, times_listed }
 import ./consensus
+import ./gazetteer { Gazetteer }
 import ./grouping { Group, Newcomer }
 import ./specimen { Values }
 
@@ -27,13 +28,21 @@ pub spec fn lists(wordings: [Wording], id: Int) -> Bool {
 }
 
 // Rule 2. It holds of an uncertain specimen too, if that's added to the others by itself.
-pub spec fn Proposal.has_no_conflict(self, loose: [Newcomer], events: Map<Int, Group>) -> Bool {
+pub spec fn Proposal.has_no_conflict(
+  self,
+  gazetteer: Gazetteer,
+  loose: [Newcomer],
+  events: Map<Int, Group>,
+) -> Bool {
   opaque
   every a in loose {
     if lists(@wordings, a.id) or lists(@uncertain, a.id) {
       (every b in loose {
-        if lists(@wordings, b.id) { a.has_no_conflict_with(b) }
-      }) and if @event_id is some(id) { events.get(id) is some(group) and a.fits_event(group) }
+        if lists(@wordings, b.id) { a.has_no_conflict_with(gazetteer, b) }
+      })
+        and if @event_id is some(id) {
+          events.get(id) is some(group) and a.fits_event(gazetteer, group)
+        }
     }
   }
 }
@@ -52,9 +61,14 @@ pub spec fn times_proposed(proposals: [Proposal], id: Int) -> Int {
 }
 
 // Returns proposals in order of position. Each of `events` has at least one member.
-pub fn propose(loose: [Newcomer], events: Map<Int, Group>, wanted: Wanted) -> List<Proposal> {
+pub fn propose(
+  gazetteer: Gazetteer,
+  loose: [Newcomer],
+  events: Map<Int, Group>,
+  wanted: Wanted,
+) -> List<Proposal> {
   claim if have_their_own_ids(loose) {
-    every proposal in result { proposal.has_no_conflict(loose, events) }
+    every proposal in result { proposal.has_no_conflict(gazetteer, loose, events) }
   }
 
   // A specimen that's given once is in at most one proposal, and just once. If it's uncertain in
@@ -66,7 +80,7 @@ pub fn propose(loose: [Newcomer], events: Map<Int, Group>, wanted: Wanted) -> Li
     }
   }
 
-  sorting = sort_out(loose, events)
+  sorting = sort_out(gazetteer, loose, events)
   var found = List<Proposal>()
   ordered = in_order(sorting.clusters, events)
   for at, (position, cluster) in ordered {
@@ -93,7 +107,7 @@ pub fn propose(loose: [Newcomer], events: Map<Int, Group>, wanted: Wanted) -> Li
     shared = if cluster.event_id is some(id) {
       event(events, id).shared
     } else {
-      consensus.shared_values(specimens)
+      consensus.shared_values(gazetteer, specimens)
     }
 
     proposal = Proposal {
@@ -104,7 +118,10 @@ pub fn propose(loose: [Newcomer], events: Map<Int, Group>, wanted: Wanted) -> Li
       uncertain,
     }
 
-    proof if have_their_own_ids(loose) { cluster_has_no_conflict(proposal, cluster, loose, events) }
+    proof if have_their_own_ids(loose) {
+      cluster_has_no_conflict(gazetteer, proposal, cluster, loose, events)
+    }
+
     found.push(proposal)
   }
 
@@ -133,22 +150,25 @@ fn in_order(clusters: [Cluster], events: Map<Int, Group>) -> List<(Int, Cluster)
 
 data Sorting { clusters: List<Cluster>, uncertain: List<Wording> = [] }
 
-fn sort_out(loose: [Newcomer], events: Map<Int, Group>) -> Sorting {
-  claim result.is_made_of(loose, events)
+fn sort_out(gazetteer: Gazetteer, loose: [Newcomer], events: Map<Int, Group>) -> Sorting {
+  claim result.is_made_of(gazetteer, loose, events)
   claim every id: Int { result.times_listed(id) <= times_given(loose, id) }
 
-  var sorting = Sorting { clusters: events.filter_map((id, group) => Cluster.for_event(id, group)) }
-  wordings = most_detailed_first(loose)
+  var sorting = Sorting {
+    clusters: events.filter_map((id, group) => Cluster.for_event(gazetteer, id, group)),
+  }
+
+  wordings = most_detailed_first(gazetteer, loose)
   for at, wording in wordings {
     invariant every id: Int { sorting.times_listed(id) == times_listed(wordings[..at], id) }
-    invariant sorting.is_made_of(loose, events)
+    invariant sorting.is_made_of(gazetteer, loose, events)
 
     sorting.place(wording)
   }
 
   for at in 0..sorting.clusters.size {
     invariant every id: Int { sorting.times_listed(id) == times_listed(wordings, id) }
-    invariant sorting.is_made_of(loose, events)
+    invariant sorting.is_made_of(gazetteer, loose, events)
 
     sorting.reconsider(at)
   }
@@ -157,18 +177,18 @@ fn sort_out(loose: [Newcomer], events: Map<Int, Group>) -> Sorting {
 }
 
 // Precise wordings found the clusters, so that a vague one meets all of those that it could fit.
-fn most_detailed_first(loose: [Newcomer]) -> List<Wording> {
-  claim every wording in result { is_from(wording, loose) }
+fn most_detailed_first(gazetteer: Gazetteer, loose: [Newcomer]) -> List<Wording> {
+  claim every wording in result { is_from(gazetteer, wording, loose) }
   claim every id: Int { times_listed(result, id) <= times_given(loose, id) }
 
-  wordings =
-    wordings_of(loose).filter(wording => wording.says_enough() and wording.agrees_with_labels())
-  prove every wording in wordings { is_from(wording, loose) }
+  wordings = wordings_of(gazetteer, loose)
+    .filter(wording => wording.says_enough() and wording.agrees_with_labels())
+  prove every wording in wordings { is_from(gazetteer, wording, loose) }
   wordings.reversed().sorted_by(wording => wording.detail()).reversed()
 }
 
-fn wordings_of(loose: [Newcomer]) -> List<Wording> {
-  claim every wording in result { stands_for_each(wording, loose) }
+fn wordings_of(gazetteer: Gazetteer, loose: [Newcomer]) -> List<Wording> {
+  claim every wording in result { stands_for_each(gazetteer, wording, loose) }
   claim every id: Int { times_listed(result, id) == times_given(loose, id) }
 
   var ids = Map<(Values, Values), List<Int>>()
@@ -188,7 +208,7 @@ fn wordings_of(loose: [Newcomer]) -> List<Wording> {
     ids.get_or_insert((each.own, each.label.known.over(each.own)), []).push(each.id)
   }
 
-  ids.map(((values, labeled), specimen_ids) => Wording(values, labeled, specimen_ids))
+  ids.map(((values, labeled), specimen_ids) => Wording(gazetteer, values, labeled, specimen_ids))
 }
 
 fn Sorting.place(edit self, wording: Wording) {

@@ -1,10 +1,11 @@
+import ./entries { entries_of, no_entries }
 import ./labels { Label }
 
 fn loose(labels: [(Str, Str, Str)]) -> List<Newcomer> {
   List.filled_by(labels.size, at => {
     (collector, place, date) = labels[at]
     own = Values { collector, place, date }
-    Newcomer { id: at + 1, own, label: Label(own, own, own) }
+    Newcomer { id: at + 1, own, label: Label(no_entries(), own, own, own) }
   })
 }
 
@@ -15,8 +16,8 @@ fn ids(wordings: [Wording]) -> List<Int> {
 const everything = Wanted { limit: 100, includes_uncertain: true }
 
 // Each proposal's specimens, and after a question mark those that are uncertain.
-fn proposed(labels: [(Str, Str, Str)]) -> Text {
-  propose(loose(labels), Map(), everything)
+fn proposed(labels: [(Str, Str, Str)], entries: Str = "") -> Text {
+  propose(Gazetteer(entries_of(entries)), loose(labels), Map(), everything)
     .map(proposal => "{ids(proposal.wordings)}?{ids(proposal.uncertain)}")
     .join(" ")
 }
@@ -54,6 +55,13 @@ test "a vague label that fits two conflicting ones is left for the curator" {
   expect proposed([vague, first, second, first]) == "[2, 4]?[1] [3]?[1]"
 }
 
+test "places that imply each other's parts are proposed together, but not just for their region" {
+  entries = "Salem < Marion Co. | Marion County < Oregon | Bend < Oregon | Oregon < USA"
+  labels = ["Salem, OR", "USA: Salem", "Bend", "Oregon, USA"].map(place => ("Lee", place, "1923"))
+  expect proposed(labels) == ""
+  expect proposed(labels, entries) == "[1, 2]?[4] [3]?[4]"
+}
+
 test "saying that a value isn't known is no evidence of one event" {
   label = each(
     ("Lee", "unknown locality", ""),
@@ -79,7 +87,8 @@ test "a list of initials is proposed with each of the people that it names" {
 
 test "no more proposals are made than are wanted" {
   labels = ["1921", "1922", "1922", "1921"].map(date => ("Lee", "Salem", date))
-  expect propose(loose(labels), Map(), Wanted { limit: 1 }).map(proposal => ids(proposal.wordings))
+  expect propose(no_entries(), loose(labels), Map(), Wanted { limit: 1 })
+      .map(proposal => ids(proposal.wordings))
     == [[1, 4]]
 }
 
@@ -102,15 +111,20 @@ test "each proposal can be accepted, and no specimen is in two" (picks: Labels) 
 
   // The first few are left out at first, so that they may be proposed for the events later.
   for held_back in [4, 0] {
-    found = propose(waiting.filter(each => each.id > held_back), events, Wanted { limit: 100 })
+    found = propose(no_entries(), waiting.filter(each => each.id > held_back), events, Wanted {
+      limit: 100,
+    })
+
     taken = found.flat_map(proposal => ids(proposal.wordings))
     expect Set.of(taken).size == taken.size
     for proposal in found {
       expect not ids(proposal.uncertain).any(id => taken.has(id))
       id = proposal.event_id else events.size
       group = events.get(id) else Group { shared: proposal.shared }
-      events[id] =
-        group.joined_by(waiting.filter(each => ids(proposal.wordings).has(each.id))).group
+      events[id] = group.joined_by(
+        no_entries(),
+        waiting.filter(each => ids(proposal.wordings).has(each.id)),
+      ).group
     }
 
     waiting.retain(each => not taken.has(each.id))
@@ -137,21 +151,23 @@ fn could_be_one(a: Collector, b: Collector) -> Bool {
 test "proposals never bring two collectors that conflict into one event, however they arrive" {
   labels = [each(Collector.all), each(Collector.all), each(Collector.all)]
   arrivals = loose(labels.map(each => (each.text, "Salem", "1923")))
-  var group = Group { shared: arrivals[0].own }.joined_by(arrivals[..1]).group
+  var group = Group { shared: arrivals[0].own }.joined_by(no_entries(), arrivals[..1]).group
   for new in arrivals[1..] {
     fits = group.members.all(member => could_be_one(labels[member.id - 1], labels[new.id - 1]))
-    is_proposed = not propose([new], Map.of_pairs([(1, group)]), everything).is_empty()
+    is_proposed =
+      not propose(no_entries(), [new], Map.of_pairs([(1, group)]), everything).is_empty()
     expect is_proposed == fits
-    if is_proposed { group = group.joined_by([new]).group }
+    if is_proposed { group = group.joined_by(no_entries(), [new]).group }
   }
 }
 
 test "collectors that a curator has grouped despite a conflict don't stop an event's proposals" {
   (others, wanted) = each(("Kim", "Jo Lee"), ("Jan Lee", "Jo Lee, Jan Lee"))
   members = loose(["J. Lee", "Jo Lee", others].map(name => (name, "Salem", "1923")))
-  events = Map.of_pairs([(1, Group { shared: members[0].own }.joined_by(members).group)])
+  events =
+    Map.of_pairs([(1, Group { shared: members[0].own }.joined_by(no_entries(), members).group)])
   fitting = ["Jo Lee", "Jan Lee", "Kim"].filter(name => {
-    not propose(loose([(name, "Salem", "1923")]), events, everything).is_empty()
+    not propose(no_entries(), loose([(name, "Salem", "1923")]), events, everything).is_empty()
   })
 
   expect fitting.join(", ") == wanted

@@ -1,4 +1,5 @@
 // Ties series.stet, which the proofs are about, to the server.
+import ./entries { no_entries }
 import ./grouping { Group, Member, Newcomer }
 import ./series { Change, Step }
 import ./specimen { Membership, Specimen, Values }
@@ -6,7 +7,7 @@ import ./specimen { Membership, Specimen, Values }
 pub fn group_of(specimens: [Specimen], event_id: Int, shared: Values) -> Group {
   members = specimens.filter_map(each => {
     membership = try each.membership
-    if membership.event_id == event_id { Member(each, membership) } else { none }
+    if membership.event_id == event_id { Member(no_entries(), each, membership) } else { none }
   })
 
   Group { shared, members }
@@ -23,10 +24,10 @@ pub fn replay(specimens: [Specimen], steps: [Step]) -> List<Specimen> {
   var now = copy specimens
   for step in steps {
     if step is :change_event(_, group, change) {
-      _ = change.applied_to(group) catch _ { return copy specimens }
+      _ = change.applied_to(no_entries(), group) catch _ { return copy specimens }
     }
 
-    now = now.map(each => series.after(each, step))
+    now = now.map(each => series.after(no_entries(), each, step))
   }
 
   now

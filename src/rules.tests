@@ -5,6 +5,7 @@ import keys
 import server/db
 import server/scenarios { Reply, TestClient, kill, start }
 import server/test_db
+import ./entries { no_entries }
 import ./meanings { Day, Meaning, Town, could_all_be_one, fit_together }
 import ./grouping { Newcomer }
 import ./replay { in_event_of, replay }
@@ -140,7 +141,7 @@ fn group(cleo: TestClient, pair: [Shown], day: Day?, town: Town?) -> List<Int> {
   // `expect_label_counts` has checked what's known from each label.
   known = load()
     .filter(each => ids.has(each.id))
-    .flat_map(each => [each.displayed(), each.read_label().known])
+    .flat_map(each => [each.displayed(), each.read_label(no_entries()).known])
   is_allowed =
     pair.all(each => each.event_id is none) and fit_together((known + [typed]).map(Meaning.new))
   reply = cleo.post("/events", json.encode(NewEvent {
@@ -272,11 +273,15 @@ fn steps_of(action: Action, was: [Specimen], now: [Specimen]) -> List<Step> {
       joined =
         was.filter(each => each.membership is none and now[each.id - 1].membership is not none)
       first = joined.first() else return []
-      in_event_of(now[first.id - 1], was, _ => :add(joined.map(each => Newcomer(each))))
+      in_event_of(
+        now[first.id - 1],
+        was,
+        _ => :add(joined.map(each => Newcomer(no_entries(), each))),
+      )
     }
     :join(id, other) => {
       if was[id - 1].membership is not none { return [] }
-      in_event_of(was[other - 1], was, _ => :add([Newcomer(was[id - 1])]))
+      in_event_of(was[other - 1], was, _ => :add([Newcomer(no_entries(), was[id - 1])]))
     }
     :detach(id) => :detach(id)
     :correct_specimen(id, day, town) => in_event_of(

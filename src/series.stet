@@ -1,6 +1,7 @@
 // What any series of a curator's steps does to one specimen. The server doesn't use this module. It
 // makes the calls that the routes make, with plain values in place of the database, so that rules 7
 // to 9 can be proved of a whole series. rules.tests checks that the server saves the same.
+import ./gazetteer { Gazetteer }
 import ./grouping { Compatible, Group, Member, Newcomer }
 import ./labels
 import ./overruling
@@ -31,24 +32,24 @@ fn Change.may_overrule(self) -> Bool {
 }
 
 // Returns a specimen that's cataloged with this label, and then taken through the steps.
-pub fn after_all(id: Int, label: Values, steps: [Step]) -> Specimen {
+pub fn after_all(gazetteer: Gazetteer, id: Int, label: Values, steps: [Step]) -> Specimen {
   claim result.label == label
-  claim if result.read_label() returns loaded {
-    loaded.is_honored_by(result.own, result.displayed())
+  claim if result.read_label(gazetteer) returns loaded {
+    loaded.is_honored_by(gazetteer, result.own, result.displayed())
   }
 
   var now = cataloged(id, label)
   for step in steps {
-    invariant now.label == label and now.honors_label()
+    invariant now.label == label and now.honors_label(gazetteer)
 
-    now = after(now, step)
+    now = after(gazetteer, now, step)
   }
 
   now
 }
 
 pub fn cataloged(id: Int, label: Values) -> Specimen {
-  claim result.label == label and result.honors_label()
+  claim result.label == label and every gazetteer: Gazetteer { result.honors_label(gazetteer) }
 
   Specimen {
     id,
@@ -64,26 +65,29 @@ pub fn cataloged(id: Int, label: Values) -> Specimen {
 }
 
 // A step that's refused, or that isn't about this specimen, leaves it as it was.
-pub fn after(was: Specimen, step: Step) -> Specimen {
+pub fn after(gazetteer: Gazetteer, was: Specimen, step: Step) -> Specimen {
   claim result.label == was.label
-  claim if was.honors_label() { result.honors_label() }
+  claim if was.honors_label(gazetteer) { result.honors_label(gazetteer) }
 
   // Only a step that has the flag overrules a label, as that's next loaded.
   claim if not step.may_overrule() {
-    if result.read_label() returns loaded { was.read_label().is_kept_in(loaded) }
+    if result.read_label(gazetteer) returns loaded { was.read_label(gazetteer).is_kept_in(loaded) }
   }
 
   match step {
     :correct_loose(id, own, may_overrule) if id == was.id and was.membership is none => {
-      now = was.with_own(own)
-      overruling.check(overruling.in_specimen(was, now), may_overrule) catch _ { return was }
+      now = was.with_own(gazetteer, own)
+      overruling.check(overruling.in_specimen(gazetteer, was, now), may_overrule) catch _ {
+        return was
+      }
+
       now
     }
-    :detach(id) if id == was.id => was.detached()
+    :detach(id) if id == was.id => was.detached(gazetteer)
     :change_event(event_id, group, change) => if was.membership is some(membership) {
-      changed(was, membership, group, change) else was
+      changed(gazetteer, was, membership, group, change) else was
     } else if change is :add(newcomers) {
-      joined(was, event_id, group, newcomers) else was
+      joined(gazetteer, was, event_id, group, newcomers) else was
     } else {
       was
     }
@@ -91,54 +95,72 @@ pub fn after(was: Specimen, step: Step) -> Specimen {
   }
 }
 
-pub fn Change.applied_to(self, group: Group) -> Compatible {
+pub fn Change.applied_to(self, gazetteer: Gazetteer, group: Group) -> Compatible {
   checked = match self {
-    :add(newcomers) => group.joined_by(newcomers)
-    :correct_shared(shared, _) => group.with_shared(shared)
-    :correct_exceptions(id, exceptions, _) => group.with_exceptions(id, exceptions)
+    :add(newcomers) => group.joined_by(gazetteer, newcomers)
+    :correct_shared(shared, _) => group.with_shared(gazetteer, shared)
+    :correct_exceptions(id, exceptions, _) => group.with_exceptions(gazetteer, id, exceptions)
   }
 
   overruling.check(overruling.in_event(group, checked.group), @may_overrule())
   checked
 }
 
-fn joined(was: Specimen, event_id: Int, group: Group, newcomers: [Newcomer]) -> Specimen? {
+fn joined(
+  gazetteer: Gazetteer,
+  was: Specimen,
+  event_id: Int,
+  group: Group,
+  newcomers: [Newcomer],
+) -> Specimen? {
   proved require was.membership is none
   claim if result is some(now) {
-    now.label == was.label and if was.honors_label() { now.honors_label() }
+    now.label == was.label and if was.honors_label(gazetteer) { now.honors_label(gazetteer) }
   }
 
   // Joining never overrules a label, or changes what's known from it.
-  claim if result is some(now) { now.read_label() == was.read_label() and now.own == was.own }
+  claim if result is some(now) {
+    now.read_label(gazetteer) == was.read_label(gazetteer) and now.own == was.own
+  }
 
-  new = Newcomer(was)
+  new = Newcomer(gazetteer, was)
   at = try newcomers.find(new)
-  checked = group.joined_by(newcomers) catch _ { return none }
+  checked = group.joined_by(gazetteer, newcomers) catch _ { return none }
   member = checked.group.members[group.members.size + at]
   membership = Membership { event_id, shared: group.shared, exceptions: member.exceptions }
   now = Specimen { ..was, membership, is_detached: false }
-  (shown, loaded) = (now.displayed(), now.read_label())
-  prove new.became(member, group.shared) and shown == member.displayed(group.shared)
-  prove grouping.agree_on_date_and_place(new.label.known, shown)
-  proof labels.joining_changes_nothing(:date, new.label, loaded, was.own, shown, was.last_known)
-  proof labels.joining_changes_nothing(:place, new.label, loaded, was.own, shown, was.last_known)
+  (shown, loaded) = (now.displayed(), now.read_label(gazetteer))
+  prove new.became(gazetteer, member, group.shared) and shown == member.displayed(group.shared)
+  prove grouping.agree_on_date_and_place(gazetteer, new.label.known, shown)
+  proof labels.joining_changes_nothing(
+    gazetteer, :date, new.label, loaded, was.own, shown, was.last_known,
+  )
+  proof labels.joining_changes_nothing(
+    gazetteer, :place, new.label, loaded, was.own, shown, was.last_known,
+  )
   now
 }
 
-fn changed(was: Specimen, membership: Membership, group: Group, change: Change) -> Specimen? {
+fn changed(
+  gazetteer: Gazetteer,
+  was: Specimen,
+  membership: Membership,
+  group: Group,
+  change: Change,
+) -> Specimen? {
   proved require was.membership == some(membership)
   claim if result is some(now) {
-    now.label == was.label and if was.honors_label() { now.honors_label() }
+    now.label == was.label and if was.honors_label(gazetteer) { now.honors_label(gazetteer) }
   }
 
   claim if result is some(now) { grouping.is_kept_or_forgotten(was.own, now.own) }
   claim if result is some(now) and not change.may_overrule() {
-    if now.read_label() returns loaded { was.read_label().is_kept_in(loaded) }
+    if now.read_label(gazetteer) returns loaded { was.read_label(gazetteer).is_kept_in(loaded) }
   }
 
   if group.shared != membership.shared { return none }
-  at = try group.members.find(Member(was, membership))
-  checked = change.applied_to(group) catch _ { return none }
+  at = try group.members.find(Member(gazetteer, was, membership))
+  checked = change.applied_to(gazetteer, group) catch _ { return none }
   (before, member) = (group.members[at], checked.group.members[at])
   is_rewritten = before.needs_saving(member, group.shared, checked.group.shared)
   now = Specimen {
@@ -152,13 +174,13 @@ fn changed(was: Specimen, membership: Membership, group: Group, change: Change) 
     },
   }
 
-  loaded = now.read_label()
+  loaded = now.read_label(gazetteer)
   proof if not is_rewritten {
     grouping.unsaved_label_counts(
-      :date, before, group.shared, checked, member, was.last_known, loaded,
+      gazetteer, :date, before, group.shared, checked, member, was.last_known, loaded,
     )
     grouping.unsaved_label_counts(
-      :place, before, group.shared, checked, member, was.last_known, loaded,
+      gazetteer, :place, before, group.shared, checked, member, was.last_known, loaded,
     )
   }
 

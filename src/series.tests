@@ -1,4 +1,5 @@
 // Tries every series of steps on one specimen, by visiting each state that it can reach.
+import ./entries { no_entries }
 import ./meanings { Day, Meaning, Town }
 import ./replay { in_event_of }
 
@@ -15,7 +16,7 @@ fn corrections(found: Specimen, values: Values, may_overrule: Bool = true) -> Li
 // The step that takes it out of its event, or into a new one with these shared values.
 fn move(found: Specimen, shared: Values) -> Step {
   if found.membership is not none { return :detach(found.id) }
-  :change_event(1, Group { shared }, :add([Newcomer(found)]))
+  :change_event(1, Group { shared }, :add([Newcomer(no_entries(), found)]))
 }
 
 // A correction does the same without the flag, unless it would leave less known than the label
@@ -23,11 +24,11 @@ fn move(found: Specimen, shared: Values) -> Step {
 fn expect_flag_is_only_to_overrule(was: Specimen, values: Values) {
   flagged = corrections(was, values)
   for at, step in corrections(was, values, may_overrule: false) {
-    now = after(was, flagged[at])
-    expect after(was, step) == if meanings.is_overruled(was, now) { was } else { now }
+    now = after(no_entries(), was, flagged[at])
+    expect after(no_entries(), was, step) == if meanings.is_overruled(was, now) { was } else { now }
   }
 
-  expect not meanings.is_overruled(was, after(was, move(was, values)))
+  expect not meanings.is_overruled(was, after(no_entries(), was, move(was, values)))
 }
 
 fn explore(label: Values, choices: [Values]) {
@@ -36,9 +37,11 @@ fn explore(label: Values, choices: [Values]) {
     meanings.expect_label_counts(was, undisputed)
     for values in choices {
       expect_flag_is_only_to_overrule(was, values)
-      var next: List<(Specimen, Meaning)> = [(after(was, move(was, values)), undisputed)]
+      var next: List<(Specimen, Meaning)> = [
+        (after(no_entries(), was, move(was, values)), undisputed),
+      ]
       for step in corrections(was, values) {
-        now = after(was, step)
+        now = after(no_entries(), was, step)
         next.push(
           (now, undisputed.after_correction(Meaning(was.displayed()), Meaning(now.displayed())))
         )
@@ -97,11 +100,11 @@ test "no series of true rewordings, in an event or not, lets a label join a conf
   var reached = Set.of([first]), waiting = Deque<(Specimen, List<Text>)>()
   waiting.push_back((first, []))
   while waiting.pop_front() is some((was, path)) {
-    harmful_path = if can_join(was.detached(), rival) { path.join(" > ") } else { "" }
+    harmful_path = if can_join(was.detached(no_entries()), rival) { path.join(" > ") } else { "" }
     expect harmful_path == ""
     for values in [Values {}] + Rewording.all.map(each => Values { place: each.text }) {
       for step in corrections(was, values) + [move(was, values)] {
-        now = after(was, step)
+        now = after(no_entries(), was, step)
         if is_no_contradiction(label, was, now) and reached.add(now) {
           waiting.push_back((now, path + [described(now)]))
         }
@@ -123,10 +126,12 @@ test "without the flag, no series of any rewordings lets a label join a conflict
 
   var reached = Set.of([first]), waiting = reached.keys()
   while waiting.pop() is some(was) {
-    expect not rivals.any(rival => can_join(was.detached(), rival))
+    expect not rivals.any(rival => can_join(was.detached(no_entries()), rival))
     for values in [Values {}] + places.map(place => Values { place }) {
       steps = corrections(was, values, may_overrule: false) + [move(was, values)]
-      waiting.extend(steps.map(step => after(was, step)).filter(now => reached.add(now)))
+      waiting.extend(
+        steps.map(step => after(no_entries(), was, step)).filter(now => reached.add(now))
+      )
     }
   }
 
@@ -134,7 +139,13 @@ test "without the flag, no series of any rewordings lets a label join a conflict
 }
 
 fn can_join(a: Specimen, b: Specimen) -> Bool {
-  _ = Group { shared: Values {} }.joined_by([Newcomer(a), Newcomer(b)]) catch _ { return false }
+  _ = Group { shared: Values {} }.joined_by(no_entries(), [
+    Newcomer(no_entries(), a),
+    Newcomer(no_entries(), b),
+  ]) catch _ {
+    return false
+  }
+
   true
 }
 

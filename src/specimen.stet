@@ -2,6 +2,7 @@
 import json { Json }
 import unicode
 import ./facts { Field }
+import ./gazetteer { Gazetteer }
 import ./labels { Label }
 
 // A collector, a place and a date, each as someone wrote it. None means that it isn't given.
@@ -59,52 +60,70 @@ pub fn Specimen.displayed(self) -> Values {
   membership.exceptions.over(membership.shared)
 }
 
-pub fn Specimen.read_label(self) -> Label {
-  claim if @honors_label() { result.is_honored_by(@own, @displayed()) }
+pub fn Specimen.read_label(self, gazetteer: Gazetteer) -> Label {
+  claim if @honors_label(gazetteer) { result.is_honored_by(gazetteer, @own, @displayed()) }
   claim result.written == values_on(@label) and result.known.collector is none
-  claim labels.is_loaded(:date, result.written, @own, @displayed(), @last_known, result.known)
-  claim labels.is_loaded(:place, result.written, @own, @displayed(), @last_known, result.known)
+  claim labels.is_loaded(
+    gazetteer,
+    :date,
+    result.written,
+    @own,
+    @displayed(),
+    @last_known,
+    result.known,
+  )
+  claim labels.is_loaded(
+    gazetteer,
+    :place,
+    result.written,
+    @own,
+    @displayed(),
+    @last_known,
+    result.known,
+  )
 
-  Label(values_on(@label), @own, @displayed(), @last_known)
+  Label(gazetteer, values_on(@label), @own, @displayed(), @last_known)
 }
 
 // Whether what's saved of its label is what rules 7 and 8 ask for. What isn't saved always is.
-pub spec fn Specimen.honors_label(self) -> Bool {
+pub spec fn Specimen.honors_label(self, gazetteer: Gazetteer) -> Bool {
   (saved, shown) = (Label { written: values_on(@label), known: @last_known }, @displayed())
-  (@last_known.date is none or saved.is_honored_in(:date, @own.date, shown.date))
-    and (@last_known.place is none or saved.is_honored_in(:place, @own.place, shown.place))
+  (@last_known.date is none or saved.is_honored_in(gazetteer, :date, @own.date, shown.date))
+    and (@last_known.place is none
+      or saved.is_honored_in(gazetteer, :place, @own.place, shown.place))
 }
 
 // Returns the specimen once it's out of its event, or out of the group that it was proposed for.
-pub fn Specimen.detached(self) -> Specimen {
+pub fn Specimen.detached(self, gazetteer: Gazetteer) -> Specimen {
   claim result.displayed() == @displayed() and result.label == @label
   claim result.membership is none and result.is_detached
-  claim if result.read_label() returns now { @read_label().is_kept_in(now) }
-  claim result.honors_label()
-  claim if result.read_label() returns now {
-    @read_label().is_overruled_fairly(now, @displayed(), @displayed(), @displayed())
+  claim if result.read_label(gazetteer) returns now { @read_label(gazetteer).is_kept_in(now) }
+  claim result.honors_label(gazetteer)
+  claim if result.read_label(gazetteer) returns now {
+    @read_label(gazetteer)
+      .is_overruled_fairly(gazetteer, now, @displayed(), @displayed(), @displayed())
   }
 
   own = @displayed()
-  last_known = @read_label().ungrouped(own, own).known
+  last_known = @read_label(gazetteer).ungrouped(gazetteer, own, own).known
   Specimen { ..self, own, last_known, membership: none, is_detached: true }
 }
 
 // A detached specimen can be proposed again once it says something new.
-pub fn Specimen.with_own(self, own: Values) -> Specimen {
+pub fn Specimen.with_own(self, gazetteer: Gazetteer, own: Values) -> Specimen {
   proved require @membership is none
   claim result.displayed() == own and result.label == @label and result.membership is none
-  claim result.honors_label()
-  claim if result.read_label() returns now {
-    @read_label().is_overruled_fairly(now, own, @own, own)
+  claim result.honors_label(gazetteer)
+  claim if result.read_label(gazetteer) returns now {
+    @read_label(gazetteer).is_overruled_fairly(gazetteer, now, own, @own, own)
   }
 
   // Correcting only its collector overrules nothing.
   claim if own.date == @own.date and own.place == @own.place {
-    if result.read_label() returns now { @read_label().is_kept_in(now) }
+    if result.read_label(gazetteer) returns now { @read_label(gazetteer).is_kept_in(now) }
   }
 
-  last_known = @read_label().ungrouped(@own, own).known
+  last_known = @read_label(gazetteer).ungrouped(gazetteer, @own, own).known
   Specimen { ..self, own, last_known, is_detached: @is_detached and own == @own }
 }
 

@@ -9,17 +9,20 @@ import ./specimen_store { Accession, SpecimenFilter }
 import ./specimen { Values }
 import ./wire { Changes, Name, Paging, SpecimenView }
 import ./event_store
+import ./gazetteer_store
 
 pub fn add_routes(edit router: http.Router<Text>) {
   router.query("GET /specimens", list_specimens)
   router.query("GET /specimens/:id", show_specimen)
   router.change("POST /specimens", add_specimen)
-  router.change("POST /specimens/:id/detach", detach)
   router.with(http.Options { max_body: 16 << 20, cpu: 5s }, group => {
     group.change("POST /imports", import_specimens)
   })
 
-  router.with(wire.checks_a_group, group => group.change("PATCH /specimens/:id", correct_specimen))
+  router.with(wire.compares_places, group => {
+    group.change("PATCH /specimens/:id", correct_specimen)
+    group.change("POST /specimens/:id/detach", detach)
+  })
 }
 
 data Search is http.Query { department: Text? = none, catalog_number: Text? = none }
@@ -82,14 +85,16 @@ fn correct_specimen(curator: Curator, edit tx: Tx, id: Int, changes: Changes) ->
     found.displayed().date,
     specimen.values_on(found.label).date,
   ])
+  gazetteer = gazetteer_store.load(edit tx)
   if found.membership is some(membership) {
-    event = event_store.load_event(edit tx, membership.event_id) else panic("it has a foreign key")
+    event = event_store.load_event(edit tx, gazetteer, membership.event_id)
+      else panic("it has a foreign key")
     exceptions = changes.applied_to(membership.exceptions)
-    checked = wire.refusing_conflicts(() => event.group.with_exceptions(id, exceptions))
+    checked = wire.refusing_conflicts(() => event.group.with_exceptions(gazetteer, id, exceptions))
     event_store.save_event(edit tx, curator, event, checked, changes.overrule)
   } else {
-    corrected = found.with_own(changes.applied_to(found.own))
-    specimen_store.save_ungrouped(edit tx, curator, found, corrected, changes.overrule)
+    corrected = found.with_own(gazetteer, changes.applied_to(found.own))
+    specimen_store.save_ungrouped(edit tx, curator, gazetteer, found, corrected, changes.overrule)
   }
 
   specimen_view(edit tx, id)
@@ -97,7 +102,8 @@ fn correct_specimen(curator: Curator, edit tx: Tx, id: Int, changes: Changes) ->
 
 fn detach(curator: Curator, edit tx: Tx, id: Int) -> SpecimenView {
   found = error.found(specimen_store.find_specimen(edit tx, id))
-  detached = found.detached()
-  specimen_store.save_ungrouped(edit tx, curator, found, detached)
+  gazetteer = gazetteer_store.load(edit tx)
+  detached = found.detached(gazetteer)
+  specimen_store.save_ungrouped(edit tx, curator, gazetteer, found, detached)
   wire.view_of(detached)
 }

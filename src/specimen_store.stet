@@ -3,6 +3,7 @@ import error
 import sql { Row }
 import server/db { Page, Tx }
 import ./access { Curator }
+import ./gazetteer { Gazetteer }
 import ./overruling
 import ./specimen { Membership, Specimen, Values }
 
@@ -109,6 +110,7 @@ pub fn page_of_specimens(
 pub fn save_ungrouped(
   edit tx: Tx,
   curator: Curator,
+  gazetteer: Gazetteer,
   was: Specimen,
   saved: Specimen,
   may_overrule: Bool = false,
@@ -123,7 +125,7 @@ pub fn save_ungrouped(
       last_known_date = {saved.last_known.date}, is_detached = {saved.is_detached}
     where id = {saved.id}
     """)
-  overruling.check(overruling.in_specimen(was, saved), may_overrule)
+  overruling.check(overruling.in_specimen(gazetteer, was, saved), may_overrule)
 }
 
 pub data Accession { department: Text, catalog_number: Text, taxon: Text?, label: Values }

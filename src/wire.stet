@@ -96,8 +96,9 @@ pub fn check_typed_date(typed: Text?, already_there: [Text?]) {
   }
 }
 
-// The limits of a route that checks a group, which may have thousands of specimens.
-pub const checks_a_group = http.Options { max_body: 2 << 20, cpu: 10s }
+// The limits of a route that compares places. It reads the whole gazetteer, and a group may have
+// thousands of specimens.
+pub const compares_places = http.Options { max_body: 2 << 20, cpu: 10s, memory: 1 << 30 }
 
 // Runs `check`, and turns a conflict into a 409 that says which specimens to look at.
 pub fn refusing_conflicts<T: Owned>(check: fn() -> T fails Conflict | error.Error) -> T {

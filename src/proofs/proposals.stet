@@ -13,91 +13,117 @@ spec fn Sorting.times_listed(self, id: Int) -> Int {
   times_clustered(@clusters, id) + times_listed(@uncertain, id)
 }
 
-spec fn is_from(wording: Wording, loose: [Newcomer]) -> Bool {
-  wording.agrees_with_labels() and stands_for_each(wording, loose)
+spec fn is_from(gazetteer: Gazetteer, wording: Wording, loose: [Newcomer]) -> Bool {
+  wording.agrees_with_labels() and stands_for_each(gazetteer, wording, loose)
 }
 
-spec fn stands_for_each(wording: Wording, loose: [Newcomer]) -> Bool {
+spec fn stands_for_each(gazetteer: Gazetteer, wording: Wording, loose: [Newcomer]) -> Bool {
   opaque
   every id in wording.specimen_ids {
-    any new in loose { new.id == id and wording.stands_for(new) }
+    any new in loose { new.id == id and wording.stands_for(gazetteer, new) }
   }
 }
 
-spec fn is_made_of(cluster: Cluster, loose: [Newcomer], events: Map<Int, Group>) -> Bool {
-  (every wording in cluster.wordings { is_from(wording, loose) })
-    and if cluster.event_id is some(id) { events.get(id) is some(group) and cluster.is_for(group) }
+spec fn is_made_of(
+  gazetteer: Gazetteer,
+  cluster: Cluster,
+  loose: [Newcomer],
+  events: Map<Int, Group>,
+) -> Bool {
+  (every wording in cluster.wordings { is_from(gazetteer, wording, loose) })
+    and if cluster.event_id is some(id) {
+      events.get(id) is some(group) and cluster.is_for(gazetteer, group)
+    }
 }
 
-spec fn Sorting.is_made_of(self, loose: [Newcomer], events: Map<Int, Group>) -> Bool {
-  (every cluster in @clusters { is_made_of(cluster, loose, events) })
-    and every wording in @uncertain { is_from(wording, loose) }
+spec fn Sorting.is_made_of(
+  self,
+  gazetteer: Gazetteer,
+  loose: [Newcomer],
+  events: Map<Int, Group>,
+) -> Bool {
+  (every cluster in @clusters { is_made_of(gazetteer, cluster, loose, events) })
+    and every wording in @uncertain { is_from(gazetteer, wording, loose) }
 }
 
 proof fn cluster_has_no_conflict(
+  gazetteer: Gazetteer,
   proposal: Proposal,
   cluster: Cluster,
   loose: [Newcomer],
   events: Map<Int, Group>,
 ) {
-  require have_their_own_ids(loose), is_made_of(cluster, loose, events)
+  require have_their_own_ids(loose), is_made_of(gazetteer, cluster, loose, events)
   require proposal.event_id == cluster.event_id, proposal.wordings == cluster.wordings
-  require every wording in proposal.uncertain { is_from(wording, loose) and cluster.fits(wording) }
-  claim proposal.has_no_conflict(loose, events)
+  require every wording in proposal.uncertain {
+    is_from(gazetteer, wording, loose) and cluster.fits(wording)
+  }
+
+  claim proposal.has_no_conflict(gazetteer, loose, events)
 
   prove every a in loose {
     if lists(proposal.wordings, a.id) or lists(proposal.uncertain, a.id) {
       (every b in loose {
-        if lists(proposal.wordings, b.id) { a.has_no_conflict_with(b) }
+        if lists(proposal.wordings, b.id) { a.has_no_conflict_with(gazetteer, b) }
       })
         and if proposal.event_id is some(id) {
-          events.get(id) is some(group) and a.fits_event(group)
+          events.get(id) is some(group) and a.fits_event(gazetteer, group)
         }
     }
   } by {
     if proposal.wordings.first_where(each => each.specimen_ids.has(a.id)) is some(wording) {
-      listed_specimen_fits(a, wording, cluster, loose, events)
+      listed_specimen_fits(gazetteer, a, wording, cluster, loose, events)
     } else if proposal.uncertain.first_where(each => each.specimen_ids.has(a.id)) is some(wording) {
-      listed_specimen_fits(a, wording, cluster, loose, events)
+      listed_specimen_fits(gazetteer, a, wording, cluster, loose, events)
     }
   }
 }
 
 proof fn listed_specimen_fits(
+  gazetteer: Gazetteer,
   a: Newcomer,
   wording: Wording,
   cluster: Cluster,
   loose: [Newcomer],
   events: Map<Int, Group>,
 ) {
-  require have_their_own_ids(loose), is_made_of(cluster, loose, events), is_from(wording, loose)
+  require have_their_own_ids(loose),
+    is_made_of(gazetteer, cluster, loose, events),
+    is_from(gazetteer, wording, loose)
   require loose.has(a),
     wording.specimen_ids.has(a.id),
     cluster.wordings.has(wording) or cluster.fits(wording)
   claim every b in loose {
-    if lists(cluster.wordings, b.id) { a.has_no_conflict_with(b) }
+    if lists(cluster.wordings, b.id) { a.has_no_conflict_with(gazetteer, b) }
   }
 
-  claim if cluster.event_id is some(id) { events.get(id) is some(group) and a.fits_event(group) }
+  claim if cluster.event_id is some(id) {
+    events.get(id) is some(group) and a.fits_event(gazetteer, group)
+  }
 
-  stands_for_those_listed(wording, a, loose)
+  stands_for_those_listed(gazetteer, wording, a, loose)
   if cluster.event_id is some(id) and events.get(id) is some(group) {
-    clusters.specimen_fits_event(cluster, group, wording, a)
+    clusters.specimen_fits_event(gazetteer, cluster, group, wording, a)
   }
 
   prove every b in loose {
-    if lists(cluster.wordings, b.id) { a.has_no_conflict_with(b) }
+    if lists(cluster.wordings, b.id) { a.has_no_conflict_with(gazetteer, b) }
   } by {
     if cluster.wordings.first_where(each => each.specimen_ids.has(b.id)) is some(other) {
-      clusters.specimens_agree(cluster, wording, other, a, b)
+      clusters.specimens_agree(gazetteer, cluster, wording, other, a, b)
     }
   }
 }
 
-proof fn stands_for_those_listed(wording: Wording, new: Newcomer, loose: [Newcomer]) {
+proof fn stands_for_those_listed(
+  gazetteer: Gazetteer,
+  wording: Wording,
+  new: Newcomer,
+  loose: [Newcomer],
+) {
   require have_their_own_ids(loose),
-    is_from(wording, loose),
+    is_from(gazetteer, wording, loose),
     loose.has(new),
     wording.specimen_ids.has(new.id)
-  claim wording.stands_for(new) and wording.agrees_with_labels()
+  claim wording.stands_for(gazetteer, new) and wording.agrees_with_labels()
 }
