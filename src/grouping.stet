@@ -616,3 +616,42 @@ fn by_wording(gazetteer: Gazetteer, field: Field, known: [Known]) -> Map<Text?, 
 
   wordings
 }
+
+// Returns the specimens that are in no event, and the events.
+pub fn by_event(gazetteer: Gazetteer, specimens: [Specimen]) -> (List<Newcomer>, Map<Int, Group>) {
+  // A proposal is checked against all of an event's specimens, and takes none from an event.
+  claim every each in specimens { is_in_its_event(gazetteer, each, result.1) }
+  claim every new in result.0 {
+    any each in specimens {
+      each.membership is none
+        and new.id == each.id
+        and new.own == each.displayed()
+        and new.label == each.read_label(gazetteer)
+    }
+  }
+
+  var loose = List<Newcomer>(), events = Map<Int, Group>()
+  for at, each in specimens {
+    invariant every done in specimens[..at] { is_in_its_event(gazetteer, done, events) }
+
+    if each.membership is some(membership) {
+      edit group =
+        events.get_or_insert_by(membership.event_id, () => Group { shared: membership.shared })
+      group.members.push(Member(gazetteer, each, membership))
+    } else {
+      loose.push(Newcomer(gazetteer, each))
+    }
+  }
+
+  (loose, events)
+}
+
+spec fn is_in_its_event(gazetteer: Gazetteer, found: Specimen, events: Map<Int, Group>) -> Bool {
+  membership = found.membership else return true
+  events.get(membership.event_id) is some(group) and any member in group.members {
+    member.id == found.id
+      and member.exceptions == membership.exceptions
+      and member.own == found.own
+      and member.label == found.read_label(gazetteer)
+  }
+}
