@@ -13,3 +13,6 @@ limits src/main.stet
   // specimen_store takes a specimen out of its event.
   only src/event_store may use src/access.events_for, src/access.places_for
   only src/event_store, src/specimen_store may use src/access.memberships_for, src/access.specimens_for
+
+  // The gazetteer only changes along with a check of every event and label.
+  only src/gazetteer_store may use src/access.entries_for

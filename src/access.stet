@@ -113,3 +113,4 @@ pub type Entries {}
 Entries is tables.Shared { name = "gazetteer_entry" }
 
 pub fn entries() -> sql.Rows<Entries> { Entries.rows().read_only() }
+pub fn entries_for(_: Curator) -> sql.Writable<Entries, sql.Everyone> { Entries.rows() }

@@ -1,12 +1,57 @@
-// Loads and saves the gazetteer's entries.
-import server/db { Tx }
-import ./access
+// Loads and saves the gazetteer's entries. Each change to them is checked against the whole
+// catalog.
+import sql { Row }
+import server/db { Page, Tx }
+import ./access { Curator }
 import ./gazetteer { Entry, Gazetteer }
+import ./overruling
+import ./revision
+import ./specimen_store
 
-pub fn entries(edit tx: Tx) -> List<Entry> {
-  tx.all<Entry>("select * from {access.entries()} order by id")
+pub data Record { id: Int, entry: Entry }
+pub Record is Row
+
+fn records(edit tx: Tx) -> List<Record> {
+  tx.all<Record>("select * from {access.entries()} order by id")
 }
+
+pub fn entries(edit tx: Tx) -> List<Entry> { records(edit tx).map(record => record.entry) }
 
 // A change that compares places loads this in its own transaction, so that it can't commit
 // alongside a change to the gazetteer that it didn't see.
 pub fn load(edit tx: Tx) -> Gazetteer { Gazetteer(entries(edit tx)) }
+
+// With a `part`, only those that have it in either text, in any case.
+pub fn page_of(edit tx: Tx, part: Str?, wanted: db.PageRequest) -> Page<Record> {
+  var rows = access.entries()
+  if part is some(text) {
+    pattern = "%{db.escape_like(text)}%"
+    rows = rows.where("place ilike {pattern} or other ilike {pattern}")
+  }
+
+  tx.page<Record>(rows, "id", wanted)
+}
+
+// Returns the entries' ids, in order. One that's already there keeps its id. Fails with an
+// EventConflict.
+pub fn add(edit tx: Tx, curator: Curator, sent: [Entry]) -> List<Int> {
+  before = entries(edit tx)
+  var seen = Set.of(before)
+  new = sent.filter(entry => seen.add(entry))
+  _ = tx.insert_all(access.entries_for(curator), new)
+  ids = Map.of(records(edit tx), record => (record.entry, record.id))
+  revise_catalog(edit tx, curator, before, may_overrule: false)
+  sent.map(entry => ids.get(entry) else panic("it was just added"))
+}
+
+// Call this once the entries have been changed from `before`, which failing rolls back.
+fn revise_catalog(edit tx: Tx, curator: Curator, before: [Entry], may_overrule: Bool) {
+  (was, now) = (Gazetteer(before), load(edit tx))
+  specimens = specimen_store.all_grouped_or_corrected(edit tx)
+  revised = revision.revise(was, now, specimens)
+  for at, each in revised {
+    if each != specimens[at] { specimen_store.save_known_place(edit tx, curator, each) }
+  }
+
+  overruling.check(revision.overruled(was, now, specimens, revised), may_overrule)
+}

@@ -595,6 +595,43 @@ fn find_conflict(gazetteer: Gazetteer, field: Field, known: [Known]) -> Conflict
   none
 }
 
+// Finds two of `places` that conflict once the gazetteer has changed from `was` to `now`. It passes
+// over two that were both known `before` that, and were already in conflict.
+pub fn find_new_conflict(
+  was: Gazetteer,
+  now: Gazetteer,
+  before: [Known],
+  places: [Known],
+) -> Conflict? {
+  claim (result is none) == every a in places {
+    every b in places {
+      agree(now, :place, a.text, b.text) or were_in_conflict(was, before, a.text, b.text)
+    }
+  }
+
+  if find_conflict(now, :place, places) is none { return none }
+  (earlier, wordings) = (by_wording(was, :place, before), by_wording(now, :place, places))
+  for first_text, first in wordings {
+    for second_text, second in wordings {
+      if facts.compatible(first.fact, second.fact) { continue }
+      is_old = earlier.get(first_text) is some(a)
+        and earlier.get(second_text) is some(b)
+        and not facts.compatible(a.fact, b.fact)
+      if not is_old {
+        return Conflict { field: :place, first: first.source, second: second.source }
+      }
+    }
+  }
+
+  none
+}
+
+pub spec fn were_in_conflict(gazetteer: Gazetteer, known: [Known], a: Text?, b: Text?) -> Bool {
+  known.any(each => each.text == a)
+    and known.any(each => each.text == b)
+    and not agree(gazetteer, :place, a, b)
+}
+
 data Wording { source: Source, fact: facts.Fact }
 
 // Most specimens repeat a wording, so each is read and compared just once.

@@ -242,6 +242,20 @@ fn Label.ungrouped_in(
   if shown == before and now.known.get(field) is none and @counts(field) { self } else { now }
 }
 
+// Returns what's left of the place that's known from the label, once the gazetteer has changed from
+// `was` to `now`. That's none if it only counted because of an entry that's gone.
+pub fn Label.place_kept(self, was: Gazetteer, now: Gazetteer, own: Text?, shown: Text?) -> Text? {
+  (written, known) = (@written.place, some(try @known.place))
+  if not agree(now, :place, shown, known) and agree(was, :place, shown, known) { return none }
+  if not completes(now, known, written) and completes(was, known, written) { return none }
+  at_least_the_label(now, :place, known, written, own, shown)
+}
+
+fn completes(gazetteer: Gazetteer, place: Text?, label: Text?) -> Bool {
+  place == label
+    or facts.covers(facts.read(gazetteer, :place, place), facts.read(gazetteer, :place, label))
+}
+
 spec fn says_less(gazetteer: Gazetteer, field: Field, text: Text?, label: Text?) -> Bool {
   agree(gazetteer, field, text, label)
     and not facts.covers(facts.read(gazetteer, field, text), facts.read(gazetteer, field, label))

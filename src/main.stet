@@ -14,6 +14,7 @@ import ./accounts
 import ./database
 import ./specimen_routes
 import ./event_routes
+import ./gazetteer_routes
 import ./name_routes
 import ./proposal_routes
 import ./wire
@@ -24,6 +25,7 @@ fn add_routes(edit router: http.Router<Text>) {
   proposal_routes.add_routes(edit router)
   event_routes.add_routes(edit router)
   name_routes.add_routes(edit router)
+  gazetteer_routes.add_routes(edit router)
   router.health("/healthz", () => true)
 }
 

@@ -33,6 +33,7 @@ fn set_up_museum(name: Str) -> Customer {
   scene.catalog(curator, List.filled(5, (name, "{name} Creek", "1923")))
   event_id = scene.accept(curator, [first, first + 1]).int_at("id")
   _ = scene.add_to(curator, event_id, [first + 2])
+  _ = scene.enter(curator, "{name} Creek < Oregon | {name} Run = {name} Brook")
   Customer { people: [curator, researcher], refused: [(researcher, "POST PUT PATCH DELETE /*")] }
 }
 

@@ -9,7 +9,7 @@ import ./specimen { Specimen }
 // One specimen's label. If both of its values are overruled, this has the first.
 pub data Overruled { specimen_id: Int, field: Field, text: Text }
 
-fn between(specimen_id: Int, was: Label, now: Label) -> Overruled? {
+pub fn between(specimen_id: Int, was: Label, now: Label) -> Overruled? {
   claim (result is none) == was.is_kept_in(now)
 
   field =

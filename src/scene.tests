@@ -6,6 +6,7 @@ import server/db { Schema }
 import server/scenarios { Reply, TestClient, as_user }
 import server/test_db
 import ./database
+import ./entries { entries_of }
 import ./main
 import ./specimen { Values }
 
@@ -75,4 +76,14 @@ pub fn add_to(curator: TestClient, event_id: Int, ids: [Int]) -> Reply {
 pub fn proposed(curator: TestClient, query: Str = "") -> Text {
   page = curator.get("/proposals{query}")
   List.filled_by(page.int_at("items.size"), at => page.json_at("items.{at}.specimen_ids")).join(" ")
+}
+
+// Adds entries such as "Oregon < USA | Ceylon = Sri Lanka". In a new database their ids count
+// from 1.
+pub fn enter(curator: TestClient, written: Str) -> Reply {
+  sent = entries_of(written).map(entry => {
+    json.object().put("place", entry.place).put(entry.relation.name, entry.other).finish()
+  })
+
+  curator.post("/gazetteer", "\{\"entries\":[{sent.join(",")}]}")
 }

@@ -127,6 +127,18 @@ pub fn Specimen.with_own(self, gazetteer: Gazetteer, own: Values) -> Specimen {
   Specimen { ..self, own, last_known, is_detached: @is_detached and own == @own }
 }
 
+// Returns the specimen once the gazetteer has changed from `was` to `now`. If nothing is left of
+// what was known of its label's place, that's worked out afresh.
+pub fn Specimen.revised(self, was: Gazetteer, now: Gazetteer) -> Specimen {
+  // Rule 12.
+  claim result == Specimen { ..self, last_known: result.last_known }
+  claim result.last_known == Values { ..@last_known, place: result.last_known.place }
+
+  kept = @read_label(was).place_kept(was, now, @own.place, @displayed().place)
+  if kept == @read_label(now).known.place { return self }
+  Specimen { ..self, last_known: @last_known.with_value(:place, kept) }
+}
+
 // Returns a specimen's first values.
 pub fn values_on(label: Values) -> Values {
   Values { collector: tidy(label.collector), place: tidy(label.place), date: tidy(label.date) }

@@ -82,6 +82,16 @@ pub fn all_but_detached(edit tx: Tx) -> List<Specimen> {
   all(edit tx, specimen_rows().where("not is_detached"))
 }
 
+// The others are in no event and display their label's place, whatever the gazetteer says.
+pub fn all_grouped_or_corrected(edit tx: Tx) -> List<Specimen> {
+  all(
+    edit tx,
+    specimen_rows().where(
+      "event_id is not null or own_place is distinct from label_place or last_known_place is not null"
+    ),
+  )
+}
+
 fn all(edit tx: Tx, rows: sql.Rows<SpecimenRow>) -> List<Specimen> {
   tx.all<SpecimenRow>("select * from {rows} found order by id").map(row => row.specimen())
 }
@@ -126,6 +136,14 @@ pub fn save_ungrouped(
     where id = {saved.id}
     """)
   overruling.check(overruling.in_specimen(gazetteer, was, saved), may_overrule)
+}
+
+// Writes the one thing that a change to the gazetteer may change about a specimen.
+pub fn save_known_place(edit tx: Tx, curator: Curator, saved: Specimen) {
+  tx.must_change("""
+    update {access.specimens_for(curator)} set last_known_place = {saved.last_known.place}
+    where id = {saved.id}
+    """)
 }
 
 pub data Accession { department: Text, catalog_number: Text, taxon: Text?, label: Values }

@@ -110,7 +110,7 @@ pub fn refusing_conflicts<T: Owned>(check: fn() -> T fails Conflict | error.Erro
   }
 }
 
-fn described(source: grouping.Source) -> error.Sentence {
+pub fn described(source: grouping.Source) -> error.Sentence {
   match source {
     :event => "the event"
     :specimen(id) => "specimen {id}"

@@ -1,0 +1,177 @@
+import json
+import keys
+import server/db
+import server/scenarios { Reply, TestClient, anonymous, kill, start }
+import server/test_db
+import ./scene { accept, add_account, add_to, catalog, displayed, enter, proposed, with_curator }
+
+with scenarios
+with keys.Keys, keys.KeyChecks = scene.test_keys()
+
+// Returns the new specimens' ids.
+fn catalog_places(cleo: TestClient, places: [Str]) -> List<Int> {
+  first = cleo.get("/specimens").int_at("items.size") + 1
+  catalog(cleo, places.map(place => ("Lee", place, "12 June 1923")))
+  List.filled_by(places.size, at => first + at)
+}
+
+fn accept_new(cleo: TestClient, places: [Str]) -> Reply {
+  accept(cleo, catalog_places(cleo, places))
+}
+
+fn accept_at(cleo: TestClient, ids: [Int], place: Str) {
+  body = json.object().put("specimen_ids", ids).put("place", place).finish()
+  expect cleo.post("/events", body).status() == 201
+}
+
+fn move(cleo: TestClient, path: Str, place: Str, overrule: Bool = false) -> Reply {
+  cleo.patch(path, json.object().put("place", place).put("overrule", overrule).finish())
+}
+
+// The status, or a 409's code.
+fn outcome(reply: Reply) -> Text {
+  if reply.status() == 409 { reply.text_at("code") } else { "{reply.status()}" }
+}
+
+// Returns the refusal's message.
+fn refused(cleo: TestClient, code: Str, request: fn() -> Reply) -> Text {
+  paths = ["/gazetteer", "/specimens", "/events", "/proposals?uncertain=true"]
+  before = paths.map(path => cleo.get(path).body)
+  reply = request()
+  expect outcome(reply) == code and paths.map(path => cleo.get(path).body) == before
+  reply.text_at("error")
+}
+
+test "a bad entry adds none of its request" {
+  with_curator(cleo => {
+    for second in [
+      `{"place":"Idaho","within":"USA","same_as":"ID"}`,
+      `{"place":"Idaho"}`,
+      `{"place":"Idaho","within":null}`,
+      `{"place":"Idaho","within":"unknown"}`,
+      `{"place":"Idaho","same_as":"?"}`,
+      `{"place":"no locality","within":"USA"}`,
+      `{"place":"Idaho","within":""}`,
+      `{"place":"Idaho","within":"USA\u0000"}`,
+      `{"within":"USA"}`,
+    ] {
+      body = `{"entries":[{"place":"Oregon","within":"USA"},` + second + "]}"
+      _ = refused(cleo, "400", () => cleo.post("/gazetteer", body))
+    }
+
+    expect enter(cleo, "").status() == 400
+    expect enter(cleo, "Oregon < USA |".repeat(5_001)).status() == 400
+  })
+}
+
+test "an entry that's already there keeps its id, and is listed once" {
+  with_curator(cleo => {
+    for _ in 0..2 {
+      reply = enter(cleo, "Oregon < USA")
+      expect reply.status() == 201 and reply.json_at("entry_ids") == "[1]"
+    }
+
+    kill()
+    start([])
+    rex = add_account("rex", "researcher")
+    for query in ["", "?name=US", "?name=rego"] {
+      expect rex.get("/gazetteer{query}").json_at("items")
+        == `[{"id":1,"place":"Oregon","within":"USA","same_as":null}]`
+    }
+
+    expect enter(rex, "Idaho < USA").status() == 403
+    expect enter(anonymous(), "Idaho < USA").status() == 401
+    more = enter(cleo, "Oregon = USA | Oregon < USA | oregon < USA | Oregon = USA")
+    expect more.json_at("entry_ids") == "[2,1,3,2]"
+  })
+}
+
+test "entries are listed in pages, and found by part of either text" {
+  with_curator(cleo => {
+    expect enter(cleo, "Ceylon = Sri Lanka | Oregon < USA | Sri Lanka < Asia").status() == 201
+    first = cleo.get("/gazetteer?name=lanka&limit=1")
+    expect first.json_at("items")
+      == `[{"id":1,"place":"Ceylon","within":null,"same_as":"Sri Lanka"}]`
+    second = cleo.get("/gazetteer?name=lanka&limit=1&after={first.text_at("next")}")
+    expect second.int_at("items.size") == 1 and second.int_at("items.0.id") == 3
+    expect cleo.get("/gazetteer?name=%25").int_at("items.size") == 0
+  })
+}
+
+test "places are grouped if one implies the other, but not for lying in one region" {
+  with_curator(cleo => {
+    entries = "Salem, Oregon < Marion Co. | Oregon < USA | USA < North America"
+    expect enter(cleo, entries).status() == 201
+    expect outcome(accept_new(cleo, ["Salem, Oregon", "Marion County, U.S.A."])) == "201"
+    expect outcome(accept_new(cleo, ["Salem, OR", "North America"])) == "201"
+    expect outcome(accept_new(cleo, ["Salem, Massachusetts", "Marion Co."])) == "incompatible"
+    expect outcome(accept_new(cleo, ["Salem", "Oregon"])) == "incompatible"
+    expect outcome(accept_new(cleo, ["Salem, USA", "Oregon"])) == "incompatible"
+    expect outcome(accept_new(cleo, ["Salem, Oregon", "USA", "Bend, Oregon"])) == "incompatible"
+  })
+}
+
+test "an abbreviation brings in nothing until an entry names it" {
+  with_curator(cleo => {
+    expect enter(cleo, "Missoula < Montana | Oregon < USA | New York < USA").status() == 201
+    expect outcome(accept_new(cleo, ["Jackson, Miss.", "Jackson, Montana"])) == "incompatible"
+    expect outcome(accept_new(cleo, ["Salem, Ore.", "USA"])) == "incompatible"
+    expect enter(cleo, "Ore. = Oregon | Miss. = Mississippi | N.Y. = New York").status() == 201
+    expect outcome(accept_new(cleo, ["Salem, Ore.", "USA"])) == "201"
+    expect outcome(accept_new(cleo, ["Albany, N.Y.", "USA"])) == "201"
+    expect outcome(accept_new(cleo, ["Jackson, Mississippi", "Jackson, Missouri"]))
+      == "incompatible"
+    expect outcome(accept_new(cleo, ["Albany, N.Y.", "New York, New York"])) == "incompatible"
+  })
+}
+
+test "an entry that would bring a label back into conflict is refused" {
+  with_curator(cleo => {
+    _ = catalog_places(cleo, ["Salem, Oregon", "Bend, Oregon, USA"])
+    expect move(cleo, "/specimens/1", "Oregon, USA", overrule: true).status() == 200
+    accept_at(cleo, [1, 2], "Oregon, USA")
+    entries = "Ceylon = Sri Lanka | Oregon < USA"
+    expect refused(cleo, "incompatible", () => enter(cleo, entries))
+      == "in event 1, the place of specimen 2 would conflict with that of specimen 1"
+    expect cleo.post("/specimens/1/detach", "").status() == 200
+    expect enter(cleo, entries).status() == 201
+    expect outcome(add_to(cleo, 1, [1])) == "incompatible"
+  })
+}
+
+test "so is one that would bring back what a specimen displayed before it joined" {
+  with_curator(cleo => {
+    _ = catalog_places(cleo, ["", "Salem, Oregon"])
+    expect move(cleo, "/specimens/1", "Bend").status() == 200 and accept(cleo, [1]).status() == 201
+    expect move(cleo, "/events/1", "Oregon").status() == 200
+      and add_to(cleo, 1, [2]).status() == 200
+    _ = refused(cleo, "incompatible", () => enter(cleo, "Bend < Oregon"))
+  })
+}
+
+test "a new entry doesn't overrule a label by bringing back an older record's correction" {
+  with_curator(cleo => {
+    accept_at(cleo, catalog_places(cleo, ["Salem, Oregon"]), "Oregon")
+    with db.Pool = db.new_pool(), db.Db = test_db.of_scene() {
+      _ = db.execute("update specimen set own_place = 'Bend'")
+      _ = db.execute("update membership set place = null")
+    }
+
+    _ = refused(cleo, "incompatible", () => enter(cleo, "Bend < Oregon"))
+  })
+}
+
+test "corrections and exceptions go by the entries too" {
+  with_curator(cleo => {
+    expect enter(cleo, "Oregon < USA | Jackson < USA").status() == 201
+    expect accept_new(cleo, ["Salem, Oregon"]).status() == 201
+    expect cleo.patch("/places/1", `{"name":"USA"}`).status() == 200
+    expect move(cleo, "/events/1", "Oregon, USA").status() == 200
+    expect move(cleo, "/specimens/1", "OR: Salem").status() == 200
+
+    // The label's spelling is still known, though the correction only implies its other part.
+    _ = catalog_places(cleo, ["Missouri, USA", "Jackson, Mississippi", "Jackson"])
+    expect move(cleo, "/specimens/2", "Jackson, Miss.").status() == 200
+    expect outcome(accept(cleo, [2, 3])) == "incompatible" and accept(cleo, [2, 4]).status() == 201
+  })
+}
