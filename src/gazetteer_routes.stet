@@ -14,12 +14,18 @@ import ./wire { Name, Paging }
 pub fn add_routes(edit router: http.Router<Text>) {
   router.query("GET /gazetteer", list_entries)
 
-  // A change reads the whole catalog. The body has room for 5,000 entries, however they're escaped.
-  router.with(
-    http.Options { max_body: 64 << 20, time_limit: 60s, cpu: 60s, memory: 1 << 30 },
-    group => { group.change("POST /gazetteer", add_entries) },
-  )
+  router.with(revises_catalog, group => {
+    group.change("POST /gazetteer/:id/withdraw", withdraw_entry)
+
+    // This has room for 5,000 of the longest entries, however their texts are escaped.
+    group.with(http.Options { max_body: 64 << 20 }, large => {
+      large.change("POST /gazetteer", add_entries)
+    })
+  })
 }
+
+// A change to the gazetteer reads the whole catalog.
+const revises_catalog = http.Options { time_limit: 60s, cpu: 60s, memory: 1 << 30 }
 
 data Search is http.Query { name: Text? = none }
 
@@ -61,6 +67,25 @@ fn add_entries(curator: Curator, edit tx: Tx, sent: NewEntries) -> Created<Added
   }
 
   Created(Added { entry_ids })
+}
+
+data Withdrawal is Json { overrule: Bool = false }
+data Withdrawn is Json { id: Int }
+
+// The body may be left out.
+fn withdraw_entry(
+  curator: Curator,
+  edit tx: Tx,
+  id: Int,
+  body: http.Body,
+  sent: http.Later<Withdrawal>,
+) -> Withdrawn {
+  may_overrule = not body.bytes.is_empty() and sent.read().overrule
+  gazetteer_store.withdraw(edit tx, curator, id, may_overrule) catch EventConflict(e) {
+    fail refusal(e)
+  }
+
+  Withdrawn { id }
 }
 
 fn refusal(e: EventConflict) -> error.Error {

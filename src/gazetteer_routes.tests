@@ -1,9 +1,12 @@
 import json
 import keys
+import tasks
 import server/db
 import server/scenarios { Reply, TestClient, anonymous, kill, start }
 import server/test_db
-import ./scene { accept, add_account, add_to, catalog, displayed, enter, proposed, with_curator }
+import ./scene {
+  accept, add_account, add_to, catalog, displayed, enter, proposed, with_curator, withdraw,
+}
 
 with scenarios
 with keys.Keys, keys.KeyChecks = scene.test_keys()
@@ -173,5 +176,187 @@ test "corrections and exceptions go by the entries too" {
     _ = catalog_places(cleo, ["Missouri, USA", "Jackson, Mississippi", "Jackson"])
     expect move(cleo, "/specimens/2", "Jackson, Miss.").status() == 200
     expect outcome(accept(cleo, [2, 3])) == "incompatible" and accept(cleo, [2, 4]).status() == 201
+  })
+}
+
+test "only a curator withdraws an entry, and only once" {
+  with_curator(cleo => {
+    expect enter(cleo, "Oregon < USA | Idaho < USA").status() == 201
+    expect withdraw(add_account("rex", "researcher"), 1).status() == 403
+    expect withdraw(anonymous(), 1).status() == 401
+    _ = refused(cleo, "400", () => cleo.post("/gazetteer/1/withdraw", `{"overule":true}`))
+    expect withdraw(cleo, 1).status() == 200 and withdraw(cleo, 1).status() == 404
+    expect cleo.get("/gazetteer").int_at("items.size") == 1
+
+    // A repeat with the same key gets the first reply.
+    keyed = cleo.with_header("idempotency-key", "once")
+    for _ in 0..2 {
+      expect keyed.post("/gazetteer/2/withdraw", "\{}").body == `{"id":2}`
+    }
+
+    expect enter(cleo, "Oregon < USA").json_at("entry_ids") == "[3]"
+  })
+}
+
+test "an entry that holds an event together can't be withdrawn" {
+  with_curator(cleo => {
+    _ = catalog_places(cleo, ["Salem, Marion Co., Oregon", "USA: Ore., Salem", "Bend, Oregon, USA"])
+    expect proposed(cleo) == "" and enter(cleo, "Oregon < USA").status() == 201
+    expect proposed(cleo) == "[1,2]" and outcome(accept(cleo, [1, 3])) == "incompatible"
+    accept_at(cleo, [1, 2], "Salem, Marion Co., Oregon")
+    expect displayed(cleo, 2) == "Lee | Salem, Marion Co., Oregon | 12 June 1923"
+    expect cleo.get("/specimens/2").json_at("exceptions") == "[]"
+    for overrule in [false, true] {
+      expect refused(cleo, "incompatible", () => withdraw(cleo, 1, overrule))
+        == "in event 1, the place of the event would conflict with that of specimen 2"
+    }
+
+    expect cleo.post("/specimens/2/detach", "").status() == 200
+    _ = refused(cleo, "overrules_label", () => withdraw(cleo, 1))
+    expect move(cleo, "/specimens/2", "USA: Ore., Salem").status() == 200
+    expect withdraw(cleo, 1).status() == 200 and outcome(add_to(cleo, 1, [2])) == "incompatible"
+  })
+}
+
+test "withdrawing only overrules a label with the flag" {
+  with_curator(cleo => {
+    expect enter(cleo, "Oregon < USA").status() == 201
+    _ = catalog_places(cleo, ["Salem, Oregon", "Bend, Oregon, USA"])
+    expect move(cleo, "/specimens/1", "Oregon, USA").status() == 200
+    expect outcome(accept(cleo, [1, 2])) == "incompatible"
+    expect refused(cleo, "overrules_label", () => withdraw(cleo, 1))
+      == `this would overrule the label of 1 specimen, so set overrule if that's meant: the place of specimen 1 is labeled "Salem, Oregon"`
+    expect withdraw(cleo, 1, overrule: true).status() == 200
+    expect displayed(cleo, 1) == "Lee | Oregon, USA | 12 June 1923"
+    expect accept(cleo, [1, 2]).status() == 201
+  })
+}
+
+test "an entry that a completion rests on needs the flag, unless others do its work" {
+  with_curator(cleo => {
+    _ = catalog_places(cleo, ["Ceylon"])
+    expect outcome(move(cleo, "/specimens/1", "Kandy, Sri Lanka")) == "overrules_label"
+    expect enter(cleo, "Ceylon = Sri Lanka").status() == 201
+    expect move(cleo, "/specimens/1", "Kandy, Sri Lanka").status() == 200
+    _ = refused(cleo, "overrules_label", () => withdraw(cleo, 1))
+    expect enter(cleo, "Ceylon < Sri Lanka | Sri Lanka < Ceylon").status() == 201
+    expect withdraw(cleo, 1).status() == 200
+  })
+}
+
+test "that holds in an event too, and after the completion is made vaguer" {
+  with_curator(cleo => {
+    expect enter(cleo, "Ceylon = Sri Lanka").status() == 201
+    ids = catalog_places(cleo, ["Ceylon", "Ceylon", "Kandy, India"])
+    expect accept(cleo, ids[..2]).status() == 201
+    for place in ["Kandy, Sri Lanka", "Kandy"] {
+      expect move(cleo, "/events/1", place).status() == 200
+    }
+
+    expect refused(cleo, "overrules_label", () => withdraw(cleo, 1)).contains("of 2 specimens")
+    expect outcome(add_to(cleo, 1, [3])) == "incompatible"
+    expect withdraw(cleo, 1, overrule: true).status() == 200
+      and add_to(cleo, 1, [3]).status() == 200
+  })
+}
+
+test "a label counts as it's written once its correction no longer implies all of it" {
+  with_curator(cleo => {
+    expect enter(cleo, "Oregon < USA").status() == 201
+    _ = catalog_places(cleo, ["Salem, Oregon, USA", "Salem, Marion Co., Oregon"])
+    expect move(cleo, "/specimens/1", "Salem, Oregon").status() == 200
+
+    // It would then conflict with the other, though no two places that are now known would.
+    accept_at(cleo, [1, 2], "Salem, Oregon")
+    _ = refused(cleo, "incompatible", () => withdraw(cleo, 1, overrule: true))
+    expect cleo.post("/specimens/2/detach", "").status() == 200
+    expect withdraw(cleo, 1).status() == 200 and outcome(add_to(cleo, 1, [2])) == "incompatible"
+  })
+}
+
+test "a completion outlasts an entry that's added and withdrawn again" {
+  with_curator(cleo => {
+    _ = catalog_places(cleo, ["Salem", "Bend, Oregon"])
+    for place in ["Salem, Oregon", "Oregon"] {
+      expect move(cleo, "/specimens/1", place).status() == 200
+    }
+
+    expect enter(cleo, "Salem < Oregon").status() == 201 and withdraw(cleo, 1).status() == 200
+    expect outcome(accept(cleo, [1, 2])) == "incompatible"
+  })
+}
+
+test "a conflict that's already there blocks neither change, but a new one beside it does" {
+  with_curator(cleo => {
+    expect enter(cleo, "Oregon < USA").status() == 201
+    expect accept_new(cleo, ["Salem, Oregon", "USA"]).status() == 201
+    catalog(cleo, [("Lee", "Bend, Oregon, USA", "1924"), ("Lee", "Boise", "1924")])
+    with db.Pool = db.new_pool(), db.Db = test_db.of_scene() {
+      _ = db.execute(
+        "insert into membership (specimen_id, event_id, place, date) values (3, 1, 'Bend, Oregon, USA', '1924')"
+      )
+      _ = db.execute(
+        "update specimen set own_place = 'Reno', last_known_place = label_place where id = 4"
+      )
+    }
+
+    expect enter(cleo, "Idaho < USA").status() == 201 and withdraw(cleo, 2).status() == 200
+    _ = refused(cleo, "incompatible", () => withdraw(cleo, 1, overrule: true))
+
+    // A label that already conflicted with its own specimen still counts.
+    expect outcome(move(cleo, "/specimens/4", "Reno, Nevada")) == "overrules_label"
+  })
+}
+
+// Sends both at once, in many orders, and returns their outcomes.
+fn race(first: fn() -> Reply, second: fn() -> Reply) -> List<Text> {
+  simulate(
+    only: [],
+    () => tasks.map_index(2, i => outcome(if i == 0 { first() } else { second() })),
+  )
+}
+
+test "a group isn't accepted on an entry that's withdrawn at the same time" {
+  with_curator(cleo => {
+    expect enter(cleo, "Ceylon = Sri Lanka").status() == 201
+    ids = catalog_places(cleo, ["Kandy, Ceylon", "Kandy, Sri Lanka"])
+    outcomes = race(() => accept(cleo, ids), () => withdraw(cleo, 1, overrule: true))
+    expect outcomes == ["201", "incompatible"] or outcomes == ["incompatible", "200"]
+  })
+}
+
+test "nor on a label being overruled, if an entry brings that back at the same time" {
+  with_curator(cleo => {
+    _ = catalog_places(cleo, ["Salem, Oregon", "Bend, Oregon, USA"])
+    expect move(cleo, "/specimens/1", "Oregon, USA", overrule: true).status() == 200
+    body = `{"specimen_ids":[1,2],"place":"Oregon, USA"}`
+    outcomes = race(() => cleo.post("/events", body), () => enter(cleo, "Oregon < USA"))
+    expect outcomes == ["201", "incompatible"] or outcomes == ["incompatible", "201"]
+  })
+}
+
+test "a correction doesn't rest on an entry that's withdrawn at the same time" {
+  with_curator(cleo => {
+    expect enter(cleo, "Ceylon = Sri Lanka").status() == 201
+    _ = catalog_places(cleo, ["Ceylon"])
+    outcomes = race(() => move(cleo, "/specimens/1", "Sri Lanka"), () => withdraw(cleo, 1))
+    expect outcomes == ["200", "overrules_label"] or outcomes == ["overrules_label", "200"]
+  })
+}
+
+test "two entries that an event needs one of aren't both withdrawn" {
+  with_curator(cleo => {
+    expect enter(cleo, "Oregon < USA | Salem < USA").status() == 201
+    expect accept_new(cleo, ["Salem, Oregon", "USA"]).status() == 201
+    expect race(() => withdraw(cleo, 1), () => withdraw(cleo, 2)).sorted()
+      == ["200", "incompatible"]
+  })
+}
+
+test "an entry that's sent twice at once is added once" {
+  with_curator(cleo => {
+    expect race(() => enter(cleo, "Oregon < USA"), () => enter(cleo, "Oregon < USA"))
+      == ["201", "201"]
+    expect cleo.get("/gazetteer").int_at("items.size") == 1
   })
 }

@@ -44,6 +44,13 @@ pub fn add(edit tx: Tx, curator: Curator, sent: [Entry]) -> List<Int> {
   sent.map(entry => ids.get(entry) else panic("it was just added"))
 }
 
+// Fails with 404 if there's no such entry, or with an EventConflict.
+pub fn withdraw(edit tx: Tx, curator: Curator, id: Int, may_overrule: Bool) {
+  before = entries(edit tx)
+  tx.must_change("delete from {access.entries_for(curator)} where id = {id}")
+  revise_catalog(edit tx, curator, before, may_overrule)
+}
+
 // Call this once the entries have been changed from `before`, which failing rolls back.
 fn revise_catalog(edit tx: Tx, curator: Curator, before: [Entry], may_overrule: Bool) {
   (was, now) = (Gazetteer(before), load(edit tx))

@@ -87,3 +87,7 @@ pub fn enter(curator: TestClient, written: Str) -> Reply {
 
   curator.post("/gazetteer", "\{\"entries\":[{sent.join(",")}]}")
 }
+
+pub fn withdraw(curator: TestClient, id: Int, overrule: Bool = false) -> Reply {
+  curator.post("/gazetteer/{id}/withdraw", if overrule { `{"overrule":true}` } else { "" })
+}
