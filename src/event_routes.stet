@@ -8,6 +8,7 @@ import server/verbs { Verbs }
 import ./access { Curator, Events, Reader }
 import ./consensus
 import ./event_store { Event, EventFilter }
+import ./facts
 import ./gazetteer { Gazetteer }
 import ./gazetteer_store
 import ./grouping { Group, Newcomer }
@@ -16,10 +17,10 @@ import ./specimen_store { SpecimenFilter }
 import ./wire { Changes, Name, Paging, SpecimenView }
 
 pub fn add_routes(edit router: http.Router<Text>) {
-  router.query("GET /events", list_events)
   router.query("GET /events/:id", show_event)
   router.query("GET /events/:id/specimens", list_specimens)
   router.with(wire.compares_places, group => {
+    group.query("GET /events", list_events)
     group.change("POST /events", accept_group)
     group.change("PATCH /events/:id", correct_event)
     group.change("POST /events/:id/specimens", add_to_event)
@@ -60,10 +61,25 @@ fn event_view(edit tx: Tx, id: Int) -> EventView {
 
 fn show_event(_: Reader, edit tx: Tx, id: Int) -> EventView { event_view(edit tx, id) }
 
-data Search is http.Query { collector_id: Int? = none, place_id: Int? = none }
+// An empty `within` is told from one that's left out, since it names no place.
+data Search is http.Query {
+  collector_id: Int? = none,
+  place_id: Int? = none,
+  within: Text?? = none,
+}
 
 fn list_events(_: Reader, edit tx: Tx, search: Search, paging: Paging) -> Page<EventView> {
-  filter = EventFilter { collector_id: search.collector_id, place_id: search.place_id }
+  var filter = EventFilter { collector_id: search.collector_id, place_id: search.place_id }
+  if search.within is some(sent) {
+    region = sent else ""
+    if not facts.is_given(:place, region) {
+      fail error.with_field(error.bad_request("must name a place"), "within")
+    }
+
+    gazetteer = gazetteer_store.load(edit tx)
+    filter.among_places = event_store.places_within(edit tx, gazetteer, region)
+  }
+
   page = event_store.page_of_events(edit tx, filter, paging.page())
   Page { items: page.items.map(view_of), next: page.next }
 }

@@ -3,6 +3,7 @@ import sql { Row }
 import server/db { Page, Tx }
 import server/row
 import ./access { Curator }
+import ./facts
 import ./gazetteer { Gazetteer }
 import ./grouping { Compatible, Group, Member }
 import ./name_store { Record }
@@ -39,13 +40,26 @@ fn event_rows() -> sql.Rows<Event> {
 
 pub fn find_event(edit tx: Tx, id: Int) -> Event? { tx.find<Event>(event_rows(), id) }
 
-pub data EventFilter { collector_id: Int? = none, place_id: Int? = none }
+pub data EventFilter {
+  collector_id: Int? = none,
+  place_id: Int? = none,
+  among_places: List<Int>? = none,
+}
 
 pub fn page_of_events(edit tx: Tx, filter: EventFilter, wanted: db.PageRequest) -> Page<Event> {
   var rows = event_rows()
   if filter.collector_id is some(id) { rows = rows.where("collector_id = {id}") }
   if filter.place_id is some(id) { rows = rows.where("place_id = {id}") }
+  if filter.among_places is some(ids) { rows = rows.where("place_id = any({ids})") }
   tx.page<Event>(rows, "id", wanted)
+}
+
+// Returns the ids of the shared places that say or imply all that `region` does.
+pub fn places_within(edit tx: Tx, gazetteer: Gazetteer, region: Str) -> List<Int> {
+  wanted = facts.read(gazetteer, :place, region)
+  tx.all<Record>("select * from {access.places()}")
+    .filter(place => facts.covers(facts.read(gazetteer, :place, place.name), wanted))
+    .map(place => place.id)
 }
 
 // An event as it was loaded. Pass it to `save_event` along with what it's to become.

@@ -308,6 +308,42 @@ test "a conflict that's already there blocks neither change, but a new one besid
   })
 }
 
+fn events_at(client: TestClient, query: Str) -> List<Int> {
+  page = client.get("/events?{query}")
+  List.filled_by(page.int_at("items.size"), at => page.int_at("items.{at}.id"))
+}
+
+test "events are found by the region that their shared place lies in" {
+  with_curator(cleo => {
+    expect enter(cleo, "Ceylon = Sri Lanka | Sri Lanka < Asia").status() == 201
+    accept_at(cleo, catalog_places(cleo, ["Kandy, Ceylon", "Kandy, Sri Lanka"]), "Kandy, Sri Lanka")
+    for id in 1..=2 {
+      expect displayed(cleo, id) == "Lee | Kandy, Sri Lanka | 12 June 1923"
+      expect cleo.get("/specimens/{id}").json_at("exceptions") == "[]"
+    }
+
+    for place in ["Galle, Ceylon", "Salem, Oregon", "no locality"] {
+      expect accept_new(cleo, [place]).status() == 201
+    }
+
+    rex = add_account("rex", "researcher")
+    for region in ["Asia", "Ceylon", "Sri%20Lanka"] {
+      expect events_at(rex, "within={region}") == [1, 2]
+    }
+
+    expect events_at(rex, "within=Kandy,%20Ceylon") == [1] and events_at(rex, "within=USA") == []
+    expect events_at(rex, "within=Ore.") == [3] and events_at(rex, "within=Bend,%20Oregon") == []
+    expect ["unknown", "", "%20"].all(text => rex.get("/events?within={text}").status() == 400)
+    expect rex.get("/events/2").text_at("place") == "Galle, Ceylon"
+
+    expect events_at(rex, "within=Asia&place_id=2") == [2]
+    expect events_at(rex, "within=Asia&collector_id=1") == [1, 2]
+    expect events_at(rex, "within=Asia&collector_id=2") == []
+    next = rex.get("/events?within=Asia&limit=1").text_at("next")
+    expect events_at(rex, "within=Asia&after={next}") == [2]
+  })
+}
+
 // Sends both at once, in many orders, and returns their outcomes.
 fn race(first: fn() -> Reply, second: fn() -> Reply) -> List<Text> {
   simulate(
