@@ -1,7 +1,7 @@
 // What curators have said of where places lie and what else they're called, and so which parts a
 // place implies.
 import sql { Row }
-import ./places { Place, Region }
+import ./places { PartKey, Place, Region }
 
 pub type Relation = within | same_as
 pub Relation is Row
@@ -15,7 +15,7 @@ data Rule { given: Frozen<Region>, implied: Frozen<Region> }
 pub type Gazetteer {
   // Each rule is under the key of its rarest part, so that a place in Oregon doesn't have to look
   // at the rule for every town there.
-  rules: Frozen<Map<Text, List<Rule>>>,
+  rules: Frozen<Map<PartKey, List<Rule>>>,
   rule_count: Int,
 }
 
@@ -29,7 +29,7 @@ pub fn Gazetteer.new(entries: [Entry]) -> Gazetteer {
     if entry.relation == :same_as { rules.push(Rule { given: other, implied: place }) }
   }
 
-  var uses_of = Map<Text, Int>(), by_key = Map<Text, List<Rule>>()
+  var uses_of = Map<PartKey, Int>(), by_key = Map<PartKey, List<Rule>>()
   for rule in rules {
     for key in rule.given.keys { uses_of.increment(key) }
   }
@@ -53,7 +53,7 @@ pub fn Gazetteer.applied_to(self, take written: Place) -> Place {
   var place = written
 
   // A rule waits from when its key is first seen until it applies, and that can happen only once.
-  var seen = Set<Text>(), waiting = @rules_for(place.keys(), edit seen)
+  var seen = Set<PartKey>(), waiting = @rules_for(place.outline(), edit seen)
   for _ in 0..@rule_count {
     var next = List<read Rule>(), has_grown = false
     for rule in waiting {
@@ -73,7 +73,7 @@ pub fn Gazetteer.applied_to(self, take written: Place) -> Place {
   place
 }
 
-fn Gazetteer.rules_for(self, keys: [Text], edit seen: Set<Text>) -> List<read Rule> {
+fn Gazetteer.rules_for(self, keys: [PartKey], edit seen: Set<PartKey>) -> List<read Rule> {
   var found = List<read Rule>()
   for key in keys {
     if @rules.value.get(key) is some(listed) and seen.add(key) {

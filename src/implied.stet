@@ -3,16 +3,56 @@
 part of places
 
 // One of an entry's two texts.
-pub type Region { initials: u64, parts: List<Phrase>, pub readonly keys: List<Text> }
+pub type Region { initials: u64, parts: List<Phrase>, pub readonly keys: List<PartKey> }
 
 pub fn Region.new(take place: Place) -> Region {
-  keys = place.keys()
+  keys = place.parts.map(key_of)
   Region { initials: place.initials, parts: take place.parts, keys }
+}
+
+// A hash that's the same for two parts that match, unless one needs a full stop to.
+pub type PartKey = u64
+
+const glossary_words = Set.of(glossary.keys() + glossary.values().flat_map(meanings => meanings))
+
+// An abbreviation in the glossary shares its first letter with its meanings, so that's all they
+// give.
+fn key_of(part: [Word]) -> PartKey {
+  var key: PartKey = 0
+  for word in part {
+    stem = if glossary_words.has(word.text) { word.text.bytes[..1] } else { word.text.bytes }
+    key = (key *% 31) +% fnv.hash_64(stem)
+  }
+
+  key
+}
+
+fn bit_of(key: PartKey) -> u64 { u64(1) << (key % 64) }
+
+// Enough of a part to tell quickly that most others don't match it.
+data Outline { initials: u64, key: PartKey, is_cut_short: Bool }
+
+// Gets the place ready to be compared with those that imply parts, and returns its parts' keys.
+pub fn Place.outline(edit self) -> List<PartKey> {
+  @outlines = @parts.map(part => Outline {
+    initials: initials_of(part),
+    key: key_of(part),
+    is_cut_short: part.any(word => word.is_cut_short()),
+  })
+
+  for outline in @outlines {
+    if not outline.is_cut_short { @needed_bits |= bit_of(outline.key) }
+    @offered_bits |= if outline.is_cut_short { ~u64(0) } else { bit_of(outline.key) }
+  }
+
+  @outlines.map(outline => outline.key)
 }
 
 pub fn Place.imply(edit self, region: Frozen<Region>) {
   @implied.push(region)
   @implied_initials |= region.initials
+  @implied_keys.extend(region.keys)
+  for key in region.keys { @offered_bits |= bit_of(key) }
 }
 
 // Whether an entry for this region applies to the place, as far as what it implies is known yet.
@@ -21,20 +61,21 @@ pub fn Place.lies_in(self, region: Region) -> Bool {
   @pair_with(region.parts, :as_entered) is not none
 }
 
-const glossary_words = Set.of(glossary.keys() + glossary.values().flat_map(meanings => meanings))
-
-// Returns a key for each part, which is the same for any part of an entry that applies to it. An
-// abbreviation in the glossary shares its first letter with its meanings, so that's all they give.
-pub fn Place.keys(self) -> List<Text> {
-  @parts.map(part => {
-    var key = ""
-    for word in part {
-      key.add(if glossary_words.has(word.text) { word.text.first_bytes(1) } else { word.text })
-      key.push(' ')
+// Whether the place has or implies each of the other's parts.
+fn Place.implies(self, other: Place) -> Bool {
+  // Proposals compare most pairs of places, so nearly all have to end here, however much they
+  // imply.
+  if (other.needed_bits & ~@offered_bits) != 0 or @implied.is_empty() { return false }
+  for at, outline in other.outlines {
+    may_be_implied = outline.is_cut_short or @implied_keys.has(outline.key)
+    if may_be_implied { continue }
+    if (outline.initials & ~@initials) != 0 { return false }
+    if other.parts.get(at) is some(wanted) and not @parts.any(part => is_same_part(part, wanted)) {
+      return false
     }
+  }
 
-    key
-  })
+  @pair_with(other.parts, :as_compared) is not none
 }
 
 // One way that a part of a place is written, by the place itself or by an entry.

@@ -2,14 +2,21 @@
 // Creek, Oregon", with any that the gazetteer implies. A vaguer place is one that leaves some out.
 part implied
 
+import fnv
 import ./words { Phrase, Word }
 
 pub type Place {
   initials: u64,  // See `initials_of`.
   parts: List<Phrase>,
   all_words: List<Word>,  // For comparing with a label that leaves out its commas.
+
+  // These stay empty unless the gazetteer has entries.
+  outlines: List<Outline> = [],
   implied: List<Frozen<Region>> = [],
   implied_initials: u64 = 0,
+  implied_keys: List<PartKey> = [],
+  needed_bits: u64 = 0,   // A bit for the key of each part that isn't cut short.
+  offered_bits: u64 = 0,  // The bits of all such parts that it could have or imply.
 }
 
 const glossary = words.glossary("""
@@ -189,9 +196,13 @@ fn is_same_part(a: [Word], b: [Word]) -> Bool {
 // Whether this says or implies all that `other` says, apart from spelling and punctuation.
 pub fn Place.covers(self, other: Place) -> Bool {
   if (other.initials & ~(@initials | @implied_initials)) != 0 { return false }
+  @says_all_of(other) or @implies(other)
+}
+
+fn Place.says_all_of(self, other: Place) -> Bool {
+  if (other.initials & ~@initials) != 0 { return false }
   words.each_has_match(other.parts, @parts, (a, b) => is_same_part(a, b))
     or is_same_part(@all_words, other.all_words)
-    or (not @implied.is_empty() and @pair_with(other.parts, :as_compared) is not none)
 }
 
 // Writes this place, which covers `label`, with the label's words in place of its abbreviations of

@@ -227,3 +227,27 @@ test "each abbreviation in the glossary fits each of its meanings" {
     expect meanings.all(meaning => fit("{short} x", "{meaning} x"))
   }
 }
+
+fn outlined(text: Str) -> Place {
+  var found = place(text)
+  _ = found.outline()
+  found
+}
+
+test "the quick tests for an implied part rule out none that matches" {
+  parts = [
+    "M.", "Miss.", "Miss", "Missouri", "MO", "Mo.", "Mt.", "Mtn", "Mountain", "Montana", "Mont.",
+    "N. Dakota", "North Dakota", "N.D.", "ND", "km 5", "5 km", "5 kilometres",
+  ]
+
+  for own in parts {
+    for entered in parts {
+      var full = outlined("Salem, {own}")
+      full.imply(Frozen.of(Region(place("{entered}, USA"))))
+      for wanted in parts {
+        vague = outlined("{wanted}, USA")
+        expect full.covers(vague) == (full.pair_with(vague.parts, :as_compared) is not none)
+      }
+    }
+  }
+}

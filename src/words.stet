@@ -91,18 +91,19 @@ pub fn spells_out(long: Word, short: Word) -> Bool {
 }
 
 fn could_stand_for(short: Word, long: Word) -> Bool {
-  // The glossary has the last word on what it lists, so "Mo." is Missouri and not Montana. But an
-  // initial can stand for anything.
   if short.meanings.any(meaning => meaning == long.text or long.meanings.has(meaning)) {
     return true
   }
 
-  if not short.is_shortened or (not short.meanings.is_empty() and short.text.size > 1) {
-    return false
-  }
-
+  if not short.is_cut_short() { return false }
   is_cut_from(short.text, long.text)
     or long.meanings.any(meaning => is_cut_from(short.text, meaning))
+}
+
+// Whether its full stop lets it stand for longer words. The glossary has the last word on what it
+// lists, so "Mo." is Missouri and not Montana. But an initial can stand for anything.
+pub fn Word.is_cut_short(self) -> Bool {
+  @is_shortened and (@meanings.is_empty() or @text.size == 1)
 }
 
 // A full stop may only end a sentence, so "Niger." isn't taken as short for Nigeria.
