@@ -10,6 +10,7 @@ import random
 import subprocess
 import time
 import urllib.error
+import urllib.parse
 import urllib.request
 
 TOKEN = "a token for this script alone"
@@ -65,19 +66,47 @@ def wordings(rng, outing):
         yield rng.choice(collectors), rng.choice(places), rng.choice(dates)
 
 
+def add_entries(pairs):
+    entries = [{"place": place, "within": region} for place, region in pairs]
+    return call("POST", "/gazetteer", {"entries": entries}, 201)["entry_ids"]
+
+
+def districts():
+    """A full batch of entries, which put each site in a district, a region and a country."""
+    pairs = [("Oregon", "USA"), ("USA", "North America")]
+    pairs += [(f"district {n}", f"region {n % 20}") for n in range(498)]
+    return pairs + [(f"site {n}, Oregon", f"district {n % 498}") for n in range(BATCH - len(pairs))]
+
+
+def timed_proposals():
+    """The first page, and the best of three times."""
+    times = []
+    for _ in range(3):
+        started = time.monotonic()
+        items = call("GET", "/proposals")["items"]
+        times.append(time.monotonic() - started)
+    return items, min(times)
+
+
 def finds_each_outing():
     rng = random.Random(1)
     labels = [(outing, label) for outing in range(OUTINGS) for label in wordings(rng, outing)]
     rng.shuffle(labels)
     outing_of = dict(zip(catalog("M", [label for _, label in labels]), [outing for outing, _ in labels]))
-    proposals = call("GET", "/proposals")["items"]
+    proposals, without_entries = timed_proposals()
     assert len(proposals) == 100
+    add_entries(districts())
+    same_proposals, with_entries = timed_proposals()
+    assert same_proposals == proposals
+    assert with_entries <= 2 * without_entries, (with_entries, without_entries)
     for proposal in proposals:
         ids = proposal["specimen_ids"]
         assert len(ids) == 10 and len({outing_of[id] for id in ids}) == 1, proposal
         assert call("POST", "/events", {"specimen_ids": ids}, 201)["specimen_count"] == 10
     assert call("GET", "/proposals")["items"][0]["specimen_ids"] not in [p["specimen_ids"] for p in proposals]
     assert len(call("GET", "/events")["items"]) == 100
+    assert len(call("GET", "/events?within=Ore.")["items"]) == 100
+    assert call("GET", "/events?within=region%2020")["items"] == []
 
 
 def handles_a_huge_event():
@@ -100,6 +129,24 @@ def handles_a_huge_event():
     call("GET", "/proposals")
 
 
+def handles_the_longest_entries():
+    """A full batch of them, in one chain, added to a catalog that has the huge event."""
+    names = [f"{n} ".ljust(500, "𠀀") for n in range(BATCH + 1)]
+    ids = add_entries(zip(names, names[1:]))
+    assert len(set(ids)) == BATCH and add_entries(zip(names, names[1:])) == ids
+    ends = catalog("L", [("Lee", name, "1923") for name in (names[0], names[-1])])
+    event = call("POST", "/events", {"specimen_ids": ends}, 201)
+    found = call("GET", "/events?within=" + urllib.parse.quote(names[BATCH // 2]))["items"]
+    assert [each["id"] for each in found] == [event["id"]]
+    withdraw = f"/gazetteer/{ids[BATCH // 2]}/withdraw"
+    assert call("POST", withdraw, {"overrule": True}, 409)["code"] == "incompatible"
+    call("POST", f"/specimens/{ends[1]}/detach")
+    assert call("POST", withdraw, {}, 409)["code"] == "overrules_label"
+    call("POST", withdraw, {"overrule": True})
+    assert len(call("GET", "/gazetteer?name=" + urllib.parse.quote("𠀀"))["items"]) == 500
+    call("GET", "/proposals")
+
+
 def wait_until_up():
     for _ in range(300):
         try:
@@ -114,6 +161,7 @@ try:
     wait_until_up()
     finds_each_outing()
     handles_a_huge_event()
+    handles_the_longest_entries()
 finally:
     server.terminate()
     server.wait()
