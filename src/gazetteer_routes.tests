@@ -274,6 +274,22 @@ test "a label counts as it's written once its correction no longer implies all o
   })
 }
 
+test "specimens that are alike are all overruled, and one that only looks like them isn't" {
+  with_curator(cleo => {
+    expect enter(cleo, "Oregon < USA").status() == 201
+    _ = catalog_places(cleo, [
+      "Oregon, USA", "Salem, Oregon", "Salem, Oregon", "Salem, Oregon", "Bend, Oregon, USA",
+    ])
+    for id in 1..=4 {
+      expect move(cleo, "/specimens/{id}", "Oregon, USA").status() == 200
+    }
+
+    expect refused(cleo, "overrules_label", () => withdraw(cleo, 1)).contains("of 3 specimens")
+    expect withdraw(cleo, 1, overrule: true).status() == 200
+    expect accept(cleo, [1, 2, 3, 4, 5]).status() == 201
+  })
+}
+
 test "a completion outlasts an entry that's added and withdrawn again" {
   with_curator(cleo => {
     _ = catalog_places(cleo, ["Salem", "Bend, Oregon"])

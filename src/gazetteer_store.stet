@@ -4,9 +4,9 @@ import sql { Row }
 import server/db { Page, Tx }
 import ./access { Curator }
 import ./gazetteer { Entry, Gazetteer }
-import ./overruling
+import ./overruling { Overruled }
 import ./revision
-import ./specimen_store
+import ./specimen_store { Alike }
 
 pub data Record { id: Int, entry: Entry }
 pub Record is Row
@@ -54,11 +54,38 @@ pub fn withdraw(edit tx: Tx, curator: Curator, id: Int, may_overrule: Bool) {
 // Call this once the entries have been changed from `before`, which failing rolls back.
 fn revise_catalog(edit tx: Tx, curator: Curator, before: [Entry], may_overrule: Bool) {
   (was, now) = (Gazetteer(before), load(edit tx))
-  specimens = specimen_store.all_grouped_or_corrected(edit tx)
-  revised = revision.revise(was, now, specimens)
-  for at, each in revised {
-    if each != specimens[at] { specimen_store.save_known_place(edit tx, curator, each) }
+  var overruled = List<Overruled>()
+  for batch in in_batches(specimen_store.alike_in_place(edit tx)) {
+    // One specimen stands for all that are like it.
+    alike = Map.of(batch, each => (each.ids[0], each.ids))
+    specimens = specimen_store.find_specimens(edit tx, alike.keys())
+    revised = revision.revise(was, now, specimens)
+    for at, each in revised {
+      ids = alike.get(each.id) else panic("it was asked for")
+      if each != specimens[at] {
+        specimen_store.save_known_place(edit tx, curator, ids, each.last_known.place)
+      }
+
+      if overruling.by_revision(was, now, specimens[at], each) is some(label) {
+        overruled.append(ids.map(specimen_id => Overruled { ..label, specimen_id }))
+      }
+    }
   }
 
-  overruling.check(revision.overruled(was, now, specimens, revised), may_overrule)
+  overruling.check(overruled.sorted_by(label => label.specimen_id), may_overrule)
+}
+
+// The database ends a transaction that computes for 3 s between two statements.
+const batch_size = 200
+
+// An event is never split between two batches.
+fn in_batches(listed: [Alike]) -> List<List<Alike>> {
+  var batches = List<List<Alike>>(), batch = List<Alike>()
+  for each in listed {
+    is_apart = each.event_id is none or each.event_id != batch.last()?.event_id
+    if batch.size >= batch_size and is_apart { batches.push(replace(edit batch, [])) }
+    batch.push(each)
+  }
+
+  batches + [batch]
 }

@@ -9,7 +9,7 @@ import ./specimen { Specimen }
 // One specimen's label. If both of its values are overruled, this has the first.
 pub data Overruled { specimen_id: Int, field: Field, text: Text }
 
-pub fn between(specimen_id: Int, was: Label, now: Label) -> Overruled? {
+fn between(specimen_id: Int, was: Label, now: Label) -> Overruled? {
   claim (result is none) == was.is_kept_in(now)
 
   field =
@@ -21,6 +21,18 @@ pub fn in_specimen(gazetteer: Gazetteer, was: Specimen, now: Specimen) -> List<O
   claim result.is_empty() == was.read_label(gazetteer).is_kept_in(now.read_label(gazetteer))
 
   [between(was.id, was.read_label(gazetteer), now.read_label(gazetteer)) else return []]
+}
+
+// `revised` is the specimen once the gazetteer has changed from `was` to `now`.
+pub fn by_revision(
+  was: Gazetteer,
+  now: Gazetteer,
+  found: Specimen,
+  revised: Specimen,
+) -> Overruled? {
+  claim (result is none) == found.read_label(was).is_kept_in(revised.read_label(now))
+
+  between(found.id, found.read_label(was), revised.read_label(now))
 }
 
 pub fn in_event(was: Group, now: Group) -> List<Overruled> {

@@ -1,12 +1,11 @@
 // What a change to the gazetteer, from `was` to `now`, does to the catalog.
 import ./gazetteer { Gazetteer }
 import ./grouping { Conflict }
-import ./overruling { Overruled }
 import ./specimen { Specimen }
 
 pub data EventConflict { event_id: Int, conflict: Conflict }
 
-// Returns the specimens as they're to be saved, or fails with an EventConflict.
+// Returns the specimens as they're to be saved, or fails with an EventConflict. Pass whole events.
 pub fn revise(was: Gazetteer, now: Gazetteer, specimens: [Specimen]) -> List<Specimen> {
   revised = specimens.map(each => each.revised(was, now))
   (before, after) = (grouping.by_event(was, specimens).1, grouping.by_event(now, revised).1)
@@ -21,23 +20,4 @@ pub fn revise(was: Gazetteer, now: Gazetteer, specimens: [Specimen]) -> List<Spe
   }
 
   revised
-}
-
-pub fn overruled(
-  was: Gazetteer,
-  now: Gazetteer,
-  specimens: [Specimen],
-  revised: [Specimen],
-) -> List<Overruled> {
-  require revised.size == specimens.size
-
-  var found = List<Overruled>()
-  for at, each in specimens {
-    if overruling.between(each.id, each.read_label(was), revised[at].read_label(now))
-        is some(label) {
-      found.push(label)
-    }
-  }
-
-  found
 }

@@ -82,14 +82,19 @@ pub fn all_but_detached(edit tx: Tx) -> List<Specimen> {
   all(edit tx, specimen_rows().where("not is_detached"))
 }
 
-// The others are in no event and display their label's place, whatever the gazetteer says.
-pub fn all_grouped_or_corrected(edit tx: Tx) -> List<Specimen> {
-  all(
-    edit tx,
-    specimen_rows().where(
-      "event_id is not null or own_place is distinct from label_place or last_known_place is not null"
-    ),
-  )
+// Specimens that have the same event, or none, and the same in all that's saved about their place.
+pub data Alike { event_id: Int?, ids: List<Int> }
+pub Alike is Row
+
+// Those of one event are listed together. A specimen is left out if it's in no event and has never
+// had another place than its label's, since the gazetteer has no bearing on it.
+pub fn alike_in_place(edit tx: Tx) -> List<Alike> {
+  tx.all<Alike>("""
+    select event_id, array_agg(id order by id) as ids from {specimen_rows()} found
+    where event_id is not null or own_place is distinct from label_place or last_known_place is not null
+    group by event_id, label_place, own_place, exception_place, last_known_place
+    order by event_id, min(id)
+    """)
 }
 
 fn all(edit tx: Tx, rows: sql.Rows<SpecimenRow>) -> List<Specimen> {
@@ -139,11 +144,10 @@ pub fn save_ungrouped(
 }
 
 // Writes the one thing that a change to the gazetteer may change about a specimen.
-pub fn save_known_place(edit tx: Tx, curator: Curator, saved: Specimen) {
-  tx.must_change("""
-    update {access.specimens_for(curator)} set last_known_place = {saved.last_known.place}
-    where id = {saved.id}
-    """)
+pub fn save_known_place(edit tx: Tx, curator: Curator, ids: [Int], place: Text?) {
+  tx.must_change(
+    "update {access.specimens_for(curator)} set last_known_place = {place} where id = any({ids})"
+  )
 }
 
 pub data Accession { department: Text, catalog_number: Text, taxon: Text?, label: Values }
