@@ -49,6 +49,7 @@ pub fn compatible(a: Fact, b: Fact) -> Bool {
 // Whether two texts could describe one collecting event.
 pub fn agree(gazetteer: Gazetteer, field: Field, a: Text?, b: Text?) -> Bool {
   claim result == compatible(read(gazetteer, field, a), read(gazetteer, field, b))
+  claim if a is none or b is none { result }
 
   a == b or compatible(read(gazetteer, field, a), read(gazetteer, field, b))
 }

@@ -53,12 +53,12 @@ pub fn Gazetteer.applied_to(self, take written: Place) -> Place {
   var place = written
 
   // A rule waits from when its key is first seen until it applies, and that can happen only once.
-  var seen = Set<PartKey>(), waiting = @rules_for(place.outline(), edit seen)
+  var seen = Set<PartKey>(), waiting = @rules_for(place.prepare(), edit seen)
   for _ in 0..@rule_count {
     var next = List<read Rule>(), has_grown = false
     for rule in waiting {
       if place.lies_in(rule.given.value) {
-        place.imply(rule.implied)
+        place.imply(rule.implied.value)
         next.append(@rules_for(rule.implied.keys, edit seen))
         has_grown = true
       } else {

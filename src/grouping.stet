@@ -165,6 +165,7 @@ pub spec fn Newcomer.became(self, gazetteer: Gazetteer, member: Member, shared: 
     and member.own == @own
     and member.label == @label
     and agree_on_date_and_place(gazetteer, member.displayed(shared), @own)
+    and agree_on_date_and_place(gazetteer, @label.known, member.displayed(shared))
     and if @label.is_honored_by(gazetteer, @own, @own) { member.honors_label(gazetteer, shared) }
 }
 
@@ -507,6 +508,12 @@ pub proof fn unsaved_label_counts(
     loaded.known.get(field) == was.label.known.get(field)
   }
 
+  prove if was.label.counts(field) and shown != was.displayed(was_shared).get(field) {
+    agree(gazetteer, field, was.label.written.get(field), shown)
+      and (agree(gazetteer, field, was.own.get(field), was.label.written.get(field))
+        or not agree(gazetteer, field, shown, was.own.get(field)))
+  }
+
   labels.counts_when_reloaded(
     gazetteer,
     field,
@@ -603,30 +610,50 @@ pub fn find_new_conflict(
   before: [Known],
   places: [Known],
 ) -> Conflict? {
-  claim (result is none) == every a in places {
-    every b in places {
-      agree(now, :place, a.text, b.text) or were_in_conflict(was, before, a.text, b.text)
+  claim (result is none) == has_only_old_conflicts(was, now, before, places)
+
+  if find_conflict(now, :place, places) is none { return none }
+  (earlier, wordings) =
+    (by_wording(was, :place, before), by_wording(now, :place, places).entry_list())
+  for a in wordings {
+    if wordings.first_where(
+      b => not facts.compatible(a.value.fact, b.value.fact)
+        and not conflict_in(earlier, a.key, b.key)
+    ) is some(b) {
+      return Conflict { field: :place, first: a.value.source, second: b.value.source }
     }
   }
 
-  if find_conflict(now, :place, places) is none { return none }
-  (earlier, wordings) = (by_wording(was, :place, before), by_wording(now, :place, places))
-  for first_text, first in wordings {
-    for second_text, second in wordings {
-      if facts.compatible(first.fact, second.fact) { continue }
-      is_old = earlier.get(first_text) is some(a)
-        and earlier.get(second_text) is some(b)
-        and not facts.compatible(a.fact, b.fact)
-      if not is_old {
-        return Conflict { field: :place, first: first.source, second: second.source }
-      }
-    }
+  prove every each in places {
+    wordings.any(
+      wording => wording.key == each.text
+        and wording.value.fact == facts.read(now, :place, each.text)
+    )
   }
 
   none
 }
 
-pub spec fn were_in_conflict(gazetteer: Gazetteer, known: [Known], a: Text?, b: Text?) -> Bool {
+fn conflict_in(wordings: Map<Text?, Wording>, a: Text?, b: Text?) -> Bool {
+  wordings.get(a) is some(first)
+    and wordings.get(b) is some(second)
+    and not facts.compatible(first.fact, second.fact)
+}
+
+pub spec fn has_only_old_conflicts(
+  was: Gazetteer,
+  now: Gazetteer,
+  before: [Known],
+  places: [Known],
+) -> Bool {
+  every a in places {
+    every b in places {
+      agree(now, :place, a.text, b.text) or were_in_conflict(was, before, a.text, b.text)
+    }
+  }
+}
+
+spec fn were_in_conflict(gazetteer: Gazetteer, known: [Known], a: Text?, b: Text?) -> Bool {
   known.any(each => each.text == a)
     and known.any(each => each.text == b)
     and not agree(gazetteer, :place, a, b)

@@ -2,90 +2,97 @@
 // are.
 part of places
 
-// One of an entry's two texts.
-pub type Region { initials: u64, parts: List<Phrase>, pub readonly keys: List<PartKey> }
-
-pub fn Region.new(take place: Place) -> Region {
-  keys = place.parts.map(key_of)
-  Region { initials: place.initials, parts: take place.parts, keys }
-}
-
 // A hash that's the same for two parts that match, unless one needs a full stop to.
 pub type PartKey = u64
 
+// A part of a place or of an entry, with enough to tell quickly that most others don't match it.
+type Part { words: Frozen<Phrase>, key: PartKey, initials: u64, is_cut_short: Bool }
+
 const glossary_words = Set.of(glossary.keys() + glossary.values().flat_map(meanings => meanings))
 
-// An abbreviation in the glossary shares its first letter with its meanings, so that's all they
-// give.
-fn key_of(part: [Word]) -> PartKey {
+fn Part.new(phrase: Phrase) -> Part {
   var key: PartKey = 0
-  for word in part {
+  for word in phrase {
+    // All that the glossary's abbreviations share with their meanings is the first letter.
     stem = if glossary_words.has(word.text) { word.text.bytes[..1] } else { word.text.bytes }
     key = (key *% 31) +% fnv.hash_64(stem)
   }
 
-  key
+  is_cut_short = phrase.any(word => word.is_cut_short())
+  Part { words: Frozen.of(phrase), key, initials: initials_of(phrase), is_cut_short }
 }
 
-fn bit_of(key: PartKey) -> u64 { u64(1) << (key % 64) }
+fn Part.might_match(self, other: Part) -> Bool {
+  @key == other.key or (@initials == other.initials and (@is_cut_short or other.is_cut_short))
+}
 
-// Enough of a part to tell quickly that most others don't match it.
-data Outline { initials: u64, key: PartKey, is_cut_short: Bool }
+fn Part.bits(self) -> u64 { (u64(1) << (@key % 64)) | (u64(1) << (@key / 64 % 64)) }
 
-// Gets the place ready to be compared with those that imply parts, and returns its parts' keys.
-pub fn Place.outline(edit self) -> List<PartKey> {
-  @outlines = @parts.map(part => Outline {
-    initials: initials_of(part),
-    key: key_of(part),
-    is_cut_short: part.any(word => word.is_cut_short()),
-  })
+// One of an entry's two texts.
+pub type Region { parts: List<Part>, pub readonly keys: List<PartKey> }
 
-  for outline in @outlines {
-    if not outline.is_cut_short { @needed_bits |= bit_of(outline.key) }
-    @offered_bits |= if outline.is_cut_short { ~u64(0) } else { bit_of(outline.key) }
+pub fn Region.new(place: Place) -> Region {
+  parts = place.parts.map(Part.new)
+  Region { keys: parts.map(part => part.key), parts }
+}
+
+// The parts that one entry implies have the same `source`, and a place's own have none.
+data Held { part: Part, source: Int? }
+
+// Gets the place ready for the gazetteer's entries, and returns its parts' keys.
+pub fn Place.prepare(edit self) -> List<PartKey> {
+  @held = @parts.map(phrase => Held { part: Part(phrase), source: none })
+  for Held { part, .. } in @held {
+    if not part.is_cut_short { @needed_bits |= part.bits() }
+    @offered_bits |= if part.is_cut_short { ~u64(0) } else { part.bits() }
   }
 
-  @outlines.map(outline => outline.key)
+  @held.map(each => each.part.key)
 }
 
-pub fn Place.imply(edit self, region: Frozen<Region>) {
-  @implied.push(region)
-  @implied_initials |= region.initials
-  @implied_keys.extend(region.keys)
-  for key in region.keys { @offered_bits |= bit_of(key) }
+pub fn Place.imply(edit self, region: Region) {
+  source = @held.size
+  for part in region.parts {
+    @held.push(Held { part, source })
+    @implied_initials |= part.initials
+    @offered_bits |= part.bits()
+  }
 }
 
 // Whether an entry for this region applies to the place, as far as what it implies is known yet.
 pub fn Place.lies_in(self, region: Region) -> Bool {
-  if region.parts is [only] { return @has(only, :as_entered) }
-  @pair_with(region.parts, :as_entered) is not none
+  region.parts.all(part => @has(part, :as_entered))
+    and (region.parts.size == 1
+      or @pair_with(region.parts.map(part => part.words.value), :as_entered) is not none)
 }
 
 // Whether the place has or implies each of the other's parts.
 fn Place.implies(self, other: Place) -> Bool {
-  // Proposals compare most pairs of places, so nearly all have to end here, however much they
-  // imply.
-  if (other.needed_bits & ~@offered_bits) != 0 or @implied.is_empty() { return false }
-  for at, outline in other.outlines {
-    may_be_implied = outline.is_cut_short or @implied_keys.has(outline.key)
-    if may_be_implied { continue }
-    if (outline.initials & ~@initials) != 0 { return false }
-    if other.parts.get(at) is some(wanted) and not @parts.any(part => is_same_part(part, wanted)) {
-      return false
-    }
-  }
+  // Proposals compare most pairs of places, so nearly all have to end before they're paired.
+  (other.needed_bits & ~@offered_bits) == 0
+    and @held.size > @parts.size
+    and other.held.first_items(other.parts.size).all(each => @has(each.part, :as_compared))
+    and @pair_with(other.parts, :as_compared) is not none
+}
 
-  @pair_with(other.parts, :as_compared) is not none
+// A wanted part is another place's, or else an entry's, which only applies to its own words.
+type Strictness = as_compared | as_entered
+
+// In a long chain of entries, the next one asks for what was implied last.
+fn Place.has(self, wanted: Part, strictness: Strictness) -> Bool {
+  found = @held.find_last_where(each => {
+    each.part.might_match(wanted) and each.spelling().matches(wanted.words.value, strictness)
+  })
+
+  found is not none
 }
 
 // One way that a part of a place is written, by the place itself or by an entry.
 data Spelling { words: [Word], is_implied: Bool = false }
 
-// The spellings of one part, which is only counted once.
-type Spellings = List<Spelling>
-
-// A wanted part is another place's, or else an entry's, which only applies to its own words.
-type Strictness = as_compared | as_entered
+fn Held.spelling(self) -> Spelling {
+  Spelling { words: @part.words.value, is_implied: @source is not none }
+}
 
 fn Spelling.matches(self, wanted: [Word], strictness: Strictness) -> Bool {
   if @words.size != wanted.size { return false }
@@ -104,57 +111,54 @@ fn Spelling.matches(self, wanted: [Word], strictness: Strictness) -> Bool {
   true
 }
 
-fn Place.has(self, wanted: [Word], strictness: Strictness) -> Bool {
-  // In a long chain of entries, the next one asks for what was implied last.
-  for region in reverse @implied {
-    if region.parts.any(
-      part => Spelling { words: part, is_implied: true }.matches(wanted, strictness)
-    ) {
-      return true
-    }
-  }
-
-  @parts.any(part => Spelling { words: part }.matches(wanted, strictness))
-}
+// A part that's only counted once, in each way that it's written.
+data Counted { spellings: List<Spelling>, last_source: Int? }
 
 // Gives each wanted part a different one that the place has or implies. Its own parts come first.
 fn Place.pair_with(self, wanted: [Phrase], strictness: Strictness) -> words.Partners? {
-  // Most calls end here, before anything is allocated.
-  if not wanted.all(part => @has(part, strictness)) { return none }
+  claim never panics
+  claim terminates
 
-  var counted = @parts.map(part => one_spelling(Spelling { words: part }))
-  for region in @implied {
-    var used = List<Int>()
-    for part in region.parts {
-      spelling = Spelling { words: part, is_implied: true }
-      if wanted.any(each => spelling.matches(each, strictness)) {
-        used.push(count_once(edit counted, spelling, used))
-      }
+  var counted = List<Counted>()
+  for at, each in @held {
+    invariant counted.size <= at and every part in counted { part.spellings.size <= at }
+
+    (spelling, source) = (each.spelling(), each.source)
+    if spelling.is_implied and not wanted.any(part => spelling.matches(part, strictness)) {
+      continue
+    }
+
+    if already_counted(counted, each) is some(position) {
+      edit part = counted[position]
+      part.last_source = source
+      if not part.has_words_of(spelling) { part.spellings.push(spelling) }
+    } else {
+      counted.push(Counted { spellings: [spelling], last_source: source })
     }
   }
 
-  words.pair_off(wanted.map(part => one_spelling(Spelling { words: part })), counted, (a, b) => {
-    a.all(each => b.any(spelling => spelling.matches(each.words, strictness)))
-  })
+  words.pair_off(
+    wanted.map(part => one_spelling(part)),
+    counted.map(part => part.spellings),
+    (a, b) => a.all(each => b.any(spelling => spelling.matches(each.words, strictness))),
+  )
 }
 
-fn one_spelling(take spelling: Spelling) -> Spellings { [spelling] }
+fn one_spelling(part: [Word]) -> List<Spelling> { [Spelling { words: part }] }
 
-// Adds an implied part, and returns where it's counted. It's no new part if it could be one that's
-// there, in each of that one's spellings: "Cal." can be California or Calaveras, but not both.
-// `used` has the places of the same entry's other parts, so "New York, New York" stays two.
-fn count_once(edit counted: List<Spellings>, take new: Spelling, used: [Int]) -> Int {
-  for at, spellings in counted {
-    if not used.has(at) and spellings.any(each => each.words == new.words) { return at }
-  }
+fn Counted.has_words_of(self, other: Spelling) -> Bool {
+  @spellings.any(each => each.words == other.words)
+}
 
-  for at, edit spellings in counted {
-    if not used.has(at) and spellings.all(each => is_same_part(each.words, new.words)) {
-      spellings.push(new)
-      return at
-    }
-  }
+// A part isn't new if it could be one that's there, in each of that one's spellings. So "Cal." can
+// be California or Calaveras, but not both. The parts of one text are never the same part.
+fn already_counted(counted: [Counted], new: Held) -> Int? {
+  claim if result is some(at) { 0 <= at < counted.size }
 
-  counted.push([new])
-  counted.size - 1
+  spelling = new.spelling()
+  counted.find_where(part => part.last_source != new.source and part.has_words_of(spelling))
+    else counted.find_where(part => {
+      part.last_source != new.source
+        and part.spellings.all(each => is_same_part(each.words, spelling.words))
+    })
 }

@@ -210,7 +210,10 @@ pub fn Label.corrected(
     left == left_by(gazetteer, field, shown, @known.get(field))
   }
 
+  prove if is_only_vaguer(gazetteer, field, written, own, shown) { left == written }
   known = at_least_the_label(gazetteer, field, left, written, own, shown)
+  prove is_overruled_fairly(gazetteer, field, written, @known.get(field), own, before, shown, known)
+  prove is_honored(gazetteer, field, written, known, own, shown)
   Label { written: @written, known: @known.with_value(field, known) }
 }
 
@@ -308,7 +311,7 @@ fn still_known(
 // all that it does takes its place, and any other leaves it known.
 fn left_by(gazetteer: Gazetteer, field: Field, correction: Text?, value: Text?) -> Text? {
   claim if not agree(gazetteer, field, correction, value) { result is none }
-  claim if says_less(gazetteer, field, correction, value) { result == value }
+  claim if says_no_more(gazetteer, field, correction, value) { result == value }
 
   if correction == value { return value }
   (new, said) = (facts.read(gazetteer, field, correction), facts.read(gazetteer, field, value))

@@ -11,11 +11,9 @@ pub type Place {
   all_words: List<Word>,  // For comparing with a label that leaves out its commas.
 
   // These stay empty unless the gazetteer has entries.
-  outlines: List<Outline> = [],
-  implied: List<Frozen<Region>> = [],
+  held: List<Held> = [],  // Its own parts, and then those that it implies.
   implied_initials: u64 = 0,
-  implied_keys: List<PartKey> = [],
-  needed_bits: u64 = 0,   // A bit for the key of each part that isn't cut short.
+  needed_bits: u64 = 0,   // Two bits from the key of each part that isn't cut short.
   offered_bits: u64 = 0,  // The bits of all such parts that it could have or imply.
 }
 

@@ -228,9 +228,9 @@ test "each abbreviation in the glossary fits each of its meanings" {
   }
 }
 
-fn outlined(text: Str) -> Place {
+fn prepared(text: Str) -> Place {
   var found = place(text)
-  _ = found.outline()
+  _ = found.prepare()
   found
 }
 
@@ -242,10 +242,10 @@ test "the quick tests for an implied part rule out none that matches" {
 
   for own in parts {
     for entered in parts {
-      var full = outlined("Salem, {own}")
-      full.imply(Frozen.of(Region(place("{entered}, USA"))))
+      var full = prepared("Salem, {own}")
+      full.imply(Region(place("{entered}, USA")))
       for wanted in parts {
-        vague = outlined("{wanted}, USA")
+        vague = prepared("{wanted}, USA")
         expect full.covers(vague) == (full.pair_with(vague.parts, :as_compared) is not none)
       }
     }

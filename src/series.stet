@@ -3,7 +3,7 @@
 // to 9 can be proved of a whole series. rules.tests checks that the server saves the same.
 import ./gazetteer { Gazetteer }
 import ./grouping { Compatible, Group, Member, Newcomer }
-import ./labels
+import ./labels { Label }
 import ./overruling
 import ./specimen { Membership, Specimen, Values }
 
@@ -131,14 +131,32 @@ fn joined(
   now = Specimen { ..was, membership, is_detached: false }
   (shown, loaded) = (now.displayed(), now.read_label(gazetteer))
   prove new.became(gazetteer, member, group.shared) and shown == member.displayed(group.shared)
-  prove grouping.agree_on_date_and_place(gazetteer, new.label.known, shown)
-  proof labels.joining_changes_nothing(
-    gazetteer, :date, new.label, loaded, was.own, shown, was.last_known,
-  )
-  proof labels.joining_changes_nothing(
-    gazetteer, :place, new.label, loaded, was.own, shown, was.last_known,
-  )
+  proof joining_keeps_label(gazetteer, new, member, group.shared, was.last_known, loaded)
   now
+}
+
+proof fn joining_keeps_label(
+  gazetteer: Gazetteer,
+  new: Newcomer,
+  member: Member,
+  shared: Values,
+  saved: Values,
+  loaded: Label,
+) {
+  spec before = new.label
+  spec own = new.own
+  spec shown = member.displayed(shared)
+
+  require new.became(gazetteer, member, shared)
+  require labels.is_loaded(gazetteer, :date, before.written, own, own, saved, before.known)
+  require labels.is_loaded(gazetteer, :date, before.written, own, shown, saved, loaded.known)
+  require labels.is_loaded(gazetteer, :place, before.written, own, own, saved, before.known)
+  require labels.is_loaded(gazetteer, :place, before.written, own, shown, saved, loaded.known)
+
+  claim loaded.known.date == before.known.date and loaded.known.place == before.known.place
+
+  labels.joining_changes_nothing(gazetteer, :date, before, loaded, own, shown, saved)
+  labels.joining_changes_nothing(gazetteer, :place, before, loaded, own, shown, saved)
 }
 
 fn changed(

@@ -60,10 +60,21 @@ pub proof fn specimen_fits_event(
   prove has_all_known(gazetteer, cluster.in_event.dates, group, :date)
     and has_all_known(gazetteer, cluster.in_event.places, group, :place)
 
+  prove wording.is_read_with(gazetteer) and cluster.in_event.agrees_with(wording.labeled())
+
   is_allowed(gazetteer, cluster.in_event.dates, group, :date, new.own.date)
   is_allowed(gazetteer, cluster.in_event.dates, group, :date, new.label.known.date)
   is_allowed(gazetteer, cluster.in_event.places, group, :place, new.own.place)
   is_allowed(gazetteer, cluster.in_event.places, group, :place, new.label.known.place)
+  fits_if_allowed(gazetteer, group, new)
+}
+
+proof fn fits_if_allowed(gazetteer: Gazetteer, group: Group, new: Newcomer) {
+  require group.allows(gazetteer, :date, new.own.date)
+  require group.allows(gazetteer, :date, new.label.known.date)
+  require group.allows(gazetteer, :place, new.own.place)
+  require group.allows(gazetteer, :place, new.label.known.place)
+  claim new.fits_event(gazetteer, group)
 }
 
 proof fn is_allowed(gazetteer: Gazetteer, known: [Fact], group: Group, field: Field, text: Text?) {

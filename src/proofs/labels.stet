@@ -50,6 +50,11 @@ proof fn works_out_the_same(
       }
     }
   }
+
+  spec known = left_by(gazetteer, field, own, written)
+  facts.order_is_ignored(facts.read(gazetteer, field, known), facts.read(gazetteer, field, shown))
+  facts.order_is_ignored(facts.read(gazetteer, field, written), facts.read(gazetteer, field, shown))
+  prove still_known(gazetteer, field, written, own, own) == known
 }
 
 pub proof fn counts_as_written(

@@ -110,6 +110,7 @@ proof fn listed_specimen_fits(
     if lists(cluster.wordings, b.id) { a.has_no_conflict_with(gazetteer, b) }
   } by {
     if cluster.wordings.first_where(each => each.specimen_ids.has(b.id)) is some(other) {
+      stands_for_those_listed(gazetteer, other, b, loose)
       clusters.specimens_agree(gazetteer, cluster, wording, other, a, b)
     }
   }
