@@ -37,6 +37,10 @@ pub spec fn Member.honors_label(self, gazetteer: Gazetteer, shared: Values) -> B
   @label.is_honored_by(gazetteer, @own, @displayed(shared))
 }
 
+pub spec fn Member.heeds_label(self, gazetteer: Gazetteer, shared: Values) -> Bool {
+  @label.is_heeded_by(gazetteer, @own, @displayed(shared))
+}
+
 // Whether a correction that made this into `now` overruled just what it contradicted.
 pub spec fn Member.is_overruled_fairly(
   self,
@@ -166,7 +170,8 @@ pub spec fn Newcomer.became(self, gazetteer: Gazetteer, member: Member, shared: 
     and member.label == @label
     and agree_on_date_and_place(gazetteer, member.displayed(shared), @own)
     and agree_on_date_and_place(gazetteer, @label.known, member.displayed(shared))
-    and if @label.is_honored_by(gazetteer, @own, @own) { member.honors_label(gazetteer, shared) }
+    and (if @label.is_honored_by(gazetteer, @own, @own) { member.honors_label(gazetteer, shared) })
+    and (if @label.is_heeded_by(gazetteer, @own, @own) { member.heeds_label(gazetteer, shared) })
 }
 
 // Whatever the specimen says that the shared values don't becomes an exception, and so does a
@@ -174,6 +179,7 @@ pub spec fn Newcomer.became(self, gazetteer: Gazetteer, member: Member, shared: 
 fn Newcomer.member(self, gazetteer: Gazetteer, shared: Values, disputed: Set<Text>) -> Member {
   claim result.own == @own and agree_on_date_and_place(gazetteer, result.displayed(shared), @own)
   claim if @label.is_honored_by(gazetteer, @own, @own) { result.honors_label(gazetteer, shared) }
+  claim if @label.is_heeded_by(gazetteer, @own, @own) { result.heeds_label(gazetteer, shared) }
 
   is_disputed = @own.collector is some(name) and disputed.has(name)
   exceptions = Values {
@@ -241,6 +247,14 @@ pub fn Group.with_shared(self, gazetteer: Gazetteer, shared: Values) -> Compatib
     }
   }
 
+  claim if succeeds {
+    every at, member in @members {
+      if member.heeds_label(gazetteer, @shared) {
+        result.group.members[at].heeds_label(gazetteer, shared)
+      }
+    }
+  }
+
   check(gazetteer, Group {
     shared,
     members: @members.map(
@@ -291,6 +305,14 @@ pub fn Group.with_exceptions(
     }
   }
 
+  claim if succeeds {
+    every at, member in @members {
+      if member.heeds_label(gazetteer, @shared) {
+        result.group.members[at].heeds_label(gazetteer, @shared)
+      }
+    }
+  }
+
   members = @members.map(member => if member.id == id {
     member.corrected(gazetteer, @shared, @shared, exceptions)
   } else {
@@ -318,6 +340,7 @@ fn Member.corrected(
   claim @is_overruled_fairly(gazetteer, result, was_shared, shared)
     and is_kept_or_forgotten(@own, result.own)
   claim if @honors_label(gazetteer, was_shared) { result.honors_label(gazetteer, shared) }
+  claim if @heeds_label(gazetteer, was_shared) { result.heeds_label(gazetteer, shared) }
   claim result.label.written == @label.written and result.has_history_of(self, :collector)
   claim every field: Field {
     if exceptions.get(field) == @exceptions.get(field)

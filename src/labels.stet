@@ -80,15 +80,55 @@ pub spec fn is_honored(
   own: Text?,
   shown: Text?,
 ) -> Bool {
+  is_heeded(gazetteer, field, written, known, own, shown)
+    and counts_if_only_vaguer(gazetteer, field, written, known, own, shown)
+}
+
+spec fn counts_if_only_vaguer(
+  gazetteer: Gazetteer,
+  field: Field,
+  written: Text?,
+  known: Text?,
+  own: Text?,
+  shown: Text?,
+) -> Bool {
+  opaque
+  if is_only_vaguer(gazetteer, field, written, own, shown) { known == written }
+}
+
+// The part of those rules that outlasts a change to the gazetteer. A new entry can make a specimen
+// say no more than its label, and a completion that counts still stays.
+pub spec fn is_heeded(
+  gazetteer: Gazetteer,
+  field: Field,
+  written: Text?,
+  known: Text?,
+  own: Text?,
+  shown: Text?,
+) -> Bool {
   opaque
 
   // Unless a value that contradicts the label is still known, it or a completion of it counts.
   is_undisputed = agree(gazetteer, field, shown, written)
     and (agree(gazetteer, field, own, written) or not agree(gazetteer, field, shown, own))
-  (if is_only_vaguer(gazetteer, field, written, own, shown) { known == written })
-    and (if is_undisputed and known != written {
-      facts.covers(facts.read(gazetteer, field, known), facts.read(gazetteer, field, written))
-    })
+  if is_undisputed and known != written {
+    facts.covers(facts.read(gazetteer, field, known), facts.read(gazetteer, field, written))
+  }
+}
+
+pub spec fn Label.is_heeded_in(
+  self,
+  gazetteer: Gazetteer,
+  field: Field,
+  own: Text?,
+  shown: Text?,
+) -> Bool {
+  is_heeded(gazetteer, field, @written.get(field), @known.get(field), own, shown)
+}
+
+pub spec fn Label.is_heeded_by(self, gazetteer: Gazetteer, own: Values, shown: Values) -> Bool {
+  @is_heeded_in(gazetteer, :date, own.date, shown.date)
+    and @is_heeded_in(gazetteer, :place, own.place, shown.place)
 }
 
 // Whether the label gives a value, and nothing that's known of the specimen says more than it.
@@ -212,6 +252,7 @@ pub fn Label.corrected(
 
   prove if is_only_vaguer(gazetteer, field, written, own, shown) { left == written }
   known = at_least_the_label(gazetteer, field, left, written, own, shown)
+  prove if left == written { known == written }
   prove is_overruled_fairly(gazetteer, field, written, @known.get(field), own, before, shown, known)
   prove is_honored(gazetteer, field, written, known, own, shown)
   Label { written: @written, known: @known.with_value(field, known) }
@@ -248,6 +289,19 @@ fn Label.ungrouped_in(
 // Returns what's left of the place that's known from the label, once the gazetteer has changed from
 // `was` to `now`. That's none if it only counted because of an entry that's gone.
 pub fn Label.place_kept(self, was: Gazetteer, now: Gazetteer, own: Text?, shown: Text?) -> Text? {
+  claim result is none or is_heeded(now, :place, @written.place, result, own, shown)
+
+  // A label stays if it needs no entry that's gone, and goes if it's newly contradicted.
+  claim if @known.place is not none
+      and agree(now, :place, shown, @known.place)
+      and completes(now, @known.place, @written.place) {
+    result == @known.place
+  }
+
+  claim if agree(was, :place, shown, @known.place) and not agree(now, :place, shown, @known.place) {
+    result is none
+  }
+
   (written, known) = (@written.place, some(try @known.place))
   if not agree(now, :place, shown, known) and agree(was, :place, shown, known) { return none }
   if not completes(now, known, written) and completes(was, known, written) { return none }
@@ -282,6 +336,7 @@ fn at_least_the_label(
     is_honored(gazetteer, field, written, result, own, shown)
   }
 
+  claim is_heeded(gazetteer, field, written, result, own, shown)
   claim if not agree(gazetteer, field, shown, written) { result == known }
 
   if known == written { return known }

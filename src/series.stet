@@ -31,7 +31,8 @@ fn Change.may_overrule(self) -> Bool {
   self is :correct_shared(_, true) | :correct_exceptions(_, _, true)
 }
 
-// Returns a specimen that's cataloged with this label, and then taken through the steps.
+// Returns a specimen that's cataloged with this label, and then taken through the steps under one
+// gazetteer.
 pub fn after_all(gazetteer: Gazetteer, id: Int, label: Values, steps: [Step]) -> Specimen {
   claim result.label == label
   claim if result.read_label(gazetteer) returns loaded {
@@ -46,6 +47,65 @@ pub fn after_all(gazetteer: Gazetteer, id: Int, label: Values, steps: [Step]) ->
   }
 
   now
+}
+
+// Between two steps, the gazetteer may be changed to any other.
+pub type Turn = step(Step) | revise(Gazetteer, may_overrule: Bool)
+
+// The same for a series that may change the gazetteer. Returns the one that's then in force too.
+pub fn after_turns(
+  take first: Gazetteer,
+  id: Int,
+  label: Values,
+  turns: [Turn],
+) -> (Gazetteer, Specimen) {
+  claim result.1.label == label
+  claim if result.1.read_label(result.0) returns loaded {
+    loaded.is_heeded_by(result.0, result.1.own, result.1.displayed())
+  }
+
+  var gazetteer = first, now = cataloged(id, label)
+  for turn in turns {
+    invariant now.label == label and now.heeds_label(gazetteer)
+
+    match turn {
+      :step(step) => now = after(gazetteer, now, step)
+      :revise(next, may_overrule) => {
+        now = after_revision(gazetteer, next, now, may_overrule) else continue
+        gazetteer = next
+      }
+    }
+  }
+
+  (gazetteer, now)
+}
+
+// Returns none if the change is refused for this specimen's label.
+pub fn after_revision(
+  was: Gazetteer,
+  now: Gazetteer,
+  found: Specimen,
+  may_overrule: Bool,
+) -> Specimen? {
+  claim if result is some(revised) {
+    revised.label == found.label
+      and revised.displayed() == found.displayed()
+      and revised.membership == found.membership
+  }
+
+  claim if result is some(revised) and found.heeds_label(was) { revised.heeds_label(now) }
+
+  // Only a change that has the flag overrules a label, as that's next loaded.
+  claim if result is some(revised) and not may_overrule {
+    if revised.read_label(now) returns loaded { found.read_label(was).is_kept_in(loaded) }
+  }
+
+  revised = found.revised(was, now)
+  if overruling.by_revision(was, now, found, revised) is some(label) {
+    overruling.check([label], may_overrule) catch _ { return none }
+  }
+
+  revised
 }
 
 pub fn cataloged(id: Int, label: Values) -> Specimen {
@@ -68,6 +128,7 @@ pub fn cataloged(id: Int, label: Values) -> Specimen {
 pub fn after(gazetteer: Gazetteer, was: Specimen, step: Step) -> Specimen {
   claim result.label == was.label
   claim if was.honors_label(gazetteer) { result.honors_label(gazetteer) }
+  claim if was.heeds_label(gazetteer) { result.heeds_label(gazetteer) }
 
   // Only a step that has the flag overrules a label, as that's next loaded.
   claim if not step.may_overrule() {
@@ -117,6 +178,8 @@ fn joined(
   claim if result is some(now) {
     now.label == was.label and if was.honors_label(gazetteer) { now.honors_label(gazetteer) }
   }
+
+  claim if result is some(now) and was.heeds_label(gazetteer) { now.heeds_label(gazetteer) }
 
   // Joining never overrules a label, or changes what's known from it.
   claim if result is some(now) {
@@ -170,6 +233,8 @@ fn changed(
   claim if result is some(now) {
     now.label == was.label and if was.honors_label(gazetteer) { now.honors_label(gazetteer) }
   }
+
+  claim if result is some(now) and was.heeds_label(gazetteer) { now.heeds_label(gazetteer) }
 
   claim if result is some(now) { grouping.is_kept_or_forgotten(was.own, now.own) }
   claim if result is some(now) and not change.may_overrule() {

@@ -62,6 +62,7 @@ pub fn Specimen.displayed(self) -> Values {
 
 pub fn Specimen.read_label(self, gazetteer: Gazetteer) -> Label {
   claim if @honors_label(gazetteer) { result.is_honored_by(gazetteer, @own, @displayed()) }
+  claim if @heeds_label(gazetteer) { result.is_heeded_by(gazetteer, @own, @displayed()) }
   claim result.written == values_on(@label) and result.known.collector is none
   claim labels.is_loaded(
     gazetteer,
@@ -91,6 +92,14 @@ pub spec fn Specimen.honors_label(self, gazetteer: Gazetteer) -> Bool {
   (@last_known.date is none or saved.is_honored_in(gazetteer, :date, @own.date, shown.date))
     and (@last_known.place is none
       or saved.is_honored_in(gazetteer, :place, @own.place, shown.place))
+}
+
+// The same, for the part of those rules that outlasts a change to the gazetteer.
+pub spec fn Specimen.heeds_label(self, gazetteer: Gazetteer) -> Bool {
+  (saved, shown) = (Label { written: values_on(@label), known: @last_known }, @displayed())
+  (@last_known.date is none or saved.is_heeded_in(gazetteer, :date, @own.date, shown.date))
+    and (@last_known.place is none
+      or saved.is_heeded_in(gazetteer, :place, @own.place, shown.place))
 }
 
 // Returns the specimen once it's out of its event, or out of the group that it was proposed for.
@@ -133,6 +142,8 @@ pub fn Specimen.revised(self, was: Gazetteer, now: Gazetteer) -> Specimen {
   // Rule 12.
   claim result == Specimen { ..self, last_known: result.last_known }
   claim result.last_known == Values { ..@last_known, place: result.last_known.place }
+
+  claim if @heeds_label(was) { result.heeds_label(now) }
 
   kept = @read_label(was).place_kept(was, now, @own.place, @displayed().place)
   if kept == @read_label(now).known.place { return self }
