@@ -1,22 +1,33 @@
 // Ties series.stet, which the proofs are about, to the server.
 import ./entries { no_entries }
+import ./gazetteer { Gazetteer }
 import ./grouping { Group, Member, Newcomer }
 import ./series { Change, Step }
 import ./specimen { Membership, Specimen, Values }
 
-pub fn group_of(specimens: [Specimen], event_id: Int, shared: Values) -> Group {
+pub fn group_of(
+  gazetteer: Gazetteer,
+  specimens: [Specimen],
+  event_id: Int,
+  shared: Values,
+) -> Group {
   members = specimens.filter_map(each => {
     membership = try each.membership
-    if membership.event_id == event_id { Member(no_entries(), each, membership) } else { none }
+    if membership.event_id == event_id { Member(gazetteer, each, membership) } else { none }
   })
 
   Group { shared, members }
 }
 
 // Returns the step that makes a change to a specimen's event, if it's in one.
-pub fn in_event_of(found: Specimen, specimens: [Specimen], change: fn(Values) -> Change) -> Step? {
+pub fn in_event_of(
+  found: Specimen,
+  specimens: [Specimen],
+  change: fn(Values) -> Change,
+  gazetteer: Gazetteer = no_entries(),
+) -> Step? {
   Membership { event_id, shared, .. } = try found.membership
-  :change_event(event_id, group_of(specimens, event_id, shared), change(shared))
+  :change_event(event_id, group_of(gazetteer, specimens, event_id, shared), change(shared))
 }
 
 // Returns the specimens once the steps are taken. If one is refused, none of them is taken.
