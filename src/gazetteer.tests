@@ -191,3 +191,21 @@ test "a new entry never puts two places in conflict, however they're abbreviated
     covered = now
   }
 }
+
+test "a place that's spelled as on its label fits nothing that the label doesn't" {
+  gazetteer = Gazetteer(entries_of("Jackson < USA"))
+  states = [
+    "M.", "Miss.", "Missouri", "Missouri.", "Mississippi", "MO", "MS", "MT", "Mt.", "Mtn", "Mont.",
+    "Montana", "Mount", "Mountain", "N.", "No.", "North", "Nevada",
+  ]
+
+  for label in states.map(state => gazetteer.place(state)) {
+    for full in states.map(state => "Jackson, {state}") {
+      if not gazetteer.place(full).covers(label) { continue }
+      known = gazetteer.place(gazetteer.place(full).spelled_as_on(label) else full)
+      for other in ["Missouri", "Mississippi", "Montana", "Mount", "Mountain", "Nevada"] {
+        expect label.covers(gazetteer.place(other)) or not known.covers(gazetteer.place(other))
+      }
+    }
+  }
+}

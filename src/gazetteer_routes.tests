@@ -179,6 +179,18 @@ test "corrections and exceptions go by the entries too" {
   })
 }
 
+test "a correction that spells out a label's abbreviation brings in the entries for it" {
+  with_curator(cleo => {
+    expect enter(cleo, "Oregon < USA").status() == 201
+    for place in ["Salem, Oregon", "Salem, Oregon.", "Salem, OR"] {
+      ids = catalog_places(cleo, ["Salem, Ore.", "Salem, USA"])
+      expect outcome(accept(cleo, ids)) == "incompatible"
+      expect move(cleo, "/specimens/{ids[0]}", place).status() == 200
+      expect accept(cleo, ids).status() == 201
+    }
+  })
+}
+
 test "only a curator withdraws an entry, and only once" {
   with_curator(cleo => {
     expect enter(cleo, "Oregon < USA | Idaho < USA").status() == 201

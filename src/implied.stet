@@ -59,6 +59,8 @@ pub fn Place.imply(edit self, region: Region) {
   }
 }
 
+fn Place.implies_any(self) -> Bool { @held.size > @parts.size }
+
 // Whether an entry for this region applies to the place, as far as what it implies is known yet.
 pub fn Place.lies_in(self, region: Region) -> Bool {
   region.parts.all(part => @has(part, :as_entered))
@@ -70,7 +72,7 @@ pub fn Place.lies_in(self, region: Region) -> Bool {
 fn Place.implies(self, other: Place) -> Bool {
   // Proposals compare most pairs of places, so nearly all have to end before they're paired.
   (other.needed_bits & ~@offered_bits) == 0
-    and @held.size > @parts.size
+    and @implies_any()
     and other.held.first_items(other.parts.size).all(each => @has(each.part, :as_compared))
     and @pair_with(other.parts, :as_compared) is not none
 }

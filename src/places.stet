@@ -211,7 +211,7 @@ pub fn Place.spelled_as_on(self, label: Place) -> Text? {
   if is_same_part(@all_words, label.all_words) {
     var at = 0
     for edit part in parts {
-      part = respelled(part, label.all_words[at..])
+      part = @respelled(part, label.all_words[at..])
       at += part.size
     }
   } else {
@@ -220,7 +220,7 @@ pub fn Place.spelled_as_on(self, label: Place) -> Text? {
     for at, edit part in parts {
       // A part may have been paired by way of another spelling that it implies.
       if partners[at] is some(written) and is_same_part(part, label.parts[written]) {
-        part = respelled(part, label.parts[written])
+        part = @respelled(part, label.parts[written])
       }
     }
   }
@@ -239,10 +239,20 @@ fn text_of(part: Phrase) -> Text {
     .join(" ")
 }
 
-fn respelled(part: [Word], written: [Word]) -> Phrase {
+fn Place.respelled(self, part: [Word], written: [Word]) -> Phrase {
   List.filled_by(part.size, at => {
-    if part[at].is_shortened or not part[at].meanings.is_empty() { written[at] } else { part[at] }
+    word = part[at]
+    is_abbreviated = word.is_shortened or not word.meanings.is_empty()
+
+    // "OR" brings in entries that the label's "Ore." wouldn't, and is no vaguer.
+    is_needed = @implies_any() and is_no_vaguer(word, written[at])
+    if is_abbreviated and not is_needed { written[at] } else { word }
   })
+}
+
+// An initial, or a word with several meanings, may fit more than what it spells out.
+fn is_no_vaguer(word: Word, other: Word) -> Bool {
+  words.spells_out(word, other) and word.text.size > 1 and word.meanings.size <= 1
 }
 
 pub fn compatible(a: Place, b: Place) -> Bool { a == b or a.covers(b) or b.covers(a) }
