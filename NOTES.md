@@ -42,12 +42,12 @@ The gazetteer:
 - Implied parts are never displayed, and don't count toward a place's number of parts.
 - Entries are told apart by their exact texts, so "A" same as "B" and "B" same as "A" are two. One that's withdrawn and added again gets a new id.
 - A change to the gazetteer is refused if it would put two places of an event in conflict, whether they're known before it or after it. Two that were already known and in conflict don't block it.
-- A new entry can make an overruled label count again. A label or a completion that already counts stays as it is.
+- A new entry can make an overruled label count again. A label or a completion that already counts stays as it is, even if its specimen now says no more than the label.
 - Withdrawing an entry overrules a label if the specimen's place then contradicts it. A completion that no longer says all that the label does stops counting, so the label is then either overruled or counts as it's written.
 
 What counts as known:
 - A specimen's known date and place are those that it displays, and its label's when it displays less without contradicting them. In an event, so is what it displayed before it joined, unless that's contradicted.
-- A correction that says all that the label does takes its place, so "Salem" completed to "Salem, Oregon" can join "Oregon". A word that it abbreviates is still known as the label spells it, so "Missouri" corrected to "Miss." can't join "Mississippi".
+- A correction that says all that the label does takes its place, so "Salem" completed to "Salem, Oregon" can join "Oregon". A word that it abbreviates is still known as the label spells it, so "Missouri" corrected to "Miss." can't join "Mississippi". If "Ore." is corrected to "OR", and that place implies anything, it's known as "OR".
 - A fuller value that a specimen gains by joining takes its label's place only once it's detached.
 - If a completed value is made vaguer, the label counts again. Where that leaves none of the label's parts, as when "Salem" became "Salem, Oregon" and then "Oregon", the completed value counts in its place.
 - A label is overruled only while a value that contradicts it is still known. Once that's withdrawn, or made vague enough to fit, the label counts again.

@@ -44,10 +44,13 @@ Every route but `GET /healthz` takes a bearer token. A researcher reads, a curat
 | `POST /events` | Accepts any `specimen_ids` as an event. A `collector`, `place` or `date` replaces the proposed one |
 | `POST /events/:id/specimens` | Adds `specimen_ids` to an event |
 | `PATCH /events/:id` | Corrects this event's `collector`, `place` or `date`. A null makes it unknown |
-| `GET /events`, `/events/:id` | Shows events. Filters: `collector_id`, `place_id` |
+| `GET /events`, `/events/:id` | Shows events. Filters: `collector_id`, `place_id`, and `within` a place |
 | `GET /events/:id/specimens` | Lists everything gathered on that outing. Filter: `department` |
 | `GET /collectors`, `/places`, and each with `/:id` | Shows shared records. Filter: `name`, or part of one |
 | `PATCH /collectors/:id`, `/places/:id` | Corrects the `name` for all of its events. If another record has that name, `"merge": true` joins the two |
+| `POST /gazetteer` | Adds 1 to 5,000 `entries`, all or none, and gives their `entry_ids`. Each has a `place`, and either `within` or `same_as` |
+| `GET /gazetteer` | Lists the entries. Filter: `name`, which is part of either text |
+| `POST /gazetteer/:id/withdraw` | Removes an entry. It needs no body, unless that's `{"overrule": true}` |
 
 A list has `items`, and a `next` to pass as `after`. It also takes a `limit`. A 409's `code` is `incompatible`, `already_grouped`, `number_taken`, `name_taken` or `overrules_label`. A write that's repeated with the same `idempotency-key` header is done once. NOTES.md says how labels are read and compared, and when one still counts after a correction.
 
@@ -58,6 +61,24 @@ The texts can't always tell a vaguer value from a contradiction, so correcting "
 
 No flag is needed to correct a collector, to complete a value, to make one vaguer so that it still fits the label, or to change a value whose label is already overruled. Once a label counts again, it takes the flag to overrule it again.
 
+### The gazetteer
+"Salem, Marion Co., Oregon" and "USA: Ore., Salem" each have a part that the other lacks, so they conflict. Curators can say where a place lies, and what else it's called:
+
+    api POST /gazetteer '{"entries": [
+      {"place": "Oregon", "within": "USA"},
+      {"place": "Salem, Oregon", "within": "Marion Co."},
+      {"place": "Ceylon", "same_as": "Sri Lanka"}]}'
+    api GET '/events?within=USA'
+    api POST /gazetteer/3/withdraw
+
+The first label now implies "USA", so it says all that the second does, and the two can be grouped. Lying in one region isn't enough, so Salem and Bend still conflict. Implied parts are never displayed.
+
+**Entries are trusted.** "Salem" within "Oregon" applies to every Salem, even "Salem, Massachusetts". "Salem, Oregon" within "Marion Co." is the safer form.
+
+Write an entry's `place` in full. It applies to the same words and to the glossary's abbreviations of them, so one for "Oregon" applies to "OR". It doesn't apply to "Ore." until you add "Ore." same as "Oregon", and one for "Mt. Hood" doesn't apply to "Mount Hood".
+
+Adding or withdrawing gets 409 `incompatible` if it would put two known places of an event in conflict. The message names the event and a specimen, which you can detach or correct first. A withdrawal that would overrule a label needs the flag, as a correction does.
+
 ### Limits of reading
 "5 mi N. E. Portland" is taken as northeast of Portland, and never as north of East Portland. So is "5 mi north East Portland". An "of" keeps the two apart.
 
@@ -66,8 +87,10 @@ In a place, "1,500" is always 1500, and never one and a half.
 ### Speed
 Proposals are worked out from the whole catalog on each request. That takes about 1 s for 20,000 ungrouped specimens, and about 20 s for 100,000, in a build. `stet run` can be many times slower.
 
+With 5,000 entries, proposals take 1 to 1.6 times as long. That passes twice only if places lie more than about 12 regions deep. Each request that compares places reads the whole gazetteer, which takes about 10 ms at that size. Changing it checks the whole catalog, in under 1 s for 100,000 specimens in 2,000 events.
+
 ## What's proved, and what's only tested
-The numbers are those of the rules in NOTES.md. The proofs take as given how a text is read, whether two texts are compatible, and whether one says all that another does. They stop at the database, since a proof can't see what a statement does.
+The numbers are those of the rules in NOTES.md. The proofs take as given how a text is read, whether two texts are compatible, and whether one says all that another does, which includes what it implies. They hold under any gazetteer. They stop at the database, since a proof can't see what a statement does.
 
 **Proved of events (2, 3, 4):**
 - The group check passes exactly when all the values that count as known are compatible. Each two of the group's specimens then display compatible dates and places, and what's known from each label is compatible with that of every other, and with what each specimen displays. Adding to an event or correcting it only succeeds if that check passes, and never drops a specimen.
@@ -81,9 +104,13 @@ The numbers are those of the rules in NOTES.md. The proofs take as given how a t
 - No two specimens of a proposal conflict in date or place, whether that's displayed or known from a label. None of them conflicts with the event that it would join, or with any specimen there. The same holds of each uncertain specimen, taken by itself.
 - No specimen is in two proposals or twice in one, and an uncertain one is in none. One that's in an event is never proposed.
 
-**Proved of labels (7, 8, 9).** The first four hold after any series of corrections, joinings and detachings, as src/series.stet takes a specimen through them.
-- A step without the flag never overrules a label's date or place: if one counted, something is still known from it when the specimen is next loaded. For corrections, the rule is checked on every call. The next two say what's known.
-- While a specimen displays no more than its label, the label counts as it's written. In an event, that's for a specimen that joined with no more than its label. So two such specimens never pass the group check together if their labels conflict.
+**Proved of changing the gazetteer (11, 12),** for the events and specimens that the check is given:
+- It passes an event exactly when no two of its places, as they're known before or after, would newly conflict. So an event that had no conflict has none afterwards.
+- All that it changes about a specimen is what's known of its label's place.
+
+**Proved of labels (7, 8, 9).** The first four hold after any series of corrections, joinings, detachings and changes to the gazetteer, as src/series.stet takes a specimen through them.
+- A step without the flag never overrules a label's date or place: if one counted, something is still known from it when the specimen is next loaded. For corrections and changes to the gazetteer, the rule is checked on every call. The next two say what's known.
+- While a specimen displays no more than its label, the label counts as it's written. In an event, that's for a specimen that joined with no more than its label. So two such specimens never pass the group check together if their labels conflict. This one is only for a series in which the gazetteer stays the same, since a completion that counts outlasts a new entry.
 - In every other case the label or a completion of it counts, unless the specimen displays a value that contradicts it, or joined with one that still stands.
 - Joining an event doesn't change what's known from a label.
 - Detaching a specimen overrules nothing, and nor does correcting just the collector of one that's in no event.
@@ -93,13 +120,15 @@ It's also proved that no text makes reading a label panic.
 
 **Enforced by the database (1, 5):** a label can't be altered or deleted, and a specimen is in at most one event.
 
-**Enforced by the compiler (6):** a statement that writes to the catalog needs a curator, and only event_store.stet can write to events and places.
+**Enforced by the compiler (6):** a statement that writes to the catalog needs a curator, and only event_store.stet can write to events and places. The gazetteer needs a curator too, and only gazetteer_store.stet can write to it.
 
 **Only tested:**
-- Reading and comparing names, places and dates.
+- Reading and comparing names, places and dates. That includes which parts a place implies, which is compared with a plain model, and that a new entry never makes two compatible places conflict.
+- That a change to the gazetteer checks every event and label, and which refusal it gets. Generated requests, and every series of steps on one specimen with three entries, are compared with a plain model.
+- The gazetteer's ids, its list, and `within`.
 - That the routes load and save what src/series.stet says. Generated requests compare the two after each step, and check the rules against tables of what each text means.
 - What counts as known from a label in other cases, as when it's abbreviated, or the fuller place that it joined is made vaguer. Every series of steps on one specimen is tried, with a few dates and places.
-- That the flag is asked for only when a label would be overruled, what that refusal says, that any other comes first, and that a refused correction changes nothing (10).
+- That the flag is asked for only when a label would be overruled, what that refusal says, that any other comes first, and that a refused correction or change to the gazetteer changes nothing (10).
 - That a specimen's collector fits the others in its proposal, and those in its event.
 - That a specimen which joins an event keeps what the shared values don't say, and its spelled-out collector if another's conflicts with that.
 - That anything is proposed at all, which groups are, with which shared values, and that accepting one succeeds. Also a reply's `wordings` and `uncertain` lists, and its pages.

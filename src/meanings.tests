@@ -46,7 +46,7 @@ fn town_named(place: Str?) -> Town {
 
 fn is_within(part: Int, whole: Int) -> Bool { (part & ~whole) == 0 }
 
-// There's no gazetteer, so "Salem" and "Oregon" conflict, though they could be one town.
+// With no entries, "Salem" and "Oregon" conflict, though they could be one town.
 fn fit(a: Int, b: Int) -> Bool { is_within(a, b) or is_within(b, a) }
 
 pub fn Meaning.is_within(self, other: Meaning) -> Bool {

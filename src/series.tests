@@ -81,7 +81,7 @@ table Rewording | text: Str                | parts: Int {
 }
 
 // A step may respell the place or drop parts. It may add some if it then has all of the label's, or
-// no others. With no gazetteer, "MT, USA" contradicts "Missoula, Mont." just as another town would.
+// no others. With no entries, "MT, USA" contradicts "Missoula, Mont." just as another town would.
 fn is_no_contradiction(label: Rewording, was: Specimen, now: Specimen) -> Bool {
   (before, shown) = (parts_of(was), parts_of(now))
   (shown & before) == shown
