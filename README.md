@@ -57,7 +57,7 @@ A list has `items`, and a `next` to pass as `after`. It also takes a `limit`. A 
 ### Overruling a label
 A label's date and place still count after they're corrected, unless the correction contradicts them. A `PATCH` to a specimen, an event or a place that would do that needs `"overrule": true` in its body. Without it the reply is 409 `overrules_label`, which says how many specimens' labels are at stake and quotes one, and nothing changes. Any other refusal comes first.
 
-The texts can't always tell a vaguer value from a contradiction, so correcting "summer 1923" to "1923" needs the flag too, and so does "Salem, Oregon" to "Oregon, USA". The specimen can then be grouped with any from 1923, or from Oregon.
+The texts can't always tell a vaguer value from a contradiction, so correcting "summer 1923" to "1923" needs the flag too, and so does "Salem, Oregon" to "Oregon, USA", unless an entry puts Oregon within the USA. The specimen can then be grouped with any from 1923, or from Oregon.
 
 No flag is needed to correct a collector, to complete a value, to make one vaguer so that it still fits the label, or to change a value whose label is already overruled. Once a label counts again, it takes the flag to overrule it again.
 
@@ -87,7 +87,7 @@ In a place, "1,500" is always 1500, and never one and a half.
 ### Speed
 Proposals are worked out from the whole catalog on each request. That takes about 1 s for 20,000 ungrouped specimens, and about 20 s for 100,000, in a build. `stet run` can be many times slower.
 
-With 5,000 entries, proposals take 1 to 1.6 times as long. That passes twice only if places lie more than about 12 regions deep. Each request that compares places reads the whole gazetteer, which takes about 10 ms at that size. Changing it checks the whole catalog, in under 1 s for 100,000 specimens in 2,000 events.
+With 5,000 entries, proposals take 1 to 1.6 times as long. It can be over twice if places lie more than about 12 regions deep. Each request that compares places reads the whole gazetteer, which takes about 10 ms at that size. Changing it checks the whole catalog, in under 1 s for 100,000 specimens in 2,000 events.
 
 ## What's proved, and what's only tested
 The numbers are those of the rules in NOTES.md. The proofs take as given how a text is read, whether two texts are compatible, and whether one says all that another does, which includes what it implies. They hold under any gazetteer. They stop at the database, since a proof can't see what a statement does.

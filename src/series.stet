@@ -1,6 +1,7 @@
 // What any series of a curator's steps does to one specimen. The server doesn't use this module. It
 // makes the calls that the routes make, with plain values in place of the database, so that rules 7
-// to 9 can be proved of a whole series. rules.tests checks that the server saves the same.
+// to 9 can be proved of a whole series. rules.tests and revision.tests check that the server saves
+// the same.
 import ./gazetteer { Gazetteer }
 import ./grouping { Compatible, Group, Member, Newcomer }
 import ./labels { Label }

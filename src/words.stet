@@ -184,7 +184,6 @@ fn make_room<T>(take first: Attempt, few: [T], many: [T], matches: fn(T, T) -> B
     invariant every each in untried { each.is_in_range(few.size, many.size) }
 
     for at, offered in many {
-      invariant every each in untried { each.is_in_range(few.size, many.size) }
       invariant untried.size <= is_asked.count_of(true)
 
       if is_asked[at] or not matches(few[attempt.single], offered) { continue }

@@ -101,6 +101,7 @@ proof fn listed_specimen_fits(
     events.get(id) is some(group) and a.fits_event(gazetteer, group)
   }
 
+  // Ids are unique, so the specimen that the wording lists is `a` itself.
   stands_for_those_listed(gazetteer, wording, a, loose)
   if cluster.event_id is some(id) and events.get(id) is some(group) {
     clusters.specimen_fits_event(gazetteer, cluster, group, wording, a)
