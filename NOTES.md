@@ -1,8 +1,7 @@
 # Notes
 
 ## Open questions about the spec
-- Should an entry that's written with a glossary abbreviation apply to the word in full? The ticket only gives the other direction, so an entry for "Mount Hood" applies to "Mt. Hood", and one for "Mt. Hood" doesn't apply to "Mount Hood". Otherwise "WA" within "Australia" would put Washington there.
-- Should withdrawing an entry need the flag if a completion rests on it, but the label then counts as it's written? It doesn't, since nothing is overruled. That's the case when "Salem, Oregon, USA" was corrected to "Salem, Oregon", and "Oregon" within "USA" is withdrawn.
+- Should a curator be able to merge two events whose dates or places conflict? The ticket names no such refusal, but rules 2, 7, 9 and 11 forbid the result, so it gets 409 `incompatible`, and there's no flag. That includes two events that both display "Salem, Oregon", if one has the label "Salem" and the other "Oregon". The curator first adds an entry, or corrects or detaches a specimen.
 
 ## Rules that must always hold
 1. The text of a label is never altered.
@@ -13,10 +12,12 @@
 6. Only curators change the catalog or the gazetteer.
 7. Specimens whose labels conflict in date or place are never proposed or grouped together because a value was made vaguer or removed, by any series of steps.
 8. A curator can overrule any wrong label, by a correction that contradicts it and has the flag `overrule`.
-9. No label is overruled unless the request that does it has the flag, by any series of steps. So accepting, adding, detaching and adding an entry never overrule one.
+9. No label is overruled unless the request that does it has the flag, by any series of steps. So accepting, adding, detaching, merging events and adding an entry never overrule one.
 10. A correction or a change to the gazetteer that's refused changes nothing, in any event.
 11. No event comes to hold two known places that conflict under the entries in force, by any series of steps, even simultaneous ones.
 12. Changing the gazetteer never changes what a specimen displays, its exceptions or its event.
+13. A merge of two events loses no specimen. The event that stays lists all that either one listed, even if other requests come at the same time.
+14. A merge is done whole or not at all, so one that's refused changes nothing.
 
 ## Other rules
 Reading labels:
@@ -37,13 +38,13 @@ Reading labels:
 
 The gazetteer:
 - A place that has or implies every part of an entry's `place` implies the parts of its `within`. `same_as` works both ways. So an entry for "Salem, Oregon" doesn't apply to "Salem Oregon", which is one part.
-- An entry applies only to the same words, or to the glossary's abbreviations of them. "OR" brings in Oregon's entries, and "Ore." and "U.S." bring in nothing until an entry names them. An implied "Miss." doesn't match "Missouri".
+- An entry applies only to the same words, or to the glossary's abbreviations of them, and never the other way, so "WA" within "Australia" doesn't apply to "Washington". "OR" brings in Oregon's entries, and "Ore." and "U.S." bring in nothing until an entry names them. An implied "Miss." doesn't match "Missouri".
 - A part that a place already has or implies, even abbreviated, isn't counted twice. So with "N.Y." same as "New York", "Albany, New York" still conflicts with "New York, N.Y.". A part that one entry gives twice, as in "New York, New York", does count twice.
 - Implied parts are never displayed, and don't count toward a place's number of parts.
 - Entries are told apart by their exact texts, so "A" same as "B" and "B" same as "A" are two. One that's withdrawn and added again gets a new id.
 - A change to the gazetteer is refused if it would put two places of an event in conflict, whether they're known before it or after it. Two that were already known and in conflict don't block it.
 - A new entry can make an overruled label count again. A label or a completion that already counts stays as it is, even if its specimen now says no more than the label.
-- Withdrawing an entry overrules a label if the specimen's place then contradicts it. A completion that no longer says all that the label does stops counting, so the label is then either overruled or counts as it's written.
+- Withdrawing an entry overrules a label if the specimen's place then contradicts it. A completion that no longer says all that the label does stops counting, so the label is then either overruled or counts as it's written. Only the first of those needs the flag.
 
 What counts as known:
 - A specimen's known date and place are those that it displays, and its label's when it displays less without contradicting them. In an event, so is what it displayed before it joined, unless that's contradicted.
@@ -71,7 +72,14 @@ Events:
 - When a specimen joins, whatever it says that the shared values don't becomes its exception, unless it only spells out one of their words. Otherwise it displays the shared value, even one more precise than its label, and it keeps that if it's detached.
 - A collector that spells out a word of the shared one is an exception too, if it conflicts with that of another specimen that's joining or already there, as displayed or as it joined. So John and Jane Smith keep their names under "J. Smith". Specimens that are already there don't change.
 - Events whose collector or place has exactly the same name share that record. Namesakes need different names.
-- An event with no specimens left stays, and nothing is proposed for it. A collector or a place with no events stays too.
+- An event with no specimens left stays until it's merged into another, and nothing is proposed for it. A collector or a place with no events stays too.
+
+Merging events:
+- The event that stays keeps its id, collector, place and date. Where one of those isn't known, even if it's a text such as "s.d.", it takes the other event's, if that's known. The other event is gone.
+- A moved specimen keeps its exceptions. Its other values are treated as when a specimen joins, going by what it displayed in the other event.
+- A merge is refused unless all that's known of both events' specimens, and the merged event's own date and place, are compatible. So a value of the other event that none of its specimens displays, as when it's empty, only matters if it's taken.
+- A merge isn't a correction or a detaching, so no fuller value takes a label's place by it.
+- What a moved specimen displayed in the other event counts as what it displayed before it joined. But what it had joined that event with stays in its place, if that says more and wasn't contradicted, or if the specimen has an exception for that value.
 
 Specimens:
 - A catalog number is unique within its department. Specimens are never deleted, and their department, number and taxon can't be changed.
