@@ -1,4 +1,6 @@
 // The specimens of one collecting event, and the rule that their dates and places are compatible.
+part merging
+
 import ./collectors
 import ./facts { Field, agree }
 import ./gazetteer { Gazetteer }

@@ -123,3 +123,90 @@ test "a label still counts if the shared value is made vaguer, but not if it's c
   expect group.with_shared(no_entries(), on("Aug 1923")).group
     .joined_by(no_entries(), [august]) succeeds
 }
+
+fn merged(kept: Group, other: Group) -> Group { kept.merged_with(no_entries(), other).group }
+
+fn corrected(group: Group, shared: Values) -> Group {
+  group.with_shared(no_entries(), shared).group
+}
+
+fn with_added(group: Group, own: Values) -> Group {
+  new = Newcomer { id: 9, own, label: Label(no_entries(), own, own, own) }
+  group.joined_by(no_entries(), [new]).group
+}
+
+// Its one specimen has a blank label, and had been given these values before it joined.
+fn unlabeled(own: Values) -> Group {
+  new = Newcomer { id: 1, own, label: Label(no_entries(), Values {}, own, own) }
+  Group { shared: own }.joined_by(no_entries(), [new]).group
+}
+
+fn alone(label: Values) -> Group { group_of(label, [label]) }
+
+test "a merged event takes only the values that it doesn't know" {
+  other = Group { shared: Values { collector: "Kim", place: "Bend", date: "1924" } }
+  kept = Values { collector: "Lee", place: "Salem", date: "1923" }
+  blank = Values { collector: "anon.", place: "unknown", date: "s.d." }
+  expect merged(Group { shared: kept }, other).shared == kept
+  expect merged(Group { shared: each(Values {}, copy blank) }, other).shared == other.shared
+  expect merged(Group { shared: blank }, Group { shared: Values {} }).shared == blank
+}
+
+test "a merge is refused for a conflict that neither event displays" {
+  (twelfth, vague) = (on("12 June 1923"), each(on("June 1923"), Values {}))
+  hiding = corrected(each(alone(twelfth), unlabeled(twelfth)), vague)
+  rival = each(alone(on("13 June 1923")), corrected(unlabeled(on("13 June 1923")), vague))
+  expect merged(hiding, rival) fails Conflict { field: :date, .. }
+  expect merged(rival, hiding) fails Conflict { field: :date, .. }
+  expect merged(hiding, alone(twelfth)) succeeds
+}
+
+test "an empty event's values only matter if the merged event has them" {
+  (salem, empty) = (each(alone(at("Salem")), unlabeled(at("Salem"))), Group { shared: at("Bend") })
+  expect merged(salem, empty) == salem
+  expect merged(empty, salem) fails Conflict { field: :place, first: :event, second: :specimen(1) }
+  expect merged(corrected(salem, Values {}), empty) fails Conflict { field: :place, .. }
+}
+
+test "a fuller place doesn't take a label's place by a merge" {
+  (full, oregon) = (at("Salem, Oregon"), group_of(at("Salem, Oregon"), [at("Oregon")]))
+  expect merged(oregon, group_of(full, [at("Salem")])) fails Conflict { .. }
+  group = each(
+    merged(alone(full), oregon),
+    merged(alone(full), alone(at("Oregon"))),
+    merged(group_of(Values {}, [Values {}]), oregon),
+    merged(corrected(alone(at("Oregon")), Values {}), alone(full)),
+  )
+  expect with_added(group, at("Salem")) fails Conflict { .. }
+}
+
+test "what a moved specimen displayed, or had joined with, is still known" {
+  (full, short) = (at("Missouri"), at("Miss."))
+  other = each(
+    group_of(full, [short]),
+    group_of(full, [Values {}]),
+    corrected(unlabeled(full), short),
+    corrected(unlabeled(full), at("Jackson, Miss.")),
+    corrected(unlabeled(full), Values {}),
+    corrected(alone(at("Mississippi")), full),
+  )
+  group = merged(alone(short), other)
+  expect with_added(group, at("Mississippi")) fails Conflict { .. }
+  expect with_added(group, full) succeeds
+}
+
+test "so is its collector's name in full" {
+  (jane, short) = (Collector.jane.values(), Collector.j_smith.values())
+  group = merged(alone(short), each(group_of(short, [jane]), group_of(jane, [short])))
+  expect group.members.all(member => member.exceptions == Values {})
+  expect with_added(group, Collector.john.values()).members[2].exceptions == Collector.john.values()
+}
+
+test "removing a moved specimen's exception brings back the label that it overruled" {
+  june = on("June 1923")
+  other =
+    group_of(june, [on("13 June 1923")]).with_exceptions(no_entries(), 1, on("12 June 1923")).group
+  group = merged(with_added(Group { shared: june }, on("12 June 1923")), other)
+  expect not group.members[1].label.counts(:date)
+  expect group.with_exceptions(no_entries(), 1, Values {}) fails Conflict { .. }
+}

@@ -286,6 +286,26 @@ fn Label.ungrouped_in(
   if shown == before and now.known.get(field) is none and @counts(field) { self } else { now }
 }
 
+// Returns the label once a merge of events has left its specimen with these values. That's no
+// correction, so what counted still does, and a fuller value doesn't take its place.
+pub fn Label.carried_over(
+  self,
+  gazetteer: Gazetteer,
+  field: Field,
+  own: Text?,
+  shown: Text?,
+) -> Label {
+  (written, was) = (@written.get(field), @known.get(field))
+  afresh = worked_out(gazetteer, field, written, own, shown)
+  known = if was is none or afresh == written {
+    afresh
+  } else {
+    at_least_the_label(gazetteer, field, was, written, own, shown)
+  }
+
+  Label { written: @written, known: @known.with_value(field, known) }
+}
+
 // Returns what's left of the place that's known from the label, once the gazetteer has changed from
 // `was` to `now`. That's none if it only counted because of an entry that's gone.
 pub fn Label.place_kept(self, was: Gazetteer, now: Gazetteer, own: Text?, shown: Text?) -> Text? {
@@ -364,7 +384,7 @@ fn still_known(
 
 // Returns what a correction leaves of a value. One that contradicts it overrules it, one that says
 // all that it does takes its place, and any other leaves it known.
-fn left_by(gazetteer: Gazetteer, field: Field, correction: Text?, value: Text?) -> Text? {
+pub fn left_by(gazetteer: Gazetteer, field: Field, correction: Text?, value: Text?) -> Text? {
   claim if not agree(gazetteer, field, correction, value) { result is none }
   claim if says_no_more(gazetteer, field, correction, value) { result == value }
 
