@@ -43,6 +43,7 @@ Every route but `GET /healthz` takes a bearer token. A researcher reads, a curat
 | `GET /proposals` | Lists groups. One with an `event_id` would join that event. `uncertain` has the labels that fit another group too |
 | `POST /events` | Accepts any `specimen_ids` as an event. A `collector`, `place` or `date` replaces the proposed one |
 | `POST /events/:id/specimens` | Adds `specimen_ids` to an event |
+| `POST /events/:id/merge` | Moves all the specimens of the event `event_id` into this one, and removes that event |
 | `PATCH /events/:id` | Corrects this event's `collector`, `place` or `date`. A null makes it unknown |
 | `GET /events`, `/events/:id` | Shows events. Filters: `collector_id`, `place_id`, and `within` a place |
 | `GET /events/:id/specimens` | Lists everything gathered on that outing. Filter: `department` |

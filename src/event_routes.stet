@@ -24,6 +24,7 @@ pub fn add_routes(edit router: http.Router<Text>) {
     group.change("POST /events", accept_group)
     group.change("PATCH /events/:id", correct_event)
     group.change("POST /events/:id/specimens", add_to_event)
+    group.change("POST /events/:id/merge", merge_events)
   })
 }
 
@@ -153,6 +154,23 @@ fn load_newcomers(edit tx: Tx, gazetteer: Gazetteer, ids: [Int]) -> List<Newcome
 
     Newcomer(gazetteer, each)
   })
+}
+
+data Merge is Json { event_id: Int }
+
+// The event in the path stays, and the one in the body is gone afterwards.
+fn merge_events(curator: Curator, edit tx: Tx, id: Int, merge: Merge) -> EventView {
+  if merge.event_id == id {
+    fail error.with_field(error.bad_request("must be another event"), "event_id")
+  }
+
+  gazetteer = gazetteer_store.load(edit tx)
+  kept = error.found(event_store.load_event(edit tx, gazetteer, id))
+  other = event_store.load_event(edit tx, gazetteer, merge.event_id)
+    else fail error.not_found("there's no event {merge.event_id}")
+  checked = wire.refusing_conflicts(() => kept.group.merged_with(gazetteer, other.group))
+  event_store.save_merged(edit tx, curator, kept, other, checked)
+  event_view(edit tx, id)
 }
 
 // A new collector or place is this event's alone. Other events keep the record that it had.

@@ -1,7 +1,8 @@
 import keys
 import tasks
-import server/scenarios { TestClient }
-import ./scene { accept, add_account, add_to, catalog, displayed, with_curator }
+import server/scenarios { Reply, TestClient, anonymous, kill, start }
+import ./scene { accept, add_account, add_to, catalog, displayed, enter, merge, with_curator }
+import ./specimen { Values }
 
 with scenarios
 with keys.Keys, keys.KeyChecks = scene.test_keys()
@@ -192,5 +193,164 @@ test "a collector keeps her name if it conflicts with one that joined earlier" {
     expect collectors_shown(cleo) == ["J. Smith []", "Jane Smith []", "J. Smith []"]
     expect add_to(cleo, 1, [2]).status() == 200
     expect collectors_shown(cleo) == ["J. Smith []", `Jane Smith ["collector"]`, "J. Smith []"]
+  })
+}
+
+const usual: (Str, Str, Str) = ("Lee", "Salem, Oregon", "12 June 1923")
+
+// Catalogs the labels, and accepts them as events 1 and 2.
+fn two_events(cleo: TestClient, first: [(Str, Str, Str)], second: [(Str, Str, Str)]) {
+  catalog(cleo, first + second)
+  expect accept(cleo, List.filled_by(first.size, at => at + 1)).status() == 201
+  expect accept(cleo, List.filled_by(second.size, at => first.size + at + 1)).status() == 201
+}
+
+// What a specimen displays, and its exceptions.
+fn shown(cleo: TestClient, id: Int) -> Text {
+  "{displayed(cleo, id)} {cleo.get("/specimens/{id}").json_at("exceptions")}"
+}
+
+fn ids_at(cleo: TestClient, path: Str) -> List<Int> {
+  page = cleo.get(path)
+  List.filled_by(page.int_at("items.size"), at => page.int_at("items.{at}.id"))
+}
+
+fn shared_in(event: Reply) -> Text {
+  ["collector", "place", "date"].map(field => event.text_at(field)).join(" | ")
+}
+
+test "a merge joins two departments' events, and leaves the other's place" {
+  with_curator(cleo => {
+    for (department, place, date) in [
+      ("Botany", "Salem, Marion Co., Oregon", "12 June 1923"),
+      ("Entomology", "USA: Ore., Salem", "12.vi.1923"),
+    ] {
+      ids = ["1", "2"].map(number => {
+        body = scene.specimen_json(department, number, Values { collector: "Lee", place, date })
+        cleo.post("/specimens", body).int_at("id")
+      })
+
+      expect accept(cleo, ids).status() == 201
+    }
+
+    expect merge(cleo, 1, 2).text_at("code") == "incompatible"
+    expect enter(cleo, "Oregon < USA").status() == 201
+    event = merge(cleo, 1, 2)
+    expect event.status() == 200 and event.body == cleo.get("/events/1").body
+    expect event.int_at("id") == 1 and event.int_at("specimen_count") == 4
+    expect event.json_at("departments") == `["Botany","Entomology"]`
+    for id in 1..=4 {
+      expect shown(cleo, id) == "Lee | Salem, Marion Co., Oregon | 12 June 1923 []"
+    }
+
+    expect ids_at(cleo, "/events") == [1]
+    expect ["/events/2", "/events/2/specimens"].all(path => cleo.get(path).status() == 404)
+    expect cleo.get("/places").text_at("items.1.name") == "USA: Ore., Salem"
+    expect ids_at(cleo, "/events?place_id=2") == []
+    expect scene.withdraw(cleo, 1, overrule: true).text_at("code") == "incompatible"
+  })
+}
+
+test "a moved specimen keeps what the shared values don't say" {
+  with_curator(cleo => {
+    two_events(cleo, [("Lee", "Oregon", "June 1923")], [("Kim", "Salem, Oregon", "12 June 1923")])
+    if each(true, false) {
+      expect shared_in(merge(cleo, 1, 2)) == "Lee | Oregon | June 1923"
+      expect shown(cleo, 1) == "Lee | Oregon | June 1923 []"
+      expect shown(cleo, 2) == `Kim | Salem, Oregon | 12 June 1923 ["collector","place","date"]`
+    } else {
+      expect merge(cleo, 2, 1).status() == 200
+      expect shown(cleo, 1) == `Lee | Salem, Oregon | 12 June 1923 ["collector"]`
+    }
+
+    expect ids_at(cleo, "/collectors") == [1, 2]
+  })
+}
+
+test "a moved specimen keeps its exceptions, and otherwise follows the event" {
+  with_curator(cleo => {
+    two_events(cleo, [usual], [usual, usual])
+    expect cleo.patch("/specimens/2", `{"collector":"Kim","date":"June 1923"}`).status() == 200
+    expect merge(cleo, 1, 2).status() == 200
+    expect shown(cleo, 2) == `Kim | Salem, Oregon | June 1923 ["collector","date"]`
+    expect shown(cleo, 3) == "Lee | Salem, Oregon | 12 June 1923 []"
+    expect cleo.patch("/events/1", `{"collector":"J. Lee"}`).status() == 200
+    expect [1, 2, 3].map(id => cleo.get("/specimens/{id}").text_at("collector"))
+      == ["J. Lee", "Kim", "J. Lee"]
+    expect cleo.patch("/specimens/2", `{"date":null}`).text_at("date") == "12 June 1923"
+  })
+}
+
+test "the event that stays takes the values that it doesn't know" {
+  with_curator(cleo => {
+    two_events(cleo, [("", "Salem, Oregon", "s.d.")], [usual])
+    if each(true, false) {
+      expect cleo.patch("/events/1", `{"collector":"unknown","date":"s.d."}`).status() == 200
+    }
+
+    collector_id = cleo.get("/events/2").int_at("collector_id")
+    event = merge(cleo, 1, 2)
+    expect shared_in(event) == "Lee | Salem, Oregon | 12 June 1923"
+    expect event.int_at("collector_id") == collector_id
+    expect [1, 2].all(id => shown(cleo, id) == "Lee | Salem, Oregon | 12 June 1923 []")
+  })
+}
+
+test "a moved specimen keeps a disputed collector, and a place that its event was corrected to" {
+  with_curator(cleo => {
+    catalog(cleo, ["John Smith", "Jane Smith"].map(name => (name, usual.1, usual.2)))
+    expect cleo.post("/events", `{"specimen_ids":[1],"collector":"J. Smith"}`).status() == 201
+    expect accept(cleo, [2]).status() == 201
+    expect cleo.patch("/events/2", `{"place":"Salem, Marion Co., Oregon"}`).status() == 200
+    expect merge(cleo, 1, 2).status() == 200
+    expect shown(cleo, 1) == "J. Smith | Salem, Oregon | 12 June 1923 []"
+    expect shown(cleo, 2)
+      == `Jane Smith | Salem, Marion Co., Oregon | 12 June 1923 ["collector","place"]`
+  })
+}
+
+test "either event of a merge may be empty" {
+  with_curator(cleo => {
+    two_events(cleo, [usual], [usual])
+    (detached, left) = each((2, 1), (1, 2))
+    before = cleo.post("/specimens/{detached}/detach", "").body
+    expect merge(cleo, 1, 2).status() == 200 and cleo.get("/events/2").status() == 404
+    expect ids_at(cleo, "/events/1/specimens") == [left]
+    expect cleo.get("/specimens/{detached}").body == before
+  })
+}
+
+test "a bad merge changes nothing, and a good one outlasts a restart" {
+  with_curator(cleo => {
+    two_events(cleo, [usual], [usual])
+    expect cleo.post("/events/1/merge", "\{}").status() == 400 and merge(cleo, 1, 1).status() == 400
+    expect merge(cleo, 1, 99).status() == 404 and merge(cleo, 99, 2).status() == 404
+    expect merge(add_account("rex", "researcher"), 1, 2).status() == 403
+    expect merge(anonymous(), 1, 2).status() == 401
+    expect [1, 2].all(id => ids_at(cleo, "/events/{id}/specimens") == [id])
+    expect merge(cleo, 1, 2).status() == 200 and merge(cleo, 1, 2).status() == 404
+
+    kill()
+    start([])
+    expect ids_at(cleo, "/events/1/specimens") == [1, 2] and cleo.get("/events/2").status() == 404
+  })
+}
+
+test "a merge never overrules a label, but can follow a correction that does" {
+  with_curator(cleo => {
+    two_events(cleo, [usual], [("Kim", "Salem, Oregon", "13 June 1923")])
+    for id in [1, 2] {
+      expect cleo.patch("/events/{id}", `{"date":"June 1923"}`).status() == 200
+    }
+
+    before = ["/events", "/specimens"].map(path => cleo.get(path).body)
+    refused = merge(cleo, 1, 2)
+    expect refused.status() == 409 and refused.text_at("code") == "incompatible"
+    expect refused.text_at("error") == "the date of specimen 1 conflicts with that of specimen 2"
+    expect ["/events", "/specimens"].map(path => cleo.get(path).body) == before
+
+    expect cleo.patch("/events/2", `{"date":"12 June 1923","overrule":true}`).status() == 200
+    expect merge(cleo, 1, 2).status() == 200
+    expect shown(cleo, 2) == `Kim | Salem, Oregon | 12 June 1923 ["collector","date"]`
   })
 }

@@ -91,19 +91,48 @@ pub fn save_event(
 ) {
   proved require keeps_members(before.group, after.group)
 
-  if after.group.shared != before.group.shared {
+  save_displayed(edit tx, curator, before.id, before.group, after)
+  overruling.check(save_known(edit tx, curator, before.group, after), may_overrule)
+}
+
+// Moves the specimens of `other` into `kept`, and deletes it.
+pub fn save_merged(edit tx: Tx, curator: Curator, kept: Loaded, other: Loaded, after: Compatible) {
+  proved require keeps_members(kept.group.beside(other.group), after.group)
+
+  tx.execute(
+    "update {access.memberships_for(curator)} set event_id = {kept.id} where event_id = {other.id}"
+  )
+  tx.must_change("delete from {access.events_for(curator)} where id = {other.id}")
+  before = kept.group.beside(other.group)
+  save_displayed(edit tx, curator, kept.id, before, after)
+
+  // What's known of every member is saved, so that it's next loaded just as it was checked.
+  for (own, known), alike in after.group.members.group_by(each => (each.own, each.label.known)) {
+    tx.must_change("""
+      update {access.specimens_for(curator)}
+      set own_collector = {own.collector}, own_place = {own.place}, own_date = {own.date},
+        last_known_place = {known.place}, last_known_date = {known.date}
+      where id = any({alike.map(member => member.id)})
+      """)
+  }
+
+  overruling.check(overruling.in_event(before, after.group), may_overrule: false)
+}
+
+// Writes the shared values and the exceptions that are new or have changed.
+fn save_displayed(edit tx: Tx, curator: Curator, id: Int, before: Group, after: Compatible) {
+  if after.group.shared != before.shared {
     shared = shared_row(edit tx, curator, after.group.shared)
     tx.must_change("""
       update {access.events_for(curator)}
       set collector_id = {shared.collector_id}, place_id = {shared.place_id}, date = {shared.date}
-      where id = {before.id}
+      where id = {id}
       """)
   }
 
-  unchanged = Set.of(before.group.members.map(member => (member.id, member.exceptions)))
+  unchanged = Set.of(before.members.map(member => (member.id, member.exceptions)))
   changed = after.group.members.filter(member => not unchanged.has((member.id, member.exceptions)))
-  save_members(edit tx, curator, before.id, changed)
-  overruling.check(save_known(edit tx, curator, before.group, after), may_overrule)
+  save_members(edit tx, curator, id, changed)
 }
 
 // Writes what a correction has changed of what's known about the members that were there before,

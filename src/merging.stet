@@ -26,6 +26,11 @@ pub fn Group.merged_with(self, gazetteer: Gazetteer, other: Group) -> Compatible
   check(gazetteer, Group { shared, members: staying + moved })
 }
 
+// The members of both as they are, in the order that a merge leaves them in.
+pub fn Group.beside(self, other: Group) -> Group {
+  Group { shared: @shared, members: @members + other.members }
+}
+
 fn merged_value(field: Field, kept: Values, other: Values) -> Text? {
   is_taken = not facts.is_given(field, kept.get(field)) and facts.is_given(field, other.get(field))
   if is_taken { other.get(field) } else { kept.get(field) }

@@ -72,6 +72,10 @@ pub fn add_to(curator: TestClient, event_id: Int, ids: [Int]) -> Reply {
   curator.post("/events/{event_id}/specimens", ids_json(ids))
 }
 
+pub fn merge(curator: TestClient, kept: Int, other: Int) -> Reply {
+  curator.post("/events/{kept}/merge", json.object().put("event_id", other).finish())
+}
+
 // Each proposal's specimens, as "[1,2] [3]".
 pub fn proposed(curator: TestClient, query: Str = "") -> Text {
   page = curator.get("/proposals{query}")
