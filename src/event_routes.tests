@@ -354,3 +354,86 @@ test "a merge never overrules a label, but can follow a correction that does" {
     expect shown(cleo, 2) == `Kim | Salem, Oregon | 12 June 1923 ["collector","date"]`
   })
 }
+
+// Sends both at once, in many orders, and returns their statuses.
+fn race(first: fn() -> Reply, second: fn() -> Reply) -> List<Int> {
+  simulate(
+    only: [],
+    () => tasks.map_index(2, i => (if i == 0 { first() } else { second() }).status()),
+  )
+}
+
+test "a merge loses no specimen that's added to either event at the same time" {
+  with_curator(cleo => {
+    two_events(cleo, [usual], [usual])
+    catalog(cleo, [usual])
+    target = each(1, 2)
+    statuses = race(() => merge(cleo, 1, 2), () => add_to(cleo, target, [3]))
+    expect statuses == [200, 200] or (target == 2 and statuses == [200, 404])
+    expect ids_at(cleo, "/events/1/specimens")
+      == if statuses[1] == 200 { [1, 2, 3][..] } else { [1, 2][..] }
+  })
+}
+
+test "a merge doesn't bring back a specimen that's detached at the same time" {
+  with_curator(cleo => {
+    two_events(cleo, [usual], [("Kim", usual.1, usual.2)])
+    expect race(() => merge(cleo, 1, 2), () => cleo.post("/specimens/2/detach", "")) == [200, 200]
+    expect ids_at(cleo, "/events/1/specimens") == [1]
+    expect shown(cleo, 2) == "Kim | Salem, Oregon | 12 June 1923 []"
+  })
+}
+
+test "two merges at once lose no specimen" {
+  with_curator(cleo => {
+    catalog(cleo, [usual, usual, usual])
+    for id in 1..=3 { expect accept(cleo, [id]).status() == 201 }
+
+    // Beside merging 2 into 1, another merge, and the outcome if that comes second or first.
+    (kept, other, if_second, if_first) = each(
+      (2, 1, "200 404 1=[1, 2] 3=[3]", "404 200 2=[1, 2] 3=[3]"),
+      (2, 3, "200 404 1=[1, 2] 3=[3]", "200 200 1=[1, 2, 3]"),
+      (3, 2, "200 404 1=[1, 2] 3=[3]", "404 200 1=[1] 3=[2, 3]"),
+      (1, 3, "200 200 1=[1, 2, 3]", "200 200 1=[1, 2, 3]"),
+    )
+    statuses = race(() => merge(cleo, 1, 2), () => merge(cleo, kept, other))
+    listed = ids_at(cleo, "/events").map(id => "{id}={ids_at(cleo, "/events/{id}/specimens")}")
+    outcome = "{statuses[0]} {statuses[1]} {listed.join(" ")}"
+    expect outcome == if_second or outcome == if_first
+  })
+}
+
+test "a merge isn't done beside a simultaneous change that conflicts with it" {
+  with_curator(cleo => {
+    expect enter(cleo, "Ceylon = Sri Lanka").status() == 201
+    two_events(cleo, [("Lee", "Ceylon", "1923")], [("Lee", "Sri Lanka", "12 June 1923")])
+    catalog(cleo, [("Lee", "Ceylon", "13 June 1923")])
+    rival = each(0..3)
+    statuses = race(
+      () => merge(cleo, 1, 2),
+      () => match rival {
+        0 => add_to(cleo, 1, [3])
+        1 => cleo.patch("/specimens/1", `{"date":"13 June 1923"}`)
+        else => scene.withdraw(cleo, 1)
+      },
+    )
+
+    expect statuses.sorted() == [200, 409]
+  })
+}
+
+test "a merge is done whole or not at all, whatever fails" {
+  with_curator(cleo => {
+    two_events(cleo, [("", "Oregon", usual.2)], [usual])
+    reply = simulate(() => merge(cleo, 1, 2))
+    (events, specimens) = (ids_at(cleo, "/events"), [1, 2].map(id => shown(cleo, id)))
+    if reply.end is :status(200) or events == [1] {
+      expect events == [1] and ids_at(cleo, "/events/1/specimens") == [1, 2]
+      expect specimens
+        == ["Lee | Oregon | 12 June 1923 []", `Lee | Salem, Oregon | 12 June 1923 ["place"]`]
+    } else {
+      expect [1, 2].all(id => ids_at(cleo, "/events/{id}/specimens") == [id])
+      expect specimens == ["- | Oregon | 12 June 1923 []", "Lee | Salem, Oregon | 12 June 1923 []"]
+    }
+  })
+}
