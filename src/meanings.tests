@@ -92,6 +92,32 @@ pub fn expect_label_counts(found: Specimen, undisputed: Meaning) {
   }
 }
 
+// What it displays, what's known from its label, and what it joined with unless that's
+// contradicted.
+pub fn all_known(found: Specimen) -> List<Meaning> {
+  (shown, own) = (Meaning(found.displayed()), Meaning(found.own))
+  standing = Meaning {
+    days: if fit(own.days, shown.days) { own.days } else { anything },
+    towns: if fit(own.towns, shown.towns) { own.towns } else { anything },
+  }
+
+  [shown, standing, Meaning(found.read_label(no_entries()).known)]
+}
+
+// The shared values once two events are merged.
+pub fn merged(kept: Values, other: Values) -> Values {
+  (first, second) = (Meaning(kept), Meaning(other))
+  Values {
+    collector: kept.collector else other.collector,
+    place: if first.towns == anything and second.towns != anything {
+      other.place
+    } else {
+      kept.place
+    },
+    date: if first.days == anything and second.days != anything { other.date } else { kept.date },
+  }
+}
+
 // Whether a day or a town that was known from the label has stopped being known.
 pub fn is_overruled(was: Specimen, now: Specimen) -> Bool {
   (before, after) =

@@ -30,6 +30,34 @@ pub fn in_event_of(
   :change_event(event_id, group_of(gazetteer, specimens, event_id, shared), change(shared))
 }
 
+// Returns the step that merges the second specimen's event into the first's, if they're in two.
+pub fn merge_of(
+  kept: Specimen,
+  other: Specimen,
+  specimens: [Specimen],
+  gazetteer: Gazetteer = no_entries(),
+) -> Step? {
+  (into, from) = (try kept.membership, try other.membership)
+  if into.event_id == from.event_id { return none }
+  :merge(
+    into.event_id,
+    group_of(gazetteer, specimens, into.event_id, into.shared),
+    group_of(gazetteer, specimens, from.event_id, from.shared),
+  )
+}
+
+// Returns the steps that merge a specimen's event and an empty one, each into the other. The one
+// that stays always has the same id, so that a series reaches fewer states.
+pub fn merges_with_empty(
+  found: Specimen,
+  shared: Values,
+  gazetteer: Gazetteer = no_entries(),
+) -> List<Step> {
+  Membership { event_id, shared: was_shared, .. } = found.membership else return []
+  group = group_of(gazetteer, [found], event_id, was_shared)
+  [:merge(event_id, group, Group { shared }), :merge(event_id, Group { shared }, group)]
+}
+
 // Returns the specimens once the steps are taken. If one is refused, none of them is taken.
 pub fn replay(specimens: [Specimen], steps: [Step]) -> List<Specimen> {
   var now = copy specimens

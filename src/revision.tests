@@ -53,6 +53,7 @@ fn steps_to(gazetteer: Gazetteer, found: Specimen, values: Values) -> List<Step>
 
   changes = [Change.correct_shared(values, true), :correct_exceptions(1, values, true)]
   changes.filter_map(change => in_event_of(found, [found], _ => copy change, gazetteer))
+    + replay.merges_with_empty(found, values, gazetteer)
     + [Step.detach(1)]
 }
 
@@ -98,7 +99,8 @@ type Which = Int where 1 <= it <= 3
 type Action =
   | toggle(Saying)
   | group(Which, Which)
-  | join(Which, Which)  // The first joins the second's event.
+  | join(Which, Which)   // The first joins the second's event.
+  | merge(Which, Which)  // The second's event is merged into the first's.
   | detach(Which)
   | correct_specimen(Which, Spot?, overrule: Bool)
   | correct_event(Which, Spot?, overrule: Bool)  // That specimen's event.
@@ -167,6 +169,16 @@ fn act_and_check(cleo: TestClient, actions: [Action]) {
       :toggle(saying) => said = toggle(cleo, said, saying, edit ids)
       :group(a, b) => _ = outcome(accept(cleo, Set.of([a, b]).keys()))
       :join(id, other) => _ = outcome(add_to(cleo, was[other - 1].event_id else continue, [id]))
+      :merge(id, other) => {
+        (into, from) = (was[id - 1].event_id else continue, was[other - 1].event_id else continue)
+        if into == from { continue }
+        together = was.filter(each => each.event_id == into or each.event_id == from)
+        shared = if was[id - 1].shared != 0 { was[id - 1].shared } else { was[other - 1].shared }
+        is_refused =
+          has_conflict(together.map(each => Places { ..each, event_id: into, shared }), said, said)
+        expect outcome(scene.merge(cleo, into, from))
+          == if is_refused { "incompatible" } else { "done" }
+      }
       :detach(id) => expect cleo.post("/specimens/{id}/detach", "").status() == 200
       :correct_specimen(id, spot, overrule) =>
         _ = outcome(correct(cleo, "/specimens/{id}", spot, overrule))
@@ -198,6 +210,29 @@ test "the rules hold whatever a curator does to the catalog and the gazetteer" (
     :correct_specimen(1, corrected, true),
     :group(1, 2),
     :toggle(entered[1]),
+  ]
+  with_curator(cleo => {
+    catalog(cleo, labels.map(spot => ("Lee", spot.text, "1923")))
+    with db.Pool = db.new_pool(), db.Db = test_db.of_scene() {
+      act_and_check(cleo, opening + actions + Saying.all.map(each => Action.toggle(each)))
+    }
+  })
+}
+
+test "the rules hold when events are merged, and the gazetteer then changes" (
+  labels: [Spot; 3],
+  entered: [Saying; 2],
+  corrected: Spot?,
+  actions: Actions,
+) with scenarios, keys.Keys, keys.KeyChecks = scene.test_keys() {
+  set_time_limit(5m)
+  opening = entered.map(each => Action.toggle(each)) + [
+    Action.group(1, 1),
+    :group(2, 2),
+    :group(3, 3),
+    :correct_event(2, corrected, true),
+    :merge(1, 2),
+    :merge(3, 2),
   ]
   with_curator(cleo => {
     catalog(cleo, labels.map(spot => ("Lee", spot.text, "1923")))

@@ -8,7 +8,7 @@ import server/test_db
 import ./entries { no_entries }
 import ./meanings { Day, Meaning, Town, could_all_be_one, fit_together }
 import ./grouping { Newcomer }
-import ./replay { in_event_of, replay }
+import ./replay { in_event_of, merge_of, replay }
 import ./series { Step }
 import ./scene { accept, add_to, catalog, with_curator }
 import ./specimen { Specimen, Values }
@@ -46,6 +46,7 @@ type Action =
   | group_as(Which, Which, Day?, Town?)  // The curator types these shared values.
   | accept_proposal(Which)               // This counts round the list, if that's shorter.
   | join(Which, Which)                   // The first joins the second's event.
+  | merge(Which, Which)                  // The second's event is merged into the first's.
   | detach(Which)
   | correct_specimen(Which, Day?, Town?)
   | correct_event(Which, Day, Town)  // That specimen's event.
@@ -99,6 +100,12 @@ fn act(cleo: TestClient, action: Action, before: [Shown]) -> List<Int> {
       expect_nothing_lost(cleo, [before[id - 1]])
       [id]
     }
+    :merge(id, other) => merge(
+      cleo,
+      before[id - 1].event_id else return [],
+      before[other - 1].event_id else return [],
+      before,
+    )
     :detach(id) => {
       expect cleo.post("/specimens/{id}/detach", "").status() == 200
       expect list(cleo, "/specimens")[id - 1]
@@ -176,6 +183,42 @@ fn accept_proposal(cleo: TestClient, which: Which, before: [Shown]) -> List<Int>
   expect json.decode<Values>(reply.body) == shared
   expect_nothing_lost(cleo, specimen_ids.map(id => before[id - 1]))
   specimen_ids
+}
+
+// A merge is refused just if something that's known would conflict, and overrules nothing.
+fn merge(cleo: TestClient, kept: Int, other: Int, before: [Shown]) -> List<Int> {
+  (was, was_listed) = (load(), cleo.get("/events").body)
+  values = [kept, other].map(id => json.decode<Values>(cleo.get("/events/{id}").body))
+  shared = meanings.merged(values[0], values[1])
+  members = before.filter(each => each.event_id == kept or each.event_id == other)
+  known = members.flat_map(each => meanings.all_known(was[each.id - 1]))
+  is_allowed = fit_together(known + [Meaning(shared)])
+  reply = scene.merge(cleo, kept, other)
+  expect reply.status() == if kept == other { 400 } else if is_allowed { 200 } else { 409 }
+  if reply.status() != 200 {
+    expect load() == was and cleo.get("/events").body == was_listed
+    return []
+  }
+
+  expect json.decode<Values>(reply.body) == shared and overruled_since(was) == 0
+  expect cleo.get("/events/{other}").status() == 404
+  expect list(cleo, "/events/{kept}/specimens") == members.map(each => {
+    is_moved = each.event_id == other
+    (own, common) = (each.meaning(), Meaning(shared))
+    keeps_place = each.exceptions.has("place") or (is_moved and (common.towns & ~own.towns) != 0)
+    keeps_date = each.exceptions.has("date") or (is_moved and (common.days & ~own.days) != 0)
+    Shown {
+      ..each,
+      event_id: kept,
+      place: if keeps_place { each.place } else { shared.place },
+      date: if keeps_date { each.date } else { shared.date },
+      exceptions: [("place", keeps_place), ("date", keeps_date)]
+        .filter(field => field.1)
+        .map(field => copy field.0),
+    }
+  })
+
+  members.map(each => each.id)
 }
 
 data Event { id: Int, place_id: Int?, place: Text? }
@@ -283,6 +326,7 @@ fn steps_of(action: Action, was: [Specimen], now: [Specimen]) -> List<Step> {
       if was[id - 1].membership is not none { return [] }
       in_event_of(was[other - 1], was, _ => :add([Newcomer(no_entries(), was[id - 1])]))
     }
+    :merge(id, other) => merge_of(was[id - 1], was[other - 1], was)
     :detach(id) => :detach(id)
     :correct_specimen(id, day, town) => in_event_of(
       was[id - 1],
@@ -436,6 +480,28 @@ test "the rules hold when places are renamed and merged" (
     towns.map(town => (Day.twelfth, town)),
     grouping + renames.map(((id, town)) => Action.rename_place(id, town)) + actions,
   )
+}
+
+// Nor do they often merge two events that have each been corrected.
+test "the rules hold when events are merged" (
+  labels: [(Day, Town); 2],
+  shared: [(Day?, Town?); 2],
+  corrected: (Which, Day, Town),
+  excepted: (Which, Day?, Town?),
+  actions: Actions,
+) {
+  set_time_limit(5m)
+  merging = [
+    Action.group_as(1, 3, shared[0].0, shared[0].1),
+    :group_as(2, 4, shared[1].0, shared[1].1),
+    :group(1, 1),
+    :group(2, 2),
+    :correct_event(corrected.0, corrected.1, corrected.2),
+    :correct_specimen(excepted.0, excepted.1, excepted.2),
+    :merge(1, 2),
+  ]
+
+  expect_rules_hold(labels[..] + [(Day.month, Town.oregon), (:blank, :blank)], merging + actions)
 }
 
 // Each is a label's place, and then places that a curator might change it to in turn, all true of

@@ -13,6 +13,8 @@ pub type Step =
   | detach(id: Int)
   // The group is the event as it was loaded. Its other members may be any at all.
   | change_event(event_id: Int, group: Group, change: Change)
+  // The specimen may be in either event. The first one stays.
+  | merge(event_id: Int, group: Group, other: Group)
 
 // Accepting a group is adding to one that's empty. Renaming a place corrects each of its events.
 pub type Change =
@@ -23,7 +25,7 @@ pub type Change =
 pub fn Step.may_overrule(self) -> Bool {
   match self {
     :correct_loose(_, _, may_overrule) => may_overrule
-    :detach(_) => false
+    :detach(_) | :merge(_, _, _) => false
     :change_event(_, _, change) => change.may_overrule()
   }
 }
@@ -153,6 +155,7 @@ pub fn after(gazetteer: Gazetteer, was: Specimen, step: Step) -> Specimen {
     } else {
       was
     }
+    :merge(event_id, group, other) => merged(gazetteer, was, event_id, group, other) else was
     else => was
   }
 }
@@ -269,4 +272,29 @@ fn changed(
   }
 
   now
+}
+
+fn merged(
+  gazetteer: Gazetteer,
+  was: Specimen,
+  event_id: Int,
+  group: Group,
+  other: Group,
+) -> Specimen? {
+  membership = try was.membership
+  at = try group.beside(other).members.find(Member(gazetteer, was, membership))
+  was_shared = if at < group.members.size { group.shared } else { other.shared }
+  if was_shared != membership.shared { return none }
+  checked = group.merged_with(gazetteer, other) catch _ { return none }
+  member = checked.group.members[at]
+  Specimen {
+    ..was,
+    own: member.own,
+    last_known: member.label.known,
+    membership: Membership {
+      event_id,
+      shared: copy checked.group.shared,
+      exceptions: member.exceptions,
+    },
+  }
 }

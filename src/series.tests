@@ -1,7 +1,7 @@
 // Tries every series of steps on one specimen, by visiting each state that it can reach.
 import ./entries { no_entries }
 import ./meanings { Day, Meaning, Town }
-import ./replay { in_event_of }
+import ./replay { in_event_of, merges_with_empty }
 
 // The steps that correct what the specimen displays to `values`, or that remove its exceptions.
 fn corrections(found: Specimen, values: Values, may_overrule: Bool = true) -> List<Step> {
@@ -40,6 +40,12 @@ fn explore(label: Values, choices: [Values]) {
       var next: List<(Specimen, Meaning)> = [
         (after(no_entries(), was, move(was, values)), undisputed),
       ]
+      for step in merges_with_empty(was, values) {
+        now = after(no_entries(), was, step)
+        expect not meanings.is_overruled(was, now)
+        next.push((now, undisputed))
+      }
+
       for step in corrections(was, values) {
         now = after(no_entries(), was, step)
         next.push(
@@ -94,6 +100,7 @@ fn parts_of(found: Specimen) -> Int {
 }
 
 test "no series of true rewordings, in an event or not, lets a label join a conflicting one" {
+  set_time_limit(120s)
   label = each(Rewording.state, :no_country, :in_full)
   first = cataloged(1, Values { place: label.text })
   rival = cataloged(2, Values { place: "Missoula, Missouri, USA" })
@@ -103,7 +110,7 @@ test "no series of true rewordings, in an event or not, lets a label join a conf
     harmful_path = if can_join(was.detached(no_entries()), rival) { path.join(" > ") } else { "" }
     expect harmful_path == ""
     for values in [Values {}] + Rewording.all.map(each => Values { place: each.text }) {
-      for step in corrections(was, values) + [move(was, values)] {
+      for step in corrections(was, values) + [move(was, values)] + merges_with_empty(was, values) {
         now = after(no_entries(), was, step)
         if is_no_contradiction(label, was, now) and reached.add(now) {
           waiting.push_back((now, path + [described(now)]))
@@ -128,7 +135,9 @@ test "without the flag, no series of any rewordings lets a label join a conflict
   while waiting.pop() is some(was) {
     expect not rivals.any(rival => can_join(was.detached(no_entries()), rival))
     for values in [Values {}] + places.map(place => Values { place }) {
-      steps = corrections(was, values, may_overrule: false) + [move(was, values)]
+      steps = corrections(was, values, may_overrule: false)
+        + [move(was, values)]
+        + merges_with_empty(was, values)
       waiting.extend(
         steps.map(step => after(no_entries(), was, step)).filter(now => reached.add(now))
       )
