@@ -21,8 +21,9 @@ pub fn Group.merged_with(self, gazetteer: Gazetteer, other: Group) -> Compatible
   disputed = Group { shared, members: @members }.disputed_collectors(
     other.members.map(member => member.leaving(other.shared))
   )
-  staying = @members.map(member => member.with_label_of(gazetteer, member, @shared, shared))
-  moved = other.members.map(member => member.moved(gazetteer, other.shared, shared, disputed))
+  staying = map_alike(@members, member => member.with_label_of(gazetteer, member, @shared, shared))
+  moved =
+    map_alike(other.members, member => member.moved(gazetteer, other.shared, shared, disputed))
   check(gazetteer, Group { shared, members: staying + moved })
 }
 
@@ -38,6 +39,19 @@ fn merged_value(field: Field, kept: Values, other: Values) -> Text? {
 
 fn Group.known_of_specimens(self, gazetteer: Gazetteer, field: Field) -> List<Known> {
   @known(gazetteer, field).filter(known => known.source is not :event)
+}
+
+// Most members differ only in their ids, so each kind is changed just once. The database ends a
+// transaction that computes for 3 s between two statements.
+fn map_alike(members: [Member], change: fn(Member) -> Member) -> List<Member> {
+  var kinds = Map<Member, Member>(), changed = List<Member>()
+  for member in members {
+    kind = Member { ..member, id: 0 }
+    if not kinds.has(kind) { kinds[kind] = change(kind) }
+    changed.push(Member { ..(kinds.get(kind) else panic("it was just added")), id: member.id })
+  }
+
+  changed
 }
 
 fn Member.leaving(self, shared: Values) -> Newcomer {

@@ -3,6 +3,7 @@
 
 OUTINGS sets the museum's size. Each outing has ten specimens.
 """
+import concurrent.futures
 import datetime
 import json
 import os
@@ -20,7 +21,7 @@ ROMAN = "i ii iii iv v vi vii viii ix x xi xii".split()
 slowest = {}
 
 
-def call(method, path, body=None, status=200):
+def send(method, path, body=None):
     request = urllib.request.Request(
         os.environ["URL"] + path,
         None if body is None else json.dumps(body, ensure_ascii=False).encode(),
@@ -33,9 +34,14 @@ def call(method, path, body=None, status=200):
     except urllib.error.HTTPError as refusal:
         reply = refusal
     text = reply.read()
-    assert reply.status == status, (method, path, reply.status, text[:300])
     route = method + " " + "".join(c for c in path.split("?")[0] if not c.isdigit())
     slowest[route] = max(slowest.get(route, 0), time.monotonic() - started)
+    return reply.status, text
+
+
+def call(method, path, body=None, status=200):
+    got, text = send(method, path, body)
+    assert got == status, (method, path, got, text[:300])
     return json.loads(text)
 
 
@@ -129,6 +135,26 @@ def handles_a_huge_event():
     call("GET", "/proposals")
 
 
+def accept_all(prefix, labels):
+    return call("POST", "/events", {"specimen_ids": catalog(prefix, labels)}, 201)["id"]
+
+
+def merges_while_specimens_are_added():
+    """On the real database's locks, an addition is either refused or ends up in the merged event."""
+    label = ("Lee", "Salem, Oregon", "12 June 2023")
+    with concurrent.futures.ThreadPoolExecutor(3) as pool:
+        for turn in range(20):
+            kept, other = [accept_all(f"R{turn}-{n}", [label] * 20) for n in range(2)]
+            late = catalog(f"R{turn}", [label] * 2)
+            merge = pool.submit(call, "POST", f"/events/{kept}/merge", {"event_id": other})
+            time.sleep(turn / 2000)
+            first = pool.submit(call, "POST", f"/events/{kept}/specimens", {"specimen_ids": late[:1]})
+            second = pool.submit(send, "POST", f"/events/{other}/specimens", {"specimen_ids": late[1:]})
+            merge.result(), first.result()
+            count = {200: 42, 404: 41}[second.result()[0]]
+            assert call("GET", f"/events/{kept}")["specimen_count"] == count
+
+
 def handles_the_longest_entries():
     """A full batch of them, in one chain, added to a catalog that has the huge event."""
     names = [f"{n} ".ljust(500, "𠀀") for n in range(BATCH + 1)]
@@ -147,6 +173,26 @@ def handles_the_longest_entries():
     call("GET", "/proposals")
 
 
+def merges_large_events():
+    """Two events of 2,500, with usual labels and then with the longest, each worded its own way."""
+    long_place = ", ".join(f"Mount Hood {n}" for n in range(32))
+    usual = [
+        ("J. Smith", "Salem, site 7, Oregon", "12 June 2021"),
+        ("John Smith", "USA: Ore., Salem", "vi.2021"),
+    ]
+    longest = [
+        ("Ø" * 500, long_place, "12 June 2022".ljust(500)),
+        ("Ž" * 500, long_place.replace("Mount", "Mt."), "12.vi.2022".ljust(500)),
+    ]
+    for name, pair in [("usual", usual), ("longest", longest)]:
+        kept, other = [accept_all(f"{name}-{n}", [label] * 2500) for n, label in enumerate(pair)]
+        started = time.monotonic()
+        event = call("POST", f"/events/{kept}/merge", {"event_id": other})
+        assert time.monotonic() - started < 5, (name, time.monotonic() - started)
+        assert event["specimen_count"] == 5000 and event["place"] == pair[0][1]
+        call("GET", f"/events/{other}", status=404)
+
+
 def wait_until_up():
     for _ in range(300):
         try:
@@ -161,7 +207,9 @@ try:
     wait_until_up()
     finds_each_outing()
     handles_a_huge_event()
+    merges_while_specimens_are_added()
     handles_the_longest_entries()
+    merges_large_events()
 finally:
     server.terminate()
     server.wait()
