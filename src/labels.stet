@@ -295,6 +295,12 @@ pub fn Label.carried_over(
   own: Text?,
   shown: Text?,
 ) -> Label {
+  claim result.written == @written and result.is_honored_in(gazetteer, field, own, shown)
+  claim if @counts(field) { result.counts(field) }
+  claim every other: Field {
+    other == field or result.known.get(other) == @known.get(other)
+  }
+
   (written, was) = (@written.get(field), @known.get(field))
   afresh = worked_out(gazetteer, field, written, own, shown)
   known = if was is none or afresh == written {

@@ -3,6 +3,52 @@ part of grouping
 
 // Returns the group with `other`'s specimens moved into it, or fails with a Conflict.
 pub fn Group.merged_with(self, gazetteer: Gazetteer, other: Group) -> Compatible {
+  claim if succeeds { identical(result.gazetteer, gazetteer) }
+
+  // Rule 13. No specimen is lost, and those that stay keep just the exceptions that they had.
+  claim if succeeds {
+    result.group.members.size == @members.size + other.members.size
+  }
+
+  claim if succeeds {
+    every at, member in @members {
+      member.is_carried_into(gazetteer, result.group.members[at], @shared, result.group.shared)
+        and result.group.members[at].exceptions == member.exceptions
+    }
+  }
+
+  claim if succeeds {
+    every at, member in other.members {
+      member.is_moved_into(
+        gazetteer,
+        result.group.members[@members.size + at],
+        other.shared,
+        result.group.shared,
+      )
+    }
+  }
+
+  // The event keeps the values that it knows, and takes the others that `other` does.
+  claim if succeeds {
+    every field: Field {
+      if facts.is_given(field, @shared.get(field)) {
+        result.group.shared.get(field) == @shared.get(field)
+      } else if facts.is_given(field, other.shared.get(field)) {
+        result.group.shared.get(field) == other.shared.get(field)
+      }
+    }
+  }
+
+  // Whatever they display afterwards, it hides no conflict between two specimens.
+  claim if succeeds {
+    every a in @members {
+      every b in other.members {
+        a.agrees_with(gazetteer, :date, @shared, b, other.shared)
+          and a.agrees_with(gazetteer, :place, @shared, b, other.shared)
+      }
+    }
+  }
+
   shared = Values {
     collector: merged_value(:collector, @shared, other.shared),
     place: merged_value(:place, @shared, other.shared),
@@ -11,19 +57,14 @@ pub fn Group.merged_with(self, gazetteer: Gazetteer, other: Group) -> Compatible
 
   // `check` isn't enough. It would take a value that contradicts what a specimen joined with as a
   // curator's correction, and a merge corrects nothing.
-  for field in [Field.date, :place] {
-    known = [Known { source: :event, text: shared.get(field) }]
-      + @known_of_specimens(gazetteer, field)
-      + other.known_of_specimens(gazetteer, field)
-    if find_conflict(gazetteer, field, known) is some(conflict) { fail conflict }
-  }
+  @check_beside(gazetteer, :date, other, shared.date)
+  @check_beside(gazetteer, :place, other, shared.place)
 
   disputed = Group { shared, members: @members }.disputed_collectors(
     other.members.map(member => member.leaving(other.shared))
   )
-  staying = map_alike(@members, member => member.with_label_of(gazetteer, member, @shared, shared))
-  moved =
-    map_alike(other.members, member => member.moved(gazetteer, other.shared, shared, disputed))
+  staying = @members.map(member => member.with_label_of(gazetteer, member, @shared, shared))
+  moved = other.moved_members(gazetteer, shared, disputed)
   check(gazetteer, Group { shared, members: staying + moved })
 }
 
@@ -37,21 +78,73 @@ fn merged_value(field: Field, kept: Values, other: Values) -> Text? {
   if is_taken { other.get(field) } else { kept.get(field) }
 }
 
-fn Group.known_of_specimens(self, gazetteer: Gazetteer, field: Field) -> List<Known> {
-  @known(gazetteer, field).filter(known => known.source is not :event)
-}
-
-// Most members differ only in their ids, so each kind is changed just once. The database ends a
-// transaction that computes for 3 s between two statements.
-fn map_alike(members: [Member], change: fn(Member) -> Member) -> List<Member> {
-  var kinds = Map<Member, Member>(), changed = List<Member>()
-  for member in members {
-    kind = Member { ..member, id: 0 }
-    if not kinds.has(kind) { kinds[kind] = change(kind) }
-    changed.push(Member { ..(kinds.get(kind) else panic("it was just added")), id: member.id })
+// Fails with a Conflict, unless `shared` and all that's known of both groups' specimens agree.
+fn Group.check_beside(self, gazetteer: Gazetteer, field: Field, other: Group, shared: Text?) {
+  claim if succeeds {
+    every a in @members {
+      every b in other.members { a.agrees_with(gazetteer, field, @shared, b, other.shared) }
+    }
   }
 
-  changed
+  known = [Known { source: :event, text: shared }]
+    + @known_of_specimens(gazetteer, field)
+    + other.known_of_specimens(gazetteer, field)
+  if find_conflict(gazetteer, field, known) is some(conflict) { fail conflict }
+}
+
+fn Group.known_of_specimens(self, gazetteer: Gazetteer, field: Field) -> List<Known> {
+  claim every member in @members {
+    every text: Text? {
+      if member.is_known_as(gazetteer, field, @shared, text) {
+        result.any(known => known.text == text)
+      }
+    }
+  }
+
+  all = @known(gazetteer, field)
+  prove every member in @members {
+    all.has(Known { source: :specimen(member.id), text: member.displayed(@shared).get(field) })
+  }
+
+  prove every member in @members {
+    all.has(Known { source: :specimen(member.id), text: member.label.known.get(field) })
+  }
+
+  prove every member in @members {
+    if member.own_stands(gazetteer, @shared, field) {
+      all.has(Known { source: :specimen(member.id), text: member.own.get(field) })
+    }
+  }
+
+  all.filter(known => known.source is not :event)
+}
+
+// Most members differ only in their ids, so each kind is moved just once. The database ends a
+// transaction that computes for 3 s between two statements.
+fn Group.moved_members(
+  self,
+  gazetteer: Gazetteer,
+  shared: Values,
+  disputed: Set<Text>,
+) -> List<Member> {
+  claim result.size == @members.size
+  claim every at, member in @members {
+    member.is_moved_into(gazetteer, result[at], @shared, shared)
+  }
+
+  var kinds = Map<Member, Member>(), moved = List<Member>()
+  for at, member in @members {
+    invariant every kind, now in kinds { kind.is_moved_into(gazetteer, now, @shared, shared) }
+    invariant moved.size == at and every i, done in @members[..at] {
+      done.is_moved_into(gazetteer, moved[i], @shared, shared)
+    }
+
+    kind = Member { ..member, id: 0 }
+    now = kinds.get_or_insert_by(kind, () => kind.moved(gazetteer, @shared, shared, disputed))
+    moved.push(Member { ..now, id: member.id })
+  }
+
+  moved
 }
 
 fn Member.leaving(self, shared: Values) -> Newcomer {
@@ -66,6 +159,8 @@ fn Member.moved(
   shared: Values,
   disputed: Set<Text>,
 ) -> Member {
+  claim @is_moved_into(gazetteer, result, was_shared, shared)
+
   joined = @leaving(was_shared).member(gazetteer, shared, disputed)
   own = Values {
     collector: @joins_with(gazetteer, :collector, was_shared.collector),
@@ -100,6 +195,11 @@ fn Member.with_label_of(
   was_shared: Values,
   shared: Values,
 ) -> Member {
+  claim result == Member { ..self, label: result.label }
+  claim result.label.written == was.label.written and was.label.is_kept_in(result.label)
+  claim if was.honors_label(gazetteer, was_shared) { result.honors_label(gazetteer, shared) }
+  claim if was.heeds_label(gazetteer, was_shared) { result.heeds_label(gazetteer, shared) }
+
   (before, shown) = (was.displayed(was_shared), @displayed(shared))
   var label = was.label
   if shown.date != before.date or @own.date != was.own.date {
@@ -111,4 +211,69 @@ fn Member.with_label_of(
   }
 
   Member { ..self, label }
+}
+
+// Whether it displays this text, that's known from its label, or it joined with that and it stands.
+spec fn Member.is_known_as(
+  self,
+  gazetteer: Gazetteer,
+  field: Field,
+  shared: Values,
+  text: Text?,
+) -> Bool {
+  text == @displayed(shared).get(field)
+    or text == @label.known.get(field)
+    or (text == @own.get(field) and @own_stands(gazetteer, shared, field))
+}
+
+pub spec fn Member.agrees_with(
+  self,
+  gazetteer: Gazetteer,
+  field: Field,
+  shared: Values,
+  other: Member,
+  other_shared: Values,
+) -> Bool {
+  every a: Text? {
+    every b: Text? {
+      if @is_known_as(gazetteer, field, shared, a)
+          and other.is_known_as(gazetteer, field, other_shared, b) {
+        agree(gazetteer, field, a, b)
+      }
+    }
+  }
+}
+
+// Whether `now` is the same specimen with all of its exceptions, and rules 7 to 9 hold of its
+// label.
+pub spec fn Member.is_carried_into(
+  self,
+  gazetteer: Gazetteer,
+  now: Member,
+  was_shared: Values,
+  shared: Values,
+) -> Bool {
+  now.id == @id
+    and @exceptions.over(now.exceptions) == now.exceptions
+    and now.label.written == @label.written
+    and @label.is_kept_in(now.label)
+    and (if @honors_label(gazetteer, was_shared) { now.honors_label(gazetteer, shared) })
+    and (if @heeds_label(gazetteer, was_shared) { now.heeds_label(gazetteer, shared) })
+}
+
+// The same, and each value that `now` displays is the one that this did, or says all that it did.
+pub spec fn Member.is_moved_into(
+  self,
+  gazetteer: Gazetteer,
+  now: Member,
+  was_shared: Values,
+  shared: Values,
+) -> Bool {
+  @is_carried_into(gazetteer, now, was_shared, shared) and every field: Field {
+    now.displayed(shared).get(field) == @displayed(was_shared).get(field)
+      or facts.covers(
+        facts.read(gazetteer, field, now.displayed(shared).get(field)),
+        facts.read(gazetteer, field, @displayed(was_shared).get(field)),
+      )
+  }
 }

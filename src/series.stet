@@ -281,6 +281,15 @@ fn merged(
   group: Group,
   other: Group,
 ) -> Specimen? {
+  claim if result is some(now) {
+    now.label == was.label and if was.honors_label(gazetteer) { now.honors_label(gazetteer) }
+  }
+
+  claim if result is some(now) and was.heeds_label(gazetteer) { now.heeds_label(gazetteer) }
+  claim if result is some(now) {
+    if now.read_label(gazetteer) returns loaded { was.read_label(gazetteer).is_kept_in(loaded) }
+  }
+
   membership = try was.membership
   at = try group.beside(other).members.find(Member(gazetteer, was, membership))
   was_shared = if at < group.members.size { group.shared } else { other.shared }
