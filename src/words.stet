@@ -181,6 +181,8 @@ fn make_room<T>(take first: Attempt, few: [T], many: [T], matches: fn(T, T) -> B
   var attempt = first, untried = List<Attempt>(), is_asked = List.filled(many.size, false)
   for _ in 0..=many.size {
     invariant attempt.is_in_range(few.size, many.size)
+
+    // The next attempt is one of these, which is why it stays in range.
     invariant every each in untried { each.is_in_range(few.size, many.size) }
 
     for at, offered in many {
