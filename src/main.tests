@@ -34,6 +34,11 @@ fn set_up_museum(name: Str) -> Customer {
   event_id = scene.accept(curator, [first, first + 1]).int_at("id")
   _ = scene.add_to(curator, event_id, [first + 2])
   _ = scene.enter(curator, "{name} Creek < Oregon | {name} Run = {name} Brook")
+  _ = scene.withdraw(
+    curator,
+    scene.enter(curator, "{name} < USA").int_at("entry_ids.0"),
+    overrule: true,
+  )
   Customer { people: [curator, researcher], refused: [(researcher, "POST PUT PATCH DELETE /*")] }
 }
 
