@@ -62,6 +62,15 @@ The texts can't always tell a vaguer value from a contradiction, so correcting "
 
 No flag is needed to correct a collector, to complete a value, to make one vaguer so that it still fits the label, or to change a value whose label is already overruled. Once a label counts again, it takes the flag to overrule it again.
 
+### Merging events
+If one outing was accepted twice, this moves event 7's specimens into event 1, and event 7 is gone:
+
+    api POST /events/1/merge '{"event_id": 7}'
+
+Event 1 keeps its collector, place and date, and takes event 7's for any that it doesn't know. A moved specimen keeps its exceptions, and whatever else it displayed that the shared values don't say becomes one.
+
+A merge gets 409 `incompatible` if two known dates or places would conflict, even ones that only a label still says. It never overrules a label, so first add an entry to the gazetteer, or correct or detach the specimen that the message names.
+
 ### The gazetteer
 "Salem, Marion Co., Oregon" and "USA: Ore., Salem" each have a part that the other lacks, so they conflict. Curators can say where a place lies, and what else it's called:
 
@@ -90,6 +99,8 @@ Proposals are worked out from the whole catalog on each request. That takes abou
 
 With 5,000 entries, proposals take 1 to 1.6 times as long. It can be over twice if places lie more than about 12 regions deep. Each request that compares places reads the whole gazetteer, which takes about 10 ms at that size. Changing it checks the whole catalog, in under 1 s for 100,000 specimens in 2,000 events.
 
+Merging two events of 2,500 specimens takes about 0.2 s, or 1 to 2 s with the longest labels. Two of 50,000 take about 4 s. Every two different wordings are compared, so an event with thousands of them for its place can be too slow to accept or merge.
+
 ## What's proved, and what's only tested
 The numbers are those of the rules in NOTES.md. The proofs take as given how a text is read, whether two texts are compatible, and whether one says all that another does, which includes what it implies. They hold under any gazetteer. They stop at the database, since a proof can't see what a statement does.
 
@@ -101,6 +112,12 @@ The numbers are those of the rules in NOTES.md. The proofs take as given how a t
 - Correcting an event leaves its specimens' exceptions and labels' text as they were. It changes nothing else about a specimen whose displayed date and place stay the same.
 - Changing one specimen's exceptions leaves the shared values and the other specimens as they were.
 
+**Proved of merging events (2, 13),** for the two events as they were loaded, if the merge succeeds:
+- The merged event passes the group check, and has every specimen of both and no other. Each keeps its exceptions, and one that didn't move gains none.
+- Each known date or place of a specimen in one event was compatible with those of every specimen in the other.
+- The event keeps each shared value that it knew, and takes any other that the other event knew.
+- Each value that a moved specimen displays is the one that it displayed before, or says all that that did.
+
 **Proved of proposals (2),** given that no two specimens have the same id:
 - No two specimens of a proposal conflict in date or place, whether that's displayed or known from a label. None of them conflicts with the event that it would join, or with any specimen there. The same holds of each uncertain specimen, taken by itself.
 - No specimen is in two proposals or twice in one, and an uncertain one is in none. One that's in an event is never proposed.
@@ -109,11 +126,11 @@ The numbers are those of the rules in NOTES.md. The proofs take as given how a t
 - It passes an event exactly when no two of its places, as they're known before or after, would newly conflict. So an event that had no conflict has none afterwards.
 - All that it changes about a specimen is what's known of its label's place.
 
-**Proved of labels (7, 8, 9).** The first four hold after any series of corrections, joinings, detachings and changes to the gazetteer, as src/series.stet takes a specimen through them.
+**Proved of labels (7, 8, 9).** The first four hold after any series of corrections, joinings, detachings, merges and changes to the gazetteer, as src/series.stet takes a specimen through them.
 - A step without the flag never overrules a label's date or place: if one counted, something is still known from it when the specimen is next loaded. For corrections and changes to the gazetteer, the rule is checked on every call. The next two say what's known.
 - While a specimen displays no more than its label, the label counts as it's written. In an event, that's for a specimen that joined with no more than its label. So two such specimens never pass the group check together if their labels conflict. This one is only for a series in which the gazetteer stays the same, since a completion that counts outlasts a new entry.
 - In every other case the label or a completion of it counts, unless the specimen displays a value that contradicts it, or joined with one that still stands.
-- Joining an event doesn't change what's known from a label.
+- Joining an event doesn't change what's known from a label. That leaves out moving to one by a merge.
 - Detaching a specimen overrules nothing, and nor does correcting just the collector of one that's in no event.
 - With the flag, a correction that contradicts a label overrules it, if the specimen displayed no more than the label. One that only says less than a completed label doesn't. In an event, both are proved for a specimen that joined with no more than its label, and only up to the point of saving.
 
@@ -133,5 +150,7 @@ It's also proved that no text makes reading a label panic.
 - That a specimen's collector fits the others in its proposal, and those in its event.
 - That a specimen which joins an event keeps what the shared values don't say, and its spelled-out collector if another's conflicts with that.
 - That anything is proposed at all, which groups are, with which shared values, and that accepting one succeeds. Also a reply's `wordings` and `uncertain` lists, and its pages.
+- That a merge is refused only for a conflict, which values become exceptions, and what's known of its specimens afterwards. Generated requests compare its refusals and exceptions with a plain model.
+- That a merge saves every specimen, even beside other requests (13), and is done whole or not at all (14).
 - That a renamed or merged record shows on all of its specimens, and that correcting a place checks all of its events.
 - That an event lists all of its specimens, simultaneous requests, and who may call each route.
