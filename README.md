@@ -102,37 +102,45 @@ With 5,000 entries, proposals take 1 to 1.6 times as long. It can be over twice 
 Merging two events of 2,500 specimens takes about 0.2 s, or 1 to 2 s with the longest labels. Two of 50,000 take about 4 s. Every two different wordings are compared, so an event with thousands of them for its place can be too slow to accept or merge.
 
 ## What's proved, and what's only tested
-The numbers are those of the rules in NOTES.md. The proofs take as given how a text is read, whether two texts are compatible, and whether one says all that another does, which includes what it implies. They hold under any gazetteer. They stop at the database, since a proof can't see what a statement does.
+The numbers are those of the rules in NOTES.md. The proofs hold under any gazetteer, and they share three gaps:
+- They take as given how a text is read, what a place implies, and so whether two texts are compatible or one says all that the other does. An abbreviation counts as saying all that its word does. Two places or dates that are wrongly taken as compatible get past all of them.
+- They say what holds if a request succeeds. That a good request isn't refused is only tested.
+- They stop at the database, since a proof can't see what a statement does.
 
 **Proved of events (2, 3, 4):**
-- The group check passes exactly when all the values that count as known are compatible. Each two of the group's specimens then display compatible dates and places, and what's known from each label is compatible with that of every other, and with what each specimen displays. Adding to an event or correcting it only succeeds if that check passes, and never drops a specimen.
-- Specimens that are accepted together were compatible with each other beforehand, and with what the event's specimens displayed, whatever shared values are chosen. They were loaded as being in no event.
+- Accepting a group, adding to an event or correcting it drops no specimen, and leaves no two dates or places of the event in conflict. That covers what each specimen displays, and what still counts from its label. Collectors may differ.
+- The shared values can't hide a conflict. Specimens that join together already had dates and places that were compatible with each other's, and with those that the event's specimens displayed. They were loaded as being in no event.
 - Detaching leaves a specimen's displayed values and its label as they were.
 - A specimen in an event displays its exception if it has one, and otherwise the shared value.
 - Correcting an event leaves its specimens' exceptions and labels' text as they were. It changes nothing else about a specimen whose displayed date and place stay the same.
 - Changing one specimen's exceptions leaves the shared values and the other specimens as they were.
 
-**Proved of merging events (2, 13),** for the two events as they were loaded, if the merge succeeds:
-- The merged event passes the group check, and has every specimen of both and no other. Each keeps its exceptions, and one that didn't move gains none.
+**Proved of merging events (2, 13),** for the two events as they were loaded:
+- The merged event has no two dates or places in conflict, and has every specimen of both and no other. Each keeps its exceptions, and one that didn't move gains none.
 - Each known date or place of a specimen in one event was compatible with those of every specimen in the other.
 - The event keeps each shared value that it knew, and takes any other that the other event knew.
-- Each value that a moved specimen displays is the one that it displayed before, or says all that that did.
+- A moved specimen displays all that it did before, though perhaps reworded, abbreviated or with more detail. A collector isn't checked against the label, so John Smith's specimen that displayed "J. Smith" can come to display "Jane Smith".
 
 **Proved of proposals (2),** given that no two specimens have the same id:
 - No two specimens of a proposal conflict in date or place, whether that's displayed or known from a label. None of them conflicts with the event that it would join, or with any specimen there. The same holds of each uncertain specimen, taken by itself.
 - No specimen is in two proposals or twice in one, and an uncertain one is in none. One that's in an event is never proposed.
 
 **Proved of changing the gazetteer (11, 12),** for the events and specimens that the check is given:
-- It passes an event exactly when no two of its places, as they're known before or after, would newly conflict. So an event that had no conflict has none afterwards.
+- A change puts no two known places of an event newly in conflict. So an event that had no conflict has none afterwards.
 - All that it changes about a specimen is what's known of its label's place.
 
-**Proved of labels (7, 8, 9).** The first four hold after any series of corrections, joinings, detachings, merges and changes to the gazetteer, as src/series.stet takes a specimen through them.
-- A step without the flag never overrules a label's date or place: if one counted, something is still known from it when the specimen is next loaded. For corrections and changes to the gazetteer, the rule is checked on every call. The next two say what's known.
-- While a specimen displays no more than its label, the label counts as it's written. In an event, that's for a specimen that joined with no more than its label. So two such specimens never pass the group check together if their labels conflict. This one is only for a series in which the gazetteer stays the same, since a completion that counts outlasts a new entry.
-- In every other case the label or a completion of it counts, unless the specimen displays a value that contradicts it, or joined with one that still stands.
-- Joining an event doesn't change what's known from a label. That leaves out moving to one by a merge.
+**Proved of labels' dates and places (7, 9),** after any series of corrections, joinings, detachings, merges and changes to the gazetteer, as src/series.stet takes a specimen through them:
+- A step without the flag never overrules a label: if it counted, something is still known from it when the specimen is next loaded. For corrections and changes to the gazetteer, the rule is checked on every call.
+- Unless a label is contradicted, either it counts, or a text that says all that it does. It can be contradicted by what the specimen displays, or by the value that the specimen joined its event with, while that's still known.
+- While a specimen displays its label's exact text or something vaguer, the label counts as it's written. So two such specimens are never grouped if their labels conflict. This is proved only for a series in which the gazetteer stays the same.
+- Being accepted or added to an event doesn't change what's known from a label.
 - Detaching a specimen overrules nothing, and nor does correcting just the collector of one that's in no event.
-- With the flag, a correction that contradicts a label overrules it, if the specimen displayed no more than the label. One that only says less than a completed label doesn't. In an event, both are proved for a specimen that joined with no more than its label, and only up to the point of saving.
+
+**Proved of overruling (8),** if the specimen displayed the exact text that counts for its label, or something vaguer:
+- With the flag, a correction that contradicts both that text and the label overrules the label.
+- A correction that only says less than that text doesn't, as when "Salem" became "Salem, Oregon" and then "Oregon".
+
+"Exact text or something vaguer" leaves out another wording of the same value, such as "12.vi.1923" for "12 June 1923", or "Miss." for "Missouri". In an event, the specimen must also have joined with its label's exact text or something vaguer, and after a merge that goes by what it displayed in the other event. Overruling in an event is proved only up to the point of saving.
 
 It's also proved that no text makes reading a label panic.
 
@@ -145,7 +153,7 @@ It's also proved that no text makes reading a label panic.
 - That a change to the gazetteer checks every event and label, and which refusal it gets. Generated requests, and every series of steps on one specimen with three entries, are compared with a plain model.
 - The gazetteer's ids, its list, and `within`.
 - That the routes load and save what src/series.stet says. Generated requests compare the two after each step, and check the rules against tables of what each text means.
-- What counts as known from a label in other cases, as when it's abbreviated, or the fuller place that it joined is made vaguer. Every series of steps on one specimen is tried, with a few dates and places.
+- What counts as known from a label, and what overrules it, in other cases, as when it's reworded or abbreviated, or the fuller place that it joined is made vaguer. That includes keeping "Missouri" apart from "Mississippi" once it's corrected to "Miss.". Every series of steps on one specimen is tried, with a few dates and places.
 - That the flag is asked for only when a label would be overruled, what that refusal says, that any other comes first, and that a refused correction or change to the gazetteer changes nothing (10).
 - That a specimen's collector fits the others in its proposal, and those in its event.
 - That a specimen which joins an event keeps what the shared values don't say, and its spelled-out collector if another's conflicts with that.
