@@ -43,3 +43,49 @@ Each of these was seen, follows a written rule or a gap that's named, and could 
 - **A moved specimen leaves its collector's record.** Merge an event of "Kimm" into one of "Lee", and correct "Kimm" to "Kim". The specimen still displays "Kimm", and that collector's events no longer include the outing.
 - **Some merges are refused that the ticket doesn't refuse,** as the open question in NOTES.md says. That includes merging into an empty event whose date conflicts.
 - **An event with thousands of wordings can't be accepted.** 2,500 orderings of one place's seven parts got 500 after 11 s.
+
+## 2027-01-09, at b8c10e0
+A second review of the same code, which looked where the one above didn't. Its findings aren't repeated here. Tried on the built server, with Postgres:
+- About 160 more pairs of places, dates and collectors, and the example in README.md.
+- Proposals for 450 random small catalogs. Their pages agreed with the whole list, and every proposal could be accepted.
+- Accounts and their tokens, imports, repeats with a key, the filters and pages of lists, and odd or longest texts in them. All were right.
+- Two copies of the server on one database, racing to use one catalog number, collector, place or entry. Also 400 races of accepting against withdrawing an entry, of two conflicting additions, and of adding against correcting a place. Just one of each two succeeded.
+- Killing the server, or its connections, during an import, and repeating it. Each was done whole, and once.
+- 20,000 events with 100,000 entries, and 20,000 uncertain specimens. No request took over 3 s, but for a change to the gazetteer beside constant accepting, which took 8 s.
+
+I didn't try upgrading an older version's database. The cases start as those above do.
+
+### Bugs, worst first
+1. **"North of Bend" is taken to be the town of North Bend.**
+   - Input: catalog A with "North Bend, Oregon", and B with "north of Bend, Oregon" or "N of Bend, Oregon".
+   - Right: they conflict. One is on the coast, and the other is east of the Cascades. No written rule says that "of" is ignored, and README.md says that it keeps "N. of E. Portland" apart from northeast of Portland.
+   - Seen: they're proposed together, and accepting gives 201. B then displays "North Bend, Oregon" with no exception. Merging their events gives 200, and B keeps the wrong place when it's detached. Correcting B to it needs no flag, against rule 9, and an entry for "North Bend, Oregon" applies to B. "East London" and "east of London" are grouped too.
+2. **An abbreviated label that fits two groups is given to one of them, with no warning.**
+   - Input: catalog two specimens with "John Smith" and "June 1923", two with "Jane Smith" and "June 1923", and then E with "J. Smith" and "12 June 1923".
+   - Right: E is in neither proposal, and is `uncertain` in both, as NOTES.md says. That's the answer if its collector is "Smith", or its date is "June 1923".
+   - Seen: E is proposed with John's, and nothing is uncertain. Once accepted it displays "John Smith", and keeps that when it's detached. If Jane's were cataloged first, it's hers. Places do the same: "Jackson, Miss." goes to "Jackson, Mississippi" beside a group from "Jackson, Missouri", and "Portland, O." goes to Oregon beside one from Ohio.
+3. **A date with a blank in it is read as a different date.**
+   - Input: catalog A with "12 June 19--", as on a printed label whose year wasn't filled in, and B with "12 June 1819".
+   - Right: they conflict, whether A is read as 12 June in the 1900s or can't be read.
+   - Seen: A's `date_read_as` is "XX19-06-12". They're proposed together, and once accepted A displays "12 June 1819" with no exception. A is refused with "12 June 1923", and completing it to that gets `overrules_label`. Likewise "12 June 18.." comes to display "12 June 1918". "12.--.1923", which lacks its month, is read as December, and comes to display "25 Dec 1923".
+4. **A specimen is credited to another person, if its collector looks like a title or ends with a number.**
+   - Input: catalog A with the collector "J. Coll", and B with "A. Jones". Accept them.
+   - Right: they aren't proposed together, since the surnames differ. If they're accepted anyway, A keeps its collector as an exception.
+   - Seen: they're proposed together, and A displays "A. Jones" with no exception, and keeps that when it's detached. Likewise "DR Smith", "Smith DR" and "ET Smith" come to display "John Smith", though "JA Smith" fits "J. A. Smith". "Smith, Al" comes to display "John Smith & Jones". With a collector's number, "Jones 12" comes to display "J. Smith 12".
+5. **Accepting a proposal can create other shared values than it showed.**
+   - Input: catalog A with "Oregon" and "12-13 June 1923", and then B with "13-14 June 1923". Get the proposal, and accept just its `specimen_ids`.
+   - Right: the event has the proposal's `shared` values. README.md says that only a value in the request replaces the proposed one.
+   - Seen: the proposal's date is "13-14 June 1923", and the event's is "12-13 June 1923". Likewise a proposal's "Salem, Oregon" became "Oregon, Salem", where the first label had that and the date "1923".
+6. **Two rules in NOTES.md for reading places each miss a spelling.**
+   - Input: "1⁄2 mi N Salem", with the fraction slash U+2044, and "1-2 mi N Salem". Also "5 mi north-northeast of Salem" and "5 mi NNE of Salem".
+   - Right: the first two conflict, since a number keeps its fraction's bar. The last two fit, since a compass point's words in full are that direction.
+   - Seen: the first two are grouped, and both display "1-2 mi N Salem". The last two get 409, though "north-north-east" fits.
+
+### For the owner to decide
+Each of these was seen, and could hurt a user, but no written rule plainly forbids it.
+- **Collectors' numbers split an outing.** "J. Smith 1234" isn't proposed with "J. Smith 1235" or "J. Smith", though herbarium labels usually have such a number. Accepted by hand, their shared collector is "J. Smith 1234". Nor is "Smith JA" proposed with "J. Smith".
+- **`within` goes by any part of a place.** `within=Oregon` lists "Oregon, Ohio", `within=Nebraska` lists "Recife, NE, Brazil", and `within=Sweden` lists "Salem (S.), Oregon".
+- **Two more dates are read as something else.** "1923 [1932]", a transcriber's correction, is read as ten years, and comes to display "4 April 1927". "1923-06/08", which is June to August in ISO 8601, is read as 8 June.
+- **A doubt can vanish.** "Salem?, Oregon" comes to display "Salem, Oregon", with no exception.
+- **A date with a time can't be read,** so "1923-06-12 00:00:00", as a spreadsheet exports it, conflicts with "1923-06-12". So do "19230612" and "VI-12-23". "0000-00-00" counts as a known date, and conflicts with "1923".
+- **An uncertain label can drop out of every list.** Two labels "Salem", "June 1923" are uncertain between a label of 12 June and one of 13 June. Catalog one more for each day, with "Oregon" and no collector. The two are then neither proposed nor uncertain, even with `?uncertain=true`.
