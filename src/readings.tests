@@ -1,0 +1,45 @@
+// Labels that read alike but mean different things are kept apart, wherever values are compared.
+import json
+import keys
+import server/scenarios { Reply, TestClient }
+import ./facts { Field }
+import ./scene { accept, catalog, proposed, with_curator }
+
+with scenarios
+with keys.Keys, keys.KeyChecks = scene.test_keys()
+
+// Catalogs a usual label with each of these texts for one value, and returns the new ids.
+fn catalog_with(cleo: TestClient, field: Field, texts: [Str]) -> List<Int> {
+  first = cleo.get("/specimens").int_at("items.size") + 1
+  catalog(cleo, texts.map(text => match field {
+    :collector => (text, "Salem, Oregon", "12 June 1923")
+    :place => ("Lee", text, "12 June 1923")
+    :date => ("Lee", "Salem, Oregon", text)
+  }))
+
+  List.filled_by(texts.size, at => first + at)
+}
+
+// The status, or a 409's code.
+fn outcome(reply: Reply) -> Text {
+  if reply.status() == 409 { reply.text_at("code") } else { "{reply.status()}" }
+}
+
+fn accepting(cleo: TestClient, field: Field, texts: [Str]) -> Text {
+  outcome(accept(cleo, catalog_with(cleo, field, texts)))
+}
+
+fn correcting(cleo: TestClient, id: Int, field: Field, text: Str) -> Text {
+  outcome(cleo.patch("/specimens/{id}", json.object().put(field.name, text).finish()))
+}
+
+test "June 23rd is a day, and not a year" {
+  with_curator(cleo => {
+    ids = catalog_with(cleo, :date, ["June 23rd", "12 June 1923"])
+    expect cleo.get("/specimens/1").json_at("date_read_as") == `["XXXX-06-23"]`
+    expect proposed(cleo) == "" and outcome(accept(cleo, ids)) == "incompatible"
+    expect correcting(cleo, 1, :date, "12 June 1923") == "overrules_label"
+    expect accepting(cleo, :date, ["June 23rd", "23 June 1950"]) == "201"
+    expect accepting(cleo, :date, ["June 23", "12 June 1923"]) == "201"
+  })
+}
