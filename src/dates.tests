@@ -167,6 +167,33 @@ test "so are two months, or two years" {
   for way in ways { expect_fits(way, months, first, first + gap) }
 }
 
+fn ordinal(number: Int) -> Text {
+  if 11 <= number <= 13 or not (1 <= number % 10 <= 3) { return "{number}th" }
+  "{number}{["st", "nd", "rd"][number % 10 - 1]}"
+}
+
+test "an ordinal is a day, wherever it stands" {
+  for number in 1..100 {
+    (nth, day) = (ordinal(number), number.zero_pad(2))
+    for text in ["July {nth}", "JULY {nth.upper_ascii()}.", "{nth} of July", "vii {nth}"] {
+      expect (text, read_as(text)) == (text, if number <= 31 { "XXXX-07-{day}" } else { "" })
+    }
+
+    // Only a year could stand there.
+    for text in ["12 July {nth}", "12-14 July {nth}", "25/7/{nth}", "July '{nth}", "19{nth}"] {
+      expect (text, read_as(text)) == (text, "")
+    }
+  }
+}
+
+test "a month and an ordinal fit no other day that's written after the month" {
+  day = each(10..=30)
+  days = List.filled_by(21, at => at + 10)
+  expect days.filter(other => fit("June {ordinal(day)}", "June {other}")) == [day]
+  expect days.filter(other => fit("June {ordinal(day)}", "June {ordinal(other)}")) == [day]
+  expect days.filter(other => fit("June {ordinal(day)}", "June {other}, 19{day}")) == [day]
+}
+
 test "some texts give no date" {
   expect read(each("", "?", "s.d.", "n.d.", "No date")) is none
 }
