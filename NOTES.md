@@ -31,7 +31,8 @@ Reading labels:
 - Two dates are compatible if they could be the same day. A date may lack its day, month, century or year, or be a range. Months are English names, numbers or Roman numerals. `date_read_as` shows the reading. "29 Feb" with no year fits any year.
 - "1923-06-00" is June 1923, "1923-00-00" is 1923, and "12-14.6.1923" is 12 to 14 June. "00.06.1923", "12-14.6.23" and "6/12-14/1923" can't be read.
 - Two dates with only a comma between them are a range if they're consecutive days, months or years, as in "30 June, 1 July 1923". Otherwise the date can't be read.
-- 3/4/1923 could be either day, but it conflicts with 4/3/1923. Likewise "June 12" could be a day or a year, but it conflicts with "June 23".
+- 3/4/1923 could be either day, but it conflicts with 4/3/1923. Likewise "June 12" could be a day or a year, but it conflicts with "June 23" and "June 23rd".
+- A number with "st", "nd", "rd" or "th" is never a year, so "June 23rd" is only a day, and "12 June 23rd" can't be read.
 - A label's date that can't be read, such as "summer 1923", is compatible only with the same words. A curator can't type a new one like that.
 - Two collectors are compatible if their surnames, and the given names and any suffix (Jr., Sr., II, III) that both have, could be the same. A label may name only some of a team, and "et al." counts as one more person.
 - Initials that are joined to a name by "&" share its surname, as in "J. & A. Smith". So do initials that begin a list, as in "J., A. & B. Smith". A surname and a comma are taken to come before given names, so "Smith, Jones" is one person.

@@ -10,7 +10,8 @@ pub type Date =
   | unread(Text)
 
 // 3/4/1923 may have its day first or its month first, and "June 12" may give a day or a year.
-pub type Doubt = no_doubt | day_or_month | day_or_year
+// "June 12th" settles that doubt.
+pub type Doubt = no_doubt | day_or_month | day_or_year | settled_as_day
 
 const field_names: List<Text> = ["date"]
 const no_date: List<Text> = ["undated", "n d", "nd", "s d", "sd", "s dat", "sine dato"]
@@ -22,17 +23,22 @@ pub fn read(text: Str) -> Date? {
   parts = without_trailing_zeros(written)
   possible = layouts_of(parts)
   match possible.filter_map(layout => span_of(parts, layout)) {
-    [only] => :days(only, only, :no_doubt)
+    [only] => :days(only, only, if settles_doubt(parts) { :settled_as_day } else { :no_doubt })
     [first, second] =>
       :days(first, second, if possible.has("my") { :day_or_year } else { :day_or_month })
     else => :unread(written.map(part => part.text).join(" "))
   }
 }
 
+// Whether only its "th" keeps the number after a month from being a year.
+fn settles_doubt(tokens: [Token]) -> Bool {
+  tokens is [_, day] and day.is_ordinal and day.text.size == 2 and layouts_of(tokens).has("md")
+}
+
 // The mark before a token. "To" counts as a dash, and a dash outranks a comma beside it.
 type Mark = plain | comma | dash
 
-data Token { text: Text, mark: Mark }
+data Token { text: Text, mark: Mark, is_ordinal: Bool = false }
 
 // Splits a date into its numbers and words. A symbol that may matter, as in "<1923", is a word.
 fn tokens(text: Str) -> List<Token> {
@@ -57,7 +63,10 @@ fn tokens(text: Str) -> List<Token> {
   var found = List<Token>(), mark = Mark.plain
   for word in spaced.words() {
     match word {
-      "st" | "nd" | "rd" | "th" | "of" => {}
+      "st" | "nd" | "rd" | "th" => if mark == :plain and edit found.last() is some(number) {
+        number.is_ordinal = true
+      }
+      "of" => {}
       "to" => mark = :dash
       "," => if mark == :plain { mark = :comma }
       else => found.push(Token { text: word, mark: replace(edit mark, :plain) })
@@ -136,6 +145,10 @@ table layouts(shape: Str) -> Str {
 fn span_of(tokens: [Token], layout: Str) -> Span? {
   require layout.size == tokens.size
 
+  for at, token in tokens {
+    if token.is_ordinal and layout[at] == 'y' { return none }
+  }
+
   (years, months, days) =
     (fields(tokens, layout, 'y'), fields(tokens, layout, 'm'), fields(tokens, layout, 'd'))
   era: Era = if years.is_empty() {
@@ -213,6 +226,10 @@ pub fn compatible(a: Date, b: Date) -> Bool {
 
   // One outing's labels settle the same doubt in the same way, so 3/4/1923 isn't 4/3/1923.
   if a is :days(a_first, a_second, a_doubt) and b is :days(b_first, b_second, b_doubt) {
+    if (a_doubt, b_doubt) is (:settled_as_day, :day_or_year) | (:day_or_year, :settled_as_day) {
+      return spans.overlap(a_first, b_first)
+    }
+
     return spans.overlap(a_first, b_first)
       or spans.overlap(a_second, b_second)
       or (a_doubt != b_doubt
