@@ -3,7 +3,7 @@ import json
 import keys
 import server/scenarios { Reply, TestClient }
 import ./facts { Field }
-import ./scene { accept, catalog, proposed, with_curator }
+import ./scene { accept, add_to, catalog, displayed, proposed, with_curator }
 
 with scenarios
 with keys.Keys, keys.KeyChecks = scene.test_keys()
@@ -41,5 +41,34 @@ test "June 23rd is a day, and not a year" {
     expect correcting(cleo, 1, :date, "12 June 1923") == "overrules_label"
     expect accepting(cleo, :date, ["June 23rd", "23 June 1950"]) == "201"
     expect accepting(cleo, :date, ["June 23", "12 June 1923"]) == "201"
+  })
+}
+
+test "Mr. Smith's specimen doesn't become Mrs. Smith's" {
+  with_curator(cleo => {
+    _ = catalog_with(cleo, :collector, ["Mr. Smith", "Mrs. Smith"])
+    expect proposed(cleo) == ""
+    expect cleo.post("/events", `{"specimen_ids":[1,2],"collector":"Mrs. Smith"}`).status() == 201
+    expect add_to(cleo, 1, catalog_with(cleo, :collector, ["Mr. & Mrs. Smith"])).status() == 200
+    for (id, name) in [(1, "Mr. Smith"), (3, "Mr. & Mrs. Smith")] {
+      expect displayed(cleo, id) == "{name} | Salem, Oregon | 12 June 1923"
+      expect cleo.get("/specimens/{id}").json_at("exceptions") == `["collector"]`
+    }
+  })
+}
+
+test "collectors are proposed together only if their titles allow it" {
+  (first, second, wanted) = each(
+    ("Mr. Smith", "Miss Smith", ""),
+    ("M. Smith", "Mrs. J. Smith", ""),
+    ("Mr. Smith", "John Smith", "[1,2]"),
+    ("Smith", "Mrs. Smith", "[1,2]"),
+    ("Mrs. Smith", "Mrs. J. Smith", "[1,2]"),
+    ("M. Smith", "Mary Smith", "[1,2]"),
+  )
+
+  with_curator(cleo => {
+    _ = catalog_with(cleo, :collector, [first, second])
+    expect proposed(cleo) == wanted
   })
 }
