@@ -107,6 +107,75 @@ test "initials that begin a list share the next surname, whatever is between the
   expect (text, people.filter(person => fit(text, person)).join(", ")) == (text, wanted)
 }
 
+// Another of the Smiths, with a title or none.
+data Titled { title: Text, given: Text }
+
+fn titled_smiths() -> List<Titled> {
+  ["", "Mr.", "Mrs.", "Miss", "Ms."].flat_map(title => ["", "Max", "Jo"].map(given => Titled {
+    title,
+    given,
+  }))
+}
+
+fn Titled.spellings(self) -> List<Text> {
+  [@given[..], @given.first_bytes(1)].flat_map(given => [
+    "{@title} {given} Smith",
+    "leg. {@title.trim_suffix(".")} {given} Smith",
+    "Smith, {@title} {given}",
+    "Smith, {given} ({@title})",
+  ])
+}
+
+// Mrs. John Smith isn't John Smith, so only a bare surname fits her without her title.
+fn Titled.is_hers(self) -> Bool { @title is "Mrs." | "Miss" | "Ms." }
+fn Titled.is_his(self) -> Bool { @title == "Mr." or (@title == "" and @given != "") }
+fn Titled.is_bare(self) -> Bool { @title == "" and @given == "" }
+
+test "two names fit just when their titles and their given names allow it" {
+  (a, b) = (each(titled_smiths()), each(titled_smiths()))
+  titles_fit = a.title == b.title or (a.is_his() and b.is_his()) or a.is_bare() or b.is_bare()
+  could_be_one = titles_fit and (a.given == b.given or a.given == "" or b.given == "")
+  for text in a.spellings() {
+    for other in b.spellings() {
+      expect (text, other, fit(text, other)) == (text, other, could_be_one)
+    }
+  }
+}
+
+test "no name that could be hers is taken to say all that Mr. Smith does" {
+  for smith in titled_smiths() {
+    for text in smith.spellings() {
+      expect (text, team(text).covers(team("Mr. Smith"))) == (text, smith.is_his())
+    }
+  }
+}
+
+test "no initial is short for a title" {
+  title = each("Mrs.", "Miss", "Ms.", "Mme.", "Mlle", "Sir", "Lady", "Capt.", "Dr.", "Mr.")
+  expect not fit("{title[..1]}. Smith", "{title} J. Smith")
+  expect not fit("{title[..1]}. J. Smith", "{title} J. Smith")
+}
+
+test "a couple is two people, however it's written" {
+  with_word = each("&", "and")
+  text = each(
+    "Mr. {with_word} Mrs. J. Smith",
+    "leg. Mrs {with_word} Mr J. Smith",
+    "Mr. J. {with_word} Mrs. J. Smith",
+    "Mrs. J. {with_word} Mr. J. Smith",
+    "Mr. J. Smith {with_word} Mrs. J. Smith",
+    "Smith, Mr. {with_word} Mrs. J.",
+    "Smith, Mr. J. {with_word} Mrs. J.",
+  )
+
+  people = ["", "Mr.", "Mrs.", "Miss"].flat_map(
+    title => ["J. Smith", "B. Smith", "J. Jones"].map(name => "{title} {name}")
+  )
+  expect team(text).size() == 2
+  expect people.filter(person => fit(text, person)).join(",")
+    == " J. Smith,Mr. J. Smith,Mrs. J. Smith"
+}
+
 test "some texts name nobody" {
   expect read(each("", "?", "Anon.", "leg.", "unknown")) is none
 }
