@@ -35,6 +35,9 @@ Reading labels:
 - A number with "st", "nd", "rd" or "th" is never a year, so "June 23rd" is only a day, and "12 June 23rd" can't be read.
 - A label's date that can't be read, such as "summer 1923", is compatible only with the same words. A curator can't type a new one like that.
 - Two collectors are compatible if their surnames, and the given names and any suffix (Jr., Sr., II, III) that both have, could be the same. A label may name only some of a team, and "et al." counts as one more person.
+- "Mr.", "Mrs.", "Miss" and "Ms." all conflict with one another, and "Smith" fits any of them, but says less. "John Smith" fits "Mr. Smith", and says all that it does. The other three count as a first given name, so "Mrs. J. Smith" conflicts with "J. Smith", and "Mrs. Smith" with "Mary Smith".
+- An initial is never short for a title. Besides those four, the titles are "Mme.", "Mlle", "Sir", "Lady" and "Capt." or "Captain", which count as given names, and "Dr.", "Prof." and "Rev.", which are ignored.
+- "Mr. & Mrs. J. Smith" is two people, Mr. J. Smith and Mrs. J. Smith.
 - Initials that are joined to a name by "&" share its surname, as in "J. & A. Smith". So do initials that begin a list, as in "J., A. & B. Smith". A surname and a comma are taken to come before given names, so "Smith, Jones" is one person.
 
 The gazetteer:
