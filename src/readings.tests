@@ -72,3 +72,21 @@ test "collectors are proposed together only if their titles allow it" {
     expect proposed(cleo) == wanted
   })
 }
+
+test "north of Bend isn't the town of North Bend" {
+  with_curator(cleo => {
+    for (first, second, wanted) in [
+      ("North Bend, Oregon", "north of Bend, Oregon", "incompatible"),
+      ("N Bend, Oregon", "N of Bend, Oregon", "incompatible"),
+      ("N of Bend, Oregon", "north of Bend, Oregon", "201"),
+      ("N. Bend, Oregon", "North Bend, Oregon", "201"),
+      ("5 mi N Bend, Oregon", "5 mi north of Bend, Oregon", "201"),
+      ("North Fork of Pine Creek", "North Fork Pine Creek", "201"),
+    ] {
+      expect (first, accepting(cleo, :place, [first, second])) == (first, wanted)
+    }
+
+    id = catalog_with(cleo, :place, ["north of Bend, Oregon"])[0]
+    expect correcting(cleo, id, :place, "North Bend, Oregon") == "overrules_label"
+  })
+}
