@@ -41,6 +41,7 @@ test applies {
   "North Dakota", "N. Dakota"               => true
   "United States", "U.S.A."                 => true
   "Miss.", "Miss"                           => true
+  "north of Bend", "N of Bend"              => true
   "New York, New York", "NY, New York, USA" => true
 
   "Oregon", "Ore."                          => false
@@ -51,6 +52,8 @@ test applies {
   "WA", "Washington"                        => false
   "New York, New York", "Albany, New York"  => false
   "Mount, Montana", "MT"                    => false
+  "North Bend", "north of Bend"             => false
+  "north of Bend", "N. Bend"                => false
 }
 
 test "an implied part is matched as any other, but its full stop doesn't make it short" {
@@ -60,6 +63,7 @@ test "an implied part is matched as any other, but its full stop doesn't make it
   expect not covers("Jackson < Miss.", "Jackson", each("Missouri", "Mississippi"))
   expect not covers("Miss. = Mississippi", "Jackson, Mississippi", "Jackson, Missouri")
   expect not covers("Portland < Southwest", "Portland", "So.")
+  expect not covers("Pony Slough < North Bend", "Pony Slough", each("north of Bend", "N of Bend"))
 }
 
 test "a part isn't counted twice, however it's spelled or implied" {

@@ -164,6 +164,40 @@ test "each compass point fits just itself, with full stops or in words" {
   expect_told_apart(spellings.map(ways => ways.map(way => "{before}{way}{after}")))
 }
 
+const directions: List<Text> = [
+  "N/N./No./north/North.",
+  "E/E./east",
+  "SW/S.W./S. W./south-west/Southwest",
+  "NNE/N.N.E./north-north-east",
+]
+
+test "a direction from a town isn't part of a town's name, unless it follows a number" {
+  ways = each(directions).split('/').list()
+  (before, after) = each(("", ""), ("woods ", ", Oregon"), ("Site 5, ", ""), ("", " 5 mi"))
+  expect_told_apart([
+    ways.flat_map(way => ["of", "OF the"].map(of => "{before}{way} {of} Bend{after}")),
+    ways.map(way => "{before}{way} Bend{after}"),
+  ])
+
+  for number in ["5 mi", "0.5km", "1/2 mi", "½ mi", "two miles", "Oregon, ca. 5 mi"] {
+    expect_told_apart([
+      ways.flat_map(way => ["{number} {way} of Bend", "{number} {way} Bend"]),
+      ways.map(way => "{number} {way} of Salem"),
+    ])
+  }
+}
+
+test "an \"of\" after anything else is ignored" {
+  name = each("North Fork", "Isle", "Mt.", "Northern Gulf", "N. Fork")
+  expect fit("{name} of Pine", "{name} Pine")
+  expect fit(each("U.S. of A.", "U. S. of America"), "USA")
+}
+
+test "the same words fit wherever their commas are, even beside a direction" {
+  expect fit("Hwy 20, N of Bend, Oregon", "Hwy 20 north of Bend Oregon")
+  expect not fit("Hwy 20, N of Bend, Oregon", "Hwy 20, N Bend Oregon")
+}
+
 test "places with different Roman numerals conflict, even after a full stop" {
   units = ["", "I", "II", "III", "IV", "V", "VI", "VII", "VIII", "IX"]
   numerals = List.filled_by(39, at => "X".repeat((at + 1) / 10) + units[(at + 1) % 10])
@@ -211,10 +245,13 @@ test spelled {
 test "a respelled place still fits both its label and its correction" {
   ways = [
     "N.E.", "NE", "north-east", "N. of E.", "north of E.", "north of east", "N East", "N.S.W.",
+    "N. E. of", "NE of", "north E", "N of",
   ]
-  (label, full) = ("5 mi {each(ways)} Portland", "5 mi. {each(ways)} Portland, Ore.")
+
+  (long, short) = each(("5 mi", "5 mi."), ("creek", "Cr."))
+  (label, full) = ("{long} {each(ways)} Portland", "{short} {each(ways)} Portland, Ore.")
   if not place(full).covers(place(label)) { return }
-  known = place(full).spelled_as_on(place(label)) else panic("it has the label's \"mi\"")
+  known = place(full).spelled_as_on(place(label)) else panic("it has the label's first word")
   expect fit(known, label) and fit(known, full)
 }
 
