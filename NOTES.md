@@ -26,6 +26,7 @@ Reading labels:
 - In a place, a comma between a digit and exactly three more digits separates thousands, so "4,000 ft" is "4000 ft". "4,5" isn't "45" or "4.5".
 - A word is abbreviated if it ends with a full stop, or is in a built-in English glossary (Mt, Ck, Wm, US states). A word of over four letters has to leave out at least three, so "Niger." isn't Nigeria. In a place, one direction is never short for another, and nor is one Roman numeral below XL, so "So." isn't "SW" and "II." isn't "III".
 - Letters with full stops that spell a compass point are that direction, and so are its words in full, so "N.E.", "N. E.", "N.E" and "north-east" all fit "NE". "N E", "N. East" and "N. of E." are two words each, and "N.S.W." is New South Wales.
+- An "of" straight after a direction counts as a word, unless a number comes earlier in that part. So "N of Bend" conflicts with "N Bend", and "5 mi N of Bend" fits "5 mi N Bend". The number may be in figures or an English word, but not a Roman numeral. Any other "of" is ignored, and so is "the". The same words still fit wherever their commas are, so "5 mi, N of Bend" fits "5 mi N of Bend".
 - Two places are compatible if each comma-separated part of one matches a different whole part that the other has or implies, in any order, or if they have the same words. A semicolon, a colon, a round bracket or a line break counts as a comma. Without an entry, "Salem" conflicts with "Oregon", even in a group that also has "Salem, Oregon".
 - Moving a comma needs no flag, so "Virginia" can be completed to "West, Virginia", which fits "West Virginia".
 - Two dates are compatible if they could be the same day. A date may lack its day, month, century or year, or be a range. Months are English names, numbers or Roman numerals. `date_read_as` shows the reading. "29 Feb" with no year fits any year.

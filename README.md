@@ -92,6 +92,8 @@ Adding or withdrawing gets 409 `incompatible` if it would put two known places o
 ### Limits of reading
 "5 mi N. E. Portland" is taken as northeast of Portland, and never as north of East Portland. So is "5 mi north East Portland". An "of" keeps the two apart.
 
+A text can't always say whether a direction is part of a name, so only an "of" decides. "N Bend" is taken as the town of North Bend, and conflicts with "N of Bend" even if that's what it meant. After any number in the same part, the "of" is ignored. So "5 mi north of Bend" fits "5 mi North Bend", and "Hwy 101 North Bend" fits "Hwy 101 north of Bend".
+
 In a place, "1,500" is always 1500, and never one and a half.
 
 ### Speed

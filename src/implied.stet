@@ -107,7 +107,7 @@ fn Spelling.matches(self, wanted: [Word], strictness: Strictness) -> Bool {
         is_same_word(word, other) and (not @is_implied or words.spells_out(word, other))
     }
 
-    if not is_match { return false }
+    if not is_match or differ_by_of(word, other) { return false }
   }
 
   true

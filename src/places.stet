@@ -3,6 +3,7 @@
 part implied
 
 import fnv
+import unicode
 import ./words { Phrase, Word }
 
 pub type Place {
@@ -41,7 +42,7 @@ const acronyms = words.glossary("""
 
 const usa_in_full: Phrase = [
   Word { text: "united" },
-  Word { text: "states" },
+  Word { text: "states", of: :optional },  // Its "S." looks like a direction.
   Word { text: "america" },
 ]
 
@@ -62,7 +63,7 @@ const no_place: List<Text> = ["s loc", "sine loco"]
 pub fn read(text: Str) -> Place? {
   phrases = words.phrases(text, glossary)
   parts = phrases
-    .map(phrase => with_one_usa(with_compass_points(phrase).flat_map(spelled_out)))
+    .map(phrase => with_one_usa(with_ofs_marked(with_compass_points(phrase)).flat_map(spelled_out)))
     .filter(part => not part.is_empty())
   if parts.is_empty() or words.says_nothing(phrases, field_names, no_place) { return none }
   all_words = parts.flat_map(part => part)
@@ -130,6 +131,30 @@ fn is_cardinal(word: Word) -> Bool {
   word.text is "n" | "s" | "e" | "w" | "north" | "south" | "east" | "west"
 }
 
+// Only its "of" tells "north of Bend" from the town of North Bend. But after a distance, labels
+// often leave that out.
+fn with_ofs_marked(take phrase: Phrase) -> Phrase {
+  var marked = phrase
+  for at in 1..marked.size {
+    if marked[at].text == "of" and direction_of(marked[at - 1]) is not none {
+      marked[at - 1].of = if marked[..at].any(is_number) { :optional } else { :counts }
+    }
+  }
+
+  marked
+}
+
+const number_names: List<Text> = [
+  "half", "quarter", "one", "two", "three", "four", "five", "six", "seven", "eight", "nine", "ten",
+  "eleven", "twelve", "thirteen", "fourteen", "fifteen", "sixteen", "seventeen", "eighteen",
+  "nineteen", "twenty", "thirty", "forty", "fifty", "sixty", "seventy", "eighty", "ninety",
+  "hundred", "thousand",
+]
+
+fn is_number(word: Word) -> Bool {
+  number_names.has(word.text) or word.text.chars.any(char => unicode.category(char).label[0] == 'N')
+}
+
 fn spelled_out(word: Word) -> List<Word> {
   if word.text is "of" | "the" { return [] }
   if word.text.has(',') { return [Word { text: without_thousands_commas(word.text) }] }
@@ -157,7 +182,7 @@ fn with_one_usa(part: [Word]) -> Phrase {
     found.push(word)
     if found.size >= 3 and is_same_part(found.last_items(3), usa_in_full) {
       found.truncate(found.size - 3)
-      found.extend(usa_in_full.first_items(2))
+      found.extend(usa_in_full.first_items(2).map(each => Word { text: each.text }))
     }
   }
 
@@ -165,12 +190,16 @@ fn with_one_usa(part: [Word]) -> Phrase {
 }
 
 fn is_same_word(a: Word, b: Word) -> Bool {
-  if not words.could_be_same(a, b) { return false }
+  if not words.could_be_same(a, b) or differ_by_of(a, b) { return false }
   if a.text == b.text or a.meanings.has(b.text) or b.meanings.has(a.text) { return true }
 
   // "So." begins "southwest", and "II." begins "III", but each is another direction or number.
   if direction_of(a) is some(first) and direction_of(b) is some(second) { return first == second }
   not (is_roman_numeral(a) and is_roman_numeral(b))
+}
+
+fn differ_by_of(a: Word, b: Word) -> Bool {
+  (a.of, b.of) is (:counts, :absent) | (:absent, :counts)
 }
 
 fn direction_of(word: Word) -> Int? {
@@ -229,12 +258,14 @@ pub fn Place.spelled_as_on(self, label: Place) -> Text? {
   parts.map(text_of).join(", ")
 }
 
-// An "of" keeps two directions from being read back as one.
+// A "the", which is ignored, keeps two directions from being read back as one.
 fn text_of(part: Phrase) -> Text {
   List
     .filled_by(part.size, at => {
-      of = if at > 0 and is_cardinal(part[at - 1]) and is_cardinal(part[at]) { "of " } else { "" }
-      "{of}{part[at].text}{if part[at].is_shortened { "." } else { "" }}"
+      word = part[at]
+      is_in_run = is_cardinal(word) and part.get(at + 1) is some(next) and is_cardinal(next)
+      after = if word.of != :absent { " of" } else if is_in_run { " the" } else { "" }
+      "{word.text}{if word.is_shortened { "." } else { "" }}{after}"
     })
     .join(" ")
 }
@@ -246,7 +277,7 @@ fn Place.respelled(self, part: [Word], written: [Word]) -> Phrase {
 
     // "OR" brings in entries that the label's "Ore." wouldn't, and is no vaguer.
     is_needed = @implies_any() and is_no_vaguer(word, written[at])
-    if is_abbreviated and not is_needed { written[at] } else { word }
+    if is_abbreviated and not is_needed { Word { ..written[at], of: word.of } } else { word }
   })
 }
 

@@ -5,7 +5,15 @@ import unicode
 pub type Letters = Text where it.size > 0
 
 // `text` is in lower case and has no accents. `meanings` has what a glossary says it stands for.
-pub data Word { text: Letters, is_shortened: Bool = false, meanings: List<Text> = [] }
+pub data Word {
+  text: Letters,
+  is_shortened: Bool = false,
+  meanings: List<Text> = [],
+  of: Of = :absent,  // Only a place's directions have one.
+}
+
+// Whether "of" came next. It counts in "N of Bend", and is optional in "5 mi N of Bend".
+pub type Of = absent | counts | optional
 
 // The words between two commas, or other such marks.
 pub type Phrase = List<Word>
