@@ -3,7 +3,7 @@ import json
 import keys
 import server/scenarios { Reply, TestClient }
 import ./facts { Field }
-import ./scene { accept, add_to, catalog, displayed, proposed, with_curator }
+import ./scene { accept, add_to, catalog, displayed, enter, proposed, with_curator }
 
 with scenarios
 with keys.Keys, keys.KeyChecks = scene.test_keys()
@@ -31,6 +31,12 @@ fn accepting(cleo: TestClient, field: Field, texts: [Str]) -> Text {
 
 fn correcting(cleo: TestClient, id: Int, field: Field, text: Str) -> Text {
   outcome(cleo.patch("/specimens/{id}", json.object().put(field.name, text).finish()))
+}
+
+// The places of the events within a region.
+fn within(cleo: TestClient, region: Str) -> Text {
+  page = cleo.get("/events?within={region.percent_encode()}")
+  List.filled_by(page.int_at("items.size"), at => page.text_at("items.{at}.place")).join(" | ")
 }
 
 test "June 23rd is a day, and not a year" {
@@ -88,5 +94,36 @@ test "north of Bend isn't the town of North Bend" {
 
     id = catalog_with(cleo, :place, ["north of Bend, Oregon"])[0]
     expect correcting(cleo, id, :place, "North Bend, Oregon") == "overrules_label"
+  })
+}
+
+test "an entry doesn't make one place of two that share an abbreviation" {
+  (name, short, other) =
+    each(("Western Australia", "WA", "Washington"), ("Baja California", "BC", "British Columbia"))
+
+  entry = each("{name} = {short}", "{short} = {name}")
+  (first, both, second) = ("Albany, {name}", "Albany, {short}", "Albany, {other}")
+  with_curator(cleo => {
+    expect enter(cleo, entry).status() == 201
+    ids = catalog_with(cleo, :place, [first, second])
+    expect proposed(cleo) == "" and outcome(accept(cleo, ids)) == "incompatible"
+    expect accepting(cleo, :place, [first, both]) == "201"
+    expect accepting(cleo, :place, [second, both]) == "201"
+    expect accepting(cleo, :place, [first, second, both]) == "incompatible"
+
+    // Nor does correcting a label to the abbreviation.
+    expect ids.all(id => correcting(cleo, id, :place, both) == "200")
+    expect proposed(cleo) == "" and outcome(accept(cleo, ids)) == "incompatible"
+  })
+}
+
+test "Perth isn't within Washington" {
+  with_curator(cleo => {
+    expect enter(cleo, "Western Australia = WA | Washington < USA").status() == 201
+    (perth, seattle) = ("Perth, Western Australia", "Seattle, Washington")
+    expect [perth, seattle].all(place => accepting(cleo, :place, [place]) == "201")
+    expect within(cleo, "Washington") == seattle and within(cleo, "USA") == seattle
+    expect within(cleo, "Western Australia") == perth
+    expect accepting(cleo, :place, [seattle, "United States"]) == "201"
   })
 }
