@@ -40,6 +40,8 @@ test applies {
   "Mount Hood", "Mt. Hood"                  => true
   "North Dakota", "N. Dakota"               => true
   "United States", "U.S.A."                 => true
+  "USA", "U.S.A."                           => true
+  "South Carolina", "SC"                    => true
   "Miss.", "Miss"                           => true
   "north of Bend", "N of Bend"              => true
   "New York, New York", "NY, New York, USA" => true
@@ -50,6 +52,8 @@ test applies {
   "Missoula", "Miss."                       => false
   "Miss.", "Mississippi"                    => false
   "WA", "Washington"                        => false
+  "SC", "South Carolina"                    => false
+  "USA", "United States of America"         => false
   "New York, New York", "Albany, New York"  => false
   "Mount, Montana", "MT"                    => false
   "North Bend", "north of Bend"             => false
@@ -64,6 +68,90 @@ test "an implied part is matched as any other, but its full stop doesn't make it
   expect not covers("Miss. = Mississippi", "Jackson, Mississippi", "Jackson, Missouri")
   expect not covers("Portland < Southwest", "Portland", "So.")
   expect not covers("Pony Slough < North Bend", "Pony Slough", each("north of Bend", "N of Bend"))
+}
+
+// Each abbreviation could stand for two different places. The glossary has just some of them.
+table Homonym | short: Str      | first: Str                  | second: Str {
+  state       | "WA"            | "Western Australia"         | "Washington"
+  acronym     | "BC"            | "Baja California"           | "British Columbia"
+  dotted      | "B.C."          | "Baja California"           | "British Columbia"
+  country     | "U.S.A."        | "Union of South Africa"     | "United States"
+  cut_short   | "Miss."         | "Mississippi"               | "Missouri"
+  unlisted    | "NT"            | "Northern Territory"        | "Northwest Territories"
+  foreign     | "CHE"           | "Switzerland"               | "Chechnya"
+  long        | "Cala"          | "Calabria"                  | "Calaveras"
+  one_word    | "St. Helena"    | "Station Helena"            | "Saint Helena"
+  one_part    | "Esperance, WA" | "Esperance, West Australia" | "Esperance, Washington"
+}
+
+// Every way to enter one of its names as the same as the abbreviation, or to leave that out.
+fn Homonym.ways_to_enter(self, name: Str) -> List<Text> {
+  ["", "{name} = {@short}", "{@short} = {name}"]
+}
+
+test "no entries make two places one just because they share an abbreviation" {
+  pair = each(Homonym.all)
+  (first, second) = (each(pair.ways_to_enter(pair.first)), each(pair.ways_to_enter(pair.second)))
+  entries = "{first} | {second} | {pair.first} < Eastland | {pair.second} < Westland"
+  for (name, entry, region, others) in [
+    (pair.first, first, "Eastland", [pair.second, "Westland"]),
+    (pair.second, second, "Westland", [pair.first, "Eastland"]),
+  ] {
+    expect covers(entries, name, region) and not others.any(other => covers(entries, name, other))
+
+    // A label's own abbreviation fits each name that's entered for it.
+    expect entry == "" or (covers(entries, name, pair.short) and covers(entries, pair.short, name))
+  }
+}
+
+test "an entry for an abbreviation applies to a name only once that's entered for it" {
+  pair = each(Homonym.all)
+  entries = "{pair.short} < Earth | {pair.first} = {pair.short}"
+  expect covers(entries, pair.first, "Earth") and not covers(entries, pair.second, "Earth")
+}
+
+test "an abbreviation that's only another name matches just that abbreviation" {
+  entries = "Westralia = WA | Baja = BC | America = USA"
+  for (place, fitting, others) in [
+    ("Westralia", ["WA", "Wa.", "wa"], ["Wash.", "Washington", "Washington."]),
+    ("Baja", ["BC", "B.C.", "bc"], ["Brit. Col.", "B. Columbia", "British Columbia"]),
+    ("America", ["USA", "U.S.A.", "U.S."], ["United States", "U. States", "Unit. St."]),
+  ] {
+    expect (fitting[..] + others).filter(other => covers(entries, place, other)) == fitting
+  }
+}
+
+test "an abbreviation that a place lies within still stands for its names" {
+  entries = each("Walla Walla = WA | Walla Walla < WA", "Walla Walla < WA | Walla Walla = WA")
+  expect covers("{entries} | Washington < USA", "Walla Walla", "Washington, United States")
+  expect covers("Perth < WA | WA = Western Australia", "Perth", "Western Australia")
+}
+
+test "other names lead on to one another, unless two only share an abbreviation" {
+  (first, middle, last) = each(
+    ("Serendib", "Ceylon", "Sri Lanka"),
+    ("Milano", "Milan", "Mailand"),
+    ("Leningrad", "St. Petersburg", "Petrograd"),
+    ("Leningrad", "St. Petersburg", "Saint Petersburg"),
+  )
+
+  entries = "{first} = {middle} | {middle} = {last}"
+  expect covers(entries, first, last) and covers(entries, last, first)
+}
+
+test "a label that's corrected to an abbreviation is still told from its other name" {
+  pair = each(Homonym.all)
+  gazetteer = Gazetteer(entries_of("{pair.first} = {pair.short} | {pair.second} = {pair.short}"))
+  (name, other) = each((pair.first, pair.second), (pair.second, pair.first))
+  spelled = gazetteer.place("Cr., {pair.short}").spelled_as_on(gazetteer.place("Creek, {name}"))
+  known = gazetteer.place(spelled else panic("it has the label's \"Creek\""))
+  expect known.covers(gazetteer.place("Creek, {name}")) and not known.covers(gazetteer.place(other))
+
+  // One that the label had too, or didn't have at all, stays as it is.
+  for label in ["Creek, {pair.short}", "Creek"] {
+    text = gazetteer.place("Cr., {pair.short}").spelled_as_on(gazetteer.place(label))
+    expect gazetteer.place(text else panic("it has \"Creek\"")).covers(gazetteer.place(other))
+  }
 }
 
 test "a part isn't counted twice, however it's spelled or implied" {
@@ -168,6 +256,8 @@ table Wording | text: Str {
   mt          | "Mt."
   montana     | "Montana"
   macon       | "Macon"
+  new_mexico  | "New Mexico"
+  nm          | "NM"
 }
 
 type Wordings = List<Wording> where 1 <= it.size <= 3
