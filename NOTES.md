@@ -18,6 +18,7 @@
 12. Changing the gazetteer never changes what a specimen displays, its exceptions or its event.
 13. A merge of two events loses no specimen. The event that stays lists all that either one listed, even if other requests come at the same time.
 14. A merge is done whole or not at all, so one that's refused changes nothing.
+15. A `same_as` entry never makes two places in full compatible just because they share an abbreviation.
 
 ## Other rules
 Reading labels:
@@ -43,7 +44,9 @@ Reading labels:
 
 The gazetteer:
 - A place that has or implies every part of an entry's `place` implies the parts of its `within`. `same_as` works both ways. So an entry for "Salem, Oregon" doesn't apply to "Salem Oregon", which is one part.
-- An entry applies only to the same words, or to the glossary's abbreviations of them, and never the other way, so "WA" within "Australia" doesn't apply to "Washington". "OR" brings in Oregon's entries, and "Ore." and "U.S." bring in nothing until an entry names them. An implied "Miss." doesn't match "Missouri".
+- An entry applies only to the same words, or to the glossary's abbreviations of them, and never the other way, so "WA" within "Australia" doesn't apply to "Washington", nor one for "USA" to "United States". "OR" brings in Oregon's entries, and "Ore." and "U.S." bring in nothing until an entry names them. An implied "Miss." doesn't match "Missouri".
+- An abbreviation that a place implies only through `same_as` matches just that abbreviation, in a label or in another entry. It never stands for the glossary's name in full, or brings in that name's entries. A label's own abbreviation does both, and so does one that's implied through `within`.
+- `same_as` never leads from a name to its abbreviation, and on to another name that it's short for. An entry's text is short for the other if it has at most three letters. So is one whose letters the other has in order, if it has an abbreviated word or is at most half as long. "Serendib" still leads through "Ceylon" to "Sri Lanka".
 - A part that a place already has or implies, even abbreviated, isn't counted twice. So with "N.Y." same as "New York", "Albany, New York" still conflicts with "New York, N.Y.". A part that one entry gives twice, as in "New York, New York", does count twice.
 - Implied parts are never displayed, and don't count toward a place's number of parts.
 - Entries are told apart by their exact texts, so "A" same as "B" and "B" same as "A" are two. One that's withdrawn and added again gets a new id.
@@ -53,7 +56,7 @@ The gazetteer:
 
 What counts as known:
 - A specimen's known date and place are those that it displays, and its label's when it displays less without contradicting them. In an event, so is what it displayed before it joined, unless that's contradicted.
-- A correction that says all that the label does takes its place, so "Salem" completed to "Salem, Oregon" can join "Oregon". A word that it abbreviates is still known as the label spells it, so "Missouri" corrected to "Miss." can't join "Mississippi". If "Ore." is corrected to "OR", and that place implies anything, it's known as "OR".
+- A correction that says all that the label does takes its place, so "Salem" completed to "Salem, Oregon" can join "Oregon". A word that it abbreviates is still known as the label spells it, so "Missouri" corrected to "Miss." can't join "Mississippi". So is a name that an entry abbreviates, so "Western Australia" corrected to "WA" can't join "Washington". If "Ore." is corrected to "OR", and that place implies anything, it's known as "OR".
 - A fuller value that a specimen gains by joining takes its label's place only once it's detached.
 - If a completed value is made vaguer, the label counts again. Where that leaves none of the label's parts, as when "Salem" became "Salem, Oregon" and then "Oregon", the completed value counts in its place.
 - A label is overruled only while a value that contradicts it is still known. Once that's withdrawn, or made vague enough to fit, the label counts again.

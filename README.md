@@ -85,7 +85,13 @@ The first label now implies "USA", so it says all that the second does, and the 
 
 **Entries are trusted.** "Salem" within "Oregon" applies to every Salem, even "Salem, Massachusetts". "Salem, Oregon" within "Marion Co." is the safer form.
 
-Write an entry's `place` in full. It applies to the same words and to the glossary's abbreviations of them, so one for "Oregon" applies to "OR". It doesn't apply to "Ore." until you add "Ore." same as "Oregon", and one for "Mt. Hood" doesn't apply to "Mount Hood".
+Write an entry's `place` in full. It applies to the same words and to the glossary's abbreviations of them, so one for "Oregon" applies to "OR". It doesn't apply to "Ore." until you add "Ore." same as "Oregon", and one for "Mt. Hood" doesn't apply to "Mount Hood", nor one for "USA" to "United States".
+
+With "Western Australia" same as "WA", a label's "WA" fits it, and "Washington" still conflicts with it. That has limits:
+- A label's own "WA" fits both, and brings in the entries of both. So "Perth, WA" is listed within Washington too.
+- So does the "WA" in "Perth" within "WA", so write a `within` in full as well. And an entry for "WA" applies to every name that's entered as the same as it.
+- The abbreviation is never spelled out, even if it has just one meaning. With "Leningrad" same as "St. Petersburg", it takes another entry to fit "Saint Petersburg".
+- Any text of up to three letters counts as an abbreviation, so "Tokyo" and "Yedo" aren't joined by each being the same as "Edo". A longer one only counts if its letters come from the name.
 
 Adding or withdrawing gets 409 `incompatible` if it would put two known places of an event in conflict. The message names the event and a specimen, which you can detach or correct first. A withdrawal that would overrule a label needs the flag, as a correction does.
 

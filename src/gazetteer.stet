@@ -1,7 +1,7 @@
 // What curators have said of where places lie and what else they're called, and so which parts a
 // place implies.
 import sql { Row }
-import ./places { PartKey, Place, Region }
+import ./places { Origin, PartKey, Place, Region, Strictness }
 
 pub type Relation = within | same_as
 pub Relation is Row
@@ -10,7 +10,26 @@ pub data Entry { place: Text, relation: Relation, other: Text }
 pub Entry is Row
 
 // A place that lies in `given` implies the parts of `implied`.
-data Rule { given: Frozen<Region>, implied: Frozen<Region> }
+data Rule {
+  given: Frozen<Region>,
+  implied: Frozen<Region>,
+  strictness: Strictness = :as_entered,
+  origin: Origin = :region,
+}
+
+// Returns the rules for both ways. No place goes from its name to an abbreviation and on to another
+// name, since two places can share one.
+fn same_as(a: Frozen<Region>, b: Frozen<Region>) -> List<Rule> {
+  (a_is_short, b_is_short) = (a.value.abbreviates(b.value), b.value.abbreviates(a.value))
+  [(a, a_is_short, b, b_is_short), (b, b_is_short, a, a_is_short)].map(
+    ((given, spells_out, implied, shortens)) => Rule {
+      given,
+      implied,
+      strictness: if spells_out { :to_spell_out } else { :as_entered },
+      origin: if shortens { :abbreviation } else { :other_name },
+    }
+  )
+}
 
 pub type Gazetteer {
   // Each rule is under the key of its rarest part, so that a place in Oregon doesn't have to look
@@ -25,8 +44,10 @@ pub fn Gazetteer.new(entries: [Entry]) -> Gazetteer {
     // An entry is refused if it names no place, but a later version may read it differently.
     place = region_named(edit regions, entry.place) else continue
     other = region_named(edit regions, entry.other) else continue
-    rules.push(Rule { given: place, implied: other })
-    if entry.relation == :same_as { rules.push(Rule { given: other, implied: place }) }
+    match entry.relation {
+      :within => rules.push(Rule { given: place, implied: other })
+      :same_as => rules.append(same_as(place, other))
+    }
   }
 
   var uses_of = Map<PartKey, Int>(), by_key = Map<PartKey, List<Rule>>()
@@ -57,8 +78,8 @@ pub fn Gazetteer.applied_to(self, take written: Place) -> Place {
   for _ in 0..@rule_count {
     var next = List<read Rule>(), has_grown = false
     for rule in waiting {
-      if place.lies_in(rule.given.value) {
-        place.imply(rule.implied.value)
+      if place.lies_in(rule.given.value, rule.strictness) {
+        place.imply(rule.implied.value, rule.origin)
         next.append(@rules_for(rule.implied.keys, edit seen))
         has_grown = true
       } else {

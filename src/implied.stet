@@ -36,12 +36,50 @@ pub fn Region.new(place: Place) -> Region {
   Region { keys: parts.map(part => part.key), parts }
 }
 
+// Whether this is short for `name`, given that an entry has them as the same place. No glossary has
+// every abbreviation, so this goes by their letters. A code such as "CH" can be short for anything.
+pub fn Region.abbreviates(self, name: Region) -> Bool {
+  (short, long) = (@letters(), name.letters())
+  if short.size <= 3 { return true }
+  is_marked = @parts.any(part => part.words.value.any(word => word.is_abbreviated()))
+  (if is_marked { short.size < long.size } else { 2 * short.size <= long.size })
+    and is_picked_from(short, long)
+}
+
+fn Region.letters(self) -> Text {
+  var found = ""
+  for part in @parts {
+    for word in part.words.value {
+      found.add(if word.is_from_acronym { word.text.first_bytes(1) } else { word.text[..] })
+    }
+  }
+
+  found
+}
+
+// Whether `long` has the letters of `short`, in that order.
+fn is_picked_from(short: Str, long: Str) -> Bool {
+  var at = 0
+  for letter in long.bytes {
+    if short.get(at) == letter { at += 1 }
+  }
+
+  at == short.size
+}
+
+// How a place comes to have a part. A part matches no more than it would by an earlier way.
+pub type Origin =
+  | written
+  | region        // The place lies within it.
+  | other_name    // The place is the same as it.
+  | abbreviation  // The same, where it's short for the name that the place has.
+
 // The parts that one entry implies have the same `source`, and a place's own have none.
-data Held { part: Part, source: Int? }
+data Held { part: Part, source: Int?, origin: Origin }
 
 // Gets the place ready for the gazetteer's entries, and returns its parts' keys.
 pub fn Place.prepare(edit self) -> List<PartKey> {
-  @held = @parts.map(phrase => Held { part: Part(phrase), source: none })
+  @held = @parts.map(phrase => Held { part: Part(phrase), source: none, origin: :written })
   for Held { part, .. } in @held {
     if not part.is_cut_short { @needed_bits |= part.bits() }
     @offered_bits |= if part.is_cut_short { ~u64(0) } else { part.bits() }
@@ -50,10 +88,10 @@ pub fn Place.prepare(edit self) -> List<PartKey> {
   @held.map(each => each.part.key)
 }
 
-pub fn Place.imply(edit self, region: Region) {
+pub fn Place.imply(edit self, region: Region, origin: Origin) {
   source = @held.size
   for part in region.parts {
-    @held.push(Held { part, source })
+    @held.push(Held { part, source, origin })
     @implied_initials |= part.initials
     @offered_bits |= part.bits()
   }
@@ -62,10 +100,15 @@ pub fn Place.imply(edit self, region: Region) {
 fn Place.implies_any(self) -> Bool { @held.size > @parts.size }
 
 // Whether an entry for this region applies to the place, as far as what it implies is known yet.
-pub fn Place.lies_in(self, region: Region) -> Bool {
-  region.parts.all(part => @has(part, :as_entered))
+pub fn Place.lies_in(self, region: Region, strictness: Strictness) -> Bool {
+  region.parts.all(part => @has(part, strictness))
     and (region.parts.size == 1
-      or @pair_with(region.parts.map(part => part.words.value), :as_entered) is not none)
+      or @pair_with(region.parts.map(part => part.words.value), strictness) is not none)
+}
+
+// Whether an entry gives this part as short for one of the place's names.
+fn Place.is_abbreviated_as(self, part: [Word]) -> Bool {
+  @held.any(each => each.origin == :abbreviation and each.spelling().matches(part, :as_compared))
 }
 
 // Whether the place has or implies each of the other's parts.
@@ -77,8 +120,9 @@ fn Place.implies(self, other: Place) -> Bool {
     and @pair_with(other.parts, :as_compared) is not none
 }
 
-// A wanted part is another place's, or else an entry's, which only applies to its own words.
-type Strictness = as_compared | as_entered
+// A wanted part is another place's, or else an entry's, which only applies to its own words. An
+// entry that spells an abbreviation out doesn't apply where that's short for some other name.
+pub type Strictness = as_compared | as_entered | to_spell_out
 
 // In a long chain of entries, the next one asks for what was implied last.
 fn Place.has(self, wanted: Part, strictness: Strictness) -> Bool {
@@ -90,27 +134,39 @@ fn Place.has(self, wanted: Part, strictness: Strictness) -> Bool {
 }
 
 // One way that a part of a place is written, by the place itself or by an entry.
-data Spelling { words: [Word], is_implied: Bool = false }
+data Spelling { words: [Word], origin: Origin = :written }
 
-fn Held.spelling(self) -> Spelling {
-  Spelling { words: @part.words.value, is_implied: @source is not none }
-}
+fn Held.spelling(self) -> Spelling { Spelling { words: @part.words.value, origin: @origin } }
 
 fn Spelling.matches(self, wanted: [Word], strictness: Strictness) -> Bool {
   if @words.size != wanted.size { return false }
+  if @origin == :abbreviation and strictness == :to_spell_out { return false }
   for at, word in @words {
     other = wanted[at]
-    is_match = word.text == other.text or word.meanings.has(other.text) or match strictness {
-      :as_entered => false
+    is_listed = word.text == other.text or word.meanings.has(other.text)
+    is_match = if @origin is :other_name | :abbreviation and word.is_abbreviated() {
+      is_same_abbreviation(word, other, strictness)
+    } else if strictness == :as_compared {
       // In an entry, a full stop doesn't make a word short for others.
-      :as_compared =>
-        is_same_word(word, other) and (not @is_implied or words.spells_out(word, other))
+      is_listed
+        or (is_same_word(word, other) and (@origin == :written or words.spells_out(word, other)))
+    } else {
+      is_listed and (word.is_from_acronym or not other.is_from_acronym)
     }
 
     if not is_match or differ_by_of(word, other) { return false }
   }
 
   true
+}
+
+// The "WA" that Western Australia is the same as isn't Washington. A label may write "BC" as "B.C."
+fn is_same_abbreviation(word: Word, other: Word, strictness: Strictness) -> Bool {
+  if word.is_from_acronym and other.text.size == 1 {
+    return strictness == :as_compared and is_same_word(word, other)
+  }
+
+  word.text == other.text and word.is_from_acronym == other.is_from_acronym
 }
 
 // A part that's only counted once, in each way that it's written.
@@ -126,14 +182,14 @@ fn Place.pair_with(self, wanted: [Phrase], strictness: Strictness) -> words.Part
     invariant counted.size <= at and every part in counted { part.spellings.size <= at }
 
     (spelling, source) = (each.spelling(), each.source)
-    if spelling.is_implied and not wanted.any(part => spelling.matches(part, strictness)) {
+    if each.origin != :written and not wanted.any(part => spelling.matches(part, strictness)) {
       continue
     }
 
     if already_counted(counted, each) is some(position) {
       edit part = counted[position]
       part.last_source = source
-      if not part.has_words_of(spelling) { part.spellings.push(spelling) }
+      if not part.matches_all_of(spelling) { part.spellings.push(spelling) }
     } else {
       counted.push(Counted { spellings: [spelling], last_source: source })
     }
@@ -150,6 +206,10 @@ fn one_spelling(part: [Word]) -> List<Spelling> { [Spelling { words: part }] }
 
 fn Counted.has_words_of(self, other: Spelling) -> Bool {
   @spellings.any(each => each.words == other.words)
+}
+
+fn Counted.matches_all_of(self, other: Spelling) -> Bool {
+  @spellings.any(each => each.words == other.words and Int(each.origin) <= Int(other.origin))
 }
 
 // A part isn't new if it could be one that's there, in each of that one's spellings. So "Cal." can

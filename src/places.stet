@@ -159,7 +159,7 @@ fn spelled_out(word: Word) -> List<Word> {
   if word.text is "of" | "the" { return [] }
   if word.text.has(',') { return [Word { text: without_thousands_commas(word.text) }] }
   long = acronyms.get(word.text) else return [word]
-  long.map(text => Word { text })
+  long.map(text => Word { text, is_from_acronym: true })
 }
 
 const digits = ascii_set("0123456789")
@@ -181,8 +181,9 @@ fn with_one_usa(part: [Word]) -> Phrase {
   for word in part {
     found.push(word)
     if found.size >= 3 and is_same_part(found.last_items(3), usa_in_full) {
-      found.truncate(found.size - 3)
-      found.extend(usa_in_full.first_items(2).map(each => Word { text: each.text }))
+      is_from_acronym = found.split_off(found.size - 3)[..2].any(each => each.is_abbreviated())
+      found.extend(usa_in_full.first_items(2)
+        .map(each => Word { text: each.text, is_from_acronym }))
     }
   }
 
@@ -252,14 +253,32 @@ pub fn Place.spelled_as_on(self, label: Place) -> Text? {
         part = @respelled(part, label.parts[written])
       }
     }
+
+    parts = label.with_own_names(parts, partners)
   }
 
   if parts == @parts { return none }
   parts.map(text_of).join(", ")
 }
 
+// Returns a correction's parts, with this label's own name in place of an abbreviation that only an
+// entry gives it. "WA" covers "Western Australia", but doesn't rule out Washington.
+fn Place.with_own_names(self, parts: [Phrase], partners: words.Partners) -> List<Phrase> {
+  var kept = List<Phrase>(), left_out = List<Phrase>()
+  for at, part in parts {
+    if partners[at] is not none or not @is_abbreviated_as(part) { kept.push(part) }
+  }
+
+  for at, part in @parts {
+    if not partners.first_items(parts.size).has(at) { left_out.push(part) }
+  }
+
+  if kept.size == parts.size or left_out.is_empty() { copy parts } else { kept + left_out }
+}
+
 // A "the", which is ignored, keeps two directions from being read back as one.
-fn text_of(part: Phrase) -> Text {
+fn text_of(read_part: Phrase) -> Text {
+  part = with_acronyms(read_part)
   List
     .filled_by(part.size, at => {
       word = part[at]
@@ -270,14 +289,35 @@ fn text_of(part: Phrase) -> Text {
     .join(" ")
 }
 
+// Writes "BC" as that again, since an entry may give it another meaning.
+fn with_acronyms(part: [Word]) -> Phrase {
+  var found = List<Word>()
+  for word in part {
+    found.push(word)
+    for size in [2, 3] {
+      run = found.last_items(size)
+      code = run.map(each => each.text.first_bytes(1)).join("")
+      if run.all(each => each.is_from_acronym) and acronyms.has(code) {
+        found.truncate(found.size - run.size)
+        found.push(Word { text: code })
+      }
+    }
+  }
+
+  found
+}
+
 fn Place.respelled(self, part: [Word], written: [Word]) -> Phrase {
   List.filled_by(part.size, at => {
     word = part[at]
-    is_abbreviated = word.is_shortened or not word.meanings.is_empty()
+    if word.is_from_acronym {
+      is_from_acronym = written[at].is_from_acronym or written[at].text.size == 1
+      return Word { ..word, is_from_acronym }
+    }
 
     // "OR" brings in entries that the label's "Ore." wouldn't, and is no vaguer.
     is_needed = @implies_any() and is_no_vaguer(word, written[at])
-    if is_abbreviated and not is_needed { Word { ..written[at], of: word.of } } else { word }
+    if word.is_abbreviated() and not is_needed { Word { ..written[at], of: word.of } } else { word }
   })
 }
 

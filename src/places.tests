@@ -236,7 +236,7 @@ test spelled {
   "Mt. Hood, 1,500 m.", "Mount Hood"        => "mount hood, 1500 m."
   "M., Miss.", "Missoula, Montana"          => "montana, missoula"
   "New York, N. York", "New York, New York" => "new york, new york"
-  "M., USA, M.", "Macon, Missouri"          => "macon, united states, missouri"
+  "M., USA, M.", "Macon, Missouri"          => "macon, us, missouri"
 
   "Jackson, Missouri", "Miss."              => "same"
   "Cal., Calaveras", "Calaveras"            => "same"
@@ -277,10 +277,11 @@ test "the quick tests for an implied part rule out none that matches" {
     "N. Dakota", "North Dakota", "N.D.", "ND", "km 5", "5 km", "5 kilometres",
   ]
 
+  origin = each(Origin.region, :other_name)
   for own in parts {
     for entered in parts {
       var full = prepared("Salem, {own}")
-      full.imply(Region(place("{entered}, USA")))
+      full.imply(Region(place("{entered}, USA")), origin)
       for wanted in parts {
         vague = prepared("{wanted}, USA")
         expect full.covers(vague) == (full.pair_with(vague.parts, :as_compared) is not none)

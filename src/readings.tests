@@ -107,13 +107,14 @@ test "an entry doesn't make one place of two that share an abbreviation" {
     expect enter(cleo, entry).status() == 201
     ids = catalog_with(cleo, :place, [first, second])
     expect proposed(cleo) == "" and outcome(accept(cleo, ids)) == "incompatible"
+
+    // Nor does correcting both labels to the abbreviation.
+    expect ids.all(id => correcting(cleo, id, :place, both) == "200")
+    expect proposed(cleo) == "" and outcome(accept(cleo, ids)) == "incompatible"
+
     expect accepting(cleo, :place, [first, both]) == "201"
     expect accepting(cleo, :place, [second, both]) == "201"
     expect accepting(cleo, :place, [first, second, both]) == "incompatible"
-
-    // Nor does correcting a label to the abbreviation.
-    expect ids.all(id => correcting(cleo, id, :place, both) == "200")
-    expect proposed(cleo) == "" and outcome(accept(cleo, ids)) == "incompatible"
   })
 }
 

@@ -9,7 +9,8 @@ pub data Word {
   text: Letters,
   is_shortened: Bool = false,
   meanings: List<Text> = [],
-  of: Of = :absent,  // Only a place's directions have one.
+  of: Of = :absent,               // Only a place's directions have one.
+  is_from_acronym: Bool = false,  // "BC" is read as two of these, "british" and "columbia".
 }
 
 // Whether "of" came next. It counts in "N of Bend", and is optional in "5 mi N of Bend".
@@ -106,6 +107,10 @@ fn could_stand_for(short: Word, long: Word) -> Bool {
   if not short.is_cut_short() { return false }
   is_cut_from(short.text, long.text)
     or long.meanings.any(meaning => is_cut_from(short.text, meaning))
+}
+
+pub fn Word.is_abbreviated(self) -> Bool {
+  @is_shortened or @is_from_acronym or not @meanings.is_empty()
 }
 
 // Whether its full stop lets it stand for longer words. The glossary has the last word on what it
