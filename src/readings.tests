@@ -39,6 +39,21 @@ fn within(cleo: TestClient, region: Str) -> Text {
   List.filled_by(page.int_at("items.size"), at => page.text_at("items.{at}.place")).join(" | ")
 }
 
+// Each proposal as its specimens' letters, its date, and the letters of those that are uncertain.
+fn proposals_of(cleo: TestClient, letters: Str, query: Str = "") -> List<Text> {
+  page = json.parse(cleo.get("/proposals{query}").body)
+  found = page.at("items").items().map(item => {
+    uncertain = item.at("uncertain").items().map(each => named(letters, each)).join("")
+    "{named(letters, item)} {item.at("shared").at("date").text()} ?{uncertain}"
+  })
+
+  found.sorted()
+}
+
+fn named(letters: Str, item: json.Node) -> Text {
+  item.at("specimen_ids").decode<List<Int>>().map(id => letters[id - 1..id]).sorted().join("")
+}
+
 test "June 23rd is a day, and not a year" {
   with_curator(cleo => {
     ids = catalog_with(cleo, :date, ["June 23rd", "12 June 1923"])
@@ -126,5 +141,59 @@ test "Perth isn't within Washington" {
     expect within(cleo, "Washington") == seattle and within(cleo, "USA") == seattle
     expect within(cleo, "Western Australia") == perth
     expect accepting(cleo, :place, [seattle, "United States"]) == "201"
+  })
+}
+
+// A and B spell it out one way, and C and D another. E abbreviates it, and has the fullest date.
+table Doubt | field: Field | first: Str                  | second: Str          | short: Str {
+  initial   | :collector   | "John Smith"                | "Jane Smith"         | "J. Smith"
+  state     | :place       | "Jackson, Mississippi"      | "Jackson, Missouri"  | "Jackson, Miss."
+  entered   | :place       | "Albany, Western Australia" | "Albany, Washington" | "Albany, WA"
+}
+
+fn Doubt.catalog(self, cleo: TestClient, letters: Str, second_date: Str = "June 1923") {
+  expect enter(cleo, "Western Australia = WA").status() == 201
+  catalog(cleo, letters.char_list().map(letter => {
+    (text, date) = match letter {
+      'A' | 'B' => (@first, "June 1923")
+      'C' | 'D' => (@second, second_date)
+      else => (@short, "12 June 1923")
+    }
+
+    if @field == :collector { (text, "Salem, Oregon", date) } else { ("Lee", text, date) }
+  }))
+}
+
+test "an abbreviated label that fits two groups is uncertain in both, in any order" {
+  doubt = each(Doubt.all)
+  letters = each("ABCDE", "ABECD", "CDABE", "CDEAB", "EABCD", "ECDAB")
+  with_curator(cleo => {
+    doubt.catalog(cleo, letters)
+    expect proposals_of(cleo, letters) == ["AB June 1923 ?E", "CD June 1923 ?E"]
+  })
+}
+
+test "it's uncertain between two single specimens too, and can be accepted with either" {
+  with_curator(cleo => {
+    Doubt.initial.catalog(cleo, "ACE")
+    expect proposed(cleo) == ""
+    expect proposals_of(cleo, "ACE", "?uncertain=true") == ["A June 1923 ?E", "C June 1923 ?E"]
+    expect accept(cleo, [1, 3]).status() == 201
+  })
+}
+
+test "it's uncertain between an event and a group" {
+  doubt = each(Doubt.all)
+  with_curator(cleo => {
+    doubt.catalog(cleo, "ABCDE")
+    expect accept(cleo, [1]).status() == 201
+    expect proposals_of(cleo, "ABCDE") == ["B June 1923 ?E", "CD June 1923 ?E"]
+  })
+}
+
+test "an abbreviated label that fits just one group is in it" {
+  with_curator(cleo => {
+    Doubt.initial.catalog(cleo, "ABCDE", "July 1923")
+    expect proposals_of(cleo, "ABCDE") == ["ABE 12 June 1923 ?", "CD July 1923 ?"]
   })
 }
