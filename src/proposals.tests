@@ -55,6 +55,27 @@ test "a vague label that fits two conflicting ones is left for the curator" {
   expect proposed([vague, first, second, first]) == "[2, 4]?[1] [3]?[1]"
 }
 
+test "a label is uncertain if two groups spell out one of its abbreviations, and only then" {
+  entries =
+    "Hinds Co. < Mississippi | NT = Northern Territory | NT = Northwest Territories | BC = Baja"
+  (short, first, second, wanted) = each(
+    ("Jackson Miss.", "Jackson, Mississippi", "Jackson, Missouri", "[2]?[1] [3]?[1]"),
+    ("Jackson, Miss.", "Mississippi", "Missouri", "[2]?[1] [3]?[1]"),
+    ("Jackson, Miss.", "Jackson, Hinds Co.", "Jackson, MO", "[2]?[1] [3]?[1]"),
+    ("Elk, NT", "Elk, Northern Territory", "Elk, Northwest Territories", "[2]?[1] [3]?[1]"),
+    ("Elk, BC", "Elk, Baja", "Elk, British Columbia", "[2]?[1] [3]?[1]"),
+    ("Mt. Hood, Ore.", "Mount Hood", "Oregon", "[1, 2]?[]"),
+    ("Salem, Oregon", "Oregon", "Salem", "[1, 2]?[]"),
+  )
+
+  labels = [
+    ("Lee", short, "12 June 1923"),
+    ("Lee", first, "June 1923"),
+    ("Lee", second, "June 1923"),
+  ]
+  expect proposed(labels, entries) == wanted
+}
+
 test "places that imply each other's parts are proposed together, but not just for their region" {
   entries = "Salem < Marion Co. | Marion County < Oregon | Bend < Oregon | Oregon < USA"
   labels = ["Salem, OR", "USA: Salem", "Bend", "Oregon, USA"].map(place => ("Lee", place, "1923"))
