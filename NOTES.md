@@ -19,6 +19,7 @@
 13. A merge of two events loses no specimen. The event that stays lists all that either one listed, even if other requests come at the same time.
 14. A merge is done whole or not at all, so one that's refused changes nothing.
 15. A `same_as` entry never makes two places in full compatible just because they share an abbreviation.
+16. The order of cataloging never decides which of two conflicting groups gets an abbreviated label that fits both.
 
 ## Other rules
 Reading labels:
@@ -67,6 +68,7 @@ Proposals:
 - Specimens are proposed together if no collector, place or date conflicts, and each shares two of those three with the group's most detailed label, or with its event. Only displayed values count toward the two.
 - A specimen that's proposed for an event has to fit its specimens' collectors too, as displayed and as they joined. Those that a curator has grouped despite a conflict are left out of that.
 - A label that's found to fit several groups is in none, and is listed as `uncertain` in each. A group that would only be proposed with those is listed with `?uncertain=true`.
+- So is one whose abbreviation two groups that it fits spell out in conflicting ways, however precise its date is. An event counts as a group, and an entry can spell an abbreviation out. Several such labels are each uncertain, even if their own dates conflict.
 - A specimen that displays a value in conflict with what counts from its label isn't proposed. Only another program's write, or a version that read labels differently, can leave one so. Changing that value mends it, with the flag if the new one conflicts too. Detaching it doesn't.
 - A detached specimen isn't proposed again until one of its values is changed. A curator can still group it by hand.
 

@@ -1,9 +1,10 @@
 // A group that's being put together for a proposal. It only takes specimens that fit all of it.
-part proofs/clusters
+part ambiguity, proofs/clusters
 
 import ./facts { Fact, Field }
 import ./gazetteer { Gazetteer }
 import ./grouping { Group, Newcomer }
+import ./outlines { Outline }
 import ./specimen { Values }
 
 data Reading { collector: Fact, place: Fact, date: Fact }
@@ -43,7 +44,9 @@ pub type Wording {
   pub readonly values: Values,
   pub readonly specimen_ids: List<Int>,
   reading: Reading,
+  outline: Outline,
   label: Box<Labeled>?,  // What their labels say, unless that's just what they display.
+  pub readonly is_ambiguous: Bool = false,  // See ambiguity.stet.
 }
 
 pub spec fn Wording.is_read_with(self, gazetteer: Gazetteer) -> Bool {
@@ -72,7 +75,8 @@ pub fn Wording.new(
     some(Box.of(Labeled { values: labeled, reading: reading_of(gazetteer, labeled) }))
   }
 
-  Wording { values, specimen_ids, reading: reading_of(gazetteer, values), label }
+  reading = reading_of(gazetteer, values)
+  Wording { values, specimen_ids, outline: Outline(reading.date, reading.place), reading, label }
 }
 
 fn Wording.labeled(self) -> read Reading {
@@ -158,6 +162,11 @@ fn Wording.fits(self, other: Wording) -> Bool {
   @allows(other.reading) and (other.label is none or @allows(other.labeled()))
 }
 
+// Whether the two could be a group by themselves.
+fn Wording.matches(self, other: Wording) -> Bool {
+  @fits(other) and known_to_both(@reading, other.reading) >= values_needed
+}
+
 pub fn Cluster.founded_by(wording: Wording) -> Cluster {
   claim result.event_id is none and result.wordings == [wording]
 
@@ -207,8 +216,15 @@ fn undisputed_collectors(gazetteer: Gazetteer, group: Group) -> List<Fact> {
 }
 
 pub fn Cluster.fits(self, wording: Wording) -> Bool {
-  wording.fits(@founder)
-    and known_to_both(@founder.reading, wording.reading) >= values_needed
+  // A founder that has been given up mustn't send an ambiguous wording to some other group.
+  leader = if wording.is_ambiguous and @event_id is none {
+    @wordings.first() else return false
+  } else {
+    @founder
+  }
+
+  wording.outline.might_fit(leader.outline)
+    and wording.matches(leader)
     and @wordings.all(other => wording.fits(other))
     and @in_event.allows(wording)
 }
@@ -251,15 +267,28 @@ fn Wording.covers(self, other: Reading) -> Bool {
 pub fn Cluster.give_up_to(edit self, others: [Cluster]) -> List<Wording> {
   claim @has_event_of(old self) and is_permutation(@wordings + result, old @wordings)
 
+  @give_up(wording => others.any(other => other.could_complete(wording)))
+}
+
+// Takes out the ambiguous wordings that fit any other cluster, and returns them.
+pub fn Cluster.give_up_ambiguous(edit self, earlier: [Cluster], later: [Cluster]) -> List<Wording> {
+  claim @has_event_of(old self) and is_permutation(@wordings + result, old @wordings)
+
+  @give_up(
+    wording => wording.is_ambiguous
+      and (earlier.any(other => other.fits(wording)) or later.any(other => other.fits(wording)))
+  )
+}
+
+fn Cluster.give_up(edit self, is_uncertain: fn(Wording) -> Bool) -> List<Wording> {
+  claim @has_event_of(old self) and is_permutation(@wordings + result, old @wordings)
+
+  if not @wordings.any(is_uncertain) { return [] }
   var kept = List<Wording>(), given_up = List<Wording>()
   for at, wording in @wordings {
     invariant is_permutation(kept + given_up, @wordings[..at])
 
-    if others.any(other => other.could_complete(wording)) {
-      given_up.push(wording)
-    } else {
-      kept.push(wording)
-    }
+    if is_uncertain(wording) { given_up.push(wording) } else { kept.push(wording) }
   }
 
   @wordings = kept

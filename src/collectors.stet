@@ -1,5 +1,5 @@
 // Reads collectors' names, and says which could be the same people.
-import ./words { Phrase, Word }
+import ./words { Phrase, Sense, Word }
 
 // "Mrs." counts as the first of her given names, since Mrs. John Smith isn't John Smith. "Mr."
 // doesn't, since he is.
@@ -193,6 +193,27 @@ fn Person.spells_out(self, other: Person) -> Bool {
 
   words.spells_out(@surname, other.surname)
 }
+
+pub fn Team.is_abbreviated(self) -> Bool {
+  @people.any(person => person.names().any(word => word.is_abbreviated()))
+}
+
+// What `other` has in place of this team's abbreviations.
+pub fn Team.senses_in(self, other: Team) -> List<Sense> {
+  var found = List<Sense>(), start = 0
+  for person in @people {
+    names = person.names()
+    for full in other.people {
+      if could_be_same(person, full) { found.append(words.senses(start, names, full.names())) }
+    }
+
+    start += names.size
+  }
+
+  found
+}
+
+fn Person.names(self) -> Phrase { [@surname] + @given }
 
 // A label may name only some of a team.
 pub fn compatible(a: Team, b: Team) -> Bool { a == b or a.is_among(b) or b.is_among(a) }

@@ -252,6 +252,13 @@ pub fn Date.covers(self, other: Date) -> Bool {
   self == other
 }
 
+// Dates that are compatible have bounds that overlap.
+pub fn Date.bounds(self) -> (Int, Int)? {
+  :days(first, second, _) = self else return none
+  (a, b) = (first.bounds(), second.bounds())
+  (min(a.0, b.0), max(a.1, b.1))
+}
+
 // Lower is more precise.
 pub fn Date.vagueness(self) -> Int {
   match self {

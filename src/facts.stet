@@ -4,6 +4,7 @@ import ./collectors
 import ./dates
 import ./gazetteer { Gazetteer }
 import ./places
+import ./words { Sense }
 
 pub type Field = collector | place | date
 pub Field is Json
@@ -65,6 +66,23 @@ pub fn covers(full: Fact, vague: Fact) -> Bool {
     (:place(x), :place(y)) => x.covers(y)
     (:date(x), :date(y)) => x.covers(y)
     else => false
+  }
+}
+
+pub fn Fact.is_abbreviated(self) -> Bool {
+  match self {
+    :collector(team) => team.is_abbreviated()
+    :place(place) => place.is_abbreviated()
+    :unknown | :date(_) => false
+  }
+}
+
+// What `other` has in place of this one's abbreviations.
+pub fn Fact.senses_in(self, other: Fact) -> List<Sense> {
+  match (self, other) {
+    (:collector(x), :collector(y)) => x.senses_in(y)
+    (:place(x), :place(y)) => x.senses_in(y)
+    else => []
   }
 }
 

@@ -79,7 +79,7 @@ pub fn Gazetteer.applied_to(self, take written: Place) -> Place {
     var next = List<read Rule>(), has_grown = false
     for rule in waiting {
       if place.lies_in(rule.given.value, rule.strictness) {
-        place.imply(rule.implied.value, rule.origin)
+        place.imply(rule.implied.value, rule.origin, rule.given)
         next.append(@rules_for(rule.implied.keys, edit seen))
         has_grown = true
       } else {

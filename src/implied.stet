@@ -26,7 +26,8 @@ fn Part.might_match(self, other: Part) -> Bool {
   @key == other.key or (@initials == other.initials and (@is_cut_short or other.is_cut_short))
 }
 
-fn Part.bits(self) -> u64 { (u64(1) << (@key % 64)) | (u64(1) << (@key / 64 % 64)) }
+fn Part.bits(self) -> u64 { two_bits(@key) }
+fn two_bits(hash: u64) -> u64 { (u64(1) << (hash % 64)) | (u64(1) << (hash / 64 % 64)) }
 
 // One of an entry's two texts.
 pub type Region { parts: List<Part>, pub readonly keys: List<PartKey> }
@@ -75,7 +76,8 @@ pub type Origin =
   | abbreviation  // The same, where it's short for the name that the place has.
 
 // The parts that one entry implies have the same `source`, and a place's own have none.
-data Held { part: Part, source: Int?, origin: Origin }
+// An implied part has the entry's other text as `given`.
+data Held { part: Part, source: Int?, origin: Origin, given: Frozen<Region>? = none }
 
 // Gets the place ready for the gazetteer's entries, and returns its parts' keys.
 pub fn Place.prepare(edit self) -> List<PartKey> {
@@ -88,10 +90,10 @@ pub fn Place.prepare(edit self) -> List<PartKey> {
   @held.map(each => each.part.key)
 }
 
-pub fn Place.imply(edit self, region: Region, origin: Origin) {
+pub fn Place.imply(edit self, region: Region, origin: Origin, given: Frozen<Region>) {
   source = @held.size
   for part in region.parts {
-    @held.push(Held { part, source, origin })
+    @held.push(Held { part, source, origin, given })
     @implied_initials |= part.initials
     @offered_bits |= part.bits()
   }
@@ -109,6 +111,20 @@ pub fn Place.lies_in(self, region: Region, strictness: Strictness) -> Bool {
 // Whether an entry gives this part as short for one of the place's names.
 fn Place.is_abbreviated_as(self, part: [Word]) -> Bool {
   @held.any(each => each.origin == :abbreviation and each.spelling().matches(part, :as_compared))
+}
+
+// Returns what the place has for another's part. That's its own parts that match, if any do. Of an
+// implied abbreviation, it's the name that it's short for.
+fn Place.names_for(self, part: [Word]) -> List<Phrase> {
+  own = @parts.filter(each => is_same_part(each, part))
+  if not own.is_empty() { return own }
+  @held.filter(each => each.spelling().matches(part, :as_compared)).map(each => {
+    if each.origin == :abbreviation and each.given is some(name) {
+      name.parts.flat_map(piece => piece.words.value)
+    } else {
+      each.part.words.value
+    }
+  })
 }
 
 // Whether the place has or implies each of the other's parts.

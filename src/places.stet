@@ -1,10 +1,10 @@
 // Reads places, and says which could be the same one. A place is the list of its parts, as in "Blue
 // Creek, Oregon", with any that the gazetteer implies. A vaguer place is one that leaves some out.
-part implied
+part implied, sketches
 
 import fnv
 import unicode
-import ./words { Phrase, Word }
+import ./words { Phrase, Sense, Word }
 
 pub type Place {
   initials: u64,  // See `initials_of`.
@@ -324,6 +324,32 @@ fn Place.respelled(self, part: [Word], written: [Word]) -> Phrase {
 // An initial, or a word with several meanings, may fit more than what it spells out.
 fn is_no_vaguer(word: Word, other: Word) -> Bool {
   words.spells_out(word, other) and word.text.size > 1 and word.meanings.size <= 1
+}
+
+pub fn Place.is_abbreviated(self) -> Bool {
+  @all_words.any(word => word.is_abbreviated()) or @parts.any(part => @is_abbreviated_as(part))
+}
+
+// What `other` has or implies in place of this place's abbreviations.
+pub fn Place.senses_in(self, other: Place) -> List<Sense> {
+  if is_same_part(@all_words, other.all_words) {
+    return words.senses(0, @all_words, other.all_words)
+  }
+
+  var found = List<Sense>(), start = 0
+  for part in @parts {
+    for name in other.names_for(part) {
+      if is_same_part(part, name) {
+        found.append(words.senses(start, part, name))
+      } else {
+        found.push(Sense { at: start, words: name })
+      }
+    }
+
+    start += part.size
+  }
+
+  found
 }
 
 pub fn compatible(a: Place, b: Place) -> Bool { a == b or a.covers(b) or b.covers(a) }

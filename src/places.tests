@@ -281,7 +281,7 @@ test "the quick tests for an implied part rule out none that matches" {
   for own in parts {
     for entered in parts {
       var full = prepared("Salem, {own}")
-      full.imply(Region(place("{entered}, USA")), origin)
+      full.imply(Region(place("{entered}, USA")), origin, Frozen.of(Region(place("Salem"))))
       for wanted in parts {
         vague = prepared("{wanted}, USA")
         expect full.covers(vague) == (full.pair_with(vague.parts, :as_compared) is not none)

@@ -154,26 +154,62 @@ fn sort_out(gazetteer: Gazetteer, loose: [Newcomer], events: Map<Int, Group>) ->
   claim result.is_made_of(gazetteer, loose, events)
   claim every id: Int { result.times_listed(id) <= times_given(loose, id) }
 
-  var sorting = Sorting {
+  start = Sorting {
     clusters: events.filter_map((id, group) => Cluster.for_event(gazetteer, id, group)),
   }
 
-  wordings = most_detailed_first(gazetteer, loose)
-  for at, wording in wordings {
-    invariant every id: Int { sorting.times_listed(id) == times_listed(wordings[..at], id) }
-    invariant sorting.is_made_of(gazetteer, loose, events)
+  var wordings = most_detailed_first(gazetteer, loose)
+  clusters.mark_ambiguous(edit wordings, start.clusters)
+  start.with_wordings(wordings)
+}
 
-    sorting.place(wording)
-  }
+// An ambiguous wording would draw in whichever spelling came first, so it waits until the groups
+// are there. One that isn't uncertain after all has its usual turn, in a second sorting.
+fn Sorting.with_wordings(self, wordings: [Wording]) -> Sorting {
+  proved require @is_empty()
+  claim result.is_drawn_from(self, wordings)
+  claim every id: Int { result.times_listed(id) == times_listed(wordings, id) }
 
-  for at in 0..sorting.clusters.size {
-    invariant every id: Int { sorting.times_listed(id) == times_listed(wordings, id) }
-    invariant sorting.is_made_of(gazetteer, loose, events)
-
-    sorting.reconsider(at)
+  var sorting = copy self
+  sorting.place_all(wordings, wording => wording.is_ambiguous)
+  torn = Set.of(sorting.uncertain.filter(each => each.is_ambiguous).map(each => each.specimen_ids))
+  if torn.size < wordings.count(each => each.is_ambiguous) {
+    sorting = self
+    sorting.place_all(wordings, wording => torn.has(wording.specimen_ids))
   }
 
   sorting
+}
+
+fn Sorting.place_all(edit self, wordings: [Wording], waits: fn(Wording) -> Bool) {
+  proved require @is_empty()
+  claim @is_drawn_from(old self, wordings)
+  claim every id: Int { @times_listed(id) == times_listed(wordings, id) }
+
+  var waiting = List<Wording>()
+  for at, wording in wordings {
+    invariant @is_drawn_from(old self, wordings) and every each in waiting { wordings.has(each) }
+    invariant every id: Int {
+      @times_listed(id) + times_listed(waiting, id) == times_listed(wordings[..at], id)
+    }
+
+    if waits(wording) { waiting.push(wording) } else { @place(wording) }
+  }
+
+  @reconsider(first_new: 0)
+  first_new = @clusters.size
+  for at, wording in waiting {
+    invariant @is_drawn_from(old self, wordings)
+    invariant every id: Int {
+      @times_listed(id) + times_listed(waiting, id)
+        == times_listed(wordings, id) + times_listed(waiting[..at], id)
+    }
+
+    @place(wording)
+  }
+
+  @reconsider(first_new)
+  @give_up_ambiguous()
 }
 
 // Precise wordings found the clusters, so that a vague one meets all of those that it could fit.
@@ -231,18 +267,36 @@ fn Sorting.place(edit self, wording: Wording) {
 }
 
 // A wording with a precise date and a vague place is placed before one that's the other way around,
-// so a second cluster that it fits may have been founded since.
-fn Sorting.reconsider(edit self, at: Int) {
-  claim every id: Int { @times_listed(id) == (old self).times_listed(id) }
-  claim @clusters.size == (old @clusters).size and every position, cluster in @clusters {
-    cluster.has_event_of((old @clusters)[position])
-      and every wording in cluster.wordings { (old @clusters)[position].wordings.has(wording) }
-  }
+// so a second cluster that it fits may have been founded since. Those before `first_new` have
+// already been looked at.
+fn Sorting.reconsider(edit self, first_new: Size) {
+  claim @only_gave_up(old self)
 
-  claim every wording in @uncertain {
-    (old @uncertain).has(wording) or (old @clusters)[at].wordings.has(wording)
-  }
+  for at in 0..@clusters.size {
+    invariant @only_gave_up(old self)
 
-  given_up = @clusters[at].give_up_to(@clusters[at + 1..])
-  @uncertain.append(given_up)
+    passed_over = max(first_new - at - 1, 0)
+    given_up = @clusters[at].give_up_to(@clusters[at + 1..][passed_over..])
+    @uncertain.append(given_up)
+  }
+}
+
+// Leaves no ambiguous wording in a cluster if it fits another. Once one has left a cluster, the
+// next may fit that.
+fn Sorting.give_up_ambiguous(edit self) {
+  claim @only_gave_up(old self)
+
+  loop {
+    invariant @only_gave_up(old self)
+
+    count = @uncertain.size
+    for at in 0..@clusters.size {
+      invariant @only_gave_up(old self)
+
+      given_up = @clusters[at].give_up_ambiguous(@clusters[..at], @clusters[at + 1..])
+      @uncertain.append(given_up)
+    }
+
+    if @uncertain.size == count { return }
+  }
 }

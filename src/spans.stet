@@ -73,6 +73,13 @@ pub fn Span.is_within(self, outer: Span) -> Bool {
   @era.period >= outer.era.period and start + @last - @first <= outer.last - outer.first
 }
 
+// Its first and last day within a century. Spans that overlap have bounds that do.
+pub fn Span.bounds(self) -> (Int, Int) {
+  century = Era.any_century.period
+  if @era == :any_year or @first / century != @last / century { return (0, century) }
+  (@first % century, @last % century)
+}
+
 // About how many days this could mean.
 pub fn Span.day_count(self) -> Int { (@last - @first + 1) * (Era.exact.period / @era.period) }
 

@@ -125,6 +125,27 @@ fn is_cut_from(short: Str, long: Str) -> Bool {
     and (short.char_count() <= 4 or long.char_count() - short.char_count() >= 3)
 }
 
+// What another text has in place of the abbreviation that's a text's word number `at`.
+pub data Sense { at: Int, words: Phrase }
+
+// `short` begins at its text's word number `start`, and could be the same words as `long`.
+pub fn senses(start: Int, short: [Word], long: [Word]) -> List<Sense> {
+  var found = List<Sense>()
+  for at, word in short {
+    if word.is_abbreviated() and long.get(at) is some(other) and other != word {
+      found.push(Sense { at: start + at, words: [other] })
+    }
+  }
+
+  found
+}
+
+pub fn Sense.conflicts_with(self, other: Sense) -> Bool {
+  @at == other.at
+    and not (@words.size == other.words.size
+      and every at, word in @words { could_be_same(word, other.words[at]) })
+}
+
 // Whether each of `few` matches a different one of `many`, in any order.
 pub fn each_has_match<T: Equal>(few: [T], many: [T], matches: fn(T, T) -> Bool) -> Bool {
   // Most calls end here, before anything is allocated.

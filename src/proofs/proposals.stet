@@ -13,6 +13,32 @@ spec fn Sorting.times_listed(self, id: Int) -> Int {
   times_clustered(@clusters, id) + times_listed(@uncertain, id)
 }
 
+// Whether it only has its events so far.
+spec fn Sorting.is_empty(self) -> Bool {
+  @uncertain.is_empty() and every cluster in @clusters { cluster.wordings.is_empty() }
+}
+
+// Whether it only has those wordings, and the events of `start`.
+spec fn Sorting.is_drawn_from(self, start: Sorting, wordings: [Wording]) -> Bool {
+  (every wording in @uncertain { wordings.has(wording) }) and every cluster in @clusters {
+    (cluster.event_id is none or any first in start.clusters { cluster.has_event_of(first) })
+      and every wording in cluster.wordings { wordings.has(wording) }
+  }
+}
+
+// Whether it's `was`, but for wordings that have left their clusters to be uncertain.
+spec fn Sorting.only_gave_up(self, was: Sorting) -> Bool {
+  (every id: Int { @times_listed(id) == was.times_listed(id) })
+    and @clusters.size == was.clusters.size
+    and (every at, cluster in @clusters {
+      cluster.has_event_of(was.clusters[at])
+        and every wording in cluster.wordings { was.clusters[at].wordings.has(wording) }
+    })
+    and every wording in @uncertain {
+      was.uncertain.has(wording) or any cluster in was.clusters { cluster.wordings.has(wording) }
+    }
+}
+
 spec fn is_from(gazetteer: Gazetteer, wording: Wording, loose: [Newcomer]) -> Bool {
   wording.agrees_with_labels() and stands_for_each(gazetteer, wording, loose)
 }
