@@ -50,6 +50,13 @@ fn worked_out(
     result is none
   }
 
+  // With all the code that reads a text, this is too long for other proofs to look inside.
+  claim still_known(gazetteer, field, written, own, shown) returns _
+  claim if still_known(gazetteer, field, written, own, shown) returns known {
+    at_least_the_label(gazetteer, field, known, written, own, shown) returns _
+      and result == at_least_the_label(gazetteer, field, known, written, own, shown)
+  }
+
   at_least_the_label(
     gazetteer,
     field,

@@ -160,6 +160,8 @@ fn sort_out(gazetteer: Gazetteer, loose: [Newcomer], events: Map<Int, Group>) ->
 
   var wordings = most_detailed_first(gazetteer, loose)
   clusters.mark_ambiguous(edit wordings, start.clusters)
+  prove every wording in wordings { is_from(gazetteer, wording, loose) }
+  prove start.is_made_of(gazetteer, loose, events)
   start.with_wordings(wordings)
 }
 
