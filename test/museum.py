@@ -115,6 +115,22 @@ def finds_each_outing():
     assert call("GET", "/events?within=region%2020")["items"] == []
 
 
+def leaves_abbreviated_labels_uncertain():
+    """A full batch, beside the museum. Each month has John's, Jane's and one that could be either's."""
+    labels = []
+    for n in range(BATCH // 5):
+        month = f"{1700 + n // 12}-{n % 12 + 1:02}"
+        labels += [("J. Smith", "Salem", month + "-12")]
+        labels += [(name, "Salem", month) for name in ("John Smith", "Jane Smith") for _ in range(2)]
+    ids = catalog("A", labels)
+    proposals = call("GET", f"/proposals?after={ids[0]}")["items"]
+    assert len(proposals) == 100
+    for n, proposal in enumerate(proposals):
+        month = ids[n // 2 * 5 :]
+        assert proposal["specimen_ids"] == month[1 + n % 2 * 2 :][:2], proposal
+        assert [each["specimen_ids"] for each in proposal["uncertain"]] == [month[:1]], proposal
+
+
 def handles_a_huge_event():
     """A full batch of the longest labels, all from one event."""
     label = ("Ø" * 500, "Ž" * 500, "12 June 2020".ljust(500))
@@ -206,6 +222,7 @@ server = subprocess.Popen([os.environ["PROGRAM"]], env={**os.environ, "ADMIN_TOK
 try:
     wait_until_up()
     finds_each_outing()
+    leaves_abbreviated_labels_uncertain()
     handles_a_huge_event()
     merges_while_specimens_are_added()
     handles_the_longest_entries()
