@@ -1,7 +1,9 @@
 # Notes
 
 ## Open questions about the spec
-- Should a curator be able to merge two events whose dates or places conflict? The ticket names no such refusal, but rules 2, 7, 9 and 11 forbid the result, so it gets 409 `incompatible`, and there's no flag. That includes two events that both display "Salem, Oregon", if one has the label "Salem" and the other "Oregon". The curator first adds an entry, or corrects or detaches a specimen.
+- An event has "J. Smith", and there are loose labels for both John and Jane. Should either be proposed for it? The event isn't a label that's waiting for a group, so rule 16 doesn't apply, and the fuller or else the first one cataloged is proposed. It then displays "J. Smith".
+- Should "Mrs. Smith" fit "Mary Smith"? A text can't tell that from "Mrs. Smith" and "John Smith", so both pairs conflict.
+- Does rule 15 reach an abbreviation in a `within` entry? With "Seattle" within "WA", and "WA" same as "Western Australia", Seattle is in Western Australia. That's left so, since the same two entries are right for Perth.
 
 ## Rules that must always hold
 1. The text of a label is never altered.
@@ -62,6 +64,7 @@ What counts as known:
 - If a completed value is made vaguer, the label counts again. Where that leaves none of the label's parts, as when "Salem" became "Salem, Oregon" and then "Oregon", the completed value counts in its place.
 - A label is overruled only while a value that contradicts it is still known. Once that's withdrawn, or made vague enough to fit, the label counts again.
 - A label that gives no value, such as "s.d.", has nothing to overrule.
+- What an older version saved of a corrected label is read as it was saved, with no "of" and with its acronyms in full. So "north of Bend", corrected then to "N. of Bend, Oregon", is known as North Bend until its place is changed with the flag.
 - Older records have no history, so one that displays a value in conflict with its label is taken as overruled, however it came by it.
 
 Proposals:
@@ -76,6 +79,7 @@ Events:
 - An outing is one event: one place, and one date or range of dates. A longer trip is found by listing its collector's events.
 - A shared record can be corrected any number of times.
 - An exception or a correction that would leave two known dates or places of one event in conflict is refused, even if that's because a label would count again. The curator detaches the specimen or changes its exception first.
+- An event isn't regrouped when a new version reads its labels differently, and its specimens display what they did.
 - An event that already holds a conflict can be read, and its specimens detached. Nothing is proposed for it or added to it, and a correction to it, its specimens or its place is refused unless that ends the conflict.
 - A curator may group specimens whose collectors differ, or just one specimen.
 - A shared value is the wording that stands for the largest number of specimens, and among those the most precise date or the fullest spelling. A shared collector or place has as many people or parts as at least half of the specimens have.
@@ -87,7 +91,7 @@ Events:
 Merging events:
 - The event that stays keeps its id, collector, place and date. Where one of those isn't known, even if it's a text such as "s.d.", it takes the other event's, if that's known. The other event is gone.
 - A moved specimen keeps its exceptions. Its other values are treated as when a specimen joins, going by what it displayed in the other event.
-- A merge is refused unless all that's known of both events' specimens, and the merged event's own date and place, are compatible. So a value of the other event that none of its specimens displays, as when it's empty, only matters if it's taken.
+- A merge is refused unless all that's known of both events' specimens, and the merged event's own date and place, are compatible. There's no flag for that. So a value of the other event that none of its specimens displays, as when it's empty, only matters if it's taken.
 - A merge isn't a correction or a detaching, so no fuller value takes a label's place by it.
 - What a moved specimen displayed in the other event counts as what it displayed before it joined. But what it had joined that event with stays in its place, if that says more and wasn't contradicted, or if the specimen has an exception for that value.
 

@@ -53,7 +53,7 @@ Every route but `GET /healthz` takes a bearer token. A researcher reads, a curat
 | `GET /gazetteer` | Lists the entries. Filter: `name`, which is part of either text |
 | `POST /gazetteer/:id/withdraw` | Removes an entry. It needs no body, unless that's `{"overrule": true}` |
 
-A list has `items`, and a `next` to pass as `after`. It also takes a `limit`. A 409's `code` is `incompatible`, `already_grouped`, `number_taken`, `name_taken` or `overrules_label`. A write that's repeated with the same `idempotency-key` header is done once. NOTES.md says how labels are read and compared, and when one still counts after a correction.
+A list has `items`, and a `next` to pass as `after`. It also takes a `limit`. It ignores a filter that it doesn't have, so `GET /specimens?collector=Lee` lists every specimen. A 409's `code` is `incompatible`, `already_grouped`, `number_taken`, `name_taken` or `overrules_label`. A write that's repeated with the same `idempotency-key` header is done once. NOTES.md says how labels are read and compared, and when one still counts after a correction.
 
 ### Overruling a label
 A label's date and place still count after they're corrected, unless the correction contradicts them. A `PATCH` to a specimen, an event or a place that would do that needs `"overrule": true` in its body. Without it the reply is 409 `overrules_label`, which says how many specimens' labels are at stake and quotes one, and nothing changes. Any other refusal comes first.
@@ -102,8 +102,18 @@ A text can't always say whether a direction is part of a name, so only an "of" d
 
 In a place, "1,500" is always 1500, and never one and a half.
 
+Reviews found these too, and REVIEWS.md has an input for each. Look out for them before you accept a proposal:
+- A final full stop shortens a word of up to four letters, so "Peru." fits "Perugia", and "Lee." fits "Leeson".
+- In a place, "<", ">" and "?" are ignored, so ">2000 m" fits "<2000 m". "1⁄2" with the fraction slash fits "1-2", and "north-northeast" doesn't fit "NNE".
+- Some dates are misread. "12 June 19--" is taken for a year that ends in 19, "12.--.1923" and "1911-12" for December, "6-7.1923" and "1923-06/08" for one day, and "1923 [1932]" for ten years. A date with a time can't be read.
+- "J. Coll", "DR Smith" and "Jones 12" can be taken for other people. A collector's number, as in "J. Smith 1234", keeps an outing's specimens from being proposed together.
+- Accepting a proposal can choose another of its wordings than it showed, and an uncertain label can drop out of every list.
+- A merge goes by what a specimen displayed, so John's that displayed "J. Smith" can come to display "Jane Smith". A moved specimen also leaves its collector's record, and can keep a date known that nothing shows.
+- Moving a comma needs no flag, so "West Virginia" can be corrected to "West, Virginia" and grouped with "Virginia".
+- `within` goes by any part of a place, so "Oregon, Ohio" is listed within Oregon.
+
 ### Speed
-Proposals are worked out from the whole catalog on each request. That takes about 1 s for 20,000 ungrouped specimens, and about 20 s for 100,000, in a build. `stet run` can be many times slower.
+Proposals are worked out from the whole catalog on each request, and the time grows with the square of the number of different labels. In a build, 20,000 ungrouped specimens take 1 to 2 s. But 100,000 with about 50,000 different labels have taken from 25 s to 57 s, which is close to the timeout of 60 s. Past that the reply is 504, with no proposals. `stet run` can be many times slower.
 
 With 5,000 entries, proposals take 1 to 1.6 times as long. It can be over twice if places lie more than about 12 regions deep. Each request that compares places reads the whole gazetteer, which takes about 10 ms at that size. Changing it checks the whole catalog, in under 1 s for 100,000 specimens in 2,000 events.
 
@@ -158,6 +168,8 @@ It's also proved that no text makes reading a label panic.
 
 **Only tested:**
 - Reading and comparing names, places and dates. That includes which parts a place implies, which is compared with a plain model, and that a new entry never makes two compatible places conflict.
+- That two names which share an abbreviation stay apart (15). Each way to enter them is tried, for ten kinds of abbreviation.
+- That an abbreviated label which fits two conflicting groups is uncertain in both, in any order (16). Generated catalogs are checked against tables of what each text means.
 - That a change to the gazetteer checks every event and label, and which refusal it gets. Generated requests, and every series of steps on one specimen with three entries, are compared with a plain model.
 - The gazetteer's ids, its list, and `within`.
 - That the routes load and save what src/series.stet says. Generated requests compare the two after each step, and check the rules against tables of what each text means.
