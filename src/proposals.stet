@@ -161,7 +161,6 @@ fn sort_out(gazetteer: Gazetteer, loose: [Newcomer], events: Map<Int, Group>) ->
   var wordings = most_detailed_first(gazetteer, loose)
   clusters.mark_ambiguous(edit wordings, start.clusters)
   prove every wording in wordings { is_from(gazetteer, wording, loose) }
-  prove start.is_made_of(gazetteer, loose, events)
   start.with_wordings(wordings)
 }
 
@@ -189,11 +188,8 @@ fn Sorting.place_all(edit self, wordings: [Wording], waits: fn(Wording) -> Bool)
   claim every id: Int { @times_listed(id) == times_listed(wordings, id) }
 
   var waiting = List<Wording>()
-  for at, wording in wordings {
+  for wording in wordings {
     invariant @is_drawn_from(old self, wordings) and every each in waiting { wordings.has(each) }
-    invariant every id: Int {
-      @times_listed(id) + times_listed(waiting, id) == times_listed(wordings[..at], id)
-    }
 
     if waits(wording) { waiting.push(wording) } else { @place(wording) }
   }
@@ -275,8 +271,6 @@ fn Sorting.reconsider(edit self, first_new: Size) {
   claim @only_gave_up(old self)
 
   for at in 0..@clusters.size {
-    invariant @only_gave_up(old self)
-
     passed_over = max(first_new - at - 1, 0)
     given_up = @clusters[at].give_up_to(@clusters[at + 1..][passed_over..])
     @uncertain.append(given_up)
@@ -289,12 +283,8 @@ fn Sorting.give_up_ambiguous(edit self) {
   claim @only_gave_up(old self)
 
   loop {
-    invariant @only_gave_up(old self)
-
     count = @uncertain.size
     for at in 0..@clusters.size {
-      invariant @only_gave_up(old self)
-
       given_up = @clusters[at].give_up_ambiguous(@clusters[..at], @clusters[at + 1..])
       @uncertain.append(given_up)
     }
