@@ -115,7 +115,7 @@ Reviews found these too, and REVIEWS.md has an input for each. Look out for them
 ### Speed
 Proposals are worked out from the whole catalog on each request, and the time grows with the square of the number of different labels. In a build, 20,000 ungrouped specimens take 1 to 2 s. But 100,000 with about 50,000 different labels have taken from 25 s to 57 s, which is close to the timeout of 60 s. Past that the reply is 504, with no proposals. `stet run` can be many times slower.
 
-With 5,000 entries, proposals take 1 to 1.6 times as long. It can be over twice if places lie more than about 12 regions deep. Each request that compares places reads the whole gazetteer, which takes about 10 ms at that size. Changing it checks the whole catalog, in under 1 s for 100,000 specimens in 2,000 events.
+With 5,000 entries, proposals take 1 to 1.8 times as long. It can be over twice if places lie more than about 12 regions deep. Each request that compares places reads the whole gazetteer, which takes about 10 ms at that size. Changing it checks the whole catalog, in under 1 s for 100,000 specimens in 2,000 events.
 
 Merging two events of 2,500 specimens takes about 0.2 s, or 1 to 2 s with the longest labels. Two of 50,000 take about 4 s. Every two different wordings are compared, so an event with thousands of them for its place can be too slow to accept or merge.
 

@@ -1,16 +1,14 @@
 // Rules out most pairs of places without looking at their words.
 part of places
 
-// A plain word is one that isn't abbreviated, and isn't in the glossary. All that matches one is
-// itself, or its first letters with a full stop.
-pub type Sketch {
-  initials: u64 = 0,
-  plain_initials: u64 = 0,
-  plain_bits: u64 = 0,
+// Bits for some words. A number only matches itself. So does a plain word, which isn't abbreviated
+// or in the glossary, but for its first letters with a full stop.
+data Bits { numbers: u64 = 0, initials: u64 = 0, words: u64 = 0 }
 
-  // These are of the words that the place has or implies.
-  held_initials: u64 = 0,
-  held_bits: u64 = 0,
+pub type Sketch {
+  needed: Bits = Bits {},   // Of its own words. In `words`, only the plain ones count.
+  offered: Bits = Bits {},  // Of the words that it has or implies.
+  plain_initials: u64 = 0,
   cut_initials: u64 = 0,
 }
 
@@ -18,35 +16,49 @@ pub type Sketch {
 pub fn Sketch.blank() -> Sketch { Sketch {} }
 
 pub fn Sketch.new(place: Place) -> Sketch {
-  held = place.all_words + place.held.flat_map(each => each.part.words.value)
-  plain =
-    place.all_words.filter(word => not word.is_abbreviated() and not glossary_words.has(word.text))
-  Sketch {
-    initials: place.initials,
-    plain_initials: initials_of(plain),
-    plain_bits: bits_of(plain),
-    held_initials: place.initials | place.implied_initials,
-    held_bits: bits_of(held),
-    cut_initials: initials_of(held.filter(word => word.is_cut_short())),
+  var sketch = Sketch {}
+  for word in place.all_words { sketch.need(word); sketch.offer(word) }
+  for each in place.held {
+    for word in each.part.words.value { sketch.offer(word) }
+  }
+
+  sketch
+}
+
+fn Sketch.need(edit self, word: Word) {
+  bits = Bits(word)
+  @needed.numbers |= bits.numbers
+  @needed.initials |= bits.initials
+  if not word.is_abbreviated() and not glossary_words.has(word.text) {
+    @needed.words |= bits.words
+    @plain_initials |= bits.initials
   }
 }
 
-fn bits_of(some_words: [Word]) -> u64 {
-  var bits: u64 = 0
-  for word in some_words { bits |= two_bits(fnv.hash_64(word.text.bytes)) }
-  bits
+fn Sketch.offer(edit self, word: Word) {
+  bits = Bits(word)
+  @offered.numbers |= bits.numbers
+  @offered.initials |= bits.initials
+  @offered.words |= bits.words
+  if word.is_cut_short() { @cut_initials |= bits.initials }
+}
+
+fn Bits.new(word: Word) -> Bits {
+  hashed = two_bits(fnv.hash_64(word.text.bytes))
+  if word.text[0].is_digit() { return Bits { numbers: hashed } }
+  Bits { initials: u64(1) << (word.text[0] % 32), words: hashed }
 }
 
 fn Sketch.might_cover(self, other: Sketch) -> Bool {
-  (other.initials & ~@held_initials) == 0
-    and ((other.plain_bits & ~@held_bits) == 0 or (other.plain_initials & @cut_initials) != 0)
+  ((other.needed.numbers & ~@offered.numbers) | (other.needed.initials & ~@offered.initials)) == 0
+    and ((other.needed.words & ~@offered.words) == 0 or (other.plain_initials & @cut_initials) != 0)
 }
 
 pub fn Sketch.might_fit(self, other: Sketch) -> Bool {
   @might_cover(other) or other.might_cover(self)
 }
 
-// Returns one with just the initials, which many places share. It might fit all that this might.
+// Returns one that needs no words, as many places have alike. It might fit all that this might.
 pub fn Sketch.blurred(self) -> Sketch {
-  Sketch { initials: @initials, held_initials: @held_initials, held_bits: ~u64(0) }
+  Sketch { needed: Bits { ..@needed, words: 0 }, offered: Bits { ..@offered, words: ~u64(0) } }
 }
