@@ -17,7 +17,11 @@ pub fn Sketch.blank() -> Sketch { Sketch {} }
 
 pub fn Sketch.new(place: Place) -> Sketch {
   var sketch = Sketch {}
-  for word in place.all_words { sketch.need(word); sketch.offer(word) }
+  for word in place.all_words {
+    sketch.need(word)
+    sketch.offer(word)
+  }
+
   for each in place.held {
     for word in each.part.words.value { sketch.offer(word) }
   }
