@@ -4,6 +4,7 @@
 - An event has "J. Smith", and there are loose labels for both John and Jane. Should either be proposed for it? The event isn't a label that's waiting for a group, so rule 16 doesn't apply, and the fuller or else the first one cataloged is proposed. It then displays "J. Smith". The order can likewise decide which of them joins a group of plain "Smith". A label "J. Smith" that then fits just one group follows whoever is in it.
 - Should "Mrs. Smith" fit "Mary Smith"? A text can't tell that from "Mrs. Smith" and "John Smith", so both pairs conflict.
 - Does rule 15 reach an abbreviation in a `within` entry? With "Seattle" within "WA", and "WA" same as "Western Australia", Seattle is in Western Australia. That's left so, since the same two entries are right for Perth.
+- Which implied part should a place's own abbreviation be counted as, if it could be several? It's the first that's found. So a new entry can make a place stop fitting one that repeats a part, as "MO, M., MO" does, and is refused if both are in an event. A long search by the generated test in src/gazetteer.tests finds such inputs. Any better rule changes some other answers.
 
 ## Rules that must always hold
 1. The text of a label is never altered.

@@ -167,7 +167,7 @@ It's also proved that no text makes reading a label panic.
 **Enforced by the compiler (6):** a statement that writes to the catalog needs a curator, and only event_store.stet can write to events and places. The gazetteer needs a curator too, and only gazetteer_store.stet can write to it.
 
 **Only tested:**
-- Reading and comparing names, places and dates. That includes which parts a place implies, which is compared with a plain model, and that a new entry never makes two compatible places conflict.
+- Reading and comparing names, places and dates. That includes which parts a place implies, which is compared with a plain model, and that a new entry doesn't make two compatible places conflict. It can if an abbreviation could be several implied parts, as NOTES.md says.
 - That two names which share an abbreviation stay apart (15). Each way to enter them is tried, for ten kinds of abbreviation.
 - That an abbreviated label which fits two conflicting groups is uncertain in both, in any order (16). Generated catalogs are checked against tables of what each text means.
 - That a change to the gazetteer checks every event and label, and which refusal it gets. Generated requests, and every series of steps on one specimen with three entries, are compared with a plain model.

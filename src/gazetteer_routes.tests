@@ -424,3 +424,13 @@ test "an entry that's sent twice at once is added once" {
     expect cleo.get("/gazetteer").int_at("items.size") == 1
   })
 }
+
+// With the third entry, "M." is counted as the implied Missouri, and no longer as Mississippi. See
+// the open question in NOTES.md.
+test "an entry that changes which part an abbreviation is counted as leaves no event in conflict" {
+  with_curator(cleo => {
+    expect enter(cleo, "Mississippi = New Mexico | Mississippi < MO").status() == 201
+    expect outcome(accept_new(cleo, ["Mt., New Mexico, M.", "MO, M., MO"])) == "201"
+    _ = refused(cleo, "incompatible", () => enter(cleo, "Montana = Missouri"))
+  })
+}
