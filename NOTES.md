@@ -1,11 +1,5 @@
 # Notes
 
-## Open questions about the spec
-- An event has "J. Smith", and there are loose labels for both John and Jane. Should either be proposed for it? The event isn't a label that's waiting for a group, so rule 16 doesn't apply, and the fuller or else the first one cataloged is proposed. It then displays "J. Smith". The order can likewise decide which of them joins a group of plain "Smith". A label "J. Smith" that then fits just one group follows whoever is in it.
-- Should "Mrs. Smith" fit "Mary Smith"? A text can't tell that from "Mrs. Smith" and "John Smith", so both pairs conflict.
-- Does rule 15 reach an abbreviation in a `within` entry? With "Seattle" within "WA", and "WA" same as "Western Australia", Seattle is in Western Australia. That's left so, since the same two entries are right for Perth.
-- Which implied part should a place's own abbreviation be counted as, if it could be several? It's the first that's found. So a new entry can make a place stop fitting one that repeats a part, as "MO, M., MO" does, and is refused if both are in an event. A long search by the generated test in src/gazetteer.tests finds such inputs. Any better rule changes some other answers.
-
 ## Rules that must always hold
 1. The text of a label is never altered.
 2. Specimens are proposed or grouped together only if every two of their known dates, and every two of their known places, are compatible. A vague label never bridges two conflicting ones.
@@ -41,7 +35,7 @@ Reading labels:
 - A number with "st", "nd", "rd" or "th" is never a year, so "June 23rd" is only a day, and "12 June 23rd" can't be read.
 - A label's date that can't be read, such as "summer 1923", is compatible only with the same words. A curator can't type a new one like that.
 - Two collectors are compatible if their surnames, and the given names and any suffix (Jr., Sr., II, III) that both have, could be the same. A label may name only some of a team, and "et al." counts as one more person.
-- "Mr.", "Mrs.", "Miss" and "Ms." all conflict with one another, and "Smith" fits any of them, but says less. "John Smith" fits "Mr. Smith", and says all that it does. The other three count as a first given name, so "Mrs. J. Smith" conflicts with "J. Smith", and "Mrs. Smith" with "Mary Smith".
+- "Mr.", "Mrs.", "Miss" and "Ms." all conflict with one another, and "Smith" fits any of them, but says less. "John Smith" fits "Mr. Smith", and says all that it does. The other three count as a first given name, so "Mrs. J. Smith" conflicts with "J. Smith", and "Mrs. Smith" with "Mary Smith", which a text can't tell from "John Smith".
 - An initial is never short for a title. Besides those four, the titles are "Mme.", "Mlle", "Sir", "Lady" and "Capt." or "Captain", which count as given names, and "Dr.", "Prof." and "Rev.", which are ignored.
 - "Mr. & Mrs. J. Smith" is two people, Mr. J. Smith and Mrs. J. Smith.
 - Initials that are joined to a name by "&" share its surname, as in "J. & A. Smith". So do initials that begin a list, as in "J., A. & B. Smith". A surname and a comma are taken to come before given names, so "Smith, Jones" is one person.
@@ -49,9 +43,10 @@ Reading labels:
 The gazetteer:
 - A place that has or implies every part of an entry's `place` implies the parts of its `within`. `same_as` works both ways. So an entry for "Salem, Oregon" doesn't apply to "Salem Oregon", which is one part.
 - An entry applies only to the same words, or to the glossary's abbreviations of them, and never the other way, so "WA" within "Australia" doesn't apply to "Washington", nor one for "USA" to "United States". "OR" brings in Oregon's entries, and "Ore." and "U.S." bring in nothing until an entry names them. An implied "Miss." doesn't match "Missouri".
-- An abbreviation that a place implies only through `same_as` matches just that abbreviation, in a label or in another entry. It never stands for the glossary's name in full, or brings in that name's entries. A label's own abbreviation does both, and so does one that's implied through `within`.
+- An abbreviation that a place implies only through `same_as` matches just that abbreviation, in a label or in another entry. It never stands for the glossary's name in full, or brings in that name's entries. A label's own abbreviation does both, and so does one that's implied through `within`. With "Seattle" within "WA", and "WA" same as "Western Australia", Seattle is in Western Australia.
 - `same_as` never leads from a name to its abbreviation, and on to another name that it's short for. An entry's text is short for the other if it has at most three letters. So is one whose letters the other has in order, if it has an abbreviated word or is at most half as long. "Serendib" still leads through "Ceylon" to "Sri Lanka".
 - A part that a place already has or implies, even abbreviated, isn't counted twice. So with "N.Y." same as "New York", "Albany, New York" still conflicts with "New York, N.Y.". A part that one entry gives twice, as in "New York, New York", does count twice.
+- A place's own abbreviation that could be several of its implied parts is counted as the first that's found. So a new entry can make it stop fitting a place that repeats a part, as "MO, M., MO" does. That entry is refused if both are in one event.
 - Implied parts are never displayed, and don't count toward a place's number of parts.
 - Entries are told apart by their exact texts, so "A" same as "B" and "B" same as "A" are two. One that's withdrawn and added again gets a new id.
 - A change to the gazetteer is refused if it would put two places of an event in conflict, whether they're known before it or after it. Two that were already known and in conflict don't block it.
@@ -73,6 +68,7 @@ Proposals:
 - A specimen that's proposed for an event has to fit its specimens' collectors too, as displayed and as they joined. Those that a curator has grouped despite a conflict are left out of that.
 - A label that's found to fit several groups is in none, and is listed as `uncertain` in each. A group that would only be proposed with those is listed with `?uncertain=true`.
 - So is one whose abbreviation two groups that it fits spell out in conflicting ways, however precise its date is. An event counts as a group, and an entry can spell an abbreviation out. Several such labels are each uncertain, even if their own dates conflict.
+- An event isn't a label that's waiting for a group. If it has "J. Smith", and there are loose labels for both John and Jane, the fuller or else the first one cataloged is proposed for it, and then displays "J. Smith". The order can likewise decide which of them joins a group of plain "Smith". A label "J. Smith" that then fits just one group follows whoever is in it.
 - A specimen that displays a value in conflict with what counts from its label isn't proposed. Only another program's write, or a version that read labels differently, can leave one so. Changing that value mends it, with the flag if the new one conflicts too. Detaching it doesn't.
 - A detached specimen isn't proposed again until one of its values is changed. A curator can still group it by hand.
 
