@@ -1,7 +1,9 @@
 import keys
-import tasks
 import server/scenarios { Reply, TestClient, anonymous, kill, start }
-import ./scene { accept, add_account, add_to, catalog, displayed, enter, merge, with_curator }
+import ./scene {
+  accept, add_account, add_to, catalog, displayed, enter, ids_at, merge, race, refused, usual,
+  with_curator,
+}
 import ./specimen { Values }
 
 with scenarios
@@ -40,8 +42,9 @@ test "a group with a conflict is refused, even if the curator gives a vague date
       ("", "Salem", "13 June 1923"),
     ])
     expect accept(cleo, [1, 2, 3]).text_at("code") == "incompatible"
-    refused = cleo.post("/events", `{"specimen_ids":[1,2,3],"date":"June 1923"}`)
-    expect refused.text_at("error") == "the date of specimen 1 conflicts with that of specimen 3"
+    vague = `{"specimen_ids":[1,2,3],"date":"June 1923"}`
+    expect refused(cleo, "incompatible", () => cleo.post("/events", vague))
+      == "the date of specimen 1 conflicts with that of specimen 3"
     expect cleo.post("/events", `{"specimen_ids":[1,2],"place":"Boise"}`).status() == 409
     expect cleo.post("/events", `{"specimen_ids":[1,2],"date":"31 June 1923"}`).status() == 400
     expect accept(cleo, []).status() == 400 and accept(cleo, [1, 1]).status() == 400
@@ -56,10 +59,9 @@ test "when two curators accept the same specimen at once, only one event gets it
       ("Lee", "Salem", "1923"),
       ("Lee", "Salem", "13 June 1923"),
     ])
-    curators = [cleo, add_account("cy", "curator")]
-    replies = simulate(only: [], () => tasks.map_index(2, i => accept(curators[i], [i + 1, i + 2])))
-    expect replies.map(reply => reply.status()).sorted() == [201, 409]
-    expect replies.any(reply => reply.contains("already_grouped"))
+    cy = add_account("cy", "curator")
+    expect race(() => accept(cleo, [1, 2]), () => accept(cy, [2, 3])).sorted()
+      == ["201", "already_grouped"]
   })
 }
 
@@ -90,8 +92,9 @@ test "two conflicting specimens can't join a vague event at the same time" {
       ("Lee", "Salem", "13 June 1923"),
     ])
     _ = accept(cleo, [1])
-    statuses = simulate(only: [], () => tasks.map_index(2, i => add_to(cleo, 1, [i + 2]).status()))
-    expect statuses.sorted() == [200, 409] and cleo.get("/events/1").int_at("specimen_count") == 2
+    outcomes = race(() => add_to(cleo, 1, [2]), () => add_to(cleo, 1, [3]))
+    expect outcomes.sorted() == ["200", "incompatible"]
+    expect cleo.get("/events/1").int_at("specimen_count") == 2
   })
 }
 
@@ -122,8 +125,8 @@ test "a correction can't conflict with an exception, or make room for a conflict
     catalog(cleo, [("Lee", "Salem", "12 June 1923"), ("Lee", "Salem", "13 June 1923")])
     _ = accept(cleo, [1])
     _ = cleo.patch("/specimens/1", `{"place":"river bank, Salem"}`)
-    refused = cleo.patch("/events/1", `{"place":"Boise"}`)
-    expect refused.text_at("error") == "the place of the event conflicts with that of specimen 1"
+    expect refused(cleo, "incompatible", () => cleo.patch("/events/1", `{"place":"Boise"}`))
+      == "the place of the event conflicts with that of specimen 1"
     expect cleo.patch("/events/1", `{"date":null}`).status() == 200
     expect add_to(cleo, 1, [2]).status() == 409
   })
@@ -196,8 +199,6 @@ test "a collector keeps her name if it conflicts with one that joined earlier" {
   })
 }
 
-const usual: (Str, Str, Str) = ("Lee", "Salem, Oregon", "12 June 1923")
-
 // Catalogs the labels, and accepts them as events 1 and 2.
 fn two_events(cleo: TestClient, first: [(Str, Str, Str)], second: [(Str, Str, Str)]) {
   catalog(cleo, first + second)
@@ -208,11 +209,6 @@ fn two_events(cleo: TestClient, first: [(Str, Str, Str)], second: [(Str, Str, St
 // What a specimen displays, and its exceptions.
 fn shown(cleo: TestClient, id: Int) -> Text {
   "{displayed(cleo, id)} {cleo.get("/specimens/{id}").json_at("exceptions")}"
-}
-
-fn ids_at(cleo: TestClient, path: Str) -> List<Int> {
-  page = cleo.get(path)
-  List.filled_by(page.int_at("items.size"), at => page.int_at("items.{at}.id"))
 }
 
 fn shared_in(event: Reply) -> Text {
@@ -343,11 +339,8 @@ test "a merge never overrules a label, but can follow a correction that does" {
       expect cleo.patch("/events/{id}", `{"date":"June 1923"}`).status() == 200
     }
 
-    before = ["/events", "/specimens"].map(path => cleo.get(path).body)
-    refused = merge(cleo, 1, 2)
-    expect refused.status() == 409 and refused.text_at("code") == "incompatible"
-    expect refused.text_at("error") == "the date of specimen 1 conflicts with that of specimen 2"
-    expect ["/events", "/specimens"].map(path => cleo.get(path).body) == before
+    expect refused(cleo, "incompatible", () => merge(cleo, 1, 2))
+      == "the date of specimen 1 conflicts with that of specimen 2"
 
     expect cleo.patch("/events/2", `{"date":"12 June 1923","overrule":true}`).status() == 200
     expect merge(cleo, 1, 2).status() == 200
@@ -355,30 +348,23 @@ test "a merge never overrules a label, but can follow a correction that does" {
   })
 }
 
-// Sends both at once, in many orders, and returns their statuses.
-fn race(first: fn() -> Reply, second: fn() -> Reply) -> List<Int> {
-  simulate(
-    only: [],
-    () => tasks.map_index(2, i => (if i == 0 { first() } else { second() }).status()),
-  )
-}
-
 test "a merge loses no specimen that's added to either event at the same time" {
   with_curator(cleo => {
     two_events(cleo, [usual], [usual])
     catalog(cleo, [usual])
     target = each(1, 2)
-    statuses = race(() => merge(cleo, 1, 2), () => add_to(cleo, target, [3]))
-    expect statuses == [200, 200] or (target == 2 and statuses == [200, 404])
+    outcomes = race(() => merge(cleo, 1, 2), () => add_to(cleo, target, [3]))
+    expect outcomes == ["200", "200"] or (target == 2 and outcomes == ["200", "404"])
     expect ids_at(cleo, "/events/1/specimens")
-      == if statuses[1] == 200 { [1, 2, 3][..] } else { [1, 2][..] }
+      == if outcomes[1] == "200" { [1, 2, 3][..] } else { [1, 2][..] }
   })
 }
 
 test "a merge doesn't bring back a specimen that's detached at the same time" {
   with_curator(cleo => {
     two_events(cleo, [usual], [("Kim", usual.1, usual.2)])
-    expect race(() => merge(cleo, 1, 2), () => cleo.post("/specimens/2/detach", "")) == [200, 200]
+    expect race(() => merge(cleo, 1, 2), () => cleo.post("/specimens/2/detach", ""))
+      == ["200", "200"]
     expect ids_at(cleo, "/events/1/specimens") == [1]
     expect shown(cleo, 2) == "Kim | Salem, Oregon | 12 June 1923 []"
   })
@@ -396,10 +382,10 @@ test "two merges at once lose no specimen" {
       (3, 2, "200 404 1=[1, 2] 3=[3]", "404 200 1=[1] 3=[2, 3]"),
       (1, 3, "200 200 1=[1, 2, 3]", "200 200 1=[1, 2, 3]"),
     )
-    statuses = race(() => merge(cleo, 1, 2), () => merge(cleo, kept, other))
+    outcomes = race(() => merge(cleo, 1, 2), () => merge(cleo, kept, other))
     listed = ids_at(cleo, "/events").map(id => "{id}={ids_at(cleo, "/events/{id}/specimens")}")
-    outcome = "{statuses[0]} {statuses[1]} {listed.join(" ")}"
-    expect outcome == if_second or outcome == if_first
+    ending = (outcomes + listed).join(" ")
+    expect ending == if_second or ending == if_first
   })
 }
 
@@ -409,7 +395,7 @@ test "a merge isn't done beside a simultaneous change that conflicts with it" {
     two_events(cleo, [("Lee", "Ceylon", "1923")], [("Lee", "Sri Lanka", "12 June 1923")])
     catalog(cleo, [("Lee", "Ceylon", "13 June 1923")])
     rival = each(0..3)
-    statuses = race(
+    outcomes = race(
       () => merge(cleo, 1, 2),
       () => match rival {
         0 => add_to(cleo, 1, [3])
@@ -418,7 +404,7 @@ test "a merge isn't done beside a simultaneous change that conflicts with it" {
       },
     )
 
-    expect statuses.sorted() == [200, 409]
+    expect outcomes.sorted() == ["200", "incompatible"]
   })
 }
 

@@ -1,26 +1,15 @@
 import json
 import keys
-import tasks
 import server/db
 import server/scenarios { Reply, TestClient, anonymous, kill, start }
 import server/test_db
 import ./scene {
-  accept, add_account, add_to, catalog, displayed, enter, proposed, with_curator, withdraw,
+  accept, accept_new, add_account, add_to, catalog, catalog_with, displayed, enter, ids_at, outcome,
+  proposed, race, refused, with_curator, withdraw,
 }
 
 with scenarios
 with keys.Keys, keys.KeyChecks = scene.test_keys()
-
-// Returns the new specimens' ids.
-fn catalog_places(cleo: TestClient, places: [Str]) -> List<Int> {
-  first = cleo.get("/specimens").int_at("items.size") + 1
-  catalog(cleo, places.map(place => ("Lee", place, "12 June 1923")))
-  List.filled_by(places.size, at => first + at)
-}
-
-fn accept_new(cleo: TestClient, places: [Str]) -> Reply {
-  accept(cleo, catalog_places(cleo, places))
-}
 
 fn accept_at(cleo: TestClient, ids: [Int], place: Str) {
   body = json.object().put("specimen_ids", ids).put("place", place).finish()
@@ -29,20 +18,6 @@ fn accept_at(cleo: TestClient, ids: [Int], place: Str) {
 
 fn move(cleo: TestClient, path: Str, place: Str, overrule: Bool = false) -> Reply {
   cleo.patch(path, json.object().put("place", place).put("overrule", overrule).finish())
-}
-
-// The status, or a 409's code.
-fn outcome(reply: Reply) -> Text {
-  if reply.status() == 409 { reply.text_at("code") } else { "{reply.status()}" }
-}
-
-// Returns the refusal's message.
-fn refused(cleo: TestClient, code: Str, request: fn() -> Reply) -> Text {
-  paths = ["/gazetteer", "/specimens", "/events", "/proposals?uncertain=true"]
-  before = paths.map(path => cleo.get(path).body)
-  reply = request()
-  expect outcome(reply) == code and paths.map(path => cleo.get(path).body) == before
-  reply.text_at("error")
 }
 
 test "a bad entry adds none of its request" {
@@ -105,32 +80,36 @@ test "places are grouped if one implies the other, but not for lying in one regi
   with_curator(cleo => {
     entries = "Salem, Oregon < Marion Co. | Oregon < USA | USA < North America"
     expect enter(cleo, entries).status() == 201
-    expect outcome(accept_new(cleo, ["Salem, Oregon", "Marion County, U.S.A."])) == "201"
-    expect outcome(accept_new(cleo, ["Salem, OR", "North America"])) == "201"
-    expect outcome(accept_new(cleo, ["Salem, Massachusetts", "Marion Co."])) == "incompatible"
-    expect outcome(accept_new(cleo, ["Salem", "Oregon"])) == "incompatible"
-    expect outcome(accept_new(cleo, ["Salem, USA", "Oregon"])) == "incompatible"
-    expect outcome(accept_new(cleo, ["Salem, Oregon", "USA", "Bend, Oregon"])) == "incompatible"
+    expect outcome(accept_new(cleo, :place, ["Salem, Oregon", "Marion County, U.S.A."])) == "201"
+    expect outcome(accept_new(cleo, :place, ["Salem, OR", "North America"])) == "201"
+    expect outcome(accept_new(cleo, :place, ["Salem, Massachusetts", "Marion Co."]))
+      == "incompatible"
+    expect outcome(accept_new(cleo, :place, ["Salem", "Oregon"])) == "incompatible"
+    expect outcome(accept_new(cleo, :place, ["Salem, USA", "Oregon"])) == "incompatible"
+    expect outcome(accept_new(cleo, :place, ["Salem, Oregon", "USA", "Bend, Oregon"]))
+      == "incompatible"
   })
 }
 
 test "an abbreviation brings in nothing until an entry names it" {
   with_curator(cleo => {
     expect enter(cleo, "Missoula < Montana | Oregon < USA | New York < USA").status() == 201
-    expect outcome(accept_new(cleo, ["Jackson, Miss.", "Jackson, Montana"])) == "incompatible"
-    expect outcome(accept_new(cleo, ["Salem, Ore.", "USA"])) == "incompatible"
-    expect enter(cleo, "Ore. = Oregon | Miss. = Mississippi | N.Y. = New York").status() == 201
-    expect outcome(accept_new(cleo, ["Salem, Ore.", "USA"])) == "201"
-    expect outcome(accept_new(cleo, ["Albany, N.Y.", "USA"])) == "201"
-    expect outcome(accept_new(cleo, ["Jackson, Mississippi", "Jackson, Missouri"]))
+    expect outcome(accept_new(cleo, :place, ["Jackson, Miss.", "Jackson, Montana"]))
       == "incompatible"
-    expect outcome(accept_new(cleo, ["Albany, N.Y.", "New York, New York"])) == "incompatible"
+    expect outcome(accept_new(cleo, :place, ["Salem, Ore.", "USA"])) == "incompatible"
+    expect enter(cleo, "Ore. = Oregon | Miss. = Mississippi | N.Y. = New York").status() == 201
+    expect outcome(accept_new(cleo, :place, ["Salem, Ore.", "USA"])) == "201"
+    expect outcome(accept_new(cleo, :place, ["Albany, N.Y.", "USA"])) == "201"
+    expect outcome(accept_new(cleo, :place, ["Jackson, Mississippi", "Jackson, Missouri"]))
+      == "incompatible"
+    expect outcome(accept_new(cleo, :place, ["Albany, N.Y.", "New York, New York"]))
+      == "incompatible"
   })
 }
 
 test "an entry that would bring a label back into conflict is refused" {
   with_curator(cleo => {
-    _ = catalog_places(cleo, ["Salem, Oregon", "Bend, Oregon, USA"])
+    _ = catalog_with(cleo, :place, ["Salem, Oregon", "Bend, Oregon, USA"])
     expect move(cleo, "/specimens/1", "Oregon, USA", overrule: true).status() == 200
     accept_at(cleo, [1, 2], "Oregon, USA")
     entries = "Ceylon = Sri Lanka | Oregon < USA"
@@ -144,7 +123,7 @@ test "an entry that would bring a label back into conflict is refused" {
 
 test "so is one that would bring back what a specimen displayed before it joined" {
   with_curator(cleo => {
-    _ = catalog_places(cleo, ["", "Salem, Oregon"])
+    _ = catalog_with(cleo, :place, ["", "Salem, Oregon"])
     expect move(cleo, "/specimens/1", "Bend").status() == 200 and accept(cleo, [1]).status() == 201
     expect move(cleo, "/events/1", "Oregon").status() == 200
       and add_to(cleo, 1, [2]).status() == 200
@@ -154,7 +133,7 @@ test "so is one that would bring back what a specimen displayed before it joined
 
 test "a new entry doesn't overrule a label by bringing back an older record's correction" {
   with_curator(cleo => {
-    accept_at(cleo, catalog_places(cleo, ["Salem, Oregon"]), "Oregon")
+    accept_at(cleo, catalog_with(cleo, :place, ["Salem, Oregon"]), "Oregon")
     with db.Pool = db.new_pool(), db.Db = test_db.of_scene() {
       _ = db.execute("update specimen set own_place = 'Bend'")
       _ = db.execute("update membership set place = null")
@@ -167,13 +146,13 @@ test "a new entry doesn't overrule a label by bringing back an older record's co
 test "corrections and exceptions go by the entries too" {
   with_curator(cleo => {
     expect enter(cleo, "Oregon < USA | Jackson < USA").status() == 201
-    expect accept_new(cleo, ["Salem, Oregon"]).status() == 201
+    expect accept_new(cleo, :place, ["Salem, Oregon"]).status() == 201
     expect cleo.patch("/places/1", `{"name":"USA"}`).status() == 200
     expect move(cleo, "/events/1", "Oregon, USA").status() == 200
     expect move(cleo, "/specimens/1", "OR: Salem").status() == 200
 
     // The label's spelling is still known, though the correction only implies its other part.
-    _ = catalog_places(cleo, ["Missouri, USA", "Jackson, Mississippi", "Jackson"])
+    _ = catalog_with(cleo, :place, ["Missouri, USA", "Jackson, Mississippi", "Jackson"])
     expect move(cleo, "/specimens/2", "Jackson, Miss.").status() == 200
     expect outcome(accept(cleo, [2, 3])) == "incompatible" and accept(cleo, [2, 4]).status() == 201
   })
@@ -183,7 +162,7 @@ test "a correction that spells out a label's abbreviation brings in the entries 
   with_curator(cleo => {
     expect enter(cleo, "Oregon < USA").status() == 201
     for place in ["Salem, Oregon", "Salem, Oregon.", "Salem, OR"] {
-      ids = catalog_places(cleo, ["Salem, Ore.", "Salem, USA"])
+      ids = catalog_with(cleo, :place, ["Salem, Ore.", "Salem, USA"])
       expect outcome(accept(cleo, ids)) == "incompatible"
       expect move(cleo, "/specimens/{ids[0]}", place).status() == 200
       expect accept(cleo, ids).status() == 201
@@ -212,7 +191,11 @@ test "only a curator withdraws an entry, and only once" {
 
 test "an entry that holds an event together can't be withdrawn" {
   with_curator(cleo => {
-    _ = catalog_places(cleo, ["Salem, Marion Co., Oregon", "USA: Ore., Salem", "Bend, Oregon, USA"])
+    _ = catalog_with(cleo, :place, [
+      "Salem, Marion Co., Oregon",
+      "USA: Ore., Salem",
+      "Bend, Oregon, USA",
+    ])
     expect proposed(cleo) == "" and enter(cleo, "Oregon < USA").status() == 201
     expect proposed(cleo) == "[1,2]" and outcome(accept(cleo, [1, 3])) == "incompatible"
     accept_at(cleo, [1, 2], "Salem, Marion Co., Oregon")
@@ -233,7 +216,7 @@ test "an entry that holds an event together can't be withdrawn" {
 test "withdrawing only overrules a label with the flag" {
   with_curator(cleo => {
     expect enter(cleo, "Oregon < USA").status() == 201
-    _ = catalog_places(cleo, ["Salem, Oregon", "Bend, Oregon, USA"])
+    _ = catalog_with(cleo, :place, ["Salem, Oregon", "Bend, Oregon, USA"])
     expect move(cleo, "/specimens/1", "Oregon, USA").status() == 200
     expect outcome(accept(cleo, [1, 2])) == "incompatible"
     expect refused(cleo, "overrules_label", () => withdraw(cleo, 1))
@@ -246,7 +229,7 @@ test "withdrawing only overrules a label with the flag" {
 
 test "an entry that a completion rests on needs the flag, unless others do its work" {
   with_curator(cleo => {
-    _ = catalog_places(cleo, ["Ceylon"])
+    _ = catalog_with(cleo, :place, ["Ceylon"])
     expect outcome(move(cleo, "/specimens/1", "Kandy, Sri Lanka")) == "overrules_label"
     expect enter(cleo, "Ceylon = Sri Lanka").status() == 201
     expect move(cleo, "/specimens/1", "Kandy, Sri Lanka").status() == 200
@@ -259,7 +242,7 @@ test "an entry that a completion rests on needs the flag, unless others do its w
 test "that holds in an event too, and after the completion is made vaguer" {
   with_curator(cleo => {
     expect enter(cleo, "Ceylon = Sri Lanka").status() == 201
-    ids = catalog_places(cleo, ["Ceylon", "Ceylon", "Kandy, India"])
+    ids = catalog_with(cleo, :place, ["Ceylon", "Ceylon", "Kandy, India"])
     expect accept(cleo, ids[..2]).status() == 201
     for place in ["Kandy, Sri Lanka", "Kandy"] {
       expect move(cleo, "/events/1", place).status() == 200
@@ -275,7 +258,7 @@ test "that holds in an event too, and after the completion is made vaguer" {
 test "a label counts as it's written once its correction no longer implies all of it" {
   with_curator(cleo => {
     expect enter(cleo, "Oregon < USA").status() == 201
-    _ = catalog_places(cleo, ["Salem, Oregon, USA", "Salem, Marion Co., Oregon"])
+    _ = catalog_with(cleo, :place, ["Salem, Oregon, USA", "Salem, Marion Co., Oregon"])
     expect move(cleo, "/specimens/1", "Salem, Oregon").status() == 200
 
     // It would then conflict with the other, though no two places that are now known would.
@@ -289,7 +272,7 @@ test "a label counts as it's written once its correction no longer implies all o
 test "specimens that are alike are all overruled, and one that only looks like them isn't" {
   with_curator(cleo => {
     expect enter(cleo, "Oregon < USA").status() == 201
-    _ = catalog_places(cleo, [
+    _ = catalog_with(cleo, :place, [
       "Oregon, USA", "Salem, Oregon", "Salem, Oregon", "Salem, Oregon", "Bend, Oregon, USA",
     ])
     for id in 1..=4 {
@@ -304,7 +287,7 @@ test "specimens that are alike are all overruled, and one that only looks like t
 
 test "a completion outlasts an entry that's added and withdrawn again" {
   with_curator(cleo => {
-    _ = catalog_places(cleo, ["Salem", "Bend, Oregon"])
+    _ = catalog_with(cleo, :place, ["Salem", "Bend, Oregon"])
     for place in ["Salem, Oregon", "Oregon"] {
       expect move(cleo, "/specimens/1", place).status() == 200
     }
@@ -317,7 +300,7 @@ test "a completion outlasts an entry that's added and withdrawn again" {
 test "a conflict that's already there blocks neither change, but a new one beside it does" {
   with_curator(cleo => {
     expect enter(cleo, "Oregon < USA").status() == 201
-    expect accept_new(cleo, ["Salem, Oregon", "USA"]).status() == 201
+    expect accept_new(cleo, :place, ["Salem, Oregon", "USA"]).status() == 201
     catalog(cleo, [("Lee", "Bend, Oregon, USA", "1924"), ("Lee", "Boise", "1924")])
     with db.Pool = db.new_pool(), db.Db = test_db.of_scene() {
       _ = db.execute(
@@ -336,54 +319,47 @@ test "a conflict that's already there blocks neither change, but a new one besid
   })
 }
 
-fn events_at(client: TestClient, query: Str) -> List<Int> {
-  page = client.get("/events?{query}")
-  List.filled_by(page.int_at("items.size"), at => page.int_at("items.{at}.id"))
-}
-
 test "events are found by the region that their shared place lies in" {
   with_curator(cleo => {
     expect enter(cleo, "Ceylon = Sri Lanka | Sri Lanka < Asia").status() == 201
-    accept_at(cleo, catalog_places(cleo, ["Kandy, Ceylon", "Kandy, Sri Lanka"]), "Kandy, Sri Lanka")
+    accept_at(
+      cleo,
+      catalog_with(cleo, :place, ["Kandy, Ceylon", "Kandy, Sri Lanka"]),
+      "Kandy, Sri Lanka",
+    )
     for id in 1..=2 {
       expect displayed(cleo, id) == "Lee | Kandy, Sri Lanka | 12 June 1923"
       expect cleo.get("/specimens/{id}").json_at("exceptions") == "[]"
     }
 
     for place in ["Galle, Ceylon", "Salem, Oregon", "no locality"] {
-      expect accept_new(cleo, [place]).status() == 201
+      expect accept_new(cleo, :place, [place]).status() == 201
     }
 
     rex = add_account("rex", "researcher")
     for region in ["Asia", "Ceylon", "Sri%20Lanka"] {
-      expect events_at(rex, "within={region}") == [1, 2]
+      expect ids_at(rex, "/events?within={region}") == [1, 2]
     }
 
-    expect events_at(rex, "within=Kandy,%20Ceylon") == [1] and events_at(rex, "within=USA") == []
-    expect events_at(rex, "within=Ore.") == [3] and events_at(rex, "within=Bend,%20Oregon") == []
+    expect ids_at(rex, "/events?within=Kandy,%20Ceylon") == [1]
+      and ids_at(rex, "/events?within=USA") == []
+    expect ids_at(rex, "/events?within=Ore.") == [3]
+      and ids_at(rex, "/events?within=Bend,%20Oregon") == []
     expect ["unknown", "", "%20"].all(text => rex.get("/events?within={text}").status() == 400)
     expect rex.get("/events/2").text_at("place") == "Galle, Ceylon"
 
-    expect events_at(rex, "within=Asia&place_id=2") == [2]
-    expect events_at(rex, "within=Asia&collector_id=1") == [1, 2]
-    expect events_at(rex, "within=Asia&collector_id=2") == []
+    expect ids_at(rex, "/events?within=Asia&place_id=2") == [2]
+    expect ids_at(rex, "/events?within=Asia&collector_id=1") == [1, 2]
+    expect ids_at(rex, "/events?within=Asia&collector_id=2") == []
     next = rex.get("/events?within=Asia&limit=1").text_at("next")
-    expect events_at(rex, "within=Asia&after={next}") == [2]
+    expect ids_at(rex, "/events?within=Asia&after={next}") == [2]
   })
-}
-
-// Sends both at once, in many orders, and returns their outcomes.
-fn race(first: fn() -> Reply, second: fn() -> Reply) -> List<Text> {
-  simulate(
-    only: [],
-    () => tasks.map_index(2, i => outcome(if i == 0 { first() } else { second() })),
-  )
 }
 
 test "a group isn't accepted on an entry that's withdrawn at the same time" {
   with_curator(cleo => {
     expect enter(cleo, "Ceylon = Sri Lanka").status() == 201
-    ids = catalog_places(cleo, ["Kandy, Ceylon", "Kandy, Sri Lanka"])
+    ids = catalog_with(cleo, :place, ["Kandy, Ceylon", "Kandy, Sri Lanka"])
     outcomes = race(() => accept(cleo, ids), () => withdraw(cleo, 1, overrule: true))
     expect outcomes == ["201", "incompatible"] or outcomes == ["incompatible", "200"]
   })
@@ -391,7 +367,7 @@ test "a group isn't accepted on an entry that's withdrawn at the same time" {
 
 test "nor on a label being overruled, if an entry brings that back at the same time" {
   with_curator(cleo => {
-    _ = catalog_places(cleo, ["Salem, Oregon", "Bend, Oregon, USA"])
+    _ = catalog_with(cleo, :place, ["Salem, Oregon", "Bend, Oregon, USA"])
     expect move(cleo, "/specimens/1", "Oregon, USA", overrule: true).status() == 200
     body = `{"specimen_ids":[1,2],"place":"Oregon, USA"}`
     outcomes = race(() => cleo.post("/events", body), () => enter(cleo, "Oregon < USA"))
@@ -402,7 +378,7 @@ test "nor on a label being overruled, if an entry brings that back at the same t
 test "a correction doesn't rest on an entry that's withdrawn at the same time" {
   with_curator(cleo => {
     expect enter(cleo, "Ceylon = Sri Lanka").status() == 201
-    _ = catalog_places(cleo, ["Ceylon"])
+    _ = catalog_with(cleo, :place, ["Ceylon"])
     outcomes = race(() => move(cleo, "/specimens/1", "Sri Lanka"), () => withdraw(cleo, 1))
     expect outcomes == ["200", "overrules_label"] or outcomes == ["overrules_label", "200"]
   })
@@ -411,7 +387,7 @@ test "a correction doesn't rest on an entry that's withdrawn at the same time" {
 test "two entries that an event needs one of aren't both withdrawn" {
   with_curator(cleo => {
     expect enter(cleo, "Oregon < USA | Salem < USA").status() == 201
-    expect accept_new(cleo, ["Salem, Oregon", "USA"]).status() == 201
+    expect accept_new(cleo, :place, ["Salem, Oregon", "USA"]).status() == 201
     expect race(() => withdraw(cleo, 1), () => withdraw(cleo, 2)).sorted()
       == ["200", "incompatible"]
   })
@@ -430,7 +406,7 @@ test "an entry that's sent twice at once is added once" {
 test "an entry that changes which part an abbreviation is counted as leaves no event in conflict" {
   with_curator(cleo => {
     expect enter(cleo, "Mississippi = New Mexico | Mississippi < MO").status() == 201
-    expect outcome(accept_new(cleo, ["Mt., New Mexico, M.", "MO, M., MO"])) == "201"
+    expect outcome(accept_new(cleo, :place, ["Mt., New Mexico, M.", "MO, M., MO"])) == "201"
     _ = refused(cleo, "incompatible", () => enter(cleo, "Montana = Missouri"))
   })
 }

@@ -2,20 +2,12 @@
 import json
 import keys
 import server/db
-import server/scenarios { Reply, TestClient }
+import server/scenarios { TestClient }
 import server/test_db
-import ./scene { accept, add_to, catalog, displayed, proposed, with_curator }
+import ./scene { accept, add_to, catalog, catalog_with, displayed, proposed, refused, with_curator }
 
 with scenarios
 with keys.Keys, keys.KeyChecks = scene.test_keys()
-
-fn catalog_dates(cleo: TestClient, dates: [Str]) {
-  catalog(cleo, dates.map(date => ("Lee", "Salem, Oregon", date)))
-}
-
-fn catalog_places(cleo: TestClient, places: [Str]) {
-  catalog(cleo, places.map(place => ("Lee", place, "12 June 1923")))
-}
 
 fn correct(cleo: TestClient, path: Str, field: Str, value: Text?) {
   name = if path.starts_with("/places") { "name" } else { field }
@@ -29,43 +21,40 @@ fn overrule(cleo: TestClient, path: Str, field: Str, value: Str) {
   expect cleo.patch(path, body.put("overrule", true).finish()).status() == 200
 }
 
-fn expect_refused(cleo: TestClient, request: fn() -> Reply) {
-  before = ["/specimens", "/events"].map(path => cleo.get(path).body)
-  reply = request()
-  expect reply.status() == 409 and reply.text_at("code") == "incompatible"
-  expect ["/specimens", "/events"].map(path => cleo.get(path).body) == before
-}
-
 test "a label's place counts after it's made vaguer" {
   with_curator(cleo => {
-    catalog_places(cleo, ["Salem, Oregon", "Bend, Oregon"])
+    _ = catalog_with(cleo, :place, ["Salem, Oregon", "Bend, Oregon"])
     correct(cleo, "/specimens/1", "place", "Oregon")
     expect displayed(cleo, 1) == "Lee | Oregon | 12 June 1923"
     expect proposed(cleo) == "" and proposed(cleo, "?uncertain=true") == ""
-    expect_refused(cleo, () => accept(cleo, [1, 2]))
+    _ = refused(cleo, "incompatible", () => accept(cleo, [1, 2]))
   })
 }
 
 test "a label counts after its event is made vaguer and it's detached" {
   with_curator(cleo => {
-    catalog_dates(cleo, ["12 June 1923", "13 June 1923"])
+    _ = catalog_with(cleo, :date, ["12 June 1923", "13 June 1923"])
     expect accept(cleo, [1]).status() == 201
     correct(cleo, "/events/1", "date", "June 1923")
     expect cleo.post("/specimens/1/detach", "").text_at("date") == "June 1923"
-    expect_refused(cleo, () => accept(cleo, [1, 2]))
+    _ = refused(cleo, "incompatible", () => accept(cleo, [1, 2]))
     expect add_to(cleo, 1, [2]).status() == 200
-    expect_refused(cleo, () => add_to(cleo, 1, [1]))
+    _ = refused(cleo, "incompatible", () => add_to(cleo, 1, [1]))
   })
 }
 
 test "a label counts after its value is removed, until a correction contradicts it" {
   with_curator(cleo => {
-    catalog_dates(cleo, ["12 June 1923", "13 June 1923"])
+    _ = catalog_with(cleo, :date, ["12 June 1923", "13 June 1923"])
     expect accept(cleo, [2]).status() == 201
     correct(cleo, "/specimens/1", "date", none)
     expect proposed(cleo) == ""
-    expect_refused(cleo, () => add_to(cleo, 1, [1]))
-    expect_refused(cleo, () => cleo.post("/events", `{"specimen_ids":[1],"date":"13 June 1923"}`))
+    _ = refused(cleo, "incompatible", () => add_to(cleo, 1, [1]))
+    _ = refused(
+      cleo,
+      "incompatible",
+      () => cleo.post("/events", `{"specimen_ids":[1],"date":"13 June 1923"}`),
+    )
     overrule(cleo, "/specimens/1", "date", "13 June 1923")
     expect add_to(cleo, 1, [1]).status() == 200
     expect cleo.get("/specimens/1").text_at("label.date") == "12 June 1923"
@@ -74,11 +63,11 @@ test "a label counts after its value is removed, until a correction contradicts 
 
 test "specimens that display the same are told apart by their labels" {
   with_curator(cleo => {
-    catalog_dates(cleo, ["12 June 1923", "13 June 1923"])
+    _ = catalog_with(cleo, :date, ["12 June 1923", "13 June 1923"])
     for id in [1, 2] { correct(cleo, "/specimens/{id}", "date", "June 1923") }
     expect proposed(cleo) == ""
-    expect_refused(cleo, () => accept(cleo, [1, 2]))
-    catalog_dates(cleo, ["12.vi.1923"])
+    _ = refused(cleo, "incompatible", () => accept(cleo, [1, 2]))
+    _ = catalog_with(cleo, :date, ["12.vi.1923"])
     expect proposed(cleo) == "[1,3]" and accept(cleo, [1, 3]).status() == 201
     expect displayed(cleo, 1) == "Lee | Salem, Oregon | 12.vi.1923"
   })
@@ -87,7 +76,7 @@ test "specimens that display the same are told apart by their labels" {
 test "a correction that completes a label takes its place" {
   with_curator(cleo => {
     catalog(cleo, [("Lee", "Salem", "1923"), ("Lee", "Oregon", "1923")])
-    expect_refused(cleo, () => accept(cleo, [1, 2]))
+    _ = refused(cleo, "incompatible", () => accept(cleo, [1, 2]))
     correct(cleo, "/specimens/1", "place", "Salem, Oregon")
     expect accept(cleo, [1, 2]).status() == 201
     correct(cleo, "/events/1", "place", "Oregon")
@@ -97,13 +86,13 @@ test "a correction that completes a label takes its place" {
 
 test "a label counts in an event, until a correction to the event contradicts it" {
   with_curator(cleo => {
-    catalog_dates(cleo, ["12 June 1923", "13 June 1923", "June 1923"])
+    _ = catalog_with(cleo, :date, ["12 June 1923", "13 June 1923", "June 1923"])
     correct(cleo, "/specimens/1", "date", "June 1923")
     expect accept(cleo, [1, 3]).status() == 201
     expect displayed(cleo, 1) == "Lee | Salem, Oregon | June 1923"
     expect cleo.get("/specimens/1").json_at("exceptions") == "[]"
-    expect_refused(cleo, () => add_to(cleo, 1, [2]))
-    expect_refused(cleo, () => cleo.patch("/specimens/3", `{"date":"13 June 1923"}`))
+    _ = refused(cleo, "incompatible", () => add_to(cleo, 1, [2]))
+    _ = refused(cleo, "incompatible", () => cleo.patch("/specimens/3", `{"date":"13 June 1923"}`))
     overrule(cleo, "/events/1", "date", "13 June 1923")
     expect add_to(cleo, 1, [2]).status() == 200
   })
@@ -111,7 +100,7 @@ test "a label counts in an event, until a correction to the event contradicts it
 
 test "a specimen is uncertain in just the groups that its label fits" {
   with_curator(cleo => {
-    catalog_dates(cleo, ["12 June 1923", "13 June 1923", "4 July 1923", "June 1923"])
+    _ = catalog_with(cleo, :date, ["12 June 1923", "13 June 1923", "4 July 1923", "June 1923"])
     correct(cleo, "/specimens/4", "date", "1923")
     expect proposed(cleo, "?uncertain=true") == "[1] [2]"
 
@@ -126,7 +115,7 @@ test "a specimen is uncertain in just the groups that its label fits" {
 
 test "a proposal lists each displayed wording once" {
   with_curator(cleo => {
-    catalog_dates(cleo, ["June 1923", "12 June 1923", "June 1923"])
+    _ = catalog_with(cleo, :date, ["June 1923", "12 June 1923", "June 1923"])
     correct(cleo, "/specimens/2", "date", "June 1923")
     page = cleo.get("/proposals")
     expect page.json_at("items.0.wordings.0.specimen_ids") == "[1,2,3]"
@@ -136,23 +125,23 @@ test "a proposal lists each displayed wording once" {
 
 test "a label counts again once nothing contradicts it" {
   with_curator(cleo => {
-    catalog_dates(cleo, ["12 June 1923", "13 June 1923"])
+    _ = catalog_with(cleo, :date, ["12 June 1923", "13 June 1923"])
     overrule(cleo, "/specimens/1", "date", "13 June 1923")
     correct(cleo, "/specimens/1", "date", "June 1923")
-    expect_refused(cleo, () => accept(cleo, [1, 2]))
+    _ = refused(cleo, "incompatible", () => accept(cleo, [1, 2]))
 
     // What it displayed when it joined is still known, so that goes on overruling the label.
     overrule(cleo, "/specimens/1", "date", "13 June 1923")
     expect accept(cleo, [1, 2]).status() == 201
     correct(cleo, "/events/1", "date", "June 1923")
     expect cleo.post("/specimens/1/detach", "").status() == 200
-    expect_refused(cleo, () => add_to(cleo, 1, [1]))
+    _ = refused(cleo, "incompatible", () => add_to(cleo, 1, [1]))
   })
 }
 
 test "an event that already holds a conflict can be read, and its specimens detached" {
   with_curator(cleo => {
-    catalog_dates(cleo, ["12 June 1923", "13 June 1923", "June 1923"])
+    _ = catalog_with(cleo, :date, ["12 June 1923", "13 June 1923", "June 1923"])
     expect cleo.post("/events", `{"specimen_ids":[1],"date":"June 1923"}`).status() == 201
     with db.Pool = db.new_pool(), db.Db = test_db.of_scene() {
       _ = db.execute("update specimen set own_date = 'June 1923'")
@@ -163,20 +152,20 @@ test "an event that already holds a conflict can be read, and its specimens deta
     expect cleo.get("/events/1").int_at("specimen_count") == 2
     expect cleo.get("/events/1/specimens").int_at("items.size") == 2
     expect proposed(cleo, "?uncertain=true") == ""
-    expect_refused(cleo, () => add_to(cleo, 1, [3]))
+    _ = refused(cleo, "incompatible", () => add_to(cleo, 1, [3]))
     expect cleo.post("/specimens/2/detach", "").text_at("date") == "June 1923"
     expect proposed(cleo) == "[3]" and add_to(cleo, 1, [3]).status() == 200
-    expect_refused(cleo, () => add_to(cleo, 1, [2]))
+    _ = refused(cleo, "incompatible", () => add_to(cleo, 1, [2]))
   })
 }
 
 test "a label counts after a correction abbreviates it" {
   with_curator(cleo => {
-    catalog_places(cleo, ["Missouri", "Jackson, Mississippi", "Jackson"])
+    _ = catalog_with(cleo, :place, ["Missouri", "Jackson, Mississippi", "Jackson"])
     for (place, proposals) in [("Miss.", "[2,3]"), ("Jackson, Miss.", "")] {
       correct(cleo, "/specimens/1", "place", place)
       expect proposed(cleo) == proposals
-      expect_refused(cleo, () => accept(cleo, [1, 2]))
+      _ = refused(cleo, "incompatible", () => accept(cleo, [1, 2]))
     }
 
     // The part that was added still completes it.
@@ -187,25 +176,28 @@ test "a label counts after a correction abbreviates it" {
 test "a label isn't overruled by completing it and then leaving its own part out" {
   path = each("/specimens/1", "/events/1", "/places/1")
   with_curator(cleo => {
-    catalog_places(cleo, ["Salem", "Bend, Oregon", "Oregon"])
+    _ = catalog_with(cleo, :place, ["Salem", "Bend, Oregon", "Oregon"])
     if path != "/specimens/1" { expect accept(cleo, [1]).status() == 201 }
     for place in ["Salem, Oregon", "Oregon"] { correct(cleo, path, "place", place) }
     expect proposed(cleo) == ""
-    if path != "/specimens/1" { expect_refused(cleo, () => add_to(cleo, 1, [2])) }
+    if path != "/specimens/1" {
+      _ = refused(cleo, "incompatible", () => add_to(cleo, 1, [2]))
+    }
+
     expect cleo.post("/specimens/1/detach", "").text_at("place") == "Oregon"
-    expect_refused(cleo, () => accept(cleo, [1, 2]))
+    _ = refused(cleo, "incompatible", () => accept(cleo, [1, 2]))
     event_id = accept(cleo, [1, 3]).int_at("id")
-    expect_refused(cleo, () => add_to(cleo, event_id, [2]))
+    _ = refused(cleo, "incompatible", () => add_to(cleo, event_id, [2]))
   })
 }
 
 test "a label isn't overruled when the fuller place that it joined is made vaguer" {
   with_curator(cleo => {
-    catalog_places(cleo, ["Salem", "Salem, Oregon", "Bend, Oregon"])
+    _ = catalog_with(cleo, :place, ["Salem", "Salem, Oregon", "Bend, Oregon"])
     expect accept(cleo, [1, 2]).status() == 201
     correct(cleo, "/events/1", "place", "Oregon")
     expect cleo.post("/specimens/1/detach", "").text_at("place") == "Oregon"
-    expect_refused(cleo, () => accept(cleo, [1, 3]))
+    _ = refused(cleo, "incompatible", () => accept(cleo, [1, 3]))
 
     // Going straight from "Salem" to "Oregon" does contradict it.
     correct(cleo, "/specimens/1", "place", "Salem")
@@ -217,9 +209,9 @@ test "a label isn't overruled when the fuller place that it joined is made vague
 test "a correction that completes a label takes its place in an event too" {
   path = each("/specimens/1", "/events/1", "/places/1")
   with_curator(cleo => {
-    catalog_places(cleo, ["Salem", "Oregon"])
+    _ = catalog_with(cleo, :place, ["Salem", "Oregon"])
     expect accept(cleo, [1]).status() == 201
-    expect_refused(cleo, () => add_to(cleo, 1, [2]))
+    _ = refused(cleo, "incompatible", () => add_to(cleo, 1, [2]))
     if path == "/specimens/1" { correct(cleo, "/events/1", "place", none) }
     correct(cleo, path, "place", "Salem, Oregon")
     expect add_to(cleo, 1, [2]).status() == 200
@@ -228,11 +220,11 @@ test "a correction that completes a label takes its place in an event too" {
 
 test "a label that a correction has restored counts after that's made vaguer" {
   with_curator(cleo => {
-    catalog_dates(cleo, ["12 June 1923", "13 June 1923"])
+    _ = catalog_with(cleo, :date, ["12 June 1923", "13 June 1923"])
     overrule(cleo, "/specimens/1", "date", "13 June 1923")
     expect accept(cleo, [1]).status() == 201
     for date in ["12 June 1923", "June 1923"] { correct(cleo, "/events/1", "date", date) }
-    expect_refused(cleo, () => add_to(cleo, 1, [2]))
+    _ = refused(cleo, "incompatible", () => add_to(cleo, 1, [2]))
   })
 }
 
@@ -243,27 +235,27 @@ test "a label counts when an abbreviation could stand for either of its parts" {
     ("New York, New York", "New York, N. York", "New York, North York"),
   )
   with_curator(cleo => {
-    catalog_places(cleo, [label, other, label])
+    _ = catalog_with(cleo, :place, [label, other, label])
     correct(cleo, "/specimens/1", "place", vaguer)
     expect proposed(cleo) == "[1,3]"
-    expect_refused(cleo, () => accept(cleo, [1, 2]))
+    _ = refused(cleo, "incompatible", () => accept(cleo, [1, 2]))
   })
 }
 
 test "a label counts when its event spells out an abbreviation in another way" {
   with_curator(cleo => {
-    catalog_places(cleo, ["Missouri", "Macon, Georgia"])
+    _ = catalog_with(cleo, :place, ["Missouri", "Macon, Georgia"])
     correct(cleo, "/specimens/1", "place", "M., Miss.")
     expect accept(cleo, [1]).status() == 201
     for place in ["Macon, Missouri", "Macon"] { correct(cleo, "/events/1", "place", place) }
     expect cleo.post("/specimens/1/detach", "").text_at("place") == "Macon"
-    expect_refused(cleo, () => accept(cleo, [1, 2]))
+    _ = refused(cleo, "incompatible", () => accept(cleo, [1, 2]))
   })
 }
 
 test "a place that drops one of a label's parts and adds another contradicts it" {
   with_curator(cleo => {
-    catalog_places(cleo, ["Salem, Oregon", "Bend, Oregon, USA"])
+    _ = catalog_with(cleo, :place, ["Salem, Oregon", "Bend, Oregon, USA"])
     overrule(cleo, "/specimens/1", "place", "Oregon, USA")
     expect accept(cleo, [1, 2]).status() == 201
   })

@@ -1,7 +1,6 @@
 import keys
-import tasks
 import server/scenarios
-import ./scene { accept, catalog, displayed, with_curator }
+import ./scene { accept, catalog, displayed, race, with_curator }
 
 with scenarios
 with keys.Keys, keys.KeyChecks = scene.test_keys()
@@ -49,14 +48,13 @@ test "a place isn't corrected if that conflicts with an exception in any of its 
   with_curator(cleo => {
     catalog(cleo, [("Lee", "Salem", "1923"), ("Lee", "Salem", "1924")])
     for id in 1..=2 { _ = accept(cleo, [id]) }
-    statuses = simulate(only: [], () => tasks.map_index(2, i => {
-      (path, body) =
-        [("/specimens/2", `{"place":"Salem, Oregon"}`), ("/places/1", `{"name":"Salem, Ohio"}`)][i]
-      cleo.patch(path, body).status()
-    }))
+    outcomes = race(
+      () => cleo.patch("/specimens/2", `{"place":"Salem, Oregon"}`),
+      () => cleo.patch("/places/1", `{"name":"Salem, Ohio"}`),
+    )
 
-    expect statuses.sorted() == [200, 409]
+    expect outcomes.sorted() == ["200", "incompatible"]
     expect displayed(cleo, 1)
-      == if statuses[0] == 200 { "Lee | Salem | 1923" } else { "Lee | Salem, Ohio | 1923" }
+      == if outcomes[0] == "200" { "Lee | Salem | 1923" } else { "Lee | Salem, Ohio | 1923" }
   })
 }

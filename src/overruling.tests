@@ -1,25 +1,12 @@
 // A correction only overrules a label if its request has the flag.
 import keys
-import tasks
 import server/db
-import server/scenarios { Reply, TestClient }
+import server/scenarios { TestClient }
 import server/test_db
-import ./scene { accept, catalog, displayed, proposed, with_curator }
+import ./scene { accept, catalog, displayed, proposed, race, refused, usual, with_curator }
 
 with scenarios
 with keys.Keys, keys.KeyChecks = scene.test_keys()
-
-const plain: (Str, Str, Str) = ("Lee", "Salem, Oregon", "12 June 1923")
-
-// Returns the refusal's message.
-fn refused(cleo: TestClient, code: Str, request: fn() -> Reply) -> Text {
-  paths = ["/specimens", "/events", "/places", "/collectors", "/proposals?uncertain=true"]
-  before = paths.map(path => cleo.get(path).body)
-  reply = request()
-  expect reply.status() == 409 and reply.text_at("code") == code
-  expect paths.map(path => cleo.get(path).body) == before
-  reply.text_at("error")
-}
 
 fn expect_done(cleo: TestClient, path: Str, body: Str) {
   expect (body, cleo.patch(path, body).status()) == (body, 200)
@@ -31,7 +18,7 @@ fn needs_flag(cleo: TestClient, path: Str, body: Str) -> Text {
 
 test "a label's place is only overruled with the flag" {
   with_curator(cleo => {
-    catalog(cleo, [plain, ("Lee", "Bend, Oregon, USA", "12 June 1923")])
+    catalog(cleo, [usual, ("Lee", "Bend, Oregon, USA", "12 June 1923")])
     _ = needs_flag(cleo, "/specimens/1", `{"place":"Oregon, USA"}`)
     expect displayed(cleo, 1) == "Lee | Salem, Oregon | 12 June 1923" and proposed(cleo) == ""
     for place in ["Oregon", "Salem, Oregon, USA", "Oregon, USA"] {
@@ -65,7 +52,7 @@ test "a label that counts again needs the flag again" {
 
 test "an event's correction only overrules its labels with the flag" {
   with_curator(cleo => {
-    catalog(cleo, [plain, plain])
+    catalog(cleo, [usual, usual])
     expect accept(cleo, [1, 2]).status() == 201
     for body in [`{"date":"13 June 1923"}`, `{"date":"13 June 1923","overrule":true}`] {
       _ = refused(cleo, "incompatible", () => cleo.patch("/specimens/1", body))
@@ -86,7 +73,7 @@ test "an event's correction only overrules its labels with the flag" {
 test "a place is only renamed or merged over its labels with the flag" {
   with_curator(cleo => {
     catalog(cleo, [
-      plain,
+      usual,
       ("Lee", "Salem, Oregon", "1924"),
       ("Lee", "Bend, Oregon", "12 June 1923"),
     ])
@@ -106,7 +93,7 @@ test "a place is only renamed or merged over its labels with the flag" {
 
 test "an exception only overrules its label with the flag" {
   with_curator(cleo => {
-    catalog(cleo, [plain])
+    catalog(cleo, [usual])
     expect cleo.post("/events", `{"specimen_ids":[1],"date":"1923"}`).status() == 201
     _ = needs_flag(cleo, "/specimens/1", `{"date":"13 June 1923"}`)
     expect_done(cleo, "/specimens/1", `{"date":"13 June 1923","overrule":true}`)
@@ -115,7 +102,7 @@ test "an exception only overrules its label with the flag" {
 
 test "any other refusal comes before the one that asks for the flag" {
   with_curator(cleo => {
-    catalog(cleo, [plain, plain, plain])
+    catalog(cleo, [usual, usual, usual])
     for id in 1..=2 { expect accept(cleo, [id]).status() == 201 }
     expect cleo.patch("/specimens/3", `{"place":"Bend","date":"someday"}`).status() == 400
     expect cleo.patch("/specimens/3", `{"place":"Bend\u0000"}`).status() == 400
@@ -130,7 +117,7 @@ test "any other refusal comes before the one that asks for the flag" {
 
 test "a label that gives no value needs no flag, and only corrections take one" {
   with_curator(cleo => {
-    catalog(cleo, [("Lee", "no locality", "s.d."), ("Lee", "", ""), plain])
+    catalog(cleo, [("Lee", "no locality", "s.d."), ("Lee", "", ""), usual])
     for id in 1..=2 {
       expect_done(cleo, "/specimens/{id}", `{"place":"Bend","date":"1923"}`)
     }
@@ -146,13 +133,15 @@ test "a label that gives no value needs no flag, and only corrections take one" 
 
 test "a correction without the flag never overrules a label that's restored at the same time" {
   with_curator(cleo => {
-    catalog(cleo, [plain])
+    catalog(cleo, [usual])
     expect accept(cleo, [1]).status() == 201
     expect_done(cleo, "/events/1", `{"date":"13 June 1923","overrule":true}`)
-    bodies = [`{"date":"June 1923"}`, `{"date":"14 June 1923"}`]
-    statuses =
-      simulate(only: [], () => tasks.map_index(2, i => cleo.patch("/events/1", bodies[i]).status()))
-    expect statuses == [200, 200] or statuses == [200, 409]
+    outcomes = race(
+      () => cleo.patch("/events/1", `{"date":"June 1923"}`),
+      () => cleo.patch("/events/1", `{"date":"14 June 1923"}`),
+    )
+
+    expect outcomes == ["200", "200"] or outcomes == ["200", "overrules_label"]
     expect displayed(cleo, 1) == "Lee | Salem, Oregon | June 1923"
   })
 }

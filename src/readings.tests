@@ -3,31 +3,13 @@ import json
 import keys
 import server/scenarios { Reply, TestClient }
 import ./facts { Field }
-import ./scene { accept, add_to, catalog, displayed, enter, proposed, with_curator }
+import ./scene {
+  accept, accept_new, add_to, catalog, catalog_with, displayed, enter, outcome, proposed,
+  with_curator,
+}
 
 with scenarios
 with keys.Keys, keys.KeyChecks = scene.test_keys()
-
-// Catalogs a usual label with each of these texts for one value, and returns the new ids.
-fn catalog_with(cleo: TestClient, field: Field, texts: [Str]) -> List<Int> {
-  first = cleo.get("/specimens").int_at("items.size") + 1
-  catalog(cleo, texts.map(text => match field {
-    :collector => (text, "Salem, Oregon", "12 June 1923")
-    :place => ("Lee", text, "12 June 1923")
-    :date => ("Lee", "Salem, Oregon", text)
-  }))
-
-  List.filled_by(texts.size, at => first + at)
-}
-
-// The status, or a 409's code.
-fn outcome(reply: Reply) -> Text {
-  if reply.status() == 409 { reply.text_at("code") } else { "{reply.status()}" }
-}
-
-fn accepting(cleo: TestClient, field: Field, texts: [Str]) -> Text {
-  outcome(accept(cleo, catalog_with(cleo, field, texts)))
-}
 
 fn correcting(cleo: TestClient, id: Int, field: Field, text: Str) -> Text {
   outcome(cleo.patch("/specimens/{id}", json.object().put(field.name, text).finish()))
@@ -60,8 +42,8 @@ test "June 23rd is a day, and not a year" {
     expect cleo.get("/specimens/1").json_at("date_read_as") == `["XXXX-06-23"]`
     expect proposed(cleo) == "" and outcome(accept(cleo, ids)) == "incompatible"
     expect correcting(cleo, 1, :date, "12 June 1923") == "overrules_label"
-    expect accepting(cleo, :date, ["June 23rd", "23 June 1950"]) == "201"
-    expect accepting(cleo, :date, ["June 23", "12 June 1923"]) == "201"
+    expect outcome(accept_new(cleo, :date, ["June 23rd", "23 June 1950"])) == "201"
+    expect outcome(accept_new(cleo, :date, ["June 23", "12 June 1923"])) == "201"
   })
 }
 
@@ -104,7 +86,7 @@ test "north of Bend isn't the town of North Bend" {
       ("5 mi N Bend, Oregon", "5 mi north of Bend, Oregon", "201"),
       ("North Fork of Pine Creek", "North Fork Pine Creek", "201"),
     ] {
-      expect (first, accepting(cleo, :place, [first, second])) == (first, wanted)
+      expect (first, outcome(accept_new(cleo, :place, [first, second]))) == (first, wanted)
     }
 
     id = catalog_with(cleo, :place, ["north of Bend, Oregon"])[0]
@@ -127,9 +109,9 @@ test "an entry doesn't make one place of two that share an abbreviation" {
     expect ids.all(id => correcting(cleo, id, :place, both) == "200")
     expect proposed(cleo) == "" and outcome(accept(cleo, ids)) == "incompatible"
 
-    expect accepting(cleo, :place, [first, both]) == "201"
-    expect accepting(cleo, :place, [second, both]) == "201"
-    expect accepting(cleo, :place, [first, second, both]) == "incompatible"
+    expect outcome(accept_new(cleo, :place, [first, both])) == "201"
+    expect outcome(accept_new(cleo, :place, [second, both])) == "201"
+    expect outcome(accept_new(cleo, :place, [first, second, both])) == "incompatible"
   })
 }
 
@@ -137,10 +119,10 @@ test "Perth isn't within Washington" {
   with_curator(cleo => {
     expect enter(cleo, "Western Australia = WA | Washington < USA").status() == 201
     (perth, seattle) = ("Perth, Western Australia", "Seattle, Washington")
-    expect [perth, seattle].all(place => accepting(cleo, :place, [place]) == "201")
+    expect [perth, seattle].all(place => outcome(accept_new(cleo, :place, [place])) == "201")
     expect within(cleo, "Washington") == seattle and within(cleo, "USA") == seattle
     expect within(cleo, "Western Australia") == perth
-    expect accepting(cleo, :place, [seattle, "United States"]) == "201"
+    expect outcome(accept_new(cleo, :place, [seattle, "United States"])) == "201"
   })
 }
 

@@ -1,4 +1,4 @@
-// A plain model of the gazetteer, from the ticket's words. A place is a bit for each of its parts.
+// A plain model of the gazetteer's rules. A place is a bit for each of its parts.
 import ./gazetteer { Entry, Relation }
 import ./specimen { Specimen }
 

@@ -7,7 +7,7 @@ import server/test_db
 import ./grouping { Newcomer }
 import ./regions { Places, Saying, Spot, has_conflict }
 import ./replay { in_event_of }
-import ./scene { accept, add_to, catalog, with_curator }
+import ./scene { accept, add_to, catalog, outcome, with_curator }
 import ./series { Change, Step }
 import ./specimen { Values }
 import ./specimen_store
@@ -32,15 +32,12 @@ fn expect_no_harm(said: [Saying], specimens: [Places]) {
   }
 }
 
-// What the ticket says that changing the entries gets, without the flag.
-fn wanted_outcome(specimens: [Places], was: [Saying], now: [Saying]) -> Str {
+// The code that the model refuses a change of entries with, if it doesn't have the flag.
+fn wanted_refusal(specimens: [Places], was: [Saying], now: [Saying]) -> Str? {
   after = specimens.map(each => each.under(now))
   if has_conflict(specimens, was, now) or has_conflict(after, now, now) { return "incompatible" }
-  if specimens.any(each => each.is_overruled_in(each.under(now))) {
-    "overrules_label"
-  } else {
-    "done"
-  }
+  if specimens.any(each => each.is_overruled_in(each.under(now))) { return "overrules_label" }
+  none
 }
 
 fn steps_to(gazetteer: Gazetteer, found: Specimen, values: Values) -> List<Step> {
@@ -75,7 +72,7 @@ test "every series of steps and entries on one specimen goes as the model says" 
 
     for saying in Saying.all {
       changed = toggled(said, saying)
-      (now, wanted) = (gazetteer_of(changed), wanted_outcome([places], said, changed))
+      (now, wanted) = (gazetteer_of(changed), wanted_refusal([places], said, changed))
       revised = revise(was, now, [found]) catch _ {
         expect wanted == "incompatible"
         continue
@@ -84,7 +81,7 @@ test "every series of steps and entries on one specimen goes as the model says" 
       expect wanted != "incompatible" and places_of(now, revised[0]) == places.under(changed)
       expect (series.after_revision(was, now, found, false) is none)
         == (wanted == "overrules_label")
-      expect said.has(saying) or wanted == "done"
+      expect said.has(saying) or wanted is none
       next.push((changed, revised[0]))
     }
 
@@ -111,10 +108,7 @@ fn load() -> List<Specimen> {
   db.snapshot(tx => specimen_store.find_specimens(edit tx, [1, 2, 3]))
 }
 
-fn outcome(reply: Reply) -> Text {
-  expect reply.status() is 200 | 201 | 409
-  if reply.status() == 409 { reply.text_at("code") } else { "done" }
-}
+fn expect_done_or_refused(reply: Reply) { expect reply.status() is 200 | 201 | 409 }
 
 // Returns the entries that are then in force. `ids` has the id that each was last given.
 fn toggle(
@@ -126,20 +120,20 @@ fn toggle(
   (changed, saved) = (toggled(said, saying), load())
   (was, now) = (gazetteer_of(said), gazetteer_of(changed))
   (shown, listed) = (cleo.get("/specimens").body, cleo.get("/gazetteer").body)
-  wanted = wanted_outcome(saved.map(each => places_of(was, each)), said, changed)
+  wanted = wanted_refusal(saved.map(each => places_of(was, each)), said, changed)
   if said.has(saying) {
     id = ids.get(saying) else panic("it was added")
-    expect outcome(scene.withdraw(cleo, id)) == wanted
-    if wanted != "done" {
+    expect outcome(scene.withdraw(cleo, id)) == (wanted else "200")
+    if wanted is not none {
       expect load() == saved and cleo.get("/gazetteer").body == listed
       expect outcome(scene.withdraw(cleo, id, overrule: true))
-        == if wanted == "incompatible" { wanted } else { "done" }
+        == if wanted == "incompatible" { "incompatible" } else { "200" }
     }
   } else {
     mark = if saying.relation == :within { "<" } else { "=" }
     reply = scene.enter(cleo, "{saying.place.text} {mark} {saying.other.text}")
-    expect outcome(reply) == wanted and wanted != "overrules_label"
-    if wanted == "done" { ids[saying] = reply.int_at("entry_ids.0") }
+    expect outcome(reply) == (wanted else "201") and wanted != "overrules_label"
+    if wanted is none { ids[saying] = reply.int_at("entry_ids.0") }
   }
 
   expect cleo.get("/specimens").body == shown
@@ -167,8 +161,9 @@ fn act_and_check(cleo: TestClient, actions: [Action]) {
     was = load().map(each => places_of(gazetteer_of(said), each))
     match action {
       :toggle(saying) => said = toggle(cleo, said, saying, edit ids)
-      :group(a, b) => _ = outcome(accept(cleo, Set.of([a, b]).keys()))
-      :join(id, other) => _ = outcome(add_to(cleo, was[other - 1].event_id else continue, [id]))
+      :group(a, b) => expect_done_or_refused(accept(cleo, Set.of([a, b]).keys()))
+      :join(id, other) =>
+        expect_done_or_refused(add_to(cleo, was[other - 1].event_id else continue, [id]))
       :merge(id, other) => {
         (into, from) = (was[id - 1].event_id else continue, was[other - 1].event_id else continue)
         if into == from { continue }
@@ -177,14 +172,14 @@ fn act_and_check(cleo: TestClient, actions: [Action]) {
         is_refused =
           has_conflict(together.map(each => Places { ..each, event_id: into, shared }), said, said)
         expect outcome(scene.merge(cleo, into, from))
-          == if is_refused { "incompatible" } else { "done" }
+          == if is_refused { "incompatible" } else { "200" }
       }
       :detach(id) => expect cleo.post("/specimens/{id}/detach", "").status() == 200
       :correct_specimen(id, spot, overrule) =>
-        _ = outcome(correct(cleo, "/specimens/{id}", spot, overrule))
+        expect_done_or_refused(correct(cleo, "/specimens/{id}", spot, overrule))
       :correct_event(id, spot, overrule) => {
         event_id = was[id - 1].event_id else continue
-        _ = outcome(correct(cleo, "/events/{event_id}", spot, overrule))
+        expect_done_or_refused(correct(cleo, "/events/{event_id}", spot, overrule))
       }
     }
 

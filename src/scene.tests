@@ -2,11 +2,13 @@
 // clock.
 import json
 import keys { FakeKeys }
+import tasks
 import server/db { Schema }
 import server/scenarios { Reply, TestClient, as_user }
 import server/test_db
 import ./database
 import ./entries { entries_of }
+import ./facts { Field }
 import ./main
 import ./specimen { Values }
 
@@ -58,9 +60,34 @@ pub fn catalog(curator: TestClient, labels: [(Str, Str, Str)]) {
   expect curator.post("/imports", import_json(specimens)).status() == 201
 }
 
+pub const usual: (Str, Str, Str) = ("Lee", "Salem, Oregon", "12 June 1923")
+
+// Catalogs the usual label with each of these texts for one value, and returns the new ids.
+pub fn catalog_with(curator: TestClient, field: Field, texts: [Str]) -> List<Int> {
+  first = curator.get("/specimens").int_at("items.size") + 1
+  catalog(curator, texts.map(text => match field {
+    :collector => (text, usual.1, usual.2)
+    :place => (usual.0, text, usual.2)
+    :date => (usual.0, usual.1, text)
+  }))
+
+  List.filled_by(texts.size, at => first + at)
+}
+
 pub fn ids_json(ids: [Int]) -> Text { json.object().put("specimen_ids", ids).finish() }
 
 pub fn accept(curator: TestClient, ids: [Int]) -> Reply { curator.post("/events", ids_json(ids)) }
+
+// Catalogs specimens as `catalog_with` does, and accepts them.
+pub fn accept_new(curator: TestClient, field: Field, texts: [Str]) -> Reply {
+  accept(curator, catalog_with(curator, field, texts))
+}
+
+// The ids on a page of any list.
+pub fn ids_at(client: TestClient, path: Str) -> List<Int> {
+  page = client.get(path)
+  List.filled_by(page.int_at("items.size"), at => page.int_at("items.{at}.id"))
+}
 
 // What a specimen displays, as "collector | place | date".
 pub fn displayed(client: TestClient, id: Int) -> Text {
@@ -94,4 +121,29 @@ pub fn enter(curator: TestClient, written: Str) -> Reply {
 
 pub fn withdraw(curator: TestClient, id: Int, overrule: Bool = false) -> Reply {
   curator.post("/gazetteer/{id}/withdraw", if overrule { `{"overrule":true}` } else { "" })
+}
+
+// The status, or a 409's code.
+pub fn outcome(reply: Reply) -> Text {
+  if reply.status() == 409 { reply.text_at("code") } else { "{reply.status()}" }
+}
+
+// Expects that the request has this outcome, and changes no list. Returns the refusal's message.
+pub fn refused(curator: TestClient, wanted: Str, request: fn() -> Reply) -> Text {
+  paths = [
+    "/specimens", "/events", "/collectors", "/places", "/gazetteer", "/proposals?uncertain=true",
+  ]
+  before = paths.map(path => curator.get(path).body)
+  reply = request()
+  expect outcome(reply) == wanted
+  expect paths.map(path => curator.get(path).body) == before
+  reply.text_at("error")
+}
+
+// Sends both at once, in many orders, and returns their outcomes.
+pub fn race(first: fn() -> Reply, second: fn() -> Reply) -> List<Text> {
+  simulate(
+    only: [],
+    () => tasks.map_index(2, i => outcome(if i == 0 { first() } else { second() })),
+  )
 }

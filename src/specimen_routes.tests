@@ -2,7 +2,9 @@ import keys
 import tasks
 import server/scenarios
 import server/test_db
-import ./scene { accept, add_to, catalog, displayed, import_json, specimen_json, with_curator }
+import ./scene {
+  accept, add_to, catalog, displayed, import_json, race, specimen_json, with_curator,
+}
 
 with scenarios
 with Keys, keys.KeyChecks = scene.test_keys()
@@ -155,18 +157,17 @@ test "a specimen that's detached as its event is corrected keeps one or the othe
 test "a specimen can't be corrected out of a group as that's accepted" {
   with_curator(cleo => {
     catalog(cleo, List.filled(2, ("Lee", "Salem", "12 June 1923")))
-    statuses = simulate(only: [], () => tasks.map_index(2, i => if i == 0 {
-      accept(cleo, [1, 2]).status()
-    } else {
-      cleo.patch("/specimens/1", `{"date":"13 June 1923","overrule":true}`).status()
-    }))
+    outcomes = race(
+      () => accept(cleo, [1, 2]),
+      () => cleo.patch("/specimens/1", `{"date":"13 June 1923","overrule":true}`),
+    )
 
     specimen = cleo.get("/specimens/1")
-    expect (statuses, specimen.json_at("event_id") == "null", specimen.text_at("date"))
-      == if statuses[0] == 201 {
-        ([201, 409], false, "12 June 1923")
+    expect (outcomes.join(" "), specimen.json_at("event_id") == "null", specimen.text_at("date"))
+      == if outcomes[0] == "201" {
+        ("201 incompatible", false, "12 June 1923")
       } else {
-        ([409, 200], true, "13 June 1923")
+        ("incompatible 200", true, "13 June 1923")
       }
   })
 }
