@@ -2,7 +2,7 @@
 // person, town or day that it could be.
 import ./entries { no_entries }
 import ./grouping { Group, Newcomer }
-import ./labels { Label }
+import ./newcomers { accepted_as, newcomer }
 import ./proposals { Wanted }
 import ./specimen { Values }
 
@@ -42,8 +42,7 @@ fn Said.could_mean_either(self, a: Said, b: Said) -> Bool {
 }
 
 fn Said.specimen(self, id: Int) -> Newcomer {
-  own = Values { collector: @name.text, place: @site.text, date: @when.text }
-  Newcomer { id, own, label: Label(no_entries(), own, own, own) }
+  newcomer(id, Values { collector: @name.text, place: @site.text, date: @when.text })
 }
 
 data Found { in_event: List<Said>, proposed: List<Said>, uncertain: List<Said> }
@@ -55,7 +54,7 @@ fn groups_of(loose: [Said], accepted: Said?) -> List<Found> {
   var events = Map<Int, Group>(), found = List<Found>()
   if accepted is some(said) {
     new = said.specimen(1000)
-    events[1] = Group { shared: new.own }.joined_by(no_entries(), [new]).group
+    events[1] = accepted_as(new.own, [new])
   }
 
   specimens = List.filled_by(2 * loose.size, at => loose[at / 2].specimen(at + 1))

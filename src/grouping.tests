@@ -1,15 +1,7 @@
 import ./entries { no_entries }
+import ./newcomers { accepted_as, newcomer, numbered }
 
-fn group_of(shared: Values, labels: [Values]) -> Group {
-  Group { shared }.joined_by(
-    no_entries(),
-    List.filled_by(labels.size, at => Newcomer {
-      id: at + 1,
-      own: labels[at],
-      label: Label(no_entries(), labels[at], labels[at], labels[at]),
-    }),
-  ).group
-}
+fn group_of(shared: Values, labels: [Values]) -> Group { accepted_as(shared, numbered(labels)) }
 
 fn on(date: Str) -> Values { Values { date } }
 fn at(place: Str) -> Values { Values { place } }
@@ -87,25 +79,21 @@ table Collector | text: Str      | could_be: Int {
 
 fn Collector.values(self) -> Values { Values { collector: @text } }
 
-fn Collector.newcomer(self, id: Int) -> Newcomer {
-  Newcomer { id, own: @values(), label: Label(no_entries(), @values(), @values(), @values()) }
-}
-
 fn Collector.conflicts_with(self, other: Collector) -> Bool { (@could_be & other.could_be) == 0 }
 
 test "a specimen that joins beside a conflicting collector never comes to mean more people" {
   (shared, own, other) = (each(Collector.all), each(Collector.all), each(Collector.all))
   empty = Group { shared: shared.values() }
-  there = empty.joined_by(no_entries(), [other.newcomer(1)]).group
-  excepted = empty.joined_by(no_entries(), [Collector.nobody.newcomer(1)]).group
+  there = empty.joined_by(no_entries(), [newcomer(1, other.values())]).group
+  excepted = empty.joined_by(no_entries(), [newcomer(1, Collector.nobody.values())]).group
     .with_exceptions(no_entries(), 1, other.values()).group
-  alone = empty.joined_by(no_entries(), [own.newcomer(2)]).group.members[0]
+  alone = empty.joined_by(no_entries(), [newcomer(2, own.values())]).group.members[0]
   says_more = (shared.could_be & ~own.could_be) != 0
   is_respelled = shared == :jas and own == :james
   for (group, newcomers) in [
-    (empty, [other.newcomer(1), own.newcomer(2)][..]),
-    (there, [own.newcomer(2)][..]),
-    (excepted, [own.newcomer(2)][..]),
+    (empty, [newcomer(1, other.values()), newcomer(2, own.values())][..]),
+    (there, [newcomer(2, own.values())][..]),
+    (excepted, [newcomer(2, own.values())][..]),
   ] {
     members = group.joined_by(no_entries(), newcomers).group.members
     expect members[..group.members.size] == group.members
@@ -116,8 +104,7 @@ test "a specimen that joins beside a conflicting collector never comes to mean m
 
 test "a label still counts if the shared value is made vaguer, but not if it's contradicted" {
   group = group_of(on("12 June 1923"), [on("12 June 1923")])
-  own = on("5 Aug 1923")
-  august = Newcomer { id: 2, own, label: Label(no_entries(), own, own, own) }
+  august = newcomer(2, on("5 Aug 1923"))
   expect group.with_shared(no_entries(), on("1923")).group
     .joined_by(no_entries(), [august]) fails Conflict { .. }
   expect group.with_shared(no_entries(), on("Aug 1923")).group
@@ -131,15 +118,11 @@ fn corrected(group: Group, shared: Values) -> Group {
 }
 
 fn with_added(group: Group, own: Values) -> Group {
-  new = Newcomer { id: 9, own, label: Label(no_entries(), own, own, own) }
-  group.joined_by(no_entries(), [new]).group
+  group.joined_by(no_entries(), [newcomer(9, own)]).group
 }
 
 // Its one specimen has a blank label, and had been given these values before it joined.
-fn unlabeled(own: Values) -> Group {
-  new = Newcomer { id: 1, own, label: Label(no_entries(), Values {}, own, own) }
-  Group { shared: own }.joined_by(no_entries(), [new]).group
-}
+fn unlabeled(own: Values) -> Group { accepted_as(own, [newcomer(1, own, label: Values {})]) }
 
 fn alone(label: Values) -> Group { group_of(label, [label]) }
 

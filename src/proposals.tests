@@ -1,12 +1,8 @@
 import ./entries { entries_of, no_entries }
-import ./labels { Label }
+import ./newcomers { accepted_as, numbered }
 
 fn loose(labels: [(Str, Str, Str)]) -> List<Newcomer> {
-  List.filled_by(labels.size, at => {
-    (collector, place, date) = labels[at]
-    own = Values { collector, place, date }
-    Newcomer { id: at + 1, own, label: Label(no_entries(), own, own, own) }
-  })
+  numbered(labels.map(((collector, place, date)) => Values { collector, place, date }))
 }
 
 fn ids(wordings: [Wording]) -> List<Int> {
@@ -172,7 +168,7 @@ fn could_be_one(a: Collector, b: Collector) -> Bool {
 test "proposals never bring two collectors that conflict into one event, however they arrive" {
   labels = [each(Collector.all), each(Collector.all), each(Collector.all)]
   arrivals = loose(labels.map(each => (each.text, "Salem", "1923")))
-  var group = Group { shared: arrivals[0].own }.joined_by(no_entries(), arrivals[..1]).group
+  var group = accepted_as(arrivals[0].own, arrivals[..1])
   for new in arrivals[1..] {
     fits = group.members.all(member => could_be_one(labels[member.id - 1], labels[new.id - 1]))
     is_proposed =
@@ -185,8 +181,7 @@ test "proposals never bring two collectors that conflict into one event, however
 test "collectors that a curator has grouped despite a conflict don't stop an event's proposals" {
   (others, wanted) = each(("Kim", "Jo Lee"), ("Jan Lee", "Jo Lee, Jan Lee"))
   members = loose(["J. Lee", "Jo Lee", others].map(name => (name, "Salem", "1923")))
-  events =
-    Map.of_pairs([(1, Group { shared: members[0].own }.joined_by(no_entries(), members).group)])
+  events = Map.of_pairs([(1, accepted_as(members[0].own, members))])
   fitting = ["Jo Lee", "Jan Lee", "Kim"].filter(name => {
     not propose(no_entries(), loose([(name, "Salem", "1923")]), events, everything).is_empty()
   })
