@@ -1,3 +1,7 @@
+import keys
+import server/scenarios
+import ./scene { add_to, catalog_with, displayed, proposed, with_curator }
+
 fn team(text: Str) -> Team { read(text) else panic("it names someone") }
 
 fn fit(a: Str, b: Str) -> Bool {
@@ -174,6 +178,37 @@ test "a couple is two people, however it's written" {
   expect team(text).size() == 2
   expect people.filter(person => fit(text, person)).join(",")
     == " J. Smith,Mr. J. Smith,Mrs. J. Smith"
+}
+
+test "Mr. Smith's specimen doesn't become Mrs. Smith's"
+    with scenarios, keys.Keys, keys.KeyChecks = scene.test_keys() {
+  with_curator(cleo => {
+    _ = catalog_with(cleo, :collector, ["Mr. Smith", "Mrs. Smith"])
+    expect proposed(cleo) == ""
+    expect cleo.post("/events", `{"specimen_ids":[1,2],"collector":"Mrs. Smith"}`).status() == 201
+    expect add_to(cleo, 1, catalog_with(cleo, :collector, ["Mr. & Mrs. Smith"])).status() == 200
+    for (id, name) in [(1, "Mr. Smith"), (3, "Mr. & Mrs. Smith")] {
+      expect displayed(cleo, id) == "{name} | Salem, Oregon | 12 June 1923"
+      expect cleo.get("/specimens/{id}").json_at("exceptions") == `["collector"]`
+    }
+  })
+}
+
+test "collectors are proposed together only if their titles allow it"
+    with scenarios, keys.Keys, keys.KeyChecks = scene.test_keys() {
+  (first, second, wanted) = each(
+    ("Mr. Smith", "Miss Smith", ""),
+    ("M. Smith", "Mrs. J. Smith", ""),
+    ("Mr. Smith", "John Smith", "[1,2]"),
+    ("Smith", "Mrs. Smith", "[1,2]"),
+    ("Mrs. Smith", "Mrs. J. Smith", "[1,2]"),
+    ("M. Smith", "Mary Smith", "[1,2]"),
+  )
+
+  with_curator(cleo => {
+    _ = catalog_with(cleo, :collector, [first, second])
+    expect proposed(cleo) == wanted
+  })
 }
 
 test "some texts name nobody" {

@@ -1,4 +1,7 @@
+import keys
 import time
+import server/scenarios
+import ./scene { accept, accept_new, catalog_with, outcome, proposed, with_curator }
 
 fn date(text: Str) -> Date { read(text) else panic("it gives a date") }
 
@@ -192,6 +195,18 @@ test "a month and an ordinal fit no other day that's written after the month" {
   expect days.filter(other => fit("June {ordinal(day)}", "June {other}")) == [day]
   expect days.filter(other => fit("June {ordinal(day)}", "June {ordinal(other)}")) == [day]
   expect days.filter(other => fit("June {ordinal(day)}", "June {other}, 19{day}")) == [day]
+}
+
+test "June 23rd is a day, and not a year"
+    with scenarios, keys.Keys, keys.KeyChecks = scene.test_keys() {
+  with_curator(cleo => {
+    ids = catalog_with(cleo, :date, ["June 23rd", "12 June 1923"])
+    expect cleo.get("/specimens/1").json_at("date_read_as") == `["XXXX-06-23"]`
+    expect proposed(cleo) == "" and outcome(accept(cleo, ids)) == "incompatible"
+    expect outcome(cleo.patch("/specimens/1", `{"date":"12 June 1923"}`)) == "overrules_label"
+    expect outcome(accept_new(cleo, :date, ["June 23rd", "23 June 1950"])) == "201"
+    expect outcome(accept_new(cleo, :date, ["June 23", "12 June 1923"])) == "201"
+  })
 }
 
 test "some texts give no date" {

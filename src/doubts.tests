@@ -1,9 +1,14 @@
 // Which group gets an abbreviated label. The tables say what each text means, with a bit for each
 // person, town or day that it could be.
+import json
+import keys
+import server/scenarios { TestClient }
 import ./entries { no_entries }
+import ./facts { Field }
 import ./grouping { Group, Newcomer }
 import ./newcomers { accepted_as, newcomer }
 import ./proposals { Wanted }
+import ./scene { accept, catalog, enter, proposed, with_curator }
 import ./specimen { Values }
 
 table Name | text: Str    | could_be: Int {
@@ -117,4 +122,77 @@ test "labels of different days are each uncertain between the same two groups" {
   groups = groups_of([first, second, john, jane], none)
   expect groups.map(group => (group.proposed, group.uncertain))
     == [([john], [first, second]), ([jane], [first, second])]
+}
+
+// Each proposal as its specimens' letters, its date, and the letters of those that are uncertain.
+fn proposals_of(cleo: TestClient, letters: Str, query: Str = "") -> List<Text> {
+  page = json.parse(cleo.get("/proposals{query}").body)
+  found = page.at("items").items().map(item => {
+    uncertain = item.at("uncertain").items().map(each => named(letters, each)).join("")
+    "{named(letters, item)} {item.at("shared").at("date").text()} ?{uncertain}"
+  })
+
+  found.sorted()
+}
+
+fn named(letters: Str, item: json.Node) -> Text {
+  item.at("specimen_ids").decode<List<Int>>().map(id => letters[id - 1..id]).sorted().join("")
+}
+
+// A and B spell it out one way, and C and D another. E abbreviates it, and has the fullest date.
+table Doubt | field: Field | first: Str                  | second: Str          | short: Str {
+  initial   | :collector   | "John Smith"                | "Jane Smith"         | "J. Smith"
+  state     | :place       | "Jackson, Mississippi"      | "Jackson, Missouri"  | "Jackson, Miss."
+  entered   | :place       | "Albany, Western Australia" | "Albany, Washington" | "Albany, WA"
+}
+
+fn Doubt.catalog(self, cleo: TestClient, letters: Str, second_date: Str = "June 1923") {
+  expect enter(cleo, "Western Australia = WA").status() == 201
+  catalog(cleo, letters.char_list().map(letter => {
+    (text, date) = match letter {
+      'A' | 'B' => (@first, "June 1923")
+      'C' | 'D' => (@second, second_date)
+      else => (@short, "12 June 1923")
+    }
+
+    if @field == :collector { (text, "Salem, Oregon", date) } else { ("Lee", text, date) }
+  }))
+}
+
+test "an abbreviated label that fits two groups is uncertain in both, in any order"
+    with scenarios, keys.Keys, keys.KeyChecks = scene.test_keys() {
+  doubt = each(Doubt.all)
+  letters = each("ABCDE", "ABECD", "CDABE", "CDEAB", "EABCD", "ECDAB")
+  with_curator(cleo => {
+    doubt.catalog(cleo, letters)
+    expect proposals_of(cleo, letters) == ["AB June 1923 ?E", "CD June 1923 ?E"]
+  })
+}
+
+test "it's uncertain between two single specimens too, and can be accepted with either"
+    with scenarios, keys.Keys, keys.KeyChecks = scene.test_keys() {
+  with_curator(cleo => {
+    Doubt.initial.catalog(cleo, "ACE")
+    expect proposed(cleo) == ""
+    expect proposals_of(cleo, "ACE", "?uncertain=true") == ["A June 1923 ?E", "C June 1923 ?E"]
+    expect accept(cleo, [1, 3]).status() == 201
+  })
+}
+
+test "it's uncertain between an event and a group"
+    with scenarios, keys.Keys, keys.KeyChecks = scene.test_keys() {
+  doubt = each(Doubt.all)
+  with_curator(cleo => {
+    doubt.catalog(cleo, "ABCDE")
+    expect accept(cleo, [1]).status() == 201
+    expect proposals_of(cleo, "ABCDE") == ["B June 1923 ?E", "CD June 1923 ?E"]
+  })
+}
+
+test "an abbreviated label that fits just one group is in it"
+    with scenarios, keys.Keys, keys.KeyChecks = scene.test_keys() {
+  with_curator(cleo => {
+    Doubt.initial.catalog(cleo, "ABCDE", "July 1923")
+    expect proposals_of(cleo, "ABCDE") == ["ABE 12 June 1923 ?", "CD July 1923 ?"]
+  })
 }

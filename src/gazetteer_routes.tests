@@ -107,6 +107,27 @@ test "an abbreviation brings in nothing until an entry names it" {
   })
 }
 
+test "an entry doesn't make one place of two that share an abbreviation" {
+  (name, short, other) =
+    each(("Western Australia", "WA", "Washington"), ("Baja California", "BC", "British Columbia"))
+
+  entry = each("{name} = {short}", "{short} = {name}")
+  (first, both, second) = ("Albany, {name}", "Albany, {short}", "Albany, {other}")
+  with_curator(cleo => {
+    expect enter(cleo, entry).status() == 201
+    ids = catalog_with(cleo, :place, [first, second])
+    expect proposed(cleo) == "" and outcome(accept(cleo, ids)) == "incompatible"
+
+    // Nor does correcting both labels to the abbreviation.
+    expect ids.all(id => move(cleo, "/specimens/{id}", both).status() == 200)
+    expect proposed(cleo) == "" and outcome(accept(cleo, ids)) == "incompatible"
+
+    expect outcome(accept_new(cleo, :place, [first, both])) == "201"
+    expect outcome(accept_new(cleo, :place, [second, both])) == "201"
+    expect outcome(accept_new(cleo, :place, [first, second, both])) == "incompatible"
+  })
+}
+
 test "an entry that would bring a label back into conflict is refused" {
   with_curator(cleo => {
     _ = catalog_with(cleo, :place, ["Salem, Oregon", "Bend, Oregon, USA"])
@@ -353,6 +374,23 @@ test "events are found by the region that their shared place lies in" {
     expect ids_at(rex, "/events?within=Asia&collector_id=2") == []
     next = rex.get("/events?within=Asia&limit=1").text_at("next")
     expect ids_at(rex, "/events?within=Asia&after={next}") == [2]
+  })
+}
+
+// The places of the events within a region.
+fn within(cleo: TestClient, region: Str) -> Text {
+  page = cleo.get("/events?within={region.percent_encode()}")
+  List.filled_by(page.int_at("items.size"), at => page.text_at("items.{at}.place")).join(" | ")
+}
+
+test "Perth isn't within Washington" {
+  with_curator(cleo => {
+    expect enter(cleo, "Western Australia = WA | Washington < USA").status() == 201
+    (perth, seattle) = ("Perth, Western Australia", "Seattle, Washington")
+    expect [perth, seattle].all(place => outcome(accept_new(cleo, :place, [place])) == "201")
+    expect within(cleo, "Washington") == seattle and within(cleo, "USA") == seattle
+    expect within(cleo, "Western Australia") == perth
+    expect outcome(accept_new(cleo, :place, [seattle, "United States"])) == "201"
   })
 }
 

@@ -1,3 +1,7 @@
+import keys
+import server/scenarios
+import ./scene { accept_new, catalog_with, outcome, with_curator }
+
 fn place(text: Str) -> Place { read(text) else panic("it names a place") }
 
 fn fit(a: Str, b: Str) -> Bool {
@@ -185,6 +189,26 @@ test "a direction from a town isn't part of a town's name, unless it follows a n
       ways.map(way => "{number} {way} of Salem"),
     ])
   }
+}
+
+test "north of Bend isn't the town of North Bend"
+    with scenarios, keys.Keys, keys.KeyChecks = scene.test_keys() {
+  with_curator(cleo => {
+    for (first, second, wanted) in [
+      ("North Bend, Oregon", "north of Bend, Oregon", "incompatible"),
+      ("N Bend, Oregon", "N of Bend, Oregon", "incompatible"),
+      ("N of Bend, Oregon", "north of Bend, Oregon", "201"),
+      ("N. Bend, Oregon", "North Bend, Oregon", "201"),
+      ("5 mi N Bend, Oregon", "5 mi north of Bend, Oregon", "201"),
+      ("North Fork of Pine Creek", "North Fork Pine Creek", "201"),
+    ] {
+      expect (first, outcome(accept_new(cleo, :place, [first, second]))) == (first, wanted)
+    }
+
+    id = catalog_with(cleo, :place, ["north of Bend, Oregon"])[0]
+    expect outcome(cleo.patch("/specimens/{id}", `{"place":"North Bend, Oregon"}`))
+      == "overrules_label"
+  })
 }
 
 test "an \"of\" after anything else is ignored" {
