@@ -196,3 +196,15 @@ test "an abbreviated label that fits just one group is in it"
     expect proposals_of(cleo, "ABCDE") == ["ABE 12 June 1923 ?", "CD July 1923 ?"]
   })
 }
+
+test "it's uncertain on each page, until its abbreviation is spelled out"
+    with scenarios, keys.Keys, keys.KeyChecks = scene.test_keys() {
+  with_curator(cleo => {
+    Doubt.initial.catalog(cleo, "ABCDE")
+    next = cleo.get("/proposals?limit=1").text_at("next")
+    expect proposals_of(cleo, "ABCDE", "?limit=1") == ["AB June 1923 ?E"]
+    expect proposals_of(cleo, "ABCDE", "?limit=1&after={next}") == ["CD June 1923 ?E"]
+    expect cleo.patch("/specimens/5", `{"collector":"Jane Smith"}`).status() == 200
+    expect proposals_of(cleo, "ABCDE") == ["AB June 1923 ?", "CDE 12 June 1923 ?"]
+  })
+}

@@ -1,8 +1,8 @@
 import keys
 import server/scenarios { Reply, TestClient, anonymous, kill, start }
 import ./scene {
-  accept, add_account, add_to, catalog, displayed, enter, ids_at, merge, race, refused, usual,
-  with_curator,
+  accept, add_account, add_to, catalog, displayed, enter, ids_at, merge, proposed, race, refused,
+  shown, usual, with_curator,
 }
 import ./specimen { Values }
 
@@ -147,6 +147,18 @@ test "events share a collector or a place of the same name, and are listed by th
   })
 }
 
+test "an event with no specimens left stays, and only takes one by hand" {
+  with_curator(cleo => {
+    catalog(cleo, [usual])
+    expect accept(cleo, [1]).status() == 201
+      and cleo.post("/specimens/1/detach", "").status() == 200
+    catalog(cleo, [usual])
+    expect cleo.get("/events/1").int_at("specimen_count") == 0
+    expect cleo.get("/collectors").json_at("items") == `[{"id":1,"name":"Lee"}]`
+    expect proposed(cleo) == "" and add_to(cleo, 1, [2]).status() == 200
+  })
+}
+
 test "two days with a comma between them aren't grouped with a day in between" {
   pairs = [
     ("1, 15 June 1923", "7 June 1923"),
@@ -204,11 +216,6 @@ fn two_events(cleo: TestClient, first: [(Str, Str, Str)], second: [(Str, Str, St
   catalog(cleo, first + second)
   expect accept(cleo, List.filled_by(first.size, at => at + 1)).status() == 201
   expect accept(cleo, List.filled_by(second.size, at => first.size + at + 1)).status() == 201
-}
-
-// What a specimen displays, and its exceptions.
-fn shown(cleo: TestClient, id: Int) -> Text {
-  "{displayed(cleo, id)} {cleo.get("/specimens/{id}").json_at("exceptions")}"
 }
 
 fn shared_in(event: Reply) -> Text {
@@ -329,6 +336,18 @@ test "a bad merge changes nothing, and a good one outlasts a restart" {
     kill()
     start([])
     expect ids_at(cleo, "/events/1/specimens") == [1, 2] and cleo.get("/events/2").status() == 404
+  })
+}
+
+test "a merge that's repeated with its key gets the same reply" {
+  with_curator(cleo => {
+    two_events(cleo, [("Mrs. Smith", usual.1, usual.2)], [("Mr. Smith", usual.1, usual.2)])
+    keyed = cleo.with_header("idempotency-key", "once")
+    (first, second) = (merge(keyed, 1, 2), merge(keyed, 1, 2))
+    expect first.status() == 200 and second.status() == 200 and second.body == first.body
+    expect merge(cleo, 1, 2).status() == 404
+    expect shown(cleo, 1) == "Mrs. Smith | Salem, Oregon | 12 June 1923 []"
+    expect shown(cleo, 2) == `Mr. Smith | Salem, Oregon | 12 June 1923 ["collector"]`
   })
 }
 

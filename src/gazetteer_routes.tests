@@ -128,6 +128,17 @@ test "an entry doesn't make one place of two that share an abbreviation" {
   })
 }
 
+test "a name of three letters counts as an abbreviation, so it doesn't join two others" {
+  with_curator(cleo => {
+    expect enter(cleo, "Tokyo = Edo | Yedo = Edo").status() == 201
+    expect outcome(accept_new(cleo, :place, ["Tokyo", "Yedo"])) == "incompatible"
+    expect outcome(accept_new(cleo, :place, ["Tokyo", "Edo"])) == "201"
+    expect outcome(accept_new(cleo, :place, ["Yedo", "Edo"])) == "201"
+    expect enter(cleo, "Tokyo = Yedo").status() == 201
+    expect outcome(accept_new(cleo, :place, ["Tokyo", "Yedo"])) == "201"
+  })
+}
+
 test "an entry that would bring a label back into conflict is refused" {
   with_curator(cleo => {
     _ = catalog_with(cleo, :place, ["Salem, Oregon", "Bend, Oregon, USA"])

@@ -173,6 +173,15 @@ test "a label counts after a correction abbreviates it" {
   })
 }
 
+test "a direction from a town is still known once a correction abbreviates and completes it" {
+  with_curator(cleo => {
+    _ = catalog_with(cleo, :place, ["north of Bend", "North Bend, Oregon", "Oregon"])
+    correct(cleo, "/specimens/1", "place", "N. of Bend, Oregon")
+    _ = refused(cleo, "incompatible", () => accept(cleo, [1, 2]))
+    expect accept(cleo, [1, 3]).status() == 201
+  })
+}
+
 test "a label isn't overruled by completing it and then leaving its own part out" {
   path = each("/specimens/1", "/events/1", "/places/1")
   with_curator(cleo => {

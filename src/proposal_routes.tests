@@ -1,6 +1,6 @@
 import keys
 import server/scenarios
-import ./scene { accept, add_to, catalog, proposed, with_curator }
+import ./scene { accept, accept_new, add_to, catalog, catalog_with, proposed, shown, with_curator }
 
 with scenarios
 with keys.Keys, keys.KeyChecks = scene.test_keys()
@@ -36,6 +36,19 @@ test "an event's vague collector doesn't bridge two that conflict" {
   })
 }
 
+test "of two collectors that an event's initial could stand for, the fuller is proposed" {
+  with_curator(cleo => {
+    expect accept_new(cleo, :collector, ["J. Smith"]).status() == 201
+    _ = catalog_with(cleo, :collector, ["Jane Smith", "Jonathan Smith"])
+    page = cleo.get("/proposals")
+    expect proposed(cleo) == "[3]" and page.int_at("items.0.event_id") == 1
+    expect page.json_at("items.0.uncertain") == "[]"
+    expect add_to(cleo, 1, [3]).status() == 200
+    expect shown(cleo, 3) == "J. Smith | Salem, Oregon | 12 June 1923 []"
+    expect proposed(cleo) == ""
+  })
+}
+
 test "a detached specimen isn't proposed again until it's corrected" {
   with_curator(cleo => {
     catalog(cleo, List.filled(4, ("Lee", "Salem", "1923")))
@@ -61,5 +74,12 @@ test "proposals come a page at a time, and those that are only uncertain on requ
     expect first.json_at("items.0.uncertain.0.specimen_ids") == "[6]"
     expect proposed(cleo, "?limit=1&after={first.text_at("next")}") == "[3,4]"
     expect proposed(cleo, "?uncertain=true") == "[1] [2,5] [3,4]"
+  })
+}
+
+test "a page has 1 to 100 proposals" {
+  with_curator(cleo => {
+    expect [0, 1, 100, 101].map(limit => cleo.get("/proposals?limit={limit}").status())
+      == [400, 200, 200, 400]
   })
 }

@@ -95,6 +95,11 @@ pub fn displayed(client: TestClient, id: Int) -> Text {
   [values.collector, values.place, values.date].map(value => value else "-").join(" | ")
 }
 
+// What a specimen displays, and its exceptions.
+pub fn shown(client: TestClient, id: Int) -> Text {
+  "{displayed(client, id)} {client.get("/specimens/{id}").json_at("exceptions")}"
+}
+
 pub fn add_to(curator: TestClient, event_id: Int, ids: [Int]) -> Reply {
   curator.post("/events/{event_id}/specimens", ids_json(ids))
 }

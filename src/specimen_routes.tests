@@ -3,7 +3,7 @@ import tasks
 import server/scenarios
 import server/test_db
 import ./scene {
-  accept, add_to, catalog, displayed, import_json, race, specimen_json, with_curator,
+  accept, add_to, catalog, displayed, ids_at, import_json, race, specimen_json, usual, with_curator,
 }
 
 with scenarios
@@ -26,6 +26,20 @@ test "a catalog number is used once in each department" {
     expect cleo.post("/specimens", specimen_json("Botany", "1", Values {})).status() == 409
     expect cleo.post("/specimens", specimen_json("Birds", "1", Values {})).status() == 201
     expect cleo.post("/specimens", specimen_json("Birds", "1 ", Values {})).status() == 400
+  })
+}
+
+test "a text's limit counts characters, and a list ignores a filter that it doesn't have" {
+  with_curator(cleo => {
+    label = Values { collector: usual.0, place: usual.1, date: usual.2 }
+    for (excess, status) in [(1, 400), (0, 201)] {
+      long_place = specimen_json("Botany", "1", Values { ..label, place: "é".repeat(500 + excess) })
+      long_number = specimen_json("Botany", "7".repeat(100 + excess), label)
+      expect cleo.post("/specimens", long_place).status() == status
+      expect cleo.post("/specimens", long_number).status() == status
+    }
+
+    expect ids_at(cleo, "/specimens?collector=Kim") == [1, 2]
   })
 }
 
