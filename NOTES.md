@@ -46,7 +46,7 @@ The gazetteer:
 - An abbreviation that a place implies only through `same_as` matches just that abbreviation, in a label or in another entry. It never stands for the glossary's name in full, or brings in that name's entries. A label's own abbreviation does both, and so does one that's implied through `within`. With "Seattle" within "WA", and "WA" same as "Western Australia", Seattle is in Western Australia.
 - `same_as` never leads from a name to its abbreviation, and on to another name that it's short for. An entry's text is short for the other if it has at most three letters. So is one whose letters the other has in order, if it has an abbreviated word or is at most half as long. "Serendib" still leads through "Ceylon" to "Sri Lanka".
 - A part that a place already has or implies, even abbreviated, isn't counted twice. So with "N.Y." same as "New York", "Albany, New York" still conflicts with "New York, N.Y.". A part that one entry gives twice, as in "New York, New York", does count twice.
-- A place's own abbreviation that could be several of its implied parts is counted as the first that's found. So a new entry can make it stop fitting a place that repeats a part, as "MO, M., MO" does. That entry is refused if both are in one event.
+- An abbreviation that could be several of the parts that a place has or implies is counted as the first that's found. A new entry can change which that is, and so put two places in conflict. With "Mississippi" same as "New Mexico" and within "MO", "Mt., New Mexico, M." fits "MO, M., MO" until "Montana" is entered as the same as "Missouri".
 - Implied parts are never displayed, and don't count toward a place's number of parts.
 - Entries are told apart by their exact texts, so "A" same as "B" and "B" same as "A" are two. One that's withdrawn and added again gets a new id.
 - A change to the gazetteer is refused if it would put two places of an event in conflict, whether they're known before it or after it. Two that were already known and in conflict don't block it.

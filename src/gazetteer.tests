@@ -247,45 +247,6 @@ test "a place covers just what a plain model says it has or implies" (
   }
 }
 
-table Wording | text: Str {
-  initial     | "M."
-  miss        | "Miss."
-  missouri    | "Missouri"
-  mississippi | "Mississippi"
-  mo          | "MO"
-  mt          | "Mt."
-  montana     | "Montana"
-  macon       | "Macon"
-  new_mexico  | "New Mexico"
-  nm          | "NM"
-}
-
-type Wordings = List<Wording> where 1 <= it.size <= 3
-type Ambiguous = List<(Wordings, Relation, Wordings)> where it.size <= 6
-
-fn text_of(wordings: Wordings) -> Text { wordings.map(each => each.text).join(", ") }
-
-test "a new entry never puts two places in conflict, however they're abbreviated" (
-  said: Ambiguous,
-  full: Wordings,
-  others: [Wordings; 8],
-) {
-  entries = said.map(((place, relation, other)) => Entry {
-    place: text_of(place),
-    relation,
-    other: text_of(other),
-  })
-
-  var covered = List<Wordings>()
-  for count in 0..=entries.size {
-    gazetteer = Gazetteer(entries[..count])
-    place = gazetteer.place(text_of(full))
-    now = others.filter(other => place.covers(gazetteer.place(text_of(other))))
-    expect covered.all(other => now.has(other))
-    covered = now
-  }
-}
-
 test "a place that's spelled as on its label fits nothing that the label doesn't" {
   gazetteer = Gazetteer(entries_of("Jackson < USA"))
   states = [

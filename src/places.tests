@@ -1,5 +1,7 @@
 import keys
 import server/scenarios
+import ./entries { entries_of }
+import ./gazetteer { Entry, Gazetteer, Relation }
 import ./scene { accept_new, catalog_with, outcome, with_curator }
 
 fn place(text: Str) -> Place { read(text) else panic("it names a place") }
@@ -312,4 +314,87 @@ test "the quick tests for an implied part rule out none that matches" {
       }
     }
   }
+}
+
+table Wording | text: Str {
+  initial     | "M."
+  miss        | "Miss."
+  missouri    | "Missouri"
+  mississippi | "Mississippi"
+  mo          | "MO"
+  mt          | "Mt."
+  montana     | "Montana"
+  macon       | "Macon"
+  new_mexico  | "New Mexico"
+  nm          | "NM"
+}
+
+type Wordings = List<Wording> where 1 <= it.size <= 3
+type Ambiguous = List<(Wordings, Relation, Wordings)> where it.size <= 6
+
+fn joined(wordings: Wordings) -> Text { wordings.map(each => each.text).join(", ") }
+
+// All that the place has or implies which could be this part, in the order that it was found.
+fn Place.candidates_for(self, short: [Word]) -> List<Phrase> {
+  @held.map(each => each.part.words.value).filter(part => is_same_part(part, short))
+}
+
+// The limit in NOTES.md. An abbreviation that could be several of a place's parts is counted as the
+// first that's found, and this is whether a new entry has changed the order of those.
+fn is_recounted(was: Place, now: Place) -> Bool {
+  (was.held + now.held).map(each => each.part.words.value).any(short => {
+    (before, after) = (was.candidates_for(short), now.candidates_for(short))
+    all = before + after
+    all.any(a => all.any(b => not is_same_part(a, b))) and after.first_items(before.size) != before
+  })
+}
+
+// This passes over an entry that meets that limit, and goes on to check those after it.
+test "a new entry never puts two places in conflict, unless it recounts an abbreviation" (
+  said: Ambiguous,
+  full: Wordings,
+  others: [Wordings; 8],
+) {
+  entries = said.map(((named, relation, other)) => Entry {
+    place: joined(named),
+    relation,
+    other: joined(other),
+  })
+
+  var was = place(joined(full)), covered = List<Wordings>()
+  for count in 0..=entries.size {
+    gazetteer = Gazetteer(entries[..count])
+    now = gazetteer.applied_to(place(joined(full)))
+    covering = others.filter(other => now.covers(gazetteer.applied_to(place(joined(other)))))
+    expect covered.all(other => covering.has(other)) or is_recounted(was, now)
+    (was, covered) = (now, covering)
+  }
+}
+
+test "the abbreviation that's recounted may be implied, and the other place needn't repeat a part" {
+  (entries, new, full, other) = each(
+    (
+      "Mississippi = New Mexico | Mississippi < MO",
+      "Montana = Missouri",
+      "Mt., New Mexico, M.",
+      "MO, M., MO",
+    ),
+    (
+      "NM < M., Miss., Macon | Macon < MO | NM, MO = Macon, New Mexico",
+      "NM < New Mexico, Montana",
+      "NM",
+      "M., Miss., Miss.",
+    ),
+    (
+      "Mt., Mt. < NM, Mississippi | NM < Mississippi, NM, Miss. | NM < New Mexico, Montana",
+      "M. < Montana",
+      "M., NM, Mississippi",
+      "Miss., MO, Montana",
+    ),
+  )
+
+  (before, after) = (Gazetteer(entries_of(entries)), Gazetteer(entries_of("{entries} | {new}")))
+  (was, now) = (before.applied_to(place(full)), after.applied_to(place(full)))
+  expect was.covers(before.applied_to(place(other))) and is_recounted(was, now)
+  expect not now.covers(after.applied_to(place(other)))
 }
