@@ -2,39 +2,18 @@
 // are.
 part of places
 
-// A hash that's the same for two parts that match, unless one needs a full stop to.
-pub type PartKey = u64
+// A part of a place or of an entry. Every place that implies it shares the one copy.
+type Part { words: Phrase, sketch: Sketch }
 
-// A part of a place or of an entry, with enough to tell quickly that most others don't match it.
-type Part { words: Frozen<Phrase>, key: PartKey, initials: u64, is_cut_short: Bool }
-
-const glossary_words = Set.of(glossary.keys() + glossary.values().flat_map(meanings => meanings))
-
-fn Part.new(phrase: Phrase) -> Part {
-  var key: PartKey = 0
-  for word in phrase {
-    // All that the glossary's abbreviations share with their meanings is the first letter.
-    stem = if glossary_words.has(word.text) { word.text.bytes[..1] } else { word.text.bytes }
-    key = (key *% 31) +% fnv.hash_64(stem)
-  }
-
-  is_cut_short = phrase.any(word => word.is_cut_short())
-  Part { words: Frozen.of(phrase), key, initials: initials_of(phrase), is_cut_short }
+fn part_of(phrase: Phrase) -> Frozen<Part> {
+  Frozen.of(Part { words: phrase, sketch: Sketch(phrase) })
 }
-
-fn Part.might_match(self, other: Part) -> Bool {
-  @key == other.key or (@initials == other.initials and (@is_cut_short or other.is_cut_short))
-}
-
-fn Part.bits(self) -> u64 { two_bits(@key) }
-fn two_bits(hash: u64) -> u64 { (u64(1) << (hash % 64)) | (u64(1) << (hash / 64 % 64)) }
 
 // One of an entry's two texts.
-pub type Region { parts: List<Part>, pub readonly keys: List<PartKey> }
+pub type Region { parts: List<Frozen<Part>>, pub readonly keys: List<PartKey> }
 
 pub fn Region.new(place: Place) -> Region {
-  parts = place.parts.map(Part.new)
-  Region { keys: parts.map(part => part.key), parts }
+  Region { parts: place.parts.map(part_of), keys: place.parts.map(part => key_of(part)) }
 }
 
 // Whether this is short for `name`, given that an entry has them as the same place. No glossary has
@@ -42,7 +21,7 @@ pub fn Region.new(place: Place) -> Region {
 pub fn Region.abbreviates(self, name: Region) -> Bool {
   (short, long) = (@letters(), name.letters())
   if short.size <= 3 { return true }
-  is_marked = @parts.any(part => part.words.value.any(word => word.is_abbreviated()))
+  is_marked = @parts.any(part => part.words.any(word => word.is_abbreviated()))
   (if is_marked { short.size < long.size } else { 2 * short.size <= long.size })
     and is_picked_from(short, long)
 }
@@ -50,7 +29,7 @@ pub fn Region.abbreviates(self, name: Region) -> Bool {
 fn Region.letters(self) -> Text {
   var found = ""
   for part in @parts {
-    for word in part.words.value {
+    for word in part.words {
       found.add(if word.is_from_acronym { word.text.first_bytes(1) } else { word.text[..] })
     }
   }
@@ -77,25 +56,19 @@ pub type Origin =
 
 // The parts that one entry implies have the same `source`, and a place's own have none.
 // An implied part has the entry's other text as `given`.
-data Held { part: Part, source: Int?, origin: Origin, given: Frozen<Region>? = none }
+data Held { part: Frozen<Part>, source: Int?, origin: Origin, given: Frozen<Region>? = none }
 
 // Gets the place ready for the gazetteer's entries, and returns its parts' keys.
 pub fn Place.prepare(edit self) -> List<PartKey> {
-  @held = @parts.map(phrase => Held { part: Part(phrase), source: none, origin: :written })
-  for Held { part, .. } in @held {
-    if not part.is_cut_short { @needed_bits |= part.bits() }
-    @offered_bits |= if part.is_cut_short { ~u64(0) } else { part.bits() }
-  }
-
-  @held.map(each => each.part.key)
+  @held = @parts.map(phrase => Held { part: part_of(phrase), source: none, origin: :written })
+  @parts.map(part => key_of(part))
 }
 
 pub fn Place.imply(edit self, region: Region, origin: Origin, given: Frozen<Region>) {
   source = @held.size
   for part in region.parts {
     @held.push(Held { part, source, origin, given })
-    @implied_initials |= part.initials
-    @offered_bits |= part.bits()
+    @sketch.imply(part.sketch)
   }
 }
 
@@ -105,7 +78,7 @@ fn Place.implies_any(self) -> Bool { @held.size > @parts.size }
 pub fn Place.lies_in(self, region: Region, strictness: Strictness) -> Bool {
   region.parts.all(part => @has(part, strictness))
     and (region.parts.size == 1
-      or @pair_with(region.parts.map(part => part.words.value), strictness) is not none)
+      or @pair_with(region.parts.map(part => part.words), strictness) is not none)
 }
 
 // Whether an entry gives this part as short for one of the place's names.
@@ -120,18 +93,17 @@ fn Place.names_for(self, part: [Word]) -> List<Phrase> {
   if not own.is_empty() { return own }
   @held.filter(each => each.spelling().matches(part, :as_compared)).map(each => {
     if each.origin == :abbreviation and each.given is some(name) {
-      name.parts.flat_map(piece => piece.words.value)
+      name.parts.flat_map(piece => piece.words)
     } else {
-      each.part.words.value
+      each.part.words
     }
   })
 }
 
 // Whether the place has or implies each of the other's parts.
 fn Place.implies(self, other: Place) -> Bool {
-  // Proposals compare most pairs of places, so nearly all have to end before they're paired.
-  (other.needed_bits & ~@offered_bits) == 0
-    and @implies_any()
+  // Pairing allocates, so most pairs of places have to end before it.
+  @implies_any()
     and other.held.first_items(other.parts.size).all(each => @has(each.part, :as_compared))
     and @pair_with(other.parts, :as_compared) is not none
 }
@@ -141,9 +113,10 @@ fn Place.implies(self, other: Place) -> Bool {
 pub type Strictness = as_compared | as_entered | to_spell_out
 
 // In a long chain of entries, the next one asks for what was implied last.
-fn Place.has(self, wanted: Part, strictness: Strictness) -> Bool {
+fn Place.has(self, wanted: Frozen<Part>, strictness: Strictness) -> Bool {
   found = @held.find_last_where(each => {
-    each.part.might_match(wanted) and each.spelling().matches(wanted.words.value, strictness)
+    each.part.sketch.might_cover(wanted.sketch)
+      and each.spelling().matches(wanted.words, strictness)
   })
 
   found is not none
@@ -152,7 +125,7 @@ fn Place.has(self, wanted: Part, strictness: Strictness) -> Bool {
 // One way that a part of a place is written, by the place itself or by an entry.
 data Spelling { words: [Word], origin: Origin = :written }
 
-fn Held.spelling(self) -> Spelling { Spelling { words: @part.words.value, origin: @origin } }
+fn Held.spelling(self) -> Spelling { Spelling { words: @part.words, origin: @origin } }
 
 fn Spelling.matches(self, wanted: [Word], strictness: Strictness) -> Bool {
   if @words.size != wanted.size { return false }

@@ -8,7 +8,7 @@ pub type Outline { first_day: Int, last_day: Int, place: Sketch }
 pub fn Outline.new(date: Fact, place: Fact) -> Outline {
   bounds = if date is :date(known) { known.bounds() } else { none }
   (first_day, last_day) = bounds else (0, Int.max_value())
-  sketch = if place is :place(known) { Sketch(known) } else { Sketch.blank() }
+  sketch = if place is :place(known) { known.sketch } else { Sketch.blank() }
   Outline { first_day, last_day, place: sketch }
 }
 

@@ -48,11 +48,11 @@ const no_place: List<Text> = ["s loc", "sine loco"]
 pub fn read(text: Str) -> Place? {
   phrases = words.phrases(text, glossary)
   parts = phrases
-    .map(phrase => with_one_usa(with_ofs_marked(with_compass_points(phrase)).flat_map(spelled_out)))
+    .map(phrase => with_one_usa(spelled_out(with_ofs_marked(with_compass_points(phrase)))))
     .filter(part => not part.is_empty())
   if parts.is_empty() or words.says_nothing(phrases, field_names, no_place) { return none }
   all_words = parts.flat_map(part => part)
-  Place { initials: initials_of(all_words), parts, all_words }
+  Place { sketch: Sketch(all_words), parts, all_words }
 }
 
 // Writes "N.E." as "NE", and "north-east" as "northeast". The "S.W." in "N.S.W." is left alone.
@@ -128,11 +128,19 @@ fn is_number(word: Word) -> Bool {
   number_names.has(word.text) or word.text.chars.any(char => unicode.category(char).label[0] == 'N')
 }
 
-fn spelled_out(word: Word) -> List<Word> {
-  if word.text is "of" | "the" { return [] }
-  if word.text.has(',') { return [Word { text: without_thousands_commas(word.text) }] }
-  long = acronyms.get(word.text) else return [word]
-  long.map(text => Word { text, is_from_acronym: true })
+fn spelled_out(take phrase: Phrase) -> Phrase {
+  var found = List<Word>()
+  for word in take phrase {
+    if word.text.has(',') {
+      found.push(Word { text: without_thousands_commas(word.text) })
+    } else if acronyms.get(word.text) is some(long) {
+      found.append(long.map(text => Word { text, is_from_acronym: true }))
+    } else if word.text is not "of" | "the" {
+      found.push(word)
+    }
+  }
+
+  found
 }
 
 const digits = ascii_set("0123456789")

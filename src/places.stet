@@ -2,36 +2,15 @@
 // Oregon", with any that the gazetteer implies. A vaguer place is one that leaves some out.
 part place_reading, implied, respelling, sketches
 
-import fnv
 import ./words { Phrase, Sense, Word }
 
 pub type Place {
-  initials: u64,  // See `initials_of`.
+  pub readonly sketch: Sketch,
   parts: List<Phrase>,
   all_words: List<Word>,  // For comparing with a label that leaves out its commas.
 
-  // These stay empty unless the gazetteer has entries.
-  held: List<Held> = [],  // Its own parts, and then those that it implies.
-  implied_initials: u64 = 0,
-  needed_bits: u64 = 0,   // Two bits from the key of each part that isn't cut short.
-  offered_bits: u64 = 0,  // The bits of all such parts that it could have or imply.
-}
-
-// Returns a bit for each word's first letter, and for each number. Words that could be the same set
-// the same bit, so most places can be told apart without looking at their words.
-fn initials_of(all_words: [Word]) -> u64 {
-  var bits: u64 = 0
-  for word in all_words {
-    bit = if word.text.to_int() is some(number) {
-      32 + number.floor_mod(31)
-    } else {
-      Int(word.text[0]) % 32
-    }
-
-    bits |= u64(1) << bit
-  }
-
-  bits
+  // Its own parts, and then those that it implies. This stays empty if the gazetteer is.
+  held: List<Held> = [],
 }
 
 fn is_same_word(a: Word, b: Word) -> Bool {
@@ -62,12 +41,10 @@ fn is_same_part(a: [Word], b: [Word]) -> Bool {
 
 // Whether this says or implies all that `other` says, apart from spelling and punctuation.
 pub fn Place.covers(self, other: Place) -> Bool {
-  if (other.initials & ~(@initials | @implied_initials)) != 0 { return false }
-  @says_all_of(other) or @implies(other)
+  @sketch.might_cover(other.sketch) and (@says_all_of(other) or @implies(other))
 }
 
 fn Place.says_all_of(self, other: Place) -> Bool {
-  if (other.initials & ~@initials) != 0 { return false }
   words.each_has_match(other.parts, @parts, (a, b) => is_same_part(a, b))
     or is_same_part(@all_words, other.all_words)
 }

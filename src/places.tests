@@ -316,6 +316,38 @@ test "the quick tests for an implied part rule out none that matches" {
   }
 }
 
+// Returns the place with sketches that need nothing, so that only its words decide what covers it.
+fn Place.unsketched(self) -> Place {
+  held = @held.map(each => Held {
+    ..each,
+    part: Frozen.of(Part { words: each.part.words, sketch: Sketch.blank() }),
+  })
+
+  Place { ..self, sketch: Sketch.blank(), held }
+}
+
+test "a sketch rules out no place that's covered" {
+  entries = each(
+    "",
+    "Salem < Marion Co. | Oregon < USA | Ore. = Oregon | Baja California = BC | Ceylon = Sri Lanka",
+  )
+
+  parts = [
+    "", "Salem", "Sal.", "S.", "Salina", "Oregon", "Ore.", "OR", "Orem", "Marion County", "USA",
+    "U.S.", "United States", "BC", "B.C.", "Baja California", "British Columbia", "Ceylon",
+    "Sri Lanka", "km 5", "5 km", "km 36", "Москва", "М.",
+  ]
+
+  gazetteer = Gazetteer(entries_of(entries))
+  all = parts
+    .flat_map(part => ["{part}", "{part}, Oregon", "Salem {part}", "{part}, S."])
+    .filter_map(text => read(text).map(found => gazetteer.applied_to(found)))
+  for vague in all {
+    unsketched = vague.unsketched()
+    expect all.all(full => full.covers(vague) == full.covers(unsketched))
+  }
+}
+
 table Wording | text: Str {
   initial     | "M."
   miss        | "Miss."
@@ -336,13 +368,13 @@ fn joined(wordings: Wordings) -> Text { wordings.map(each => each.text).join(", 
 
 // All that the place has or implies which could be this part, in the order that it was found.
 fn Place.candidates_for(self, short: [Word]) -> List<Phrase> {
-  @held.map(each => each.part.words.value).filter(part => is_same_part(part, short))
+  @held.map(each => each.part.words).filter(part => is_same_part(part, short))
 }
 
 // The limit in NOTES.md. An abbreviation that could be several of a place's parts is counted as the
 // first that's found, and this is whether a new entry has changed the order of those.
 fn is_recounted(was: Place, now: Place) -> Bool {
-  (was.held + now.held).map(each => each.part.words.value).any(short => {
+  (was.held + now.held).map(each => each.part.words).any(short => {
     (before, after) = (was.candidates_for(short), now.candidates_for(short))
     all = before + after
     all.any(a => all.any(b => not is_same_part(a, b))) and after.first_items(before.size) != before
