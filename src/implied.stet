@@ -47,16 +47,15 @@ fn is_picked_from(short: Str, long: Str) -> Bool {
   at == short.size
 }
 
-// How a place comes to have a part. A part matches no more than it would by an earlier way.
-pub type Origin =
-  | written
-  | region        // The place lies within it.
-  | other_name    // The place is the same as it.
-  | abbreviation  // The same, where it's short for the name that the place has.
-
 // The parts that one entry implies have the same `source`, and a place's own have none.
 // An implied part has the entry's other text as `given`.
 data Held { part: Frozen<Part>, source: Int?, origin: Origin, given: Frozen<Region>? = none }
+
+fn Held.spelling(self) -> Spelling { Spelling { words: @part.words, origin: @origin } }
+
+fn Held.matches(self, wanted: Frozen<Part>, strictness: Strictness) -> Bool {
+  @part.sketch.might_cover(wanted.sketch) and @spelling().matches(wanted.words, strictness)
+}
 
 // Gets the place ready for the gazetteer's entries, and returns its parts' keys.
 pub fn Place.prepare(edit self) -> List<PartKey> {
@@ -72,13 +71,17 @@ pub fn Place.imply(edit self, region: Region, origin: Origin, given: Frozen<Regi
   }
 }
 
+fn Place.own_parts(self) -> List<Frozen<Part>> {
+  if @held.is_empty() { return @parts.map(part_of) }
+  @held.first_items(@parts.size).map(each => each.part)
+}
+
 fn Place.implies_any(self) -> Bool { @held.size > @parts.size }
 
 // Whether an entry for this region applies to the place, as far as what it implies is known yet.
 pub fn Place.lies_in(self, region: Region, strictness: Strictness) -> Bool {
   region.parts.all(part => @has(part, strictness))
-    and (region.parts.size == 1
-      or @pair_with(region.parts.map(part => part.words), strictness) is not none)
+    and (region.parts.size == 1 or @pair_with(region.parts, strictness) is not none)
 }
 
 // Whether an entry gives this part as short for one of the place's names.
@@ -105,64 +108,19 @@ fn Place.implies(self, other: Place) -> Bool {
   // Pairing allocates, so most pairs of places have to end before it.
   @implies_any()
     and other.held.first_items(other.parts.size).all(each => @has(each.part, :as_compared))
-    and @pair_with(other.parts, :as_compared) is not none
+    and @pair_with(other.own_parts(), :as_compared) is not none
 }
-
-// A wanted part is another place's, or else an entry's, which only applies to its own words. An
-// entry that spells an abbreviation out doesn't apply where that's short for some other name.
-pub type Strictness = as_compared | as_entered | to_spell_out
 
 // In a long chain of entries, the next one asks for what was implied last.
 fn Place.has(self, wanted: Frozen<Part>, strictness: Strictness) -> Bool {
-  found = @held.find_last_where(each => {
-    each.part.sketch.might_cover(wanted.sketch)
-      and each.spelling().matches(wanted.words, strictness)
-  })
-
-  found is not none
-}
-
-// One way that a part of a place is written, by the place itself or by an entry.
-data Spelling { words: [Word], origin: Origin = :written }
-
-fn Held.spelling(self) -> Spelling { Spelling { words: @part.words, origin: @origin } }
-
-fn Spelling.matches(self, wanted: [Word], strictness: Strictness) -> Bool {
-  if @words.size != wanted.size { return false }
-  if @origin == :abbreviation and strictness == :to_spell_out { return false }
-  for at, word in @words {
-    other = wanted[at]
-    is_listed = word.text == other.text or word.meanings.has(other.text)
-    is_match = if @origin is :other_name | :abbreviation and word.is_abbreviated() {
-      is_same_abbreviation(word, other, strictness)
-    } else if strictness == :as_compared {
-      // In an entry, a full stop doesn't make a word short for others.
-      is_listed
-        or (is_same_word(word, other) and (@origin == :written or words.spells_out(word, other)))
-    } else {
-      is_listed and (word.is_from_acronym or not other.is_from_acronym)
-    }
-
-    if not is_match or differ_by_of(word, other) { return false }
-  }
-
-  true
-}
-
-// The "WA" that Western Australia is the same as isn't Washington. A label may write "BC" as "B.C."
-fn is_same_abbreviation(word: Word, other: Word, strictness: Strictness) -> Bool {
-  if word.is_from_acronym and other.text.size == 1 {
-    return strictness == :as_compared and is_same_word(word, other)
-  }
-
-  word.text == other.text and word.is_from_acronym == other.is_from_acronym
+  @held.find_last_where(each => each.matches(wanted, strictness)) is not none
 }
 
 // A part that's only counted once, in each way that it's written.
 data Counted { spellings: List<Spelling>, last_source: Int? }
 
 // Gives each wanted part a different one that the place has or implies. Its own parts come first.
-fn Place.pair_with(self, wanted: [Phrase], strictness: Strictness) -> words.Partners? {
+fn Place.pair_with(self, wanted: [Frozen<Part>], strictness: Strictness) -> words.Partners? {
   claim never panics
   claim terminates
 
@@ -170,11 +128,11 @@ fn Place.pair_with(self, wanted: [Phrase], strictness: Strictness) -> words.Part
   for at, each in @held {
     invariant counted.size <= at and every part in counted { part.spellings.size <= at }
 
-    (spelling, source) = (each.spelling(), each.source)
-    if each.origin != :written and not wanted.any(part => spelling.matches(part, strictness)) {
+    if each.origin != :written and not wanted.any(part => each.matches(part, strictness)) {
       continue
     }
 
+    (spelling, source) = (each.spelling(), each.source)
     if already_counted(counted, each) is some(position) {
       edit part = counted[position]
       part.last_source = source
@@ -185,7 +143,7 @@ fn Place.pair_with(self, wanted: [Phrase], strictness: Strictness) -> words.Part
   }
 
   words.pair_off(
-    wanted.map(part => one_spelling(part)),
+    wanted.map(part => one_spelling(part.words)),
     counted.map(part => part.spellings),
     (a, b) => a.all(each => b.any(spelling => spelling.matches(each.words, strictness))),
   )
@@ -198,7 +156,7 @@ fn Counted.has_words_of(self, other: Spelling) -> Bool {
 }
 
 fn Counted.matches_all_of(self, other: Spelling) -> Bool {
-  @spellings.any(each => each.words == other.words and Int(each.origin) <= Int(other.origin))
+  @spellings.any(each => each.words == other.words and matches_as_much(each.origin, other.origin))
 }
 
 // A part isn't new if it could be one that's there, in each of that one's spellings. So "Cal." can

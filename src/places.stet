@@ -1,6 +1,6 @@
 // Says which places could be the same one. A place is the list of its parts, as in "Blue Creek,
 // Oregon", with any that the gazetteer implies. A vaguer place is one that leaves some out.
-part place_reading, implied, respelling, sketches
+part place_reading, implied, spellings, respelling, sketches
 
 import ./words { Phrase, Sense, Word }
 

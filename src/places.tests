@@ -310,9 +310,25 @@ test "the quick tests for an implied part rule out none that matches" {
       full.imply(Region(place("{entered}, USA")), origin, Frozen.of(Region(place("Salem"))))
       for wanted in parts {
         vague = prepared("{wanted}, USA")
-        expect full.covers(vague) == (full.pair_with(vague.parts, :as_compared) is not none)
+        expect full.covers(vague)
+          == (full.pair_with(vague.unsketched().own_parts(), :as_compared) is not none)
       }
     }
+  }
+}
+
+test "the same words match as much by one origin as by another, wherever that's relied on" {
+  (first, second, strictness) = (each(Origin.all), each(Origin.all), each(Strictness.all))
+  if not matches_as_much(first, second) { return }
+  parts = ["M.", "Miss.", "Missouri", "MO", "N. Dakota", "North Dakota", "N.D.", "ND"].map(
+    text => place(text).all_words
+  )
+  for part in parts {
+    (wider, narrower) =
+      (Spelling { words: part, origin: first }, Spelling { words: part, origin: second })
+    expect parts.all(
+      wanted => wider.matches(wanted, strictness) or not narrower.matches(wanted, strictness)
+    )
   }
 }
 

@@ -15,7 +15,7 @@ pub fn Place.spelled_as_on(self, label: Place) -> Text? {
     }
   } else {
     partners = words.pair_off(label.parts, @parts, (a, b) => is_same_part(a, b))
-      else try @pair_with(label.parts, :as_compared)
+      else try @pair_with(label.own_parts(), :as_compared)
     for at, edit part in parts {
       // A part may have been paired by way of another spelling that it implies.
       if partners[at] is some(written) and is_same_part(part, label.parts[written]) {
