@@ -46,7 +46,7 @@ pub type Wording {
   reading: Reading,
   outline: Outline,
   label: Box<Labeled>?,  // What their labels say, unless that's just what they display.
-  pub readonly is_ambiguous: Bool = false,  // See ambiguity.stet.
+  pub readonly is_ambiguous: Bool = false,  // sorting.stet says what that leads to.
 }
 
 pub spec fn Wording.is_read_with(self, gazetteer: Gazetteer) -> Bool {
@@ -215,18 +215,23 @@ fn undisputed_collectors(gazetteer: Gazetteer, group: Group) -> List<Fact> {
   fitting.filter(fact => fitting.all(other => facts.compatible(fact, other)))
 }
 
-pub fn Cluster.fits(self, wording: Wording) -> Bool {
-  // A founder that has been given up mustn't send an ambiguous wording to some other group.
-  leader = if wording.is_ambiguous and @event_id is none {
-    @wordings.first() else return false
-  } else {
-    @founder
-  }
+// Sorting asks this of nearly every cluster for each wording, and most end at their outlines.
+pub inline fn Cluster.fits(self, wording: Wording) -> Bool {
+  @attracts(wording) and @wordings.all(other => wording.fits(other)) and @in_event.allows(wording)
+}
 
-  wording.outline.might_fit(leader.outline)
-    and wording.matches(leader)
-    and @wordings.all(other => wording.fits(other))
-    and @in_event.allows(wording)
+// Whether there's evidence that the wording belongs here, which is that it matches the founder.
+//
+// A founder that's given up as uncertain still attracts others. But it mustn't count as a group
+// that an ambiguous wording fits, so that one goes by the first wording that's still here.
+inline fn Cluster.attracts(self, wording: Wording) -> Bool {
+  if wording.is_ambiguous and @event_id is none {
+    @wordings.first() is some(first)
+      and wording.outline.might_fit(first.outline)
+      and wording.matches(first)
+  } else {
+    wording.outline.might_fit(@founder.outline) and wording.matches(@founder)
+  }
 }
 
 fn Known.allows(self, wording: Wording) -> Bool {
@@ -263,34 +268,18 @@ fn Wording.covers(self, other: Reading) -> Bool {
     and facts.covers(@reading.collector, other.collector)
 }
 
-// Takes out the wordings that one of `others` could complete, and returns them.
-pub fn Cluster.give_up_to(edit self, others: [Cluster]) -> List<Wording> {
+// Takes these wordings out, and returns them.
+pub fn Cluster.take_out(edit self, leaving: [Wording]) -> List<Wording> {
   claim @has_event_of(old self) and is_permutation(@wordings + result, old @wordings)
 
-  @give_up(wording => others.any(other => other.could_complete(wording)))
-}
-
-// Takes out the ambiguous wordings that fit any other cluster, and returns them.
-pub fn Cluster.give_up_ambiguous(edit self, earlier: [Cluster], later: [Cluster]) -> List<Wording> {
-  claim @has_event_of(old self) and is_permutation(@wordings + result, old @wordings)
-
-  @give_up(
-    wording => wording.is_ambiguous
-      and (earlier.any(other => other.fits(wording)) or later.any(other => other.fits(wording)))
-  )
-}
-
-fn Cluster.give_up(edit self, is_uncertain: fn(Wording) -> Bool) -> List<Wording> {
-  claim @has_event_of(old self) and is_permutation(@wordings + result, old @wordings)
-
-  if not @wordings.any(is_uncertain) { return [] }
-  var kept = List<Wording>(), given_up = List<Wording>()
+  ids = Set.of(leaving.map(wording => wording.specimen_ids))
+  var kept = List<Wording>(), taken = List<Wording>()
   for at, wording in @wordings {
-    invariant is_permutation(kept + given_up, @wordings[..at])
+    invariant is_permutation(kept + taken, @wordings[..at])
 
-    if is_uncertain(wording) { given_up.push(wording) } else { kept.push(wording) }
+    if ids.has(wording.specimen_ids) { taken.push(wording) } else { kept.push(wording) }
   }
 
   @wordings = kept
-  given_up
+  taken
 }

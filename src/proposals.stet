@@ -1,6 +1,6 @@
 // Finds the groups of specimens that appear to come from one collecting event. Proposals aren't
 // stored. They're worked out from the catalog as it is, so they can't go stale.
-part proofs/proposals
+part sorting, proofs/proposals
 
 import ./clusters { Cluster, Wording, times_listed }
 import ./consensus
@@ -132,11 +132,11 @@ fn event(events: Map<Int, Group>, id: Int) -> read Group {
   events.get(id) else panic("the cluster was made for it")
 }
 
-fn in_order(clusters: [Cluster], events: Map<Int, Group>) -> List<(Int, Cluster)> {
+fn in_order(clusters: [Cluster], events: Map<Int, Group>) -> List<(Int, read Cluster)> {
   claim every each in result { clusters.has(each.1) }
   claim every id: Int { times_ordered(result, id) <= times_clustered(clusters, id) }
 
-  positioned = clusters.filter_map(cluster => {
+  positioned: List<(Int, read Cluster)> = clusters.filter_map(cluster => {
     var ids = cluster.wordings.flat_map(wording => wording.specimen_ids)
     if cluster.event_id is some(id) {
       ids.append(event(events, id).members.map(member => member.id))
@@ -146,149 +146,4 @@ fn in_order(clusters: [Cluster], events: Map<Int, Group>) -> List<(Int, Cluster)
   })
 
   positioned.sorted_by(((position, _)) => position)
-}
-
-data Sorting { clusters: List<Cluster>, uncertain: List<Wording> = [] }
-
-fn sort_out(gazetteer: Gazetteer, loose: [Newcomer], events: Map<Int, Group>) -> Sorting {
-  claim result.is_made_of(gazetteer, loose, events)
-  claim every id: Int { result.times_listed(id) <= times_given(loose, id) }
-
-  start = Sorting {
-    clusters: events.filter_map((id, group) => Cluster.for_event(gazetteer, id, group)),
-  }
-
-  var wordings = most_detailed_first(gazetteer, loose)
-  clusters.mark_ambiguous(edit wordings, start.clusters)
-  prove every wording in wordings { is_from(gazetteer, wording, loose) }
-  start.with_wordings(wordings)
-}
-
-// An ambiguous wording would draw in whichever spelling came first, so it waits until the groups
-// are there. One that isn't uncertain after all has its usual turn, in a second sorting.
-fn Sorting.with_wordings(self, wordings: [Wording]) -> Sorting {
-  proved require @is_empty()
-  claim result.is_drawn_from(self, wordings)
-  claim every id: Int { result.times_listed(id) == times_listed(wordings, id) }
-
-  var sorting = copy self
-  sorting.place_all(wordings, wording => wording.is_ambiguous)
-  torn = Set.of(sorting.uncertain.filter(each => each.is_ambiguous).map(each => each.specimen_ids))
-  if torn.size < wordings.count(each => each.is_ambiguous) {
-    sorting = self
-    sorting.place_all(wordings, wording => torn.has(wording.specimen_ids))
-  }
-
-  sorting
-}
-
-fn Sorting.place_all(edit self, wordings: [Wording], waits: fn(Wording) -> Bool) {
-  proved require @is_empty()
-  claim @is_drawn_from(old self, wordings)
-  claim every id: Int { @times_listed(id) == times_listed(wordings, id) }
-
-  var waiting = List<Wording>()
-  for wording in wordings {
-    invariant @is_drawn_from(old self, wordings) and every each in waiting { wordings.has(each) }
-
-    if waits(wording) { waiting.push(wording) } else { @place(wording) }
-  }
-
-  @reconsider(first_new: 0)
-  first_new = @clusters.size
-  for at, wording in waiting {
-    invariant @is_drawn_from(old self, wordings)
-    invariant every id: Int {
-      @times_listed(id) + times_listed(waiting, id)
-        == times_listed(wordings, id) + times_listed(waiting[..at], id)
-    }
-
-    @place(wording)
-  }
-
-  @reconsider(first_new)
-  @give_up_ambiguous()
-}
-
-// Precise wordings found the clusters, so that a vague one meets all of those that it could fit.
-fn most_detailed_first(gazetteer: Gazetteer, loose: [Newcomer]) -> List<Wording> {
-  claim every wording in result { is_from(gazetteer, wording, loose) }
-  claim every id: Int { times_listed(result, id) <= times_given(loose, id) }
-
-  wordings = wordings_of(gazetteer, loose)
-    .filter(wording => wording.says_enough() and wording.agrees_with_labels())
-  prove every wording in wordings { is_from(gazetteer, wording, loose) }
-  wordings.reversed().sorted_by(wording => wording.detail()).reversed()
-}
-
-fn wordings_of(gazetteer: Gazetteer, loose: [Newcomer]) -> List<Wording> {
-  claim every wording in result { stands_for_each(gazetteer, wording, loose) }
-  claim every id: Int { times_listed(result, id) == times_given(loose, id) }
-
-  var ids = Map<(Values, Values), List<Int>>()
-  for at, each in loose {
-    invariant every id: Int {
-      ids.values().sum(listed => listed.count_of(id)) == times_given(loose[..at], id)
-    }
-
-    invariant every key, listed in ids {
-      every id in listed {
-        any new in loose {
-          new.id == id and key == (new.own, new.label.known.over(new.own))
-        }
-      }
-    }
-
-    ids.get_or_insert((each.own, each.label.known.over(each.own)), []).push(each.id)
-  }
-
-  ids.map(((values, labeled), specimen_ids) => Wording(gazetteer, values, labeled, specimen_ids))
-}
-
-fn Sorting.place(edit self, wording: Wording) {
-  claim every id: Int {
-    @times_listed(id) == (old self).times_listed(id) + wording.specimen_ids.count_of(id)
-  }
-
-  var fitting: Int? = none
-  for at, cluster in @clusters {
-    if not cluster.fits(wording) { continue }
-    if fitting is not none { return @uncertain.push(wording) }
-    fitting = at
-  }
-
-  if fitting is some(at) {
-    @clusters[at].add(wording)
-  } else {
-    @clusters.push(Cluster.founded_by(wording))
-  }
-}
-
-// A wording with a precise date and a vague place is placed before one that's the other way around,
-// so a second cluster that it fits may have been founded since. Those before `first_new` have
-// already been looked at.
-fn Sorting.reconsider(edit self, first_new: Size) {
-  claim @only_gave_up(old self)
-
-  for at in 0..@clusters.size {
-    passed_over = max(first_new - at - 1, 0)
-    given_up = @clusters[at].give_up_to(@clusters[at + 1..][passed_over..])
-    @uncertain.append(given_up)
-  }
-}
-
-// Leaves no ambiguous wording in a cluster if it fits another. Once one has left a cluster, the
-// next may fit that.
-fn Sorting.give_up_ambiguous(edit self) {
-  claim @only_gave_up(old self)
-
-  loop {
-    count = @uncertain.size
-    for at in 0..@clusters.size {
-      given_up = @clusters[at].give_up_ambiguous(@clusters[..at], @clusters[at + 1..])
-      @uncertain.append(given_up)
-    }
-
-    if @uncertain.size == count { return }
-  }
 }

@@ -1,7 +1,7 @@
 // The terms and lemmas that prove the claims of `propose`.
 part of proposals
 
-spec fn times_ordered(ordered: [(Int, Cluster)], id: Int) -> Int {
+spec fn times_ordered(ordered: [(Int, read Cluster)], id: Int) -> Int {
   ordered.sum(each => times_listed(each.1.wordings, id))
 }
 
@@ -23,6 +23,34 @@ spec fn Sorting.is_drawn_from(self, start: Sorting, wordings: [Wording]) -> Bool
   (every wording in @uncertain { wordings.has(wording) }) and every cluster in @clusters {
     (cluster.event_id is none or any first in start.clusters { cluster.has_event_of(first) })
       and every wording in cluster.wordings { wordings.has(wording) }
+  }
+}
+
+// Whether it's `was` with these wordings too, though any wording may have become uncertain.
+spec fn Sorting.has_only_added(self, was: Sorting, added: [Wording]) -> Bool {
+  (every id: Int {
+    @times_listed(id) == was.times_listed(id) + times_listed(added, id)
+  })
+    and (every wording in @uncertain { added.has(wording) or was.has(wording) })
+    and every cluster in @clusters {
+      (cluster.event_id is none or any first in was.clusters { cluster.has_event_of(first) })
+        and every wording in cluster.wordings { added.has(wording) or was.has(wording) }
+    }
+}
+
+spec fn Sorting.has(self, wording: Wording) -> Bool {
+  @uncertain.has(wording) or any cluster in @clusters { cluster.wordings.has(wording) }
+}
+
+proof fn each_is_in_one_round(wordings: [Wording], is_held_back: fn(Wording) -> Bool) {
+  claim every id: Int {
+    times_listed(wordings.filter(wording => not is_held_back(wording)), id)
+        + times_listed(wordings.filter(is_held_back), id)
+      == times_listed(wordings, id)
+  }
+
+  if not wordings.is_empty() {
+    each_is_in_one_round(wordings[..wordings.size - 1], is_held_back)
   }
 }
 
