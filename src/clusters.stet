@@ -130,14 +130,14 @@ pub spec fn times_listed(wordings: [Wording], id: Int) -> Int {
 }
 
 // What a wording has to fit to join an event.
-data Known { dates: List<Fact> = [], places: List<Fact> = [], collectors: List<Fact> = [] }
+data EventFacts { dates: List<Fact> = [], places: List<Fact> = [], collectors: List<Fact> = [] }
 
 pub type Cluster {
   // The event that the wordings would join, unless they'd be a new one.
   pub readonly event_id: Int?,
   pub readonly wordings: List<Wording> = [],
   founder: Wording,  // The event's shared values, or the first wording.
-  in_event: Known = Known {},
+  in_event: EventFacts = EventFacts {},
 }
   // No two specimens of a proposal conflict.
   claim every a in @wordings {
@@ -181,7 +181,7 @@ pub fn Cluster.for_event(gazetteer: Gazetteer, event_id: Int, group: Group) -> C
       and cluster.is_for(gazetteer, group)
   }
 
-  in_event = Known {
+  in_event = EventFacts {
     dates: try known_facts(gazetteer, group, :date),
     places: try known_facts(gazetteer, group, :place),
     collectors: undisputed_collectors(gazetteer, group),
@@ -234,11 +234,11 @@ inline fn Cluster.attracts(self, wording: Wording) -> Bool {
   }
 }
 
-fn Known.allows(self, wording: Wording) -> Bool {
+fn EventFacts.allows(self, wording: Wording) -> Bool {
   @agrees_with(wording.reading) and (wording.label is none or @agrees_with(wording.labeled()))
 }
 
-fn Known.agrees_with(self, reading: Reading) -> Bool {
+fn EventFacts.agrees_with(self, reading: Reading) -> Bool {
   @dates.all(date => facts.compatible(date, reading.date))
     and @places.all(place => facts.compatible(place, reading.place))
     and @collectors.all(collector => facts.compatible(collector, reading.collector))

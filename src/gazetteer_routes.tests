@@ -450,8 +450,8 @@ test "an entry that's sent twice at once is added once" {
   })
 }
 
-// With the third entry, "M." is counted as the implied Missouri, and no longer as Mississippi. That's
-// the limit in NOTES.md on an abbreviation that could be several parts.
+// With the third entry, "M." is counted as the implied Missouri, and no longer as Mississippi.
+// That's the limit in NOTES.md on an abbreviation that could be several parts.
 test "an entry that changes which part an abbreviation is counted as leaves no event in conflict" {
   with_curator(cleo => {
     expect enter(cleo, "Mississippi = New Mexico | Mississippi < MO").status() == 201

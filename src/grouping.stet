@@ -2,6 +2,7 @@
 part merging
 
 import ./collectors
+import ./conflicts { Conflict, KnownText }
 import ./facts { Field, agree }
 import ./gazetteer { Gazetteer }
 import ./labels { Label }
@@ -393,14 +394,10 @@ fn Member.own_is_replaced(self, gazetteer: Gazetteer, field: Field, shown: Text?
   not agree(gazetteer, field, own, written) and not agree(gazetteer, field, shown, own)
 }
 
-pub type Source = event | specimen(Int)
-
-pub data Known { source: Source, text: Text? }
-
 // Returns all that's known of a field. That's what is displayed, and also what each specimen's
 // label says and what it displayed before it joined, so that making a value vaguer doesn't let in a
 // conflicting one. But a curator overrules either of those by contradicting it.
-pub fn Group.known(self, gazetteer: Gazetteer, field: Field) -> List<Known> {
+pub fn Group.known(self, gazetteer: Gazetteer, field: Field) -> List<KnownText> {
   claim result.any(known => known.text == @shared.get(field))
   claim every member in @members {
     result.any(known => known.text == member.displayed(@shared).get(field))
@@ -417,18 +414,22 @@ pub fn Group.known(self, gazetteer: Gazetteer, field: Field) -> List<Known> {
   }
 
   standing = @members.filter(member => member.own_stands(gazetteer, @shared, field))
-  displayed = @members.map(member => Known {
+  displayed = @members.map(member => KnownText {
     source: :specimen(member.id),
     text: member.displayed(@shared).get(field),
   })
 
-  own = standing.map(member => Known { source: :specimen(member.id), text: member.own.get(field) })
-  labeled = @members.map(member => Known {
+  own = standing.map(member => KnownText {
+    source: :specimen(member.id),
+    text: member.own.get(field),
+  })
+
+  labeled = @members.map(member => KnownText {
     source: :specimen(member.id),
     text: member.label.known.get(field),
   })
 
-  [Known { source: :event, text: @shared.get(field) }] + displayed + own + labeled
+  [KnownText { source: :event, text: @shared.get(field) }] + displayed + own + labeled
 }
 
 // Whether a text agrees with all that's known of a field.
@@ -445,8 +446,6 @@ pub spec fn Group.allows(self, gazetteer: Gazetteer, field: Field, text: Text?) 
 pub fn Member.own_stands(self, gazetteer: Gazetteer, shared: Values, field: Field) -> Bool {
   agree(gazetteer, field, @displayed(shared).get(field), @own.get(field))
 }
-
-pub data Conflict { field: Field, first: Source, second: Source }
 
 // A group that has passed `check` with this gazetteer. Only these are saved.
 pub type Compatible { pub readonly group: Group, pub readonly gazetteer: Gazetteer }
@@ -597,113 +596,15 @@ pub fn check(gazetteer: Gazetteer, group: Group) -> Compatible {
     result.group == group and identical(result.gazetteer, gazetteer)
   }
 
-  if find_conflict(gazetteer, :date, group.known(gazetteer, :date)) is some(conflict) {
+  if conflicts.find_conflict(gazetteer, :date, group.known(gazetteer, :date)) is some(conflict) {
     fail conflict
   }
 
-  if find_conflict(gazetteer, :place, group.known(gazetteer, :place)) is some(conflict) {
+  if conflicts.find_conflict(gazetteer, :place, group.known(gazetteer, :place)) is some(conflict) {
     fail conflict
   }
 
   Compatible { group, gazetteer }
-}
-
-fn find_conflict(gazetteer: Gazetteer, field: Field, known: [Known]) -> Conflict? {
-  claim (result is none) == every a in known {
-    every b in known { agree(gazetteer, field, a.text, b.text) }
-  }
-
-  wordings = by_wording(gazetteer, field, known).values()
-  for a in wordings {
-    if wordings.first_where(b => not facts.compatible(a.fact, b.fact)) is some(b) {
-      return Conflict { field, first: a.source, second: b.source }
-    }
-  }
-
-  prove every each in known {
-    wordings.any(wording => wording.fact == facts.read(gazetteer, field, each.text))
-  }
-
-  none
-}
-
-// Finds two of `places` that conflict once the gazetteer has changed from `was` to `now`. It passes
-// over two that were both known `before` that, and were already in conflict.
-pub fn find_new_conflict(
-  was: Gazetteer,
-  now: Gazetteer,
-  before: [Known],
-  places: [Known],
-) -> Conflict? {
-  claim (result is none) == has_only_old_conflicts(was, now, before, places)
-
-  if find_conflict(now, :place, places) is none { return none }
-  (earlier, wordings) =
-    (by_wording(was, :place, before), by_wording(now, :place, places).entry_list())
-  for a in wordings {
-    if wordings.first_where(
-      b => not facts.compatible(a.value.fact, b.value.fact)
-        and not conflict_in(earlier, a.key, b.key)
-    ) is some(b) {
-      return Conflict { field: :place, first: a.value.source, second: b.value.source }
-    }
-  }
-
-  prove every each in places {
-    wordings.any(
-      wording => wording.key == each.text
-        and wording.value.fact == facts.read(now, :place, each.text)
-    )
-  }
-
-  none
-}
-
-fn conflict_in(wordings: Map<Text?, Wording>, a: Text?, b: Text?) -> Bool {
-  wordings.get(a) is some(first)
-    and wordings.get(b) is some(second)
-    and not facts.compatible(first.fact, second.fact)
-}
-
-pub spec fn has_only_old_conflicts(
-  was: Gazetteer,
-  now: Gazetteer,
-  before: [Known],
-  places: [Known],
-) -> Bool {
-  every a in places {
-    every b in places {
-      agree(now, :place, a.text, b.text) or were_in_conflict(was, before, a.text, b.text)
-    }
-  }
-}
-
-spec fn were_in_conflict(gazetteer: Gazetteer, known: [Known], a: Text?, b: Text?) -> Bool {
-  known.any(each => each.text == a)
-    and known.any(each => each.text == b)
-    and not agree(gazetteer, :place, a, b)
-}
-
-data Wording { source: Source, fact: facts.Fact }
-
-// Most specimens repeat a wording, so each is read and compared just once.
-fn by_wording(gazetteer: Gazetteer, field: Field, known: [Known]) -> Map<Text?, Wording> {
-  claim every each in known { result.has(each.text) }
-  claim every text, wording in result {
-    wording.fact == facts.read(gazetteer, field, text) and known.any(each => each.text == text)
-  }
-
-  var wordings = Map<Text?, Wording>()
-  for each in known {
-    if not wordings.has(each.text) {
-      wordings[each.text] = Wording {
-        source: each.source,
-        fact: facts.read(gazetteer, field, each.text),
-      }
-    }
-  }
-
-  wordings
 }
 
 // Returns the specimens that are in no event, and the events.

@@ -86,13 +86,13 @@ fn Group.check_beside(self, gazetteer: Gazetteer, field: Field, other: Group, sh
     }
   }
 
-  known = [Known { source: :event, text: shared }]
+  known = [KnownText { source: :event, text: shared }]
     + @known_of_specimens(gazetteer, field)
     + other.known_of_specimens(gazetteer, field)
-  if find_conflict(gazetteer, field, known) is some(conflict) { fail conflict }
+  if conflicts.find_conflict(gazetteer, field, known) is some(conflict) { fail conflict }
 }
 
-fn Group.known_of_specimens(self, gazetteer: Gazetteer, field: Field) -> List<Known> {
+fn Group.known_of_specimens(self, gazetteer: Gazetteer, field: Field) -> List<KnownText> {
   claim every member in @members {
     every text: Text? {
       if member.is_known_as(gazetteer, field, @shared, text) {
@@ -103,16 +103,16 @@ fn Group.known_of_specimens(self, gazetteer: Gazetteer, field: Field) -> List<Kn
 
   all = @known(gazetteer, field)
   prove every member in @members {
-    all.has(Known { source: :specimen(member.id), text: member.displayed(@shared).get(field) })
+    all.has(KnownText { source: :specimen(member.id), text: member.displayed(@shared).get(field) })
   }
 
   prove every member in @members {
-    all.has(Known { source: :specimen(member.id), text: member.label.known.get(field) })
+    all.has(KnownText { source: :specimen(member.id), text: member.label.known.get(field) })
   }
 
   prove every member in @members {
     if member.own_stands(gazetteer, @shared, field) {
-      all.has(Known { source: :specimen(member.id), text: member.own.get(field) })
+      all.has(KnownText { source: :specimen(member.id), text: member.own.get(field) })
     }
   }
 

@@ -7,9 +7,9 @@ import server/http
 import server/owned
 import server/row_ids { Id }
 import ./access { Specimens }
+import ./conflicts { Conflict, Source }
 import ./dates
 import ./facts { Field }
-import ./grouping { Conflict }
 import ./specimen { Specimen, Values }
 
 pub const max_characters = 500
@@ -110,7 +110,7 @@ pub fn refusing_conflicts<T: Owned>(check: fn() -> T fails Conflict | error.Erro
   }
 }
 
-pub fn described(source: grouping.Source) -> error.Sentence {
+pub fn described(source: Source) -> error.Sentence {
   match source {
     :event => "the event"
     :specimen(id) => "specimen {id}"

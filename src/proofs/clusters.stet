@@ -21,7 +21,7 @@ pub spec fn Cluster.has_event_of(self, other: Cluster) -> Bool {
   @event_id == other.event_id and identical(@in_event, other.in_event)
 }
 
-spec fn Known.is_of(self, gazetteer: Gazetteer, group: Group) -> Bool {
+spec fn EventFacts.is_of(self, gazetteer: Gazetteer, group: Group) -> Bool {
   opaque
   has_all_known(gazetteer, @dates, group, :date)
     and has_all_known(gazetteer, @places, group, :place)
