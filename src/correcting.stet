@@ -39,16 +39,16 @@ pub fn Group.with_shared(self, gazetteer: Gazetteer, shared: Values) -> Compatib
     every at, member in @members {
       member.is_overruled_fairly(gazetteer, result.group.members[at], @shared, shared)
         and is_kept_or_forgotten(member.own, result.group.members[at].own)
-        and if member.honors_label(gazetteer, @shared) {
-          result.group.members[at].honors_label(gazetteer, shared)
+        and if member.fully_honors_label(gazetteer, @shared) {
+          result.group.members[at].fully_honors_label(gazetteer, shared)
         }
     }
   }
 
   claim if succeeds {
     every at, member in @members {
-      if member.heeds_label(gazetteer, @shared) {
-        result.group.members[at].heeds_label(gazetteer, shared)
+      if member.weakly_honors_label(gazetteer, @shared) {
+        result.group.members[at].weakly_honors_label(gazetteer, shared)
       }
     }
   }
@@ -97,16 +97,16 @@ pub fn Group.with_exceptions(
       (member.id != id
           or member.is_overruled_fairly(gazetteer, result.group.members[at], @shared, @shared))
         and is_kept_or_forgotten(member.own, result.group.members[at].own)
-        and if member.honors_label(gazetteer, @shared) {
-          result.group.members[at].honors_label(gazetteer, @shared)
+        and if member.fully_honors_label(gazetteer, @shared) {
+          result.group.members[at].fully_honors_label(gazetteer, @shared)
         }
     }
   }
 
   claim if succeeds {
     every at, member in @members {
-      if member.heeds_label(gazetteer, @shared) {
-        result.group.members[at].heeds_label(gazetteer, @shared)
+      if member.weakly_honors_label(gazetteer, @shared) {
+        result.group.members[at].weakly_honors_label(gazetteer, @shared)
       }
     }
   }
@@ -137,8 +137,14 @@ fn Member.corrected(
   claim result.id == @id and result.exceptions == exceptions
   claim @is_overruled_fairly(gazetteer, result, was_shared, shared)
     and is_kept_or_forgotten(@own, result.own)
-  claim if @honors_label(gazetteer, was_shared) { result.honors_label(gazetteer, shared) }
-  claim if @heeds_label(gazetteer, was_shared) { result.heeds_label(gazetteer, shared) }
+  claim if @fully_honors_label(gazetteer, was_shared) {
+    result.fully_honors_label(gazetteer, shared)
+  }
+
+  claim if @weakly_honors_label(gazetteer, was_shared) {
+    result.weakly_honors_label(gazetteer, shared)
+  }
+
   claim result.label.written == @label.written and result.has_history_of(self, :collector)
   claim every field: Field {
     if exceptions.get(field) == @exceptions.get(field)
@@ -161,7 +167,7 @@ fn Member.corrected(
 }
 
 fn Member.correct(edit self, gazetteer: Gazetteer, field: Field, before: Text?, shown: Text?) {
-  claim @label.is_honored_in(gazetteer, field, @own.get(field), shown)
+  claim @label.is_fully_honored_in(gazetteer, field, @own.get(field), shown)
   claim labels.is_overruled_fairly(
     gazetteer,
     field,

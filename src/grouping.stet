@@ -24,13 +24,14 @@ pub data Group { shared: Values, members: List<Member> = [] }
 
 pub fn Member.displayed(self, shared: Values) -> Values { @exceptions.over(shared) }
 
-// Whether what counts as known from its label is what rules 7 and 8 ask for.
-pub spec fn Member.honors_label(self, gazetteer: Gazetteer, shared: Values) -> Bool {
-  @label.is_honored_by(gazetteer, @own, @displayed(shared))
+// Whether what counts as known from its label is what rules 7 and 8 ask for. label_rules.stet says
+// how "fully" and "weakly" differ.
+pub spec fn Member.fully_honors_label(self, gazetteer: Gazetteer, shared: Values) -> Bool {
+  @label.is_fully_honored_by(gazetteer, @own, @displayed(shared))
 }
 
-pub spec fn Member.heeds_label(self, gazetteer: Gazetteer, shared: Values) -> Bool {
-  @label.is_heeded_by(gazetteer, @own, @displayed(shared))
+pub spec fn Member.weakly_honors_label(self, gazetteer: Gazetteer, shared: Values) -> Bool {
+  @label.is_weakly_honored_by(gazetteer, @own, @displayed(shared))
 }
 
 // Collectors may differ, since the rule is only about dates and places.

@@ -79,16 +79,25 @@ pub spec fn Newcomer.became(self, gazetteer: Gazetteer, member: Member, shared: 
     and member.label == @label
     and agree_on_date_and_place(gazetteer, member.displayed(shared), @own)
     and agree_on_date_and_place(gazetteer, @label.known, member.displayed(shared))
-    and (if @label.is_honored_by(gazetteer, @own, @own) { member.honors_label(gazetteer, shared) })
-    and (if @label.is_heeded_by(gazetteer, @own, @own) { member.heeds_label(gazetteer, shared) })
+    and (if @label.is_fully_honored_by(gazetteer, @own, @own) {
+      member.fully_honors_label(gazetteer, shared)
+    })
+    and (if @label.is_weakly_honored_by(gazetteer, @own, @own) {
+      member.weakly_honors_label(gazetteer, shared)
+    })
 }
 
 // Whatever the specimen says that the shared values don't becomes an exception, and so does a
 // collector that's `disputed`.
 fn Newcomer.member(self, gazetteer: Gazetteer, shared: Values, disputed: Set<Text>) -> Member {
   claim result.own == @own and agree_on_date_and_place(gazetteer, result.displayed(shared), @own)
-  claim if @label.is_honored_by(gazetteer, @own, @own) { result.honors_label(gazetteer, shared) }
-  claim if @label.is_heeded_by(gazetteer, @own, @own) { result.heeds_label(gazetteer, shared) }
+  claim if @label.is_fully_honored_by(gazetteer, @own, @own) {
+    result.fully_honors_label(gazetteer, shared)
+  }
+
+  claim if @label.is_weakly_honored_by(gazetteer, @own, @own) {
+    result.weakly_honors_label(gazetteer, shared)
+  }
 
   is_disputed = @own.collector is some(name) and disputed.has(name)
   exceptions = Values {

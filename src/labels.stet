@@ -1,5 +1,5 @@
 // What a specimen's label still says of its date and place, whatever the specimen displays.
-part proofs/labels
+part label_rules, proofs/labels
 
 import ./facts { Field, agree }
 import ./gazetteer { Gazetteer }
@@ -24,10 +24,12 @@ pub fn Label.new(
 
   // The rules hold of a value that's worked out, as for a new specimen or an older record.
   claim if saved.place is none {
-    result.is_honored_in(gazetteer, :place, own.place, shown.place)
+    result.is_fully_honored_in(gazetteer, :place, own.place, shown.place)
   }
 
-  claim if saved.date is none { result.is_honored_in(gazetteer, :date, own.date, shown.date) }
+  claim if saved.date is none {
+    result.is_fully_honored_in(gazetteer, :date, own.date, shown.date)
+  }
 
   known = Values {
     place: saved.place else worked_out(gazetteer, :place, written.place, own.place, shown.place),
@@ -44,7 +46,7 @@ fn worked_out(
   own: Text?,
   shown: Text?,
 ) -> Text? {
-  claim is_honored(gazetteer, field, written, result, own, shown)
+  claim is_fully_honored(gazetteer, field, written, result, own, shown)
   claim if not agree(gazetteer, field, shown, written)
       and (own == shown or says_no_more(gazetteer, field, own, written)) {
     result is none
@@ -70,139 +72,6 @@ fn worked_out(
 // Whether the label gives this value, and hasn't been overruled.
 pub fn Label.counts(self, field: Field) -> Bool {
   @known.get(field) is not none and facts.is_given(field, @written.get(field))
-}
-
-// Rule 9. Whether each of the label's values that counts still does in `now`.
-pub spec fn Label.is_kept_in(self, now: Label) -> Bool {
-  (if @counts(:date) { now.known.date is not none })
-    and (if @counts(:place) { now.known.place is not none })
-}
-
-// Rules 7 and 8, for a specimen that displays `shown`, and displayed `own` before it joined.
-pub spec fn is_honored(
-  gazetteer: Gazetteer,
-  field: Field,
-  written: Text?,
-  known: Text?,
-  own: Text?,
-  shown: Text?,
-) -> Bool {
-  is_heeded(gazetteer, field, written, known, own, shown)
-    and counts_if_only_vaguer(gazetteer, field, written, known, own, shown)
-}
-
-spec fn counts_if_only_vaguer(
-  gazetteer: Gazetteer,
-  field: Field,
-  written: Text?,
-  known: Text?,
-  own: Text?,
-  shown: Text?,
-) -> Bool {
-  opaque
-  if is_only_vaguer(gazetteer, field, written, own, shown) { known == written }
-}
-
-// The part of those rules that outlasts a change to the gazetteer. A new entry can make a specimen
-// say no more than its label, and a completion that counts still stays.
-pub spec fn is_heeded(
-  gazetteer: Gazetteer,
-  field: Field,
-  written: Text?,
-  known: Text?,
-  own: Text?,
-  shown: Text?,
-) -> Bool {
-  opaque
-
-  // Unless a value that contradicts the label is still known, it or a completion of it counts.
-  is_undisputed = agree(gazetteer, field, shown, written)
-    and (agree(gazetteer, field, own, written) or not agree(gazetteer, field, shown, own))
-  if is_undisputed and known != written {
-    facts.covers(facts.read(gazetteer, field, known), facts.read(gazetteer, field, written))
-  }
-}
-
-pub spec fn Label.is_heeded_in(
-  self,
-  gazetteer: Gazetteer,
-  field: Field,
-  own: Text?,
-  shown: Text?,
-) -> Bool {
-  is_heeded(gazetteer, field, @written.get(field), @known.get(field), own, shown)
-}
-
-pub spec fn Label.is_heeded_by(self, gazetteer: Gazetteer, own: Values, shown: Values) -> Bool {
-  @is_heeded_in(gazetteer, :date, own.date, shown.date)
-    and @is_heeded_in(gazetteer, :place, own.place, shown.place)
-}
-
-// Whether the label gives a value, and nothing that's known of the specimen says more than it.
-spec fn is_only_vaguer(
-  gazetteer: Gazetteer,
-  field: Field,
-  written: Text?,
-  own: Text?,
-  shown: Text?,
-) -> Bool {
-  written is not none
-    and says_no_more(gazetteer, field, shown, written)
-    and (says_no_more(gazetteer, field, own, written) or not agree(gazetteer, field, shown, own))
-}
-
-pub spec fn Label.is_honored_in(
-  self,
-  gazetteer: Gazetteer,
-  field: Field,
-  own: Text?,
-  shown: Text?,
-) -> Bool {
-  is_honored(gazetteer, field, @written.get(field), @known.get(field), own, shown)
-}
-
-pub spec fn Label.is_honored_by(self, gazetteer: Gazetteer, own: Values, shown: Values) -> Bool {
-  @is_honored_in(gazetteer, :date, own.date, shown.date)
-    and @is_honored_in(gazetteer, :place, own.place, shown.place)
-}
-
-// What a correction from `before` to `shown` does when it conflicts with the label as it's written.
-// `known` was the label, or a completion of it, and `now_known` is what's left.
-pub spec fn is_overruled_fairly(
-  gazetteer: Gazetteer,
-  field: Field,
-  written: Text?,
-  known: Text?,
-  own: Text?,
-  before: Text?,
-  shown: Text?,
-  now_known: Text?,
-) -> Bool {
-  opaque
-  if says_no_more(gazetteer, field, before, known)
-      and not agree(gazetteer, field, shown, written)
-      and (own == shown or says_no_more(gazetteer, field, own, written)) {
-    // Contradicting what was known overrules it, and only saying less than it doesn't.
-    (if not agree(gazetteer, field, shown, known) { now_known is none })
-      and (if says_no_more(gazetteer, field, shown, known) { now_known == known })
-  }
-}
-
-pub spec fn Label.is_overruled_fairly(
-  self,
-  gazetteer: Gazetteer,
-  now: Label,
-  own: Values,
-  before: Values,
-  shown: Values,
-) -> Bool {
-  is_overruled_fairly(
-    gazetteer, :date, @written.date, @known.date, own.date, before.date, shown.date, now.known.date,
-  )
-    and is_overruled_fairly(
-      gazetteer, :place, @written.place, @known.place, own.place, before.place, shown.place,
-      now.known.place,
-    )
 }
 
 // Returns the label once a correction has changed what's displayed from `before` to `shown`.
@@ -238,7 +107,7 @@ pub fn Label.corrected(
     shown,
     result.known.get(field),
   )
-  claim result.is_honored_in(gazetteer, field, own, shown)
+  claim result.is_fully_honored_in(gazetteer, field, own, shown)
   claim result.written == @written
   claim every other: Field {
     other == field or result.known.get(other) == @known.get(other)
@@ -261,13 +130,13 @@ pub fn Label.corrected(
   known = at_least_the_label(gazetteer, field, left, written, own, shown)
   prove if left == written { known == written }
   prove is_overruled_fairly(gazetteer, field, written, @known.get(field), own, before, shown, known)
-  prove is_honored(gazetteer, field, written, known, own, shown)
+  prove is_fully_honored(gazetteer, field, written, known, own, shown)
   Label { written: @written, known: @known.with_value(field, known) }
 }
 
 // The same, for a specimen that's in no event afterwards.
 pub fn Label.ungrouped(self, gazetteer: Gazetteer, before: Values, shown: Values) -> Label {
-  claim result.written == @written and result.is_honored_by(gazetteer, shown, shown)
+  claim result.written == @written and result.is_fully_honored_by(gazetteer, shown, shown)
   claim @is_overruled_fairly(gazetteer, result, shown, before, shown)
   claim if shown.date == before.date and shown.place == before.place { @is_kept_in(result) }
 
@@ -284,7 +153,7 @@ fn Label.ungrouped_in(
   before: Text?,
   shown: Text?,
 ) -> Label {
-  claim result.written == @written and result.is_honored_in(gazetteer, field, shown, shown)
+  claim result.written == @written and result.is_fully_honored_in(gazetteer, field, shown, shown)
   claim every other: Field {
     other == field or result.known.get(other) == @known.get(other)
   }
@@ -302,7 +171,7 @@ pub fn Label.carried_over(
   own: Text?,
   shown: Text?,
 ) -> Label {
-  claim result.written == @written and result.is_honored_in(gazetteer, field, own, shown)
+  claim result.written == @written and result.is_fully_honored_in(gazetteer, field, own, shown)
   claim if @counts(field) { result.counts(field) }
   claim every other: Field {
     other == field or result.known.get(other) == @known.get(other)
@@ -322,7 +191,7 @@ pub fn Label.carried_over(
 // Returns what's left of the place that's known from the label, once the gazetteer has changed from
 // `was` to `now`. That's none if it only counted because of an entry that's gone.
 pub fn Label.place_kept(self, was: Gazetteer, now: Gazetteer, own: Text?, shown: Text?) -> Text? {
-  claim result is none or is_heeded(now, :place, @written.place, result, own, shown)
+  claim result is none or is_weakly_honored(now, :place, @written.place, result, own, shown)
 
   // A label stays if it needs no entry that's gone, and goes if it's newly contradicted.
   claim if @known.place is not none
@@ -346,15 +215,6 @@ fn completes(gazetteer: Gazetteer, place: Text?, label: Text?) -> Bool {
     or facts.covers(facts.read(gazetteer, :place, place), facts.read(gazetteer, :place, label))
 }
 
-spec fn says_less(gazetteer: Gazetteer, field: Field, text: Text?, label: Text?) -> Bool {
-  agree(gazetteer, field, text, label)
-    and not facts.covers(facts.read(gazetteer, field, text), facts.read(gazetteer, field, label))
-}
-
-pub spec fn says_no_more(gazetteer: Gazetteer, field: Field, text: Text?, label: Text?) -> Bool {
-  text == label or says_less(gazetteer, field, text, label)
-}
-
 // Respelling "M., Miss." has to guess which is the label's "Missouri". If "Macon, Missouri" then
 // contradicts only that guess, the label still counts.
 fn at_least_the_label(
@@ -366,10 +226,10 @@ fn at_least_the_label(
   shown: Text?,
 ) -> Text? {
   claim if known == written or not is_only_vaguer(gazetteer, field, written, own, shown) {
-    is_honored(gazetteer, field, written, result, own, shown)
+    is_fully_honored(gazetteer, field, written, result, own, shown)
   }
 
-  claim is_heeded(gazetteer, field, written, result, own, shown)
+  claim is_weakly_honored(gazetteer, field, written, result, own, shown)
   claim if not agree(gazetteer, field, shown, written) { result == known }
 
   if known == written { return known }

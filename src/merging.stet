@@ -197,8 +197,13 @@ fn Member.with_label_of(
 ) -> Member {
   claim result == Member { ..self, label: result.label }
   claim result.label.written == was.label.written and was.label.is_kept_in(result.label)
-  claim if was.honors_label(gazetteer, was_shared) { result.honors_label(gazetteer, shared) }
-  claim if was.heeds_label(gazetteer, was_shared) { result.heeds_label(gazetteer, shared) }
+  claim if was.fully_honors_label(gazetteer, was_shared) {
+    result.fully_honors_label(gazetteer, shared)
+  }
+
+  claim if was.weakly_honors_label(gazetteer, was_shared) {
+    result.weakly_honors_label(gazetteer, shared)
+  }
 
   (before, shown) = (was.displayed(was_shared), @displayed(shared))
   var label = was.label
@@ -257,8 +262,12 @@ pub spec fn Member.is_carried_into(
     and @exceptions.over(now.exceptions) == now.exceptions
     and now.label.written == @label.written
     and @label.is_kept_in(now.label)
-    and (if @honors_label(gazetteer, was_shared) { now.honors_label(gazetteer, shared) })
-    and (if @heeds_label(gazetteer, was_shared) { now.heeds_label(gazetteer, shared) })
+    and (if @fully_honors_label(gazetteer, was_shared) {
+      now.fully_honors_label(gazetteer, shared)
+    })
+    and (if @weakly_honors_label(gazetteer, was_shared) {
+      now.weakly_honors_label(gazetteer, shared)
+    })
 }
 
 // The same, and each value that `now` displays is the one that this did, or says all that it did.

@@ -39,12 +39,12 @@ fn Change.may_overrule(self) -> Bool {
 pub fn after_all(gazetteer: Gazetteer, id: Int, label: Values, steps: [Step]) -> Specimen {
   claim result.label == label
   claim if result.read_label(gazetteer) returns loaded {
-    loaded.is_honored_by(gazetteer, result.own, result.displayed())
+    loaded.is_fully_honored_by(gazetteer, result.own, result.displayed())
   }
 
   var now = cataloged(id, label)
   for step in steps {
-    invariant now.label == label and now.honors_label(gazetteer)
+    invariant now.label == label and now.fully_honors_label(gazetteer)
 
     now = after(gazetteer, now, step)
   }
@@ -64,12 +64,12 @@ pub fn after_turns(
 ) -> (Gazetteer, Specimen) {
   claim result.1.label == label
   claim if result.1.read_label(result.0) returns loaded {
-    loaded.is_heeded_by(result.0, result.1.own, result.1.displayed())
+    loaded.is_weakly_honored_by(result.0, result.1.own, result.1.displayed())
   }
 
   var gazetteer = first, now = cataloged(id, label)
   for turn in turns {
-    invariant now.label == label and now.heeds_label(gazetteer)
+    invariant now.label == label and now.weakly_honors_label(gazetteer)
 
     match turn {
       :step(step) => now = after(gazetteer, now, step)
@@ -96,7 +96,7 @@ pub fn after_revision(
       and revised.membership == found.membership
   }
 
-  claim if result is some(revised) and found.heeds_label(was) { revised.heeds_label(now) }
+  claim if result is some(revised) and found.weakly_honors_label(was) { revised.weakly_honors_label(now) }
 
   // Only a change that has the flag overrules a label, as that's next loaded.
   claim if result is some(revised) and not may_overrule {
@@ -112,7 +112,7 @@ pub fn after_revision(
 }
 
 pub fn cataloged(id: Int, label: Values) -> Specimen {
-  claim result.label == label and every gazetteer: Gazetteer { result.honors_label(gazetteer) }
+  claim result.label == label and every gazetteer: Gazetteer { result.fully_honors_label(gazetteer) }
 
   Specimen {
     id,
@@ -130,8 +130,8 @@ pub fn cataloged(id: Int, label: Values) -> Specimen {
 // A step that's refused, or that isn't about this specimen, leaves it as it was.
 pub fn after(gazetteer: Gazetteer, was: Specimen, step: Step) -> Specimen {
   claim result.label == was.label
-  claim if was.honors_label(gazetteer) { result.honors_label(gazetteer) }
-  claim if was.heeds_label(gazetteer) { result.heeds_label(gazetteer) }
+  claim if was.fully_honors_label(gazetteer) { result.fully_honors_label(gazetteer) }
+  claim if was.weakly_honors_label(gazetteer) { result.weakly_honors_label(gazetteer) }
 
   // Only a step that has the flag overrules a label, as that's next loaded.
   claim if not step.may_overrule() {
@@ -180,10 +180,10 @@ fn joined(
 ) -> Specimen? {
   proved require was.membership is none
   claim if result is some(now) {
-    now.label == was.label and if was.honors_label(gazetteer) { now.honors_label(gazetteer) }
+    now.label == was.label and if was.fully_honors_label(gazetteer) { now.fully_honors_label(gazetteer) }
   }
 
-  claim if result is some(now) and was.heeds_label(gazetteer) { now.heeds_label(gazetteer) }
+  claim if result is some(now) and was.weakly_honors_label(gazetteer) { now.weakly_honors_label(gazetteer) }
 
   // Joining never overrules a label, or changes what's known from it.
   claim if result is some(now) {
@@ -235,10 +235,10 @@ fn changed(
 ) -> Specimen? {
   proved require was.membership == some(membership)
   claim if result is some(now) {
-    now.label == was.label and if was.honors_label(gazetteer) { now.honors_label(gazetteer) }
+    now.label == was.label and if was.fully_honors_label(gazetteer) { now.fully_honors_label(gazetteer) }
   }
 
-  claim if result is some(now) and was.heeds_label(gazetteer) { now.heeds_label(gazetteer) }
+  claim if result is some(now) and was.weakly_honors_label(gazetteer) { now.weakly_honors_label(gazetteer) }
 
   claim if result is some(now) { grouping.is_kept_or_forgotten(was.own, now.own) }
   claim if result is some(now) and not change.may_overrule() {
@@ -282,10 +282,10 @@ fn merged(
   other: Group,
 ) -> Specimen? {
   claim if result is some(now) {
-    now.label == was.label and if was.honors_label(gazetteer) { now.honors_label(gazetteer) }
+    now.label == was.label and if was.fully_honors_label(gazetteer) { now.fully_honors_label(gazetteer) }
   }
 
-  claim if result is some(now) and was.heeds_label(gazetteer) { now.heeds_label(gazetteer) }
+  claim if result is some(now) and was.weakly_honors_label(gazetteer) { now.weakly_honors_label(gazetteer) }
   claim if result is some(now) {
     if now.read_label(gazetteer) returns loaded { was.read_label(gazetteer).is_kept_in(loaded) }
   }

@@ -61,8 +61,8 @@ pub fn Specimen.displayed(self) -> Values {
 }
 
 pub fn Specimen.read_label(self, gazetteer: Gazetteer) -> Label {
-  claim if @honors_label(gazetteer) { result.is_honored_by(gazetteer, @own, @displayed()) }
-  claim if @heeds_label(gazetteer) { result.is_heeded_by(gazetteer, @own, @displayed()) }
+  claim if @fully_honors_label(gazetteer) { result.is_fully_honored_by(gazetteer, @own, @displayed()) }
+  claim if @weakly_honors_label(gazetteer) { result.is_weakly_honored_by(gazetteer, @own, @displayed()) }
   claim result.written == values_on(@label) and result.known.collector is none
   claim labels.is_loaded(
     gazetteer,
@@ -87,19 +87,19 @@ pub fn Specimen.read_label(self, gazetteer: Gazetteer) -> Label {
 }
 
 // Whether what's saved of its label is what rules 7 and 8 ask for. What isn't saved always is.
-pub spec fn Specimen.honors_label(self, gazetteer: Gazetteer) -> Bool {
+pub spec fn Specimen.fully_honors_label(self, gazetteer: Gazetteer) -> Bool {
   (saved, shown) = (Label { written: values_on(@label), known: @last_known }, @displayed())
-  (@last_known.date is none or saved.is_honored_in(gazetteer, :date, @own.date, shown.date))
+  (@last_known.date is none or saved.is_fully_honored_in(gazetteer, :date, @own.date, shown.date))
     and (@last_known.place is none
-      or saved.is_honored_in(gazetteer, :place, @own.place, shown.place))
+      or saved.is_fully_honored_in(gazetteer, :place, @own.place, shown.place))
 }
 
 // The same, for the part of those rules that outlasts a change to the gazetteer.
-pub spec fn Specimen.heeds_label(self, gazetteer: Gazetteer) -> Bool {
+pub spec fn Specimen.weakly_honors_label(self, gazetteer: Gazetteer) -> Bool {
   (saved, shown) = (Label { written: values_on(@label), known: @last_known }, @displayed())
-  (@last_known.date is none or saved.is_heeded_in(gazetteer, :date, @own.date, shown.date))
+  (@last_known.date is none or saved.is_weakly_honored_in(gazetteer, :date, @own.date, shown.date))
     and (@last_known.place is none
-      or saved.is_heeded_in(gazetteer, :place, @own.place, shown.place))
+      or saved.is_weakly_honored_in(gazetteer, :place, @own.place, shown.place))
 }
 
 // Returns the specimen once it's out of its event, or out of the group that it was proposed for.
@@ -107,7 +107,7 @@ pub fn Specimen.detached(self, gazetteer: Gazetteer) -> Specimen {
   claim result.displayed() == @displayed() and result.label == @label
   claim result.membership is none and result.is_detached
   claim if result.read_label(gazetteer) returns now { @read_label(gazetteer).is_kept_in(now) }
-  claim result.honors_label(gazetteer)
+  claim result.fully_honors_label(gazetteer)
   claim if result.read_label(gazetteer) returns now {
     @read_label(gazetteer)
       .is_overruled_fairly(gazetteer, now, @displayed(), @displayed(), @displayed())
@@ -122,7 +122,7 @@ pub fn Specimen.detached(self, gazetteer: Gazetteer) -> Specimen {
 pub fn Specimen.with_own(self, gazetteer: Gazetteer, own: Values) -> Specimen {
   proved require @membership is none
   claim result.displayed() == own and result.label == @label and result.membership is none
-  claim result.honors_label(gazetteer)
+  claim result.fully_honors_label(gazetteer)
   claim if result.read_label(gazetteer) returns now {
     @read_label(gazetteer).is_overruled_fairly(gazetteer, now, own, @own, own)
   }
@@ -143,7 +143,7 @@ pub fn Specimen.revised(self, was: Gazetteer, now: Gazetteer) -> Specimen {
   claim result == Specimen { ..self, last_known: result.last_known }
   claim result.last_known == Values { ..@last_known, place: result.last_known.place }
 
-  claim if @heeds_label(was) { result.heeds_label(now) }
+  claim if @weakly_honors_label(was) { result.weakly_honors_label(now) }
 
   kept = @read_label(was).place_kept(was, now, @own.place, @displayed().place)
   if kept == @read_label(now).known.place { return self }

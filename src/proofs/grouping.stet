@@ -75,8 +75,8 @@ pub proof fn vaguer_values_hide_no_conflict(
   require identical(checked.gazetteer, gazetteer)
   require a.is_only_vaguer(gazetteer, checked.group.shared, field),
     b.is_only_vaguer(gazetteer, checked.group.shared, field)
-  require a.honors_label(gazetteer, checked.group.shared),
-    b.honors_label(gazetteer, checked.group.shared)
+  require a.fully_honors_label(gazetteer, checked.group.shared),
+    b.fully_honors_label(gazetteer, checked.group.shared)
   claim agree(gazetteer, field, a.label.written.get(field), b.label.written.get(field))
 
   labels.counts_as_written(gazetteer, field, a.label, a.own, a.displayed(checked.group.shared))

@@ -64,7 +64,7 @@ pub proof fn counts_as_written(
   own: Values,
   shown: Values,
 ) {
-  require field != :collector, label.is_honored_by(gazetteer, own, shown)
+  require field != :collector, label.is_fully_honored_by(gazetteer, own, shown)
   require says_no_more(gazetteer, field, own.get(field), label.written.get(field))
   require says_no_more(gazetteer, field, shown.get(field), label.written.get(field))
   claim label.written.get(field) is none or label.known.get(field) == label.written.get(field)
