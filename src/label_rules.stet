@@ -2,8 +2,7 @@
 //
 // A specimen displays `shown`, and displayed `own` before it joined its event. It honors its label
 // - *weakly* if the label, or a completion of it, counts unless it's contradicted.
-// - *fully* if, besides that, the label counts just as it's written while the specimen says no
-//   more.
+// - *fully* if the label also counts just as it's written while the specimen says no more than it.
 //
 // Every step keeps both, except that a change to the gazetteer only keeps the weak one. A new entry
 // can make a specimen say no more than its label, and a completion that counts still stays.

@@ -32,41 +32,13 @@ pub fn Label.new(
   }
 
   known = Values {
-    place: saved.place else worked_out(gazetteer, :place, written.place, own.place, shown.place),
-    date: saved.date else worked_out(gazetteer, :date, written.date, own.date, shown.date),
+    place: saved.place
+      else known_without_history(gazetteer, :place, written.place, own.place, shown.place),
+    date: saved.date
+      else known_without_history(gazetteer, :date, written.date, own.date, shown.date),
   }
 
   Label { written, known }
-}
-
-fn worked_out(
-  gazetteer: Gazetteer,
-  field: Field,
-  written: Text?,
-  own: Text?,
-  shown: Text?,
-) -> Text? {
-  claim is_fully_honored(gazetteer, field, written, result, own, shown)
-  claim if not agree(gazetteer, field, shown, written)
-      and (own == shown or says_no_more(gazetteer, field, own, written)) {
-    result is none
-  }
-
-  // With all the code that reads a text, this is too long for other proofs to look inside.
-  claim still_known(gazetteer, field, written, own, shown) returns _
-  claim if still_known(gazetteer, field, written, own, shown) returns known {
-    at_least_the_label(gazetteer, field, known, written, own, shown) returns _
-      and result == at_least_the_label(gazetteer, field, known, written, own, shown)
-  }
-
-  at_least_the_label(
-    gazetteer,
-    field,
-    still_known(gazetteer, field, written, own, shown),
-    written,
-    own,
-    shown,
-  )
 }
 
 // Whether the label gives this value, and hasn't been overruled.
@@ -83,20 +55,6 @@ pub fn Label.corrected(
   before: Text?,
   shown: Text?,
 ) -> Label {
-  // However it was corrected before, a label counts if the specimen now only says less than it.
-  claim if (own == @written.get(field) or says_less(gazetteer, field, own, @written.get(field)))
-      and says_less(gazetteer, field, shown, @written.get(field)) {
-    result.known.get(field) == @written.get(field)
-  }
-
-  // Contradicting a label that was displayed overrules it.
-  claim if before == @written.get(field)
-      and before == @known.get(field)
-      and (own == before or own == shown)
-      and not agree(gazetteer, field, shown, before) {
-    result.known.get(field) is none
-  }
-
   claim is_overruled_fairly(
     gazetteer,
     field,
@@ -116,18 +74,23 @@ pub fn Label.corrected(
   // "Oregon" conflicts with the label "Salem". But if the specimen displayed "Salem, Oregon", it
   // has only been made vaguer, and that fuller place is kept for the label.
   written = @written.get(field)
-  left = left_by(gazetteer, field, shown, still_known(gazetteer, field, written, own, shown))
-    else left_by(gazetteer, field, shown, left_by(gazetteer, field, before, @known.get(field)))
+  of_the_label = left_by_own_and_shown(gazetteer, field, written, own, shown)
+  left = left_by_correction(gazetteer, field, shown, of_the_label) else left_by_correction(
+    gazetteer,
+    field,
+    shown,
+    left_by_correction(gazetteer, field, before, @known.get(field)),
+  )
 
   // If the label can't count as it's written, what was known before decides.
   prove if not agree(gazetteer, field, shown, written)
       and (own == shown or says_no_more(gazetteer, field, own, written))
       and says_no_more(gazetteer, field, before, @known.get(field)) {
-    left == left_by(gazetteer, field, shown, @known.get(field))
+    left == left_by_correction(gazetteer, field, shown, @known.get(field))
   }
 
   prove if is_only_vaguer(gazetteer, field, written, own, shown) { left == written }
-  known = at_least_the_label(gazetteer, field, left, written, own, shown)
+  known = restored_unless_disputed(gazetteer, field, left, written, own, shown)
   prove if left == written { known == written }
   prove is_overruled_fairly(gazetteer, field, written, @known.get(field), own, before, shown, known)
   prove is_fully_honored(gazetteer, field, written, known, own, shown)
@@ -178,11 +141,11 @@ pub fn Label.carried_over(
   }
 
   (written, was) = (@written.get(field), @known.get(field))
-  afresh = worked_out(gazetteer, field, written, own, shown)
+  afresh = known_without_history(gazetteer, field, written, own, shown)
   known = if was is none or afresh == written {
     afresh
   } else {
-    at_least_the_label(gazetteer, field, was, written, own, shown)
+    restored_unless_disputed(gazetteer, field, was, written, own, shown)
   }
 
   Label { written: @written, known: @known.with_value(field, known) }
@@ -207,7 +170,7 @@ pub fn Label.place_kept(self, was: Gazetteer, now: Gazetteer, own: Text?, shown:
   (written, known) = (@written.place, some(try @known.place))
   if not agree(now, :place, shown, known) and agree(was, :place, shown, known) { return none }
   if not completes(now, known, written) and completes(was, known, written) { return none }
-  at_least_the_label(now, :place, known, written, own, shown)
+  restored_unless_disputed(now, :place, known, written, own, shown)
 }
 
 fn completes(gazetteer: Gazetteer, place: Text?, label: Text?) -> Bool {
@@ -215,9 +178,52 @@ fn completes(gazetteer: Gazetteer, place: Text?, label: Text?) -> Bool {
     or facts.covers(facts.read(gazetteer, :place, place), facts.read(gazetteer, :place, label))
 }
 
-// Respelling "M., Miss." has to guess which is the label's "Missouri". If "Macon, Missouri" then
-// contradicts only that guess, the label still counts.
-fn at_least_the_label(
+// ## What's known from a label
+// Returns what a correction leaves of a value. One that contradicts it overrules it, one that says
+// all that it does takes its place, and any other leaves it known.
+pub fn left_by_correction(
+  gazetteer: Gazetteer,
+  field: Field,
+  correction: Text?,
+  value: Text?,
+) -> Text? {
+  claim if not agree(gazetteer, field, correction, value) { result is none }
+  claim if says_no_more(gazetteer, field, correction, value) { result == value }
+
+  if correction == value { return value }
+  (new, said) = (facts.read(gazetteer, field, correction), facts.read(gazetteer, field, value))
+  if said is :unknown or not facts.compatible(new, said) { return none }
+  if not facts.covers(new, said) { return value }
+  if new is :place(full) and said is :place(written) {
+    return full.spelled_as_on(written) else correction
+  }
+
+  correction
+}
+
+// Returns what's left of a label once it's corrected to `own`, and then to `shown`. The first of
+// those stands until it's contradicted in its turn.
+fn left_by_own_and_shown(
+  gazetteer: Gazetteer,
+  field: Field,
+  written: Text?,
+  own: Text?,
+  shown: Text?,
+) -> Text? {
+  claim if is_only_vaguer(gazetteer, field, written, own, shown) { result == written }
+
+  if not agree(gazetteer, field, shown, own) {
+    return left_by_correction(gazetteer, field, shown, written)
+  }
+
+  known = left_by_correction(gazetteer, field, own, written)
+  if shown == own or known == own or agree(gazetteer, field, shown, known) { known } else { none }
+}
+
+// Returns the label in place of a `known` that doesn't say all that it does, unless the specimen
+// contradicts the label. Respelling "M., Miss." has to guess which is the label's "Missouri". If
+// "Macon, Missouri" then contradicts only that guess, the label still counts.
+fn restored_unless_disputed(
   gazetteer: Gazetteer,
   field: Field,
   known: Text?,
@@ -240,34 +246,33 @@ fn at_least_the_label(
   if is_disputed { known } else { written }
 }
 
-// A correction from before the specimen joined stands until it's contradicted in its turn.
-fn still_known(
+// Returns what's known from a label, going only by what the specimen has now.
+fn known_without_history(
   gazetteer: Gazetteer,
   field: Field,
   written: Text?,
   own: Text?,
   shown: Text?,
 ) -> Text? {
-  claim if is_only_vaguer(gazetteer, field, written, own, shown) { result == written }
-
-  if not agree(gazetteer, field, shown, own) { return left_by(gazetteer, field, shown, written) }
-  known = left_by(gazetteer, field, own, written)
-  if shown == own or known == own or agree(gazetteer, field, shown, known) { known } else { none }
-}
-
-// Returns what a correction leaves of a value. One that contradicts it overrules it, one that says
-// all that it does takes its place, and any other leaves it known.
-pub fn left_by(gazetteer: Gazetteer, field: Field, correction: Text?, value: Text?) -> Text? {
-  claim if not agree(gazetteer, field, correction, value) { result is none }
-  claim if says_no_more(gazetteer, field, correction, value) { result == value }
-
-  if correction == value { return value }
-  (new, said) = (facts.read(gazetteer, field, correction), facts.read(gazetteer, field, value))
-  if said is :unknown or not facts.compatible(new, said) { return none }
-  if not facts.covers(new, said) { return value }
-  if new is :place(full) and said is :place(written) {
-    return full.spelled_as_on(written) else correction
+  claim is_fully_honored(gazetteer, field, written, result, own, shown)
+  claim if not agree(gazetteer, field, shown, written)
+      and (own == shown or says_no_more(gazetteer, field, own, written)) {
+    result is none
   }
 
-  correction
+  // With all the code that reads a text, this is too long for other proofs to look inside.
+  claim left_by_own_and_shown(gazetteer, field, written, own, shown) returns _
+  claim if left_by_own_and_shown(gazetteer, field, written, own, shown) returns known {
+    restored_unless_disputed(gazetteer, field, known, written, own, shown) returns _
+      and result == restored_unless_disputed(gazetteer, field, known, written, own, shown)
+  }
+
+  restored_unless_disputed(
+    gazetteer,
+    field,
+    left_by_own_and_shown(gazetteer, field, written, own, shown),
+    written,
+    own,
+    shown,
+  )
 }

@@ -184,7 +184,7 @@ fn Member.joins_with(self, gazetteer: Gazetteer, field: Field, was_shared: Text?
     return own
   }
 
-  labels.left_by(gazetteer, field, was_shared, own) else was_shared
+  labels.left_by_correction(gazetteer, field, was_shared, own) else was_shared
 }
 
 // Returns this member of the merged event, with what was known from its label when it was `was`.

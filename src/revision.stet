@@ -77,8 +77,7 @@ fn find_new_conflict(
 
   prove every each in places {
     later.any(
-      entry => entry.key == each.text
-        and entry.value.fact == facts.read(now, :place, each.text)
+      entry => entry.key == each.text and entry.value.fact == facts.read(now, :place, each.text)
     )
   }
 

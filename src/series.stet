@@ -96,7 +96,9 @@ pub fn after_revision(
       and revised.membership == found.membership
   }
 
-  claim if result is some(revised) and found.weakly_honors_label(was) { revised.weakly_honors_label(now) }
+  claim if result is some(revised) and found.weakly_honors_label(was) {
+    revised.weakly_honors_label(now)
+  }
 
   // Only a change that has the flag overrules a label, as that's next loaded.
   claim if result is some(revised) and not may_overrule {
@@ -112,7 +114,8 @@ pub fn after_revision(
 }
 
 pub fn cataloged(id: Int, label: Values) -> Specimen {
-  claim result.label == label and every gazetteer: Gazetteer { result.fully_honors_label(gazetteer) }
+  claim result.label == label
+    and every gazetteer: Gazetteer { result.fully_honors_label(gazetteer) }
 
   Specimen {
     id,
@@ -180,10 +183,13 @@ fn joined(
 ) -> Specimen? {
   proved require was.membership is none
   claim if result is some(now) {
-    now.label == was.label and if was.fully_honors_label(gazetteer) { now.fully_honors_label(gazetteer) }
+    now.label == was.label
+      and if was.fully_honors_label(gazetteer) { now.fully_honors_label(gazetteer) }
   }
 
-  claim if result is some(now) and was.weakly_honors_label(gazetteer) { now.weakly_honors_label(gazetteer) }
+  claim if result is some(now) and was.weakly_honors_label(gazetteer) {
+    now.weakly_honors_label(gazetteer)
+  }
 
   // Joining never overrules a label, or changes what's known from it.
   claim if result is some(now) {
@@ -235,10 +241,13 @@ fn changed(
 ) -> Specimen? {
   proved require was.membership == some(membership)
   claim if result is some(now) {
-    now.label == was.label and if was.fully_honors_label(gazetteer) { now.fully_honors_label(gazetteer) }
+    now.label == was.label
+      and if was.fully_honors_label(gazetteer) { now.fully_honors_label(gazetteer) }
   }
 
-  claim if result is some(now) and was.weakly_honors_label(gazetteer) { now.weakly_honors_label(gazetteer) }
+  claim if result is some(now) and was.weakly_honors_label(gazetteer) {
+    now.weakly_honors_label(gazetteer)
+  }
 
   claim if result is some(now) { grouping.is_kept_or_forgotten(was.own, now.own) }
   claim if result is some(now) and not change.may_overrule() {
@@ -282,10 +291,14 @@ fn merged(
   other: Group,
 ) -> Specimen? {
   claim if result is some(now) {
-    now.label == was.label and if was.fully_honors_label(gazetteer) { now.fully_honors_label(gazetteer) }
+    now.label == was.label
+      and if was.fully_honors_label(gazetteer) { now.fully_honors_label(gazetteer) }
   }
 
-  claim if result is some(now) and was.weakly_honors_label(gazetteer) { now.weakly_honors_label(gazetteer) }
+  claim if result is some(now) and was.weakly_honors_label(gazetteer) {
+    now.weakly_honors_label(gazetteer)
+  }
+
   claim if result is some(now) {
     if now.read_label(gazetteer) returns loaded { was.read_label(gazetteer).is_kept_in(loaded) }
   }

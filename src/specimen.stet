@@ -61,8 +61,14 @@ pub fn Specimen.displayed(self) -> Values {
 }
 
 pub fn Specimen.read_label(self, gazetteer: Gazetteer) -> Label {
-  claim if @fully_honors_label(gazetteer) { result.is_fully_honored_by(gazetteer, @own, @displayed()) }
-  claim if @weakly_honors_label(gazetteer) { result.is_weakly_honored_by(gazetteer, @own, @displayed()) }
+  claim if @fully_honors_label(gazetteer) {
+    result.is_fully_honored_by(gazetteer, @own, @displayed())
+  }
+
+  claim if @weakly_honors_label(gazetteer) {
+    result.is_weakly_honored_by(gazetteer, @own, @displayed())
+  }
+
   claim result.written == values_on(@label) and result.known.collector is none
   claim labels.is_loaded(
     gazetteer,

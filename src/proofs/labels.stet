@@ -11,9 +11,20 @@ pub spec fn is_loaded(
   known: Values,
 ) -> Bool {
   if saved.get(field) is not none { return known.get(field) == saved.get(field) }
-  worked_out(gazetteer, field, written.get(field), own.get(field), shown.get(field)) returns _
-    and known.get(field)
-      == worked_out(gazetteer, field, written.get(field), own.get(field), shown.get(field))
+  known_without_history(
+    gazetteer,
+    field,
+    written.get(field),
+    own.get(field),
+    shown.get(field),
+  ) returns _
+    and known.get(field) == known_without_history(
+      gazetteer,
+      field,
+      written.get(field),
+      own.get(field),
+      shown.get(field),
+    )
 }
 
 // Joining saves nothing about a label, so what's known has to be worked out to be the same.
@@ -43,18 +54,18 @@ proof fn works_out_the_same(
   own: Text?,
   shown: Text?,
 ) {
-  claim if worked_out(gazetteer, field, written, own, own) returns before {
-    if worked_out(gazetteer, field, written, own, shown) returns after {
+  claim if known_without_history(gazetteer, field, written, own, own) returns before {
+    if known_without_history(gazetteer, field, written, own, shown) returns after {
       if agree(gazetteer, field, shown, own) and agree(gazetteer, field, before, shown) {
         after == before
       }
     }
   }
 
-  spec known = left_by(gazetteer, field, own, written)
+  spec known = left_by_correction(gazetteer, field, own, written)
   facts.order_is_ignored(facts.read(gazetteer, field, known), facts.read(gazetteer, field, shown))
   facts.order_is_ignored(facts.read(gazetteer, field, written), facts.read(gazetteer, field, shown))
-  prove still_known(gazetteer, field, written, own, own) == known
+  prove left_by_own_and_shown(gazetteer, field, written, own, own) == known
 }
 
 pub proof fn counts_as_written(
