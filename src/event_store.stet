@@ -92,7 +92,8 @@ pub fn save_event(
   proved require keeps_members(before.group, after.group)
 
   save_displayed(edit tx, curator, before.id, before.group, after)
-  overruling.check(save_known(edit tx, curator, before.group, after), may_overrule)
+  save_known(edit tx, curator, corrected_members(before.group, after))
+  overruling.check(overruling.in_event(before.group, after.group), may_overrule)
 }
 
 // Moves the specimens of `other` into `kept`, and deletes it.
@@ -107,15 +108,7 @@ pub fn save_merged(edit tx: Tx, curator: Curator, kept: Loaded, other: Loaded, a
   save_displayed(edit tx, curator, kept.id, before, after)
 
   // What's known of every member is saved, so that it's next loaded just as it was checked.
-  for (own, known), alike in after.group.members.group_by(each => (each.own, each.label.known)) {
-    tx.must_change("""
-      update {access.specimens_for(curator)}
-      set own_collector = {own.collector}, own_place = {own.place}, own_date = {own.date},
-        last_known_place = {known.place}, last_known_date = {known.date}
-      where id = any({alike.map(member => member.id)})
-      """)
-  }
-
+  save_known(edit tx, curator, after.group.members)
   overruling.check(overruling.in_event(before, after.group), may_overrule: false)
 }
 
@@ -135,24 +128,29 @@ fn save_displayed(edit tx: Tx, curator: Curator, id: Int, before: Group, after: 
   save_members(edit tx, curator, id, changed)
 }
 
-// Writes what a correction has changed of what's known about the members that were there before,
-// and returns the labels that it has overruled.
-fn save_known(edit tx: Tx, curator: Curator, before: Group, after: Compatible) -> List<Overruled> {
+// Returns the members whose correction has to be saved by `save_known`.
+fn corrected_members(before: Group, after: Compatible) -> List<Member> {
   proved require keeps_members(before, after.group)
 
+  var found = List<Member>()
   for at, was in before.members {
     now = after.group.members[at]
-    if not was.needs_saving(now, before.shared, after.group.shared) { continue }
-    Member { id, own, label, .. } = now
-    tx.must_change("""
-      update {access.specimens_for(curator)}
-      set own_place = {own.place}, own_date = {own.date},
-        last_known_place = {label.known.place}, last_known_date = {label.known.date}
-      where id = {id}
-      """)
+    if was.needs_saving(now, before.shared, after.group.shared) { found.push(now) }
   }
 
-  overruling.in_event(before, after.group)
+  found
+}
+
+// Writes what each displayed before it joined, and what's known from its label.
+fn save_known(edit tx: Tx, curator: Curator, members: [Member]) {
+  for (own, known), alike in members.group_by(each => (each.own, each.label.known)) {
+    tx.must_change("""
+      update {access.specimens_for(curator)}
+      set own_collector = {own.collector}, own_place = {own.place}, own_date = {own.date},
+        last_known_place = {known.place}, last_known_date = {known.date}
+      where id = any({alike.map(member => member.id)})
+      """)
+  }
 }
 
 // Returns the new event's id.
@@ -243,7 +241,8 @@ pub fn rename_place(
   ) {
     group = (load_event(edit tx, gazetteer, id) else panic("it was just found")).group
     checked = group.with_shared(gazetteer, Values { ..group.shared, place: name })
-    overruled.append(save_known(edit tx, curator, group, checked))
+    save_known(edit tx, curator, corrected_members(group, checked))
+    overruled.append(overruling.in_event(group, checked.group))
   }
 
   renamed = name_store.rename(
