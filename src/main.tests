@@ -30,8 +30,11 @@ test "only curators change the catalog" {
 fn set_up_museum(name: Str) -> Customer {
   (curator, researcher) = (add_account(name, "curator"), add_account("{name} reads", "researcher"))
   first = curator.get("/specimens").int_at("items.size") + 1
-  scene.catalog(curator, List.filled(5, (name, "{name} Creek", "1923")))
-  event_id = scene.accept(curator, [first, first + 1]).int_at("id")
+
+  // The test repeats requests with other ids. These all fit one another, and the first is left
+  // loose, so that a repeat works.
+  scene.catalog(curator, List.filled(5, (name, "Salem", "1923")))
+  event_id = scene.accept(curator, [first + 3, first + 4]).int_at("id")
   _ = scene.add_to(curator, event_id, [first + 2])
   _ = scene.enter(curator, "{name} Creek < Oregon | {name} Run = {name} Brook")
   _ = scene.withdraw(
@@ -52,7 +55,7 @@ test "no route lets a researcher write, or a stranger in" {
   ])
 }
 
-// The test above can't repeat a request that groups specimens, so it leaves those routes out.
+// The test above makes up its requests, and leaves out a route if it can't repeat one that works.
 test "only curators accept a group or add to one" {
   scene.with_curator(cleo => {
     scene.catalog(cleo, List.filled(2, ("Lee", "Salem", "1923")))
@@ -66,7 +69,7 @@ test "only curators accept a group or add to one" {
   })
 }
 
-// Nor can it always repeat a correction, which may be refused the second time.
+// It can't always repeat a correction, which may be refused the second time.
 test "only curators correct a record or overrule a label" {
   scene.with_curator(cleo => {
     scene.catalog(cleo, List.filled(2, ("Lee", "Salem", "1923")))
