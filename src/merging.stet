@@ -5,7 +5,7 @@ part of grouping
 pub fn Group.merged_with(self, gazetteer: Gazetteer, other: Group) -> Compatible {
   claim if succeeds { identical(result.gazetteer, gazetteer) }
 
-  // Rule 13. No specimen is lost, and those that stay keep just the exceptions that they had.
+  // Rule 12. No specimen is lost, and those that stay keep just the exceptions that they had.
   claim if succeeds {
     result.group.members.size == @members.size + other.members.size
   }

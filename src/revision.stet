@@ -11,7 +11,7 @@ pub data EventConflict { event_id: Int, conflict: Conflict }
 pub fn revise(was: Gazetteer, now: Gazetteer, specimens: [Specimen]) -> List<Specimen> {
   claim if succeeds { result == specimens.map(each => each.revised(was, now)) }
 
-  // Rule 11, of each event as it's next loaded.
+  // Rule 2, of each event as it's next loaded.
   claim if succeeds {
     every id, after in grouping.by_event(now, result).1 {
       grouping.by_event(was, specimens).1.get(id) is some(before)

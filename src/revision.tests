@@ -1,4 +1,4 @@
-// Checks rules 9, 11 and 12 against the model in regions.tests, as the gazetteer changes.
+// Checks rules 2, 9 and 11 against the model in regions.tests, as the gazetteer changes.
 import json
 import keys
 import server/db

@@ -10,7 +10,7 @@
 // 2. A round of those that are, which are ambiguous. In its usual turn "J. Smith" would draw in
 //    John or Jane, whichever came first, so it waits until both have their clusters.
 // 3. Each ambiguous wording that fits a second cluster is given up as uncertain. A round only gives
-//    one up to a cluster that was founded later and says more, and rule 16 asks for more than that.
+//    one up to a cluster that was founded later and says more, and rule 14 asks for more than that.
 //
 // A round places its wordings, most detailed first, and then gives up any that a cluster which it
 // founded could complete.

@@ -145,7 +145,7 @@ pub fn Specimen.with_own(self, gazetteer: Gazetteer, own: Values) -> Specimen {
 // Returns the specimen once the gazetteer has changed from `was` to `now`. If nothing is left of
 // what was known of its label's place, that's worked out afresh.
 pub fn Specimen.revised(self, was: Gazetteer, now: Gazetteer) -> Specimen {
-  // Rule 12.
+  // Rule 11.
   claim result == Specimen { ..self, last_known: result.last_known }
   claim result.last_known == Values { ..@last_known, place: result.last_known.place }
 

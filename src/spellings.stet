@@ -38,7 +38,7 @@ fn Spelling.matches(self, wanted: [Word], strictness: Strictness) -> Bool {
   true
 }
 
-// Rule 15. No place goes from its name to an abbreviation, and on to another name.
+// Rule 13. No place goes from its name to an abbreviation, and on to another name.
 fn Spelling.would_join_two_names(self, strictness: Strictness) -> Bool {
   @origin == :abbreviation and strictness == :to_spell_out
 }
@@ -61,7 +61,7 @@ fn Spelling.brings_in(self, word: Word, entered: Word) -> Bool {
   stands_for(word, entered) and (word.is_from_acronym or not entered.is_from_acronym)
 }
 
-// Rule 15. An abbreviation that comes by `same_as` stands for nothing but itself, so the "WA" that
+// Rule 13. An abbreviation that comes by `same_as` stands for nothing but itself, so the "WA" that
 // Western Australia is the same as isn't Washington.
 fn Spelling.is_only_a_name(self, word: Word) -> Bool {
   @origin is :other_name | :abbreviation and word.is_abbreviated()
