@@ -45,6 +45,7 @@ pub fn Place.covers(self, other: Place) -> Bool {
 }
 
 fn Place.says_all_of(self, other: Place) -> Bool {
+  if not @sketch.might_say_all_of(other.sketch) { return false }
   words.each_has_match(other.parts, @parts, (a, b) => is_same_part(a, b))
     or is_same_part(@all_words, other.all_words)
 }

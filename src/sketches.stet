@@ -24,18 +24,26 @@ fn key_of(part: [Word]) -> PartKey {
   key
 }
 
-// A bit for each initial, and two for each hash. Numbers are kept apart, as none is ever cut short.
+// Numbers are kept apart from words, since none is ever cut short.
 data Bits { initials: u64 = 0, numbers: u64 = 0, words: u64 = 0 }
 
+// A number is often all that tells two places apart, and entries imply others. So it has more bits.
 fn Bits.new(word: Word) -> Bits {
-  hashed = if hash_of(word) is some(hash) {
-    (u64(1) << (hash % 64)) | (u64(1) << (hash / 64 % 64))
-  } else {
-    0
+  initials = u64(1) << (word.text[0] % 32)
+  hash = hash_of(word) else return Bits { initials }
+  if word.text[0].is_digit() { return Bits { numbers: some_bits(hash, 4) } }
+  Bits { initials, words: some_bits(hash, 2) }
+}
+
+// Sets up to `count` bits. Multiplying mixes the hash, which differs little between short texts.
+fn some_bits(hash: u64, count: Int) -> u64 {
+  var mixed = hash, bits: u64 = 0
+  for _ in 0..count {
+    mixed = mixed *% 0x9e37_79b9_7f4a_7c15
+    bits |= u64(1) << (mixed >> 58)
   }
 
-  if word.text[0].is_digit() { return Bits { numbers: hashed } }
-  Bits { initials: u64(1) << (word.text[0] % 32), words: hashed }
+  bits
 }
 
 fn Bits.add(edit self, other: Bits) {
@@ -76,6 +84,11 @@ fn Sketch.imply(edit self, other: Sketch) {
 fn Sketch.might_cover(self, other: Sketch) -> Bool {
   ((other.needed.numbers & ~@offered.numbers) | (other.needed.initials & ~@offered.initials)) == 0
     and ((other.needed.words & ~@offered.words) == 0 or (other.plain_initials & @cut_initials) != 0)
+}
+
+// Whether it might cover the other with just its own words.
+fn Sketch.might_say_all_of(self, other: Sketch) -> Bool {
+  ((other.needed.numbers & ~@needed.numbers) | (other.needed.initials & ~@needed.initials)) == 0
 }
 
 pub fn Sketch.might_fit(self, other: Sketch) -> Bool {
